@@ -1,0 +1,51 @@
+// Everything that the dispatcher enters, apart from what goes in which launch slot.
+import json { Json }
+import ./aircraft { Aircraft, AircraftId, Trip, Watts }
+import ./battery { Battery, BatteryId }
+import ./clock { MinuteOfDay }
+import ./parcel { Parcel, ParcelId }
+import ./wind { Wind }
+
+pub type Reserve = Int where 0 <= it <= 90, "Enter 0 to 90%."
+pub type Wait = Int where 0 <= it <= 240, "Enter 0 to 240 minutes."
+pub type SlotMinutes = Int where 1 <= it <= 120, "Enter 1 to 120 minutes."
+
+pub data Settings is Json {
+  // A percentage of what the battery holds when it's launched.
+  reserve: Reserve = 20,
+  cooling_minutes: Wait = 15,
+  charger_power: Watts = 900,
+  turnaround_minutes: Wait = 10,
+  first_launch: MinuteOfDay = 7 * 60,
+  slot_minutes: SlotMinutes = 15,
+}
+
+pub fn Settings.launch_time(self, slot: Int) -> Int { @first_launch + slot * @slot_minutes }
+
+pub fn Settings.charging_minutes(self, energy: Int) -> Int {
+  // It's long enough to put all of the energy back, and not a minute longer.
+  claim (result - 1) * @charger_power < energy * 60 <= result * @charger_power
+
+  (energy * 60).ceil_div(@charger_power)
+}
+
+// Landing with exactly the reserve isn't enough.
+pub fn Settings.keeps_reserve(self, capacity: Int, energy: Int) -> Bool {
+  (capacity - energy) * 100 > @reserve * capacity
+}
+
+pub data Base is Json {
+  settings: Settings = Settings {},
+  wind: Wind = Wind { speed: 0, from: :e },
+  parcels: Map<ParcelId, Parcel> = Map(),
+  aircraft: Map<AircraftId, Aircraft> = Map(),
+  batteries: Map<BatteryId, Battery> = Map(),
+}
+
+pub fn Base.trip(self, parcel: Parcel, aircraft: Aircraft) -> Trip {
+  aircraft.trip(parcel.weight, parcel.distance, parcel.bearing, @wind)
+}
+
+expect Settings {}.launch_time(5) == 8 * 60 + 15
+expect Settings {}.charging_minutes(450) == 30 and Settings {}.charging_minutes(451) == 31
+expect Settings {}.keeps_reserve(1000, 799) and not Settings {}.keeps_reserve(1000, 800)
