@@ -46,6 +46,10 @@ pub fn Base.trip(self, parcel: Parcel, aircraft: Aircraft) -> Trip {
   aircraft.trip(parcel.weight, parcel.distance, parcel.bearing, @wind)
 }
 
+pub fn Base.first_full_at(self, battery: Battery) -> Int {
+  @settings.first_launch + @settings.charging_minutes(battery.missing_at_opening())
+}
+
 expect Settings {}.launch_time(5) == 8 * 60 + 15
 expect Settings {}.charging_minutes(450) == 30 and Settings {}.charging_minutes(451) == 31
 expect Settings {}.keeps_reserve(1000, 799) and not Settings {}.keeps_reserve(1000, 800)

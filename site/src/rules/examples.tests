@@ -1,0 +1,47 @@
+// Small bases with round numbers, for answers that can be worked out by hand. In still air, a
+// parcel for d km takes 1.2 d minutes there and back, and 30 + 10 d Wh. A charger gives 15 Wh a
+// minute, and slots are 15 minutes apart from 07:00, which is minute 420.
+import ./aircraft { Aircraft, AircraftId }
+import ./base { Base }
+import ./battery { Battery, BatteryId, Health }
+import ./parcel { Kilometers, Parcel, ParcelId }
+import ./plan { Pairing, Plan }
+
+pub const plane = Aircraft {
+  name: "A",
+  max_load: 2000,
+  airspeed: 100,
+  cruise_power: 480,
+  max_wind: 45,
+}
+
+pub fn routine(distance: Kilometers) -> Parcel {
+  Parcel { clinic: "Km {distance}", weight: 1000, distance, bearing: :n }
+}
+
+pub fn urgent(distance: Kilometers) -> Parcel { Parcel { ..routine(distance), is_urgent: true } }
+
+// Ids count from 0, and each battery is rated at 1,000 Wh.
+pub fn base_with(parcels: [Parcel], healths: [Health], aircraft: Int = 3) -> Base {
+  var base = Base {}
+  for id, parcel in parcels { base.parcels[ParcelId(id)] = parcel }
+  for id in 0..aircraft {
+    base.aircraft[AircraftId(id)] = Aircraft { ..plane, name: "A{id}" }
+  }
+
+  for id, health in healths {
+    base.batteries[BatteryId(id)] = Battery { name: "B{id}", rated: 1000, health }
+  }
+
+  base
+}
+
+pub fn pair(parcel: Int, aircraft: Int, battery: Int) -> Pairing {
+  Pairing { parcel: ParcelId(parcel), aircraft: AircraftId(aircraft), battery: BatteryId(battery) }
+}
+
+pub fn plan_with(filled: [(Int, Pairing)]) -> Plan {
+  var plan = Plan(16)
+  for (slot, pairing) in filled { plan = plan.filling(slot, pairing) }
+  plan
+}

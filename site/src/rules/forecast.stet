@@ -1,0 +1,154 @@
+// Plays a plan through the day, and says which of its flights are ready and what holds the others.
+// A flight that's held stays on the ground, so it ties up neither its battery nor its aircraft.
+import ./aircraft { AircraftId }
+import ./base { Base }
+import ./battery { BatteryId, wear }
+import ./plan { Pairing, Plan }
+import ./safety { allows_for_recharge, are_safe_together, follows_plan, is_safe_alone }
+
+pub type Hold =
+  | below_reserve
+  | battery_busy(until: Int)
+  | aircraft_busy(until: Int)
+  | not_packed(until: Int)
+  | too_heavy
+  | too_windy
+  | battery_out_of_service
+  | aircraft_out_of_service
+
+pub data Flight {
+  key slot: Int,
+  pairing: Pairing,
+  is_urgent: Bool,
+  // What the battery holds at the launch, and what the trip takes out of it.
+  capacity: Int,
+  energy: Size,
+  launches_at: Int,
+  delivers_at: Int,
+  lands_at: Int,
+  cooled_at: Int,
+  recharged_at: Int,
+  holds: List<Hold>,
+}
+
+pub fn Flight.is_ready(self) -> Bool { @holds.is_empty() }
+
+pub fn Flight.has_left_before(self, minute: Int) -> Bool { @is_ready() and @launches_at < minute }
+
+// This is in tenths of a percent, and is negative if the battery would run out on the way.
+pub fn Flight.return_charge(self) -> Int { ((@capacity - @energy) * 1000).floor_div(@capacity) }
+
+pub data BatteryOutlook { capacity: Int, ready_at: Int }
+
+// What a battery can hold, and when it's full, after the flights that leave before a minute.
+pub fn battery_outlook(
+  base: Base,
+  flights: [Flight],
+  id: BatteryId,
+  minute: Int,
+) -> BatteryOutlook {
+  claim result.ready_at >= base.first_full_at(base.batteries[id])
+  claim every flight in flights {
+    if flight.pairing.battery == id and flight.has_left_before(minute) {
+      result.ready_at >= flight.recharged_at
+    }
+  }
+
+  claim result.capacity <= base.batteries[id].capacity()
+
+  battery = base.batteries[id]
+  var capacity = battery.capacity()
+  var ready_at = base.first_full_at(battery)
+  for flight in flights {
+    if flight.pairing.battery == id and flight.has_left_before(minute) {
+      capacity -= wear(flight.energy)
+      ready_at = max(ready_at, flight.recharged_at)
+    }
+  }
+
+  BatteryOutlook { capacity, ready_at }
+}
+
+pub fn aircraft_ready_at(base: Base, flights: [Flight], id: AircraftId, minute: Int) -> Int {
+  claim every flight in flights {
+    if flight.pairing.aircraft == id and flight.has_left_before(minute) {
+      result >= flight.lands_at + base.settings.turnaround_minutes
+    }
+  }
+
+  var ready_at: Int = base.settings.first_launch
+  for flight in flights {
+    if flight.pairing.aircraft == id and flight.has_left_before(minute) {
+      ready_at = max(ready_at, flight.lands_at + base.settings.turnaround_minutes)
+    }
+  }
+
+  ready_at
+}
+
+// How a pairing would fare in a slot. Only those of `flights` that are in earlier slots count.
+pub fn assess(base: Base, flights: [Flight], slot: Int, pairing: Pairing) -> Flight {
+  claim if result.is_ready() { is_safe_alone(base, result) }
+  claim allows_for_recharge(base, result)
+
+  settings = base.settings
+  parcel = base.parcels[pairing.parcel]
+  aircraft = base.aircraft[pairing.aircraft]
+  launches_at = settings.launch_time(slot)
+  trip = base.trip(parcel, aircraft)
+  outlook = battery_outlook(base, flights, pairing.battery, launches_at)
+  turned_at = aircraft_ready_at(base, flights, pairing.aircraft, launches_at)
+
+  var holds = List<Hold>()
+  if not settings.keeps_reserve(outlook.capacity, trip.energy) { holds.push(:below_reserve) }
+  if launches_at < outlook.ready_at { holds.push(:battery_busy(outlook.ready_at)) }
+  if launches_at < turned_at { holds.push(:aircraft_busy(turned_at)) }
+  if parcel.packed_at is some(packed) and launches_at < packed { holds.push(:not_packed(packed)) }
+  if parcel.weight > aircraft.max_load { holds.push(:too_heavy) }
+  if base.wind.speed > aircraft.max_wind { holds.push(:too_windy) }
+  if not base.batteries[pairing.battery].is_in_service { holds.push(:battery_out_of_service) }
+  if not aircraft.is_in_service { holds.push(:aircraft_out_of_service) }
+
+  delivers_at = launches_at + trip.minutes_out
+  lands_at = delivers_at + trip.minutes_back
+  cooled_at = lands_at + settings.cooling_minutes
+  Flight {
+    slot,
+    pairing,
+    is_urgent: parcel.is_urgent,
+    capacity: outlook.capacity,
+    energy: trip.energy,
+    launches_at,
+    delivers_at,
+    lands_at,
+    cooled_at,
+    recharged_at: cooled_at + settings.charging_minutes(trip.energy),
+    holds,
+  }
+}
+
+// A flight for each filled slot, in the order of launch.
+pub fn forecast(base: Base, plan: Plan) -> List<Flight> {
+  // Each flight is what its slot holds, at that slot's time, with its own trip's figures.
+  claim result.size == plan.slots.count(filled => filled is not none)
+  claim every flight in result { follows_plan(base, plan, flight) }
+
+  claim every flight in result {
+    if flight.is_ready() { is_safe_alone(base, flight) }
+  }
+
+  claim every later in 0..result.size {
+    every earlier in 0..later { are_safe_together(base, result[earlier], result[later]) }
+  }
+
+  var flights = List<Flight>()
+  for slot, filled in plan.slots {
+    invariant every flight in flights {
+      flight.launches_at < base.settings.launch_time(slot) and allows_for_recharge(base, flight)
+    }
+
+    if filled is some(pairing) { flights.push(assess(base, flights, slot, pairing)) }
+  }
+
+  flights
+}

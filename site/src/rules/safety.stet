@@ -1,0 +1,61 @@
+// What it means for a forecast to be safe. None of this runs: `forecast` is proved to meet it.
+import ./base { Base }
+import ./forecast { Flight }
+import ./plan { Plan }
+
+pub spec fn follows_plan(base: Base, plan: Plan, flight: Flight) -> Bool {
+  parcel = base.parcels.get(flight.pairing.parcel) else return false
+  aircraft = base.aircraft.get(flight.pairing.aircraft) else return false
+  trip = aircraft.trip(parcel.weight, parcel.distance, parcel.bearing, base.wind)
+
+  0 <= flight.slot < plan.slots.size
+    and plan.slots[flight.slot] == flight.pairing
+    and flight.is_urgent == parcel.is_urgent
+    and flight.energy == trip.energy
+    and flight.launches_at == base.settings.first_launch + flight.slot * base.settings.slot_minutes
+    and flight.delivers_at == flight.launches_at + trip.minutes_out
+    and flight.lands_at == flight.delivers_at + trip.minutes_back
+}
+
+pub spec fn is_safe_alone(base: Base, flight: Flight) -> Bool {
+  settings = base.settings
+  parcel = base.parcels.get(flight.pairing.parcel) else return false
+  aircraft = base.aircraft.get(flight.pairing.aircraft) else return false
+  battery = base.batteries.get(flight.pairing.battery) else return false
+
+  stays_above_reserve = (flight.capacity - flight.energy) * 100 > settings.reserve * flight.capacity
+
+  // Whatever the reserve is set to, no aircraft runs out of energy in the air.
+  gets_home = flight.energy * 100 < battery.rated * battery.health
+  counts_on_no_more_than_it_holds = flight.capacity * 100 <= battery.rated * battery.health
+  was_topped_up = (flight.launches_at - settings.first_launch) * settings.charger_power
+    >= battery.missing_at_opening() * 60
+  is_within_limits = parcel.weight <= aircraft.max_load and base.wind.speed <= aircraft.max_wind
+
+  stays_above_reserve
+    and gets_home
+    and counts_on_no_more_than_it_holds
+    and was_topped_up
+    and is_within_limits
+    and aircraft.is_in_service
+    and battery.is_in_service
+}
+
+// After it has cooled, the charger has time to put back all that the trip took out.
+spec fn is_recharged_by(base: Base, flight: Flight, minute: Int) -> Bool {
+  on_charger = minute - flight.lands_at - base.settings.cooling_minutes
+  on_charger >= 0 and on_charger * base.settings.charger_power >= flight.energy * 60
+}
+
+pub spec fn allows_for_recharge(base: Base, flight: Flight) -> Bool {
+  is_recharged_by(base, flight, flight.recharged_at)
+}
+
+pub spec fn are_safe_together(base: Base, earlier: Flight, later: Flight) -> Bool {
+  if not earlier.is_ready() or not later.is_ready() { return true }
+  is_recharged = is_recharged_by(base, earlier, later.launches_at)
+  is_turned_around = later.launches_at - earlier.lands_at >= base.settings.turnaround_minutes
+
+  (earlier.pairing.battery != later.pairing.battery or is_recharged)
+    and (earlier.pairing.aircraft != later.pairing.aircraft or is_turned_around)
+}
