@@ -46,6 +46,19 @@ pub fn Base.trip(self, parcel: Parcel, aircraft: Aircraft) -> Trip {
   aircraft.trip(parcel.weight, parcel.distance, parcel.bearing, @wind)
 }
 
+pub fn Base.can_take(self, parcel: Parcel, aircraft: Aircraft) -> Bool {
+  aircraft.is_in_service and parcel.weight <= aircraft.max_load and @wind.speed <= aircraft.max_wind
+}
+
+// This is none if no aircraft can take the parcel.
+pub fn Base.least_energy(self, parcel: Parcel) -> Int? {
+  energies = @aircraft.filter_map((_, aircraft) => {
+    if @can_take(parcel, aircraft) { some(@trip(parcel, aircraft).energy) } else { none }
+  })
+
+  energies.min()
+}
+
 pub fn Base.first_full_at(self, battery: Battery) -> Int {
   @settings.first_launch + @settings.charging_minutes(battery.missing_at_opening())
 }

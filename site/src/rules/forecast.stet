@@ -3,6 +3,7 @@
 import ./aircraft { AircraftId }
 import ./base { Base }
 import ./battery { BatteryId, wear }
+import ./parcel { ParcelId }
 import ./plan { Pairing, Plan }
 import ./safety { allows_for_recharge, are_safe_together, follows_plan, is_safe_alone }
 
@@ -37,6 +38,18 @@ pub fn Flight.has_left_before(self, minute: Int) -> Bool { @is_ready() and @laun
 
 // This is in tenths of a percent, and is negative if the battery would run out on the way.
 pub fn Flight.return_charge(self) -> Int { ((@capacity - @energy) * 1000).floor_div(@capacity) }
+
+pub fn flight_in(flights: [Flight], slot: Int) -> read Flight? {
+  flights.first_where(flight => flight.slot == slot)
+}
+
+pub fn flight_of(flights: [Flight], parcel: ParcelId) -> read Flight? {
+  flights.first_where(flight => flight.pairing.parcel == parcel)
+}
+
+pub fn is_on_ready_flight(flights: [Flight], parcel: ParcelId) -> Bool {
+  flights.any(flight => flight.pairing.parcel == parcel and flight.is_ready())
+}
 
 pub data BatteryOutlook { capacity: Int, ready_at: Int }
 

@@ -1,5 +1,4 @@
 import ./examples { base_with, pair, plan_with, routine }
-import ./parcel { ParcelId }
 
 fn holds(base: Base, filled: [(Int, Pairing)]) -> List<List<Hold>> {
   forecast(base, plan_with(filled)).map(flight => flight.holds)

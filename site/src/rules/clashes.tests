@@ -1,0 +1,58 @@
+import ./battery { BatteryId }
+import ./examples { base_with, pair, plan_with, routine }
+import ./plan { Pairing }
+
+fn found(base: Base, filled: [(Int, Pairing)]) -> List<Clash> {
+  clashes(base, forecast.forecast(base, plan_with(filled)))
+}
+
+// The 70 km trip takes 730 Wh, for which only battery 0 is fit. The 20 km trip ties its battery up
+// for 55 minutes.
+const one_good_battery = base_with([routine(20), routine(70)], [100, 60])
+const long_parcel = ParcelId(1)
+
+test "a short trip on the only battery fit for a later long one is a clash" {
+  expect found(one_good_battery, [(0, pair(0, 0, 0)), (3, pair(1, 1, each(0, 1)))])
+    == [Clash { slot: 0, long_parcel, wanted_at: 465 }]
+}
+
+test "it's no clash if the battery is full again in time" {
+  expect found(one_good_battery, [(0, pair(0, 0, 0)), (4, pair(1, 1, each(0, 1)))]) == []
+}
+
+test "it's no clash if the long trip is the earlier one" {
+  expect found(one_good_battery, [(1, pair(0, 0, 0)), (0, pair(1, 1, each(0, 1)))]) == []
+}
+
+test "it's no clash if the short trip's battery wouldn't do for the long one" {
+  base = base_with([routine(20), routine(70)], [60])
+  expect found(base, [(0, pair(0, 0, 0)), (1, pair(1, 1, 0))]) == []
+}
+
+test "it's no clash if the trips are the same length" {
+  base = base_with([routine(70), routine(70)], [100])
+  expect found(base, [(0, pair(0, 0, 0)), (1, pair(1, 1, 0))]) == []
+}
+
+test "a second fit battery ends the clash only if it's full and in service" {
+  var base = base_with([routine(20), routine(70)], [100, 95])
+  filled = [(0, pair(0, 0, 0)), (1, pair(1, 1, 0))]
+  expect found(base, filled) == []
+  if each(true, false) {
+    base.batteries[BatteryId(1)].is_in_service = false
+  } else {
+    base.batteries[BatteryId(1)].opening_charge = 10
+  }
+
+  expect found(base, filled).size == 1
+}
+
+test "a long parcel that has no slot counts from when it could leave" {
+  var base = one_good_battery
+  filled = [(0, pair(0, 0, 0))]
+  expect found(base, filled) == [Clash { slot: 0, long_parcel, wanted_at: 435 }]
+  base.parcels[long_parcel].packed_at = 474
+  expect found(base, filled) == [Clash { slot: 0, long_parcel, wanted_at: 474 }]
+  base.parcels[long_parcel].packed_at = 475
+  expect found(base, filled) == []
+}
