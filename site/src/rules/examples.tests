@@ -1,11 +1,13 @@
 // Small bases with round numbers, for answers that can be worked out by hand. In still air, a
 // parcel for d km takes 1.2 d minutes there and back, and 30 + 10 d Wh. A charger gives 15 Wh a
 // minute, and slots are 15 minutes apart from 07:00, which is minute 420.
+import random
 import ./aircraft { Aircraft, AircraftId }
 import ./base { Base }
 import ./battery { Battery, BatteryId, Health }
 import ./parcel { Kilometers, Parcel, ParcelId }
 import ./plan { Pairing, Plan }
+import ./wind { Compass, Wind }
 
 pub const plane = Aircraft {
   name: "A",
@@ -44,4 +46,28 @@ pub fn plan_with(filled: [(Int, Pairing)]) -> Plan {
   var plan = Plan(16)
   for (slot, pairing) in filled { plan = plan.filling(slot, pairing) }
   plan
+}
+
+// A carelessly planned morning, with so few aircraft and batteries that flights compete for them.
+pub fn crowded_morning(seed: u32) -> (Base, Plan) {
+  var dice = random.new(seed)
+  parcels = List.filled_by(9, _ => Parcel {
+    ..routine(5 + dice.below(70)),
+    weight: 200 + dice.below(2200),
+    bearing: Compass.all[dice.below(16)],
+    is_urgent: dice.below(3) == 0,
+    packed_at: if dice.below(4) == 0 { 420 + dice.below(180) } else { none },
+  })
+
+  var base = base_with(parcels, [100, 80, 60, 45])
+  base.wind = Wind { speed: dice.below(35), from: Compass.all[dice.below(16)] }
+  base.aircraft[AircraftId(2)] = Aircraft { ..plane, max_load: 4000, airspeed: 80 }
+  base.batteries[BatteryId(1)].opening_charge = dice.below(101)
+
+  var plan = Plan(14)
+  for parcel in 0..8 {
+    plan = plan.filling(dice.below(14), pair(parcel, dice.below(3), dice.below(4)))
+  }
+
+  (base, plan)
 }

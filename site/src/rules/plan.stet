@@ -27,6 +27,16 @@ pub fn Plan.slot_of(self, parcel: ParcelId) -> Int? {
   @slots.find_where(filled => filled?.parcel == parcel)
 }
 
+// The empty slots, and the one that the parcel is in.
+pub fn Plan.slots_open_to(self, parcel: ParcelId) -> List<Int> {
+  var open = List<Int>()
+  for slot, filled in @slots {
+    if filled is none or filled?.parcel == parcel { open.push(slot) }
+  }
+
+  open
+}
+
 // Empties each slot whose pairing matches.
 pub fn Plan.without(self, matches: fn(Pairing) -> Bool) -> Plan {
   Plan {

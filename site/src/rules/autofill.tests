@@ -1,0 +1,32 @@
+import ./examples { base_with, crowded_morning, pair, plan_with, routine, urgent }
+
+test "urgent parcels leave first, and then the farthest" {
+  base = base_with([routine(20), routine(70), urgent(10)], [100, 60, 40])
+
+  // Aircraft 0 is turned around by minute 442, in time for the third slot.
+  expect fill_empty_slots(base, Plan(16))
+    == plan_with([(0, pair(2, 0, 2)), (1, pair(1, 1, 0)), (2, pair(0, 0, 1))])
+}
+
+test "a parcel that's out of range is left waiting" {
+  expect fill_empty_slots(base_with([urgent(90)], [100]), Plan(16)) == Plan(16)
+}
+
+test "a routine parcel doesn't take the battery that a held urgent flight needs" {
+  base = base_with([urgent(70), routine(60)], [100, 40])
+  held = (0, pair(0, 0, 1))
+
+  // On battery 0, the urgent flight would have it until minute 568, and slot 10 is at 570.
+  expect fill_empty_slots(base, plan_with([held])) == plan_with([held, (10, pair(1, 0, 0))])
+}
+
+test "filling adds only ready flights, and neither moves nor holds any other" {
+  (base, plan) = crowded_morning(u32(each(0..60)))
+  filled = fill_empty_slots(base, plan)
+  for slot, pairing in plan.slots { expect pairing is none or filled.slots[slot] == pairing }
+  expect held_slots(base, filled) == held_slots(base, plan)
+}
+
+fn held_slots(base: Base, plan: Plan) -> List<Int> {
+  forecast(base, plan).filter(flight => not flight.is_ready()).map(flight => flight.slot)
+}
