@@ -9,6 +9,10 @@ pub type SlotCount = Int where 1 <= it <= max_slots, "Enter 1 to 60."
 
 pub data Pairing is Json { parcel: ParcelId, aircraft: AircraftId, battery: BatteryId }
 
+pub fn Pairing.differences(self, other: Pairing) -> Int {
+  [@aircraft != other.aircraft, @battery != other.battery].count(differs => differs)
+}
+
 pub type Plan { pub readonly slots: List<Pairing?> }
   claim 1 <= @slots.size <= max_slots
   // No parcel is in two slots.

@@ -1,0 +1,67 @@
+import ./examples { base_with, crowded_morning, pair, plan_with, routine, urgent }
+
+fn helped(base: Base, plan: Plan, parcel: Int) -> Plan? {
+  suggest(base, plan, ParcelId(parcel)).map(swap => swap.applied_to(plan))
+}
+
+test "a short trip hands the only fit battery to the long one, and takes the weakest that will do" {
+  base = base_with([routine(20), routine(70)], [100, 60, 40, 10])
+  plan = plan_with([(0, pair(0, 0, 0)), (1, pair(1, 1, each(0, 3)))])
+  expect helped(base, plan, 1) == plan_with([(0, pair(0, 0, 2)), (1, pair(1, 1, 0))])
+}
+
+test "a short trip gives up the only battery fit for a parcel that has no slot" {
+  base = base_with([routine(20), routine(70)], [100, 60])
+  expect helped(base, plan_with([(0, pair(0, 0, 0))]), 1) == plan_with([(0, pair(0, 0, 1))])
+}
+
+test "a flight whose aircraft is away gets another, and keeps its battery and its slot" {
+  base = base_with([routine(20), routine(20)], [100, 100, 40])
+  plan = plan_with([(0, pair(0, 0, 0)), (1, pair(1, 0, 1))])
+  expect helped(base, plan, 1) == plan_with([(0, pair(0, 0, 0)), (1, pair(1, 1, 1))])
+}
+
+test "a routine parcel waits for the battery of an urgent one" {
+  base = base_with([urgent(20), routine(70)], [100])
+  plan = plan_with([(0, pair(0, 0, 0)), (1, pair(1, 1, 0))])
+  expect helped(base, plan, 1) == plan_with([(0, pair(0, 0, 0)), (4, pair(1, 1, 0))])
+}
+
+test "an urgent parcel doesn't wait for the battery of a routine one, though that moves less" {
+  base = base_with([routine(20), urgent(70)], [100])
+  plan = plan_with([(0, pair(0, 0, 0)), (1, pair(1, 1, 0))])
+  expect helped(base, plan, 1) == plan_with([(11, pair(0, 0, 0)), (1, pair(1, 1, 0))])
+  expect helped(base, plan.resized(11) else panic("it fits"), 1) is none
+}
+
+test "a routine flight isn't given the battery that a waiting urgent parcel needs" {
+  plan = Plan(2).filling(0, pair(0, 0, 1))
+  expect helped(base_with([routine(60), routine(60)], [100, 40]), plan, 0) is not none
+  expect helped(base_with([routine(60), urgent(60)], [100, 40]), plan, 0) is none
+}
+
+test "taking every suggestion comes to an end, with no parcel lost and no urgent one later" {
+  (base, first) = crowded_morning(u32(each(0..60)))
+  var plan = first, taken = 0
+  while next_suggestion(base, plan) is some(swap) {
+    plan = swap.applied_to(plan)
+    taken += 1
+    expect taken < 20
+  }
+
+  for id, parcel in base.parcels {
+    expect (plan.slot_of(id) is none) == (first.slot_of(id) is none)
+    if parcel.is_urgent {
+      expect (plan.slot_of(id) else 0) <= (first.slot_of(id) else 0)
+    }
+  }
+}
+
+fn next_suggestion(base: Base, plan: Plan) -> Swap? {
+  for id, _ in base.parcels {
+    if is_on_ready_flight(forecast(base, plan), id) { continue }
+    if suggest(base, plan, id) is some(swap) { return swap }
+  }
+
+  none
+}
