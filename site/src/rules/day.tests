@@ -1,0 +1,31 @@
+import ./examples { base_with, pair, plan_with, routine }
+
+const two_flights = Day {
+  base: base_with([routine(10), routine(20)], [100, 90]),
+  plan: plan_with([(0, pair(0, 0, 0)), (1, pair(1, 1, 1))]),
+}
+
+test "removing something empties just the slots that use it" {
+  var day = two_flights
+  match each(0..3) {
+    0 => day.remove_parcel(ParcelId(0))
+    1 => day.remove_aircraft(AircraftId(0))
+    else => day.remove_battery(BatteryId(0))
+  }
+
+  expect day.plan == plan_with([(1, pair(1, 1, 1))])
+}
+
+test "a parcel that's added after a removal replaces no other" {
+  var day = two_flights
+  day.remove_parcel(ParcelId(0))
+  day.save_parcel(none, routine(30))
+  expect day.base.parcels.values() == [routine(20), routine(30)]
+}
+
+test "a saved day reads back, unless it names a missing battery or has a parcel twice" {
+  saved = json.encode(two_flights)
+  expect json.try_decode<Day>(saved) == two_flights
+  expect json.try_decode<Day>(saved.replace(`"battery":1`, `"battery":5`)) is none
+  expect json.try_decode<Day>(saved.replace(`"parcel":1`, `"parcel":0`)) is none
+}
