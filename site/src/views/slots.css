@@ -1,0 +1,24 @@
+.slots {
+  container-type: inline-size;
+  --flight-columns: minmax(0, 1fr) 5.5rem 6.5rem 9rem 5.5rem;
+}
+
+ol { margin: 0; padding: 0; list-style: none }
+.slot { display: grid; grid-template-columns: 3rem minmax(0, 1fr); align-items: center; min-height: 2.25rem; margin: 0; border-top: 1px solid var(--border) }
+.launch { font-weight: 600; color: var(--muted-foreground) }
+
+.captions, .flight { display: grid; grid-template-columns: var(--flight-columns); gap: 0.4rem 1rem; align-items: center }
+.captions { padding: 0 0.5rem 0.35rem 3.5rem; font-size: 0.75rem; color: var(--muted-foreground) }
+.flight { width: 100%; padding: 0.4rem 0.5rem; border-radius: var(--radius) }
+.held { background: var(--destructive-soft) }
+.part { display: grid; min-width: 0 }
+.aircraft, .battery { overflow: hidden; text-overflow: ellipsis; white-space: nowrap }
+.outcome { justify-items: end; text-align: end }
+
+@container (width < 42rem) {
+  .captions { display: none }
+  .flight { grid-template-columns: 1fr 1fr }
+  .flight > :global(.parcel) { grid-area: 1 / 1 / 2 / 3; padding-inline-end: 5.5rem }
+  .flight > :global(.return) { grid-column: 1 / 3 }
+  .outcome { grid-area: 1 / 2 }
+}

@@ -1,0 +1,56 @@
+// The launch slots, each with its flight.
+import ../board
+import ../rules/clock
+import ../rules/forecast { Flight, flight_in }
+import ./labels { ParcelLabel, ReturnGauge }
+
+pub view Slots() {
+  <section class="panel slots" aria-label="Launch slots">
+    <header><h2>"Launch slots"</h2></header>
+    <div class="captions" aria-hidden="true">
+      <span>"Parcel"</span>
+      <span>"Aircraft"</span>
+      <span>"Battery"</span>
+      <span>"Charge on return"</span>
+    </div>
+    <ol>
+      for slot in 0..board.plan.slots.size {
+        <li class="slot">
+          <span class="launch">{clock.text(board.base.settings.launch_time(slot))}</span>
+          if flight_in(board.flights, slot) is some(flight) { <FlightRow flight={flight}/> }
+        </li>
+      }
+    </ol>
+  </section>
+}
+
+view FlightRow(flight: Flight) {
+  parcel = board.base.parcels.get(flight.pairing.parcel) else return
+  aircraft = board.base.aircraft.get(flight.pairing.aircraft) else return
+  battery = board.base.batteries.get(flight.pairing.battery) else return
+
+  <div class="flight" class.held={not flight.is_ready()}>
+    <ParcelLabel parcel={parcel}/>
+    <span class="part">
+      <span class="aircraft">{aircraft.name}</span>
+      if flight.is_ready() {
+        <small class="landing">"back {clock.text(flight.lands_at)}"</small>
+      }
+    </span>
+    <span class="part">
+      <span class="battery">{battery.name}</span>
+      if flight.is_ready() {
+        <small class="recharged">"full again {clock.text(flight.recharged_at)}"</small>
+      }
+    </span>
+    <ReturnGauge flight={flight} reserve={board.base.settings.reserve}/>
+    <span class="part outcome">
+      if flight.is_ready() {
+        <span class="status success verdict">"Ready"</span>
+        <small class="delivery">"arrives {clock.text(flight.delivers_at)}"</small>
+      } else {
+        <span class="status danger verdict">"Held"</span>
+      }
+    </span>
+  </div>
+}

@@ -1,0 +1,47 @@
+// How the page words its figures and its findings.
+import ./rules/base { Base }
+import ./rules/clock
+import ./rules/forecast { Flight, Hold }
+import ./rules/parcel { Parcel }
+
+pub fn kilograms(grams: Int) -> Text {
+  var digits = "{grams / 1000}.{(grams % 1000).zero_pad(3)}"
+  while digits.ends_with("0") and not digits.ends_with(".0") { digits.truncate(digits.size - 1) }
+
+  "{digits} kg"
+}
+
+pub fn route(parcel: Parcel) -> Text { "{parcel.distance} km {parcel.bearing.label}" }
+
+pub fn parcel_details(parcel: Parcel) -> Text {
+  figures = "{kilograms(parcel.weight)} · {route(parcel)}"
+  if parcel.contents.is_empty() { figures } else { "{figures} · {parcel.contents}" }
+}
+
+pub fn return_charge(flight: Flight) -> Text {
+  tenths = flight.return_charge()
+  if tenths < 0 { "Runs out" } else { "{tenths / 10}.{tenths % 10}%" }
+}
+
+pub fn holds(base: Base, flight: Flight) -> Text {
+  flight.holds.map(hold => hold_reason(base, flight, hold)).join(" ")
+}
+
+fn hold_reason(base: Base, flight: Flight, hold: Hold) -> Text {
+  aircraft = base.aircraft[flight.pairing.aircraft]
+  battery = base.batteries[flight.pairing.battery].name
+  match hold {
+    :below_reserve if flight.energy > flight.capacity =>
+      "The trip takes {flight.energy} Wh, and {battery} holds only {flight.capacity} Wh."
+    :below_reserve => "{battery} would return with {return_charge(flight)}, and has to stay above {base.settings.reserve}%."
+    :battery_busy(until) => "{battery} isn't cooled and charged until {clock.text(until)}."
+    :aircraft_busy(until) => "{aircraft.name} isn't free until {clock.text(until)}."
+    :not_packed(until) => "The parcel isn't packed until {clock.text(until)}."
+    :too_heavy => "{aircraft.name} carries at most {kilograms(aircraft.max_load)}."
+    :too_windy => "{aircraft.name} can't fly in more than {aircraft.max_wind} km/h of wind."
+    :battery_out_of_service => "{battery} is out of service."
+    :aircraft_out_of_service => "{aircraft.name} is out of service."
+  }
+}
+
+expect [2000, 1200, 1250, 5].map(kilograms) == ["2.0 kg", "1.2 kg", "1.25 kg", "0.005 kg"]
