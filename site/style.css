@@ -24,3 +24,15 @@ main { display: grid; grid-template-columns: minmax(0, 1fr); gap: 0.9rem; paddin
 
 /* Red is kept for what can't fly, so urgency has a color of its own. */
 .badge.urgent { flex: none; color: var(--card); background: var(--urgent) }
+
+.tools { --gap: 0.15rem; flex-wrap: nowrap }
+.beside { display: grid; grid-template-columns: minmax(0, 1fr) 24rem; gap: 0.9rem }
+.rail { display: grid; grid-template-columns: minmax(0, 1fr); gap: 0.9rem; align-content: start }
+
+.clash { display: flex; gap: 0.45rem; margin: 0; padding: 0.45rem 0.6rem; border-radius: var(--radius); background: var(--warning-soft) }
+.clash svg { flex: none; margin-top: 0.15rem; color: var(--warning) }
+
+@media (width < 62rem) {
+  .beside { grid-template-columns: minmax(0, 1fr) }
+  .rail { order: -1 }
+}

@@ -1,8 +1,10 @@
 // How the page words its figures and its findings.
 import ./rules/base { Base }
+import ./rules/clashes { Clash }
 import ./rules/clock
 import ./rules/forecast { Flight, Hold }
 import ./rules/parcel { Parcel }
+import ./rules/swaps { Change }
 
 pub fn kilograms(grams: Int) -> Text {
   var digits = "{grams / 1000}.{(grams % 1000).zero_pad(3)}"
@@ -42,6 +44,34 @@ fn hold_reason(base: Base, flight: Flight, hold: Hold) -> Text {
     :battery_out_of_service => "{battery} is out of service."
     :aircraft_out_of_service => "{aircraft.name} is out of service."
   }
+}
+
+pub fn clash(base: Base, short: Flight, found: Clash) -> Text {
+  near = base.parcels[short.pairing.parcel]
+  far = base.parcels[found.long_parcel]
+  battery = base.batteries[short.pairing.battery].name
+  "{near.clinic} ({near.distance} km) takes {battery}, the only battery fit for "
+    + "{far.clinic} ({far.distance} km) at {clock.text(found.wanted_at)}. "
+    + "It isn't full again until {clock.text(short.recharged_at)}."
+}
+
+// One flight's part in a swap.
+pub fn change(base: Base, was: Flight, wanted: Change) -> Text {
+  (from, to) = (was.pairing, wanted.pairing)
+  var parts = List<Text>()
+  if wanted.slot != was.slot {
+    launch = base.settings.launch_time(wanted.slot)
+    parts.push("moves from {clock.text(was.launches_at)} to {clock.text(launch)}")
+  }
+
+  if to.aircraft != from.aircraft { parts.push("flies on {base.aircraft[to.aircraft].name}") }
+  if to.battery != from.battery {
+    parts.push(
+      "takes {base.batteries[to.battery].name} in place of {base.batteries[from.battery].name}"
+    )
+  }
+
+  "{base.parcels[to.parcel].clinic} {parts.join(" and ")}"
 }
 
 expect [2000, 1200, 1250, 5].map(kilograms) == ["2.0 kg", "1.2 kg", "1.25 kg", "0.005 kg"]

@@ -12,7 +12,7 @@ import ./plan { Pairing, Plan }
 pub data Change { slot: Int, pairing: Pairing }
 pub data Swap { changes: List<Change> }
 
-pub fn Swap.applied_to(self, plan: Plan) -> Plan {
+pub fn Swap.applied_to(self, take plan: Plan) -> Plan {
   var changed = plan
   for change in @changes { changed = changed.filling(change.slot, change.pairing) }
 

@@ -1,0 +1,82 @@
+// The board's warnings, each with a swap that would clear it.
+import icons { Icon }
+import widgets/toasts
+import ../board
+import ../rules/forecast { flight_of }
+import ../rules/parcel { ParcelId }
+import ../rules/suggestions { suggest }
+import ../troubles { Trouble, troubles }
+import ../words
+
+// Each card searches for a swap, and a gale can hold every flight at once.
+const shown_at_first = 3
+
+pub view Attention() {
+  var shows_all = false
+  live all = troubles(board.base, board.flights, board.battery_clashes)
+  live shown = if @shows_all { @all.size } else { min(@all.size, shown_at_first) }
+
+  <section class="panel attention" aria-label="Needs attention" tabindex="-1">
+    <header><h2>"Needs attention"</h2></header>
+    if @all.is_empty() {
+      <p class="calm">
+        <Icon name={icons.circle_check}/>"No flight is held, and no long trip has lost its battery."
+      </p>
+    }
+    for trouble in @all[..@shown] { <TroubleCard trouble={trouble}/> }
+    if @all.size > shown_at_first {
+      <button class="link" on.click={@shows_all = not @shows_all}>
+        if @shows_all { "Show fewer" } else { "Show {@all.size - @shown} more" }
+      </button>
+    }
+  </section>
+}
+
+view TroubleCard(trouble: Trouble) {
+  <article class="trouble">
+    <header>
+      <h3>{trouble.title}</h3>
+      if trouble.is_urgent { <span class="badge urgent">"Urgent"</span> }
+    </header>
+    if not trouble.holds.is_empty() { <p class="reason">{trouble.holds}</p> }
+    for index, clash in trouble.clashes key index {
+      <p class="clash"><Icon name={icons.triangle_alert}/>{clash}</p>
+    }
+    <Suggestion parcel={trouble.parcel}/>
+  </article>
+}
+
+view Suggestion(parcel: ParcelId) {
+  live swap = suggest(board.base, board.plan, parcel)
+  live steps = (@swap?.changes else []).filter_map(change => {
+    some(words.change(board.base, try flight_of(board.flights, change.pairing.parcel), change))
+  })
+
+  fn accept() {
+    chosen = @swap else return
+    toasts.show("{@steps.join(". ")}.", kind: :success)
+    board.change(day => day.plan = chosen.applied_to(day.plan))
+  }
+
+  clinic = board.base.parcels.get(parcel)?.clinic else return
+
+  if @swap is none {
+    <p class="muted no-swap">
+      "No swap was found that clears this without holding another flight or delaying an urgent parcel."
+    </p>
+  } else {
+    <div class="swap">
+      <ul>
+        for index, step in @steps key index { <li>{step}</li> }
+      </ul>
+      // The second click of a double click would land on the next card's button.
+      <button
+        class="small"
+        aria-label="Swap for {clinic}"
+        on.click={if event.click_count < 2 { accept() }}
+      >
+        <Icon name={icons.arrow_left_right}/>"Swap"
+      </button>
+    </div>
+  }
+}
