@@ -29,6 +29,8 @@ main { display: grid; grid-template-columns: minmax(0, 1fr); gap: 0.9rem; paddin
 .beside { display: grid; grid-template-columns: minmax(0, 1fr) 24rem; gap: 0.9rem }
 .rail { display: grid; grid-template-columns: minmax(0, 1fr); gap: 0.9rem; align-content: start }
 
+footer .aside { margin-inline-end: auto }
+
 .clash { display: flex; gap: 0.45rem; margin: 0; padding: 0.45rem 0.6rem; border-radius: var(--radius); background: var(--warning-soft) }
 .clash svg { flex: none; margin-top: 0.15rem; color: var(--warning) }
 

@@ -4,6 +4,7 @@ import widgets/toasts
 import widgets/tooltips
 import ./board
 import ./views/attention { Attention }
+import ./views/pairing { PairingDialog }
 import ./views/slots { Slots }
 import ./views/summary { Summary }
 
@@ -53,6 +54,7 @@ view Page() {
         <div class="rail"><Attention/></div>
       </div>
     </main>
+    <PairingDialog/>
     <toasts.ToastList/>
     <tooltips.Tooltips/>
   </div>

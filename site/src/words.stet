@@ -46,6 +46,17 @@ fn hold_reason(base: Base, flight: Flight, hold: Hold) -> Text {
   }
 }
 
+pub fn brief_hold(hold: Hold) -> Text {
+  match hold {
+    :below_reserve => "Too weak"
+    :battery_busy(until) | :aircraft_busy(until) => "Busy until {clock.text(until)}"
+    :not_packed(until) => "Packed at {clock.text(until)}"
+    :too_heavy => "Too heavy for it"
+    :too_windy => "Too windy for it"
+    :battery_out_of_service | :aircraft_out_of_service => "Out of service"
+  }
+}
+
 pub fn clash(base: Base, short: Flight, found: Clash) -> Text {
   near = base.parcels[short.pairing.parcel]
   far = base.parcels[found.long_parcel]

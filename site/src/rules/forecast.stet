@@ -17,6 +17,16 @@ pub type Hold =
   | battery_out_of_service
   | aircraft_out_of_service
 
+pub type Cause = parcel | aircraft | battery
+
+pub fn Hold.cause(self) -> Cause {
+  match self {
+    :not_packed(_) => :parcel
+    :aircraft_busy(_) | :too_heavy | :too_windy | :aircraft_out_of_service => :aircraft
+    :below_reserve | :battery_busy(_) | :battery_out_of_service => :battery
+  }
+}
+
 pub data Flight {
   key slot: Int,
   pairing: Pairing,

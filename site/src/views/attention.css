@@ -10,4 +10,4 @@ h3 { font-size: inherit }
 
 .swap { display: flex; gap: 0.5rem; align-items: center; justify-content: space-between; padding: 0.45rem 0.6rem; border-radius: var(--radius); background: var(--selected) }
 .swap ul { padding: 0; list-style: none }
-.swap button { flex: none }
+.swap button { flex: none; border: 1px solid var(--ring); background: var(--card) }

@@ -10,6 +10,9 @@ ol { margin: 0; padding: 0; list-style: none }
 .captions, .flight { display: grid; grid-template-columns: var(--flight-columns); gap: 0.4rem 1rem; align-items: center }
 .captions { padding: 0 0.5rem 0.35rem 3.5rem; font-size: 0.75rem; color: var(--muted-foreground) }
 .flight { width: 100%; padding: 0.4rem 0.5rem; border-radius: var(--radius) }
+.fill { display: flex; justify-content: start; gap: 0.3rem; align-items: center; padding: 0.35rem 0.5rem; border-radius: var(--radius); color: var(--muted-foreground) }
+.flight:hover, .fill:hover { background: var(--selected) }
+.wanted { margin-inline-start: 0.3rem; color: var(--warning-mark) }
 .held { background: var(--destructive-soft) }
 .part { display: grid; min-width: 0 }
 .aircraft, .battery { overflow: hidden; text-overflow: ellipsis; white-space: nowrap }

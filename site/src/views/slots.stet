@@ -1,8 +1,12 @@
 // The launch slots, each with its flight.
+import icons { Icon }
 import ../board
 import ../rules/clock
 import ../rules/forecast { Flight, flight_in }
 import ./labels { ParcelLabel, ReturnGauge }
+import ./pairing
+
+const wanted = "A longer trip needs this battery"
 
 pub view Slots() {
   <section class="panel slots" aria-label="Launch slots">
@@ -15,9 +19,20 @@ pub view Slots() {
     </div>
     <ol>
       for slot in 0..board.plan.slots.size {
+        launch = clock.text(board.base.settings.launch_time(slot))
         <li class="slot">
-          <span class="launch">{clock.text(board.base.settings.launch_time(slot))}</span>
-          if flight_in(board.flights, slot) is some(flight) { <FlightRow flight={flight}/> }
+          <span class="launch">{launch}</span>
+          if flight_in(board.flights, slot) is some(flight) {
+            <FlightRow flight={flight}/>
+          } else {
+            <button
+              class="plain fill"
+              aria-label="Fill the {launch} slot"
+              on.click={pairing.open(slot)}
+            >
+              <Icon name={icons.plus}/>"Fill"
+            </button>
+          }
         </li>
       }
     </ol>
@@ -29,7 +44,11 @@ view FlightRow(flight: Flight) {
   aircraft = board.base.aircraft.get(flight.pairing.aircraft) else return
   battery = board.base.batteries.get(flight.pairing.battery) else return
 
-  <div class="flight" class.held={not flight.is_ready()}>
+  <button
+    class="plain flight"
+    class.held={not flight.is_ready()}
+    on.click={pairing.open(flight.slot)}
+  >
     <ParcelLabel parcel={parcel}/>
     <span class="part">
       <span class="aircraft">{aircraft.name}</span>
@@ -38,7 +57,14 @@ view FlightRow(flight: Flight) {
       }
     </span>
     <span class="part">
-      <span class="battery">{battery.name}</span>
+      <span class="battery">
+        {battery.name}
+        if board.battery_clashes.any(clash => clash.slot == flight.slot) {
+          <span class="wanted" role="img" aria-label={wanted} data-tip={wanted}>
+            <Icon name={icons.triangle_alert}/>
+          </span>
+        }
+      </span>
       if flight.is_ready() {
         <small class="recharged">"full again {clock.text(flight.recharged_at)}"</small>
       }
@@ -52,5 +78,5 @@ view FlightRow(flight: Flight) {
         <span class="status danger verdict">"Held"</span>
       }
     </span>
-  </div>
+  </button>
 }

@@ -1,0 +1,186 @@
+// The dialog in which a slot gets its parcel, its aircraft and its battery.
+import icons { Icon }
+import widgets/dialog
+import ../board
+import ../rules/clock
+import ../rules/day { has_parts }
+import ../rules/forecast { Hold }
+import ../rules/parcel { ParcelId }
+import ../rules/plan { Pairing }
+import ../rules/preview { Preview, first_choice, preview }
+import ../words
+import ./labels { ParcelLabel, ReturnGauge }
+
+var open_slot: Int? = none
+var draft: Pairing? = none
+
+pub fn open(slot: Int) {
+  @open_slot = slot
+  @draft = board.plan.slots[slot]
+  if @draft is not none { return }
+
+  launch = board.base.settings.launch_time(slot)
+  packed = board.waiting.first_where(id => (board.base.parcels[id].packed_at else 0) <= launch)
+  choose_parcel(slot, packed else board.waiting.first() else return)
+}
+
+fn choose_parcel(slot: Int, parcel: ParcelId) {
+  @draft = first_choice(board.base, board.plan, slot, parcel)
+}
+
+fn save(slot: Int, pairing: Pairing) {
+  @open_slot = none
+  board.change(day => day.plan = day.plan.filling(slot, pairing))
+}
+
+fn take_off(parcel: ParcelId) {
+  @open_slot = none
+  board.change(day => day.take_off_board(parcel))
+}
+
+pub view PairingDialog() {
+  // Another tab may remove the slot, or a part of the draft, while this is open.
+  if @open_slot is some(slot) and slot < board.plan.slots.size {
+    title = "The {clock.text(board.base.settings.launch_time(slot))} launch"
+    <dialog.Dialog class="pairing" aria-label={title} on.close={@open_slot = none}>
+      <h2>{title}</h2>
+      if @draft is some(pairing) and has_parts(board.base, pairing) {
+        <PairingForm slot={slot} pairing={pairing}/>
+      } else {
+        <p>
+          "A launch needs a waiting parcel, an aircraft and a battery. Add what's missing first."
+        </p>
+        <footer><button on.click={@open_slot = none}>"Close"</button></footer>
+      }
+    </dialog.Dialog>
+  }
+}
+
+view PairingForm(slot: Int, pairing: Pairing) {
+  live outcome = preview(board.base, board.plan, slot, pairing)
+
+  <form on.submit={save(slot, pairing)}>
+    <div class="choices">
+      <ParcelChoices slot={slot} pairing={pairing}/>
+      <AircraftChoices slot={slot} pairing={pairing}/>
+      <BatteryChoices slot={slot} pairing={pairing}/>
+    </div>
+    <Verdict outcome={@outcome}/>
+    <footer>
+      if board.plan.slots[slot] is some(saved) {
+        <button type="button" class="ghost aside" on.click={take_off(saved.parcel)}>
+          "Empty the slot"
+        </button>
+      }
+      <button type="button" on.click={@open_slot = none}>"Cancel"</button>
+      <button class="primary">
+        if @outcome.flight.is_ready() { "Save" } else { "Save as held" }
+      </button>
+    </footer>
+  </form>
+}
+
+view ParcelChoices(slot: Int, pairing: Pairing) {
+  <fieldset class="parcels">
+    <legend>"Parcel"</legend>
+    for id, parcel in board.base.parcels {
+      if (board.plan.slot_of(id) else slot) != slot { continue }
+      <label class="choice">
+        <input
+          type="radio"
+          name="parcel"
+          checked={id == pairing.parcel}
+          on.change={choose_parcel(slot, id)}
+        />
+        <ParcelLabel parcel={parcel}/>
+      </label>
+    }
+  </fieldset>
+}
+
+view AircraftChoices(slot: Int, pairing: Pairing) {
+  <fieldset class="fleet">
+    <legend>"Aircraft"</legend>
+    for id, aircraft in board.base.aircraft {
+      option = Pairing { ..pairing, aircraft: id }
+      outcome = preview(board.base, board.plan, slot, option)
+      <label class="choice">
+        <input
+          type="radio"
+          name="aircraft"
+          checked={option == pairing}
+          on.change={@draft = option}
+        />
+        <span class="about">
+          <strong>{aircraft.name}</strong>
+          <Note
+            holds={outcome.flight.holds.filter(hold => hold.cause() == :aircraft)}
+            is_needed_later={outcome.is_aircraft_needed_later()}
+            otherwise="Free"
+          />
+        </span>
+      </label>
+    }
+  </fieldset>
+}
+
+view BatteryChoices(slot: Int, pairing: Pairing) {
+  <fieldset class="batteries">
+    <legend>"Battery, and its charge on return"</legend>
+    for id, battery in board.base.batteries {
+      option = Pairing { ..pairing, battery: id }
+      outcome = preview(board.base, board.plan, slot, option)
+      <label class="choice">
+        <input type="radio" name="battery" checked={option == pairing} on.change={@draft = option}/>
+        <span class="about">
+          <strong>{battery.name}</strong>
+          <Note
+            holds={outcome.flight.holds.filter(hold => hold.cause() == :battery)}
+            is_needed_later={outcome.is_battery_needed_later()}
+            otherwise="Full"
+          />
+        </span>
+        <ReturnGauge flight={outcome.flight} reserve={board.base.settings.reserve}/>
+      </label>
+    }
+  </fieldset>
+}
+
+view Note(holds: List<Hold>, is_needed_later: Bool, otherwise: Str) {
+  if holds.first() is some(hold) {
+    <small class="note bad">{words.brief_hold(hold)}</small>
+  } else if is_needed_later {
+    <small class="note risky">"Needed later"</small>
+  } else {
+    <small class="note">{otherwise}</small>
+  }
+}
+
+view Verdict(outcome: Preview) {
+  flight = outcome.flight
+
+  <div class="findings" aria-live="polite">
+    <p class="outcome" class.held={not flight.is_ready()}>
+      if flight.is_ready() {
+        <strong>"Ready. "</strong>
+        "It arrives at {clock.text(flight.delivers_at)} and lands at {clock.text(flight.lands_at)}. "
+        "The battery is cool at {clock.text(flight.cooled_at)} "
+        "and full at {clock.text(flight.recharged_at)}."
+      } else {
+        <strong>"Held. "</strong>
+        {words.holds(board.base, flight)}
+      }
+    </p>
+    for clash in outcome.clashes key clash.long_parcel {
+      <p class="clash">
+        <Icon name={icons.triangle_alert}/>{words.clash(board.base, flight, clash)}
+      </p>
+    }
+    for held in outcome.newly_held {
+      <p class="clash">
+        <Icon name={icons.triangle_alert}/>
+        "This would hold the {clock.text(held.launches_at)} flight. {words.holds(board.base, held)}"
+      </p>
+    }
+  </div>
+}

@@ -1,0 +1,71 @@
+import test_tabs { BrowserTab, css, open_tab }
+
+with test_tabs
+
+fn choose(tab: BrowserTab, group: Str, place: Int) {
+  tab.click(css("dialog .{group} label:nth-of-type({place}) input"))
+}
+
+fn chosen(tab: BrowserTab) -> List<Text> {
+  tab.texts(css(".choice:has(:checked) :is(.clinic, .about strong)"))
+}
+
+test "an empty slot opens with a good pairing, and shows how every other choice would do" {
+  tab = open_tab("/")
+  tab.click("Fill the 08:00 slot")
+  expect tab.texts(css("dialog .clinic")) == ["Muhororo", "Kaduha", "Gisenyi"]
+  expect chosen(tab) == ["Muhororo", "Inuma", "B2"]
+  expect tab.texts(css(".fleet .note")) == ["Free", "Needed later", "Free", "Busy until 08:43"]
+  expect tab.texts(css(".batteries .note")) == [
+    "Busy until 08:13", "Full", "Busy until 09:33", "Needed later", "Busy until 08:17",
+    "Needed later",
+  ]
+  expect tab.texts(css(".batteries .return-charge")).join(" ")
+    == "80.1% 76.3% 75.0% 72.6% 68.6% 59.5%"
+  expect tab.texts(css(".findings p")) == [
+    "Ready. It arrives at 08:11 and lands at 08:25. The battery is cool at 08:40 and full at 08:56.",
+  ]
+  tab.click("Save")
+  expect tab.texts(css(".slot:nth-child(5) :is(.clinic, .aircraft, .battery, .verdict)"))
+    == ["Muhororo", "Inuma", "B2", "Ready"]
+}
+
+test "a choice that would hold a later flight says so, and Cancel forgets it" {
+  tab = open_tab("/")
+  tab.click("Fill the 08:00 slot")
+  choose(tab, "batteries", 6)
+  expect tab.texts(css("dialog .clash"))
+    == ["This would hold the 08:45 flight. B6 isn't cooled and charged until 08:56."]
+  tab.click("Cancel")
+  expect tab.is_disabled("Undo")
+  tab.click("Fill the 08:00 slot")
+  expect chosen(tab) == ["Muhororo", "Inuma", "B2"]
+}
+
+test "a pairing that can't fly is saved as held" {
+  tab = open_tab("/")
+  tab.click("Fill the 08:00 slot")
+  choose(tab, "parcels", 2)
+  choose(tab, "fleet", 3)
+  expect tab.texts(css(".findings p")) == ["Held. Umusambi carries at most 2.5 kg."]
+  tab.click("Save as held")
+  expect tab.texts(css(".slot:nth-child(5) :is(.clinic, .verdict)")) == ["Kaduha", "Held"]
+}
+
+test "a short trip's warning goes when it's given a weaker battery" {
+  tab = open_tab("/")
+  expect tab.texts(css(".slot:has(.wanted) .clinic")) == ["Gitwe"]
+  tab.click(css(".slot:nth-child(2) .flight"))
+  expect tab.has_text(css("dialog .clash"), "takes B1, the only battery fit for Kibogora")
+  choose(tab, "batteries", 6)
+  expect tab.count(css("dialog .clash")) == 0
+  tab.click("Save")
+  expect tab.count(css(".wanted")) == 0
+}
+
+test "a slot can be emptied" {
+  tab = open_tab("/")
+  tab.click(css(".slot:nth-child(1) .flight"))
+  tab.click("Empty the slot")
+  expect tab.is_visible("Fill the 07:00 slot")
+}
