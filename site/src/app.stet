@@ -7,6 +7,7 @@ import ./views/attention { Attention }
 import ./views/pairing { PairingDialog }
 import ./views/slots { Slots }
 import ./views/summary { Summary }
+import ./views/waiting { Waiting }
 
 type Step = back | forward
 
@@ -51,7 +52,7 @@ view Page() {
       <div class="overview"><Summary/></div>
       <div class="beside">
         <Slots/>
-        <div class="rail"><Attention/></div>
+        <div class="rail"><Attention/><Waiting/></div>
       </div>
     </main>
     <PairingDialog/>

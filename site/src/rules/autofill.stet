@@ -1,7 +1,7 @@
 // Puts waiting parcels in empty slots.
 import ./base { Base }
 import ./fairness { keeps_urgent_chances }
-import ./forecast { forecast }
+import ./forecast { Flight, forecast }
 import ./openings { best_opening }
 import ./parcel { ParcelId }
 import ./plan { Plan }
@@ -14,21 +14,24 @@ pub fn waiting_parcels(base: Base, plan: Plan) -> List<ParcelId> {
     .sorted_by(id => (not base.parcels[id].is_urgent, -base.parcels[id].distance))
 }
 
-pub fn fill_empty_slots(base: Base, plan: Plan) -> Plan {
+pub fn fill_empty_slots(base: Base, take plan: Plan) -> Plan {
+  waiting = waiting_parcels(base, plan)
   var filled = plan
-  for parcel in waiting_parcels(base, plan) {
-    if in_first_opening(base, filled, parcel) is some(fuller) { filled = fuller }
+  for parcel in waiting {
+    flight = first_opening(base, filled, parcel) else continue
+    filled = filled.filling(flight.slot, flight.pairing)
   }
 
   filled
 }
 
-fn in_first_opening(base: Base, plan: Plan, parcel: ParcelId) -> Plan? {
+// A routine parcel passes over any opening that would delay an urgent one.
+pub fn first_opening(base: Base, plan: Plan, parcel: ParcelId) -> Flight? {
   flights = forecast(base, plan)
   for slot in plan.slots_open_to(parcel) {
     flight = best_opening(base, flights, slot, parcel) else continue
     fuller = plan.filling(slot, flight.pairing)
-    if flight.is_urgent or keeps_urgent_chances(base, plan, fuller) { return fuller }
+    if flight.is_urgent or keeps_urgent_chances(base, plan, fuller) { return flight }
   }
 
   none

@@ -1,0 +1,61 @@
+// The parcels that have no slot yet.
+import icons { Icon }
+import widgets/toasts
+import ../board
+import ../rules/autofill { fill_empty_slots, first_opening }
+import ../rules/clock
+import ../rules/openings { soonest_delivery }
+import ../rules/parcel { Parcel, ParcelId }
+import ./labels { ParcelLabel }
+
+pub view Waiting() {
+  <section class="panel waiting" aria-label="Waiting parcels">
+    <header><h2>"Waiting for a slot"</h2></header>
+    <ul>
+      for id in board.waiting { <li><WaitingParcel id={id}/></li> }
+    </ul>
+    if board.waiting.is_empty() {
+      <p class="muted">"No parcel is waiting."</p>
+    } else {
+      <button class="primary autofill" on.click={fill_slots()}>
+        <Icon name={icons.wand_sparkles}/>"Fill empty slots"
+      </button>
+    }
+  </section>
+}
+
+view WaitingParcel(id: ParcelId) {
+  parcel = board.base.parcels.get(id) else return
+
+  <div class="entry">
+    <ParcelLabel parcel={parcel}/>
+    if first_opening(board.base, board.plan, id) is some(flight) {
+      <small class="outlook">"Could arrive by {clock.text(flight.delivers_at)}"</small>
+    } else {
+      <small class="outlook stuck">{why_stuck(id, parcel)}</small>
+    }
+  </div>
+}
+
+fn why_stuck(id: ParcelId, parcel: Parcel) -> Text {
+  if soonest_delivery(board.base, board.plan, board.flights, id) is not none {
+    return "Would delay an urgent parcel"
+  }
+
+  energy = board.base.least_energy(parcel) else return "No aircraft can take it"
+  is_in_range = board.base.batteries.any((_, battery) => {
+    battery.is_in_service and board.base.settings.keeps_reserve(battery.capacity(), energy)
+  })
+
+  if is_in_range { "No empty slot will work" } else { "Beyond every battery's range" }
+}
+
+fn fill_slots() {
+  waiting_before = board.waiting.size
+  board.change(day => day.plan = fill_empty_slots(day.base, day.plan))
+  placed = waiting_before - board.waiting.size
+  toasts.show(
+    "Found a slot for {placed} of {waiting_before.with_noun("parcel", "parcels")}.",
+    kind: if placed == waiting_before { :success } else { :warning },
+  )
+}
