@@ -29,6 +29,7 @@ main { display: grid; grid-template-columns: minmax(0, 1fr); gap: 0.9rem; paddin
 .beside { display: grid; grid-template-columns: minmax(0, 1fr) 24rem; gap: 0.9rem }
 .rail { display: grid; grid-template-columns: minmax(0, 1fr); gap: 0.9rem; align-content: start }
 
+.fields { display: grid; grid-template-columns: repeat(auto-fit, minmax(11rem, 1fr)); gap: 0.9rem; align-items: start }
 footer .aside { margin-inline-end: auto }
 
 .clash { display: flex; gap: 0.45rem; margin: 0; padding: 0.45rem 0.6rem; border-radius: var(--radius); background: var(--warning-soft) }

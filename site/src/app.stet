@@ -5,6 +5,7 @@ import widgets/tooltips
 import ./board
 import ./views/attention { Attention }
 import ./views/pairing { PairingDialog }
+import ./views/parcel_form { ParcelDialog }
 import ./views/slots { Slots }
 import ./views/summary { Summary }
 import ./views/waiting { Waiting }
@@ -56,6 +57,7 @@ view Page() {
       </div>
     </main>
     <PairingDialog/>
+    <ParcelDialog/>
     <toasts.ToastList/>
     <tooltips.Tooltips/>
   </div>

@@ -7,10 +7,16 @@ import ../rules/clock
 import ../rules/openings { soonest_delivery }
 import ../rules/parcel { Parcel, ParcelId }
 import ./labels { ParcelLabel }
+import ./parcel_form
 
 pub view Waiting() {
   <section class="panel waiting" aria-label="Waiting parcels">
-    <header><h2>"Waiting for a slot"</h2></header>
+    <header>
+      <h2>"Waiting for a slot"</h2>
+      <button class="small" on.click={parcel_form.open(none)}>
+        <Icon name={icons.plus}/>"Add a parcel"
+      </button>
+    </header>
     <ul>
       for id in board.waiting { <li><WaitingParcel id={id}/></li> }
     </ul>
@@ -27,14 +33,14 @@ pub view Waiting() {
 view WaitingParcel(id: ParcelId) {
   parcel = board.base.parcels.get(id) else return
 
-  <div class="entry">
+  <button class="plain entry" on.click={parcel_form.open(id)}>
     <ParcelLabel parcel={parcel}/>
     if first_opening(board.base, board.plan, id) is some(flight) {
       <small class="outlook">"Could arrive by {clock.text(flight.delivers_at)}"</small>
     } else {
       <small class="outlook stuck">{why_stuck(id, parcel)}</small>
     }
-  </div>
+  </button>
 }
 
 fn why_stuck(id: ParcelId, parcel: Parcel) -> Text {

@@ -1,0 +1,32 @@
+// What the page's forms have in common.
+import widgets/dialog
+import ../rules/parcel { Grams }
+
+pub type Kilograms = Decimal(3)
+pub type Weight = Kilograms where 0.001 <= it <= 20, "Enter a weight of up to 20 kg."
+
+pub fn to_weight(grams: Grams) -> Weight { Kilograms.units(grams) }
+
+// A stray click outside this dialog doesn't close it, so it can't lose what has been typed.
+pub view FormDialog(
+  title: Str,
+  can_remove: Bool = false,
+  children: view(),
+  on.save,
+  on.remove,
+  on.close,
+) {
+  <dialog.AlertDialog aria-label={title} on.close={on.close()}>
+    <h2>{title}</h2>
+    <form on.submit={on.save()}>
+      <div class="fields">children()</div>
+      <footer>
+        if can_remove {
+          <button type="button" class="ghost aside" on.click={on.remove()}>"Remove"</button>
+        }
+        <button type="button" on.click={on.close()}>"Cancel"</button>
+        <button class="primary">"Save"</button>
+      </footer>
+    </form>
+  </dialog.AlertDialog>
+}
