@@ -29,6 +29,10 @@ main { display: grid; grid-template-columns: minmax(0, 1fr); gap: 0.9rem; paddin
 .beside { display: grid; grid-template-columns: minmax(0, 1fr) 24rem; gap: 0.9rem }
 .rail { display: grid; grid-template-columns: minmax(0, 1fr); gap: 0.9rem; align-content: start }
 
+.panel .sortable { gap: 0; min-width: 0 }
+.panel .sortable-row { gap: 0; padding: 0; border: 0 }
+.waiting .sortable { min-height: 0.5rem }
+
 .fields { display: grid; grid-template-columns: repeat(auto-fit, minmax(11rem, 1fr)); gap: 0.9rem; align-items: start }
 footer .aside { margin-inline-end: auto }
 

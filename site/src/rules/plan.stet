@@ -62,7 +62,7 @@ pub fn Plan.filling(self, slot: Int, pairing: Pairing) -> Plan {
 }
 
 pub fn Plan.exchanging(self, first: Int, second: Int) -> Plan {
-  var slots = @slots
+  var slots = copy @slots
   slots.swap(first, second)
   Plan { slots }
 }

@@ -6,14 +6,21 @@ import ./openings { best_opening }
 import ./parcel { ParcelId }
 import ./plan { Pairing, Plan }
 
-pub data Preview { flight: Flight, clashes: List<Clash>, newly_held: List<Flight> }
+pub data Preview {
+  flight: Flight,
+  clashes: List<Clash>,
+  newly_held: List<Flight>,
+  displaced: ParcelId?,
+}
 
 pub fn preview(base: Base, plan: Plan, slot: Int, pairing: Pairing) -> Preview {
   before = forecast(base, plan)
   after = forecast(base, plan.filling(slot, pairing))
+  occupant = plan.slots[slot]?.parcel
   Preview {
     flight: flight_in(after, slot) else panic("the slot has just been filled"),
     clashes: clashes(base, after).filter(clash => clash.slot == slot),
+    displaced: if occupant == pairing.parcel { none } else { occupant },
     newly_held: after.filter(other => {
       other.slot != slot
         and not other.is_ready()

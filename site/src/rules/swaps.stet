@@ -12,8 +12,8 @@ import ./plan { Pairing, Plan }
 pub data Change { slot: Int, pairing: Pairing }
 pub data Swap { changes: List<Change> }
 
-pub fn Swap.applied_to(self, take plan: Plan) -> Plan {
-  var changed = plan
+pub fn Swap.applied_to(self, plan: Plan) -> Plan {
+  var changed = copy plan
   for change in @changes { changed = changed.filling(change.slot, change.pairing) }
 
   changed

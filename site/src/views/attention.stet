@@ -7,6 +7,7 @@ import ../rules/parcel { ParcelId }
 import ../rules/suggestions { suggest }
 import ../troubles { Trouble, troubles }
 import ../words
+import ./labels { Warning }
 
 // Each card searches for a swap, and a gale can hold every flight at once.
 const shown_at_first = 3
@@ -40,7 +41,7 @@ view TroubleCard(trouble: Trouble) {
     </header>
     if not trouble.holds.is_empty() { <p class="reason">{trouble.holds}</p> }
     for index, clash in trouble.clashes key index {
-      <p class="clash"><Icon name={icons.triangle_alert}/>{clash}</p>
+      <Warning>{clash}</Warning>
     }
     <Suggestion parcel={trouble.parcel}/>
   </article>

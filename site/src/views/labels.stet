@@ -1,4 +1,5 @@
 // Small pieces that several parts of the page draw.
+import icons { Icon }
 import ../rules/forecast { Flight }
 import ../rules/parcel { Parcel }
 import ../words
@@ -11,6 +12,10 @@ pub view ParcelLabel(parcel: Parcel) {
     </span>
     <small class="details">{words.parcel_details(parcel)}</small>
   </span>
+}
+
+pub view Warning(children: view()) {
+  <p class="clash"><Icon name={icons.triangle_alert}/>children()</p>
 }
 
 // The charge that a flight comes home with, as a bar that has a mark at the reserve.

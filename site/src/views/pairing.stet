@@ -1,5 +1,4 @@
 // The dialog in which a slot gets its parcel, its aircraft and its battery.
-import icons { Icon }
 import widgets/dialog
 import ../board
 import ../rules/clock
@@ -9,7 +8,7 @@ import ../rules/parcel { ParcelId }
 import ../rules/plan { Pairing }
 import ../rules/preview { Preview, first_choice, preview }
 import ../words
-import ./labels { ParcelLabel, ReturnGauge }
+import ./labels { ParcelLabel, ReturnGauge, Warning }
 
 var open_slot: Int? = none
 var draft: Pairing? = none
@@ -22,6 +21,11 @@ pub fn open(slot: Int) {
   launch = board.base.settings.launch_time(slot)
   packed = board.waiting.first_where(id => (board.base.parcels[id].packed_at else 0) <= launch)
   choose_parcel(slot, packed else board.waiting.first() else return)
+}
+
+pub fn open_with(slot: Int, parcel: ParcelId) {
+  @open_slot = slot
+  choose_parcel(slot, parcel)
 }
 
 fn choose_parcel(slot: Int, parcel: ParcelId) {
@@ -171,16 +175,16 @@ view Verdict(outcome: Preview) {
         {words.holds(board.base, flight)}
       }
     </p>
+    if outcome.displaced is some(id) {
+      <Warning>"The parcel for {board.base.parcels[id].clinic} would go back to waiting."</Warning>
+    }
     for clash in outcome.clashes key clash.long_parcel {
-      <p class="clash">
-        <Icon name={icons.triangle_alert}/>{words.clash(board.base, flight, clash)}
-      </p>
+      <Warning>{words.clash(board.base, flight, clash)}</Warning>
     }
     for held in outcome.newly_held {
-      <p class="clash">
-        <Icon name={icons.triangle_alert}/>
+      <Warning>
         "This would hold the {clock.text(held.launches_at)} flight. {words.holds(board.base, held)}"
-      </p>
+      </Warning>
     }
   </div>
 }

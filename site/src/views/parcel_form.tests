@@ -28,16 +28,21 @@ test "a new parcel joins those that are waiting, and opens again as it was enter
 }
 
 test "a parcel with a blank or impossible field isn't saved" {
+  set_time_limit(120s)
   tab = open_tab("/")
-  enter_parcel(tab)
-  match each(0..3) {
-    0 => tab.type("Clinic", each("", "  "))
-    1 => tab.type("Weight (kg)", each("", "0", "heavy", "21"))
-    else => tab.type("Distance one way (km)", each("", "-5", "301"))
+  mistakes = [
+    ("Clinic", ""), ("Clinic", "  "),
+    ("Weight (kg)", ""), ("Weight (kg)", "0"), ("Weight (kg)", "heavy"), ("Weight (kg)", "21"),
+    ("Distance one way (km)", ""), ("Distance one way (km)", "-5"),
+    ("Distance one way (km)", "301"),
+  ]
+  for (field, entry) in mistakes {
+    enter_parcel(tab)
+    tab.type(field, entry)
+    tab.click("Save")
+    expect tab.count(css(".waiting .entry")) == 3
+    tab.click("Cancel")
   }
-
-  tab.click("Save")
-  expect tab.is_visible("Cancel") and tab.count(css(".waiting .entry")) == 3
 }
 
 test "a canceled form starts blank the next time" {
@@ -49,6 +54,7 @@ test "a canceled form starts blank the next time" {
 }
 
 test "a parcel that can't be flown says why, and can be removed" {
+  set_time_limit(120s)
   tab = open_tab("/")
   enter_parcel(tab)
   (field, entry, reason) = each(

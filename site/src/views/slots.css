@@ -1,25 +1,35 @@
 .slots {
   container-type: inline-size;
+  --flight-height: 3.6rem;
   --flight-columns: minmax(0, 1fr) 5.5rem 6.5rem 9rem 5.5rem;
 }
 
 ol { margin: 0; padding: 0; list-style: none }
 .slot { display: grid; grid-template-columns: 3rem minmax(0, 1fr); align-items: center; min-height: 2.25rem; margin: 0; border-top: 1px solid var(--border) }
+.berth, .fill { grid-area: 1 / 2 }
+
+/* A slot keeps its height during a drag. Otherwise the slots would shift under the pointer. */
+.berth { display: grid; grid-template: minmax(0, 1fr) / minmax(0, 1fr); height: var(--flight-height); min-height: 0; padding-block: 2px }
+.berth :global(li) { grid-area: 1 / 1; min-height: 0 }
+.vacant .berth { height: 2.5rem }
+.berth:has(:global(li + li)) { border-radius: var(--radius); outline: 2px solid var(--ring) }
+.slot:has(.flight) .fill { visibility: hidden }
 .launch { font-weight: 600; color: var(--muted-foreground) }
 
 .captions, .flight { display: grid; grid-template-columns: var(--flight-columns); gap: 0.4rem 1rem; align-items: center }
-.captions { padding: 0 0.5rem 0.35rem 3.5rem; font-size: 0.75rem; color: var(--muted-foreground) }
-.flight { width: 100%; padding: 0.4rem 0.5rem; border-radius: var(--radius) }
+.captions { padding: 0 0.5rem 0.35rem 5.5rem; font-size: 0.75rem; color: var(--muted-foreground) }
+.flight { flex: 1; min-width: 0; padding: 0.4rem 0.5rem; border-radius: var(--radius) }
 .fill { display: flex; justify-content: start; gap: 0.3rem; align-items: center; padding: 0.35rem 0.5rem; border-radius: var(--radius); color: var(--muted-foreground) }
 .flight:hover, .fill:hover { background: var(--selected) }
 .wanted { margin-inline-start: 0.3rem; color: var(--warning-mark) }
-.held { background: var(--destructive-soft) }
+.berth :global(li:has(.held)) { background: var(--destructive-soft) }
 .part { display: grid; min-width: 0 }
 .aircraft, .battery { overflow: hidden; text-overflow: ellipsis; white-space: nowrap }
 .outcome { justify-items: end; text-align: end }
 
 @container (width < 42rem) {
-  .captions { display: none }
+  .captions, .hint { display: none }
+  .slot { --flight-height: 8.75rem }
   .flight { grid-template-columns: 1fr 1fr }
   .flight > :global(.parcel) { grid-area: 1 / 1 / 2 / 3; padding-inline-end: 5.5rem }
   .flight > :global(.return) { grid-column: 1 / 3 }

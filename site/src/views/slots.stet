@@ -1,16 +1,22 @@
 // The launch slots, each with its flight.
 import icons { Icon }
+import extra/sortable
 import ../board
 import ../rules/clock
-import ../rules/forecast { Flight, flight_in }
+import ../rules/forecast { Flight, flight_in, flight_of }
+import ../rules/parcel { Parcel, ParcelId }
 import ./labels { ParcelLabel, ReturnGauge }
+import ./moving
 import ./pairing
 
 const wanted = "A longer trip needs this battery"
 
 pub view Slots() {
   <section class="panel slots" aria-label="Launch slots">
-    <header><h2>"Launch slots"</h2></header>
+    <header>
+      <h2>"Launch slots"</h2>
+      <small class="hint">"Click a flight to change it, or drag its handle to another slot."</small>
+    </header>
     <div class="captions" aria-hidden="true">
       <span>"Parcel"</span>
       <span>"Aircraft"</span>
@@ -18,29 +24,41 @@ pub view Slots() {
       <span>"Charge on return"</span>
     </div>
     <ol>
-      for slot in 0..board.plan.slots.size {
-        launch = clock.text(board.base.settings.launch_time(slot))
-        <li class="slot">
-          <span class="launch">{launch}</span>
-          if flight_in(board.flights, slot) is some(flight) {
-            <FlightRow flight={flight}/>
-          } else {
-            <button
-              class="plain fill"
-              aria-label="Fill the {launch} slot"
-              on.click={pairing.open(slot)}
-            >
-              <Icon name={icons.plus}/>"Fill"
-            </button>
-          }
-        </li>
-      }
+      for slot in 0..board.plan.slots.size { <Slot slot={slot}/> }
     </ol>
   </section>
 }
 
-view FlightRow(flight: Flight) {
-  parcel = board.base.parcels.get(flight.pairing.parcel) else return
+view Slot(slot: Size) {
+  launch = clock.text(board.base.settings.launch_time(slot))
+
+  is_empty = flight_in(board.flights, slot) is none
+
+  <li class="slot" class.vacant={is_empty}>
+    <span class="launch">{launch}</span>
+    <sortable.Column class="berth" board={moving.sorter} index={slot} label="The {launch} slot">
+      view row(id) { <Occupant id={id}/> }
+    </sortable.Column>
+    if is_empty {
+      <button class="plain fill" aria-label="Fill the {launch} slot" on.click={pairing.open(slot)}>
+        <Icon name={icons.plus}/>"Fill"
+      </button>
+    }
+  </li>
+}
+
+// A waiting parcel that's being dragged over a slot has no flight yet.
+view Occupant(id: ParcelId) {
+  parcel = board.base.parcels.get(id) else return
+
+  if flight_of(board.flights, id) is some(flight) {
+    <FlightRow flight={flight} parcel={parcel}/>
+  } else {
+    <div class="flight"><ParcelLabel parcel={parcel}/></div>
+  }
+}
+
+view FlightRow(flight: Flight, parcel: Parcel) {
   aircraft = board.base.aircraft.get(flight.pairing.aircraft) else return
   battery = board.base.batteries.get(flight.pairing.battery) else return
 

@@ -1,5 +1,6 @@
 // The parcels that have no slot yet.
 import icons { Icon }
+import extra/sortable
 import widgets/toasts
 import ../board
 import ../rules/autofill { fill_empty_slots, first_opening }
@@ -7,6 +8,7 @@ import ../rules/clock
 import ../rules/openings { soonest_delivery }
 import ../rules/parcel { Parcel, ParcelId }
 import ./labels { ParcelLabel }
+import ./moving
 import ./parcel_form
 
 pub view Waiting() {
@@ -17,9 +19,9 @@ pub view Waiting() {
         <Icon name={icons.plus}/>"Add a parcel"
       </button>
     </header>
-    <ul>
-      for id in board.waiting { <li><WaitingParcel id={id}/></li> }
-    </ul>
+    <sortable.Column board={moving.sorter} index={moving.waiting_list} label="Waiting for a slot">
+      view row(id) { <WaitingParcel id={id}/> }
+    </sortable.Column>
     if board.waiting.is_empty() {
       <p class="muted">"No parcel is waiting."</p>
     } else {
