@@ -9,6 +9,7 @@ import ./views/parcel_form { ParcelDialog }
 import ./views/slots { Slots }
 import ./views/summary { Summary }
 import ./views/waiting { Waiting }
+import ./views/wind_control { WindControl }
 
 type Step = back | forward
 
@@ -50,7 +51,7 @@ view Page() {
       </div>
     </header>
     <main>
-      <div class="overview"><Summary/></div>
+      <div class="overview"><Summary/><WindControl/></div>
       <div class="beside">
         <Slots/>
         <div class="rail"><Attention/><Waiting/></div>

@@ -6,11 +6,13 @@ import ./rules/clashes
 import ./rules/day { Day }
 import ./rules/forecast { forecast }
 import ./rules/sample
+import ./rules/wind { Wind }
 
 var history = undo.History<Day>.new(max_steps: 100)
+var was_wind_last = false
 
 // Undo is forgotten when another tab saves, since it would erase that tab's work.
-live saved = storage.slot("day", sample.morning(), on.outside_change: @history.clear())
+live saved = storage.slot("day", sample.morning(), on.outside_change: forget_history())
 
 pub live base = @saved.value.base
 pub live plan = @saved.value.plan
@@ -21,19 +23,38 @@ pub live battery_clashes = clashes.clashes(@base, @flights)
 pub live can_undo = @history.can_undo()
 pub live can_redo = @history.can_redo()
 
-// Every edit comes through here, and is one step for Undo.
+// Each change is saved at once, and is one step for Undo.
 pub fn change(make_change: fn(edit Day)) {
   var day = copy @saved.value
   @history.change(edit day, make_change)
-  @saved.set(day)
+  save(day)
+}
+
+// The slider sends every speed that it passes, so a run of changes to the wind is one step.
+pub fn set_wind(wind: Wind) {
+  if not @was_wind_last { @history.record(@saved.value) }
+  var day = copy @saved.value
+  day.base.wind = wind
+  save(day)
+  @was_wind_last = true
 }
 
 pub fn step_back() {
   var day = copy @saved.value
-  if @history.undo(edit day) { @saved.set(day) }
+  if @history.undo(edit day) { save(day) }
 }
 
 pub fn step_forward() {
   var day = copy @saved.value
-  if @history.redo(edit day) { @saved.set(day) }
+  if @history.redo(edit day) { save(day) }
+}
+
+fn save(day: Day) {
+  @saved.set(day)
+  @was_wind_last = false
+}
+
+fn forget_history() {
+  @history.clear()
+  @was_wind_last = false
 }
