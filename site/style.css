@@ -5,6 +5,10 @@
 :root {
   --font-size: 14px;
   --urgent: light-dark(#a21caf, #f0abfc);
+  --flying: light-dark(#6cb8e6, #1f6f9f);
+  --cooling: light-dark(#b6bfcc, #5a6475);
+  --charging: light-dark(#f7cd52, #b58a1b);
+  --full: light-dark(#d3f0dc, #1d4631);
   --gutter: max(clamp(0.5rem, 2vw, 1.5rem), (100% - 88rem) / 2);
 }
 

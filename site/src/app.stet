@@ -8,6 +8,7 @@ import ./views/pairing { PairingDialog }
 import ./views/parcel_form { ParcelDialog }
 import ./views/slots { Slots }
 import ./views/summary { Summary }
+import ./views/timeline { Timeline }
 import ./views/waiting { Waiting }
 import ./views/wind_control { WindControl }
 
@@ -52,6 +53,7 @@ view Page() {
     </header>
     <main>
       <div class="overview"><Summary/><WindControl/></div>
+      <div class="beside"><Timeline/></div>
       <div class="beside">
         <Slots/>
         <div class="rail"><Attention/><Waiting/></div>

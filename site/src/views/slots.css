@@ -13,13 +13,12 @@ ol { margin: 0; padding: 0; list-style: none }
 .berth :global(li) { grid-area: 1 / 1; min-height: 0 }
 .vacant .berth { height: 2.5rem }
 .berth:has(:global(li + li)) { border-radius: var(--radius); outline: 2px solid var(--ring) }
-.slot:has(.flight) .fill { visibility: hidden }
 .launch { font-weight: 600; color: var(--muted-foreground) }
 
 .captions, .flight { display: grid; grid-template-columns: var(--flight-columns); gap: 0.4rem 1rem; align-items: center }
 .captions { padding: 0 0.5rem 0.35rem 5.5rem; font-size: 0.75rem; color: var(--muted-foreground) }
 .flight { flex: 1; min-width: 0; padding: 0.4rem 0.5rem; border-radius: var(--radius) }
-.fill { display: flex; justify-content: start; gap: 0.3rem; align-items: center; padding: 0.35rem 0.5rem; border-radius: var(--radius); color: var(--muted-foreground) }
+.fill { position: relative; display: flex; justify-content: start; gap: 0.3rem; align-items: center; padding: 0.35rem 0.5rem; border-radius: var(--radius); color: var(--muted-foreground) }
 .flight:hover, .fill:hover { background: var(--selected) }
 .wanted { margin-inline-start: 0.3rem; color: var(--warning-mark) }
 .berth :global(li:has(.held)) { background: var(--destructive-soft) }

@@ -1,0 +1,72 @@
+// What a battery is doing at each minute of the day.
+import ./base { Base }
+import ./battery { BatteryId }
+import ./forecast { Flight }
+import ./parcel { ParcelId }
+
+pub type Phase = flying | cooling | charging
+
+// The charges are in tenths of a percent. Between its spans, a battery is full.
+pub data Span {
+  phase: Phase,
+  key from: Int,
+  until: Int,
+  first_charge: Int,
+  last_charge: Int,
+  parcel: ParcelId? = none,
+}
+
+const full = 1000
+
+pub fn spans(base: Base, flights: [Flight], id: BatteryId) -> List<Span> {
+  battery = base.batteries.get(id) else return []
+  if not battery.is_in_service { return [] }
+  top_up = Span {
+    phase: :charging,
+    from: base.settings.first_launch,
+    until: base.first_full_at(battery),
+    first_charge: battery.opening_charge * 10,
+    last_charge: full,
+  }
+
+  flown = flights.filter(flight => flight.is_ready() and flight.pairing.battery == id)
+  ([top_up] + flown.flat_map(spans_of)).filter(span => span.from < span.until)
+}
+
+fn spans_of(flight: Flight) -> List<Span> {
+  left = flight.return_charge()
+  cooling = Span {
+    phase: :cooling,
+    from: flight.lands_at,
+    until: flight.cooled_at,
+    first_charge: left,
+    last_charge: left,
+  }
+
+  flying = Span {
+    phase: :flying,
+    from: flight.launches_at,
+    until: flight.lands_at,
+    first_charge: full,
+    last_charge: left,
+    parcel: flight.pairing.parcel,
+  }
+
+  charging = Span {
+    phase: :charging,
+    from: flight.cooled_at,
+    until: flight.recharged_at,
+    first_charge: left,
+    last_charge: full,
+  }
+
+  [flying, cooling, charging]
+}
+
+pub fn Span.covers(self, minute: Int) -> Bool { @from <= minute < @until }
+
+// The charge is taken to change evenly through a span.
+pub fn Span.percent_at(self, minute: Int) -> Int {
+  weighted = @first_charge * (@until - minute) + @last_charge * (minute - @from)
+  weighted / (@until - @from) / 10
+}

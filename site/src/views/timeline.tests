@@ -1,0 +1,54 @@
+import test_tabs { css, open_tab, wait }
+
+with test_tabs
+
+test "each battery says what it's doing at the chosen minute" {
+  tab = open_tab("/")
+  tab.type("Time of day", "450")
+  expect tab.texts(css(".now")) == ["07:30"]
+
+  // B1 is 15 of 26 minutes from 100% to 79.4%, and B4 is 30 of 37 minutes from 35% to 100%.
+  expect tab.texts(css(".doing"))
+    == ["88%, flying", "Full", "100%, flying", "87%, charging", "62%, flying", "Full"]
+  expect tab.texts(css(".until")) == ["until 07:41", "until 08:33", "until 07:37", "until 07:38"]
+  tab.type("Time of day", "461")
+  expect tab.texts(css(".doing"))[0] == "79%, cooling"
+  tab.type("Time of day", "493")
+  expect tab.texts(css(".doing"))[0] == "Full"
+}
+
+test "capacities wear down with each ready flight" {
+  tab = open_tab("/")
+  tab.type("Time of day", "420")
+  expect tab.texts(css(".capacity")) == [1176, 984, 936, 852, 744, 576].map(it => "{it} Wh")
+  tab.type("Time of day", "725")
+  expect tab.texts(css(".capacity")) == [1175, 984, 934, 851, 742, 575].map(it => "{it} Wh")
+}
+
+test "a flight is drawn in its battery's lane, at its times and down to its return charge" {
+  tab = open_tab("/")
+  expect tab.texts(css(".tick")) == ["07:00", "08:00", "09:00", "10:00", "11:00", "12:00"]
+  expect tab.texts(css(".lane:nth-of-type(3) .is-flying")) == ["Kibuye", "Shyira"]
+  expect tab.count(css(".lane:nth-of-type(2) .stretch")) == 0
+
+  // The timeline is 305 minutes long. Gitwe leaves 15 minutes in, and lands 264 before the end.
+  first_lane = ".lane:nth-of-type(1)"
+  place = tab.attribute(css("{first_lane} .is-flying"), "style") else ""
+  expect place.contains("left: 4.918") and place.contains("right: 86.557")
+  expect tab.attribute(css("{first_lane} .is-flying polygon"), "points")
+    == "0,0 1,206 1,1000 0,1000"
+  expect tab.attribute(css("{first_lane} .is-charging"), "aria-label") == "07:56 to 08:13: charging"
+}
+
+test "the day plays to its end, and then from its start" {
+  tab = open_tab("/")
+  tab.type("Time of day", "720")
+  tab.click("Play the day")
+  wait(1s)
+  expect tab.texts(css(".now")) == ["12:05"]
+  tab.click("Play the day")
+  wait(630ms)
+  tab.click("Pause")
+  wait(1s)
+  expect tab.texts(css(".now")) == ["07:10"]
+}
