@@ -6,6 +6,7 @@ import ./board
 import ./views/attention { Attention }
 import ./views/pairing { PairingDialog }
 import ./views/parcel_form { ParcelDialog }
+import ./views/range_map { RangeMap }
 import ./views/slots { Slots }
 import ./views/summary { Summary }
 import ./views/timeline { Timeline }
@@ -53,7 +54,7 @@ view Page() {
     </header>
     <main>
       <div class="overview"><Summary/><WindControl/></div>
-      <div class="beside"><Timeline/></div>
+      <div class="beside"><Timeline/><RangeMap/></div>
       <div class="beside">
         <Slots/>
         <div class="rail"><Attention/><Waiting/></div>

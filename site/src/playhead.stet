@@ -2,7 +2,7 @@
 import ./board
 
 // The page opens a little way in, when there are aircraft in the air to see.
-var minutes_in = 35
+var minutes_in = 22
 pub var is_playing = false
 
 pub live start: Int = board.base.settings.first_launch

@@ -4,13 +4,14 @@
 .is-flying { --phase: var(--flying) }
 .is-cooling { --phase: var(--cooling) }
 .is-charging { --phase: var(--charging) }
+.is-full { --phase: var(--full) }
 
-.legend { display: flex; gap: 0.9rem; margin: 0; padding: 0; list-style: none; font-size: 0.75rem; color: var(--muted-foreground) }
+.legend { display: flex; flex-wrap: wrap; gap: 0 0.9rem; margin: 0; padding: 0; list-style: none; font-size: 0.75rem; color: var(--muted-foreground) }
 .legend li { display: flex; gap: 0.3rem; align-items: center; margin: 0 }
 .legend li::before { content: ""; width: 0.7rem; height: 0.7rem; border-radius: 2px; background: var(--phase) }
 .legend .is-reserve::before { height: 0; border-top: 1px dashed var(--destructive) }
 
-.lane, .scrubber { display: grid; grid-template-columns: 3.6rem minmax(0, 1fr) 6.2rem; gap: 0.6rem; align-items: center }
+.lane, .scrubber { display: grid; grid-template-columns: 3.4rem minmax(0, 1fr) 6.2rem; gap: 1rem; align-items: center }
 .lane { flex: 1; min-height: 2rem; max-height: 4rem }
 .name, .state { display: grid; line-height: 1.15; white-space: nowrap }
 .name strong { overflow: hidden; text-overflow: ellipsis }

@@ -26,6 +26,7 @@ pub view Timeline() {
       <h2>"Batteries through the day"</h2>
       <ul class="legend">
         for phase in Phase.all { <li class="is-{phase.name}">{phase.name}</li> }
+        <li class="is-full">"full"</li>
         <li class="is-reserve">"{board.base.settings.reserve}% reserve"</li>
       </ul>
     </header>

@@ -1,0 +1,46 @@
+import test_tabs { BrowserTab, css, open_tab }
+
+with test_tabs
+
+fn number(tab: BrowserTab, selector: Str, name: Str) -> Text? {
+  (try (try tab.attribute(css(selector), name)).to_float()).to_fixed(1)
+}
+
+test "clinics are drawn by their distance and direction, and marked as served or held" {
+  tab = open_tab("/")
+  expect tab.texts(css(".stop.held text")) == ["Kibogora", "Kibilizi"]
+  expect tab.count(css(".stop.served")) == 7 and tab.count(css(".stop")) == 12
+
+  // Gisenyi is 68 km to the northwest, and the 80 km ring has a radius of 118.
+  expect number(tab, ".stop:last-of-type circle", "cx") == "-70.9"
+  expect number(tab, ".stop:last-of-type circle", "cy") == "-70.9"
+  expect tab.attribute(css(".wind-arrow path"), "transform") == "rotate(270)"
+}
+
+test "an aircraft is drawn on its way out and on its way back" {
+  tab = open_tab("/")
+
+  // Shyira is 56 km to the north-northwest, which is 32 minutes out and 37 back.
+  tab.type("Time of day", "616")
+  halfway_out = tab.attribute(css(".plane"), "transform") else ""
+  expect halfway_out.starts_with("translate(-15.8") and halfway_out.ends_with("rotate(337.5)")
+  tab.type("Time of day", "659")
+  nearly_home = tab.attribute(css(".plane"), "transform") else ""
+  expect nearly_home.starts_with("translate(-8.5") and nearly_home.ends_with("rotate(157.5)")
+  tab.type("Time of day", "669")
+  expect tab.count(css(".plane")) == 0
+}
+
+test "the range shrinks while the best battery is away" {
+  tab = open_tab("/")
+  tab.type("Wind speed", "0")
+  tab.type("Time of day", "434")
+  expect tab.texts(css(".caption")) == [
+    "Green is the range of B1, the best battery on the shelf at 07:14: at least 90 km with 1.0 kg.",
+  ]
+  tab.type("Time of day", "435")
+  expect tab.texts(css(".caption")) == [
+    "Green is the range of B2, the best battery on the shelf at 07:15: at least 75 km with 1.0 kg.",
+  ]
+  expect (tab.attribute(css(".reach polygon:first-child"), "points") else "").contains(",-110.625 ")
+}
