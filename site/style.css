@@ -12,19 +12,23 @@
   --gutter: max(clamp(0.5rem, 2vw, 1.5rem), (100% - 88rem) / 2);
 }
 
-body { background: light-dark(var(--secondary), var(--sidebar)); font-variant-numeric: tabular-nums }
+body { min-height: 100dvh; background: light-dark(var(--secondary), var(--sidebar)); font-variant-numeric: tabular-nums }
 small { color: var(--muted-foreground) }
 
 .masthead { display: flex; gap: 0.5rem; align-items: center; justify-content: space-between; min-height: 3.25rem; padding: 0 var(--gutter); color: white; background: #0c2a3a }
 .masthead h1 { display: flex; gap: 0.5rem; align-items: center; margin: 0; font-size: 1.05rem; white-space: nowrap }
+.masthead [role="tablist"] { margin: 0 auto 0 1.5rem; border: 0; box-shadow: none }
 .masthead h1 svg { color: #fad201 }
 
-main { display: grid; grid-template-columns: minmax(0, 1fr); gap: 0.9rem; padding: 0.9rem var(--gutter) 2rem }
+main, .screen { display: grid; grid-template-columns: minmax(0, 1fr); gap: 0.9rem; margin: 0; padding: 0 }
+main { padding: 0.9rem var(--gutter) 2rem }
 .overview { display: flex; flex-wrap: wrap; gap: 0.75rem 2rem; align-items: center; justify-content: space-between }
 
 .panel { min-width: 0; padding: 0.85rem 1rem; border: 1px solid var(--border); border-radius: 12px; background: var(--card) }
 .panel > header { display: flex; flex-wrap: wrap; gap: 0.4rem 1rem; align-items: center; justify-content: space-between; margin-bottom: 0.6rem }
 .panel h2 { margin: 0; font-size: 1rem }
+
+.footnote { margin: 0.6rem 0 0; font-size: 0.8rem; color: var(--muted-foreground) }
 
 /* Red is kept for what can't fly, so urgency has a color of its own. */
 .badge.urgent { flex: none; color: var(--card); background: var(--urgent) }

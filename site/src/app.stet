@@ -1,17 +1,25 @@
 import icons { Icon }
 import widgets/shortcuts
+import widgets/tabs
 import widgets/toasts
 import widgets/tooltips
 import ./board
 import ./views/attention { Attention }
+import ./views/batteries { Batteries }
 import ./views/pairing { PairingDialog }
 import ./views/parcel_form { ParcelDialog }
 import ./views/range_map { RangeMap }
 import ./views/slots { Slots }
 import ./views/summary { Summary }
 import ./views/timeline { Timeline }
+import ./views/tools { Tools }
 import ./views/waiting { Waiting }
 import ./views/wind_control { WindControl }
+
+table Screen | title: Str {
+  board      | "Board"
+  batteries  | "Batteries"
+}
 
 type Step = back | forward
 
@@ -21,6 +29,7 @@ const commands = [
 ]
 
 view Page() {
+  var screen = Screen.board
   var listener = shortcuts.Listener()
 
   <div
@@ -31,38 +40,37 @@ view Page() {
   >
     <header class="masthead dark">
       <h1><Icon name={icons.plane_takeoff}/>"Drone Launch Slots"</h1>
-      <div class="row tools">
-        <button
-          class="ghost icon"
-          aria-label="Undo"
-          data-tip="Undo"
-          disabled={not board.can_undo}
-          on.click={board.step_back()}
-        >
-          <Icon name={icons.undo_2}/>
-        </button>
-        <button
-          class="ghost icon"
-          aria-label="Redo"
-          data-tip="Redo"
-          disabled={not board.can_redo}
-          on.click={board.step_forward()}
-        >
-          <Icon name={icons.redo_2}/>
-        </button>
-      </div>
+      <tabs.Tabs
+        id="screens"
+        aria-label="Screens"
+        items={Screen.all}
+        selected={@screen}
+        on.select={@screen = value}
+      >
+        view label(item) { {item.title} }
+      </tabs.Tabs>
+      <Tools/>
     </header>
     <main>
       <div class="overview"><Summary/><WindControl/></div>
-      <div class="beside"><Timeline/><RangeMap/></div>
-      <div class="beside">
-        <Slots/>
-        <div class="rail"><Attention/><Waiting/></div>
-      </div>
+      <tabs.Panel id="screens" class="screen">
+        match @screen {
+          :board => <Board/>
+          :batteries => <Batteries/>
+        }
+      </tabs.Panel>
     </main>
     <PairingDialog/>
     <ParcelDialog/>
     <toasts.ToastList/>
     <tooltips.Tooltips/>
+  </div>
+}
+
+view Board() {
+  <div class="beside"><Timeline/><RangeMap/></div>
+  <div class="beside">
+    <Slots/>
+    <div class="rail"><Attention/><Waiting/></div>
   </div>
 }

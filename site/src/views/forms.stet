@@ -1,4 +1,6 @@
 // What the page's forms have in common.
+import icons { Icon }
+import unicode
 import widgets/dialog
 import ../rules/parcel { Grams }
 
@@ -7,10 +9,17 @@ pub type Weight = Kilograms where 0.001 <= it <= 20, "Enter a weight of up to 20
 
 pub fn to_weight(grams: Grams) -> Weight { Kilograms.units(grams) }
 
+// If one battery or aircraft were entered twice, the board could book it for two flights at once.
+pub fn repeated_name(name: Str, others: [Text]) -> Text? {
+  same = try others.first_where(other => unicode.name_key(other) == unicode.name_key(name.trim()))
+  "There's already one called {same}."
+}
+
 // A stray click outside this dialog doesn't close it, so it can't lose what has been typed.
 pub view FormDialog(
   title: Str,
   can_remove: Bool = false,
+  problem: Text? = none,
   children: view(),
   on.save,
   on.remove,
@@ -20,13 +29,18 @@ pub view FormDialog(
     <h2>{title}</h2>
     <form on.submit={on.save()}>
       <div class="fields">children()</div>
+      if problem is some(text) { <p class="alert danger" role="alert">{text}</p> }
       <footer>
         if can_remove {
           <button type="button" class="ghost aside" on.click={on.remove()}>"Remove"</button>
         }
         <button type="button" on.click={on.close()}>"Cancel"</button>
-        <button class="primary">"Save"</button>
+        <button class="primary" disabled={problem is not none}>"Save"</button>
       </footer>
     </form>
   </dialog.AlertDialog>
+}
+
+pub view AddButton(children: view(), ...button) {
+  <button class="small" ...><Icon name={icons.plus}/>children()</button>
 }

@@ -7,6 +7,7 @@ import ../rules/autofill { fill_empty_slots, first_opening }
 import ../rules/clock
 import ../rules/openings { soonest_delivery }
 import ../rules/parcel { Parcel, ParcelId }
+import ./forms { AddButton }
 import ./labels { ParcelLabel }
 import ./moving
 import ./parcel_form
@@ -15,9 +16,7 @@ pub view Waiting() {
   <section class="panel waiting" aria-label="Waiting parcels">
     <header>
       <h2>"Waiting for a slot"</h2>
-      <button class="small" on.click={parcel_form.open(none)}>
-        <Icon name={icons.plus}/>"Add a parcel"
-      </button>
+      <AddButton on.click={parcel_form.open(none)}>"Add a parcel"</AddButton>
     </header>
     <sortable.Column board={moving.sorter} index={moving.waiting_list} label="Waiting for a slot">
       view row(id) { <WaitingParcel id={id}/> }

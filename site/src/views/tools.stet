@@ -1,0 +1,24 @@
+// The buttons in the page's top bar.
+import icons { Icon }
+import ../board
+
+pub view Tools() {
+  <div class="row tools">
+    <Tool
+      label="Undo"
+      icon={icons.undo_2}
+      disabled={not board.can_undo}
+      on.click={board.step_back()}
+    />
+    <Tool
+      label="Redo"
+      icon={icons.redo_2}
+      disabled={not board.can_redo}
+      on.click={board.step_forward()}
+    />
+  </div>
+}
+
+view Tool(label: Str, icon: icons.Drawing, ...button) {
+  <button class="ghost icon" aria-label={label} data-tip={label} ...><Icon name={icon}/></button>
+}
