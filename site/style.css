@@ -42,6 +42,7 @@ main { padding: 0.9rem var(--gutter) 2rem }
 .waiting .sortable { min-height: 0.5rem }
 
 .fields { display: grid; grid-template-columns: repeat(auto-fit, minmax(11rem, 1fr)); gap: 0.9rem; align-items: start }
+.fields label:has([role="switch"]) { grid-column: 1 / -1 }
 footer .aside { margin-inline-end: auto }
 
 .clash { display: flex; gap: 0.45rem; margin: 0; padding: 0.45rem 0.6rem; border-radius: var(--radius); background: var(--warning-soft) }

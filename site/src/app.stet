@@ -6,6 +6,7 @@ import widgets/tooltips
 import ./board
 import ./views/attention { Attention }
 import ./views/batteries { Batteries }
+import ./views/fleet { Fleet }
 import ./views/pairing { PairingDialog }
 import ./views/parcel_form { ParcelDialog }
 import ./views/range_map { RangeMap }
@@ -19,6 +20,7 @@ import ./views/wind_control { WindControl }
 table Screen | title: Str {
   board      | "Board"
   batteries  | "Batteries"
+  aircraft   | "Aircraft"
 }
 
 type Step = back | forward
@@ -57,6 +59,7 @@ view Page() {
         match @screen {
           :board => <Board/>
           :batteries => <Batteries/>
+          :aircraft => <Fleet/>
         }
       </tabs.Panel>
     </main>

@@ -1,19 +1,10 @@
-import test_tabs { BrowserTab, css, open_tab, role }
+import test_tabs { css, role }
+import ./tables { open_screen, row }
 
 with test_tabs
 
-fn open_batteries() -> BrowserTab {
-  tab = open_tab("/")
-  tab.click(role(:tab, "Batteries"))
-  tab
-}
-
-fn row(tab: BrowserTab, name: Str) -> Text {
-  tab.texts(css("tr:has([aria-label='Change {name}']) td")).join(" | ")
-}
-
 test "a battery's row has its condition and what the day does to it" {
-  tab = open_batteries()
+  tab = open_screen("Batteries")
   tab.type("Wind speed", "0")
 
   // In still air, 55 km takes 580 Wh and 56 km takes 597 Wh, and B5 can spare 595 Wh. Its last
@@ -22,7 +13,7 @@ test "a battery's row has its condition and what the day does to it" {
 }
 
 test "a battery's condition decides whether its flights are ready" {
-  tab = open_batteries()
+  tab = open_screen("Batteries")
   tab.click("Change B2")
   tab.type("Health (% of new)", "93")
   tab.click("Save")
@@ -36,7 +27,7 @@ test "a battery's condition decides whether its flights are ready" {
 }
 
 test "a battery can be added, and removing one sends its parcels back to wait" {
-  tab = open_batteries()
+  tab = open_screen("Batteries")
   tab.click("Add a battery")
   tab.type("Name", "B7")
   tab.type("Energy when new (Wh)", "1000")
@@ -52,7 +43,7 @@ test "a battery can be added, and removing one sends its parcels back to wait" {
 }
 
 test "two batteries can't have one name" {
-  tab = open_batteries()
+  tab = open_screen("Batteries")
   tab.click("Change B2")
   tab.type("Name", "b1 ")
   expect tab.is_visible("There's already one called B1.") and tab.is_disabled("Save")
