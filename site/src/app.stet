@@ -9,6 +9,7 @@ import ./views/batteries { Batteries }
 import ./views/fleet { Fleet }
 import ./views/pairing { PairingDialog }
 import ./views/parcel_form { ParcelDialog }
+import ./views/parcels { Parcels }
 import ./views/range_map { RangeMap }
 import ./views/slots { Slots }
 import ./views/summary { Summary }
@@ -19,6 +20,7 @@ import ./views/wind_control { WindControl }
 
 table Screen | title: Str {
   board      | "Board"
+  parcels    | "Parcels"
   batteries  | "Batteries"
   aircraft   | "Aircraft"
 }
@@ -58,6 +60,7 @@ view Page() {
       <tabs.Panel id="screens" class="screen">
         match @screen {
           :board => <Board/>
+          :parcels => <Parcels/>
           :batteries => <Batteries/>
           :aircraft => <Fleet/>
         }

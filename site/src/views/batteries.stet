@@ -9,7 +9,7 @@ import ../rules/reach { reach, usual_weight }
 import ../rules/wind { Compass }
 import ../words
 import ./battery_form { BatteryForm }
-import ./forms { AddButton }
+import ./forms { AddButton, RowName }
 
 data Row {
   id: Int,
@@ -68,13 +68,7 @@ pub view Batteries() {
     <data_table.Table table={@table} label="Batteries" empty="There are no batteries yet.">
       view cell(row, field) {
         match field {
-          "name" => <button
-            class="link row-link"
-            aria-label="Change {row.name}"
-            on.click={@edited = BatteryId(row.id)}
-          >
-            {row.name}
-          </button>
+          "name" => <RowName name={row.name} on.click={@edited = BatteryId(row.id)}/>
           "full_at" => "{row.full_at.map(clock.text) else "Out of service"}"
           else => "{@table.cell_text(row, field)}"
         }

@@ -7,7 +7,7 @@ import ../rules/clock
 import ../rules/forecast { aircraft_ready_at }
 import ../words
 import ./aircraft_form { AircraftForm }
-import ./forms { AddButton }
+import ./forms { AddButton, RowName }
 
 data Row {
   id: Int,
@@ -63,13 +63,7 @@ pub view Fleet() {
     <data_table.Table table={@table} label="Aircraft" empty="There are no aircraft yet.">
       view cell(row, field) {
         match field {
-          "name" => <button
-            class="link row-link"
-            aria-label="Change {row.name}"
-            on.click={@edited = AircraftId(row.id)}
-          >
-            {row.name}
-          </button>
+          "name" => <RowName name={row.name} on.click={@edited = AircraftId(row.id)}/>
           "max_load" => "{words.kilograms(row.max_load)}"
           "free_at" => "{row.free_at.map(clock.text) else "Out of service"}"
           else => "{@table.cell_text(row, field)}"

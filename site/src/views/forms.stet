@@ -44,3 +44,8 @@ pub view FormDialog(
 pub view AddButton(children: view(), ...button) {
   <button class="small" ...><Icon name={icons.plus}/>children()</button>
 }
+
+// The name at the start of a table's row, which opens that row's form.
+pub view RowName(name: Str, on.click) {
+  <button class="link row-link" aria-label="Change {name}" on.click={on.click()}>{name}</button>
+}
