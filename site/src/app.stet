@@ -11,6 +11,7 @@ import ./views/pairing { PairingDialog }
 import ./views/parcel_form { ParcelDialog }
 import ./views/parcels { Parcels }
 import ./views/range_map { RangeMap }
+import ./views/settings_form { SettingsForm }
 import ./views/slots { Slots }
 import ./views/summary { Summary }
 import ./views/timeline { Timeline }
@@ -34,6 +35,7 @@ const commands = [
 
 view Page() {
   var screen = Screen.board
+  var shows_settings = false
   var listener = shortcuts.Listener()
 
   <div
@@ -53,7 +55,7 @@ view Page() {
       >
         view label(item) { {item.title} }
       </tabs.Tabs>
-      <Tools/>
+      <Tools on.settings={@shows_settings = true}/>
     </header>
     <main>
       <div class="overview"><Summary/><WindControl/></div>
@@ -68,6 +70,9 @@ view Page() {
     </main>
     <PairingDialog/>
     <ParcelDialog/>
+    if @shows_settings {
+      <SettingsForm saved={board.base.settings} on.close={@shows_settings = false}/>
+    }
     <toasts.ToastList/>
     <tooltips.Tooltips/>
   </div>

@@ -2,7 +2,7 @@
 import icons { Icon }
 import ../board
 
-pub view Tools() {
+pub view Tools(on.settings) {
   <div class="row tools">
     <Tool
       label="Undo"
@@ -16,6 +16,7 @@ pub view Tools() {
       disabled={not board.can_redo}
       on.click={board.step_forward()}
     />
+    <Tool label="Base settings" icon={icons.settings} on.click={on.settings()}/>
   </div>
 }
 
