@@ -1,4 +1,5 @@
 import icons { Icon }
+import widgets/dialog
 import widgets/shortcuts
 import widgets/tabs
 import widgets/toasts
@@ -73,6 +74,7 @@ view Page() {
     if @shows_settings {
       <SettingsForm saved={board.base.settings} on.close={@shows_settings = false}/>
     }
+    <dialog.ConfirmDialog/>
     <toasts.ToastList/>
     <tooltips.Tooltips/>
   </div>

@@ -3,6 +3,7 @@ import json { Json }
 import ./aircraft { Aircraft, AircraftId }
 import ./base { Base }
 import ./battery { Battery, BatteryId }
+import ./forecast { forecast, is_on_ready_flight }
 import ./parcel { Parcel, ParcelId }
 import ./plan { Pairing, Plan }
 
@@ -51,3 +52,15 @@ pub fn Day.remove_battery(edit self, id: BatteryId) {
   @plan = @plan.without(pairing => pairing.battery == id)
   @base.batteries.retain((other, _) => other != id)
 }
+
+// Parcels on ready flights are taken as delivered, and the rest wait for the new day. By then
+// they're packed, and the batteries have charged overnight.
+pub fn Day.start_next(edit self) {
+  flights = forecast(@base, @plan)
+  @empty_slots()
+  @base.parcels.retain((id, _) => not is_on_ready_flight(flights, id))
+  for _, edit parcel in @base.parcels { parcel.packed_at = none }
+  for _, edit battery in @base.batteries { battery.opening_charge = 100 }
+}
+
+pub fn Day.empty_slots(edit self) { @plan = @plan.without(_ => true) }

@@ -1,6 +1,7 @@
 // The buttons in the page's top bar.
 import icons { Icon }
 import ../board
+import ./day_menu { DayMenu }
 
 pub view Tools(on.settings) {
   <div class="row tools">
@@ -17,6 +18,7 @@ pub view Tools(on.settings) {
       on.click={board.step_forward()}
     />
     <Tool label="Base settings" icon={icons.settings} on.click={on.settings()}/>
+    <DayMenu/>
   </div>
 }
 

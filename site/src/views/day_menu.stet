@@ -1,0 +1,41 @@
+// The menu of changes to the whole day.
+import icons { Icon }
+import widgets/dialog
+import widgets/menus
+import ../board
+import ../rules/sample
+
+pub view DayMenu() {
+  <menus.Menu class="ghost icon" aria-label="More">
+    view label() { <Icon name={icons.ellipsis}/> }
+    <menus.MenuItem on.click={start_next_day()}>"Start the next day…"</menus.MenuItem>
+    <menus.MenuItem on.click={board.change(day => day.empty_slots())}>
+      "Empty every slot"
+    </menus.MenuItem>
+    <menus.MenuItem on.click={load_sample()}>"Load the sample morning…"</menus.MenuItem>
+  </menus.Menu>
+}
+
+action start_next_day() {
+  skip if running
+
+  detail = "Parcels on ready flights are removed as delivered, and the others wait for a slot. "
+    + "Every battery starts full, so check each one's health and charge."
+  if await dialog.confirm("Start the next day?", detail: detail, accept: "Start") {
+    board.change(day => day.start_next())
+  }
+}
+
+action load_sample() {
+  skip if running
+
+  detail = "It replaces your parcels, aircraft, batteries and settings."
+  if await dialog.confirm(
+    "Load the sample morning?",
+    detail: detail,
+    accept: "Replace",
+    is_destructive: true,
+  ) {
+    board.change(day => day = sample.morning())
+  }
+}
