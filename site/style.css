@@ -33,6 +33,8 @@ main { padding: 0.9rem var(--gutter) 2rem }
 /* Red is kept for what can't fly, so urgency has a color of its own. */
 .badge.urgent { flex: none; color: var(--card); background: var(--urgent) }
 
+/* Toasts keep to the left, where they don't cover the next swap. */
+.toasts { --toasts-inset: auto auto 1rem 1rem }
 .tools { --gap: 0.15rem; flex-wrap: nowrap }
 .beside { display: grid; grid-template-columns: minmax(0, 1fr) 24rem; gap: 0.9rem }
 .rail { display: grid; grid-template-columns: minmax(0, 1fr); gap: 0.9rem; align-content: start }
@@ -51,4 +53,9 @@ footer .aside { margin-inline-end: auto }
 @media (width < 62rem) {
   .beside { grid-template-columns: minmax(0, 1fr) }
   .rail { order: -1 }
+}
+
+@media (width < 46rem) {
+  .masthead { flex-wrap: wrap; gap: 0; padding-top: 0.4rem }
+  .masthead [role="tablist"] { order: 1; width: 100%; margin: 0 }
 }

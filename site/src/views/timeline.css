@@ -35,7 +35,8 @@
 
 @media (width < 36rem) {
   .lane, .scrubber { grid-template-columns: 3.4rem minmax(0, 1fr); row-gap: 0.1rem }
-  .lane { max-height: none }
+  .lane { flex: none; max-height: none }
+  .cursor { bottom: 0 }
   .track { min-height: 2rem }
   .state { display: flex; grid-column: 2; gap: 0.3rem; align-items: baseline; font-size: 0.8rem }
   .now { grid-column: 2; text-align: center }
