@@ -18,7 +18,7 @@ pub live base = @saved.value.base
 pub live plan = @saved.value.plan
 pub live flights = forecast(@base, @plan)
 pub live waiting = autofill.waiting_parcels(@base, @plan)
-pub live battery_clashes = clashes.clashes(@base, @flights)
+pub live battery_clashes = clashes.clashes(@base, @plan, @flights)
 
 pub live can_undo = @history.can_undo()
 pub live can_redo = @history.can_redo()

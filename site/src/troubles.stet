@@ -31,7 +31,7 @@ fn describe(base: Base, flights: [Flight], clashes: [Clash], id: ParcelId) -> Tr
   (title, holds) = match flight_of(flights, id) {
     some(held) =>
       ("{parcel.clinic} at {clock.text(held.launches_at)} is held", words.holds(base, held))
-    none => ("{parcel.clinic} has no battery left", "")
+    none => ("{parcel.clinic} is waiting for a battery", "")
   }
 
   warnings = clashes

@@ -3,7 +3,8 @@ import ./examples { base_with, pair, plan_with, routine }
 import ./plan { Pairing }
 
 fn found(base: Base, filled: [(Int, Pairing)]) -> List<Clash> {
-  clashes(base, forecast.forecast(base, plan_with(filled)))
+  planned = plan_with(filled)
+  clashes(base, planned, forecast.forecast(base, planned))
 }
 
 // The 70 km trip takes 730 Wh, for which only battery 0 is fit. The 20 km trip ties its battery up
@@ -51,8 +52,19 @@ test "a long parcel that has no slot counts from when it could leave" {
   var base = one_good_battery
   filled = [(0, pair(0, 0, 0))]
   expect found(base, filled) == [Clash { slot: 0, long_parcel, wanted_at: 435 }]
-  base.parcels[long_parcel].packed_at = 474
-  expect found(base, filled) == [Clash { slot: 0, long_parcel, wanted_at: 474 }]
-  base.parcels[long_parcel].packed_at = 475
+  base.parcels[long_parcel].packed_at = 465
+  expect found(base, filled) == [Clash { slot: 0, long_parcel, wanted_at: 465 }]
+  base.parcels[long_parcel].packed_at = 466
   expect found(base, filled) == []
+}
+
+test "a waiting parcel wants no battery until it has an empty slot and a free aircraft" {
+  parcels = [routine(20), routine(70), routine(10)]
+  expect found(base_with(parcels, [100, 60]), [(0, pair(0, 0, 0)), (1, pair(2, 1, 1))])
+    == [Clash { slot: 0, long_parcel, wanted_at: 450 }]
+
+  // The only aircraft is turned around by minute 454.
+  expect found(base_with(parcels, [100, 60], aircraft: 1), [(0, pair(0, 0, 0))])
+    == [Clash { slot: 0, long_parcel, wanted_at: 465 }]
+  expect found(one_good_battery, [(15, pair(0, 0, 0))]) == []
 }

@@ -15,11 +15,12 @@ pub data Preview {
 
 pub fn preview(base: Base, plan: Plan, slot: Int, pairing: Pairing) -> Preview {
   before = forecast(base, plan)
-  after = forecast(base, plan.filling(slot, pairing))
+  changed = plan.filling(slot, pairing)
+  after = forecast(base, changed)
   occupant = plan.slots[slot]?.parcel
   Preview {
     flight: flight_in(after, slot) else panic("the slot has just been filled"),
-    clashes: clashes(base, after).filter(clash => clash.slot == slot),
+    clashes: clashes(base, changed, after).filter(clash => clash.slot == slot),
     displaced: if occupant == pairing.parcel { none } else { occupant },
     newly_held: after.filter(other => {
       other.slot != slot

@@ -55,14 +55,15 @@ fn is_fair(base: Base, plan: Plan, changed: Plan) -> Bool {
 // The swaps that would help the parcel, with the best first.
 fn helpful_swaps(base: Base, plan: Plan, parcel: ParcelId) -> List<Swap> {
   before = forecast(base, plan)
-  clashes_before = clashes(base, before)
+  clashes_before = clashes(base, plan, before)
   is_waiting = plan.slot_of(parcel) is none
 
   var helpful = List<Candidate>()
   for swap in swaps.worth_trying(base, plan, clashes_before, parcel) {
-    after = forecast(base, swap.applied_to(plan))
+    changed = swap.applied_to(plan)
+    after = forecast(base, changed)
     if not is_waiting and not is_on_ready_flight(after, parcel) { continue }
-    clashes_after = clashes(base, after)
+    clashes_after = clashes(base, changed, after)
     if is_waiting and not eases_clashes(clashes_before, clashes_after, parcel) { continue }
     helpful.push(weigh(swap, parcel, before, after, clashes_after.size))
   }

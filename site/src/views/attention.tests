@@ -1,4 +1,5 @@
-import test_tabs { css, open_tab }
+import test_tabs { css, open_tab, role }
+import ./tables { open_screen }
 
 with test_tabs
 
@@ -23,12 +24,27 @@ test "a swap does what it says" {
     "Kibilizi takes B2 in place of B6",
   ]
   tab.click("Swap for Kibogora")
-
-  // With B1 away until 10:38, taking B2 at 09:30 would now leave nothing fit for Gisenyi's parcel.
-  expect tab.texts(css(".swap li"))
-    == ["Kibilizi moves from 09:30 to 10:30 and takes B2 in place of B6"]
   tab.click("Swap for Kibilizi")
-  expect tab.texts(css(".slot:nth-child(15) .clinic")) == ["Kibilizi"]
-  expect tab.texts(css(".slot .battery")).join(" ") == "B5 B6 B3 B1 B4 B6 B5 B3 B2"
+  expect tab.texts(css(".slot .battery")).join(" ") == "B5 B6 B3 B1 B4 B6 B5 B2 B3"
   expect tab.texts(css(".summary dd"))[..3] == ["9 of 12", "2 of 3", "0"]
+  expect tab.is_visible("No flight is held, and no long trip has lost its battery.")
+}
+
+test "a double click makes one swap" {
+  tab = open_tab("/")
+  tab.double_click("Swap for Kibogora")
+  expect tab.texts(css(".trouble h3")) == ["Kibilizi at 09:30 is held"]
+}
+
+test "a parcel that's packed late is offered a later slot, unless it's urgent" {
+  set_time_limit(120s)
+  tab = open_screen("Parcels")
+  tab.click("Change Shyira")
+  tab.type("Packed at, if not yet", "10:20")
+  is_urgent = each(false, true)
+  if is_urgent { tab.click("It's urgent") }
+  tab.click("Save")
+  tab.click(role(:tab, "Board"))
+  expect tab.is_visible("The parcel isn't packed until 10:20.")
+  expect tab.is_visible("Shyira moves from 10:00 to 10:30") == (not is_urgent)
 }
