@@ -59,7 +59,18 @@ view Page() {
       <Tools on.settings={@shows_settings = true}/>
     </header>
     <main>
-      <div class="overview"><Summary/><WindControl/></div>
+      if board.is_unreadable {
+        <p class="alert danger" role="alert">
+          "The saved day couldn't be read, so this is the sample."
+        </p>
+      }
+      <div class="overview">
+        <Summary/>
+        if board.is_sample {
+          <small>"This is a sample morning, with made-up figures."</small>
+        }
+        <WindControl/>
+      </div>
       <tabs.Panel id="screens" class="screen">
         match @screen {
           :board => <Board/>

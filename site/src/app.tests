@@ -1,4 +1,9 @@
-import test_tabs { css, open_tab, role }
+import json
+import test_tabs { BrowserTab, css, open_tab, role }
+import ./rules/base { Base }
+import ./rules/day { Day }
+import ./rules/examples { base_with, pair, routine, urgent }
+import ./rules/plan { Plan, max_slots }
 
 with test_tabs
 
@@ -13,4 +18,57 @@ test "every screen fits a phone" {
 
   tab.click("Fill the 08:00 slot")
   expect not tab.overflows_horizontally(css("dialog"))
+}
+
+fn open_day(day: Day) -> BrowserTab {
+  tab = open_tab("/")
+  tab.store(:local, "day", json.encode(day))
+  tab
+}
+
+test "a base with nothing in it says so on every screen" {
+  tab = open_day(Day { base: Base {}, plan: Plan(1) })
+  expect tab.is_visible("At 07:15, no full battery is on the shelf.")
+  for title in ["Parcels", "Batteries", "Aircraft"] {
+    tab.click(role(:tab, title))
+    expect tab.is_visible("There are no {title.lower_ascii()} yet.")
+  }
+}
+
+// Every fifth slot is empty, and many of the flights have a battery that's too weak.
+fn busiest_day() -> Day {
+  parcels = List.filled_by(70, i => if i % 6 == 0 {
+    urgent(10 + i * 37 % 65)
+  } else {
+    routine(10 + i * 37 % 65)
+  })
+
+  var day = Day {
+    base: base_with(parcels, List.filled_by(30, i => 100 - i * 2), aircraft: 15),
+    plan: Plan(max_slots),
+  }
+
+  day.base.settings.slot_minutes = 5
+  for slot in 0..max_slots {
+    if slot % 5 != 4 {
+      day.plan = day.plan.filling(slot, pair(slot, slot % 15, slot % 30))
+    }
+  }
+
+  day
+}
+
+test "the largest board can be worked on" {
+  set_time_limit(120s)
+  tab = open_day(busiest_day())
+  expect tab.count(css(".flight")) == 48
+  tab.type("Wind speed", "10")
+  held = tab.count(css(".flight.held"))
+  tab.click("Fill empty slots")
+  expect tab.count(css(".flight")) > 48 and tab.count(css(".flight.held")) == held
+}
+
+test "clicking and typing at random breaks nothing" {
+  set_time_limit(180s)
+  open_tab("/").run_random_steps(80)
 }

@@ -14,6 +14,9 @@ var was_wind_last = false
 // Undo is forgotten when another tab saves, since it would erase that tab's work.
 live saved = storage.slot("day", sample.morning(), on.outside_change: forget_history())
 
+pub live is_sample = @saved.found is none
+pub live is_unreadable = @saved.is_unreadable
+
 pub live base = @saved.value.base
 pub live plan = @saved.value.plan
 pub live flights = forecast(@base, @plan)

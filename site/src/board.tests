@@ -1,4 +1,4 @@
-import test_tabs { BrowserTab, css, open_tab }
+import test_tabs { BrowserTab, css, open_tab, role }
 
 with test_tabs
 
@@ -30,4 +30,26 @@ test "two tabs share the day, and Undo in one can't erase the other's work" {
   first.click("Swap for Kibogora")
   second.click("Swap for Kibilizi")
   expect ready(first) == "9 of 12" and first.is_disabled("Undo")
+}
+
+test "a slot's dialog can't save a battery that another tab has removed" {
+  set_time_limit(120s)
+  (first, second) = (open_tab("/"), open_tab("/"))
+  first.click("Fill the 08:00 slot")
+  expect first.is_visible("Save")
+  second.click(role(:tab, "Batteries"))
+  second.click("Change B2")
+  second.click("Remove")
+  expect not first.is_visible("Save") and first.is_visible("Close")
+}
+
+test "the page says when it's showing the sample, and when a saved day is damaged" {
+  tab = open_tab("/")
+  notice = "This is a sample morning, with made-up figures."
+  expect tab.is_visible(notice)
+  tab.click("Swap for Kibogora")
+  expect not tab.is_visible(notice)
+  tab.store(:local, "day", "not a day")
+  tab.reload()
+  expect tab.is_visible("The saved day couldn't be read, so this is the sample.")
 }
