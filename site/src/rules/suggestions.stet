@@ -38,11 +38,29 @@ pub fn suggest(base: Base, plan: Plan, parcel: ParcelId) -> Swap? {
     }
   }
 
+  is_urgent = base.parcels.get(parcel)?.is_urgent == true
+  rescues = if is_urgent { [] } else { urgent_rescues(base, plan) }
   for swap in helpful_swaps(base, plan, parcel) {
-    if is_fair(base, plan, swap.applied_to(plan)) { return swap }
+    changed = swap.applied_to(plan)
+    if not is_fair(base, plan, changed) { continue }
+    if rescues.all(rescue => still_works(base, rescue, plan, changed)) { return swap }
   }
 
   none
+}
+
+// The swaps that are on offer for urgent parcels. One for a routine parcel mustn't spoil them.
+fn urgent_rescues(base: Base, plan: Plan) -> List<Swap> {
+  flights = forecast(base, plan)
+  base.parcels.filter_map((id, parcel) => {
+    if not parcel.is_urgent or is_on_ready_flight(flights, id) { return none }
+    helpful_swaps(base, plan, id).first_where(swap => is_fair(base, plan, swap.applied_to(plan)))
+  })
+}
+
+fn still_works(base: Base, rescue: Swap, plan: Plan, changed: Plan) -> Bool {
+  with_both = rescue.applied_to(changed)
+  is_fair(base, changed, with_both) and is_fair(base, rescue.applied_to(plan), with_both)
 }
 
 fn is_fair(base: Base, plan: Plan, changed: Plan) -> Bool {

@@ -1,4 +1,5 @@
 import ./examples { base_with, crowded_morning, pair, plan_with, routine, urgent }
+import ./battery
 
 fn helped(base: Base, plan: Plan, parcel: Int) -> Plan? {
   suggest(base, plan, ParcelId(parcel)).map(swap => swap.applied_to(plan))
@@ -64,4 +65,12 @@ fn next_suggestion(base: Base, plan: Plan) -> Swap? {
   }
 
   none
+}
+
+test "a routine flight isn't given the spare that the swap for an urgent one relies on" {
+  // The long flight can go only if the first one moves to battery 1, which the last also wants.
+  plan = Plan(3).filling(0, pair(0, 0, 0)).filling(1, pair(1, 1, 2)).filling(2, pair(2, 2, 2))
+  healths: List<battery.Health> = [100, 50, 10]
+  expect helped(base_with([routine(20), routine(70), routine(20)], healths), plan, 2) is not none
+  expect helped(base_with([routine(20), urgent(70), routine(20)], healths), plan, 2) is none
 }
