@@ -66,6 +66,12 @@ test "the largest board can be worked on" {
   held = tab.count(css(".flight.held"))
   tab.click("Fill empty slots")
   expect tab.count(css(".flight")) > 48 and tab.count(css(".flight.held")) == held
+
+  // In a gale, every parcel searches every slot in vain.
+  tab.type("Wind speed", "55")
+  tab.click("More")
+  tab.click("Empty every slot")
+  expect tab.count(css(".outlook.stuck")) == 70
 }
 
 test "clicking and typing at random breaks nothing" {

@@ -8,12 +8,19 @@ import ./plan { Pairing, Plan }
 // Each flight that would be ready in this slot, and would leave every ready flight ready.
 pub fn openings(base: Base, flights: [Flight], slot: Int, parcel: ParcelId) -> List<Flight> {
   minute = base.settings.launch_time(slot)
+  load = base.parcels[parcel]
+
+  // `assess` decides. The checks before it only save time, since this runs for every empty slot.
+  if minute < (load.packed_at else 0) { return [] }
+  energy = base.least_energy(load) else return []
   free_aircraft =
     base.aircraft.keys().filter(id => aircraft_ready_at(base, flights, id, minute) <= minute)
 
   var found = List<Flight>()
   for battery, _ in base.batteries {
-    if battery_outlook(base, flights, battery, minute).ready_at > minute { continue }
+    outlook = battery_outlook(base, flights, battery, minute)
+    if outlook.ready_at > minute { continue }
+    if not base.settings.keeps_reserve(outlook.capacity, energy) { continue }
     for aircraft in free_aircraft {
       added = assess(base, flights, slot, Pairing { parcel, aircraft, battery })
       if added.is_ready() and not flights.any(other => would_hold(base, added, other)) {
