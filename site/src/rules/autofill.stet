@@ -5,6 +5,8 @@ import ./forecast { Flight, forecast }
 import ./openings { best_opening }
 import ./parcel { ParcelId }
 import ./plan { Plan }
+import ./suggestions { still_works, urgent_rescues }
+import ./swaps { Swap }
 
 // The parcels that have no slot, in the order in which they get to choose one. Urgent ones are
 // first, and then the farthest, for which the fewest batteries are fit.
@@ -17,21 +19,28 @@ pub fn waiting_parcels(base: Base, plan: Plan) -> List<ParcelId> {
 pub fn fill_empty_slots(base: Base, take plan: Plan) -> Plan {
   waiting = waiting_parcels(base, plan)
   var filled = plan
-  for parcel in waiting {
-    flight = first_opening(base, filled, parcel) else continue
-    filled = filled.filling(flight.slot, flight.pairing)
-  }
-
+  place(base, edit filled, waiting.filter(id => base.parcels[id].is_urgent), [])
+  rescues = urgent_rescues(base, filled)
+  place(base, edit filled, waiting.filter(id => not base.parcels[id].is_urgent), rescues)
   filled
 }
 
+fn place(base: Base, edit plan: Plan, parcels: [ParcelId], rescues: [Swap]) {
+  for parcel in parcels {
+    flight = first_opening(base, plan, parcel, rescues) else continue
+    plan = plan.filling(flight.slot, flight.pairing)
+  }
+}
+
 // A routine parcel passes over any opening that would delay an urgent one.
-pub fn first_opening(base: Base, plan: Plan, parcel: ParcelId) -> Flight? {
+pub fn first_opening(base: Base, plan: Plan, parcel: ParcelId, rescues: [Swap]) -> Flight? {
   flights = forecast(base, plan)
   for slot in plan.slots_open_to(parcel) {
     flight = best_opening(base, flights, slot, parcel) else continue
+    if flight.is_urgent { return flight }
     fuller = plan.filling(slot, flight.pairing)
-    if flight.is_urgent or keeps_urgent_chances(base, plan, fuller) { return flight }
+    if not keeps_urgent_chances(base, plan, fuller) { continue }
+    if rescues.all(rescue => still_works(base, rescue, plan, fuller)) { return flight }
   }
 
   none

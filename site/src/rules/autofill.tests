@@ -20,6 +20,13 @@ test "a routine parcel doesn't take the battery that a held urgent flight needs"
   expect fill_empty_slots(base, plan_with([held])) == plan_with([held, (10, pair(1, 0, 0))])
 }
 
+test "a routine parcel doesn't take the spare that the swap for an urgent flight relies on" {
+  plan = Plan(3).filling(0, pair(0, 0, 0)).filling(1, pair(1, 1, 2))
+  long = each(routine(70), urgent(70))
+  base = base_with([routine(20), long, routine(20)], [100, 50, 10])
+  expect (fill_empty_slots(base, plan) == plan) == long.is_urgent
+}
+
 test "filling adds only ready flights, and neither moves nor holds any other" {
   (base, plan) = crowded_morning(u32(each(0..60)))
   filled = fill_empty_slots(base, plan)

@@ -49,8 +49,9 @@ pub fn suggest(base: Base, plan: Plan, parcel: ParcelId) -> Swap? {
   none
 }
 
-// The swaps that are on offer for urgent parcels. One for a routine parcel mustn't spoil them.
-fn urgent_rescues(base: Base, plan: Plan) -> List<Swap> {
+// The swaps that are on offer for urgent parcels. Nothing that's proposed for a routine parcel
+// may spoil them.
+pub fn urgent_rescues(base: Base, plan: Plan) -> List<Swap> {
   flights = forecast(base, plan)
   base.parcels.filter_map((id, parcel) => {
     if not parcel.is_urgent or is_on_ready_flight(flights, id) { return none }
@@ -58,7 +59,7 @@ fn urgent_rescues(base: Base, plan: Plan) -> List<Swap> {
   })
 }
 
-fn still_works(base: Base, rescue: Swap, plan: Plan, changed: Plan) -> Bool {
+pub fn still_works(base: Base, rescue: Swap, plan: Plan, changed: Plan) -> Bool {
   with_both = rescue.applied_to(changed)
   is_fair(base, changed, with_both) and is_fair(base, rescue.applied_to(plan), with_both)
 }
