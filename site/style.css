@@ -44,7 +44,7 @@ main { padding: 0.9rem var(--gutter) 2rem }
 .waiting .sortable { min-height: 0.5rem }
 
 .fields { display: grid; grid-template-columns: repeat(auto-fit, minmax(11rem, 1fr)); gap: 0.9rem; align-items: start }
-.fields label:has([role="switch"]) { grid-column: 1 / -1 }
+.fields .footnote, .fields label:has([role="switch"]) { grid-column: 1 / -1 }
 footer .aside { margin-inline-end: auto }
 
 .clash { display: flex; gap: 0.45rem; margin: 0; padding: 0.45rem 0.6rem; border-radius: var(--radius); background: var(--warning-soft) }
@@ -53,6 +53,7 @@ footer .aside { margin-inline-end: auto }
 @media (width < 62rem) {
   .beside { grid-template-columns: minmax(0, 1fr) }
   .rail { order: -1 }
+  .overview > small { order: 1 }
 }
 
 @media (width < 46rem) {

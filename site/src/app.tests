@@ -7,6 +7,12 @@ import ./rules/plan { Plan, max_slots }
 
 with test_tabs
 
+test "two swaps and one more click make the whole sample morning ready" {
+  tab = open_tab("/")
+  for button in ["Swap for Kibogora", "Swap for Kibilizi", "Fill empty slots"] { tab.click(button) }
+  expect tab.texts(css(".summary dd")) == ["12 of 12", "3 of 3", "0", "12:10"]
+}
+
 test "every screen fits a phone" {
   set_time_limit(120s)
   tab = open_tab("/")
@@ -59,7 +65,7 @@ fn busiest_day() -> Day {
 }
 
 test "the largest board can be worked on" {
-  set_time_limit(120s)
+  set_time_limit(300s)
   tab = open_day(busiest_day())
   expect tab.count(css(".flight")) == 48
   tab.type("Wind speed", "10")

@@ -29,7 +29,7 @@ const parcels = [
   order("Kibilizi", "Malaria tablets", 1700, 63, :sse),
   order("Shyira", "Sutures", 900, 56, :nnw),
   Parcel { ..order("Muhororo", "Antivenom", 400, 20, :nw), is_urgent: true, packed_at: 8 * 60 },
-  order("Kaduha", "Oral rehydration salts", 2800, 48, :sw),
+  order("Kaduha", "Oral rehydration salts", 2800, 44, :sw),
   Parcel { ..order("Gisenyi", "Rabies vaccine", 600, 68, :nw), packed_at: 9 * 60 + 30 },
 ]
 

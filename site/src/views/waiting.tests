@@ -6,13 +6,16 @@ test "waiting parcels are listed with the soonest that each could arrive" {
   tab = open_tab("/")
   expect tab.texts(css(".waiting .clinic")) == ["Muhororo", "Gisenyi", "Kaduha"]
 
-  // They'd leave at 08:00, 09:45 and 10:15, and take 11, 37 and 29 minutes.
+  // They'd leave at 08:00, 09:45 and 10:15, and take 11, 37 and 26 minutes.
   expect tab.texts(css(".outlook"))
-    == ["Could arrive by 08:11", "Could arrive by 10:22", "Could arrive by 10:44"]
+    == ["Could arrive by 08:11", "Could arrive by 10:22", "Could arrive by 10:41"]
 }
 
 test "filling the empty slots is one step, and says how it went" {
   tab = open_tab("/")
+  tab.click(css(".waiting .clinic", text: "Kaduha"))
+  tab.type("Distance one way (km)", "48")
+  tab.click("Save")
   tab.click("Fill empty slots")
   expect tab.is_visible("Found a slot for 2 of 3 parcels.")
   expect tab.texts(css(".waiting .clinic")) == ["Kaduha"]
