@@ -19,7 +19,8 @@ ol { margin: 0; padding: 0; list-style: none }
 .captions { padding: 0 0.5rem 0.35rem 5.5rem; font-size: 0.75rem; color: var(--muted-foreground) }
 .flight { flex: 1; min-width: 0; padding: 0.4rem 0.5rem; border-radius: var(--radius) }
 .fill { position: relative; display: flex; justify-content: start; gap: 0.3rem; align-items: center; padding: 0.35rem 0.5rem; border-radius: var(--radius); color: var(--muted-foreground) }
-.flight:hover, .fill:hover { background: var(--selected) }
+.berth :global(li:hover) { box-shadow: inset 0 0 0 1px var(--ring) }
+.fill:hover { background: var(--selected) }
 .wanted { margin-inline-start: 0.3rem; color: var(--warning-mark) }
 .berth :global(li:has(.held)) { background: var(--destructive-soft) }
 .part { display: grid; min-width: 0 }
