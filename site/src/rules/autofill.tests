@@ -37,3 +37,9 @@ test "filling adds only ready flights, and neither moves nor holds any other" {
 fn held_slots(base: Base, plan: Plan) -> List<Int> {
   forecast(base, plan).filter(flight => not flight.is_ready()).map(flight => flight.slot)
 }
+
+test "a routine parcel can't cost a held urgent one even a single slot" {
+  // From slot 0, the routine parcel would have battery 0 until minute 475, and slot 3 is at 465.
+  base = base_with([urgent(70), routine(20)], [100, 10])
+  expect fill_empty_slots(base, plan_with([(3, pair(0, 0, 1))])).slot_of(ParcelId(1)) == 13
+}

@@ -68,3 +68,15 @@ test "a waiting parcel wants no battery until it has an empty slot and a free ai
     == [Clash { slot: 0, long_parcel, wanted_at: 465 }]
   expect found(one_good_battery, [(15, pair(0, 0, 0))]) == []
 }
+
+test "a second battery that's full in the very minute that it's wanted ends the clash" {
+  var base = base_with([routine(20), routine(70)], [100, 100])
+  base.batteries[BatteryId(1)].opening_charge = 55
+  expect found(base, [(0, pair(0, 0, 0)), (2, pair(1, 1, 0))]) == []
+}
+
+test "a short trip that's held takes no battery" {
+  var base = one_good_battery
+  base.batteries[BatteryId(0)].opening_charge = 0
+  expect found(base, [(0, pair(0, 0, 0)), (1, pair(1, 1, 0))]) == []
+}

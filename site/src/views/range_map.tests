@@ -44,3 +44,9 @@ test "the range shrinks while the best battery is away" {
   ]
   expect (tab.attribute(css(".reach polygon:first-child"), "points") else "").contains(",-110.625 ")
 }
+
+test "in a wind, the range that's quoted is for the worst direction" {
+  tab = open_tab("/")
+  tab.type("Wind speed", "40")
+  expect tab.has_text(css(".caption"), "B2, the best battery on the shelf at 07:22: at least 62 km")
+}

@@ -52,3 +52,10 @@ test "the day plays to its end, and then from its start" {
   wait(1s)
   expect tab.texts(css(".now")) == ["07:10"]
 }
+
+test "the cursor is at the chosen minute, and the dashed line is at the reserve" {
+  tab = open_tab("/")
+  tab.type("Time of day", "542")
+  expect tab.attribute(css(".lane:nth-of-type(1) .cursor"), "style") == "left: 40%;"
+  expect tab.attribute(css(".lane:nth-of-type(1) .reserve"), "style") == "bottom: 20%;"
+}
