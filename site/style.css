@@ -12,20 +12,65 @@
   --gutter: max(clamp(0.5rem, 2vw, 1.5rem), (100% - 88rem) / 2);
 }
 
-body { min-height: 100dvh; background: light-dark(var(--secondary), var(--sidebar)); font-variant-numeric: tabular-nums }
+body {
+  min-height: 100dvh;
+  background: light-dark(var(--secondary), var(--sidebar));
+  font-variant-numeric: tabular-nums;
+}
 small { color: var(--muted-foreground) }
 
-.masthead { display: flex; gap: 0.5rem; align-items: center; justify-content: space-between; min-height: 3.25rem; padding: 0 var(--gutter); color: white; background: #0c2a3a }
-.masthead h1 { display: flex; gap: 0.5rem; align-items: center; margin: 0; font-size: 1.05rem; white-space: nowrap }
+.masthead {
+  display: flex;
+  gap: 0.5rem;
+  align-items: center;
+  justify-content: space-between;
+  min-height: 3.25rem;
+  padding: 0 var(--gutter);
+  color: white;
+  background: #0c2a3a;
+}
+.masthead h1 {
+  display: flex;
+  gap: 0.5rem;
+  align-items: center;
+  margin: 0;
+  font-size: 1.05rem;
+  white-space: nowrap;
+}
 .masthead [role="tablist"] { margin: 0 auto 0 1.5rem; border: 0; box-shadow: none }
 .masthead h1 svg { color: #fad201 }
 
-main, .screen { display: grid; grid-template-columns: minmax(0, 1fr); gap: 0.9rem; margin: 0; padding: 0 }
+main, .screen {
+  display: grid;
+  grid-template-columns: minmax(0, 1fr);
+  gap: 0.9rem;
+  margin: 0;
+  padding: 0;
+}
 main { padding: 0.9rem var(--gutter) 2rem }
-.overview { display: flex; flex-wrap: wrap; gap: 0.75rem 2rem; align-items: center; justify-content: space-between }
+.overview {
+  display: flex;
+  flex-wrap: wrap;
+  gap: 0.75rem 2rem;
+  align-items: center;
+  justify-content: space-between;
+}
 
-.panel { min-width: 0; padding: 0.85rem 1rem; border: 1px solid var(--border); border-radius: 12px; background: var(--card) }
-.panel > header { display: flex; flex-wrap: wrap; gap: 0.4rem 1rem; align-items: center; justify-content: space-between; margin-bottom: 0.6rem }
+.panel {
+  min-width: 0;
+  padding: 0.85rem 1rem;
+  border: 1px solid var(--border);
+  border-radius: 12px;
+  background: var(--card);
+}
+.panel > header {
+  display: flex;
+  flex-wrap: wrap;
+  gap: 0.4rem 1rem;
+  align-items: center;
+  justify-content: space-between;
+  margin-bottom: 0.6rem;
+}
 .panel h2 { margin: 0; font-size: 1rem }
 
 .footnote { margin: 0.6rem 0 0; font-size: 0.8rem; color: var(--muted-foreground) }
@@ -43,11 +88,23 @@ main { padding: 0.9rem var(--gutter) 2rem }
 .panel .sortable-row { gap: 0; padding: 0; border: 0 }
 .waiting .sortable { min-height: 0.5rem }
 
-.fields { display: grid; grid-template-columns: repeat(auto-fit, minmax(11rem, 1fr)); gap: 0.9rem; align-items: start }
+.fields {
+  display: grid;
+  grid-template-columns: repeat(auto-fit, minmax(11rem, 1fr));
+  gap: 0.9rem;
+  align-items: start;
+}
 .fields .footnote, .fields label:has([role="switch"]) { grid-column: 1 / -1 }
 footer .aside { margin-inline-end: auto }
 
-.clash { display: flex; gap: 0.45rem; margin: 0; padding: 0.45rem 0.6rem; border-radius: var(--radius); background: var(--warning-soft) }
+.clash {
+  display: flex;
+  gap: 0.45rem;
+  margin: 0;
+  padding: 0.45rem 0.6rem;
+  border-radius: var(--radius);
+  background: var(--warning-soft);
+}
 .clash svg { flex: none; margin-top: 0.15rem; color: var(--warning) }
 
 @media (width < 62rem) {

@@ -1,7 +1,21 @@
-section.map { display: grid; align-content: center; padding: 0.4rem 0 0; overflow: hidden; border: 0; color: #dcebf3; background: #0c2a3a }
+section.map {
+  display: grid;
+  align-content: center;
+  padding: 0.4rem 0 0;
+  overflow: hidden;
+  border: 0;
+  color: #dcebf3;
+  background: #0c2a3a;
+}
 svg { display: block; width: 100%; max-height: 22rem; overflow: visible }
 text { font-size: 10.5px; fill: currentColor }
-.caption { position: relative; margin: 0; padding: 0.25rem 1rem 0.7rem; font-size: 0.8rem; text-align: center }
+.caption {
+  position: relative;
+  margin: 0;
+  padding: 0.25rem 1rem 0.7rem;
+  font-size: 0.8rem;
+  text-align: center;
+}
 
 .ring { fill: none; stroke: #ffffff2e }
 .scale { fill: #9db8c6 }

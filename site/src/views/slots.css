@@ -5,20 +5,47 @@
 }
 
 ol { margin: 0; padding: 0; list-style: none }
-.slot { display: grid; grid-template-columns: 3rem minmax(0, 1fr); align-items: center; min-height: 2.25rem; margin: 0; border-top: 1px solid var(--border) }
+.slot {
+  display: grid;
+  grid-template-columns: 3rem minmax(0, 1fr);
+  align-items: center;
+  min-height: 2.25rem;
+  margin: 0;
+  border-top: 1px solid var(--border);
+}
 .berth, .fill { grid-area: 1 / 2 }
 
 /* A slot keeps its height during a drag. Otherwise the slots would shift under the pointer. */
-.berth { display: grid; grid-template: minmax(0, 1fr) / minmax(0, 1fr); height: var(--flight-height); min-height: 0; padding-block: 2px }
+.berth {
+  display: grid;
+  grid-template: minmax(0, 1fr) / minmax(0, 1fr);
+  height: var(--flight-height);
+  min-height: 0;
+  padding-block: 2px;
+}
 .berth :global(li) { grid-area: 1 / 1; min-height: 0 }
 .vacant .berth { height: 2.5rem }
 .berth:has(:global(li + li)) { border-radius: var(--radius); outline: 2px solid var(--ring) }
 .launch { font-weight: 600; color: var(--muted-foreground) }
 
-.captions, .flight { display: grid; grid-template-columns: var(--flight-columns); gap: 0.4rem 1rem; align-items: center }
+.captions, .flight {
+  display: grid;
+  grid-template-columns: var(--flight-columns);
+  gap: 0.4rem 1rem;
+  align-items: center;
+}
 .captions { padding: 0 0.5rem 0.35rem 5.5rem; font-size: 0.75rem; color: var(--muted-foreground) }
 .flight { flex: 1; min-width: 0; padding: 0.4rem 0.5rem; border-radius: var(--radius) }
-.fill { position: relative; display: flex; justify-content: start; gap: 0.3rem; align-items: center; padding: 0.35rem 0.5rem; border-radius: var(--radius); color: var(--muted-foreground) }
+.fill {
+  position: relative;
+  display: flex;
+  justify-content: start;
+  gap: 0.3rem;
+  align-items: center;
+  padding: 0.35rem 0.5rem;
+  border-radius: var(--radius);
+  color: var(--muted-foreground);
+}
 .berth :global(li:hover) { box-shadow: inset 0 0 0 1px var(--ring) }
 .fill:hover { background: var(--selected) }
 .wanted { margin-inline-start: 0.3rem; color: var(--warning-mark) }

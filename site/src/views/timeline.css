@@ -6,30 +6,89 @@
 .is-charging { --phase: var(--charging) }
 .is-full { --phase: var(--full) }
 
-.legend { display: flex; flex-wrap: wrap; gap: 0 0.9rem; margin: 0; padding: 0; list-style: none; font-size: 0.75rem; color: var(--muted-foreground) }
+.legend {
+  display: flex;
+  flex-wrap: wrap;
+  gap: 0 0.9rem;
+  margin: 0;
+  padding: 0;
+  list-style: none;
+  font-size: 0.75rem;
+  color: var(--muted-foreground);
+}
 .legend li { display: flex; gap: 0.3rem; align-items: center; margin: 0 }
-.legend li::before { content: ""; width: 0.7rem; height: 0.7rem; border-radius: 2px; background: var(--phase) }
+.legend li::before {
+  content: "";
+  width: 0.7rem;
+  height: 0.7rem;
+  border-radius: 2px;
+  background: var(--phase);
+}
 .legend .is-reserve::before { height: 0; border-top: 1px dashed var(--destructive) }
 
-.lane, .scrubber { display: grid; grid-template-columns: 3.4rem minmax(0, 1fr) 6.2rem; gap: 1rem; align-items: center }
+.lane, .scrubber {
+  display: grid;
+  grid-template-columns: 3.4rem minmax(0, 1fr) 6.2rem;
+  gap: 1rem;
+  align-items: center;
+}
 .lane { flex: 1; min-height: 2rem; max-height: 4rem }
 .name, .state { display: grid; line-height: 1.15; white-space: nowrap }
 .name strong { overflow: hidden; text-overflow: ellipsis }
 
 /* The bare track is a battery that's full. */
 .track { position: relative; height: 100%; border-radius: 4px; background: var(--full) }
-.withdrawn .track { background: repeating-linear-gradient(135deg, var(--accent) 0 3px, transparent 3px 8px) }
-.stretch { position: absolute; top: 0; bottom: 0; overflow: hidden; background: color-mix(in srgb, var(--phase) 18%, var(--card)) }
+.withdrawn .track {
+  background: repeating-linear-gradient(135deg, var(--accent) 0 3px, transparent 3px 8px);
+}
+.stretch {
+  position: absolute;
+  top: 0;
+  bottom: 0;
+  overflow: hidden;
+  background: color-mix(in srgb, var(--phase) 18%, var(--card));
+}
 .stretch svg { position: absolute; width: 100%; height: 100%; fill: var(--phase) }
-.bound-for { position: absolute; inset: 22% 0 auto 0.25rem; overflow: hidden; font-size: 0.72rem; font-weight: 600; text-overflow: ellipsis; white-space: nowrap }
-.reserve { position: absolute; right: 0; left: 0; border-top: 1px dashed var(--destructive); opacity: 0.5; pointer-events: none }
-.cursor { position: absolute; top: 0; bottom: -5px; width: 2px; margin-left: -1px; background: var(--foreground); pointer-events: none }
+.bound-for {
+  position: absolute;
+  inset: 22% 0 auto 0.25rem;
+  overflow: hidden;
+  font-size: 0.72rem;
+  font-weight: 600;
+  text-overflow: ellipsis;
+  white-space: nowrap;
+}
+.reserve {
+  position: absolute;
+  right: 0;
+  left: 0;
+  border-top: 1px dashed var(--destructive);
+  opacity: 0.5;
+  pointer-events: none;
+}
+.cursor {
+  position: absolute;
+  top: 0;
+  bottom: -5px;
+  width: 2px;
+  margin-left: -1px;
+  background: var(--foreground);
+  pointer-events: none;
+}
 
 .scrubber { margin-top: auto }
 .axis { position: relative; height: 2.4rem }
 
 /* It overhangs by half a thumb at each end, so that the thumb lines up with the cursor. */
-.axis input { position: absolute; left: -8px; width: calc(100% + 16px); max-width: none; height: 1.2rem; min-height: 0; margin: 0 }
+.axis input {
+  position: absolute;
+  left: -8px;
+  width: calc(100% + 16px);
+  max-width: none;
+  height: 1.2rem;
+  min-height: 0;
+  margin: 0;
+}
 .tick { position: absolute; bottom: 0; translate: -50%; font-size: 0.72rem; white-space: nowrap }
 .now { font-size: 1.2rem; white-space: nowrap }
 

@@ -1,5 +1,14 @@
 p { margin: 0 }
-.entry { display: grid; grid-template-columns: minmax(0, 1fr) 5.75rem; gap: 0.5rem; align-items: center; flex: 1; min-width: 0; padding: 0.4rem 0.5rem; border-radius: var(--radius) }
+.entry {
+  display: grid;
+  grid-template-columns: minmax(0, 1fr) 5.75rem;
+  gap: 0.5rem;
+  align-items: center;
+  flex: 1;
+  min-width: 0;
+  padding: 0.4rem 0.5rem;
+  border-radius: var(--radius);
+}
 .entry:hover { background: var(--selected) }
 .outlook { text-align: end; white-space: normal }
 .stuck { color: var(--destructive) }
