@@ -34,3 +34,13 @@ test "the best opening has the weakest battery that will do, and is the fastest 
   expect best_opening(base, [], 0, ParcelId(1))?.pairing == pair(1, 2, 1)
   expect soonest_delivery(base, Plan(4), [], ParcelId(1)) == 440
 }
+
+test "the soonest delivery can be from a later slot, on a faster aircraft" {
+  var base = base_with([routine(10), urgent(70)], [100, 100], aircraft: 2)
+  base.aircraft[AircraftId(1)].airspeed = 200
+  plan = Plan(4).filling(0, pair(0, 1, 0))
+
+  // The fast aircraft is turned around at minute 436, just too late for slot 1. From there the slow
+  // one would deliver at 435 + 42, and from slot 2 the fast one delivers at 450 + 21.
+  expect soonest_delivery(base, plan, forecast.forecast(base, plan), ParcelId(1)) == 471
+}
