@@ -5,7 +5,13 @@ import ./base { Base }
 import ./battery { BatteryId, wear }
 import ./parcel { ParcelId }
 import ./plan { Pairing, Plan }
-import ./safety { allows_for_recharge, are_safe_together, follows_plan, is_safe_alone }
+import ./readiness { capacity_at, is_free, is_full, launch, opening_capacity, topped_up }
+import ./safety {
+  allows_for_recharge, are_safe_together, follows_plan, is_forecast, is_forecast_before,
+  is_judged_rightly, is_safe_alone,
+}
+
+part proofs/forecast
 
 pub type Hold =
   | below_reserve
@@ -78,6 +84,8 @@ pub fn battery_outlook(
   }
 
   claim result.capacity <= base.batteries[id].capacity()
+  claim result.capacity == opening_capacity(base, id) - wear_before(flights, id, minute)
+  claim (result.ready_at <= minute) == is_full_after(base, flights, id, minute)
 
   battery = base.batteries[id]
   var capacity = battery.capacity()
@@ -99,6 +107,10 @@ pub fn aircraft_ready_at(base: Base, flights: [Flight], id: AircraftId, minute: 
     }
   }
 
+  claim if minute >= base.settings.first_launch {
+    (result <= minute) == is_free_after(base, flights, id, minute)
+  }
+
   var ready_at: Int = base.settings.first_launch
   for flight in flights {
     if flight.pairing.aircraft == id and flight.has_left_before(minute) {
@@ -113,6 +125,8 @@ pub fn aircraft_ready_at(base: Base, flights: [Flight], id: AircraftId, minute: 
 pub fn assess(base: Base, flights: [Flight], slot: Int, pairing: Pairing) -> Flight {
   claim if result.is_ready() { is_safe_alone(base, result) }
   claim allows_for_recharge(base, result)
+  claim result.slot == slot and result.pairing == pairing
+  claim if slot >= 0 { is_judged_after(base, flights, result) }
 
   settings = base.settings
   parcel = base.parcels[pairing.parcel]
@@ -164,13 +178,21 @@ pub fn forecast(base: Base, plan: Plan) -> List<Flight> {
     every earlier in 0..later { are_safe_together(base, result[earlier], result[later]) }
   }
 
+  // A flight is held only if it breaks a rule, and the reserve allows for the day's earlier wear.
+  claim is_forecast(base, plan, result)
+
   var flights = List<Flight>()
   for slot, filled in plan.slots {
+    invariant is_forecast_before(base, plan.slots, slot, flights)
     invariant every flight in flights {
       flight.launches_at < base.settings.launch_time(slot) and allows_for_recharge(base, flight)
     }
 
-    if filled is some(pairing) { flights.push(assess(base, flights, slot, pairing)) }
+    if filled is some(pairing) {
+      flight = assess(base, flights, slot, pairing)
+      proof judged_rightly(base, plan.slots, slot, flights, flight)
+      flights.push(flight)
+    }
   }
 
   flights

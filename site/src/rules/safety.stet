@@ -1,7 +1,54 @@
 // What it means for a forecast to be safe. None of this runs: `forecast` is proved to meet it.
 import ./base { Base }
 import ./forecast { Flight }
-import ./plan { Plan }
+import ./plan { Pairing, Plan }
+import ./readiness {
+  capacity_at, could_fly, delivery, energy_of, is_urgent, landing, launch, recharged,
+}
+
+// There's one flight for each filled slot, in order, and each is judged rightly.
+pub spec fn is_forecast(base: Base, plan: Plan, flights: [Flight]) -> Bool {
+  is_forecast_before(base, plan.slots, plan.slots.size, flights)
+}
+
+pub spec fn is_forecast_before(base: Base, slots: [Pairing?], end: Int, flights: [Flight]) -> Bool {
+  if not 0 <= end <= slots.size { return false }
+  are_in_order = every later in 0..flights.size {
+    every earlier in 0..later { flights[earlier].slot < flights[later].slot }
+  }
+
+  are_right = every flight in flights {
+    0 <= flight.slot < end
+      and slots[flight.slot] == flight.pairing
+      and is_judged_rightly(base, slots, flight)
+  }
+
+  none_is_missing = every slot in 0..end {
+    slots[slot] is none or any flight in flights { flight.slot == slot }
+  }
+
+  are_in_order and are_right and none_is_missing
+}
+
+// It's ready if it could fly and held if it couldn't, and its capacity allows for the day's wear.
+pub spec fn is_judged_rightly(base: Base, slots: [Pairing?], flight: Flight) -> Bool {
+  (slot, pairing) = (flight.slot, flight.pairing)
+
+  flight.is_ready() == could_fly(base, slots, slot, pairing)
+    and flight.capacity == capacity_at(base, slots, slot, pairing.battery)
+    and has_own_figures(base, flight)
+}
+
+pub spec fn has_own_figures(base: Base, flight: Flight) -> Bool {
+  (slot, pairing) = (flight.slot, flight.pairing)
+
+  flight.energy == energy_of(base, pairing)
+    and flight.is_urgent == is_urgent(base, pairing.parcel)
+    and flight.launches_at == launch(base, slot)
+    and flight.delivers_at == delivery(base, slot, pairing)
+    and flight.lands_at == landing(base, slot, pairing)
+    and flight.recharged_at == recharged(base, slot, pairing)
+}
 
 pub spec fn follows_plan(base: Base, plan: Plan, flight: Flight) -> Bool {
   parcel = base.parcels.get(flight.pairing.parcel) else return false
@@ -31,12 +78,14 @@ pub spec fn is_safe_alone(base: Base, flight: Flight) -> Bool {
   was_topped_up = (flight.launches_at - settings.first_launch) * settings.charger_power
     >= battery.missing_at_opening() * 60
   is_within_limits = parcel.weight <= aircraft.max_load and base.wind.speed <= aircraft.max_wind
+  is_packed = if parcel.packed_at is some(minute) { minute <= flight.launches_at } else { true }
 
   stays_above_reserve
     and gets_home
     and counts_on_no_more_than_it_holds
     and was_topped_up
     and is_within_limits
+    and is_packed
     and aircraft.is_in_service
     and battery.is_in_service
 }

@@ -1,0 +1,158 @@
+// Which slots fly, worked out from the base and the slots alone. None of this runs, and it shares
+// nothing with the code but the trip estimate. The other files' claims are written in these words.
+import ./aircraft { AircraftId, Trip }
+import ./base { Base }
+import ./battery { BatteryId }
+import ./parcel { ParcelId }
+import ./plan { Pairing }
+
+pub spec fn flies(base: Base, slots: [Pairing?], slot: Int) -> Bool {
+  decreases (max(slot, 0), 2)
+
+  0 <= slot < slots.size and slots[slot] is some(pairing) and could_fly(base, slots, slot, pairing)
+}
+
+// Only the earlier slots count.
+pub spec fn could_fly(base: Base, slots: [Pairing?], slot: Int, pairing: Pairing) -> Bool {
+  decreases (max(slot, 0), 1)
+
+  capacity = capacity_at(base, slots, slot, pairing.battery)
+
+  is_packed(base, slot, pairing.parcel)
+    and can_carry(base, pairing.parcel, pairing.aircraft)
+    and is_free(base, slots, slot, pairing.aircraft)
+    and is_in_service(base, pairing.battery)
+    and is_full(base, slots, slot, pairing.battery)
+    and is_above_reserve(base, capacity, energy_of(base, pairing))
+}
+
+pub spec fn is_free(base: Base, slots: [Pairing?], slot: Int, id: AircraftId) -> Bool {
+  decreases (max(slot, 0), 0)
+
+  every earlier in 0..min(slot, slots.size) {
+    if slots[earlier] is some(pairing) and pairing.aircraft == id and flies(base, slots, earlier) {
+      landing(base, earlier, pairing) + base.settings.turnaround_minutes <= launch(base, slot)
+    }
+  }
+}
+
+pub spec fn is_full(base: Base, slots: [Pairing?], slot: Int, id: BatteryId) -> Bool {
+  decreases (max(slot, 0), 0)
+
+  topped_up(base, id) <= launch(base, slot) and every earlier in 0..min(slot, slots.size) {
+    if slots[earlier] is some(pairing) and pairing.battery == id and flies(base, slots, earlier) {
+      recharged(base, earlier, pairing) <= launch(base, slot)
+    }
+  }
+}
+
+// What the battery's health allows, less the wear of each flight that it has made before this slot.
+pub spec fn capacity_at(base: Base, slots: [Pairing?], slot: Int, id: BatteryId) -> Int {
+  decreases (max(slot, 0), 0)
+
+  if slot <= 0 { return opening_capacity(base, id) }
+  last = slot - 1
+  before = capacity_at(base, slots, last, id)
+  if last < slots.size and slots[last] is some(pairing) and pairing.battery == id {
+    if flies(base, slots, last) { return before - wear_of(base, pairing) }
+  }
+
+  before
+}
+
+pub spec fn opening_capacity(base: Base, id: BatteryId) -> Int {
+  opaque
+
+  battery = base.batteries.get(id) else return 0
+  battery.rated * battery.health / 100
+}
+
+pub spec fn wear_of(base: Base, pairing: Pairing) -> Int {
+  opaque
+
+  claim result >= 0
+
+  energy_of(base, pairing).ceil_div(1000)
+}
+
+pub spec fn is_above_reserve(base: Base, capacity: Int, energy: Int) -> Bool {
+  opaque
+
+  (capacity - energy) * 100 > base.settings.reserve * capacity
+}
+
+pub spec fn is_urgent(base: Base, id: ParcelId) -> Bool {
+  base.parcels.get(id) is some(parcel) and parcel.is_urgent
+}
+
+pub spec fn is_packed(base: Base, slot: Int, id: ParcelId) -> Bool {
+  base.parcels.get(id) is some(parcel) and (parcel.packed_at else 0) <= launch(base, slot)
+}
+
+pub spec fn is_in_service(base: Base, id: BatteryId) -> Bool {
+  base.batteries.get(id) is some(battery) and battery.is_in_service
+}
+
+pub spec fn can_carry(base: Base, parcel_id: ParcelId, aircraft_id: AircraftId) -> Bool {
+  parcel = base.parcels.get(parcel_id) else return false
+  aircraft = base.aircraft.get(aircraft_id) else return false
+
+  aircraft.is_in_service
+    and parcel.weight <= aircraft.max_load
+    and base.wind.speed <= aircraft.max_wind
+}
+
+// The next five are minutes of the day.
+pub spec fn launch(base: Base, slot: Int) -> Int {
+  opaque
+
+  base.settings.first_launch + slot * base.settings.slot_minutes
+}
+
+pub spec fn delivery(base: Base, slot: Int, pairing: Pairing) -> Int {
+  launch(base, slot) + trip_of(base, pairing.parcel, pairing.aircraft).minutes_out
+}
+
+pub spec fn landing(base: Base, slot: Int, pairing: Pairing) -> Int {
+  delivery(base, slot, pairing) + trip_of(base, pairing.parcel, pairing.aircraft).minutes_back
+}
+
+pub spec fn recharged(base: Base, slot: Int, pairing: Pairing) -> Int {
+  cooled = landing(base, slot, pairing) + base.settings.cooling_minutes
+  cooled + time_to_charge(base, energy_of(base, pairing))
+}
+
+pub spec fn topped_up(base: Base, id: BatteryId) -> Int {
+  opaque
+
+  battery = base.batteries.get(id) else return 0
+  missing = (opening_capacity(base, id) * (100 - battery.opening_charge)).ceil_div(100)
+  base.settings.first_launch + time_to_charge(base, missing)
+}
+
+pub spec fn time_to_charge(base: Base, energy: Int) -> Int {
+  opaque
+
+  (energy * 60).ceil_div(base.settings.charger_power)
+}
+
+pub spec fn energy_of(base: Base, pairing: Pairing) -> Int {
+  trip_of(base, pairing.parcel, pairing.aircraft).energy
+}
+
+const no_trip = Trip { minutes_out: 0, minutes_back: 0, energy: 0 }
+
+pub spec fn trip_of(base: Base, parcel_id: ParcelId, aircraft_id: AircraftId) -> Trip {
+  opaque
+
+  claim result.minutes_out >= 0 and result.minutes_back >= 0 and result.energy >= 0
+
+  parcel = base.parcels.get(parcel_id) else return no_trip
+  aircraft = base.aircraft.get(aircraft_id) else return no_trip
+  aircraft.trip(parcel.weight, parcel.distance, parcel.bearing, base.wind)
+}
+
+pub proof fn slots_launch_in_order(base: Base, first: Int, second: Int) {
+  about launch(base, first), launch(base, second)
+  claim (launch(base, first) < launch(base, second)) == (first < second)
+}
