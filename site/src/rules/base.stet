@@ -52,6 +52,12 @@ pub fn Base.can_take(self, parcel: Parcel, aircraft: Aircraft) -> Bool {
 
 // This is none if no aircraft can take the parcel.
 pub fn Base.least_energy(self, parcel: Parcel) -> Int? {
+  claim every _, aircraft in @aircraft {
+    if @can_take(parcel, aircraft) {
+      result is some(least) and least <= @trip(parcel, aircraft).energy
+    }
+  }
+
   energies = @aircraft.filter_map((_, aircraft) => {
     if @can_take(parcel, aircraft) { some(@trip(parcel, aircraft).energy) } else { none }
   })

@@ -1,27 +1,64 @@
 // Finds the ways in which a parcel could be added to a plan without upsetting it.
+import ./aircraft { AircraftId }
 import ./base { Base }
 import ./battery { wear }
 import ./forecast { Flight, aircraft_ready_at, assess, battery_outlook }
 import ./parcel { ParcelId }
 import ./plan { Pairing, Plan }
+import ./readiness { could_add, could_deliver_by, delivery, flies, is_ready }
+import ./safety { is_forecast, has_own_figures }
+
+part proofs/openings
 
 // Each flight that would be ready in this slot, and would leave every ready flight ready.
 pub fn openings(base: Base, flights: [Flight], slot: Int, parcel: ParcelId) -> List<Flight> {
+  claim if slot >= 0 {
+    every flight in result {
+      flight.slot == slot and flight.pairing.parcel == parcel and is_opening(base, flights, flight)
+    }
+  }
+
+  claim every pairing: Pairing {
+    if slot >= 0 and pairing.parcel == parcel and fits_among(base, flights, slot, pairing) {
+      any flight in result { flight.pairing == pairing }
+    }
+  }
+
   minute = base.settings.launch_time(slot)
   load = base.parcels[parcel]
 
   // `assess` decides. The checks before it only save time, since this runs for every empty slot.
   if minute < (load.packed_at else 0) { return [] }
   energy = base.least_energy(load) else return []
-  free_aircraft =
-    base.aircraft.keys().filter(id => aircraft_ready_at(base, flights, id, minute) <= minute)
+  free_aircraft = aircraft_free_at(base, flights, minute)
+
+  prove every pairing: Pairing {
+    if slot >= 0 and pairing.parcel == parcel and fits_among(base, flights, slot, pairing) {
+      free_aircraft.has(pairing.aircraft) and energy <= readiness.energy_of(base, pairing)
+    }
+  }
 
   var found = List<Flight>()
   for battery, _ in base.batteries {
+    invariant every pairing: Pairing {
+      if slot >= 0 and pairing.parcel == parcel and fits_among(base, flights, slot, pairing) {
+        _rest.has(pairing.battery) or any flight in found { flight.pairing == pairing }
+      }
+    }
+
     outlook = battery_outlook(base, flights, battery, minute)
     if outlook.ready_at > minute { continue }
     if not base.settings.keeps_reserve(outlook.capacity, energy) { continue }
-    for aircraft in free_aircraft {
+    spec earlier = found
+    for done, aircraft in free_aircraft {
+      invariant earlier.is_prefix_of(found)
+      invariant every tried in free_aircraft[..done] {
+        pairing = Pairing { parcel, aircraft: tried, battery }
+        if slot >= 0 and fits_among(base, flights, slot, pairing) {
+          any flight in found { flight.pairing == pairing }
+        }
+      }
+
       added = assess(base, flights, slot, Pairing { parcel, aircraft, battery })
       if added.is_ready() and not flights.any(other => would_hold(base, added, other)) {
         found.push(added)
@@ -32,7 +69,26 @@ pub fn openings(base: Base, flights: [Flight], slot: Int, parcel: ParcelId) -> L
   found
 }
 
+fn aircraft_free_at(base: Base, flights: [Flight], minute: Int) -> List<AircraftId> {
+  claim every id, _ in base.aircraft {
+    if minute >= base.settings.first_launch and forecast.is_free_after(base, flights, id, minute) {
+      result.has(id)
+    }
+  }
+
+  var free = List<AircraftId>()
+  for id, _ in base.aircraft {
+    if aircraft_ready_at(base, flights, id, minute) <= minute { free.push(id) }
+  }
+
+  free
+}
+
 fn would_hold(base: Base, added: Flight, other: Flight) -> Bool {
+  claim if has_own_figures(base, added) {
+    result == not spares(base, added.slot, added.pairing, other)
+  }
+
   if other.slot <= added.slot or not other.is_ready() { return false }
   is_aircraft_late = added.lands_at + base.settings.turnaround_minutes > other.launches_at
   is_battery_late = added.recharged_at > other.launches_at
@@ -57,12 +113,52 @@ pub fn best_opening(base: Base, flights: [Flight], slot: Int, parcel: ParcelId) 
 // The soonest that a parcel which is waiting or held could be delivered, with no other flight
 // moved.
 pub fn soonest_delivery(base: Base, plan: Plan, flights: [Flight], parcel: ParcelId) -> Int? {
+  spec applies = is_forecast(base, plan, flights) and not is_ready(base, plan.slots, parcel)
+
+  // It could be there by then.
+  claim if applies and result is some(minute) { could_deliver_by(base, plan.slots, parcel, minute) }
+
+  // No slot, aircraft and battery would get it there sooner.
+  claim every minute: Int {
+    if applies and could_deliver_by(base, plan.slots, parcel, minute) {
+      result is some(found) and found <= minute
+    }
+  }
+
   var soonest: Int? = none
-  for slot in plan.slots_open_to(parcel) {
+  open = plan.slots_open_to(parcel)
+  for done, slot in open {
+    invariant if applies and soonest is some(minute) {
+      could_deliver_by(base, plan.slots, parcel, minute)
+    }
+
+    invariant every tried in open[..done] {
+      if applies { is_unbeaten(base, plan, tried, parcel, soonest) }
+    }
+
     if soonest is some(minute) and minute <= base.settings.launch_time(slot) { break }
-    for flight in openings(base, flights, slot, parcel) {
+    choices = openings(base, flights, slot, parcel)
+    proof if applies { openings_agree(base, plan, flights, slot) }
+    prove every flight in choices {
+      if applies {
+        could_deliver_by(base, plan.slots, parcel, flight.delivers_at)
+      }
+    }
+
+    spec earlier = soonest
+    for seen, flight in choices {
+      invariant if earlier is some(was) { soonest is some(now) and now <= was }
+      invariant every other in choices[..seen] { soonest is some(now) and now <= other.delivers_at }
+      invariant if applies and soonest is some(minute) {
+        could_deliver_by(base, plan.slots, parcel, minute)
+      }
+
       soonest = min(soonest else flight.delivers_at, flight.delivers_at)
     }
+  }
+
+  prove every slot in open {
+    if applies { is_unbeaten(base, plan, slot, parcel, soonest) }
   }
 
   soonest

@@ -33,6 +33,18 @@ pub fn Plan.slot_of(self, parcel: ParcelId) -> Int? {
 
 // The empty slots, and the one that the parcel is in.
 pub fn Plan.slots_open_to(self, parcel: ParcelId) -> List<Int> {
+  claim every slot in result {
+    0 <= slot < @slots.size and (@slots[slot] is none or @slots[slot]?.parcel == parcel)
+  }
+
+  claim every slot, filled in @slots {
+    if filled is none or filled?.parcel == parcel { result.has(slot) }
+  }
+
+  claim every later in 0..result.size {
+    every earlier in 0..later { result[earlier] < result[later] }
+  }
+
   var open = List<Int>()
   for slot, filled in @slots {
     if filled is none or filled?.parcel == parcel { open.push(slot) }

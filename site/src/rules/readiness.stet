@@ -6,6 +6,8 @@ import ./battery { BatteryId }
 import ./parcel { ParcelId }
 import ./plan { Pairing }
 
+part proofs/readiness
+
 pub spec fn flies(base: Base, slots: [Pairing?], slot: Int) -> Bool {
   decreases (max(slot, 0), 2)
 
@@ -24,6 +26,35 @@ pub spec fn could_fly(base: Base, slots: [Pairing?], slot: Int, pairing: Pairing
     and is_in_service(base, pairing.battery)
     and is_full(base, slots, slot, pairing.battery)
     and is_above_reserve(base, capacity, energy_of(base, pairing))
+}
+
+pub spec fn is_ready(base: Base, slots: [Pairing?], parcel: ParcelId) -> Bool {
+  any slot in 0..slots.size { slots[slot]?.parcel == parcel and flies(base, slots, slot) }
+}
+
+// Some slot, aircraft and battery would get a waiting or held parcel there by this minute, with no
+// other flight moved or held.
+pub spec fn could_deliver_by(base: Base, slots: [Pairing?], parcel: ParcelId, minute: Int) -> Bool {
+  opaque
+
+  any slot in 0..slots.size {
+    any pairing: Pairing {
+      pairing.parcel == parcel
+        and (slots[slot] is none or slots[slot]?.parcel == parcel)
+        and could_add(base, slots, slot, pairing)
+        and delivery(base, slot, pairing) <= minute
+    }
+  }
+}
+
+// The pairing would fly in this slot, and every other slot would fly or not, just as it does now.
+pub spec fn could_add(base: Base, slots: [Pairing?], slot: Int, pairing: Pairing) -> Bool {
+  opaque
+
+  0 <= slot < slots.size and every other in 0..slots.size {
+    flies(base, slots.with_item_at(slot, pairing), other)
+      == (other == slot or flies(base, slots, other))
+  }
 }
 
 pub spec fn is_free(base: Base, slots: [Pairing?], slot: Int, id: AircraftId) -> Bool {
@@ -150,9 +181,4 @@ pub spec fn trip_of(base: Base, parcel_id: ParcelId, aircraft_id: AircraftId) ->
   parcel = base.parcels.get(parcel_id) else return no_trip
   aircraft = base.aircraft.get(aircraft_id) else return no_trip
   aircraft.trip(parcel.weight, parcel.distance, parcel.bearing, base.wind)
-}
-
-pub proof fn slots_launch_in_order(base: Base, first: Int, second: Int) {
-  about launch(base, first), launch(base, second)
-  claim (launch(base, first) < launch(base, second)) == (first < second)
 }

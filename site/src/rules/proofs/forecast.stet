@@ -30,21 +30,26 @@ pub spec fn is_free_after(base: Base, flights: [Flight], id: AircraftId, minute:
   }
 }
 
-pub spec fn is_judged_after(base: Base, flights: [Flight], flight: Flight) -> Bool {
-  opaque
+pub spec fn capacity_after(base: Base, flights: [Flight], id: BatteryId, minute: Int) -> Int {
+  opening_capacity(base, id) - wear_before(flights, id, minute)
+}
 
-  (slot, pairing) = (flight.slot, flight.pairing)
+pub spec fn could_fly_after(base: Base, flights: [Flight], slot: Int, pairing: Pairing) -> Bool {
   minute = launch(base, slot)
-  could_fly = readiness.is_packed(base, slot, pairing.parcel)
+  capacity = capacity_after(base, flights, pairing.battery, minute)
+
+  readiness.is_packed(base, slot, pairing.parcel)
     and readiness.can_carry(base, pairing.parcel, pairing.aircraft)
     and is_free_after(base, flights, pairing.aircraft, minute)
     and readiness.is_in_service(base, pairing.battery)
     and is_full_after(base, flights, pairing.battery, minute)
-    and readiness.is_above_reserve(base, flight.capacity, flight.energy)
+    and readiness.is_above_reserve(base, capacity, readiness.energy_of(base, pairing))
+}
 
-  flight.is_ready() == could_fly
+pub spec fn is_judged_after(base: Base, flights: [Flight], flight: Flight) -> Bool {
+  flight.is_ready() == could_fly_after(base, flights, flight.slot, flight.pairing)
     and flight.capacity
-      == opening_capacity(base, pairing.battery) - wear_before(flights, pairing.battery, minute)
+      == capacity_after(base, flights, flight.pairing.battery, launch(base, flight.slot))
     and safety.has_own_figures(base, flight)
 }
 
