@@ -20,7 +20,7 @@ It opens on a sample morning in which two flights are held. Press **Swap** on ea
 
 1. **A pairing is ready only if its estimated return charge is above the reserve.** Exactly the reserve isn't enough. It also needs a packed parcel, a battery in service, and an aircraft that's in service, free, and within its load and wind limits. Any other flight is *held*. It stays on the ground, so it ties up nothing.
 2. **No battery flies again before it has cooled and charged.** Batteries always launch full.
-3. **A suggested swap never delays an urgent parcel,** even for another urgent one, and never holds a flight that was ready. A swap for a routine parcel also can't take what a held or waiting urgent parcel needs, or spoil the swap that's offered for it. *Fill empty slots* holds routine parcels to that too. The dispatcher can still move anything by hand.
+3. **A suggested swap never delays an urgent parcel,** even for another urgent one, and never holds a flight that was ready. A swap for a routine parcel also can't take what the held and waiting urgent parcels need, each alone or all together, or spoil the swap that's offered for one. *Fill empty slots* holds routine parcels to that too. The dispatcher can still move anything by hand.
 4. **It warns when a shorter trip takes the only battery fit for a later, longer one,** which means that no other battery is both full and strong enough at that launch. A parcel with no slot is judged at the next empty slot where it's packed and has an aircraft.
 
 ## The estimates

@@ -43,3 +43,12 @@ test "a routine parcel can't cost a held urgent one even a single slot" {
   base = base_with([urgent(70), routine(20)], [100, 10])
   expect fill_empty_slots(base, plan_with([(3, pair(0, 0, 1))])).slot_of(ParcelId(1)) == 13
 }
+
+test "a routine parcel doesn't take one of the three batteries that three held urgent flights need" {
+  parcels = [urgent(20), urgent(20), urgent(20), routine(60)]
+  base = base_with(parcels, [10, 40, 40, 100], aircraft: 4)
+  plan = plan_with([(0, pair(0, 1, 0)), (1, pair(1, 2, 0)), (2, pair(2, 3, 0))])
+
+  // The third urgent flight would have battery 3 until minute 505, and slot 6 is at 510.
+  expect fill_empty_slots(base, plan) == plan.filling(6, pair(3, 0, 3))
+}

@@ -3,6 +3,7 @@ import ./base { Base }
 import ./clashes { Clash, clashes }
 import ./fairness { keeps_ready_flights, keeps_urgent_chances, keeps_urgent_times }
 import ./forecast { Flight, flight_of, forecast, is_on_ready_flight }
+import ./line_up { keeps_line_up, line_up }
 import ./parcel { ParcelId }
 import ./plan { Plan }
 import ./swaps { Swap }
@@ -38,28 +39,46 @@ pub fn suggest(base: Base, plan: Plan, parcel: ParcelId) -> Swap? {
     }
   }
 
-  is_urgent = base.parcels.get(parcel)?.is_urgent == true
-  rescues = if is_urgent { [] } else { urgent_rescues(base, plan) }
+  if base.parcels.get(parcel)?.is_urgent == true { return rescue_for(base, plan, parcel) }
+  needs = urgent_needs(base, plan)
   for swap in helpful_swaps(base, plan, parcel) {
     changed = swap.applied_to(plan)
-    if not is_fair(base, plan, changed) { continue }
-    if rescues.all(rescue => still_works(base, rescue, plan, changed)) { return swap }
+    if is_fair(base, plan, changed) and needs.are_kept(base, plan, changed) { return swap }
   }
 
   none
 }
 
-// The swaps that are on offer for urgent parcels. Nothing that's proposed for a routine parcel
-// may spoil them.
-pub fn urgent_rescues(base: Base, plan: Plan) -> List<Swap> {
+fn rescue_for(base: Base, plan: Plan, parcel: ParcelId) -> Swap? {
+  for swap in helpful_swaps(base, plan, parcel) {
+    if is_fair(base, plan, swap.applied_to(plan)) { return swap }
+  }
+
+  none
+}
+
+// The swaps that are on offer for urgent parcels, and the flights that they could have between
+// them. Nothing that's proposed for a routine parcel may spoil either.
+pub data UrgentNeeds { rescues: List<Swap> = [], lined_up: List<Flight> = [] }
+
+pub fn urgent_needs(base: Base, plan: Plan) -> UrgentNeeds {
+  UrgentNeeds { rescues: urgent_rescues(base, plan), lined_up: forecast(base, line_up(base, plan)) }
+}
+
+pub fn UrgentNeeds.are_kept(self, base: Base, plan: Plan, changed: Plan) -> Bool {
+  @rescues.all(rescue => still_works(base, rescue, plan, changed))
+    and keeps_line_up(base, @lined_up, changed)
+}
+
+fn urgent_rescues(base: Base, plan: Plan) -> List<Swap> {
   flights = forecast(base, plan)
   base.parcels.filter_map((id, parcel) => {
     if not parcel.is_urgent or is_on_ready_flight(flights, id) { return none }
-    helpful_swaps(base, plan, id).first_where(swap => is_fair(base, plan, swap.applied_to(plan)))
+    rescue_for(base, plan, id)
   })
 }
 
-pub fn still_works(base: Base, rescue: Swap, plan: Plan, changed: Plan) -> Bool {
+fn still_works(base: Base, rescue: Swap, plan: Plan, changed: Plan) -> Bool {
   with_both = rescue.applied_to(changed)
   is_fair(base, changed, with_both) and is_fair(base, rescue.applied_to(plan), with_both)
 }

@@ -1,4 +1,5 @@
 import ./examples { base_with, crowded_morning, pair, plan_with, routine, urgent }
+import ./autofill { fill_empty_slots }
 import ./battery
 
 fn helped(base: Base, plan: Plan, parcel: Int) -> Plan? {
@@ -73,4 +74,34 @@ test "a routine flight isn't given the spare that the swap for an urgent one rel
   healths: List<battery.Health> = [100, 50, 10]
   expect helped(base_with([routine(20), routine(70), routine(20)], healths), plan, 2) is not none
   expect helped(base_with([routine(20), urgent(70), routine(20)], healths), plan, 2) is none
+}
+
+test "a routine flight isn't given one of the two batteries that two waiting urgent parcels need" {
+  parcels = [urgent(60), urgent(60), routine(60)]
+  plan = plan_with([(2, pair(2, 2, 0))])
+
+  // The first urgent parcel would have battery 1 until minute 549, and slot 9 is at 555.
+  expect helped(base_with(parcels, [40, 100, 100]), plan, 2) == plan_with([(9, pair(2, 2, 1))])
+  expect helped(base_with(parcels, [40, 100, 100, 100]), plan, 2) == plan_with([(2, pair(2, 2, 1))])
+}
+
+fn urgent_deliveries_after_filling(base: Base, plan: Plan) -> Map<ParcelId, Int> {
+  flights = forecast(base, fill_empty_slots(base, plan))
+  Map.of(
+    flights.filter(it => it.is_urgent and it.is_ready()),
+    it => (it.pairing.parcel, it.delivers_at),
+  )
+}
+
+test "no urgent parcel arrives later because a routine one's swap was taken before filling" {
+  (base, crowded) = crowded_morning(u32(each(0..60)))
+  plan = crowded.without(pairing => base.parcels[pairing.parcel].is_urgent)
+  for id, _ in base.parcels {
+    if base.parcels[id].is_urgent or is_on_ready_flight(forecast(base, plan), id) { continue }
+    swap = suggest(base, plan, id) else continue
+    after = urgent_deliveries_after_filling(base, swap.applied_to(plan))
+    for parcel, was in urgent_deliveries_after_filling(base, plan) {
+      expect after.get(parcel) is some(now) and now <= was
+    }
+  }
 }

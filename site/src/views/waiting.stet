@@ -7,13 +7,13 @@ import ../rules/autofill { fill_empty_slots, first_opening }
 import ../rules/clock
 import ../rules/openings { soonest_delivery }
 import ../rules/parcel { Parcel, ParcelId }
-import ../rules/suggestions { urgent_rescues }
+import ../rules/suggestions { urgent_needs }
 import ./forms { AddButton }
 import ./labels { ParcelLabel }
 import ./moving
 import ./parcel_form
 
-live rescues = urgent_rescues(board.base, board.plan)
+live needs = urgent_needs(board.base, board.plan)
 
 pub view Waiting() {
   <section class="panel waiting" aria-label="Waiting parcels">
@@ -39,7 +39,7 @@ view WaitingParcel(id: ParcelId) {
 
   <button class="plain entry" on.click={parcel_form.open(id)}>
     <ParcelLabel parcel={parcel}/>
-    if first_opening(board.base, board.plan, id, @rescues) is some(flight) {
+    if first_opening(board.base, board.plan, id, @needs) is some(flight) {
       <small class="outlook">"Could arrive by {clock.text(flight.delivers_at)}"</small>
     } else {
       <small class="outlook stuck">{why_stuck(id, parcel)}</small>
