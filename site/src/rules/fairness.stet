@@ -1,8 +1,28 @@
 // The checks that every change proposed by the board has to pass.
 import ./base { Base }
 import ./forecast { Flight, forecast, is_on_ready_flight }
+import ./harm {
+  could_deliver_as_soon, is_harmless, is_stranded, holds_no_ready_parcel, takes_no_urgent_chance,
+}
 import ./openings { soonest_delivery }
+import ./parcel { ParcelId }
 import ./plan { Plan }
+import ./readiness { is_ready }
+import ./safety { is_forecast }
+
+part proofs/fairness
+
+pub fn is_fair(base: Base, plan: Plan, changed: Plan) -> Bool {
+  // It refuses every change that does harm, and no other.
+  claim result == is_harmless(base, plan, changed)
+
+  (before, after) = (forecast(base, plan), forecast(base, changed))
+  proof ready_flights_agree(base, plan, before, changed, after)
+  proof urgent_times_agree(base, plan, before, changed, after)
+  keeps_ready_flights(before, after)
+    and keeps_urgent_times(before, after)
+    and keeps_urgent_chances(base, plan, changed)
+}
 
 pub fn keeps_ready_flights(before: [Flight], after: [Flight]) -> Bool {
   before.all(flight => not flight.is_ready() or is_on_ready_flight(after, flight.pairing.parcel))
@@ -21,10 +41,26 @@ pub fn keeps_urgent_times(before: [Flight], after: [Flight]) -> Bool {
 // An urgent parcel that's waiting or held has no time to keep. But it's delayed all the same if
 // another parcel takes the slot, the aircraft or the battery that would have got it there soonest.
 pub fn keeps_urgent_chances(base: Base, before: Plan, after: Plan) -> Bool {
+  claim if holds_no_ready_parcel(base, before, after) {
+    result == takes_no_urgent_chance(base, before, after)
+  }
+
   (flights_before, flights_after) = (forecast(base, before), forecast(base, after))
-  base.parcels.all((id, parcel) => {
-    if not parcel.is_urgent or is_on_ready_flight(flights_after, id) { return true }
-    was = soonest_delivery(base, before, flights_before, id) else return true
-    soonest_delivery(base, after, flights_after, id) is some(now) and now <= was
-  })
+  for id, parcel in base.parcels {
+    invariant every done: ParcelId {
+      if not _rest.has(done)
+          and is_stranded(base, before, done)
+          and is_stranded(base, after, done) {
+        could_deliver_as_soon(base, before, after, done)
+      }
+    }
+
+    proof forecast.readiness_agrees(base, after, flights_after, id)
+    if not parcel.is_urgent or is_on_ready_flight(flights_after, id) { continue }
+    was = soonest_delivery(base, before, flights_before, id) else continue
+    now = soonest_delivery(base, after, flights_after, id) else return false
+    if now > was { return false }
+  }
+
+  true
 }

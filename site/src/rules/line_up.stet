@@ -3,9 +3,14 @@
 import ./autofill { waiting_parcels }
 import ./base { Base }
 import ./forecast { Flight, forecast, is_on_ready_flight }
+import ./harm { is_stranded }
 import ./openings { best_opening }
 import ./parcel { ParcelId }
 import ./plan { Plan }
+import ./readiness { delivery, flies, is_ready }
+import ./safety { is_forecast }
+
+part proofs/line_up
 
 // The plan, once each waiting urgent parcel and then each held one has taken an opening in turn.
 pub fn line_up(base: Base, plan: Plan) -> Plan {
@@ -30,19 +35,65 @@ fn own_or_first_opening(base: Base, plan: Plan, parcel: ParcelId) -> Flight? {
   none
 }
 
-// `before` is the forecast of the line-up before the change. A parcel that the change makes ready
-// has no more need of its place there.
-pub fn keeps_line_up(base: Base, before: [Flight], changed: Plan) -> Bool {
-  flights = forecast(base, changed)
-  after = forecast(base, line_up(base, changed))
-  before.all(was => {
-    parcel = was.pairing.parcel
-    if not was.is_urgent or not was.is_ready() or is_on_ready_flight(flights, parcel) {
-      return true
-    }
+// Each urgent parcel that would fly in the old line-up arrives no later in the changed plan's. One
+// that's ready after the change has no more need of its place.
+pub spec fn lines_up_as_soon(base: Base, lined_up: Plan, changed: Plan) -> Bool {
+  opaque
 
-    after.any(
-      now => now.pairing.parcel == parcel and now.is_ready() and now.delivers_at <= was.delivers_at
-    )
+  arrives_as_soon(base, lined_up, changed, line_up(base, changed))
+}
+
+spec fn arrives_as_soon(base: Base, before: Plan, changed: Plan, after: Plan) -> Bool {
+  opaque
+
+  every slot in 0..before.slots.size {
+    if before.slots[slot] is some(was) and flies(base, before.slots, slot) {
+      not is_stranded(base, changed, was.parcel)
+        or delivers_by(base, after, was.parcel, delivery(base, slot, was))
+    }
+  }
+}
+
+spec fn delivers_by(base: Base, plan: Plan, parcel: ParcelId, minute: Int) -> Bool {
+  opaque
+
+  any slot in 0..plan.slots.size {
+    plan.slots[slot] is some(pairing)
+      and pairing.parcel == parcel
+      and flies(base, plan.slots, slot)
+      and delivery(base, slot, pairing) <= minute
+  }
+}
+
+// `before` is the forecast of the line-up before the change.
+pub fn keeps_line_up(base: Base, before: [Flight], changed: Plan) -> Bool {
+  claim every lined_up: Plan {
+    if is_forecast(base, lined_up, before) { result == lines_up_as_soon(base, lined_up, changed) }
+  }
+
+  flights = forecast(base, changed)
+  relined = line_up(base, changed)
+  after = forecast(base, relined)
+  prove every lined_up: Plan {
+    if is_forecast(base, lined_up, before) {
+      keeps_arrivals(before, flights, after) == arrives_as_soon(base, lined_up, changed, relined)
+    }
+  } by {
+    arrivals_agree(base, lined_up, before, changed, flights, relined, after)
+  }
+
+  keeps_arrivals(before, flights, after)
+}
+
+fn keeps_arrivals(before: [Flight], flights: [Flight], after: [Flight]) -> Bool {
+  before.all(was => {
+    not was.is_urgent
+      or not was.is_ready()
+      or is_on_ready_flight(flights, was.pairing.parcel)
+      or arrives_by(after, was.pairing.parcel, was.delivers_at)
   })
+}
+
+fn arrives_by(flights: [Flight], parcel: ParcelId, minute: Int) -> Bool {
+  flights.any(it => it.pairing.parcel == parcel and it.is_ready() and it.delivers_at <= minute)
 }

@@ -1,11 +1,14 @@
 // Chooses the swap to suggest for a parcel that's held, or whose battery a short trip has taken.
 import ./base { Base }
 import ./clashes { Clash, clashes }
-import ./fairness { keeps_ready_flights, keeps_urgent_chances, keeps_urgent_times }
+import ./fairness { is_fair }
 import ./forecast { Flight, flight_of, forecast, is_on_ready_flight }
-import ./line_up { keeps_line_up, line_up }
+import ./harm { is_harmless, is_stranded }
+import ./line_up { keeps_line_up, line_up, lines_up_as_soon }
 import ./parcel { ParcelId }
 import ./plan { Plan }
+import ./readiness { is_ready, is_urgent }
+import ./safety
 import ./swaps { Swap }
 
 // The fields after `swap` are its costs, with the one that matters most first.
@@ -39,6 +42,23 @@ pub fn suggest(base: Base, plan: Plan, parcel: ParcelId) -> Swap? {
     }
   }
 
+  // No urgent parcel that's waiting or held loses the slot, aircraft or battery that would have got
+  // it there soonest.
+  claim if result is some(swap) { is_harmless(base, plan, swap.applied_to(plan)) }
+
+  // A routine parcel's swap also leaves them what they need between them, and their own swaps.
+  claim if result is some(swap) and not is_urgent(base, parcel) {
+    yields_to_urgent(base, plan, swap.applied_to(plan))
+  }
+
+  // So the swap that's protected is the one that the dispatcher is shown.
+  claim if is_urgent(base, parcel) { result == rescue_for(base, plan, parcel) }
+
+  // A held parcel's swap makes it ready.
+  claim if result is some(swap) and plan.slot_of(parcel) is not none {
+    is_ready(base, swap.applied_to(plan).slots, parcel)
+  }
+
   if base.parcels.get(parcel)?.is_urgent == true { return rescue_for(base, plan, parcel) }
   needs = urgent_needs(base, plan)
   for swap in helpful_swaps(base, plan, parcel) {
@@ -49,7 +69,29 @@ pub fn suggest(base: Base, plan: Plan, parcel: ParcelId) -> Swap? {
   none
 }
 
+// Nothing that's proposed for a routine parcel may spoil the urgent parcels' line-up, or the swap
+// that's on offer for one of them.
+pub spec fn yields_to_urgent(base: Base, plan: Plan, changed: Plan) -> Bool {
+  lines_up_as_soon(base, line_up(base, plan), changed) and every parcel: ParcelId {
+    if is_stranded(base, plan, parcel) and rescue_for(base, plan, parcel) is some(rescue) {
+      is_unspoiled(base, rescue, plan, changed)
+    }
+  }
+}
+
+// It does no harm after the change, and ends no worse than it would have without the change.
+pub spec fn is_unspoiled(base: Base, rescue: Swap, plan: Plan, changed: Plan) -> Bool {
+  opaque
+
+  with_both = rescue.applied_to(changed)
+  is_harmless(base, changed, with_both) and is_harmless(base, rescue.applied_to(plan), with_both)
+}
+
 fn rescue_for(base: Base, plan: Plan, parcel: ParcelId) -> Swap? {
+  claim if result is some(swap) { is_fair(base, plan, swap.applied_to(plan)) }
+  claim if result is some(swap) { is_harmless(base, plan, swap.applied_to(plan)) }
+  claim if result is some(swap) { helps(base, plan, parcel, swap) }
+
   for swap in helpful_swaps(base, plan, parcel) {
     if is_fair(base, plan, swap.applied_to(plan)) { return swap }
   }
@@ -57,49 +99,85 @@ fn rescue_for(base: Base, plan: Plan, parcel: ParcelId) -> Swap? {
   none
 }
 
-// The swaps that are on offer for urgent parcels, and the flights that they could have between
-// them. Nothing that's proposed for a routine parcel may spoil either.
+// The swaps that are on offer for urgent parcels, and the forecast of their line-up. They're worked
+// out once, since many changes are tried against them.
 pub data UrgentNeeds { rescues: List<Swap> = [], lined_up: List<Flight> = [] }
 
+pub spec fn UrgentNeeds.are_those_of(self, base: Base, plan: Plan) -> Bool {
+  safety.is_forecast(base, line_up(base, plan), @lined_up) and are_rescues(base, plan, @rescues)
+}
+
+spec fn are_rescues(base: Base, plan: Plan, rescues: [Swap]) -> Bool {
+  are_harmless = every rescue in rescues { is_harmless(base, plan, rescue.applied_to(plan)) }
+  are_harmless and every parcel: ParcelId { has_rescue_for(base, plan, rescues, parcel) }
+}
+
+spec fn has_rescue_for(base: Base, plan: Plan, rescues: [Swap], parcel: ParcelId) -> Bool {
+  if not is_stranded(base, plan, parcel) { return true }
+  rescue = rescue_for(base, plan, parcel) else return true
+  rescues.has(rescue)
+}
+
 pub fn urgent_needs(base: Base, plan: Plan) -> UrgentNeeds {
+  claim result.are_those_of(base, plan)
+
   UrgentNeeds { rescues: urgent_rescues(base, plan), lined_up: forecast(base, line_up(base, plan)) }
 }
 
 pub fn UrgentNeeds.are_kept(self, base: Base, plan: Plan, changed: Plan) -> Bool {
+  claim if result {
+    every rescue in @rescues { is_unspoiled(base, rescue, plan, changed) }
+  }
+
+  claim if result { keeps_line_up(base, @lined_up, changed) }
+
   @rescues.all(rescue => still_works(base, rescue, plan, changed))
     and keeps_line_up(base, @lined_up, changed)
 }
 
 fn urgent_rescues(base: Base, plan: Plan) -> List<Swap> {
+  claim are_rescues(base, plan, result)
+
   flights = forecast(base, plan)
-  base.parcels.filter_map((id, parcel) => {
-    if not parcel.is_urgent or is_on_ready_flight(flights, id) { return none }
-    rescue_for(base, plan, id)
-  })
+  var rescues = List<Swap>()
+  for id, parcel in base.parcels {
+    invariant every rescue in rescues { is_harmless(base, plan, rescue.applied_to(plan)) }
+    invariant every done: ParcelId { _rest.has(done) or has_rescue_for(base, plan, rescues, done) }
+
+    proof forecast.readiness_agrees(base, plan, flights, id)
+    if not parcel.is_urgent or is_on_ready_flight(flights, id) { continue }
+    if rescue_for(base, plan, id) is some(rescue) { rescues.push(rescue) }
+  }
+
+  rescues
 }
 
 fn still_works(base: Base, rescue: Swap, plan: Plan, changed: Plan) -> Bool {
+  claim result == is_unspoiled(base, rescue, plan, changed)
+
   with_both = rescue.applied_to(changed)
   is_fair(base, changed, with_both) and is_fair(base, rescue.applied_to(plan), with_both)
 }
 
-fn is_fair(base: Base, plan: Plan, changed: Plan) -> Bool {
-  (before, after) = (forecast(base, plan), forecast(base, changed))
-  keeps_ready_flights(before, after)
-    and keeps_urgent_times(before, after)
-    and keeps_urgent_chances(base, plan, changed)
+spec fn helps(base: Base, plan: Plan, parcel: ParcelId, swap: Swap) -> Bool {
+  plan.slot_of(parcel) is none or is_ready(base, swap.applied_to(plan).slots, parcel)
 }
 
 // The swaps that would help the parcel, with the best first.
 fn helpful_swaps(base: Base, plan: Plan, parcel: ParcelId) -> List<Swap> {
+  claim every swap in result { helps(base, plan, parcel, swap) }
+
   before = forecast(base, plan)
   clashes_before = clashes(base, plan, before)
   is_waiting = plan.slot_of(parcel) is none
 
   var helpful = List<Candidate>()
   for swap in swaps.worth_trying(base, plan, clashes_before, parcel) {
+    invariant every found in helpful { helps(base, plan, parcel, found.swap) }
+
     changed = swap.applied_to(plan)
     after = forecast(base, changed)
+    proof forecast.readiness_agrees(base, changed, after, parcel)
     if not is_waiting and not is_on_ready_flight(after, parcel) { continue }
     clashes_after = clashes(base, changed, after)
     if is_waiting and not eases_clashes(clashes_before, clashes_after, parcel) { continue }

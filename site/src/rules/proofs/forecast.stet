@@ -115,3 +115,8 @@ pub proof fn judged_rightly(
   fullness_agrees(base, slots, end, flights, flight.slot, flight.pairing.battery)
   freedom_agrees(base, slots, end, flights, flight.slot, flight.pairing.aircraft)
 }
+
+pub proof fn readiness_agrees(base: Base, plan: Plan, flights: [Flight], parcel: ParcelId) {
+  require is_forecast(base, plan, flights)
+  claim is_on_ready_flight(flights, parcel) == readiness.is_ready(base, plan.slots, parcel)
+}

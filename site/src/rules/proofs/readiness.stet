@@ -122,3 +122,16 @@ pub proof fn adds_if_it_fits(base: Base, slots: [Pairing?], slot: Int, added: Pa
     }
   }
 }
+
+pub proof fn a_later_minute_will_do(
+  base: Base,
+  slots: [Pairing?],
+  parcel: ParcelId,
+  minute: Int,
+  later: Int,
+) {
+  about could_deliver_by(base, slots, parcel, minute), could_deliver_by(base, slots, parcel, later)
+  claim if could_deliver_by(base, slots, parcel, minute) and minute <= later {
+    could_deliver_by(base, slots, parcel, later)
+  }
+}

@@ -1,0 +1,41 @@
+// The checks compare two lists of flights, and harm.stet compares two plans. These lemmas show that
+// the two agree.
+part of fairness
+
+proof fn ready_flights_agree(
+  base: Base,
+  plan: Plan,
+  before: [Flight],
+  changed: Plan,
+  after: [Flight],
+) {
+  require is_forecast(base, plan, before), is_forecast(base, changed, after)
+  claim keeps_ready_flights(before, after) == holds_no_ready_parcel(base, plan, changed)
+
+  prove every parcel: ParcelId {
+    is_ready(base, plan.slots, parcel) == is_on_ready_flight(before, parcel)
+  } by {
+    forecast.readiness_agrees(base, plan, before, parcel)
+  }
+
+  prove every parcel: ParcelId {
+    is_ready(base, changed.slots, parcel) == is_on_ready_flight(after, parcel)
+  } by {
+    forecast.readiness_agrees(base, changed, after, parcel)
+  }
+
+  prove every flight in before {
+    if flight.is_ready() { is_ready(base, plan.slots, flight.pairing.parcel) }
+  }
+}
+
+proof fn urgent_times_agree(
+  base: Base,
+  plan: Plan,
+  before: [Flight],
+  changed: Plan,
+  after: [Flight],
+) {
+  require is_forecast(base, plan, before), is_forecast(base, changed, after)
+  claim keeps_urgent_times(before, after) == harm.delays_no_urgent_flight(base, plan, changed)
+}
