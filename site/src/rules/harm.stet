@@ -5,6 +5,8 @@ import ./parcel { ParcelId }
 import ./plan { Plan }
 import ./readiness { could_deliver_by, delivery, flies, is_ready, is_urgent }
 
+part proofs/harm
+
 pub spec fn is_harmless(base: Base, before: Plan, after: Plan) -> Bool {
   opaque
 
@@ -59,4 +61,18 @@ pub spec fn could_deliver_as_soon(base: Base, before: Plan, after: Plan, parcel:
 // It's urgent, and it's waiting or held.
 pub spec fn is_stranded(base: Base, plan: Plan, parcel: ParcelId) -> Bool {
   is_urgent(base, parcel) and not is_ready(base, plan.slots, parcel)
+}
+
+// Every flight stays as it was, in its slot, and is ready or held as it was. Each new one is ready.
+pub spec fn only_adds_ready_flights(base: Base, before: Plan, after: Plan) -> Bool {
+  opaque
+
+  after.slots.size == before.slots.size and every slot in 0..before.slots.size {
+    if before.slots[slot] is none {
+      after.slots[slot] is none or flies(base, after.slots, slot)
+    } else {
+      after.slots[slot] == before.slots[slot]
+        and flies(base, after.slots, slot) == flies(base, before.slots, slot)
+    }
+  }
 }

@@ -101,6 +101,16 @@ fn would_hold(base: Base, added: Flight, other: Flight) -> Bool {
 // An urgent parcel gets the fastest aircraft. Otherwise the weakest battery and the smallest
 // aircraft that will do are best, since they leave the strong ones for trips that need them.
 pub fn best_opening(base: Base, flights: [Flight], slot: Int, parcel: ParcelId) -> Flight? {
+  claim if slot >= 0 and result is some(flight) {
+    flight.slot == slot and flight.pairing.parcel == parcel and is_opening(base, flights, flight)
+  }
+
+  claim every pairing: Pairing {
+    if slot >= 0 and pairing.parcel == parcel and fits_among(base, flights, slot, pairing) {
+      result is not none
+    }
+  }
+
   openings(base, flights, slot, parcel).min_by(
     flight => (
       if flight.is_urgent { flight.delivers_at } else { 0 },

@@ -67,6 +67,9 @@ pub fn Plan.without(self, matches: fn(Pairing) -> Bool) -> Plan {
 // The parcel leaves any other slot that it was in, and what was in this slot is taken off.
 pub fn Plan.filling(self, slot: Int, pairing: Pairing) -> Plan {
   claim result.slots[slot] == pairing
+  claim if every filled in @slots { filled?.parcel != pairing.parcel } {
+    result.slots == @slots.with_item_at(slot, pairing)
+  }
 
   var slots = @without(other => other.parcel == pairing.parcel).slots
   slots[slot] = pairing

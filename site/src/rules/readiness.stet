@@ -28,6 +28,10 @@ pub spec fn could_fly(base: Base, slots: [Pairing?], slot: Int, pairing: Pairing
     and is_above_reserve(base, capacity, energy_of(base, pairing))
 }
 
+pub spec fn is_waiting(slots: [Pairing?], parcel: ParcelId) -> Bool {
+  every filled in slots { filled?.parcel != parcel }
+}
+
 pub spec fn is_ready(base: Base, slots: [Pairing?], parcel: ParcelId) -> Bool {
   any slot in 0..slots.size { slots[slot]?.parcel == parcel and flies(base, slots, slot) }
 }
