@@ -2,7 +2,7 @@
 import ./base { Base }
 import ./fairness { keeps_urgent_chances }
 import ./forecast { Flight, flight_in, forecast }
-import ./harm { is_harmless, only_adds_ready_flights }
+import ./harm { is_harmless, holds_no_ready_parcel, only_adds_ready_flights }
 import ./line_up { line_up, lines_up_as_soon }
 import ./openings { best_opening }
 import ./parcel { ParcelId }
@@ -16,6 +16,10 @@ part proofs/autofill
 // first, and then the farthest, for which the fewest batteries are fit.
 pub fn waiting_parcels(base: Base, plan: Plan) -> List<ParcelId> {
   claim every id in result { is_waiting(plan.slots, id) }
+  claim every id, _ in base.parcels {
+    if is_waiting(plan.slots, id) { result.has(id) }
+  }
+
   claim has_no_repeats(result)
 
   base.parcels.keys()
@@ -23,39 +27,71 @@ pub fn waiting_parcels(base: Base, plan: Plan) -> List<ParcelId> {
     .sorted_by(id => (not base.parcels[id].is_urgent, -base.parcels[id].distance))
 }
 
-pub fn fill_empty_slots(base: Base, take plan: Plan) -> Plan {
+pub fn fill_empty_slots(base: Base, plan: Plan) -> Plan {
   claim only_adds_ready_flights(base, plan, result)
 
-  waiting = waiting_parcels(base, plan)
-  var filled = plan
-  place(base, edit filled, waiting.filter(id => base.parcels[id].is_urgent), UrgentNeeds {})
-  spec with_urgent = filled
-  needs = urgent_needs(base, filled)
-  place(base, edit filled, waiting.filter(id => not base.parcels[id].is_urgent), needs)
-  filled
+  // The urgent parcels choose first, and the routine ones then cost them nothing.
+  spec urgent_first = with_urgent_placed(base, plan)
+  claim is_harmless(base, urgent_first, result) and yields_to_urgent(base, urgent_first, result)
+
+  with_routine_placed(base, with_urgent_placed(base, plan))
 }
 
-fn place(base: Base, edit plan: Plan, parcels: [ParcelId], needs: UrgentNeeds) {
-  proved require has_no_repeats(parcels), every id in parcels { is_waiting(plan.slots, id) }
-  claim only_adds_ready_flights(base, old plan, plan)
+fn with_urgent_placed(base: Base, plan: Plan) -> Plan {
+  claim only_adds_ready_flights(base, plan, result)
   claim every id: ParcelId {
-    if is_waiting((old plan).slots, id) and not parcels.has(id) { is_waiting(plan.slots, id) }
+    if is_waiting(plan.slots, id) and not is_urgent(base, id) { is_waiting(result.slots, id) }
   }
 
-  for done, parcel in parcels {
-    invariant only_adds_ready_flights(base, old plan, plan)
+  // One is left waiting only if no empty slot, aircraft and battery would do for it.
+  claim every id: ParcelId {
+    if is_urgent(base, id) and is_waiting(result.slots, id) { has_no_opening(base, result, id) }
+  }
+
+  waiting = waiting_parcels(base, plan)
+  var filled = copy plan
+  for done, parcel in waiting {
+    invariant only_adds_ready_flights(base, plan, filled)
     invariant every id: ParcelId {
-      if is_waiting((old plan).slots, id) and not parcels[..done].has(id) {
-        is_waiting(plan.slots, id)
+      if is_urgent(base, id) and waiting[..done].has(id) {
+        not is_waiting(filled.slots, id) or has_no_opening(base, filled, id)
+      } else {
+        is_waiting(filled.slots, id) == is_waiting(plan.slots, id)
       }
     }
 
-    prove is_waiting(plan.slots, parcel)
-    flight = first_opening(base, plan, parcel, needs) else continue
-    fuller = plan.filling(flight.slot, flight.pairing)
-    proof adding_one(base, plan, fuller, flight.slot, flight.pairing)
-    plan = fuller
+    if not base.parcels[parcel].is_urgent { continue }
+    prove is_waiting(filled.slots, parcel)
+    flight = first_opening(base, filled, parcel, UrgentNeeds {}) else continue
+    fuller = filled.filling(flight.slot, flight.pairing)
+    proof adding_one(base, filled, fuller, flight.slot, flight.pairing)
+    filled = fuller
   }
+
+  filled
+}
+
+fn with_routine_placed(base: Base, plan: Plan) -> Plan {
+  claim only_adds_ready_flights(base, plan, result)
+  claim is_harmless(base, plan, result) and yields_to_urgent(base, plan, result)
+
+  needs = urgent_needs(base, plan)
+  waiting = waiting_parcels(base, plan)
+  var filled = copy plan
+  for done, parcel in waiting {
+    invariant only_adds_ready_flights(base, plan, filled) and is_harmless(base, plan, filled)
+    invariant every id in waiting[done..] { is_waiting(filled.slots, id) }
+    invariant every rescue in needs.rescues { is_unspoiled(base, rescue, plan, filled) }
+    invariant lines_up_as_soon(base, line_up(base, plan), filled)
+
+    if base.parcels[parcel].is_urgent { continue }
+    flight = first_opening(base, filled, parcel, needs) else continue
+    fuller = filled.filling(flight.slot, flight.pairing)
+    proof adding_one(base, filled, fuller, flight.slot, flight.pairing)
+    filled = fuller
+  }
+
+  filled
 }
 
 // A routine parcel passes over any opening that would delay an urgent one.
@@ -64,8 +100,28 @@ pub fn first_opening(base: Base, plan: Plan, parcel: ParcelId, needs: UrgentNeed
     flight.pairing.parcel == parcel and could_fill(base, plan, flight.slot, flight.pairing)
   }
 
+  claim if is_waiting(plan.slots, parcel) and is_urgent(base, parcel) and result is none {
+    has_no_opening(base, plan, parcel)
+  }
+
+  claim if is_waiting(plan.slots, parcel)
+      and not is_urgent(base, parcel)
+      and result is some(flight) {
+    fuller = plan.filling(flight.slot, flight.pairing)
+    is_harmless(base, plan, fuller) and needs.are_kept(base, plan, fuller)
+  }
+
   flights = forecast(base, plan)
-  for slot in plan.slots_open_to(parcel) {
+  open = plan.slots_open_to(parcel)
+  for done, slot in open {
+    invariant every tried in open[..done] {
+      every pairing: Pairing {
+        if is_waiting(plan.slots, parcel) and is_urgent(base, parcel) and pairing.parcel == parcel {
+          not could_add(base, plan.slots, tried, pairing)
+        }
+      }
+    }
+
     proof if is_waiting(plan.slots, parcel) { openings.openings_agree(base, plan, flights, slot) }
     flight = best_opening(base, flights, slot, parcel) else continue
     if flight.is_urgent { return flight }
@@ -73,6 +129,7 @@ pub fn first_opening(base: Base, plan: Plan, parcel: ParcelId, needs: UrgentNeed
     // An urgent parcel is lined up for this slot, so there's no need to run the slow checks.
     if flight_in(needs.lined_up, slot)?.is_urgent == true { continue }
     fuller = plan.filling(slot, flight.pairing)
+    proof if is_waiting(plan.slots, parcel) { adding_one(base, plan, fuller, slot, flight.pairing) }
     if not keeps_urgent_chances(base, plan, fuller) { continue }
     if needs.are_kept(base, plan, fuller) { return flight }
   }

@@ -52,3 +52,17 @@ test "a routine parcel doesn't take one of the three batteries that three held u
   // The third urgent flight would have battery 3 until minute 505, and slot 6 is at 510.
   expect fill_empty_slots(base, plan) == plan.filling(6, pair(3, 0, 3))
 }
+
+test "with nothing urgent, a parcel is left waiting only if no pairing could be added for it" {
+  var (base, plan) = crowded_morning(u32(each(0..30)))
+  for _, edit parcel in base.parcels { parcel.is_urgent = false }
+  filled = fill_empty_slots(base, plan)
+  for id in waiting_parcels(base, filled) {
+    for slot in filled.slots_open_to(id) {
+      for choice in 0..12 {
+        fuller = filled.filling(slot, pair(Int(id), choice / 4, choice % 4))
+        expect held_slots(base, fuller) != held_slots(base, filled)
+      }
+    }
+  }
+}

@@ -8,3 +8,15 @@ pub proof fn adding_twice(base: Base, first: Plan, second: Plan, third: Plan) {
     only_adds_ready_flights(base, first, third)
   }
 }
+
+pub proof fn no_change_is_harmless(base: Base, plan: Plan) {
+  about is_harmless(base, plan, plan)
+  claim is_harmless(base, plan, plan)
+}
+
+pub proof fn harmless_twice(base: Base, first: Plan, second: Plan, third: Plan) {
+  about is_harmless(base, first, second), is_harmless(base, second, third)
+  claim if is_harmless(base, first, second) and is_harmless(base, second, third) {
+    is_harmless(base, first, third)
+  }
+}

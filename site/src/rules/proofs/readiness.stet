@@ -135,3 +135,28 @@ pub proof fn a_later_minute_will_do(
     could_deliver_by(base, slots, parcel, later)
   }
 }
+
+pub proof fn adding_opens_nothing(
+  base: Base,
+  slots: [Pairing?],
+  slot: Int,
+  added: Pairing,
+  other: Int,
+  pairing: Pairing,
+) {
+  require 0 <= slot < slots.size, slots[slot] is none, could_add(base, slots, slot, added)
+  require 0 <= other < slots.size, slots[other] is none, other != slot
+  require could_add(base, slots.with_item_at(slot, added), other, pairing)
+  claim could_add(base, slots, other, pairing)
+
+  fuller = slots.with_item_at(slot, added)
+  prove adds_before(base, slots, slot, added, slots.size)
+  adds_if_it_fits(base, fuller, other, pairing)
+  adds_if_it_fits(base, slots, other, pairing)
+  adding_wears(base, slots, slot, added, other, pairing.battery)
+  prove could_fly(base, slots, other, pairing)
+  prove every later in 0..slots.size { spares_slot(base, slots, other, pairing, later) } by {
+    prove spares_slot(base, fuller, other, pairing, later)
+    adding_wears(base, slots, slot, added, later, pairing.battery)
+  }
+}
