@@ -1,72 +1,214 @@
 // Finds the short trips that take the only battery fit for a later long one.
+import ./aircraft { AircraftId }
 import ./base { Base }
+import ./battery { BatteryId }
 import ./forecast { Flight, aircraft_ready_at, battery_outlook, flight_of, is_on_ready_flight }
-import ./parcel { Parcel, ParcelId }
+import ./parcel { ParcelId }
 import ./plan { Plan }
+import ./readiness { capacity_at, is_above_reserve, is_full, is_in_service, launch, trip_of }
+import ./safety { is_forecast }
+import ./short_trips {
+  could_leave, could_take, has_fit_battery, is_clash, is_least_energy, would_need,
+}
+
+part proofs/clashes
 
 // The flight in `slot` still has its battery tied up when the long parcel wants it.
 pub data Clash { slot: Int, long_parcel: ParcelId, wanted_at: Int }
 
-data Need { energy: Int, at: Int }
+data Need { energy: Int, slot: Int }
 
 pub fn clashes(base: Base, plan: Plan, flights: [Flight]) -> List<Clash> {
+  spec applies = is_forecast(base, plan, flights)
+
+  // Each warning is true, and none is missed.
+  claim every clash in result {
+    if applies { is_clash(base, plan, clash) }
+  }
+
+  claim every clash: Clash {
+    if applies and is_clash(base, plan, clash) { result.has(clash) }
+  }
+
   // A parcel that's on a ready flight has its battery already.
   wanting = base.parcels.keys().filter(id => not is_on_ready_flight(flights, id))
+  prove every clash: Clash {
+    if applies and is_clash(base, plan, clash) {
+      wanting.has(clash.long_parcel)
+        and any short in flights { short.slot == clash.slot and short.is_ready() }
+    }
+  } by {
+    parties_to_clash(base, plan, flights, clash)
+  }
 
   var found = List<Clash>()
-  for short in flights {
-    if not short.is_ready() { continue }
-    for id in wanting {
-      if base.parcels[id].distance <= base.parcels[short.pairing.parcel].distance { continue }
-      need = need_after(base, plan, flights, short, id) else continue
-      if takes_only_battery(base, flights, short, need) {
-        found.push(Clash { slot: short.slot, long_parcel: id, wanted_at: need.at })
+  for done, short in flights {
+    invariant every clash in found {
+      if applies { is_clash(base, plan, clash) }
+    }
+
+    invariant every clash: Clash {
+      every earlier in flights[..done] {
+        if applies
+            and is_clash(base, plan, clash)
+            and clash.slot == earlier.slot
+            and earlier.is_ready() {
+          found.has(clash)
+        }
       }
+    }
+
+    if not short.is_ready() { continue }
+    spec found_earlier = found
+    for tried, id in wanting {
+      invariant every clash in found {
+        if applies { is_clash(base, plan, clash) }
+      }
+
+      invariant found_earlier.is_prefix_of(found)
+      invariant every clash: Clash {
+        if applies
+            and is_clash(base, plan, clash)
+            and clash.slot == short.slot
+            and wanting[..tried].has(clash.long_parcel) {
+          found.has(clash)
+        }
+      }
+
+      if clash_between(base, plan, flights, short, id) is some(clash) { found.push(clash) }
     }
   }
 
   found
 }
 
-fn takes_only_battery(base: Base, flights: [Flight], short: Flight, need: Need) -> Bool {
-  short.recharged_at > need.at
+fn clash_between(base: Base, plan: Plan, flights: [Flight], short: Flight, id: ParcelId) -> Clash? {
+  spec applies = is_forecast(base, plan, flights) and is_flying(base, plan, short)
+  claim if applies and result is some(clash) { is_clash(base, plan, clash) }
+  claim every clash: Clash {
+    if applies
+        and is_clash(base, plan, clash)
+        and clash.slot == short.slot
+        and clash.long_parcel == id {
+      result == clash
+    }
+  }
+
+  if base.parcels[id].distance <= base.parcels[short.pairing.parcel].distance { return none }
+  need = try need_after(base, plan, flights, short, id)
+  wanted_at = base.settings.launch_time(need.slot)
+  prove wanted_at == launch(base, need.slot)
+  prove base.settings.keeps_reserve(short.capacity, need.energy)
+    == is_above_reserve(base, short.capacity, need.energy)
+  takes_only_battery = short.recharged_at > wanted_at
     and base.settings.keeps_reserve(short.capacity, need.energy)
     and not has_battery_for(base, flights, need)
+
+  if takes_only_battery { Clash { slot: short.slot, long_parcel: id, wanted_at } } else { none }
 }
 
 fn has_battery_for(base: Base, flights: [Flight], need: Need) -> Bool {
-  base.batteries.any((id, battery) => {
-    outlook = battery_outlook(base, flights, id, need.at)
-    battery.is_in_service
-      and outlook.ready_at <= need.at
+  claim every plan: Plan {
+    if is_forecast(base, plan, flights) and 0 <= need.slot < plan.slots.size {
+      result == has_fit_battery(base, plan, need.slot, need.energy)
+    }
+  } by {
+    fit_batteries_agree(base, plan, flights, need)
+  }
+
+  minute = base.settings.launch_time(need.slot)
+  for id, battery in base.batteries {
+    invariant every done: BatteryId { _rest.has(done) or not is_fit(base, flights, need, done) }
+
+    outlook = battery_outlook(base, flights, id, minute)
+    will_do = battery.is_in_service
+      and outlook.ready_at <= minute
       and base.settings.keeps_reserve(outlook.capacity, need.energy)
-  })
+    prove will_do == is_fit(base, flights, need, id)
+    if will_do { return true }
+  }
+
+  false
 }
 
 // What a parcel needs, if it would leave after the short flight. One that's waiting is taken to
 // want the next empty slot for which it's packed and has an aircraft.
 fn need_after(base: Base, plan: Plan, flights: [Flight], short: Flight, id: ParcelId) -> Need? {
-  if flight_of(flights, id) is some(long) {
-    if long.slot < short.slot { return none }
-    return Need { energy: long.energy, at: long.launches_at }
+  spec applies =
+    is_forecast(base, plan, flights) and is_flying(base, plan, short) and short.pairing.parcel != id
+  claim if applies and result is some(need) {
+    would_need(base, plan, id, short.slot, need.slot, need.energy)
   }
 
-  parcel = base.parcels[id]
+  claim every slot in 0..plan.slots.size {
+    every energy: Int {
+      if applies
+          and would_need(base, plan, id, short.slot, slot, energy)
+          and launch(base, slot) < short.recharged_at {
+        result == Need { energy, slot }
+      }
+    }
+  }
+
+  if flight_of(flights, id) is some(long) {
+    if long.slot < short.slot { return none }
+    return Need { energy: long.energy, slot: long.slot }
+  }
+
+  prove if applies { readiness.is_waiting(plan.slots, id) }
+  packed_at = base.parcels[id].packed_at else 0
   for slot in short.slot + 1..plan.slots.size {
+    invariant every sooner in short.slot + 1..slot {
+      if applies { not could_leave(base, plan, id, sooner) }
+    }
+
     at = base.settings.launch_time(slot)
+    prove at == launch(base, slot)
     if at >= short.recharged_at { break }
-    if plan.slots[slot] is not none or at < (parcel.packed_at else 0) { continue }
-    if least_energy_at(base, flights, parcel, at) is some(energy) { return Need { energy, at } }
+    if plan.slots[slot] is not none or at < packed_at { continue }
+    if least_energy_in(base, flights, id, slot) is some(energy) { return Need { energy, slot } }
   }
 
   none
 }
 
-fn least_energy_at(base: Base, flights: [Flight], parcel: Parcel, minute: Int) -> Int? {
-  energies = base.aircraft.filter_map((id, aircraft) => {
-    if aircraft_ready_at(base, flights, id, minute) > minute { return none }
-    if base.can_take(parcel, aircraft) { some(base.trip(parcel, aircraft).energy) } else { none }
-  })
+fn least_energy_in(base: Base, flights: [Flight], id: ParcelId, slot: Int) -> Int? {
+  claim every plan: Plan {
+    if is_forecast(base, plan, flights) and 0 <= slot < plan.slots.size {
+      match result {
+        some(energy) => is_least_energy(base, plan, id, slot, energy)
+        none => every aircraft: AircraftId { not could_take(base, plan, id, slot, aircraft) }
+      }
+    }
+  } by {
+    usable_aircraft_agree(base, plan, flights, id, slot)
+  }
 
-  energies.min()
+  (parcel, minute) = (base.parcels[id], base.settings.launch_time(slot))
+  var least: Int? = none
+  for aircraft_id, aircraft in base.aircraft {
+    invariant if slot >= 0 and least is some(energy) {
+      any done: AircraftId {
+        is_usable(base, flights, id, slot, done) and trip_of(base, id, done).energy == energy
+      }
+    }
+
+    invariant every done: AircraftId {
+      if slot >= 0 and not _rest.has(done) and is_usable(base, flights, id, slot, done) {
+        least is some(energy) and energy <= trip_of(base, id, done).energy
+      }
+    }
+
+    if aircraft_ready_at(base, flights, aircraft_id, minute) > minute { continue }
+    if not base.can_take(parcel, aircraft) { continue }
+    energy = base.trip(parcel, aircraft).energy
+    prove if slot >= 0 {
+      is_usable(base, flights, id, slot, aircraft_id)
+        and trip_of(base, id, aircraft_id).energy == energy
+    }
+
+    least = min(least else energy, energy)
+  }
+
+  least
 }

@@ -1,0 +1,72 @@
+// The code finds clashes in the list of flights, and short_trips.stet in the slots. These lemmas
+// show that the two agree.
+part of clashes
+
+spec fn is_flying(base: Base, plan: Plan, flight: Flight) -> Bool {
+  flight.is_ready()
+    and 0 <= flight.slot < plan.slots.size
+    and plan.slots[flight.slot] == flight.pairing
+    and safety.is_judged_rightly(base, plan.slots, flight)
+}
+
+spec fn is_fit(base: Base, flights: [Flight], need: Need, id: BatteryId) -> Bool {
+  opaque
+
+  minute = launch(base, need.slot)
+  is_in_service(base, id)
+    and forecast.is_full_after(base, flights, id, minute)
+    and is_above_reserve(base, forecast.capacity_after(base, flights, id, minute), need.energy)
+}
+
+spec fn is_usable(
+  base: Base,
+  flights: [Flight],
+  parcel: ParcelId,
+  slot: Int,
+  id: AircraftId,
+) -> Bool {
+  opaque
+
+  readiness.can_carry(base, parcel, id)
+    and forecast.is_free_after(base, flights, id, launch(base, slot))
+}
+
+proof fn fit_batteries_agree(base: Base, plan: Plan, flights: [Flight], need: Need) {
+  require is_forecast(base, plan, flights), 0 <= need.slot < plan.slots.size
+  claim has_fit_battery(base, plan, need.slot, need.energy)
+    == any id: BatteryId { is_fit(base, flights, need, id) }
+
+  prove every id: BatteryId {
+    is_fit(base, flights, need, id)
+      == (is_in_service(base, id)
+        and is_full(base, plan.slots, need.slot, id)
+        and is_above_reserve(base, capacity_at(base, plan.slots, need.slot, id), need.energy))
+  } by {
+    forecast.wear_agrees(base, plan.slots, plan.slots.size, flights, need.slot, id)
+    forecast.fullness_agrees(base, plan.slots, plan.slots.size, flights, need.slot, id)
+  }
+}
+
+proof fn usable_aircraft_agree(
+  base: Base,
+  plan: Plan,
+  flights: [Flight],
+  parcel: ParcelId,
+  slot: Int,
+) {
+  require is_forecast(base, plan, flights), 0 <= slot < plan.slots.size
+  claim every id: AircraftId {
+    is_usable(base, flights, parcel, slot, id) == could_take(base, plan, parcel, slot, id)
+  } by {
+    forecast.freedom_agrees(base, plan.slots, plan.slots.size, flights, slot, id)
+  }
+}
+
+// The short trip is ready, and the long one isn't.
+proof fn parties_to_clash(base: Base, plan: Plan, flights: [Flight], clash: Clash) {
+  require is_forecast(base, plan, flights), is_clash(base, plan, clash)
+  claim base.parcels.has(clash.long_parcel) and not is_on_ready_flight(flights, clash.long_parcel)
+  claim any short in flights { short.slot == clash.slot and short.is_ready() }
+
+  forecast.readiness_agrees(base, plan, flights, clash.long_parcel)
+}
