@@ -66,3 +66,9 @@ test "with nothing urgent, a parcel is left waiting only if no pairing could be 
     }
   }
 }
+
+test "a routine parcel is promised the first slot after those that waiting urgent ones need" {
+  base = base_with([urgent(20), urgent(20), routine(20)], [100, 100, 100])
+  plan = plan_with([])
+  expect first_opening(base, plan, ParcelId(2), urgent_needs(base, plan))?.slot == 2
+}

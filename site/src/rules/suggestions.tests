@@ -105,3 +105,15 @@ test "no urgent parcel arrives later because a routine one's swap was taken befo
     }
   }
 }
+
+test "a waiting parcel's swap leaves it fewer clashes, and the board fewer too" {
+  (base, crowded) = crowded_morning(u32(each(0..100)))
+  plan = crowded.without(pairing => base.parcels[pairing.parcel].distance > 40)
+  before = clashes(base, plan, forecast(base, plan))
+  for id in autofill.waiting_parcels(base, plan) {
+    changed = helped(base, plan, Int(id)) else continue
+    after = clashes(base, changed, forecast(base, changed))
+    expect after.size < before.size
+    expect after.count(it => it.long_parcel == id) < before.count(it => it.long_parcel == id)
+  }
+}

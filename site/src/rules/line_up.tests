@@ -1,0 +1,15 @@
+import ./examples { base_with, pair, plan_with, routine, urgent }
+
+test "waiting urgent parcels line up farthest first, past one that's out of range" {
+  base = base_with([urgent(20), urgent(60), urgent(90), routine(10)], [100, 40, 40])
+  expect line_up(base, plan_with([])) == plan_with([(0, pair(1, 0, 0)), (1, pair(0, 1, 1))])
+}
+
+test "a held urgent parcel keeps its slot if it can, but chooses after a waiting one" {
+  held = plan_with([(1, pair(0, 0, 1))])
+  expect line_up(base_with([urgent(20)], [100, 10]), held) == plan_with([(1, pair(0, 0, 0))])
+
+  // The waiting parcel has the only fit battery until minute 475, and slot 4 is at 480.
+  expect line_up(base_with([urgent(20), urgent(20)], [100, 10]), held)
+    == plan_with([(0, pair(1, 0, 0)), (4, pair(0, 0, 0))])
+}
