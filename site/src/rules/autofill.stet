@@ -51,7 +51,6 @@ fn with_urgent_placed(base: Base, plan: Plan) -> Plan {
   waiting = waiting_parcels(base, plan)
   var filled = copy plan
   for done, parcel in waiting {
-    invariant only_adds_ready_flights(base, plan, filled)
     invariant every id: ParcelId {
       if is_urgent(base, id) and waiting[..done].has(id) {
         not is_waiting(filled.slots, id) or has_no_opening(base, filled, id)
@@ -61,7 +60,6 @@ fn with_urgent_placed(base: Base, plan: Plan) -> Plan {
     }
 
     if not base.parcels[parcel].is_urgent { continue }
-    prove is_waiting(filled.slots, parcel)
     flight = first_opening(base, filled, parcel, UrgentNeeds {}) else continue
     fuller = filled.filling(flight.slot, flight.pairing)
     proof adding_one(base, filled, fuller, flight.slot, flight.pairing)
@@ -79,6 +77,7 @@ fn with_routine_placed(base: Base, plan: Plan) -> Plan {
   waiting = waiting_parcels(base, plan)
   var filled = copy plan
   for done, parcel in waiting {
+    // Each opening is checked against the plan so far, and harmless steps add up to no harm.
     invariant only_adds_ready_flights(base, plan, filled) and is_harmless(base, plan, filled)
     invariant every id in waiting[done..] { is_waiting(filled.slots, id) }
     invariant every rescue in needs.rescues { is_unspoiled(base, rescue, plan, filled) }

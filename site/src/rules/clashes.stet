@@ -43,10 +43,6 @@ pub fn clashes(base: Base, plan: Plan, flights: [Flight]) -> List<Clash> {
 
   var found = List<Clash>()
   for done, short in flights {
-    invariant every clash in found {
-      if applies { is_clash(base, plan, clash) }
-    }
-
     invariant every clash: Clash {
       every earlier in flights[..done] {
         if applies

@@ -55,7 +55,6 @@ pub fn keeps_urgent_chances(base: Base, before: Plan, after: Plan) -> Bool {
       }
     }
 
-    proof forecast.readiness_agrees(base, after, flights_after, id)
     if not parcel.is_urgent or is_on_ready_flight(flights_after, id) { continue }
     was = soonest_delivery(base, before, flights_before, id) else continue
     now = soonest_delivery(base, after, flights_after, id) else return false

@@ -138,10 +138,6 @@ pub fn soonest_delivery(base: Base, plan: Plan, flights: [Flight], parcel: Parce
   var soonest: Int? = none
   open = plan.slots_open_to(parcel)
   for done, slot in open {
-    invariant if applies and soonest is some(minute) {
-      could_deliver_by(base, plan.slots, parcel, minute)
-    }
-
     invariant every tried in open[..done] {
       if applies { is_unbeaten(base, plan, tried, parcel, soonest) }
     }
@@ -149,26 +145,14 @@ pub fn soonest_delivery(base: Base, plan: Plan, flights: [Flight], parcel: Parce
     if soonest is some(minute) and minute <= base.settings.launch_time(slot) { break }
     choices = openings(base, flights, slot, parcel)
     proof if applies { openings_agree(base, plan, flights, slot) }
-    prove every flight in choices {
-      if applies {
-        could_deliver_by(base, plan.slots, parcel, flight.delivers_at)
-      }
-    }
 
     spec earlier = soonest
     for seen, flight in choices {
       invariant if earlier is some(was) { soonest is some(now) and now <= was }
       invariant every other in choices[..seen] { soonest is some(now) and now <= other.delivers_at }
-      invariant if applies and soonest is some(minute) {
-        could_deliver_by(base, plan.slots, parcel, minute)
-      }
 
       soonest = min(soonest else flight.delivers_at, flight.delivers_at)
     }
-  }
-
-  prove every slot in open {
-    if applies { is_unbeaten(base, plan, slot, parcel, soonest) }
   }
 
   soonest

@@ -141,7 +141,6 @@ fn urgent_rescues(base: Base, plan: Plan) -> List<Swap> {
   flights = forecast(base, plan)
   var rescues = List<Swap>()
   for id, parcel in base.parcels {
-    invariant every rescue in rescues { is_harmless(base, plan, rescue.applied_to(plan)) }
     invariant every done: ParcelId { _rest.has(done) or has_rescue_for(base, plan, rescues, done) }
 
     proof forecast.readiness_agrees(base, plan, flights, id)

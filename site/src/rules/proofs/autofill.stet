@@ -36,7 +36,6 @@ proof fn adding_one(base: Base, plan: Plan, fuller: Plan, slot: Int, added: Pair
     if has_no_opening(base, plan, id) { has_no_opening(base, fuller, id) }
   }
 
-  prove fuller.slots[slot] == added
   prove every other in 0..plan.slots.size {
     every pairing: Pairing {
       if could_fill(base, fuller, other, pairing) { could_fill(base, plan, other, pairing) }

@@ -57,8 +57,6 @@ proof fn usable_aircraft_agree(
   require is_forecast(base, plan, flights), 0 <= slot < plan.slots.size
   claim every id: AircraftId {
     is_usable(base, flights, parcel, slot, id) == could_take(base, plan, parcel, slot, id)
-  } by {
-    forecast.freedom_agrees(base, plan.slots, plan.slots.size, flights, slot, id)
   }
 }
 
@@ -67,6 +65,4 @@ proof fn parties_to_clash(base: Base, plan: Plan, flights: [Flight], clash: Clas
   require is_forecast(base, plan, flights), is_clash(base, plan, clash)
   claim base.parcels.has(clash.long_parcel) and not is_on_ready_flight(flights, clash.long_parcel)
   claim any short in flights { short.slot == clash.slot and short.is_ready() }
-
-  forecast.readiness_agrees(base, plan, flights, clash.long_parcel)
 }

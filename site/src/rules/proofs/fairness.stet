@@ -18,14 +18,11 @@ proof fn ready_flights_agree(
     forecast.readiness_agrees(base, plan, before, parcel)
   }
 
+  // The same goes for the changed plan.
   prove every parcel: ParcelId {
     is_ready(base, changed.slots, parcel) == is_on_ready_flight(after, parcel)
   } by {
     forecast.readiness_agrees(base, changed, after, parcel)
-  }
-
-  prove every flight in before {
-    if flight.is_ready() { is_ready(base, plan.slots, flight.pairing.parcel) }
   }
 }
 

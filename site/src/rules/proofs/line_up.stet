@@ -1,11 +1,6 @@
 // The check compares lists of flights, and its claim compares plans. The two agree.
 part of line_up
 
-proof fn arrival_agrees(base: Base, plan: Plan, flights: [Flight], parcel: ParcelId, minute: Int) {
-  require is_forecast(base, plan, flights)
-  claim arrives_by(flights, parcel, minute) == delivers_by(base, plan, parcel, minute)
-}
-
 proof fn arrivals_agree(
   base: Base,
   lined_up: Plan,
@@ -24,8 +19,5 @@ proof fn arrivals_agree(
     is_ready(base, changed.slots, parcel) == is_on_ready_flight(flights, parcel)
       and arrives_by(after, parcel, was.delivers_at)
         == delivers_by(base, relined, parcel, was.delivers_at)
-  } by {
-    forecast.readiness_agrees(base, changed, flights, was.pairing.parcel)
-    arrival_agrees(base, relined, after, was.pairing.parcel, was.delivers_at)
   }
 }

@@ -41,8 +41,6 @@ pub proof fn fitting_agrees(
   forecast.wear_agrees(base, slots, end, flights, slot, pairing.battery)
   forecast.fullness_agrees(base, slots, end, flights, slot, pairing.battery)
   forecast.freedom_agrees(base, slots, end, flights, slot, pairing.aircraft)
-  prove forecast.could_fly_after(base, flights, slot, pairing)
-    == readiness.could_fly(base, slots, slot, pairing)
   prove every other in flights {
     spares(base, slot, pairing, other)
       == readiness.spares_slot(base, slots, slot, pairing, other.slot)

@@ -115,8 +115,6 @@ pub proof fn adds_if_it_fits(base: Base, slots: [Pairing?], slot: Int, added: Pa
 
   if fits(base, slots, slot, added) { fitting_adds(base, slots, slot, added, slots.size) }
   if could_add(base, slots, slot, added) {
-    prove adds_before(base, slots, slot, added, slots.size)
-    adding_decides_next(base, slots, slot, added, slot)
     prove every later in 0..slots.size { spares_slot(base, slots, slot, added, later) } by {
       adding_decides_next(base, slots, slot, added, later)
     }
@@ -150,13 +148,9 @@ pub proof fn adding_opens_nothing(
   claim could_add(base, slots, other, pairing)
 
   fuller = slots.with_item_at(slot, added)
-  prove adds_before(base, slots, slot, added, slots.size)
   adds_if_it_fits(base, fuller, other, pairing)
-  adds_if_it_fits(base, slots, other, pairing)
-  adding_wears(base, slots, slot, added, other, pairing.battery)
   prove could_fly(base, slots, other, pairing)
   prove every later in 0..slots.size { spares_slot(base, slots, other, pairing, later) } by {
-    prove spares_slot(base, fuller, other, pairing, later)
     adding_wears(base, slots, slot, added, later, pairing.battery)
   }
 }
