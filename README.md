@@ -31,26 +31,44 @@ These figures and the sample's are made up. Don't fly a real aircraft by them.
 
 ## What's proved, and what's only tested
 
-These are proved for every base and plan. The claims are in site/src/rules, mostly in safety.stet and suggestions.stet.
+These are proved for every base and plan, of calls that don't panic. The claims are in site/src/rules, in terms that readiness.stet, safety.stet, harm.stet and short_trips.stet define. They all take the trip estimates as given.
 
-- A ready flight's estimated energy leaves more than the reserve, and never counts on more than the battery's health allows. Its load and the wind are within its aircraft's limits, and its aircraft and battery are in service.
+**Ready flights**
+
+- A flight is ready exactly when it keeps rules 1 and 2, so none is held without cause. The reserve is judged on what the battery's health allows, less the wear of its earlier flights that day.
 - Between two ready flights on one battery, there's time to cool it and put back all that the first one used. Between two on one aircraft, there's time to turn it around.
-- After a suggested swap, every urgent parcel that had a slot still has one, and neither leaves nor arrives later. Every ready flight is still ready. That's checked on every call, and the proof is that no swap gets past the check.
 - No parcel is in two slots.
+
+**Suggested swaps.** Each swap is checked on every call. The proof is that the checks mean this, and that no swap gets past them.
+
+- Every urgent parcel that had a slot still has one, and neither leaves nor arrives later. Every parcel that was ready still is, and a held parcel's swap makes it ready.
+- An urgent parcel that's still waiting or held could be delivered as soon as before. That counts every aircraft and battery, in its own slot or any empty one, that would hold no other flight.
+- After a routine parcel's swap, the swap that was offered for an urgent one still keeps those two rules, and leaves no urgent parcel worse off than it would have.
+- Nor does a routine parcel's swap make a waiting or held urgent one arrive later in the *line-up*, where they all take an opening in turn. Making the line-up is only tested.
+
+**Fill empty slots**
+
+- It leaves every flight in its slot, with its aircraft and battery, and ready or held as it was. Every flight that it adds is ready.
+- Urgent parcels are placed before any routine one, and are passed over only if no empty slot, aircraft and battery would do.
+- The routine parcels that it then adds, taken together, do no more harm to an urgent one than a swap may. That's checked on every call too.
+
+**The short-trip warning.** The clashes that are found are exactly those of rule 4: each is true, and none is missed.
 
 The rest is only tested:
 
-- the trip estimates, which are compared with trigonometry, and the wear that's taken off during the day
-- that a safe flight is called ready, and that a parcel isn't launched before it's packed
-- the short-trip warning, and *Fill empty slots*
-- that a swap helps, and that it leaves a held or waiting urgent parcel what it needs. The search changes one or two flights, so it can miss a fix that needs more.
-- all that the page shows and does, including saving, Undo and two open tabs
+- the trip estimates, which are compared with trigonometry
+- the reasons that are given for a hold, and the return charge that's shown
+- that a swap is found at all, which one is chosen, that it drops no held routine parcel from the board, and that a waiting parcel's swap eases its clash. The search changes one or two flights, so it can miss a fix that needs more.
+- that filling places routine parcels, and which slot, aircraft and battery it gives any parcel
+- all that the page shows and does, including its warning cards, saving, Undo and two open tabs
 
 ## Open questions
 
 The brief doesn't settle these, so each is a decision that the owner may want to change.
 
 - **What's the reserve a share of?** Here, of what that battery holds at its launch. So a worn battery keeps fewer Wh in reserve than a new one.
+- **What do several urgent parcels need between them?** Here, their places in one line-up. Waiting ones choose first, the farthest first, and then held ones, which keep their slots if they can. Other orders aren't protected.
+- **Should an urgent parcel leave first, or arrive first?** Filling gives it the first slot that works, and the fastest aircraft there, even if a later slot has a faster one that would overtake it.
 - **Are chargers scarce?** Here, every battery has one.
 - **Does the board track real flights?** It only plans. There's one wind for the whole day, and no slot is marked as gone, so a change or a suggestion can touch any slot. For an order that comes in late, set its "Packed at" time. Wear isn't carried to the next day, when the dispatcher enters each battery's health.
 

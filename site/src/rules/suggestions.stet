@@ -42,8 +42,7 @@ pub fn suggest(base: Base, plan: Plan, parcel: ParcelId) -> Swap? {
     }
   }
 
-  // No urgent parcel that's waiting or held loses the slot, aircraft or battery that would have got
-  // it there soonest.
+  // Each urgent parcel that's still waiting or held could be delivered as soon as it could before.
   claim if result is some(swap) { is_harmless(base, plan, swap.applied_to(plan)) }
 
   // A routine parcel's swap also leaves them what they need between them, and their own swaps.
