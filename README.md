@@ -43,7 +43,7 @@ These are proved for every base and plan, of calls that don't panic. The claims 
 
 - Every urgent parcel that had a slot still has one, and neither leaves nor arrives later. Every parcel that was ready still is, and a held parcel's swap makes it ready.
 - An urgent parcel that's still waiting or held could be delivered as soon as before. That counts every aircraft and battery, in its own slot or any empty one, that would hold no other flight.
-- After a routine parcel's swap, the swap that was offered for an urgent one still keeps those two rules, and leaves no urgent parcel worse off than it would have.
+- After a routine parcel's swap, the swap that was offered for an urgent one still keeps those two rules, and by them it ends no worse than it would have alone.
 - Nor does a routine parcel's swap make a waiting or held urgent one arrive later in the *line-up*, where they all take an opening in turn. Making the line-up is only tested.
 
 **Fill empty slots**
