@@ -117,3 +117,12 @@ test "a waiting parcel's swap leaves it fewer clashes, and the board fewer too" 
     expect after.count(it => it.long_parcel == id) < before.count(it => it.long_parcel == id)
   }
 }
+
+test "an urgent parcel's swap doesn't hand a routine flight the battery that other urgent ones need" {
+  base = base_with([routine(20), urgent(70), urgent(40), urgent(40)], [100, 60, 60], aircraft: 4)
+  plan = plan_with([(2, pair(0, 2, 0)), (3, pair(1, 3, 0))])
+  swapped = helped(base, plan, 1) else panic("the routine flight can go later")
+
+  // The two that are waiting leave in the first two slots, on batteries 1 and 2.
+  expect urgent_deliveries_after_filling(base, swapped).values() == [444, 459, 507]
+}
