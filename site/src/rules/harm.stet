@@ -63,6 +63,18 @@ pub spec fn is_stranded(base: Base, plan: Plan, parcel: ParcelId) -> Bool {
   is_urgent(base, parcel) and not is_ready(base, plan.slots, parcel)
 }
 
+// Some routine parcel flies that didn't, or flies with another slot, aircraft or battery.
+pub spec fn has_new_routine_flight(base: Base, before: Plan, after: Plan) -> Bool {
+  opaque
+
+  any slot in 0..after.slots.size {
+    after.slots[slot] is some(now)
+      and not is_urgent(base, now.parcel)
+      and flies(base, after.slots, slot)
+      and not (flies(base, before.slots, slot) and before.slots[slot] == now)
+  }
+}
+
 // Every flight stays as it was, in its slot, and is ready or held as it was. Each new one is ready.
 pub spec fn only_adds_ready_flights(base: Base, before: Plan, after: Plan) -> Bool {
   opaque

@@ -3,7 +3,7 @@ import ./base { Base }
 import ./clashes { Clash, clashes }
 import ./fairness { is_fair }
 import ./forecast { Flight, flight_of, forecast, is_on_ready_flight }
-import ./harm { is_harmless, is_stranded }
+import ./harm { has_new_routine_flight, is_harmless, is_stranded }
 import ./line_up { keeps_line_up, line_up, lines_up_as_soon }
 import ./parcel { ParcelId }
 import ./plan { Plan }
@@ -50,6 +50,9 @@ pub fn suggest(base: Base, plan: Plan, parcel: ParcelId) -> Swap? {
     yields_to_urgent(base, plan, swap.applied_to(plan))
   }
 
+  // Whomever a swap is for, it gives no routine flight what they need between them.
+  claim if result is some(swap) { puts_line_up_first(base, plan, swap.applied_to(plan)) }
+
   // So the swap that's protected is the one that the dispatcher is shown.
   claim if is_urgent(base, parcel) { result == rescue_for(base, plan, parcel) }
 
@@ -76,6 +79,11 @@ pub spec fn yields_to_urgent(base: Base, plan: Plan, changed: Plan) -> Bool {
       is_unspoiled(base, rescue, plan, changed)
     }
   }
+}
+
+spec fn puts_line_up_first(base: Base, plan: Plan, changed: Plan) -> Bool {
+  not has_new_routine_flight(base, plan, changed)
+    or lines_up_as_soon(base, line_up(base, plan), changed)
 }
 
 // It does no harm after the change, and ends no worse than it would have without the change.
