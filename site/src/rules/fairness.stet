@@ -2,7 +2,8 @@
 import ./base { Base }
 import ./forecast { Flight, forecast, is_on_ready_flight }
 import ./harm {
-  could_deliver_as_soon, is_harmless, is_stranded, holds_no_ready_parcel, takes_no_urgent_chance,
+  could_deliver_as_soon, has_new_routine_flight, is_harmless, is_stranded, holds_no_ready_parcel,
+  takes_no_urgent_chance,
 }
 import ./openings { soonest_delivery }
 import ./parcel { ParcelId }
@@ -36,6 +37,19 @@ pub fn keeps_urgent_times(before: [Flight], after: [Flight]) -> Bool {
         and now.delivers_at <= was.delivers_at
     })
   )
+}
+
+pub fn launches_new_routine_flight(base: Base, plan: Plan, changed: Plan) -> Bool {
+  claim result == has_new_routine_flight(base, plan, changed)
+
+  before = forecast(base, plan)
+  forecast(base, changed).any(now => {
+    now.is_ready()
+      and not now.is_urgent
+      and not before.any(
+        was => was.is_ready() and was.slot == now.slot and was.pairing == now.pairing
+      )
+  })
 }
 
 // An urgent parcel that's waiting or held has no time to keep. But it's delayed all the same if

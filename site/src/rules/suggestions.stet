@@ -1,7 +1,7 @@
 // Chooses the swap to suggest for a parcel that's held, or whose battery a short trip has taken.
 import ./base { Base }
 import ./clashes { Clash, clashes }
-import ./fairness { is_fair }
+import ./fairness { is_fair, launches_new_routine_flight }
 import ./forecast { Flight, flight_of, forecast, is_on_ready_flight }
 import ./harm { has_new_routine_flight, is_harmless, is_stranded }
 import ./line_up { keeps_line_up, line_up, lines_up_as_soon }
@@ -97,10 +97,14 @@ pub spec fn is_unspoiled(base: Base, rescue: Swap, plan: Plan, changed: Plan) ->
 fn rescue_for(base: Base, plan: Plan, parcel: ParcelId) -> Swap? {
   claim if result is some(swap) { is_fair(base, plan, swap.applied_to(plan)) }
   claim if result is some(swap) { is_harmless(base, plan, swap.applied_to(plan)) }
+  claim if result is some(swap) { puts_line_up_first(base, plan, swap.applied_to(plan)) }
   claim if result is some(swap) { helps(base, plan, parcel, swap) }
 
   for swap in helpful_swaps(base, plan, parcel) {
-    if is_fair(base, plan, swap.applied_to(plan)) { return swap }
+    changed = swap.applied_to(plan)
+    if not is_fair(base, plan, changed) { continue }
+    if not launches_new_routine_flight(base, plan, changed) { return swap }
+    if keeps_line_up(base, forecast(base, line_up(base, plan)), changed) { return swap }
   }
 
   none
