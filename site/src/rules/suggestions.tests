@@ -126,3 +126,31 @@ test "an urgent parcel's swap doesn't hand a routine flight the battery that oth
   // The two that are waiting leave in the first two slots, on batteries 1 and 2.
   expect urgent_deliveries_after_filling(base, swapped).values() == [444, 459, 507]
 }
+
+test "a routine parcel isn't given one of the two spares that two urgent parcels' swaps need" {
+  // Each urgent flight needs a 20 km trip to move to a spare, and both swaps name battery 2.
+  parcels = [routine(30), routine(20), routine(20), urgent(70), urgent(70)]
+  base = base_with(parcels, [100, 100, 30, 50, 10], aircraft: 5)
+  plan = Plan(5)
+    .filling(1, pair(1, 1, 0))
+    .filling(2, pair(2, 2, 1))
+    .filling(3, pair(3, 3, 4))
+    .filling(4, pair(4, 4, 4))
+  held = plan.filling(0, pair(0, 0, 4))
+  var changed = each(helped(base, held, 0) else held, fill_empty_slots(base, plan))
+  for parcel in [3, 4] { changed = helped(base, changed, parcel) else changed }
+
+  expect urgent_deliveries_after_filling(base, changed).values() == [507, 522]
+}
+
+test "a routine parcel's swap doesn't make the one that's offered for an urgent parcel a slower one" {
+  // The urgent parcel is offered slot 0, but would be offered slot 1 if that were empty.
+  base = base_with([routine(30), routine(30), routine(70), urgent(10)], [100, 45, 10], aircraft: 4)
+  plan = Plan(8)
+    .filling(1, pair(0, 1, 2))
+    .filling(2, pair(1, 2, 1))
+    .filling(4, pair(2, 3, 0))
+    .filling(5, pair(3, 0, 0))
+  changed = each(plan, helped(base, plan, 0) else plan)
+  expect (helped(base, changed, 3) else changed).slot_of(ParcelId(3)) == 0
+}
