@@ -14,16 +14,18 @@ part proofs/line_up
 
 // The plan, once each waiting urgent parcel and then each held one has taken an opening in turn.
 pub fn line_up(base: Base, plan: Plan) -> Plan {
-  held = forecast(base, plan).filter(it => not it.is_ready()).map(it => it.pairing.parcel)
-
   var lined_up = copy plan
-  for parcel in waiting_parcels(base, plan) + held {
+  for parcel in waiting_parcels(base, plan) + held_parcels(base, plan) {
     if not base.parcels[parcel].is_urgent { continue }
     flight = own_or_first_opening(base, lined_up, parcel) else continue
     lined_up = lined_up.filling(flight.slot, flight.pairing)
   }
 
   lined_up
+}
+
+pub fn held_parcels(base: Base, plan: Plan) -> List<ParcelId> {
+  forecast(base, plan).filter(it => not it.is_ready()).map(it => it.pairing.parcel)
 }
 
 fn own_or_first_opening(base: Base, plan: Plan, parcel: ParcelId) -> Flight? {
@@ -43,12 +45,13 @@ pub spec fn lines_up_as_soon(base: Base, lined_up: Plan, changed: Plan) -> Bool 
   arrives_as_soon(base, lined_up, changed, line_up(base, changed))
 }
 
-spec fn arrives_as_soon(base: Base, before: Plan, changed: Plan, after: Plan) -> Bool {
+// Each urgent parcel that's waiting or held in `plan`, and flies in `before`, is no later in `after`.
+pub spec fn arrives_as_soon(base: Base, before: Plan, plan: Plan, after: Plan) -> Bool {
   opaque
 
   every slot in 0..before.slots.size {
     if before.slots[slot] is some(was) and flies(base, before.slots, slot) {
-      not is_stranded(base, changed, was.parcel)
+      not is_stranded(base, plan, was.parcel)
         or delivers_by(base, after, was.parcel, delivery(base, slot, was))
     }
   }

@@ -1,10 +1,11 @@
 // Chooses the swap to suggest for a parcel that's held, or whose battery a short trip has taken.
+import ./autofill { waiting_parcels }
 import ./base { Base }
 import ./clashes { Clash, clashes }
 import ./fairness { is_fair, launches_new_routine_flight }
 import ./forecast { Flight, flight_of, forecast, is_on_ready_flight }
 import ./harm { has_new_routine_flight, is_harmless, is_stranded }
-import ./line_up { keeps_line_up, line_up, lines_up_as_soon }
+import ./line_up { arrives_as_soon, held_parcels, keeps_line_up, line_up, lines_up_as_soon }
 import ./parcel { ParcelId }
 import ./plan { Plan }
 import ./readiness { is_ready, is_urgent }
@@ -50,6 +51,11 @@ pub fn suggest(base: Base, plan: Plan, parcel: ParcelId) -> Swap? {
     yields_to_urgent(base, plan, swap.applied_to(plan))
   }
 
+  // If the dispatcher then follows the board's advice, no urgent parcel arrives later for it.
+  claim if result is some(swap) and not is_urgent(base, parcel) {
+    arrives_as_soon(base, as_advised(base, plan), plan, as_advised(base, swap.applied_to(plan)))
+  }
+
   // Whomever a swap is for, it gives no routine flight what they need between them.
   claim if result is some(swap) { puts_line_up_first(base, plan, swap.applied_to(plan)) }
 
@@ -71,14 +77,18 @@ pub fn suggest(base: Base, plan: Plan, parcel: ParcelId) -> Swap? {
   none
 }
 
-// Nothing that's proposed for a routine parcel may spoil the urgent parcels' line-up, or the swap
-// that's on offer for one of them.
+// Nothing that's proposed for a routine parcel may spoil the urgent parcels' line-up, or their
+// swaps, whether the dispatcher takes one of those or all of them.
 pub spec fn yields_to_urgent(base: Base, plan: Plan, changed: Plan) -> Bool {
-  lines_up_as_soon(base, line_up(base, plan), changed) and every parcel: ParcelId {
+  spares_each_rescue = every parcel: ParcelId {
     if is_stranded(base, plan, parcel) and rescue_for(base, plan, parcel) is some(rescue) {
       is_unspoiled(base, rescue, plan, changed)
     }
   }
+
+  lines_up_as_soon(base, line_up(base, plan), changed)
+    and spares_each_rescue
+    and is_unspoiled(base, rescues_in_turn(base, plan), plan, changed)
 }
 
 spec fn puts_line_up_first(base: Base, plan: Plan, changed: Plan) -> Bool {
@@ -108,6 +118,26 @@ fn rescue_for(base: Base, plan: Plan, parcel: ParcelId) -> Swap? {
   }
 
   none
+}
+
+// What the dispatcher would do by taking the swap for each held urgent parcel and then each waiting
+// one. Two swaps may name the same spare, so each is worked out after those before it.
+fn rescues_in_turn(base: Base, plan: Plan) -> Swap {
+  var all = Swap { changes: [] }
+  for parcel in held_parcels(base, plan) + waiting_parcels(base, plan) {
+    if not base.parcels[parcel].is_urgent { continue }
+    so_far = all.applied_to(plan)
+    if is_on_ready_flight(forecast(base, so_far), parcel) { continue }
+    rescue = rescue_for(base, so_far, parcel) else continue
+    all = Swap { changes: all.changes + rescue.changes }
+  }
+
+  all
+}
+
+// The plan, once the urgent parcels' swaps are taken and those that are left have lined up.
+fn as_advised(base: Base, plan: Plan) -> Plan {
+  line_up(base, rescues_in_turn(base, plan).applied_to(plan))
 }
 
 // The swaps that are on offer for urgent parcels, and the forecast of their line-up. They're worked
