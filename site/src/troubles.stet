@@ -5,6 +5,7 @@ import ./rules/clashes { Clash }
 import ./rules/clock
 import ./rules/forecast { Flight, flight_in, flight_of }
 import ./rules/parcel { ParcelId }
+import ./rules/suggestions { parcels_in_trouble }
 import ./words
 
 pub data Trouble {
@@ -17,11 +18,10 @@ pub data Trouble {
 
 // Urgent parcels are first. Otherwise they're in the order of launch, and then those with no slot.
 pub fn troubles(base: Base, flights: [Flight], clashes: [Clash]) -> List<Trouble> {
-  var parcels = Set.of(flights.filter(it => not it.is_ready()).map(it => it.pairing.parcel))
-  for clash in clashes { parcels.add(clash.long_parcel) }
-
   var found = List<Trouble>()
-  for id in parcels { found.push(describe(base, flights, clashes, id)) }
+  for id in parcels_in_trouble(flights, clashes) {
+    found.push(describe(base, flights, clashes, id))
+  }
 
   found.sorted_by(trouble => not trouble.is_urgent)
 }

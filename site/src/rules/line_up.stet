@@ -14,18 +14,16 @@ part proofs/line_up
 
 // The plan, once each waiting urgent parcel and then each held one has taken an opening in turn.
 pub fn line_up(base: Base, plan: Plan) -> Plan {
+  held = forecast(base, plan).filter(it => not it.is_ready()).map(it => it.pairing.parcel)
+
   var lined_up = copy plan
-  for parcel in waiting_parcels(base, plan) + held_parcels(base, plan) {
+  for parcel in waiting_parcels(base, plan) + held {
     if not base.parcels[parcel].is_urgent { continue }
     flight = own_or_first_opening(base, lined_up, parcel) else continue
     lined_up = lined_up.filling(flight.slot, flight.pairing)
   }
 
   lined_up
-}
-
-pub fn held_parcels(base: Base, plan: Plan) -> List<ParcelId> {
-  forecast(base, plan).filter(it => not it.is_ready()).map(it => it.pairing.parcel)
 }
 
 fn own_or_first_opening(base: Base, plan: Plan, parcel: ParcelId) -> Flight? {
@@ -45,7 +43,8 @@ pub spec fn lines_up_as_soon(base: Base, lined_up: Plan, changed: Plan) -> Bool 
   arrives_as_soon(base, lined_up, changed, line_up(base, changed))
 }
 
-// Each urgent parcel that's waiting or held in `plan`, and flies in `before`, is no later in `after`.
+// Each urgent parcel that's waiting or held in `plan`, and flies in `before`, is no later in
+// `after`.
 pub spec fn arrives_as_soon(base: Base, before: Plan, plan: Plan, after: Plan) -> Bool {
   opaque
 
@@ -86,6 +85,14 @@ pub fn keeps_line_up(base: Base, before: [Flight], changed: Plan) -> Bool {
   }
 
   keeps_arrivals(before, flights, after)
+}
+
+pub fn delivers_as_soon(base: Base, before: Plan, plan: Plan, after: Plan) -> Bool {
+  claim result == arrives_as_soon(base, before, plan, after)
+
+  (was, flights, now) = (forecast(base, before), forecast(base, plan), forecast(base, after))
+  proof arrivals_agree(base, before, was, plan, flights, after, now)
+  keeps_arrivals(was, flights, now)
 }
 
 fn keeps_arrivals(before: [Flight], flights: [Flight], after: [Flight]) -> Bool {

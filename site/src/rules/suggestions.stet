@@ -1,11 +1,10 @@
 // Chooses the swap to suggest for a parcel that's held, or whose battery a short trip has taken.
-import ./autofill { waiting_parcels }
 import ./base { Base }
 import ./clashes { Clash, clashes }
 import ./fairness { is_fair, launches_new_routine_flight }
 import ./forecast { Flight, flight_of, forecast, is_on_ready_flight }
 import ./harm { has_new_routine_flight, is_harmless, is_stranded }
-import ./line_up { arrives_as_soon, held_parcels, keeps_line_up, line_up, lines_up_as_soon }
+import ./line_up { arrives_as_soon, delivers_as_soon, keeps_line_up, line_up, lines_up_as_soon }
 import ./parcel { ParcelId }
 import ./plan { Plan }
 import ./readiness { is_ready, is_urgent }
@@ -69,9 +68,11 @@ pub fn suggest(base: Base, plan: Plan, parcel: ParcelId) -> Swap? {
 
   if base.parcels.get(parcel)?.is_urgent == true { return rescue_for(base, plan, parcel) }
   needs = urgent_needs(base, plan)
+  advised = as_advised(base, plan)
   for swap in helpful_swaps(base, plan, parcel) {
     changed = swap.applied_to(plan)
-    if is_fair(base, plan, changed) and needs.are_kept(base, plan, changed) { return swap }
+    if not is_fair(base, plan, changed) or not needs.are_kept(base, plan, changed) { continue }
+    if delivers_as_soon(base, advised, plan, as_advised(base, changed)) { return swap }
   }
 
   none
@@ -86,9 +87,10 @@ pub spec fn yields_to_urgent(base: Base, plan: Plan, changed: Plan) -> Bool {
     }
   }
 
-  lines_up_as_soon(base, line_up(base, plan), changed)
-    and spares_each_rescue
-    and is_unspoiled(base, rescues_in_turn(base, plan), plan, changed)
+  all = rescues_in_turn(base, plan)
+  spares_all_rescues = all.applied_to(plan) == plan or is_unspoiled(base, all, plan, changed)
+
+  lines_up_as_soon(base, line_up(base, plan), changed) and spares_each_rescue and spares_all_rescues
 }
 
 spec fn puts_line_up_first(base: Base, plan: Plan, changed: Plan) -> Bool {
@@ -120,19 +122,41 @@ fn rescue_for(base: Base, plan: Plan, parcel: ParcelId) -> Swap? {
   none
 }
 
-// What the dispatcher would do by taking the swap for each held urgent parcel and then each waiting
-// one. Two swaps may name the same spare, so each is worked out after those before it.
+// What the dispatcher would do by taking the top urgent swap until there's none. Two may name the
+// same spare, so each is worked out after those before it. This ends, since each makes a held
+// flight ready or leaves fewer clashes, and none holds a flight.
 fn rescues_in_turn(base: Base, plan: Plan) -> Swap {
-  var all = Swap { changes: [] }
-  for parcel in held_parcels(base, plan) + waiting_parcels(base, plan) {
-    if not base.parcels[parcel].is_urgent { continue }
-    so_far = all.applied_to(plan)
-    if is_on_ready_flight(forecast(base, so_far), parcel) { continue }
-    rescue = rescue_for(base, so_far, parcel) else continue
-    all = Swap { changes: all.changes + rescue.changes }
+  claim is_harmless(base, plan, swaps.after_changes(plan, result.changes))
+
+  var all = Swap { changes: [] }, so_far = copy plan
+  while top_rescue(base, so_far) is some(rescue) {
+    invariant so_far == swaps.after_changes(plan, all.changes) and is_harmless(base, plan, so_far)
+
+    proof swaps.applying_in_turn(plan, all.changes, rescue.changes)
+    all.changes.extend(rescue.changes)
+    so_far = rescue.applied_to(so_far)
   }
 
   all
+}
+
+fn top_rescue(base: Base, plan: Plan) -> Swap? {
+  claim if result is some(swap) { is_harmless(base, plan, swap.applied_to(plan)) }
+
+  flights = forecast(base, plan)
+  for parcel in parcels_in_trouble(flights, clashes(base, plan, flights)) {
+    if base.parcels[parcel].is_urgent and rescue_for(base, plan, parcel) is some(swap) {
+      return swap
+    }
+  }
+
+  none
+}
+
+// The held parcels in the order of launch, and then the waiting ones that have lost their battery.
+pub fn parcels_in_trouble(flights: [Flight], found: [Clash]) -> Set<ParcelId> {
+  held = flights.filter(it => not it.is_ready()).map(it => it.pairing.parcel)
+  Set.of(held + found.map(it => it.long_parcel))
 }
 
 // The plan, once the urgent parcels' swaps are taken and those that are left have lined up.
@@ -140,8 +164,8 @@ fn as_advised(base: Base, plan: Plan) -> Plan {
   line_up(base, rescues_in_turn(base, plan).applied_to(plan))
 }
 
-// The swaps that are on offer for urgent parcels, and the forecast of their line-up. They're worked
-// out once, since many changes are tried against them.
+// The swaps that are on offer for urgent parcels, each alone and all together, and the forecast of
+// their line-up. They're worked out once, since many changes are tried against them.
 pub data UrgentNeeds { rescues: List<Swap> = [], lined_up: List<Flight> = [] }
 
 pub spec fn UrgentNeeds.are_those_of(self, base: Base, plan: Plan) -> Bool {
@@ -149,8 +173,11 @@ pub spec fn UrgentNeeds.are_those_of(self, base: Base, plan: Plan) -> Bool {
 }
 
 spec fn are_rescues(base: Base, plan: Plan, rescues: [Swap]) -> Bool {
+  all = rescues_in_turn(base, plan)
   are_harmless = every rescue in rescues { is_harmless(base, plan, rescue.applied_to(plan)) }
-  are_harmless and every parcel: ParcelId { has_rescue_for(base, plan, rescues, parcel) }
+  are_harmless
+    and (all.applied_to(plan) == plan or rescues.has(all))
+    and every parcel: ParcelId { has_rescue_for(base, plan, rescues, parcel) }
 }
 
 spec fn has_rescue_for(base: Base, plan: Plan, rescues: [Swap], parcel: ParcelId) -> Bool {
@@ -189,6 +216,8 @@ fn urgent_rescues(base: Base, plan: Plan) -> List<Swap> {
     if rescue_for(base, plan, id) is some(rescue) { rescues.push(rescue) }
   }
 
+  all = rescues_in_turn(base, plan)
+  if all.applied_to(plan) != plan and not rescues.has(all) { rescues.push(all) }
   rescues
 }
 

@@ -8,13 +8,21 @@ import ./openings { openings }
 import ./parcel { ParcelId }
 import ./plan { Pairing, Plan }
 
+part proofs/swaps
+
 // A flight's new slot, aircraft and battery. Its parcel says which flight it is.
 pub data Change { slot: Int, pairing: Pairing }
 pub data Swap { changes: List<Change> }
 
 pub fn Swap.applied_to(self, plan: Plan) -> Plan {
+  claim result == after_changes(plan, @changes)
+
   var changed = copy plan
-  for change in @changes { changed = changed.filling(change.slot, change.pairing) }
+  for done, change in @changes {
+    invariant changed == after_changes(plan, @changes[..done])
+
+    changed = changed.filling(change.slot, change.pairing)
+  }
 
   changed
 }
