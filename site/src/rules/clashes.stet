@@ -195,9 +195,10 @@ fn least_energy_in(base: Base, flights: [Flight], id: ParcelId, slot: Int) -> In
       }
     }
 
-    if aircraft_ready_at(base, flights, aircraft_id, minute) > minute { continue }
     if not base.can_take(parcel, aircraft) { continue }
     energy = base.trip(parcel, aircraft).energy
+    if least is some(found) and found <= energy { continue }
+    if aircraft_ready_at(base, flights, aircraft_id, minute) > minute { continue }
     prove if slot >= 0 {
       is_usable(base, flights, id, slot, aircraft_id)
         and trip_of(base, id, aircraft_id).energy == energy

@@ -68,7 +68,7 @@ pub fn suggest(base: Base, plan: Plan, parcel: ParcelId) -> Swap? {
 
   if base.parcels.get(parcel)?.is_urgent == true { return rescue_for(base, plan, parcel) }
   needs = urgent_needs(base, plan)
-  advised = as_advised(base, plan)
+  advised = line_up(base, needs.in_turn.applied_to(plan))
   for swap in helpful_swaps(base, plan, parcel) {
     changed = swap.applied_to(plan)
     if not is_fair(base, plan, changed) or not needs.are_kept(base, plan, changed) { continue }
@@ -166,18 +166,22 @@ fn as_advised(base: Base, plan: Plan) -> Plan {
 
 // The swaps that are on offer for urgent parcels, each alone and all together, and the forecast of
 // their line-up. They're worked out once, since many changes are tried against them.
-pub data UrgentNeeds { rescues: List<Swap> = [], lined_up: List<Flight> = [] }
+pub data UrgentNeeds {
+  rescues: List<Swap> = [],
+  in_turn: Swap = Swap { changes: [] },
+  lined_up: List<Flight> = [],
+}
 
 pub spec fn UrgentNeeds.are_those_of(self, base: Base, plan: Plan) -> Bool {
-  safety.is_forecast(base, line_up(base, plan), @lined_up) and are_rescues(base, plan, @rescues)
+  safety.is_forecast(base, line_up(base, plan), @lined_up)
+    and are_rescues(base, plan, @rescues)
+    and @in_turn == rescues_in_turn(base, plan)
+    and (@in_turn.applied_to(plan) == plan or @rescues.has(@in_turn))
 }
 
 spec fn are_rescues(base: Base, plan: Plan, rescues: [Swap]) -> Bool {
-  all = rescues_in_turn(base, plan)
   are_harmless = every rescue in rescues { is_harmless(base, plan, rescue.applied_to(plan)) }
-  are_harmless
-    and (all.applied_to(plan) == plan or rescues.has(all))
-    and every parcel: ParcelId { has_rescue_for(base, plan, rescues, parcel) }
+  are_harmless and every parcel: ParcelId { has_rescue_for(base, plan, rescues, parcel) }
 }
 
 spec fn has_rescue_for(base: Base, plan: Plan, rescues: [Swap], parcel: ParcelId) -> Bool {
@@ -189,7 +193,10 @@ spec fn has_rescue_for(base: Base, plan: Plan, rescues: [Swap], parcel: ParcelId
 pub fn urgent_needs(base: Base, plan: Plan) -> UrgentNeeds {
   claim result.are_those_of(base, plan)
 
-  UrgentNeeds { rescues: urgent_rescues(base, plan), lined_up: forecast(base, line_up(base, plan)) }
+  var rescues = urgent_rescues(base, plan)
+  in_turn = rescues_in_turn(base, plan)
+  if in_turn.applied_to(plan) != plan and not rescues.has(in_turn) { rescues.push(in_turn) }
+  UrgentNeeds { rescues, in_turn, lined_up: forecast(base, line_up(base, plan)) }
 }
 
 pub fn UrgentNeeds.are_kept(self, base: Base, plan: Plan, changed: Plan) -> Bool {
@@ -216,8 +223,6 @@ fn urgent_rescues(base: Base, plan: Plan) -> List<Swap> {
     if rescue_for(base, plan, id) is some(rescue) { rescues.push(rescue) }
   }
 
-  all = rescues_in_turn(base, plan)
-  if all.applied_to(plan) != plan and not rescues.has(all) { rescues.push(all) }
   rescues
 }
 
