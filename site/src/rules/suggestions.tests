@@ -154,3 +154,9 @@ test "a routine parcel's swap doesn't make the one that's offered for an urgent 
   changed = each(plan, helped(base, plan, 0) else plan)
   expect (helped(base, changed, 3) else changed).slot_of(ParcelId(3)) == 0
 }
+
+test "a swap doesn't hide a waiting parcel's warning by moving the short trip to the last slot" {
+  // Wherever the short trip is, there's no time for both trips on the one battery.
+  base = base_with([routine(20), each(routine(70), urgent(70))], [100])
+  expect helped(base, Plan(4).filling(0, pair(0, 0, 0)), 1) is none
+}
