@@ -58,6 +58,15 @@ pub spec fn could_deliver_as_soon(base: Base, before: Plan, after: Plan, parcel:
   }
 }
 
+pub spec fn could_deliver_sooner(base: Base, before: Plan, after: Plan, parcel: ParcelId) -> Bool {
+  opaque
+
+  any minute: Int {
+    could_deliver_by(base, after.slots, parcel, minute)
+      and not could_deliver_by(base, before.slots, parcel, minute)
+  }
+}
+
 // It's urgent, and it's waiting or held.
 pub spec fn is_stranded(base: Base, plan: Plan, parcel: ParcelId) -> Bool {
   is_urgent(base, parcel) and not is_ready(base, plan.slots, parcel)

@@ -3,7 +3,7 @@ import ./base { Base }
 import ./clashes { Clash, clashes }
 import ./fairness { is_fair, launches_new_routine_flight }
 import ./forecast { Flight, flight_of, forecast, is_on_ready_flight }
-import ./harm { has_new_routine_flight, is_harmless, is_stranded }
+import ./harm { could_deliver_sooner, has_new_routine_flight, is_harmless, is_stranded }
 import ./line_up { arrives_as_soon, delivers_as_soon, keeps_line_up, line_up, lines_up_as_soon }
 import ./parcel { ParcelId }
 import ./plan { Plan }
@@ -64,6 +64,11 @@ pub fn suggest(base: Base, plan: Plan, parcel: ParcelId) -> Swap? {
   // A held parcel's swap makes it ready.
   claim if result is some(swap) and plan.slot_of(parcel) is not none {
     is_ready(base, swap.applied_to(plan).slots, parcel)
+  }
+
+  // A waiting parcel's swap lets it be delivered sooner, or at all.
+  claim if result is some(swap) and plan.slot_of(parcel) is none {
+    could_deliver_sooner(base, plan, swap.applied_to(plan), parcel)
   }
 
   if base.parcels.get(parcel)?.is_urgent == true { return rescue_for(base, plan, parcel) }
