@@ -2,8 +2,8 @@
 import ./base { Base }
 import ./forecast { Flight, forecast, is_on_ready_flight }
 import ./harm {
-  could_deliver_as_soon, has_new_routine_flight, is_harmless, is_stranded, holds_no_ready_parcel,
-  takes_no_urgent_chance,
+  could_deliver_as_soon, could_deliver_sooner, has_new_routine_flight, is_harmless, is_stranded,
+  holds_no_ready_parcel, takes_no_urgent_chance,
 }
 import ./openings { soonest_delivery }
 import ./parcel { ParcelId }
@@ -76,4 +76,14 @@ pub fn keeps_urgent_chances(base: Base, before: Plan, after: Plan) -> Bool {
   }
 
   true
+}
+
+pub fn brings_forward(base: Base, before: Plan, after: Plan, parcel: ParcelId) -> Bool {
+  claim if not is_ready(base, before.slots, parcel) and not is_ready(base, after.slots, parcel) {
+    result == could_deliver_sooner(base, before, after, parcel)
+  }
+
+  now = soonest_delivery(base, after, forecast(base, after), parcel) else return false
+  was = soonest_delivery(base, before, forecast(base, before), parcel) else return true
+  now < was
 }

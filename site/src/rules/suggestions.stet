@@ -1,7 +1,7 @@
 // Chooses the swap to suggest for a parcel that's held, or whose battery a short trip has taken.
 import ./base { Base }
 import ./clashes { Clash, clashes }
-import ./fairness { is_fair, launches_new_routine_flight }
+import ./fairness { brings_forward, is_fair, launches_new_routine_flight }
 import ./forecast { Flight, flight_of, forecast, is_on_ready_flight }
 import ./harm { could_deliver_sooner, has_new_routine_flight, is_harmless, is_stranded }
 import ./line_up { arrives_as_soon, delivers_as_soon, keeps_line_up, line_up, lines_up_as_soon }
@@ -10,6 +10,8 @@ import ./plan { Plan }
 import ./readiness { is_ready, is_urgent }
 import ./safety
 import ./swaps { Swap }
+
+part proofs/suggestions
 
 // The fields after `swap` are its costs, with the one that matters most first.
 data Candidate {
@@ -77,6 +79,7 @@ pub fn suggest(base: Base, plan: Plan, parcel: ParcelId) -> Swap? {
   for swap in helpful_swaps(base, plan, parcel) {
     changed = swap.applied_to(plan)
     if not is_fair(base, plan, changed) or not needs.are_kept(base, plan, changed) { continue }
+    proof kept_needs_yield(base, plan, changed, needs)
     if delivers_as_soon(base, advised, plan, as_advised(base, changed)) { return swap }
   }
 
@@ -86,6 +89,8 @@ pub fn suggest(base: Base, plan: Plan, parcel: ParcelId) -> Swap? {
 // Nothing that's proposed for a routine parcel may spoil the urgent parcels' line-up, or their
 // swaps, whether the dispatcher takes one of those or all of them.
 pub spec fn yields_to_urgent(base: Base, plan: Plan, changed: Plan) -> Bool {
+  opaque
+
   spares_each_rescue = every parcel: ParcelId {
     if is_stranded(base, plan, parcel) and rescue_for(base, plan, parcel) is some(rescue) {
       is_unspoiled(base, rescue, plan, changed)
@@ -239,7 +244,9 @@ fn still_works(base: Base, rescue: Swap, plan: Plan, changed: Plan) -> Bool {
 }
 
 spec fn helps(base: Base, plan: Plan, parcel: ParcelId, swap: Swap) -> Bool {
-  plan.slot_of(parcel) is none or is_ready(base, swap.applied_to(plan).slots, parcel)
+  changed = swap.applied_to(plan)
+  if plan.slot_of(parcel) is none { return could_deliver_sooner(base, plan, changed, parcel) }
+  is_ready(base, changed.slots, parcel)
 }
 
 // The swaps that would help the parcel, with the best first.
@@ -257,9 +264,12 @@ fn helpful_swaps(base: Base, plan: Plan, parcel: ParcelId) -> List<Swap> {
     changed = swap.applied_to(plan)
     after = forecast(base, changed)
     proof forecast.readiness_agrees(base, changed, after, parcel)
-    if not is_waiting and not is_on_ready_flight(after, parcel) { continue }
+
+    // A swap makes a held parcel ready, and leaves a waiting one for the dispatcher to place.
+    if is_on_ready_flight(after, parcel) == is_waiting { continue }
     clashes_after = clashes(base, changed, after)
     if is_waiting and not eases_clashes(clashes_before, clashes_after, parcel) { continue }
+    if is_waiting and not brings_forward(base, plan, changed, parcel) { continue }
     helpful.push(weigh(swap, parcel, before, after, clashes_after.size))
   }
 
