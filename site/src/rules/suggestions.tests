@@ -160,3 +160,10 @@ test "a swap doesn't hide a waiting parcel's warning by moving the short trip to
   base = base_with([routine(20), each(routine(70), urgent(70))], [100])
   expect helped(base, Plan(4).filling(0, pair(0, 0, 0)), 1) is none
 }
+
+test "a swap has no step for a flight that it leaves as it is" {
+  base = base_with([routine(40), routine(20), routine(60)], [70, 100], aircraft: 1)
+  plan = Plan(7).filling(1, pair(0, 0, 1)).filling(3, pair(1, 0, 1)).filling(6, pair(2, 0, 1))
+  expect suggest(base, plan, ParcelId(2))?.changes
+    == [swaps.Change { slot: 1, pairing: pair(0, 0, 0) }]
+}
