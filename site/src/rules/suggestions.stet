@@ -73,6 +73,8 @@ pub fn suggest(base: Base, plan: Plan, parcel: ParcelId) -> Swap? {
     could_deliver_sooner(base, plan, swap.applied_to(plan), parcel)
   }
 
+  claim if result is some(swap) { swap.has_no_empty_step(plan) }
+
   if base.parcels.get(parcel)?.is_urgent == true { return rescue_for(base, plan, parcel) }
   needs = urgent_needs(base, plan)
   advised = line_up(base, needs.in_turn.applied_to(plan))

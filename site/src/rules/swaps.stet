@@ -27,6 +27,11 @@ pub fn Swap.applied_to(self, plan: Plan) -> Plan {
   changed
 }
 
+// Each of its changes gives a flight another slot, aircraft or battery.
+pub spec fn Swap.has_no_empty_step(self, plan: Plan) -> Bool {
+  every change in @changes { plan.slots.get(change.slot) != some(some(change.pairing)) }
+}
+
 pub fn worth_trying(base: Base, plan: Plan, clashes: [Clash], parcel: ParcelId) -> List<Swap> {
   flights = forecast(base, plan)
   own = flight_of(flights, parcel)
