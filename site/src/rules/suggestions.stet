@@ -246,6 +246,7 @@ fn still_works(base: Base, rescue: Swap, plan: Plan, changed: Plan) -> Bool {
 }
 
 spec fn helps(base: Base, plan: Plan, parcel: ParcelId, swap: Swap) -> Bool {
+  if not swap.has_no_empty_step(plan) { return false }
   changed = swap.applied_to(plan)
   if plan.slot_of(parcel) is none { return could_deliver_sooner(base, plan, changed, parcel) }
   is_ready(base, changed.slots, parcel)

@@ -33,6 +33,8 @@ pub spec fn Swap.has_no_empty_step(self, plan: Plan) -> Bool {
 }
 
 pub fn worth_trying(base: Base, plan: Plan, clashes: [Clash], parcel: ParcelId) -> List<Swap> {
+  claim every swap in result { swap.has_no_empty_step(plan) }
+
   flights = forecast(base, plan)
   own = flight_of(flights, parcel)
   weakest_first = base.batteries.keys().sorted_by(id => base.batteries[id].capacity())
@@ -52,7 +54,7 @@ pub fn worth_trying(base: Base, plan: Plan, clashes: [Clash], parcel: ParcelId) 
     }
   }
 
-  swaps
+  swaps.map(swap => Swap { changes: swap.changes.filter(it => plan.slots[it.slot] != it.pairing) })
 }
 
 fn blocks(base: Base, earlier: Flight, held: Flight) -> Bool {
