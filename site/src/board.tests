@@ -1,4 +1,5 @@
 import test_tabs { BrowserTab, css, open_tab, role }
+import ./views/tables { open_screen, row }
 
 with test_tabs
 
@@ -52,4 +53,15 @@ test "the page says when it's showing the sample, and when a saved day is damage
   tab.store(:local, "day", "not a day")
   tab.reload()
   expect tab.is_visible("The saved day couldn't be read, so this is the sample.")
+}
+
+test "a form that was left open can't put back in service a battery that another tab took out" {
+  set_time_limit(120s)
+  (first, second) = (open_screen("Batteries"), open_screen("Batteries"))
+  for tab in [first, second] { tab.click("Change B5") }
+  second.click("It's in service")
+  second.click("Save")
+  first.type("Health (% of new)", "61")
+  first.press("enter")
+  expect row(second, "B5").ends_with("Out of service")
 }
