@@ -40,6 +40,7 @@ pub view AircraftForm(id: AircraftId?, saved: Aircraft?, on.close) {
 
   <FormDialog
     title={if saved is none { "Add an aircraft" } else { "Change the aircraft" }}
+    saved={saved}
     can_remove={saved is not none}
     problem={repeated_name(@name, @other_names)}
     on.save={save()}

@@ -37,6 +37,7 @@ pub view BatteryForm(id: BatteryId?, saved: Battery?, on.close) {
 
   <FormDialog
     title={if saved is none { "Add a battery" } else { "Change the battery" }}
+    saved={saved}
     can_remove={saved is not none}
     problem={repeated_name(@name, @other_names)}
     on.save={save()}

@@ -16,8 +16,11 @@ pub fn repeated_name(name: Str, others: [Text]) -> Text? {
 }
 
 // A stray click outside this dialog doesn't close it, so it can't lose what has been typed.
-pub view FormDialog(
+// `saved` is what the form would replace. A form saves every field, so it mustn't once that
+// changes.
+pub view FormDialog<T: Equal + Copy + Owned>(
   title: Str,
+  saved: T,
   can_remove: Bool = false,
   problem: Text? = none,
   children: view(),
@@ -25,17 +28,27 @@ pub view FormDialog(
   on.remove,
   on.close,
 ) {
+  var opened_with = copy saved
+  live is_stale = saved != @opened_with
+  live obstacle: Text? = if @is_stale {
+    "This has been changed in another tab. Cancel, and open it again."
+  } else {
+    problem
+  }
+
   <dialog.AlertDialog aria-label={title} on.close={on.close()}>
     <h2>{title}</h2>
     <form on.submit={on.save()}>
       <div class="fields">children()</div>
-      if problem is some(text) { <p class="alert danger" role="alert">{text}</p> }
+      if @obstacle is some(text) { <p class="alert danger" role="alert">{text}</p> }
       <footer>
         if can_remove {
-          <button type="button" class="ghost aside" on.click={on.remove()}>"Remove"</button>
+          <button type="button" class="ghost aside" disabled={@is_stale} on.click={on.remove()}>
+            "Remove"
+          </button>
         }
         <button type="button" on.click={on.close()}>"Cancel"</button>
-        <button class="primary" disabled={problem is not none}>"Save"</button>
+        <button class="primary" disabled={@obstacle is not none}>"Save"</button>
       </footer>
     </form>
   </dialog.AlertDialog>

@@ -55,6 +55,7 @@ view Form(saved: Parcel?) {
 
   <FormDialog
     title={if saved is none { "Add a parcel" } else { "Change the parcel" }}
+    saved={saved}
     can_remove={saved is not none}
     on.save={save()}
     on.remove={remove()}

@@ -40,6 +40,7 @@ pub view SettingsForm(saved: Settings, on.close) {
 
   <FormDialog
     title="Base settings"
+    saved={(saved, board.plan.slots.size)}
     problem={lost_flights(@slot_count)}
     on.save={save()}
     on.close={on.close()}
