@@ -29,3 +29,15 @@ test "a saved day reads back, unless it names a missing battery or has a parcel 
   expect json.try_decode<Day>(saved.replace(`"battery":1`, `"battery":5`)) is none
   expect json.try_decode<Day>(saved.replace(`"parcel":1`, `"parcel":0`)) is none
 }
+
+test "a battery that's still in the air at the next day's first launch isn't ready for it" {
+  // With half an hour between slots, the last flight leaves at 06:30 and lands at 07:42.
+  var day = Day {
+    base: base_with([routine(60), routine(20)], [100]),
+    plan: Plan(48).filling(47, pair(0, 0, 0)),
+  }
+
+  day.base.settings.slot_minutes = 30
+  day.start_next()
+  expect not forecast(day.base, day.plan.filling(0, pair(1, 1, 0)))[0].is_ready()
+}
