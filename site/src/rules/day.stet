@@ -6,6 +6,7 @@ import ./battery { Battery, BatteryId }
 import ./forecast { forecast, is_on_ready_flight }
 import ./parcel { Parcel, ParcelId }
 import ./plan { Pairing, Plan }
+import ./safety { is_over_by }
 
 pub data Day is Json { base: Base, plan: Plan }
   where plan.slots.all(filled => filled.map(pairing => has_parts(base, pairing)) else true)
@@ -56,6 +57,13 @@ pub fn Day.remove_battery(edit self, id: BatteryId) {
 // Parcels on ready flights are taken as delivered, and the rest wait for the new day. By then
 // they're packed, and the batteries have charged overnight.
 pub fn Day.start_next(edit self) {
+  // The new day forgets the old one's flights, so all that's in service has to be done with them.
+  claim every flight in forecast(old @base, old @plan) {
+    if flight.is_ready() {
+      is_over_by(@base, flight, @base.settings.first_launch + 24 * 60)
+    }
+  }
+
   flights = forecast(@base, @plan)
   @empty_slots()
   @base.parcels.retain((id, _) => not is_on_ready_flight(flights, id))

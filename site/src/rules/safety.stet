@@ -108,3 +108,12 @@ pub spec fn are_safe_together(base: Base, earlier: Flight, later: Flight) -> Boo
   (earlier.pairing.battery != later.pairing.battery or is_recharged)
     and (earlier.pairing.aircraft != later.pairing.aircraft or is_turned_around)
 }
+
+// By this minute, the flight ties up no battery or aircraft that's in service.
+pub spec fn is_over_by(base: Base, flight: Flight, minute: Int) -> Bool {
+  has_battery = base.batteries.get(flight.pairing.battery)?.is_in_service == true
+  has_aircraft = base.aircraft.get(flight.pairing.aircraft)?.is_in_service == true
+
+  (not has_battery or flight.recharged_at <= minute)
+    and (not has_aircraft or flight.lands_at + base.settings.turnaround_minutes <= minute)
+}
