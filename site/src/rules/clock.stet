@@ -11,6 +11,8 @@ pub fn text(minute: Int) -> Text {
   if minute < minutes_in_day { face } else { "{face} +{minute / minutes_in_day}" }
 }
 
+pub fn a_day_after(minute: MinuteOfDay) -> Int { minute + minutes_in_day }
+
 pub fn from_time(of_day: time.TimeOfDay) -> MinuteOfDay { of_day.hour * 60 + of_day.minute }
 
 pub fn to_time(minute: MinuteOfDay) -> time.TimeOfDay {

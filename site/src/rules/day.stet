@@ -3,6 +3,7 @@ import json { Json }
 import ./aircraft { Aircraft, AircraftId }
 import ./base { Base }
 import ./battery { Battery, BatteryId }
+import ./clock
 import ./forecast { forecast, is_on_ready_flight }
 import ./parcel { Parcel, ParcelId }
 import ./plan { Pairing, Plan }
@@ -54,8 +55,40 @@ pub fn Day.remove_battery(edit self, id: BatteryId) {
   @base.batteries.retain((other, _) => other != id)
 }
 
+// What will still be flying, cooling, charging or turning around at the next day's first launch.
+pub data Stragglers { batteries: List<BatteryId>, aircraft: List<AircraftId> }
+
+pub fn stragglers(base: Base, plan: Plan) -> Stragglers {
+  spec next_launch = base.settings.first_launch + 24 * 60
+  claim every flight in forecast(base, plan) {
+    if flight.is_ready() and flight.recharged_at > next_launch {
+      result.batteries.has(flight.pairing.battery)
+    }
+  }
+
+  claim every flight in forecast(base, plan) {
+    if flight.is_ready() and flight.lands_at + base.settings.turnaround_minutes > next_launch {
+      result.aircraft.has(flight.pairing.aircraft)
+    }
+  }
+
+  dawn = clock.a_day_after(base.settings.first_launch)
+  flown = forecast(base, plan).filter(flight => flight.is_ready())
+  batteries = base.batteries.keys().filter(id => {
+    flown.any(it => it.pairing.battery == id and it.recharged_at > dawn)
+      or base.first_full_at(base.batteries[id]) > dawn
+  })
+
+  latest_landing = dawn - base.settings.turnaround_minutes
+  aircraft = base.aircraft.keys().filter(id => {
+    flown.any(it => it.pairing.aircraft == id and it.lands_at > latest_landing)
+  })
+
+  Stragglers { batteries, aircraft }
+}
+
 // Parcels on ready flights are taken as delivered, and the rest wait for the new day. By then
-// they're packed, and the batteries have charged overnight.
+// they're packed, and the batteries have charged overnight. Stragglers are taken out of service.
 pub fn Day.start_next(edit self) {
   // The new day forgets the old one's flights, so all that's in service has to be done with them.
   claim every flight in forecast(old @base, old @plan) {
@@ -65,10 +98,21 @@ pub fn Day.start_next(edit self) {
   }
 
   flights = forecast(@base, @plan)
+  late = stragglers(@base, @plan)
   @empty_slots()
   @base.parcels.retain((id, _) => not is_on_ready_flight(flights, id))
   for _, edit parcel in @base.parcels { parcel.packed_at = none }
   for _, edit battery in @base.batteries { battery.opening_charge = 100 }
+  withdraw(edit @base, late)
+}
+
+fn withdraw(edit base: Base, late: Stragglers) {
+  claim base.settings == old base.settings
+  claim every id in late.batteries { base.batteries.get(id)?.is_in_service != true }
+  claim every id in late.aircraft { base.aircraft.get(id)?.is_in_service != true }
+
+  for id in late.batteries { base.batteries[id].is_in_service = false }
+  for id in late.aircraft { base.aircraft[id].is_in_service = false }
 }
 
 pub fn Day.empty_slots(edit self) { @plan = @plan.without(_ => true) }

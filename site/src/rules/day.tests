@@ -41,3 +41,19 @@ test "a battery that's still in the air at the next day's first launch isn't rea
   day.start_next()
   expect not forecast(day.base, day.plan.filling(0, pair(1, 1, 0)))[0].is_ready()
 }
+
+test "what's ready in the very minute that the next day starts stays in service" {
+  // A 20 km trip ties up its aircraft for 34 minutes, and its battery for 55.
+  var day = Day {
+    base: base_with([routine(20)], [100], aircraft: 1),
+    plan: Plan(24).filling(23, pair(0, 0, 0)),
+  }
+
+  minutes_over = each(0, 1)
+  day.base.settings.slot_minutes = 60
+  day.base.settings.cooling_minutes += 5 + minutes_over
+  day.base.settings.turnaround_minutes += 26 + minutes_over
+  day.start_next()
+  expect day.base.batteries[BatteryId(0)].is_in_service == (minutes_over == 0)
+  expect day.base.aircraft[AircraftId(0)].is_in_service == (minutes_over == 0)
+}

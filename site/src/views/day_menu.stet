@@ -3,6 +3,7 @@ import icons { Icon }
 import widgets/dialog
 import widgets/menus
 import ../board
+import ../rules/day { stragglers }
 import ../rules/sample
 
 pub view DayMenu() {
@@ -21,9 +22,18 @@ action start_next_day() {
 
   detail = "Parcels on ready flights are removed as delivered, and the others wait for a slot. "
     + "Every battery starts full, so check each one's health and charge."
+    + straggler_warning()
   if await dialog.confirm("Start the next day?", detail: detail, accept: "Start") {
     board.change(day => day.start_next())
   }
+}
+
+fn straggler_warning() -> Text {
+  late = stragglers(board.base, board.plan)
+  names = late.batteries.map(id => board.base.batteries[id].name)
+    + late.aircraft.map(id => board.base.aircraft[id].name)
+  if names.is_empty() { return "" }
+  " {names.join(", ")} won't be ready by the first launch, and will start out of service."
 }
 
 action load_sample() {

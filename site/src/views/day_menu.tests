@@ -27,3 +27,16 @@ test "the sample replaces the day only if that's confirmed" {
   tab.click("Replace")
   expect tab.texts(css(".summary dd"))[0] == "7 of 12"
 }
+
+test "a battery that's still charging when the next day starts is named, and taken out of service" {
+  tab = open_tab("/")
+  tab.click("Base settings")
+  tab.type("Minutes between slots", "112")
+  tab.click("Save")
+
+  // Shyira leaves at 05:24. Its aircraft is free at 06:43, and B3 is full at 07:29.
+  pick(tab, "Start the next day…")
+  expect tab.has_text(css("dialog"), "charge. B3 won't be ready by the first launch")
+  tab.click("Start")
+  expect tab.texts(css(".withdrawn strong")) == ["B3"]
+}
