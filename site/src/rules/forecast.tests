@@ -73,3 +73,13 @@ test "a flight is ready at its limits, and every limit that it passes is named" 
     [:not_packed(421), :too_heavy, :too_windy, :battery_out_of_service, :aircraft_out_of_service],
   ]
 }
+
+test "on a night shift, a parcel that's packed after midnight isn't ready before it" {
+  var base = base_with([routine(20)], [100])
+  base.settings.first_launch = 21 * 60
+  base.parcels[ParcelId(0)].packed_at = 15
+
+  // Slot 13 is at 00:15.
+  slot = each(0, 12, 13)
+  expect forecast(base, plan_with([(slot, pair(0, 0, 0))]))[0].is_ready() == (slot == 13)
+}
