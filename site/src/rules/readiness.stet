@@ -120,8 +120,12 @@ pub spec fn is_urgent(base: Base, id: ParcelId) -> Bool {
   base.parcels.get(id) is some(parcel) and parcel.is_urgent
 }
 
+// The clock has shown its packing time, today or tomorrow, since 12 hours before the first launch.
 pub spec fn is_packed(base: Base, slot: Int, id: ParcelId) -> Bool {
-  base.parcels.get(id) is some(parcel) and (parcel.packed_at else 0) <= launch(base, slot)
+  parcel = base.parcels.get(id) else return false
+  time = parcel.packed_at else return true
+  (since, now) = (base.settings.first_launch - 12 * 60, launch(base, slot))
+  since <= time <= now or time + 24 * 60 <= now
 }
 
 pub spec fn is_in_service(base: Base, id: BatteryId) -> Bool {
