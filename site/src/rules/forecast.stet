@@ -135,12 +135,13 @@ pub fn assess(base: Base, flights: [Flight], slot: Int, pairing: Pairing) -> Fli
   trip = base.trip(parcel, aircraft)
   outlook = battery_outlook(base, flights, pairing.battery, launches_at)
   turned_at = aircraft_ready_at(base, flights, pairing.aircraft, launches_at)
+  packed_at = settings.packed_by(parcel)
 
   var holds = List<Hold>()
   if not settings.keeps_reserve(outlook.capacity, trip.energy) { holds.push(:below_reserve) }
   if launches_at < outlook.ready_at { holds.push(:battery_busy(outlook.ready_at)) }
   if launches_at < turned_at { holds.push(:aircraft_busy(turned_at)) }
-  if parcel.packed_at is some(packed) and launches_at < packed { holds.push(:not_packed(packed)) }
+  if launches_at < packed_at { holds.push(:not_packed(packed_at)) }
   if parcel.weight > aircraft.max_load { holds.push(:too_heavy) }
   if base.wind.speed > aircraft.max_wind { holds.push(:too_windy) }
   if not base.batteries[pairing.battery].is_in_service { holds.push(:battery_out_of_service) }
