@@ -48,8 +48,9 @@ view WaitingParcel(id: ParcelId) {
 }
 
 fn why_stuck(id: ParcelId, parcel: Parcel) -> Text {
+  // Only one pairing was tried in each slot, and another may do no harm.
   if soonest_delivery(board.base, board.plan, board.flights, id) is not none {
-    return "Would delay an urgent parcel"
+    return "Might delay an urgent parcel"
   }
 
   energy = board.base.least_energy(parcel) else return "No aircraft can take it"

@@ -23,7 +23,7 @@ test "filling the empty slots is one step, and says how it went" {
     == ["Muhororo", "Gisenyi"]
 
   // Gisenyi has taken B2, and the held flight to Kibogora needs B1.
-  expect tab.texts(css(".outlook")) == ["Would delay an urgent parcel"]
+  expect tab.texts(css(".outlook")) == ["Might delay an urgent parcel"]
   tab.click("Undo")
   expect tab.count(css(".waiting .clinic")) == 3
 }
