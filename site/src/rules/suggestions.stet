@@ -144,7 +144,6 @@ fn rescues_in_turn(base: Base, plan: Plan) -> Swap {
   while top_rescue(base, so_far) is some(rescue) {
     invariant so_far == swaps.after_changes(plan, all.changes) and is_harmless(base, plan, so_far)
 
-    proof swaps.applying_in_turn(plan, all.changes, rescue.changes)
     all.changes.extend(rescue.changes)
     so_far = rescue.applied_to(so_far)
   }

@@ -8,8 +8,6 @@ import ./openings { openings }
 import ./parcel { ParcelId }
 import ./plan { Pairing, Plan }
 
-part proofs/swaps
-
 // A flight's new slot, aircraft and battery. Its parcel says which flight it is.
 pub data Change { slot: Int, pairing: Pairing }
 pub data Swap { changes: List<Change> }
@@ -18,13 +16,14 @@ pub fn Swap.applied_to(self, plan: Plan) -> Plan {
   claim result == after_changes(plan, @changes)
 
   var changed = copy plan
-  for done, change in @changes {
-    invariant changed == after_changes(plan, @changes[..done])
-
-    changed = changed.filling(change.slot, change.pairing)
-  }
+  for change in @changes { changed = changed.filling(change.slot, change.pairing) }
 
   changed
+}
+
+pub spec fn after_changes(plan: Plan, changes: [Change]) -> Plan {
+  last = changes.last() else return plan
+  after_changes(plan, changes[..changes.size - 1]).filling(last.slot, last.pairing)
 }
 
 // Each of its changes gives a flight another slot, aircraft or battery.

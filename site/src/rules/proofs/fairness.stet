@@ -12,6 +12,7 @@ proof fn ready_flights_agree(
   require is_forecast(base, plan, before), is_forecast(base, changed, after)
   claim keeps_ready_flights(before, after) == holds_no_ready_parcel(base, plan, changed)
 
+  // A parcel is ready in the slots just when it's on a ready flight.
   prove every parcel: ParcelId {
     is_ready(base, plan.slots, parcel) == is_on_ready_flight(before, parcel)
   } by {
