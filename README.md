@@ -14,13 +14,14 @@ It opens on a sample morning in which two flights are held. Press **Swap** on ea
 - Click a slot to choose its parcel, aircraft and battery. Each choice shows how it would do before you save.
 - Drag a flight's handle to another slot, or back to the waiting list. With the keys, that's Space, Left or Right, and Space again.
 - Play or scrub the timeline to see the batteries drain and recharge, and the range on the map shrink while the best one is away.
-- Changes are saved at once, and Undo takes them back until the page is reloaded.
+- Changes are saved at once, and Undo takes them back until the page is reloaded. A form won't save over what another tab has changed since it was opened.
+- On a night shift, a "Packed at" time that's more than 12 hours before the first launch means after midnight.
 
 ## The rules it keeps
 
 1. **A pairing is ready only if its estimated return charge is above the reserve.** Exactly the reserve isn't enough. It also needs a packed parcel, a battery in service, and an aircraft that's in service, free, and within its load and wind limits. Any other flight is *held*. It stays on the ground, so it ties up nothing.
-2. **No battery flies again before it has cooled and charged.** Batteries always launch full.
-3. **A suggested swap never delays an urgent parcel,** even for another urgent one, and never holds a flight that was ready. A swap for a routine parcel also can't take what the held and waiting urgent parcels need, each alone or all together, or spoil the swap that's offered for one. *Fill empty slots* holds routine parcels to that too. The dispatcher can still move anything by hand.
+2. **No battery flies again before it has cooled and charged.** Batteries always launch full. A battery or aircraft that would still be busy at the next day's first launch starts that day out of service, until you put it back.
+3. **A suggested swap never delays an urgent parcel for a routine one.** No swap makes an urgent flight later, or takes what a held or waiting urgent parcel needs by itself. One that gives a routine parcel a new flight also can't take what they need between them. One that's for a routine parcel can't spoil the swaps that are offered for them either, and nor can a routine parcel that *Fill empty slots* adds. The dispatcher can still move anything by hand.
 4. **It warns when a shorter trip takes the only battery fit for a later, longer one,** which means that no other battery is both full and strong enough at that launch. A parcel with no slot is judged at the next empty slot where it's packed and has an aircraft.
 
 ## The estimates
@@ -38,13 +39,16 @@ These are proved for every base and plan, of calls that don't panic. The claims 
 - A flight is ready exactly when it keeps rules 1 and 2, so none is held without cause. The reserve is judged on what the battery's health allows, less the wear of its earlier flights that day.
 - Between two ready flights on one battery, there's time to cool it and put back all that the first one used. Between two on one aircraft, there's time to turn it around.
 - No parcel is in two slots.
+- When the next day starts, no battery or aircraft that's in service is still tied up by a ready flight of the day before.
 
 **Suggested swaps.** Each swap is checked on every call. The proof is that the checks mean this, and that no swap gets past them.
 
-- Every urgent parcel that had a slot still has one, and neither leaves nor arrives later. Every parcel that was ready still is, and a held parcel's swap makes it ready.
+- Every urgent parcel that had a slot still has one, and neither leaves nor arrives later. Every parcel that was ready still is.
+- A held parcel's swap makes it ready, and a waiting parcel's lets it be delivered sooner than it could have been. Each step changes something.
 - An urgent parcel that's still waiting or held could be delivered as soon as before. That counts every aircraft and battery, in its own slot or any empty one, that would hold no other flight.
-- After a routine parcel's swap, the swap that was offered for an urgent one still keeps those two rules, and by them it ends no worse than it would have alone.
-- Nor does a routine parcel's swap make a waiting or held urgent one arrive later in the *line-up*, where they all take an opening in turn. Making the line-up is only tested.
+- After a routine parcel's swap, the swap that was offered for an urgent one still delays no urgent parcel and holds no ready one, and by those rules it ends no worse than it would have alone. The same goes for all of the urgent swaps, taken in turn.
+- A swap that's for a routine parcel, or that moves, refits or releases a routine flight which then flies, makes no waiting or held urgent one arrive later in the *line-up*, where they all take an opening in turn.
+- If the dispatcher takes a routine parcel's swap, and then the top urgent swap until there's none, and the rest line up, no waiting or held urgent parcel arrives later than it would have without the first.
 
 **Fill empty slots**
 
@@ -58,21 +62,28 @@ The rest is only tested:
 
 - the trip estimates, which are compared with trigonometry
 - the reasons that are given for a hold, and the return charge that's shown
-- that a swap is found at all, which one is chosen, that it drops no held routine parcel from the board, and that a waiting parcel's swap eases its clash. The search changes one or two flights, so it can miss a fix that needs more.
+- making the line-up, and that taking the urgent swaps in turn follows the cards and comes to an end
+- that a swap is found at all, which one is chosen, that it drops no held routine parcel from the board, and that a waiting parcel's swap eases its clash. The search tries some changes to one or two flights, so it can miss a fix.
 - that filling places routine parcels, and which slot, aircraft and battery it gives any parcel
+- that the next day leaves in service what isn't busy
 - all that the page shows and does, including its warning cards, saving, Undo and two open tabs
 
 ## Open questions
 
 The brief doesn't settle these, so each is a decision that the owner may want to change.
 
-- **What's the reserve a share of?** Here, of what that battery holds at its launch. So a worn battery keeps fewer Wh in reserve than a new one.
-- **What do several urgent parcels need between them?** Here, their places in one line-up. Waiting ones choose first, the farthest first, and then held ones, which keep their slots if they can. Other orders aren't protected.
+- **Should the board track real flights?** Settle this before it's used once flights have left. It only plans: there's one wind for the whole day, and no slot is marked as gone, so a change or a suggestion can touch any slot. If the wind is raised after a flight has left, that flight may turn held, and a later one on its battery turn ready, while the battery is really still cooling. Removing a delivered parcel frees its battery too. If the wind is lowered after a gale, *Start the next day* removes parcels that never flew. The alternative is a "Launched" mark that fixes a flight and its figures. For an order that comes in late, set its "Packed at" time. Wear isn't carried to the next day, when the dispatcher enters each battery's health.
+- **May a held urgent parcel be offered a later slot or a slower aircraft?** Here, never, though it can't leave as it is. So one that's packed late gets no swap, where a routine one would, and stays held until it's moved by hand.
+- **May one urgent parcel's swap cost another?** Here, yes, when several compete. With three urgent parcels and two fit batteries, the swap for the third leaves the second two hours later. It can also spoil another urgent parcel's swap, even by where it moves a routine flight. Refusing these would leave more urgent parcels with no swap.
+- **What do several urgent parcels need between them?** Here, their swaps from the top card down, and their places in one line-up. Waiting ones choose first, the farthest first, and then held ones, which keep their slots if they can. Other orders aren't protected.
+- **Should a slot's dialog look after urgent parcels?** It warns of held flights and short trips only. So it can start a routine parcel on the one battery that a waiting urgent one needs, with no warning if that trip is no longer.
+- **Is a battery fit if another flight has booked it?** Here, yes, so long as it's full at that minute. So there's no warning when a short trip takes one of two strong batteries, and the other is about to leave. If short trips take both, each is called the only one. A waiting parcel is warned of even if it could leave before the short trip.
+- **Should the searches try every pairing?** In each slot, filling tries one and a swap tries two, to save time. So a parcel can be left waiting, or with no swap, when another pairing would do no harm.
 - **Should an urgent parcel leave first, or arrive first?** Filling gives it the first slot that works, and the fastest aircraft there, even if a later slot has a faster one that would overtake it.
-- **Are chargers scarce?** Here, every battery has one.
-- **Does the board track real flights?** It only plans. There's one wind for the whole day, and no slot is marked as gone, so a change or a suggestion can touch any slot. For an order that comes in late, set its "Packed at" time. Wear isn't carried to the next day, when the dispatcher enters each battery's health.
+- **What's the reserve a share of?** Here, of what that battery holds at its launch. So a worn battery keeps fewer Wh in reserve: in the sample, B6 keeps 115 Wh and B1 keeps 235.
+- **Are chargers scarce?** Here, every battery has one. The sample uses three at once, and with fewer its batteries would be called full too soon.
 
-A board has up to 60 slots. Wind goes up to 60 km/h, and aircraft fly at 70 km/h or more.
+A board has up to 60 slots. Wind goes up to 60 km/h, and aircraft fly at 70 km/h or more. With 60 slots, 70 parcels, 15 aircraft and 30 batteries, and many flights held, a change takes seconds, and showing every warning takes far longer. A browser that's killed can lose the last minute's changes.
 
 ## Stet's parts
 

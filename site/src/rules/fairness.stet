@@ -1,4 +1,4 @@
-// The checks that every change proposed by the board has to pass.
+// The checks that suggested swaps, and the filling of empty slots, have to pass.
 import ./base { Base }
 import ./forecast { Flight, forecast, is_on_ready_flight }
 import ./harm {

@@ -43,8 +43,7 @@ pub spec fn lines_up_as_soon(base: Base, lined_up: Plan, changed: Plan) -> Bool 
   arrives_as_soon(base, lined_up, changed, line_up(base, changed))
 }
 
-// Each urgent parcel that's waiting or held in `plan`, and flies in `before`, is no later in
-// `after`.
+// Each parcel that's stranded in `plan`, and flies in `before`, arrives no later in `after`.
 pub spec fn arrives_as_soon(base: Base, before: Plan, plan: Plan, after: Plan) -> Bool {
   opaque
 

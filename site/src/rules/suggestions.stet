@@ -52,7 +52,7 @@ pub fn suggest(base: Base, plan: Plan, parcel: ParcelId) -> Swap? {
     yields_to_urgent(base, plan, swap.applied_to(plan))
   }
 
-  // If the dispatcher then follows the board's advice, no urgent parcel arrives later for it.
+  // If the dispatcher then follows the board's advice, none of them arrives later for it.
   claim if result is some(swap) and not is_urgent(base, parcel) {
     arrives_as_soon(base, as_advised(base, plan), plan, as_advised(base, swap.applied_to(plan)))
   }

@@ -16,8 +16,7 @@ pub fn repeated_name(name: Str, others: [Text]) -> Text? {
 }
 
 // A stray click outside this dialog doesn't close it, so it can't lose what has been typed.
-// `saved` is what the form would replace. A form saves every field, so it mustn't once that
-// changes.
+// A form replaces all of `saved`, so it can't be saved once another tab has changed that.
 pub view FormDialog<T: Equal + Copy + Owned>(
   title: Str,
   saved: T,
