@@ -81,7 +81,7 @@ The brief doesn't settle these, so each is a decision that the owner may want to
 - **Should the searches try every pairing?** In each slot, filling tries one and a swap tries two, to save time. So a parcel can be left waiting, or with no swap, when another pairing would do no harm.
 - **Should an urgent parcel leave first, or arrive first?** Filling gives it the first slot that works, and the fastest aircraft there, even if a later slot has a faster one that would overtake it.
 - **What's the reserve a share of?** Here, of what that battery holds at its launch. So a worn battery keeps fewer Wh in reserve: in the sample, B6 keeps 115 Wh and B1 keeps 235.
-- **Are chargers scarce?** Here, every battery has one. The sample uses three at once, and with fewer its batteries would be called full too soon.
+- **Are chargers scarce?** Here, every battery has one. After its first swap, the sample uses three at once, and with fewer its batteries would be called full too soon.
 
 A board has up to 60 slots. Wind goes up to 60 km/h, and aircraft fly at 70 km/h or more. With 60 slots, 70 parcels, 15 aircraft and 30 batteries, and many flights held, a change takes seconds, and showing every warning takes far longer. A browser that's killed can lose the last minute's changes.
 
