@@ -1,9 +1,9 @@
-import json
-import test_tabs { BrowserTab, css, open_tab, role }
+import test_tabs { css, open_tab, role }
 import ./rules/base { Base }
 import ./rules/day { Day }
 import ./rules/examples { base_with, pair, routine, urgent }
 import ./rules/plan { Plan, max_slots }
+import ./views/days { open_day }
 
 with test_tabs
 
@@ -24,12 +24,6 @@ test "every screen fits a phone" {
 
   tab.click("Fill the 08:00 slot")
   expect not tab.overflows_horizontally(css("dialog"))
-}
-
-fn open_day(day: Day) -> BrowserTab {
-  tab = open_tab("/")
-  tab.store(:local, "day", json.encode(day))
-  tab
 }
 
 test "a base with nothing in it says so on every screen" {

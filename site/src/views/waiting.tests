@@ -1,4 +1,6 @@
 import test_tabs { css, open_tab }
+import ../rules/examples { pair, routine, urgent }
+import ./days { fast_and_slow_day, launches, open_day, to }
 
 with test_tabs
 
@@ -35,4 +37,12 @@ test "an empty slot says what it needs when no parcel is waiting" {
   expect tab.is_visible("No parcel is waiting.")
   tab.click("Fill the 09:15 slot")
   expect tab.has_text(css("dialog"), "A launch needs a waiting parcel")
+}
+
+test "an urgent parcel waits a slot for the fast aircraft, if that gets it there sooner" {
+  parcels = [to("Gitwe", routine(10)), to("Kaduha", urgent(70))]
+  tab = open_day(fast_and_slow_day(parcels, [(0, pair(1, 1, 1))]))
+  expect tab.texts(css(".outlook")) == ["Could arrive by 08:05"]
+  tab.click("Fill empty slots")
+  expect launches(tab) == ["Gitwe A1 B1 arrives 07:05", "", "Kaduha A1 B2 arrives 08:05", ""]
 }
