@@ -4,7 +4,7 @@ import ./fairness { keeps_urgent_chances }
 import ./forecast { Flight, flight_in, forecast }
 import ./harm { is_harmless, holds_no_ready_parcel, only_adds_ready_flights }
 import ./line_up { line_up, lines_up_as_soon }
-import ./openings { best_opening }
+import ./openings { arrives_first, best_opening }
 import ./parcel { ParcelId }
 import ./plan { Pairing, Plan }
 import ./readiness { could_add, flies, is_urgent, is_waiting }
@@ -101,6 +101,10 @@ pub fn first_opening(base: Base, plan: Plan, parcel: ParcelId, needs: UrgentNeed
 
   claim if is_waiting(plan.slots, parcel) and is_urgent(base, parcel) and result is none {
     has_no_opening(base, plan, parcel)
+  }
+
+  claim if is_waiting(plan.slots, parcel) and is_urgent(base, parcel) and result is some(flight) {
+    arrives_first(base, plan, flight)
   }
 
   claim if is_waiting(plan.slots, parcel)

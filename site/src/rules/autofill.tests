@@ -1,3 +1,4 @@
+import ./aircraft { AircraftId }
 import ./examples { base_with, crowded_morning, pair, plan_with, routine, urgent }
 
 test "urgent parcels leave first, and then the farthest" {
@@ -71,4 +72,32 @@ test "a routine parcel is promised the first slot after those that waiting urgen
   base = base_with([urgent(20), urgent(20), routine(20)], [100, 100, 100])
   plan = plan_with([])
   expect first_opening(base, plan, ParcelId(2), urgent_needs(base, plan))?.slot == 2
+}
+
+// Plays the day through for every empty slot, aircraft and battery, with the earliest slot first.
+fn first_to_arrive(base: Base, plan: Plan, parcel: ParcelId) -> Flight? {
+  var found = List<Flight>()
+  for slot in plan.slots_open_to(parcel) {
+    for choice in 0..12 {
+      fuller = plan.filling(slot, pair(Int(parcel), choice / 4, choice % 4))
+      if held_slots(base, fuller) != held_slots(base, plan) { continue }
+      found.extend(forecast(base, fuller).filter(flight => flight.slot == slot))
+    }
+  }
+
+  found.min_by(flight => flight.delivers_at)
+}
+
+test "filling and the line-up give each urgent parcel in turn the opening that arrives first" {
+  var (base, crowded) = crowded_morning(u32(each(0..60)))
+  base.aircraft[AircraftId(0)].airspeed = 200
+  plan = crowded.without(pairing => base.parcels[pairing.parcel].is_urgent)
+  placed = each(fill_empty_slots(base, plan), line_up(base, plan))
+  var so_far = copy plan
+  for id in waiting_parcels(base, plan).filter(it => base.parcels[it].is_urgent) {
+    best = first_to_arrive(base, so_far, id)
+    given = forecast(base, placed).first_where(flight => flight.pairing.parcel == id)
+    expect given?.delivers_at == best?.delivers_at and given?.slot == best?.slot
+    if given is some(flight) { so_far = so_far.filling(flight.slot, flight.pairing) }
+  }
 }

@@ -120,6 +120,22 @@ pub fn best_opening(base: Base, flights: [Flight], slot: Int, parcel: ParcelId) 
   )
 }
 
+// No opening would deliver this flight's parcel sooner, or as soon from an earlier slot.
+pub spec fn arrives_first(base: Base, plan: Plan, flight: Flight) -> Bool {
+  parcel = flight.pairing.parcel
+  flight.delivers_at == delivery(base, flight.slot, flight.pairing)
+    and every slot in 0..plan.slots.size {
+      every pairing: Pairing {
+        if pairing.parcel == parcel
+            and (plan.slots[slot] is none or plan.slots[slot]?.parcel == parcel)
+            and could_add(base, plan.slots, slot, pairing) {
+          flight.delivers_at < delivery(base, slot, pairing)
+            or (flight.delivers_at == delivery(base, slot, pairing) and flight.slot <= slot)
+        }
+      }
+    }
+}
+
 // The soonest that a parcel which is waiting or held could be delivered, with no other flight
 // moved.
 pub fn soonest_delivery(base: Base, plan: Plan, flights: [Flight], parcel: ParcelId) -> Int? {
