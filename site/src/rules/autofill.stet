@@ -4,7 +4,7 @@ import ./fairness { keeps_urgent_chances }
 import ./forecast { Flight, flight_in, forecast }
 import ./harm { is_harmless, holds_no_ready_parcel, only_adds_ready_flights }
 import ./line_up { line_up, lines_up_as_soon }
-import ./openings { arrives_first, best_opening }
+import ./openings { arrives_first, best_opening, soonest_opening }
 import ./parcel { ParcelId }
 import ./plan { Pairing, Plan }
 import ./readiness { could_add, flies, is_urgent, is_waiting }
@@ -93,7 +93,8 @@ fn with_routine_placed(base: Base, plan: Plan) -> Plan {
   filled
 }
 
-// A routine parcel passes over any opening that would delay an urgent one.
+// An urgent parcel gets the opening that arrives first. A routine one gets the first to leave, and
+// passes over any that would delay an urgent one.
 pub fn first_opening(base: Base, plan: Plan, parcel: ParcelId, needs: UrgentNeeds) -> Flight? {
   claim if is_waiting(plan.slots, parcel) and result is some(flight) {
     flight.pairing.parcel == parcel and could_fill(base, plan, flight.slot, flight.pairing)
@@ -115,19 +116,10 @@ pub fn first_opening(base: Base, plan: Plan, parcel: ParcelId, needs: UrgentNeed
   }
 
   flights = forecast(base, plan)
-  open = plan.slots_open_to(parcel)
-  for done, slot in open {
-    invariant every tried in open[..done] {
-      every pairing: Pairing {
-        if is_waiting(plan.slots, parcel) and is_urgent(base, parcel) and pairing.parcel == parcel {
-          not could_add(base, plan.slots, tried, pairing)
-        }
-      }
-    }
-
+  if base.parcels[parcel].is_urgent { return soonest_opening(base, plan, flights, parcel) }
+  for slot in plan.slots_open_to(parcel) {
     proof if is_waiting(plan.slots, parcel) { openings.openings_agree(base, plan, flights, slot) }
     flight = best_opening(base, flights, slot, parcel) else continue
-    if flight.is_urgent { return flight }
 
     // An urgent parcel is lined up for this slot, so there's no need to run the slow checks.
     if flight_in(needs.lined_up, slot)?.is_urgent == true { continue }

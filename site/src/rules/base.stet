@@ -72,6 +72,21 @@ pub fn Base.least_energy(self, parcel: Parcel) -> Int? {
   energies.min()
 }
 
+// No aircraft would get the parcel to its clinic in less. This is none if none can take it.
+pub fn Base.least_minutes_out(self, parcel: Parcel) -> Int? {
+  claim every _, aircraft in @aircraft {
+    if @can_take(parcel, aircraft) {
+      result is some(least) and least <= @trip(parcel, aircraft).minutes_out
+    }
+  }
+
+  minutes = @aircraft.filter_map((_, aircraft) => {
+    if @can_take(parcel, aircraft) { some(@trip(parcel, aircraft).minutes_out) } else { none }
+  })
+
+  minutes.min()
+}
+
 pub fn Base.first_full_at(self, battery: Battery) -> Int {
   @settings.first_launch + @settings.charging_minutes(battery.missing_at_opening())
 }

@@ -2,9 +2,9 @@
 // same battery, and a second battery then looks spare when it isn't.
 import ./autofill { waiting_parcels }
 import ./base { Base }
-import ./forecast { Flight, forecast, is_on_ready_flight }
+import ./forecast { Flight, flight_of, forecast, is_on_ready_flight }
 import ./harm { is_stranded }
-import ./openings { best_opening }
+import ./openings { best_opening, soonest_opening }
 import ./parcel { ParcelId }
 import ./plan { Plan }
 import ./readiness { delivery, flies, is_ready }
@@ -19,20 +19,23 @@ pub fn line_up(base: Base, plan: Plan) -> Plan {
   var lined_up = copy plan
   for parcel in waiting_parcels(base, plan) + held {
     if not base.parcels[parcel].is_urgent { continue }
-    flight = own_or_first_opening(base, lined_up, parcel) else continue
+    flight = own_or_soonest_opening(base, lined_up, parcel) else continue
     lined_up = lined_up.filling(flight.slot, flight.pairing)
   }
 
   lined_up
 }
 
-fn own_or_first_opening(base: Base, plan: Plan, parcel: ParcelId) -> Flight? {
+// A held parcel keeps its slot if it can arrive on time from there, as its swap would have it.
+fn own_or_soonest_opening(base: Base, plan: Plan, parcel: ParcelId) -> Flight? {
   flights = forecast(base, plan)
-  for slot in plan.slots_open_to(parcel).sorted_by(open => plan.slots[open] is none) {
-    if best_opening(base, flights, slot, parcel) is some(flight) { return flight }
+  if flight_of(flights, parcel) is some(planned)
+      and best_opening(base, flights, planned.slot, parcel) is some(flight)
+      and flight.delivers_at <= planned.delivers_at {
+    return flight
   }
 
-  none
+  soonest_opening(base, plan, flights, parcel)
 }
 
 // Each urgent parcel that would fly in the old line-up arrives no later in the changed plan's. One

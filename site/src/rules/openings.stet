@@ -111,13 +111,30 @@ pub fn best_opening(base: Base, flights: [Flight], slot: Int, parcel: ParcelId) 
     }
   }
 
-  openings(base, flights, slot, parcel).min_by(
-    flight => (
-      if flight.is_urgent { flight.delivers_at } else { 0 },
-      flight.capacity,
-      base.aircraft[flight.pairing.aircraft].max_load,
-    )
-  )
+  if base.parcels[parcel].is_urgent { return fastest_opening(base, flights, slot, parcel) }
+  openings(base, flights, slot, parcel).min_by(flight => strength(base, flight))
+}
+
+fn fastest_opening(base: Base, flights: [Flight], slot: Int, parcel: ParcelId) -> Flight? {
+  claim if slot >= 0 and result is some(flight) {
+    flight.slot == slot and flight.pairing.parcel == parcel and is_opening(base, flights, flight)
+  }
+
+  claim every pairing: Pairing {
+    if slot >= 0 and pairing.parcel == parcel and fits_among(base, flights, slot, pairing) {
+      result is some(flight) and flight.delivers_at <= delivery(base, slot, pairing)
+    }
+  }
+
+  openings(base, flights, slot, parcel).min_by(it => (it.delivers_at, strength(base, it)))
+}
+
+fn strength(base: Base, flight: Flight) -> (Int, Int) {
+  (flight.capacity, base.aircraft[flight.pairing.aircraft].max_load)
+}
+
+pub spec fn is_open_to(plan: Plan, slot: Int, parcel: ParcelId) -> Bool {
+  0 <= slot < plan.slots.size and (plan.slots[slot] is none or plan.slots[slot]?.parcel == parcel)
 }
 
 // No opening would deliver this flight's parcel sooner, or as soon from an earlier slot.
@@ -125,15 +142,79 @@ pub spec fn arrives_first(base: Base, plan: Plan, flight: Flight) -> Bool {
   parcel = flight.pairing.parcel
   flight.delivers_at == delivery(base, flight.slot, flight.pairing)
     and every slot in 0..plan.slots.size {
-      every pairing: Pairing {
-        if pairing.parcel == parcel
-            and (plan.slots[slot] is none or plan.slots[slot]?.parcel == parcel)
-            and could_add(base, plan.slots, slot, pairing) {
-          flight.delivers_at < delivery(base, slot, pairing)
-            or (flight.delivers_at == delivery(base, slot, pairing) and flight.slot <= slot)
-        }
+      if is_open_to(plan, slot, parcel) { is_unbeaten(base, plan, slot, parcel, flight) }
+    }
+}
+
+// Whatever could be added in this slot would deliver the parcel later than `best`, or else at the
+// same minute and from no earlier a slot.
+pub spec fn is_unbeaten(
+  base: Base,
+  plan: Plan,
+  slot: Int,
+  parcel: ParcelId,
+  best: Flight?,
+) -> Bool {
+  every pairing: Pairing {
+    if pairing.parcel == parcel and could_add(base, plan.slots, slot, pairing) {
+      minute = delivery(base, slot, pairing)
+      best is some(flight)
+        and (flight.delivers_at < minute or (flight.delivers_at == minute and flight.slot <= slot))
+    }
+  }
+}
+
+// The flight that would deliver a waiting or held parcel first, with no other flight moved.
+pub fn soonest_opening(base: Base, plan: Plan, flights: [Flight], parcel: ParcelId) -> Flight? {
+  spec applies = is_forecast(base, plan, flights) and not is_ready(base, plan.slots, parcel)
+
+  claim if applies and result is some(flight) {
+    flight.pairing.parcel == parcel
+      and is_open_to(plan, flight.slot, parcel)
+      and could_add(base, plan.slots, flight.slot, flight.pairing)
+      and arrives_first(base, plan, flight)
+  }
+
+  claim every slot in 0..plan.slots.size {
+    if applies and is_open_to(plan, slot, parcel) { is_unbeaten(base, plan, slot, parcel, result) }
+  }
+
+  quickest = try base.least_minutes_out(base.parcels[parcel])
+  prove every slot in 0..plan.slots.size {
+    every pairing: Pairing {
+      if pairing.parcel == parcel and could_add(base, plan.slots, slot, pairing) {
+        base.settings.launch_time(slot) + quickest <= delivery(base, slot, pairing)
       }
     }
+  } by {
+    if could_add(base, plan.slots, slot, pairing) { takes_no_less(base, plan, slot, pairing) }
+  }
+
+  var soonest: Flight? = none
+  open = plan.slots_open_to(parcel)
+  for done, slot in open {
+    invariant every tried in open[..done] {
+      if applies { is_unbeaten(base, plan, tried, parcel, soonest) }
+    }
+
+    invariant if applies and soonest is some(best) {
+      best.pairing.parcel == parcel
+        and open[..done].has(best.slot)
+        and could_add(base, plan.slots, best.slot, best.pairing)
+        and best.delivers_at == delivery(base, best.slot, best.pairing)
+    }
+
+    if soonest is some(best) and best.delivers_at <= base.settings.launch_time(slot) + quickest {
+      break
+    }
+
+    proof if applies { openings_agree(base, plan, flights, slot) }
+    flight = fastest_opening(base, flights, slot, parcel) else continue
+    if soonest is some(best) and best.delivers_at <= flight.delivers_at { continue }
+    soonest = flight
+  }
+
+  soonest
 }
 
 // The soonest that a parcel which is waiting or held could be delivered, with no other flight
@@ -151,25 +232,5 @@ pub fn soonest_delivery(base: Base, plan: Plan, flights: [Flight], parcel: Parce
     }
   }
 
-  var soonest: Int? = none
-  open = plan.slots_open_to(parcel)
-  for done, slot in open {
-    invariant every tried in open[..done] {
-      if applies { is_unbeaten(base, plan, tried, parcel, soonest) }
-    }
-
-    if soonest is some(minute) and minute <= base.settings.launch_time(slot) { break }
-    choices = openings(base, flights, slot, parcel)
-    proof if applies { openings_agree(base, plan, flights, slot) }
-
-    spec earlier = soonest
-    for seen, flight in choices {
-      invariant if earlier is some(was) { soonest is some(now) and now <= was }
-      invariant every other in choices[..seen] { soonest is some(now) and now <= other.delivers_at }
-
-      soonest = min(soonest else flight.delivers_at, flight.delivers_at)
-    }
-  }
-
-  soonest
+  soonest_opening(base, plan, flights, parcel)?.delivers_at
 }

@@ -60,11 +60,12 @@ pub proof fn openings_agree(base: Base, plan: Plan, flights: [Flight], slot: Int
   }
 }
 
-// Nothing that could be added in this slot would deliver the parcel sooner.
-spec fn is_unbeaten(base: Base, plan: Plan, slot: Int, parcel: ParcelId, soonest: Int?) -> Bool {
-  every pairing: Pairing {
-    if pairing.parcel == parcel and could_add(base, plan.slots, slot, pairing) {
-      soonest is some(minute) and minute <= delivery(base, slot, pairing)
-    }
-  }
+proof fn takes_no_less(base: Base, plan: Plan, slot: Int, pairing: Pairing) {
+  require could_add(base, plan.slots, slot, pairing)
+  claim base.parcels.get(pairing.parcel) is some(parcel)
+    and base.least_minutes_out(parcel) is some(least)
+    and base.settings.launch_time(slot) + least <= delivery(base, slot, pairing)
+
+  prove flies(base, plan.slots.with_item_at(slot, pairing), slot)
+  prove readiness.can_carry(base, pairing.parcel, pairing.aircraft)
 }
