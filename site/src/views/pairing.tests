@@ -1,4 +1,6 @@
 import test_tabs { BrowserTab, css, open_tab }
+import ../rules/examples { routine, urgent }
+import ./days { day_with, launches, open_day, to }
 
 with test_tabs
 
@@ -68,4 +70,16 @@ test "a slot can be emptied" {
   tab.click(css(".slot:nth-child(1) .flight"))
   tab.click("Empty the slot")
   expect tab.is_visible("Fill the 07:00 slot")
+}
+
+test "a choice that takes the only battery from a waiting urgent parcel says so, and can be saved" {
+  parcels = [to("Gitwe", routine(50)), to("Kaduha", urgent(50), packed_at: 7 * 60 + 15)]
+  batteries = each(1, 2)
+  tab = open_day(day_with(parcels, [], 2, batteries))
+  tab.click("Fill the 07:00 slot")
+  expect chosen(tab) == ["Gitwe", "A1", "B1"]
+  expect tab.texts(css("dialog .clash"))
+    == if batteries == 1 { ["The urgent parcel for Kaduha then couldn't go at all."] } else { [] }
+  tab.click("Save")
+  expect launches(tab) == ["Gitwe A1 B1 arrives 07:30", "", "", ""]
 }
