@@ -1,5 +1,6 @@
 import ./aircraft { AircraftId }
 import ./examples { base_with, crowded_morning, pair, plan_with, routine, urgent }
+import ./trials { first_to_arrive }
 
 test "urgent parcels leave first, and then the farthest" {
   base = base_with([routine(20), routine(70), urgent(10)], [100, 60, 40])
@@ -72,20 +73,6 @@ test "a routine parcel is promised the first slot after those that waiting urgen
   base = base_with([urgent(20), urgent(20), routine(20)], [100, 100, 100])
   plan = plan_with([])
   expect first_opening(base, plan, ParcelId(2), urgent_needs(base, plan))?.slot == 2
-}
-
-// Plays the day through for every empty slot, aircraft and battery, with the earliest slot first.
-fn first_to_arrive(base: Base, plan: Plan, parcel: ParcelId) -> Flight? {
-  var found = List<Flight>()
-  for slot in plan.slots_open_to(parcel) {
-    for choice in 0..12 {
-      fuller = plan.filling(slot, pair(Int(parcel), choice / 4, choice % 4))
-      if held_slots(base, fuller) != held_slots(base, plan) { continue }
-      found.extend(forecast(base, fuller).filter(flight => flight.slot == slot))
-    }
-  }
-
-  found.min_by(flight => flight.delivers_at)
 }
 
 test "filling and the line-up give each urgent parcel in turn the opening that arrives first" {

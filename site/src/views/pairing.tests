@@ -1,5 +1,8 @@
+import json
 import test_tabs { BrowserTab, css, open_tab }
-import ../rules/examples { routine, urgent }
+import ../rules/day { Day }
+import ../rules/examples { crowded_morning, routine, urgent }
+import ../rules/trials { urgent_losses }
 import ./days { day_with, launches, open_day, to }
 
 with test_tabs
@@ -82,4 +85,29 @@ test "a choice that takes the only battery from a waiting urgent parcel says so,
     == if batteries == 1 { ["The urgent parcel for Kaduha then couldn't go at all."] } else { [] }
   tab.click("Save")
   expect launches(tab) == ["Gitwe A1 B1 arrives 07:30", "", "", ""]
+}
+
+test "before Save, the dialog names just the other urgent parcels that saving sets back" {
+  set_time_limit(180s)
+  seed = each(1..5)
+  (base, plan) = crowded_morning(u32(seed))
+  tab = open_day(Day { base, plan })
+  for slot in 0..3 {
+    tab.click(css(".slot:nth-child({slot + 1}) :is(.fill, .flight)"))
+    choose(tab, "batteries", 1 + (seed + slot) % 4)
+    shown = tab.texts(css("dialog .clash")).filter(text => text.starts_with("The urgent parcel"))
+    tab.click(css("dialog .primary"))
+    saved = json.decode<Day>(tab.stored(:local, "day") else panic("it's saved")).plan
+    others = urgent_losses(base, plan, saved).filter(loss => loss.0 != saved.slots[slot]?.parcel)
+    expect shown == others.map(((id, was, now)) => {
+      fate = match now {
+        some(minute) => "arrive until {clock.text(minute)}, in place of {clock.text(was)}"
+        none => "go at all"
+      }
+
+      "The urgent parcel for {base.parcels[id].clinic} then couldn't {fate}."
+    })
+
+    if saved != plan { tab.click("Undo") }
+  }
 }
