@@ -4,6 +4,7 @@ import ./rules/clashes { Clash }
 import ./rules/clock
 import ./rules/forecast { Flight, Hold }
 import ./rules/parcel { Parcel }
+import ./rules/setbacks { Setback }
 import ./rules/swaps { Change }
 
 pub fn kilograms(grams: Int) -> Text {
@@ -64,6 +65,15 @@ pub fn clash(base: Base, short: Flight, found: Clash) -> Text {
   "{near.clinic} ({near.distance} km) takes {battery}, the only battery fit for "
     + "{far.clinic} ({far.distance} km) at {clock.text(found.wanted_at)}. "
     + "It isn't full again until {clock.text(short.recharged_at)}."
+}
+
+pub fn setback(base: Base, found: Setback) -> Text {
+  fate = match found.now {
+    some(minute) => "arrive until {clock.text(minute)}, in place of {clock.text(found.was)}"
+    none => "go at all"
+  }
+
+  "The urgent parcel for {base.parcels[found.parcel].clinic} then couldn't {fate}."
 }
 
 // One flight's part in a swap.

@@ -5,6 +5,7 @@ import ./forecast { Flight, assess, flight_in, forecast, is_on_ready_flight }
 import ./openings { best_opening }
 import ./parcel { ParcelId }
 import ./plan { Pairing, Plan }
+import ./setbacks { Setback, is_set_back, is_true_setback, setbacks }
 
 pub data Preview {
   flight: Flight,
@@ -37,6 +38,19 @@ pub fn Preview.is_aircraft_needed_later(self) -> Bool {
 pub fn Preview.is_battery_needed_later(self) -> Bool {
   not @clashes.is_empty()
     or @newly_held.any(held => held.pairing.battery == @flight.pairing.battery)
+}
+
+// What the choice would cost other urgent parcels. It's too slow to be part of every preview.
+pub fn setbacks_for_others(base: Base, plan: Plan, slot: Int, pairing: Pairing) -> List<Setback> {
+  spec saved = plan.filling(slot, pairing)
+  claim every it in result { it.parcel != pairing.parcel and is_true_setback(base, plan, saved, it) }
+  claim every parcel: ParcelId {
+    if parcel != pairing.parcel and is_set_back(base, plan, saved, parcel) {
+      any it in result { it.parcel == parcel }
+    }
+  }
+
+  setbacks(base, plan, plan.filling(slot, pairing)).filter(it => it.parcel != pairing.parcel)
 }
 
 // A pairing for the dispatcher to start from. If none would go smoothly, it's one that has the

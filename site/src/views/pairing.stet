@@ -6,7 +6,8 @@ import ../rules/day { has_parts }
 import ../rules/forecast { Hold }
 import ../rules/parcel { ParcelId }
 import ../rules/plan { Pairing }
-import ../rules/preview { Preview, first_choice, preview }
+import ../rules/preview { Preview, first_choice, preview, setbacks_for_others }
+import ../rules/setbacks { Setback }
 import ../words
 import ./labels { ParcelLabel, ReturnGauge, Warning }
 
@@ -63,6 +64,7 @@ pub view PairingDialog() {
 
 view PairingForm(slot: Int, pairing: Pairing) {
   live outcome = preview(board.base, board.plan, slot, pairing)
+  live costs = setbacks_for_others(board.base, board.plan, slot, pairing)
 
   <form on.submit={save(slot, pairing)}>
     <div class="choices">
@@ -70,7 +72,7 @@ view PairingForm(slot: Int, pairing: Pairing) {
       <AircraftChoices slot={slot} pairing={pairing}/>
       <BatteryChoices slot={slot} pairing={pairing}/>
     </div>
-    <Verdict outcome={@outcome}/>
+    <Verdict outcome={@outcome} costs={@costs}/>
     <footer>
       if board.plan.slots[slot] is some(saved) {
         <button type="button" class="ghost aside" on.click={take_off(saved.parcel)}>
@@ -161,7 +163,7 @@ view Note(holds: List<Hold>, is_needed_later: Bool, otherwise: Str) {
   }
 }
 
-view Verdict(outcome: Preview) {
+view Verdict(outcome: Preview, costs: List<Setback>) {
   flight = outcome.flight
 
   <div class="findings" aria-live="polite">
@@ -176,6 +178,7 @@ view Verdict(outcome: Preview) {
         {words.holds(board.base, flight)}
       }
     </p>
+    for cost in costs { <Warning>{words.setback(board.base, cost)}</Warning> }
     if outcome.displaced is some(id) {
       <Warning>"The parcel for {board.base.parcels[id].clinic} would go back to waiting."</Warning>
     }

@@ -1,9 +1,10 @@
 import json
 import test_tabs { BrowserTab, css, open_tab }
 import ../rules/day { Day }
-import ../rules/examples { crowded_morning, routine, urgent }
+import ../rules/examples { crowded_morning, pair, routine, urgent }
 import ../rules/trials { urgent_losses }
 import ./days { day_with, launches, open_day, to }
+import ../rules/battery
 
 with test_tabs
 
@@ -52,7 +53,10 @@ test "a pairing that can't fly is saved as held" {
   tab.click("Fill the 08:00 slot")
   choose(tab, "parcels", 2)
   choose(tab, "fleet", 3)
-  expect tab.texts(css(".findings p")) == ["Held. Umusambi carries at most 2.5 kg."]
+  expect tab.texts(css(".findings p")) == [
+    "Held. Umusambi carries at most 2.5 kg.",
+    "The urgent parcel for Muhororo then couldn't arrive until 08:41, in place of 08:11.",
+  ]
   tab.click("Save as held")
   expect tab.texts(css(".slot:nth-child(5) :is(.clinic, .verdict)")) == ["Kaduha", "Held"]
 }
@@ -85,6 +89,25 @@ test "a choice that takes the only battery from a waiting urgent parcel says so,
     == if batteries == 1 { ["The urgent parcel for Kaduha then couldn't go at all."] } else { [] }
   tab.click("Save")
   expect launches(tab) == ["Gitwe A1 B1 arrives 07:30", "", "", ""]
+}
+
+test "a choice that delays a held urgent parcel gives both times, unless it's for that parcel" {
+  parcels = [to("Gitwe", routine(10)), to("Kaduha", urgent(50))]
+  var day = day_with(parcels, [(1, pair(2, 2, 2))], 2, 2)
+  day.base.batteries[battery.BatteryId(2)].is_in_service = false
+  tab = open_day(day)
+  tab.click("Fill the 07:00 slot")
+
+  // Gitwe would have B1 until 07:36, so Kaduha would leave at 07:45 and not at 07:00.
+  expect tab.texts(css("dialog .clash"))[0]
+    == "The urgent parcel for Kaduha then couldn't arrive until 08:15, in place of 07:30."
+  choose(tab, "batteries", 2)
+  expect tab.texts(css("dialog .clash"))
+    == ["The urgent parcel for Kaduha then couldn't arrive until 07:45, in place of 07:30."]
+  tab.click("Cancel")
+  tab.click(css(".slot:nth-child(2) .flight"))
+  choose(tab, "batteries", 1)
+  expect tab.count(css("dialog .clash")) == 0
 }
 
 test "before Save, the dialog names just the other urgent parcels that saving sets back" {
