@@ -1,4 +1,7 @@
 import test_tabs { css, open_tab, role }
+import ../rules/battery { BatteryId }
+import ../rules/examples { pair, routine, urgent }
+import ./days { day_with, fast_and_slow_day, launches, open_day, to }
 import ./tables { open_screen }
 
 with test_tabs
@@ -47,4 +50,87 @@ test "a parcel that's packed late is offered a later slot, unless it's urgent" {
   tab.click(role(:tab, "Board"))
   expect tab.is_visible("The parcel isn't packed until 10:20.")
   expect tab.is_visible("Shyira moves from 10:00 to 10:30") == (not is_urgent)
+}
+
+test "a routine flight goes back to waiting, so that an urgent one can have the only fit battery" {
+  parcels = [
+    to("Gitwe", routine(10)),
+    to("Nemba", routine(10)),
+    to("Kaduha", urgent(50), packed_at: 7 * 60 + 30),
+  ]
+
+  var day = day_with(parcels, [(0, pair(1, 1, 1)), (1, pair(2, 2, 2)), (2, pair(3, 3, 1))], 3, 2)
+  day.base.batteries[BatteryId(2)].rated = 300
+  tab = open_day(day)
+  expect tab.texts(css(".swap li")) == ["Gitwe goes back to waiting"]
+  tab.click("Swap for Kaduha")
+  expect launches(tab) == ["", "Nemba A2 B2 arrives 07:21", "Kaduha A3 B1 arrives 08:00", ""]
+  expect tab.texts(css(".waiting .clinic")) == ["Gitwe"]
+  tab.click("Undo")
+  expect launches(tab)
+    == ["Gitwe A1 B1 arrives 07:06", "Nemba A2 B2 arrives 07:21", "Kaduha A3 B1 Held", ""]
+  expect tab.is_disabled("Undo")
+}
+
+test "a later routine flight goes back to waiting if the urgent one would hold it" {
+  parcels = [to("Kaduha", urgent(50)), to("Gitwe", routine(10))]
+  var day = day_with(parcels, [(0, pair(1, 1, 1)), (2, pair(2, 2, 2))], 2, 2)
+  day.base.batteries[BatteryId(1)].is_in_service = false
+  tab = open_day(day)
+  expect tab.texts(css(".swap li"))
+    == ["Gitwe goes back to waiting", "Kaduha takes B2 in place of B1"]
+  tab.click("Swap for Kaduha")
+  expect launches(tab) == ["Kaduha A1 B2 arrives 07:30", "", "", ""]
+}
+
+test "an urgent parcel that's packed late is offered the next slot, and its card gives both times" {
+  parcels = [to("Kaduha", urgent(50), packed_at: 7 * 60 + 20)]
+  tab = open_day(day_with(parcels, [(0, pair(1, 1, 1))], 1, 1))
+  expect tab.texts(css(".swap li"))
+    == ["Kaduha moves from 07:00 to 07:30", "Kaduha arrives at 08:00 in place of 07:30"]
+  tab.click("Swap for Kaduha")
+  expect launches(tab) == ["", "", "Kaduha A1 B1 arrives 08:00", ""]
+}
+
+test "an urgent parcel that has to be late takes a routine flight's slot, and not a later empty one" {
+  parcels = [
+    to("Kaduha", urgent(50), packed_at: 7 * 60 + 20),
+    to("Gitwe", routine(10)),
+    to("Nemba", routine(10)),
+  ]
+
+  flights = [(0, pair(1, 1, 1)), (1, pair(2, 2, 2)), (2, pair(3, 3, 3))]
+  tab = open_day(day_with(parcels, flights, 3, 3))
+  expect tab.texts(css(".swap li")) == [
+    "Nemba goes back to waiting",
+    "Kaduha moves from 07:00 to 07:30",
+    "Kaduha arrives at 08:00 in place of 07:30",
+  ]
+  tab.click("Swap for Kaduha")
+  expect launches(tab) == ["", "Gitwe A2 B2 arrives 07:21", "Kaduha A1 B1 arrives 08:00", ""]
+}
+
+test "an urgent parcel is offered a slower aircraft when another urgent one has the fast one" {
+  parcels = [to("Kaduha", urgent(70)), to("Gisenyi", urgent(70), packed_at: 7 * 60 + 15)]
+  tab = open_day(fast_and_slow_day(parcels, [(0, pair(1, 1, 1)), (1, pair(2, 1, 2))]))
+  expect tab.texts(css(".swap li"))
+    == ["Gisenyi flies on A2", "Gisenyi arrives at 08:15 in place of 07:50"]
+  tab.click("Swap for Gisenyi")
+  expect launches(tab) == ["Kaduha A1 B1 arrives 07:35", "Gisenyi A2 B2 arrives 08:15", "", ""]
+}
+
+test "two urgent parcels are each offered the one spare battery, and told what it costs the other" {
+  parcels = [to("Kaduha", urgent(50)), to("Gisenyi", urgent(50))]
+  var day = day_with(parcels, [(0, pair(1, 1, 1)), (1, pair(2, 2, 1))], 2, 2)
+  day.base.batteries[BatteryId(1)].is_in_service = false
+  tab = open_day(day)
+  expect tab.texts(css(".swap li, .trouble .clash")) == [
+    "Kaduha takes B2 in place of B1",
+    "The urgent parcel for Gisenyi then couldn't go at all.",
+    "Gisenyi takes B2 in place of B1",
+    "The urgent parcel for Kaduha then couldn't go at all.",
+  ]
+  tab.click("Swap for Kaduha")
+  expect launches(tab) == ["Kaduha A1 B2 arrives 07:30", "Gisenyi A2 B1 Held", "", ""]
+  expect tab.count(css(".no-swap")) == 1 and tab.count(css(".swap")) == 0
 }
