@@ -43,7 +43,10 @@ pub fn Preview.is_battery_needed_later(self) -> Bool {
 // What the choice would cost other urgent parcels. It's too slow to be part of every preview.
 pub fn setbacks_for_others(base: Base, plan: Plan, slot: Int, pairing: Pairing) -> List<Setback> {
   spec saved = plan.filling(slot, pairing)
-  claim every it in result { it.parcel != pairing.parcel and is_true_setback(base, plan, saved, it) }
+  claim every it in result {
+    it.parcel != pairing.parcel and is_true_setback(base, plan, saved, it)
+  }
+
   claim every parcel: ParcelId {
     if parcel != pairing.parcel and is_set_back(base, plan, saved, parcel) {
       any it in result { it.parcel == parcel }

@@ -20,7 +20,12 @@ pub fn to(clinic: Str, parcel: Parcel, packed_at: Int? = none) -> Parcel {
   Parcel { ..parcel, clinic, packed_at }
 }
 
-pub fn day_with(parcels: [Parcel], flights: [(Int, Pairing)], aircraft: Int, batteries: Int) -> Day {
+pub fn day_with(
+  parcels: [Parcel],
+  flights: [(Int, Pairing)],
+  aircraft: Int,
+  batteries: Int,
+) -> Day {
   var day = Day { base: Base {}, plan: Plan(4) }
   for parcel in parcels { day.save_parcel(none, parcel) }
   for id in 1..=aircraft { day.save_aircraft(none, Aircraft { ..plane, name: "A{id}" }) }
