@@ -1,0 +1,142 @@
+import ./aircraft { AircraftId }
+import ./examples { base_with, crowded_morning, pair, plan_with, routine, urgent }
+import ./parcel { Parcel }
+import ./trials { every_pairing, ready_parcels, urgent_losses }
+import ./battery
+
+fn rescued(base: Base, plan: Plan, parcel: Int) -> Plan? {
+  last_resort(base, plan, ParcelId(parcel)).map(resort => resort.applied_to(plan))
+}
+
+// Short enough that every set of routine flights can be tried, and with more urgent parcels.
+fn hard_morning(seed: Int) -> (Base, Plan) {
+  var (base, crowded) = crowded_morning(u32(seed))
+  base.parcels[ParcelId(seed % 8)].is_urgent = true
+  base.aircraft[AircraftId(0)].airspeed = 130
+  var plan = Plan(7)
+  for slot, pairing in crowded.slots.filter_map(filled => filled) {
+    if slot < 7 { plan = plan.filling((slot + seed) % 7, pairing) }
+  }
+
+  (base, plan)
+}
+
+fn held_urgent(base: Base, plan: Plan) -> List<Flight> {
+  forecast(base, plan).filter(it => it.is_urgent and not it.is_ready())
+}
+
+// The plan with these parcels sent back and the pairing put in, if that loses and holds no other.
+fn tried(base: Base, plan: Plan, slot: Int, pairing: Pairing, gone: [ParcelId]) -> Plan? {
+  rest = plan.without(it => gone.has(it.parcel) or it.parcel == pairing.parcel)
+  if rest.slots[slot] is not none { return none }
+  changed = rest.filling(slot, pairing)
+  ready = ready_parcels(base, changed)
+  hoped_for = ready_parcels(base, plan).filter(id => not gone.has(id)) + [pairing.parcel]
+  if hoped_for.all(id => ready.has(id)) { changed } else { none }
+}
+
+// The ticket's order of preference, in which less is better.
+fn rank(base: Base, plan: Plan, planned: Flight, changed: Plan) -> (Int, Bool, Bool, Int) {
+  now = flight_of(forecast(base, changed), planned.pairing.parcel) else panic("it has a slot")
+  is_late = now.launches_at > planned.launches_at or now.delivers_at > planned.delivers_at
+  differences = [
+    now.slot != planned.slot,
+    now.pairing.aircraft != planned.pairing.aircraft,
+    now.pairing.battery != planned.pairing.battery,
+  ]
+
+  (
+    if is_late { now.delivers_at } else { 0 },
+    not urgent_losses(base, plan, changed).is_empty(),
+    forecast(base, changed).size < forecast(base, plan).size,
+    differences.count(differs => differs),
+  )
+}
+
+fn subsets(ids: [ParcelId]) -> List<List<ParcelId>> {
+  last = ids.last() else return [[]]
+  subsets(ids[..ids.size - 1]).flat_map(rest => [rest, rest + [last]])
+}
+
+// Each plan that the ticket allows for this way: none if it fails with no routine flight on the
+// board, and otherwise one for each set of them that has to go back.
+fn allowed(base: Base, plan: Plan, slot: Int, pairing: Pairing) -> List<Plan> {
+  all = forecast(base, plan).filter(it => not it.is_urgent).map(it => it.pairing.parcel)
+  if tried(base, plan, slot, pairing, all) is none { return [] }
+  enough = subsets(all).filter(gone => tried(base, plan, slot, pairing, gone) is not none)
+  enough
+    .filter(gone => not enough.any(fewer => fewer != gone and fewer.all(id => gone.has(id))))
+    .filter_map(gone => tried(base, plan, slot, pairing, gone))
+}
+
+test "there's a last resort whenever a way exists, and no way is better by the ticket's order" {
+  (base, plan) = hard_morning(each(0..150))
+  for planned in held_urgent(base, plan) {
+    offered = rescued(base, plan, Int(planned.pairing.parcel))
+    for slot in 0..plan.slots.size {
+      for pairing in every_pairing(base, planned.pairing.parcel) {
+        for other in allowed(base, plan, slot, pairing) {
+          expect offered is some(best)
+            and rank(base, plan, planned, best) <= rank(base, plan, planned, other)
+        }
+      }
+    }
+  }
+}
+
+test "a last resort sends back only routine flights, and no ready one that could have stayed" {
+  (base, plan) = hard_morning(each(0..150))
+  for planned in held_urgent(base, plan) {
+    resort = last_resort(base, plan, planned.pairing.parcel) else continue
+    (slot, pairing, gone) = (resort.slot, resort.pairing, resort.sent_back)
+    expect tried(base, plan, slot, pairing, gone) == resort.applied_to(plan)
+    for id in gone {
+      expect not base.parcels[id].is_urgent
+      if ready_parcels(base, plan).has(id) {
+        expect tried(base, plan, slot, pairing, gone.filter(other => other != id)) is none
+      }
+    }
+  }
+}
+
+test "only a held urgent parcel has a last resort" {
+  base = base_with([routine(70), urgent(20), urgent(70)], [100, 10])
+  expect rescued(base, plan_with([(0, pair(0, 0, 1)), (1, pair(1, 1, 0))]), each(0, 1, 2)) is none
+}
+
+test "a routine flight goes back if its wear alone would leave the battery too weak" {
+  var base = base_with([routine(10), urgent(75)], [100])
+  base.batteries[battery.BatteryId(0)].rated = 976
+  expect rescued(base, plan_with([(0, pair(0, 0, 0)), (8, pair(1, 1, 0))]), 1)
+    == plan_with([(8, pair(1, 1, 0))])
+}
+
+test "a held routine flight stays, unless it would then fly on the battery that was freed" {
+  base = base_with([routine(20), routine(20), Parcel { ..urgent(70), packed_at: 450 }], [100, 10])
+  its_battery = each(0, 1)
+  held = (1, pair(1, 1, its_battery))
+  wanted = (2, pair(2, 2, 0))
+  expect rescued(base, plan_with([(0, pair(0, 0, 0)), held, wanted]), 2)
+    == plan_with(if its_battery == 0 { [wanted] } else { [held, wanted] })
+}
+
+test "a released routine flight goes back only if it would take what urgent parcels need" {
+  // Sending back the first flight frees aircraft 0 for the second, which then takes battery 1.
+  waiting = each(0, 1, 2)
+  late = Parcel { ..urgent(40), packed_at: 450 }
+  parcels = [routine(40), routine(40), Parcel { ..late, distance: 70 }] + List.filled(waiting, late)
+  base = base_with(parcels, [100, 60, 60], aircraft: 4)
+  released = (1, pair(1, 0, 1))
+  wanted = (2, pair(2, 1, 0))
+  expect rescued(base, plan_with([(0, pair(0, 0, 0)), released, wanted]), 2)
+    == plan_with(if waiting == 2 { [wanted] } else { [released, wanted] })
+}
+
+test "a parcel that needs only a later slot gets it, though the board wouldn't work without routine flights" {
+  // Without the routine flight, parcel 1 would fly, and take its aircraft from parcel 2.
+  late = Parcel { ..urgent(10), packed_at: 480 }
+  base = base_with([routine(20), urgent(20), urgent(20), late], [100, 100, 20])
+  others = [(0, pair(0, 0, 0)), (1, pair(1, 1, 0)), (2, pair(2, 1, 1))]
+  expect rescued(base, plan_with(others + [(3, pair(3, 2, 2))]), 3)
+    == plan_with(others + [(4, pair(3, 2, 2))])
+}
