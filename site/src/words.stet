@@ -2,7 +2,9 @@
 import ./rules/base { Base }
 import ./rules/clashes { Clash }
 import ./rules/clock
-import ./rules/forecast { Flight, Hold }
+import ./rules/forecast { Flight, Hold, flight_of }
+import ./rules/last_resort { LastResort }
+import ./rules/offers { Offer }
 import ./rules/parcel { Parcel }
 import ./rules/setbacks { Setback }
 import ./rules/swaps { Change }
@@ -76,8 +78,34 @@ pub fn setback(base: Base, found: Setback) -> Text {
   "The urgent parcel for {base.parcels[found.parcel].clinic} then couldn't {fate}."
 }
 
+pub fn steps(base: Base, flights: [Flight], offer: Offer) -> List<Text> {
+  match offer {
+    :swap(swap) => swap.changes.filter_map(wanted => {
+      some(change(base, try flight_of(flights, wanted.pairing.parcel), wanted))
+    })
+    :last_resort(resort) => last_resort_steps(base, flights, resort)
+  }
+}
+
+fn last_resort_steps(base: Base, flights: [Flight], resort: LastResort) -> List<Text> {
+  was = flight_of(flights, resort.pairing.parcel) else return []
+  now = forecast.assess(base, [], resort.slot, resort.pairing)
+  var lines = resort.sent_back.map(id => "{base.parcels[id].clinic} goes back to waiting")
+  if now.slot != was.slot or now.pairing != was.pairing {
+    lines.push(change(base, was, Change { slot: now.slot, pairing: now.pairing }))
+  }
+
+  if now.delivers_at > was.delivers_at {
+    clinic = base.parcels[now.pairing.parcel].clinic
+    (late, planned) = (clock.text(now.delivers_at), clock.text(was.delivers_at))
+    lines.push("{clinic} arrives at {late} in place of {planned}")
+  }
+
+  lines
+}
+
 // One flight's part in a swap.
-pub fn change(base: Base, was: Flight, wanted: Change) -> Text {
+fn change(base: Base, was: Flight, wanted: Change) -> Text {
   (from, to) = (was.pairing, wanted.pairing)
   var parts = List<Text>()
   if wanted.slot != was.slot {

@@ -1,4 +1,4 @@
-// Chooses the swap to suggest for a parcel that's held, or whose battery a short trip has taken.
+// Chooses a harmless swap for a parcel that's held, or whose battery a short trip has taken.
 import ./base { Base }
 import ./clashes { Clash, clashes }
 import ./fairness { brings_forward, is_fair, launches_new_routine_flight }
@@ -6,11 +6,10 @@ import ./forecast { Flight, flight_of, forecast, is_on_ready_flight }
 import ./harm { could_deliver_sooner, has_new_routine_flight, is_harmless, is_stranded }
 import ./line_up { arrives_as_soon, delivers_as_soon, keeps_line_up, line_up, lines_up_as_soon }
 import ./parcel { ParcelId }
-import ./plan { Pairing, Plan }
+import ./plan { Plan }
 import ./readiness { is_ready, is_urgent }
 import ./safety
 import ./swaps { Swap }
-import ./ways { is_held_urgent, is_way }
 
 part proofs/suggestions
 
@@ -75,17 +74,6 @@ pub fn suggest(base: Base, plan: Plan, parcel: ParcelId) -> Swap? {
   }
 
   claim if result is some(swap) { swap.has_no_empty_step(plan) }
-
-  // No urgent parcel is left held, with no swap, when there's a way for it to fly.
-  claim every slot: Int {
-    every pairing: Pairing {
-      if is_held_urgent(base, plan, parcel)
-          and pairing.parcel == parcel
-          and is_way(base, plan, slot, pairing) {
-        result is not none
-      }
-    }
-  }
 
   if base.parcels.get(parcel)?.is_urgent == true { return rescue_for(base, plan, parcel) }
   needs = urgent_needs(base, plan)

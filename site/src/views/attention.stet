@@ -2,9 +2,9 @@
 import icons { Icon }
 import widgets/toasts
 import ../board
-import ../rules/forecast { flight_of }
+import ../rules/offers { offer }
 import ../rules/parcel { ParcelId }
-import ../rules/suggestions { suggest }
+import ../rules/setbacks { setbacks }
 import ../troubles { Trouble, troubles }
 import ../words
 import ./labels { Warning }
@@ -48,10 +48,12 @@ view TroubleCard(trouble: Trouble) {
 }
 
 view Suggestion(parcel: ParcelId) {
-  live swap = suggest(board.base, board.plan, parcel)
-  live steps = (@swap?.changes else []).filter_map(change => {
-    some(words.change(board.base, try flight_of(board.flights, change.pairing.parcel), change))
-  })
+  live swap = offer(board.base, board.plan, parcel)
+  live steps = @swap.map(it => words.steps(board.base, board.flights, it)) else []
+  live costs = match @swap {
+    some(:last_resort(resort)) => setbacks(board.base, board.plan, resort.applied_to(board.plan))
+    else => []
+  }
 
   fn accept() {
     chosen = @swap else return
@@ -79,5 +81,6 @@ view Suggestion(parcel: ParcelId) {
         <Icon name={icons.arrow_left_right}/>"Swap"
       </button>
     </div>
+    for cost in @costs { <Warning>{words.setback(board.base, cost)}</Warning> }
   }
 }

@@ -39,7 +39,7 @@ test "a double click makes one swap" {
   expect tab.texts(css(".trouble h3")) == ["Kibilizi at 09:30 is held"]
 }
 
-test "a parcel that's packed late is offered a later slot, unless it's urgent" {
+test "a parcel that's packed late is offered a later slot, and told its new arrival if it's urgent" {
   set_time_limit(120s)
   tab = open_screen("Parcels")
   tab.click("Change Shyira")
@@ -49,7 +49,8 @@ test "a parcel that's packed late is offered a later slot, unless it's urgent" {
   tab.click("Save")
   tab.click(role(:tab, "Board"))
   expect tab.is_visible("The parcel isn't packed until 10:20.")
-  expect tab.is_visible("Shyira moves from 10:00 to 10:30") == (not is_urgent)
+  expect tab.is_visible("Shyira moves from 10:00 to 10:30")
+  expect tab.is_visible("Shyira arrives at 11:02 in place of 10:32") == is_urgent
 }
 
 test "a routine flight goes back to waiting, so that an urgent one can have the only fit battery" {
