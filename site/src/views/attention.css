@@ -23,5 +23,5 @@ h3 { font-size: inherit }
   border-radius: var(--radius);
   background: var(--selected);
 }
-.swap ul { padding: 0; list-style: none }
+.swap ul { display: grid; gap: 0.3rem; padding: 0; list-style: none }
 .swap button { flex: none; border: 1px solid var(--ring); background: var(--card) }
