@@ -2,28 +2,84 @@
 // may make it late, send routine flights back to waiting, or set back another urgent parcel.
 import ./base { Base }
 import ./forecast { Flight, flight_of, forecast, is_on_ready_flight }
-import ./line_up { keeps_line_up, line_up }
+import ./line_up { keeps_line_up, line_up, lines_up_as_soon }
 import ./openings { openings, soonest_delivery }
 import ./parcel { ParcelId }
 import ./plan { Pairing, Plan }
-import ./setbacks { Setback, setbacks }
+import ./readiness { could_add, delivery, flies, is_ready, is_urgent }
+import ./safety { has_own_figures, is_forecast }
+import ./setbacks { Setback, is_set_back, setbacks }
+import ./ways {
+  are_routine_flights, clears_the_way, is_as_prompt, is_held_urgent, is_on_time, is_other_urgent,
+  is_way, other_urgent, releases_routine,
+}
+
+part proofs/last_resort
 
 // The parcel's new slot, aircraft and battery, and the routine parcels that make room for it.
 pub data LastResort { slot: Int, pairing: Pairing, sent_back: List<ParcelId> }
 
 pub fn LastResort.applied_to(self, plan: Plan) -> Plan {
+  claim @leads_to(plan, result)
+
   plan.without(pairing => @sent_back.has(pairing.parcel)).filling(@slot, @pairing)
 }
 
+// The parcel is in its new slot alone, those that go back are in none, and the rest haven't moved.
+pub spec fn LastResort.leads_to(self, plan: Plan, after: Plan) -> Bool {
+  0 <= @slot < plan.slots.size
+    and after.slots.size == plan.slots.size
+    and every slot in 0..plan.slots.size {
+      is_vacated = plan.slots[slot] is some(was)
+        and (was.parcel == @pairing.parcel or @sent_back.has(was.parcel))
+      after.slots[slot]
+        == if slot == @slot { some(@pairing) } else if is_vacated { none } else { plan.slots[slot] }
+    }
+}
+
 pub fn last_resort(base: Base, plan: Plan, parcel: ParcelId) -> LastResort? {
+  claim if result is some(resort) {
+    is_held_urgent(base, plan, parcel)
+      and resort.pairing.parcel == parcel
+      and is_sound(base, plan, resort)
+  }
+
+  claim if result is some(resort) { sends_back_no_more(base, plan, resort) }
+
+  // There's one whenever there's a way. It's late only if they all are, and then none is sooner.
+  claim every slot: Int {
+    every way: Pairing {
+      if is_held_urgent(base, plan, parcel)
+          and way.parcel == parcel
+          and is_way(base, plan, slot, way) {
+        result is some(resort) and is_as_prompt(base, plan, resort, slot, way)
+      }
+    }
+  }
+
   flights = forecast(base, plan)
+  proof forecast.readiness_agrees(base, plan, flights, parcel)
   planned = try flight_of(flights, parcel)
   if planned.is_ready() or not planned.is_urgent { return none }
 
   // The best so far, which sets back another urgent parcel, and how late it is.
   var costly: (LastResort, Int)? = none
   var costs = List<Setback>()
-  for way in ways_to_try(base, plan, flights, planned) {
+  ways = ways_to_try(base, plan, flights, planned)
+  for done, way in ways {
+    invariant costs.is_empty() or costly is not none
+    invariant if costly is none {
+      every tried in ways[..done] { not is_way(base, plan, tried.slot, tried.pairing) }
+    }
+
+    invariant if costly is some((resort, least)) {
+      resort.pairing.parcel == parcel
+        and is_sound(base, plan, resort)
+        and sends_back_no_more(base, plan, resort)
+        and least == lateness_of(base, planned, resort.slot, resort.pairing)
+        and is_least(base, plan, planned, least)
+    }
+
     if costly is some((_, least)) and lateness(way, planned) > least { break }
     room = make_room(base, plan, flights, way) else continue
 
@@ -38,24 +94,106 @@ pub fn last_resort(base: Base, plan: Plan, parcel: ParcelId) -> LastResort? {
   costly.map(((resort, _)) => resort)
 }
 
+pub spec fn is_sound(base: Base, plan: Plan, resort: LastResort) -> Bool {
+  opaque
+
+  after = resort.applied_to(plan)
+  are_routine_flights(base, plan, resort.sent_back)
+    and clears_the_way(base, plan, resort, after)
+    and puts_urgent_first(base, plan, after)
+}
+
+// A flight that goes back can release a held routine one, which may then take what an urgent
+// parcel needs. That's allowed only if they do as well as before, or as well as without it.
+spec fn puts_urgent_first(base: Base, plan: Plan, after: Plan) -> Bool {
+  opaque
+
+  not releases_routine(base, plan, after)
+    or costs_urgent_nothing(base, plan, after)
+    or costs_urgent_nothing(base, without_released(base, plan, after), after)
+}
+
+spec fn costs_urgent_nothing(base: Base, plan: Plan, after: Plan) -> Bool {
+  opaque
+
+  lines_up_as_soon(base, line_up(base, plan), after)
+    and every id: ParcelId { not is_set_back(base, plan, after, id) }
+}
+
+// No flight that goes back could have stayed.
+pub spec fn sends_back_no_more(base: Base, plan: Plan, resort: LastResort) -> Bool {
+  opaque
+
+  every id in resort.sent_back { not is_sound(base, plan, resort.keeping(id)) }
+}
+
 // All the ways that leave and arrive on time are as good as each other. The rest go by arrival.
 fn lateness(way: Flight, planned: Flight) -> Int {
-  is_on_time = way.slot <= planned.slot and way.delivers_at <= planned.delivers_at
-  if is_on_time { 0 } else { way.delivers_at }
+  is_in_time = way.slot <= planned.slot and way.delivers_at <= planned.delivers_at
+  if is_in_time { 0 } else { way.delivers_at }
 }
 
 // The least late are first. Among those, the ones that fit the board as it is come before the ones
 // that only have to fit the ready urgent flights.
 fn ways_to_try(base: Base, plan: Plan, flights: [Flight], planned: Flight) -> List<Flight> {
+  proved require is_forecast(base, plan, flights),
+    is_held_urgent(base, plan, planned.pairing.parcel)
+  claim every way in result {
+    way.slot >= 0 and way.pairing.parcel == planned.pairing.parcel and has_own_figures(base, way)
+  }
+
+  claim every slot: Int {
+    every pairing: Pairing {
+      if pairing.parcel == planned.pairing.parcel and is_way(base, plan, slot, pairing) {
+        any way in result { way.slot == slot and way.pairing == pairing }
+      }
+    }
+  }
+
+  claim every later in 0..result.size {
+    every earlier in 0..later {
+      lateness(result[earlier], planned) <= lateness(result[later], planned)
+    }
+  }
+
   parcel = planned.pairing.parcel
   unrivaled = plan.without(it => not base.parcels[it.parcel].is_urgent)
-  firm = forecast(base, unrivaled.without(it => not is_on_ready_flight(flights, it.parcel)))
+  firm_plan = unrivaled.without(it => not is_on_ready_flight(flights, it.parcel))
+  firm = forecast(base, firm_plan)
+  prove is_firm(base, plan, firm_plan)
+  prove every slot: Int {
+    every pairing: Pairing {
+      if pairing.parcel == parcel and is_way(base, plan, slot, pairing) {
+        openings.is_open_to(unrivaled, slot, parcel)
+          and openings.fits_among(base, firm, slot, pairing)
+      }
+    }
+  } by {
+    if pairing.parcel == parcel and is_way(base, plan, slot, pairing) {
+      way_fits(base, plan, firm_plan, firm, slot, pairing)
+    }
+  }
+
   ways = nearest_openings(base, flights, plan.slots_open_to(parcel), planned)
     + nearest_openings(base, firm, unrivaled.slots_open_to(parcel), planned)
   ways.sorted_by(way => lateness(way, planned))
 }
 
 fn nearest_openings(base: Base, flights: [Flight], slots: [Int], planned: Flight) -> List<Flight> {
+  proved require every slot in slots { slot >= 0 }
+  claim every way in result {
+    way.slot >= 0 and way.pairing.parcel == planned.pairing.parcel and has_own_figures(base, way)
+  }
+
+  claim every slot in slots {
+    every pairing: Pairing {
+      if pairing.parcel == planned.pairing.parcel
+          and openings.fits_among(base, flights, slot, pairing) {
+        any way in result { way.slot == slot and way.pairing == pairing }
+      }
+    }
+  }
+
   found = slots.flat_map(slot => openings(base, flights, slot, planned.pairing.parcel))
   found.sorted_by(way => {
     moves = if way.slot == planned.slot { 0 } else { 1 }
@@ -65,16 +203,33 @@ fn nearest_openings(base: Base, flights: [Flight], slots: [Int], planned: Flight
 
 // Sends back enough routine flights for this way to work, and perhaps more.
 fn make_room(base: Base, plan: Plan, flights: [Flight], way: Flight) -> LastResort? {
+  proved require is_forecast(base, plan, flights), is_held_urgent(base, plan, way.pairing.parcel)
+  claim if result is some(room) {
+    room.slot == way.slot and room.pairing == way.pairing and is_sound(base, plan, room)
+  }
+
+  claim if is_way(base, plan, way.slot, way.pairing) { result is not none }
+
   // Ready flights are first, so that one of those is kept before a held one is.
   routine = flights.filter(it => not it.is_urgent).sorted_by(it => not it.is_ready())
   suspects = routine.filter(it => not it.is_ready() or is_rival(it, way))
   choices = [clearing(way, []), clearing(way, suspects), clearing(way, routine)]
+  prove every resort in choices { are_routine_flights(base, plan, resort.sent_back) }
+  proof if is_way(base, plan, way.slot, way.pairing) { way_is_sound(base, plan, choices[2]) }
   choices.first_where(resort => works(base, plan, flights, resort))
 }
 
 fn keep_what_can_stay(base: Base, plan: Plan, flights: [Flight], room: LastResort) -> LastResort {
+  proved require is_forecast(base, plan, flights), is_sound(base, plan, room)
+  claim result.slot == room.slot and result.pairing == room.pairing
+  claim is_sound(base, plan, result) and sends_back_no_more(base, plan, result)
+
   var resort = copy room
   loop {
+    invariant resort.slot == room.slot
+      and resort.pairing == room.pairing
+      and is_sound(base, plan, resort)
+
     spare = resort.sent_back.first_where(id => works(base, plan, flights, resort.keeping(id)))
     resort = resort.keeping(spare else return resort)
   }
@@ -110,33 +265,49 @@ fn LastResort.keeping(self, parcel: ParcelId) -> LastResort {
 }
 
 fn works(base: Base, plan: Plan, before: [Flight], resort: LastResort) -> Bool {
-  parcel = resort.pairing.parcel
-  occupant = plan.slots[resort.slot]?.parcel else parcel
-  if occupant != parcel and not resort.sent_back.has(occupant) { return false }
-  changed = resort.applied_to(plan)
-  after = forecast(base, changed)
-
-  is_on_ready_flight(after, parcel)
-    and before.all(was => {
-      id = was.pairing.parcel
-      not was.is_ready() or resort.sent_back.has(id) or is_on_ready_flight(after, id)
-    })
-    and (first_released(before, after) is none or may_release(base, plan, before, changed))
-}
-
-// A flight that goes back can release a held routine one, which may then take what an urgent
-// parcel needs. That's allowed only if they do as well as before, or as well as without it.
-fn may_release(base: Base, plan: Plan, before: [Flight], changed: Plan) -> Bool {
-  if spares_urgent(base, plan, changed) { return true }
-  var grounded = copy changed
-  while first_released(before, forecast(base, grounded)) is some(id) {
-    grounded = grounded.without(pairing => pairing.parcel == id)
+  claim if is_forecast(base, plan, before) and are_routine_flights(base, plan, resort.sent_back) {
+    result == is_sound(base, plan, resort)
   }
 
-  spares_urgent(base, grounded, changed)
+  changed = resort.applied_to(plan)
+  after = forecast(base, changed)
+  proof if is_forecast(base, plan, before) {
+    clearing_agrees(base, plan, before, resort, changed, after)
+  }
+
+  proof if is_forecast(base, plan, before) { releasing_agrees(base, plan, before, changed, after) }
+  if not is_clear(before, resort, after) { return false }
+
+  first_released(before, after) is none
+    or spares_urgent(base, plan, changed)
+    or spares_urgent(base, without_released(base, plan, changed), changed)
+}
+
+fn is_clear(before: [Flight], resort: LastResort, after: [Flight]) -> Bool {
+  is_on_ready_flight(after, resort.pairing.parcel) and before.all(was => {
+    id = was.pairing.parcel
+    id == resort.pairing.parcel
+      or resort.sent_back.has(id)
+      or (was.slot != resort.slot and (not was.is_ready() or is_on_ready_flight(after, id)))
+  })
+}
+
+fn without_released(base: Base, plan: Plan, changed: Plan) -> Plan {
+  claim not releases_routine(base, plan, result)
+
+  before = forecast(base, plan)
+  var rest = copy changed
+  loop {
+    after = forecast(base, rest)
+    proof releasing_agrees(base, plan, before, rest, after)
+    id = first_released(before, after) else return rest
+    rest = rest.without(pairing => pairing.parcel == id)
+  }
 }
 
 fn first_released(before: [Flight], after: [Flight]) -> ParcelId? {
+  claim (result is none) == not has_released(before, after)
+
   for now in after {
     id = now.pairing.parcel
     if now.is_ready() and not now.is_urgent and not is_on_ready_flight(before, id) { return id }
@@ -146,6 +317,8 @@ fn first_released(before: [Flight], after: [Flight]) -> ParcelId? {
 }
 
 fn spares_urgent(base: Base, plan: Plan, changed: Plan) -> Bool {
+  claim result == costs_urgent_nothing(base, plan, changed)
+
   setbacks(base, plan, changed).is_empty()
     and keeps_line_up(base, forecast(base, line_up(base, plan)), changed)
 }

@@ -3,9 +3,11 @@ import ./base { Base }
 import ./last_resort { LastResort, last_resort }
 import ./parcel { ParcelId }
 import ./plan { Pairing, Plan }
+import ./readiness { is_ready, is_urgent }
 import ./suggestions { suggest }
 import ./swaps { Swap }
 import ./ways { is_held_urgent, is_way }
+import ./harm
 
 pub type Offer = swap(Swap) | last_resort(LastResort)
 
@@ -17,6 +19,23 @@ pub fn Offer.applied_to(self, plan: Plan) -> Plan {
 }
 
 pub fn offer(base: Base, plan: Plan, parcel: ParcelId) -> Offer? {
+  // A harmless swap comes first, so what's claimed of `suggest` and `last_resort` is what's shown.
+  claim match result {
+    some(:swap(swap)) => suggest(base, plan, parcel) == swap
+    some(:last_resort(resort)) =>
+      suggest(base, plan, parcel) is none and last_resort(base, plan, parcel) == resort
+    none => suggest(base, plan, parcel) is none
+  }
+
+  // No clinic loses a ready flight, except for a routine parcel that's said to go back.
+  claim if result is some(offered) and offered.applied_to(plan) returns after {
+    every id: ParcelId {
+      if is_ready(base, plan.slots, id) and not is_ready(base, after.slots, id) {
+        not is_urgent(base, id) and offered is :last_resort(resort) and resort.sent_back.has(id)
+      }
+    }
+  }
+
   // No urgent parcel is left held, with no swap, when there's a way for it to fly.
   claim every slot: Int {
     every pairing: Pairing {
@@ -28,6 +47,15 @@ pub fn offer(base: Base, plan: Plan, parcel: ParcelId) -> Offer? {
     }
   }
 
-  if suggest(base, plan, parcel) is some(swap) { return Offer.swap(swap) }
-  Offer.last_resort(try last_resort(base, plan, parcel))
+  if suggest(base, plan, parcel) is some(swap) {
+    prove harm.holds_no_ready_parcel(base, plan, swap.applied_to(plan))
+    return Offer.swap(swap)
+  }
+
+  resort = try last_resort(base, plan, parcel)
+  proof if resort.applied_to(plan) returns after {
+    last_resort.only_routine_lose(base, plan, resort, after)
+  }
+
+  Offer.last_resort(resort)
 }

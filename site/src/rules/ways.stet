@@ -1,9 +1,11 @@
-// The ways in which a held urgent parcel could fly, if routine flights counted for nothing. None of
-// this runs: the swaps that are offered are proved to miss none.
+// The ways in which a held urgent parcel could fly, and what taking one may do to the other
+// flights.
+// None of this runs: the last resorts are proved to meet it.
 import ./base { Base }
+import ./last_resort { LastResort }
 import ./parcel { ParcelId }
 import ./plan { Pairing, Plan }
-import ./readiness { flies, is_ready, is_urgent, is_waiting }
+import ./readiness { delivery, flies, is_ready, is_urgent, is_waiting }
 
 pub spec fn is_held_urgent(base: Base, plan: Plan, parcel: ParcelId) -> Bool {
   is_urgent(base, parcel)
@@ -33,4 +35,55 @@ pub spec fn other_urgent(base: Base, plan: Plan, parcel: ParcelId) -> [Pairing?]
 
 pub spec fn is_other_urgent(base: Base, filled: Pairing?, parcel: ParcelId) -> Bool {
   filled is some(pairing) and pairing.parcel != parcel and is_urgent(base, pairing.parcel)
+}
+
+// It's on time, or else this way is late too, and no sooner.
+pub spec fn is_as_prompt(
+  base: Base,
+  plan: Plan,
+  resort: LastResort,
+  slot: Int,
+  way: Pairing,
+) -> Bool {
+  is_on_time(base, plan, resort.slot, resort.pairing)
+    or (not is_on_time(base, plan, slot, way)
+      and delivery(base, resort.slot, resort.pairing) <= delivery(base, slot, way))
+}
+
+// The parcel would leave and arrive no later than planned.
+pub spec fn is_on_time(base: Base, plan: Plan, slot: Int, pairing: Pairing) -> Bool {
+  any planned in 0..plan.slots.size {
+    plan.slots[planned] is some(was)
+      and was.parcel == pairing.parcel
+      and slot <= planned
+      and delivery(base, slot, pairing) <= delivery(base, planned, was)
+  }
+}
+
+// The parcel flies. Each other flight either goes back, or stays as it is and isn't newly held.
+pub spec fn clears_the_way(base: Base, plan: Plan, resort: LastResort, after: Plan) -> Bool {
+  opaque
+
+  flies(base, after.slots, resort.slot) and every slot in 0..plan.slots.size {
+    if plan.slots[slot] is some(was) and was.parcel != resort.pairing.parcel {
+      resort.sent_back.has(was.parcel)
+        or (after.slots[slot] == was
+          and (flies(base, after.slots, slot) or not flies(base, plan.slots, slot)))
+    }
+  }
+}
+
+pub spec fn are_routine_flights(base: Base, plan: Plan, parcels: [ParcelId]) -> Bool {
+  every id in parcels { not is_urgent(base, id) and not is_waiting(plan.slots, id) }
+}
+
+// Some routine parcel is ready that wasn't.
+pub spec fn releases_routine(base: Base, plan: Plan, after: Plan) -> Bool {
+  opaque
+
+  any id: ParcelId {
+    not is_urgent(base, id)
+      and is_ready(base, after.slots, id)
+      and not is_ready(base, plan.slots, id)
+  }
 }

@@ -154,3 +154,31 @@ pub proof fn adding_opens_nothing(
     adding_wears(base, slots, slot, added, later, pairing.battery)
   }
 }
+
+// Each flight in `fewer` is one that flies in `slots`.
+spec fn is_flying_part(base: Base, slots: [Pairing?], fewer: [Pairing?]) -> Bool {
+  fewer.size == slots.size and every slot in 0..slots.size {
+    fewer[slot] is none or (fewer[slot] == slots[slot] and flies(base, slots, slot))
+  }
+}
+
+proof fn fewer_wear_less(
+  base: Base,
+  slots: [Pairing?],
+  fewer: [Pairing?],
+  end: Int,
+  id: BatteryId,
+) {
+  require is_flying_part(base, slots, fewer), 0 <= end <= slots.size
+  decreases end
+  claim capacity_at(base, fewer, end, id) >= capacity_at(base, slots, end, id)
+
+  if end > 0 { fewer_wear_less(base, slots, fewer, end - 1, id) }
+}
+
+pub proof fn fewer_still_fly(base: Base, slots: [Pairing?], fewer: [Pairing?]) {
+  require is_flying_part(base, slots, fewer)
+  claim every slot in 0..slots.size { fewer[slot] is none or flies(base, fewer, slot) } by {
+    if fewer[slot] is some(pairing) { fewer_wear_less(base, slots, fewer, slot, pairing.battery) }
+  }
+}
