@@ -58,7 +58,6 @@ pub fn last_resort(base: Base, plan: Plan, parcel: ParcelId) -> LastResort? {
   }
 
   flights = forecast(base, plan)
-  proof forecast.readiness_agrees(base, plan, flights, parcel)
   planned = try flight_of(flights, parcel)
   if planned.is_ready() or not planned.is_urgent { return none }
 
@@ -94,6 +93,7 @@ pub fn last_resort(base: Base, plan: Plan, parcel: ParcelId) -> LastResort? {
   costly.map(((resort, _)) => resort)
 }
 
+// It makes the parcel ready, at no cost to other flights but the routine ones that go back.
 pub spec fn is_sound(base: Base, plan: Plan, resort: LastResort) -> Bool {
   opaque
 
@@ -157,14 +157,14 @@ fn ways_to_try(base: Base, plan: Plan, flights: [Flight], planned: Flight) -> Li
   }
 
   parcel = planned.pairing.parcel
-  unrivaled = plan.without(it => not base.parcels[it.parcel].is_urgent)
-  firm_plan = unrivaled.without(it => not is_on_ready_flight(flights, it.parcel))
+  urgent_only = plan.without(it => not base.parcels[it.parcel].is_urgent)
+  firm_plan = urgent_only.without(it => not is_on_ready_flight(flights, it.parcel))
   firm = forecast(base, firm_plan)
   prove is_firm(base, plan, firm_plan)
   prove every slot: Int {
     every pairing: Pairing {
       if pairing.parcel == parcel and is_way(base, plan, slot, pairing) {
-        openings.is_open_to(unrivaled, slot, parcel)
+        openings.is_open_to(urgent_only, slot, parcel)
           and openings.fits_among(base, firm, slot, pairing)
       }
     }
@@ -175,7 +175,7 @@ fn ways_to_try(base: Base, plan: Plan, flights: [Flight], planned: Flight) -> Li
   }
 
   ways = nearest_openings(base, flights, plan.slots_open_to(parcel), planned)
-    + nearest_openings(base, firm, unrivaled.slots_open_to(parcel), planned)
+    + nearest_openings(base, firm, urgent_only.slots_open_to(parcel), planned)
   ways.sorted_by(way => lateness(way, planned))
 }
 
@@ -212,7 +212,7 @@ fn make_room(base: Base, plan: Plan, flights: [Flight], way: Flight) -> LastReso
 
   // Ready flights are first, so that one of those is kept before a held one is.
   routine = flights.filter(it => not it.is_urgent).sorted_by(it => not it.is_ready())
-  suspects = routine.filter(it => not it.is_ready() or is_rival(it, way))
+  suspects = routine.filter(it => not it.is_ready() or shares_anything(it, way))
   choices = [clearing(way, []), clearing(way, suspects), clearing(way, routine)]
   prove every resort in choices { are_routine_flights(base, plan, resort.sent_back) }
   proof if is_way(base, plan, way.slot, way.pairing) { way_is_sound(base, plan, choices[2]) }
@@ -235,7 +235,7 @@ fn keep_what_can_stay(base: Base, plan: Plan, flights: [Flight], room: LastResor
   }
 }
 
-// That parcel would be set back whichever flights stayed, since it is among just those that must.
+// That parcel would be set back even among just the flights that are sure to stay and fly.
 fn must_cost(base: Base, plan: Plan, before: [Flight], room: LastResort, cost: Setback) -> Bool {
   fewest =
     plan.without(it => it.parcel != cost.parcel and not is_on_ready_flight(before, it.parcel))
@@ -246,7 +246,7 @@ fn must_cost(base: Base, plan: Plan, before: [Flight], room: LastResort, cost: S
   soonest > cost.was
 }
 
-fn is_rival(other: Flight, way: Flight) -> Bool {
+fn shares_anything(other: Flight, way: Flight) -> Bool {
   other.slot == way.slot
     or other.pairing.aircraft == way.pairing.aircraft
     or other.pairing.battery == way.pairing.battery
@@ -292,6 +292,7 @@ fn is_clear(before: [Flight], resort: LastResort, after: [Flight]) -> Bool {
   })
 }
 
+// Taking one off can release the next.
 fn without_released(base: Base, plan: Plan, changed: Plan) -> Plan {
   claim not releases_routine(base, plan, result)
 

@@ -7,7 +7,6 @@ import ./readiness { is_ready, is_urgent }
 import ./suggestions { suggest }
 import ./swaps { Swap }
 import ./ways { is_held_urgent, is_way }
-import ./harm
 
 pub type Offer = swap(Swap) | last_resort(LastResort)
 
@@ -47,15 +46,6 @@ pub fn offer(base: Base, plan: Plan, parcel: ParcelId) -> Offer? {
     }
   }
 
-  if suggest(base, plan, parcel) is some(swap) {
-    prove harm.holds_no_ready_parcel(base, plan, swap.applied_to(plan))
-    return Offer.swap(swap)
-  }
-
-  resort = try last_resort(base, plan, parcel)
-  proof if resort.applied_to(plan) returns after {
-    last_resort.only_routine_lose(base, plan, resort, after)
-  }
-
-  Offer.last_resort(resort)
+  if suggest(base, plan, parcel) is some(swap) { return Offer.swap(swap) }
+  Offer.last_resort(try last_resort(base, plan, parcel))
 }

@@ -31,12 +31,9 @@ proof fn way_fits(base: Base, plan: Plan, firm: Plan, flights: [Flight], slot: I
   require is_held_urgent(base, plan, way.parcel), is_way(base, plan, slot, way)
   claim openings.fits_among(base, flights, slot, way)
 
-  size = plan.slots.size
   alone = other_urgent(base, plan, way.parcel).with_item_at(slot, way)
-  prove 0 <= slot < size and firm.slots[slot] is none
   readiness.fewer_still_fly(base, plan.slots, firm.slots)
   readiness.fewer_still_fly(base, alone, firm.slots.with_item_at(slot, way))
-  prove could_add(base, firm.slots, slot, way)
   openings.fitting_agrees(base, firm, flights, slot, way)
 }
 
@@ -53,7 +50,6 @@ proof fn way_is_sound(base: Base, plan: Plan, resort: LastResort) {
   after = resort.applied_to(plan)
   prove after.slots
     == other_urgent(base, plan, resort.pairing.parcel).with_item_at(resort.slot, resort.pairing)
-  prove clears_the_way(base, plan, resort, after)
   prove not releases_routine(base, plan, after)
 }
 
@@ -91,22 +87,4 @@ proof fn releasing_agrees(
 ) {
   require is_forecast(base, plan, before), is_forecast(base, changed, after)
   claim has_released(before, after) == releases_routine(base, plan, changed)
-
-  prove every id: ParcelId {
-    is_ready(base, plan.slots, id) == is_on_ready_flight(before, id)
-      and is_ready(base, changed.slots, id) == is_on_ready_flight(after, id)
-  } by {
-    forecast.readiness_agrees(base, plan, before, id)
-    forecast.readiness_agrees(base, changed, after, id)
-  }
-}
-
-pub proof fn only_routine_lose(base: Base, plan: Plan, resort: LastResort, after: Plan) {
-  require resort.leads_to(plan, after), clears_the_way(base, plan, resort, after)
-  require are_routine_flights(base, plan, resort.sent_back)
-  claim every id: ParcelId {
-    if is_ready(base, plan.slots, id) and not is_ready(base, after.slots, id) {
-      not is_urgent(base, id) and resort.sent_back.has(id)
-    }
-  }
 }

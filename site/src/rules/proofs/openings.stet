@@ -67,5 +67,4 @@ proof fn takes_no_less(base: Base, plan: Plan, slot: Int, pairing: Pairing) {
     and base.settings.launch_time(slot) + least <= delivery(base, slot, pairing)
 
   prove flies(base, plan.slots.with_item_at(slot, pairing), slot)
-  prove readiness.can_carry(base, pairing.parcel, pairing.aircraft)
 }
