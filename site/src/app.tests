@@ -4,6 +4,7 @@ import ./rules/day { Day }
 import ./rules/examples { base_with, pair, routine, urgent }
 import ./rules/plan { Plan, max_slots }
 import ./views/days { open_day }
+import ./rules/battery
 
 with test_tabs
 
@@ -72,6 +73,28 @@ test "the largest board can be worked on" {
   tab.click("More")
   tab.click("Empty every slot")
   expect tab.count(css(".outlook.stuck")) == 70
+}
+
+// The last two flights are urgent, and only the last battery is fit for either. It could take one
+// of them from any slot on any aircraft, and each of those ways grounds the other.
+fn contested_day() -> Day {
+  parcels =
+    List.filled_by(max_slots, i => if i < 58 { routine(5 + i * 37 % 40) } else { urgent(75) })
+  healths: List<battery.Health> = List.filled_by(30, i => if i < 29 { 70 - i } else { 100 })
+  var day = Day { base: base_with(parcels, healths, aircraft: 15), plan: Plan(max_slots) }
+  day.base.settings.slot_minutes = 1
+  for slot in 0..max_slots {
+    day.plan = day.plan.filling(slot, pair(slot, slot % 15, slot % 29))
+  }
+
+  day
+}
+
+test "on the largest board, two urgent parcels can compete for one battery" {
+  set_time_limit(300s)
+  tab = open_day(contested_day())
+  expect tab.texts(css(".swap ~ .clash"))
+    == List.filled(2, "The urgent parcel for Km 75 then couldn't go at all.")
 }
 
 test "clicking and typing at random breaks nothing" {
