@@ -6,12 +6,18 @@ A dispatch board for a medical drone base. It pairs each parcel with a launch sl
     stet prove          # proves the claims
     stet test           # runs the tests, some of them in Chromium
 
+**It only plans, so take care once flights have left.** There's one wind for the whole day, and no slot is marked as gone, so a change or a swap can touch any slot, and a last resort can send back a flight that's already in the air. If the wind is raised after a flight has left, that flight may turn held, and a later one on its battery turn ready, while the battery is really still cooling. Removing a delivered parcel frees its battery too. If the wind is lowered after a gale, *Start the next day* removes parcels that never flew. For an order that comes in late, set its "Packed at" time.
+
+## Open question
+
+**Should a card name an urgent parcel that could only have gone by a last resort of its own?** Here it doesn't, since a parcel's *soonest delivery* is the best that it could do with no other flight moved. So if a routine flight has the only battery fit for two held urgent parcels, each card offers that battery, and neither says that the other then couldn't go.
+
 ## Using it
 
 It opens on a sample morning in which two flights are held. Press **Swap** on each warning and then **Fill empty slots**, and all twelve parcels are ready.
 
 - Enter your own on the **Parcels**, **Batteries** and **Aircraft** tabs. The wind is at the top, and the reserve, cooling time, chargers and slots are behind the gear.
-- Click a slot to choose its parcel, aircraft and battery. Each choice shows how it would do before you save.
+- Click a slot to choose its parcel, aircraft and battery. Each choice shows how it would do before you save. If it would make another held or waiting urgent parcel's soonest delivery later or impossible, the dialog names that clinic, and you can still save.
 - Drag a flight's handle to another slot, or back to the waiting list. With the keys, that's Space, Left or Right, and Space again.
 - Play or scrub the timeline to see the batteries drain and recharge, and the range on the map shrink while the best one is away.
 - Changes are saved at once, and Undo takes them back until the page is reloaded. A form won't save over what another tab has changed since it was opened.
@@ -19,10 +25,16 @@ It opens on a sample morning in which two flights are held. Press **Swap** on ea
 
 ## The rules it keeps
 
-1. **A pairing is ready only if its estimated return charge is above the reserve.** Exactly the reserve isn't enough. It also needs a packed parcel, a battery in service, and an aircraft that's in service, free, and within its load and wind limits. Any other flight is *held*. It stays on the ground, so it ties up nothing.
+1. **A pairing is ready only if its estimated return charge is above the reserve.** The reserve is a share of what the battery holds at that launch, so a worn one keeps fewer Wh. Exactly the reserve isn't enough. It also needs a packed parcel, a battery in service, and an aircraft that's in service, free, and within its load and wind limits. Any other flight is *held*. It stays on the ground, so it ties up nothing.
 2. **No battery flies again before it has cooled and charged.** Batteries always launch full. A battery or aircraft that would still be busy at the next day's first launch starts that day out of service, until you put it back.
-3. **A suggested swap never delays an urgent parcel for a routine one.** No swap makes an urgent flight later, or takes what a held or waiting urgent parcel needs by itself. One that gives a routine parcel a new flight also can't take what they need between them. One that's for a routine parcel can't spoil the swaps that are offered for them either, and nor can a routine parcel that *Fill empty slots* adds. The dispatcher can still move anything by hand.
-4. **It warns when a shorter trip takes the only battery fit for a later, longer one,** which means that no other battery is both full and strong enough at that launch. A parcel with no slot is judged at the next empty slot where it's packed and has an aircraft.
+3. **A suggested swap never delays an urgent parcel for a routine one.** An *ordinary swap* makes no urgent flight later, and takes nothing that a held or waiting urgent parcel needs by itself. One that gives a routine parcel a new flight also can't take what they need between them, which is their places in the line-up. One that's for a routine parcel can't spoil their ordinary swaps either, singly or from the top card down, and nor can a routine parcel that *Fill empty slots* adds. Urgent parcels' swaps may compete with each other. The dispatcher can still move anything by hand.
+4. **It warns when a shorter trip takes the only battery fit for a later, longer one,** which means that no other battery is both full and strong enough at that launch. One that's full at that minute is fit, even if a later flight has booked it. A parcel with no slot is judged at the next empty slot where it's packed and has an aircraft.
+5. **A held urgent parcel with no ordinary swap is offered a *last resort*, if it could fly.** That's any aircraft, battery and slot that would make it ready with no routine flight on the board, without changing another urgent flight or holding one that's ready. One that works with the routine flights left in place counts too.
+   - It leaves and arrives no later than planned if it can, and otherwise arrives as soon as it can.
+   - Routine flights that are in the way, or would turn held, go back to waiting. None goes back that could have stayed, and the rest don't move. That can release a held routine flight, which goes back too if it would hold a ready one, or if urgent parcels would do worse than before and better without it.
+   - It may take what another held or waiting urgent parcel needs. The best way is one that doesn't, then one that sends nothing back, then one that changes least of the parcel's slot, aircraft and battery, and then the first to arrive.
+   - The card lists every step, gives the new arrival if it's later, and names each urgent parcel whose soonest delivery would be later or impossible. One Undo takes it all back.
+6. **Fill empty slots gives each urgent parcel the opening that arrives first,** and on a tie the earlier slot. They choose before the routine ones, the farthest first, and "Could arrive by" is what one would get if it chose now. The *line-up* places them in the same way, and then the held urgent ones, each of which keeps its slot if it can arrive on time from there. No other order is protected.
 
 ## The estimates
 
@@ -32,7 +44,7 @@ These figures and the sample's are made up. Don't fly a real aircraft by them.
 
 ## What's proved, and what's only tested
 
-These are proved for every base and plan, of calls that don't panic. The claims are in site/src/rules, in terms that readiness.stet, safety.stet, harm.stet and short_trips.stet define. They all take the trip estimates as given.
+These are proved for every base and plan, of calls that don't panic. The claims are in site/src/rules, in terms that readiness.stet, safety.stet, harm.stet, ways.stet and short_trips.stet define. They all take the trip estimates as given.
 
 **Ready flights**
 
@@ -41,19 +53,30 @@ These are proved for every base and plan, of calls that don't panic. The claims 
 - No parcel is in two slots.
 - When the next day starts, no battery or aircraft that's in service is still tied up by a ready flight of the day before.
 
-**Suggested swaps.** Each swap is checked on every call. The proof is that the checks mean this, and that no swap gets past them.
+**Ordinary swaps.** Each swap is checked on every call. The proof is that the checks mean this, and that no swap gets past them.
 
 - Every urgent parcel that had a slot still has one, and neither leaves nor arrives later. Every parcel that was ready still is.
 - A held parcel's swap makes it ready, and a waiting parcel's lets it be delivered sooner than it could have been. Each step changes something.
 - An urgent parcel that's still waiting or held could be delivered as soon as before. That counts every aircraft and battery, in its own slot or any empty one, that would hold no other flight.
-- After a routine parcel's swap, the swap that was offered for an urgent one still delays no urgent parcel and holds no ready one, and by those rules it ends no worse than it would have alone. The same goes for all of the urgent swaps, taken in turn.
-- A swap that's for a routine parcel, or that moves, refits or releases a routine flight which then flies, makes no waiting or held urgent one arrive later in the *line-up*, where they all take an opening in turn.
-- If the dispatcher takes a routine parcel's swap, and then the top urgent swap until there's none, and the rest line up, no waiting or held urgent parcel arrives later than it would have without the first.
+- After a routine parcel's swap, the ordinary swap that was offered for an urgent one still delays no urgent parcel and holds no ready one, and by those rules it ends no worse than it would have alone. The same goes for all of the urgent swaps, taken in turn.
+- A swap that's for a routine parcel, or that moves, refits or releases a routine flight which then flies, makes no waiting or held urgent one arrive later in the line-up.
+- If the dispatcher takes a routine parcel's swap, and then the top ordinary urgent swap until there's none, and the rest line up, no waiting or held urgent parcel arrives later than it would have without the first.
+
+**Last resorts.** What one does to the other flights is checked on every call, in the same way.
+
+- One is offered only for a held urgent parcel for which no ordinary swap was found. Such a parcel always gets one, if some way would work with no routine flight on the board.
+- It makes the parcel ready. It's late only if all of those ways are, and then none of them arrives sooner.
+- Only routine flights go back to waiting. Every other flight keeps its slot, aircraft and battery, and is still ready if it was.
+- If it releases a held routine flight, then the waiting and held urgent parcels do as well as before, or as well as without that flight, both by themselves and in the line-up.
+- Keeping any one of the flights that go back would break one of these promises.
+
+**What a choice costs urgent parcels.** The list that a last resort's card and a slot's dialog are given has just the other urgent parcels that are waiting or held, before and after, and whose soonest delivery gets worse. Its times are right.
 
 **Fill empty slots**
 
 - It leaves every flight in its slot, with its aircraft and battery, and ready or held as it was. Every flight that it adds is ready.
 - Urgent parcels are placed before any routine one, and are passed over only if no empty slot, aircraft and battery would do.
+- The opening that's found for an urgent parcel arrives first of all that there are, and on a tie leaves first.
 - The routine parcels that it then adds, taken together, do no more harm to an urgent one than a swap may. That's checked on every call too.
 
 **The short-trip warning.** The clashes that are found are exactly those of rule 4: each is true, and none is missed.
@@ -63,25 +86,19 @@ The rest is only tested:
 - the trip estimates, which are compared with trigonometry
 - the reasons that are given for a hold, and the return charge that's shown
 - making the line-up, and that taking the urgent swaps in turn follows the cards and comes to an end
-- that a swap is found at all, which one is chosen, that it drops no held routine parcel from the board, and that a waiting parcel's swap eases its clash. The search tries some changes to one or two flights, so it can miss a fix.
-- that filling places routine parcels, and which slot, aircraft and battery it gives any parcel
+- that an ordinary swap is found at all, which one is chosen, that it drops no held routine parcel from the board, and that a waiting parcel's swap eases its clash
+- which last resort is chosen among those that are as prompt, which is compared with trying every way
+- that filling gives the urgent parcels those openings in turn, that it places routine parcels, and which slot, aircraft and battery it gives those
 - that the next day leaves in service what isn't busy
 - all that the page shows and does, including its warning cards, saving, Undo and two open tabs
 
-## Open questions
+## Limits
 
-The brief doesn't settle these, so each is a decision that the owner may want to change.
-
-- **Should the board track real flights?** Settle this before it's used once flights have left. It only plans: there's one wind for the whole day, and no slot is marked as gone, so a change or a suggestion can touch any slot. If the wind is raised after a flight has left, that flight may turn held, and a later one on its battery turn ready, while the battery is really still cooling. Removing a delivered parcel frees its battery too. If the wind is lowered after a gale, *Start the next day* removes parcels that never flew. The alternative is a "Launched" mark that fixes a flight and its figures. For an order that comes in late, set its "Packed at" time. Wear isn't carried to the next day, when the dispatcher enters each battery's health.
-- **May a held urgent parcel be offered a later slot or a slower aircraft?** Here, never, though it can't leave as it is. So one that's packed late gets no swap, where a routine one would, and stays held until it's moved by hand.
-- **May one urgent parcel's swap cost another?** Here, yes, when several compete. With three urgent parcels and two fit batteries, the swap for the third leaves the second two hours later. It can also spoil another urgent parcel's swap, even by where it moves a routine flight. Refusing these would leave more urgent parcels with no swap.
-- **What do several urgent parcels need between them?** Here, their swaps from the top card down, and their places in one line-up. Waiting ones choose first, the farthest first, and then held ones, which keep their slots if they can. Other orders aren't protected.
-- **Should a slot's dialog look after urgent parcels?** It warns of held flights and short trips only. So it can start a routine parcel on the one battery that a waiting urgent one needs, with no warning if that trip is no longer.
-- **Is a battery fit if another flight has booked it?** Here, yes, so long as it's full at that minute. So there's no warning when a short trip takes one of two strong batteries, and the other is about to leave. If short trips take both, each is called the only one. A waiting parcel is warned of even if it could leave before the short trip.
-- **Should the searches try every pairing?** In each slot, filling tries one and a swap tries two, to save time. So a parcel can be left waiting, or with no swap, when another pairing would do no harm.
-- **Should an urgent parcel leave first, or arrive first?** Filling gives it the first slot that works, and the fastest aircraft there, even if a later slot has a faster one that would overtake it.
-- **What's the reserve a share of?** Here, of what that battery holds at its launch. So a worn battery keeps fewer Wh in reserve: in the sample, B6 keeps 115 Wh and B1 keeps 235.
-- **Are chargers scarce?** Here, every battery has one. After its first swap, the sample uses three at once, and with fewer its batteries would be called full too soon.
+- Every battery is taken to have a charger. After its first swap, the sample uses three at once, and with fewer its batteries would be called full too soon.
+- The search for an ordinary swap tries some changes to one or two flights, and filling tries one pairing in each slot for a routine parcel. So a routine parcel can be left waiting, or with no swap, when another pairing would do no harm. An urgent one can get a last resort where a harmless swap was missed.
+- One urgent parcel's ordinary swap can cost others between them, and its card doesn't say so. With three urgent parcels and two fit batteries, the swap for the third can leave the second two hours later.
+- There's no warning when a short trip takes one of two strong batteries, and the other is about to leave. If short trips take both, each is called the only one. A waiting parcel is warned of even if it could leave before the short trip.
+- Wear isn't carried to the next day, when the dispatcher enters each battery's health.
 
 A board has up to 60 slots. Wind goes up to 60 km/h, and aircraft fly at 70 km/h or more. With 60 slots, 70 parcels, 15 aircraft and 30 batteries, and many flights held, a change takes seconds, and showing every warning takes far longer. A browser that's killed can lose the last minute's changes.
 
