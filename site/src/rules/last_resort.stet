@@ -220,15 +220,16 @@ fn make_room(base: Base, plan: Plan, flights: [Flight], way: Flight) -> LastReso
 }
 
 fn keep_what_can_stay(base: Base, plan: Plan, flights: [Flight], room: LastResort) -> LastResort {
-  proved require is_forecast(base, plan, flights), is_sound(base, plan, room)
+  spec applies = is_forecast(base, plan, flights) and is_sound(base, plan, room)
   claim result.slot == room.slot and result.pairing == room.pairing
-  claim is_sound(base, plan, result) and sends_back_no_more(base, plan, result)
+  claim if applies {
+    is_sound(base, plan, result) and sends_back_no_more(base, plan, result)
+  }
 
   var resort = copy room
   loop {
-    invariant resort.slot == room.slot
-      and resort.pairing == room.pairing
-      and is_sound(base, plan, resort)
+    invariant resort.slot == room.slot and resort.pairing == room.pairing
+    invariant if applies { is_sound(base, plan, resort) }
 
     spare = resort.sent_back.first_where(id => works(base, plan, flights, resort.keeping(id)))
     resort = resort.keeping(spare else return resort)
