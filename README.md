@@ -6,11 +6,9 @@ A dispatch board for a medical drone base. It pairs each parcel with a launch sl
     stet prove          # proves the claims
     stet test           # runs the tests, some of them in Chromium
 
-**It only plans, so take care once flights have left.** There's one wind for the whole day, and no slot is marked as gone, so a change or a swap can touch any slot, and a last resort can send back a flight that's already in the air. If the wind is raised after a flight has left, that flight may turn held, and a later one on its battery turn ready, while the battery is really still cooling. Removing a delivered parcel frees its battery too. If the wind is lowered after a gale, *Start the next day* removes parcels that never flew. For an order that comes in late, set its "Packed at" time.
-
 ## Open question
 
-**Should a card name an urgent parcel that could only have gone by a last resort of its own?** Here it doesn't, since a parcel's *soonest delivery* is the best that it could do with no other flight moved. So if a routine flight has the only battery fit for two held urgent parcels, each card offers that battery, and neither says that the other then couldn't go.
+**Should a routine flight go back to waiting, when a later slot would do for it?** Case 5 of the ticket "Run the day" says that, before any launch, Kaduha's card sends Gitwe back to waiting. With that case's 16 slots, the card moves Gitwe to 09:30, as it always has, since an ordinary swap comes before a last resort and the ticket keeps the old rules. Gitwe goes back only if there are 10 slots or fewer. The rest of the case holds either way.
 
 ## Using it
 
@@ -26,15 +24,27 @@ It opens on a sample morning in which two flights are held. Press **Swap** on ea
 ## The rules it keeps
 
 1. **A pairing is ready only if its estimated return charge is above the reserve.** The reserve is a share of what the battery holds at that launch, so a worn one keeps fewer Wh. Exactly the reserve isn't enough. It also needs a packed parcel, a battery in service, and an aircraft that's in service, free, and within its load and wind limits. Any other flight is *held*. It stays on the ground, so it ties up nothing.
-2. **No battery flies again before it has cooled and charged.** Batteries always launch full. A battery or aircraft that would still be busy at the next day's first launch starts that day out of service, until you put it back.
+2. **No battery flies again before it has cooled and charged.** Batteries always launch full. A battery or aircraft that a launched flight leaves busy at the next day's first launch starts that day out of service, until you put it back.
 3. **A suggested swap never delays an urgent parcel for a routine one.** An *ordinary swap* makes no urgent flight later, and takes nothing that a held or waiting urgent parcel needs by itself. One that gives a routine parcel a new flight also can't take what they need between them, which is their places in the line-up. One that's for a routine parcel can't spoil their ordinary swaps either, singly or from the top card down, and nor can a routine parcel that *Fill empty slots* adds. Urgent parcels' swaps may compete with each other. The dispatcher can still move anything by hand.
-4. **It warns when a shorter trip takes the only battery fit for a later, longer one,** which means that no other battery is both full and strong enough at that launch. One that's full at that minute is fit, even if a later flight has booked it. A parcel with no slot is judged at the next empty slot where it's packed and has an aircraft.
-5. **A held urgent parcel with no ordinary swap is offered a *last resort*, if it could fly.** That's any aircraft, battery and slot that would make it ready with no routine flight on the board, without changing another urgent flight or holding one that's ready. One that works with the routine flights left in place counts too.
-   - It leaves and arrives no later than planned if it can, and otherwise arrives as soon as it can.
+4. **It warns when a shorter trip takes the only battery fit for a later, longer one,** which means that no other battery is both full and strong enough at that launch. One that's full at that minute is fit, even if a later flight has booked it. A parcel with no slot is judged at the next empty slot where it's packed and has an aircraft. The warning stays once the short trip has left.
+5. **A held urgent parcel with no ordinary swap is offered a *last resort*, if it could fly.** That's any aircraft, battery and slot that would make it ready with no routine flight on the board, without changing another urgent flight or holding one that's ready. One that works with the routine flights left in place counts too. Launched flights stay put.
+   - A waiting urgent parcel gets a card and a last resort too, if that would deliver it sooner than any empty slot could, or none would work.
+   - A held parcel leaves and arrives no later than planned if it can. Otherwise the parcel arrives as soon as it can.
    - Routine flights that are in the way, or would turn held, go back to waiting. None goes back that could have stayed, and the rest don't move. That can release a held routine flight, which goes back too if it would hold a ready one, or if urgent parcels would do worse than before and better without it.
    - It may take what another held or waiting urgent parcel needs. The best way is one that doesn't, then one that sends nothing back, then one that changes least of the parcel's slot, aircraft and battery, and then the first to arrive.
    - The card lists every step, gives the new arrival if it's later, and names each urgent parcel whose soonest delivery would be later or impossible. One Undo takes it all back.
 6. **Fill empty slots gives each urgent parcel the opening that arrives first,** and on a tie the earlier slot. They choose before the routine ones, the farthest first, and "Could arrive by" is what one would get if it chose now. The *line-up* places them in the same way, and then the held urgent ones, each of which keeps its slot if it can arrive on time from there. No other order is protected.
+7. **Nothing is put in a past slot,** which is one before *Now*. No swap, warning or estimate counts on one, and a flight that's still there is held, as having missed its slot.
+   - Now is the first launch until it's moved. It can be set to any time that isn't before a recorded launch or landing, and recording a later one advances it.
+   - A typed Now or landing time means the one nearest to Now, and the later on a tie.
+   - Before Now passes ready flights, the board names them and asks.
+8. **A launched flight keeps the slot, pairing, times and energy that it left with.** Only a ready flight can be launched, at its slot's time, and not while its aircraft or battery has a flight with no recorded landing.
+   - Its parcel, aircraft, battery and slot can't be removed, and the slots' times can't change.
+   - Once Now is after its estimated landing, it's *overdue*, and is taken to land at Now.
+   - A landing is after the launch. The energy used is the missing share of what the battery held at launch, rounded up, and the flight is flagged if the charge left is at or below the reserve.
+   - Turnaround, cooling, charging and wear follow the real figures. They happen at the base, so they go by its settings as they are now.
+   - A launch or a landing can be taken back until its aircraft or battery has launched again. Now stays put, so the flight may then be overdue, or have missed its slot.
+9. **Start the next day removes only the parcels that were launched,** and starts Now afresh. It's refused while a flight is in the air, and so is loading the sample.
 
 ## The estimates
 
@@ -97,6 +107,7 @@ The rest is only tested:
 - Every battery is taken to have a charger. After its first swap, the sample uses three at once, and with fewer its batteries would be called full too soon.
 - The search for an ordinary swap tries some changes to one or two flights, and filling tries one pairing in each slot for a routine parcel. So a routine parcel can be left waiting, or with no swap, when another pairing would do no harm. An urgent one can get a last resort where a harmless swap was missed.
 - One urgent parcel's ordinary swap can cost others between them, and its card doesn't say so. With three urgent parcels and two fit batteries, the swap for the third can leave the second two hours later.
+- A parcel's *soonest delivery* is the best that it could do with no other flight moved, so a card doesn't name an urgent parcel that could only have gone by a last resort of its own. If a routine flight has the only battery fit for two urgent parcels, each card offers that battery, and neither says that the other then couldn't go.
 - There's no warning when a short trip takes one of two strong batteries, and the other is about to leave. If short trips take both, each is called the only one. A waiting parcel is warned of even if it could leave before the short trip.
 - Wear isn't carried to the next day, when the dispatcher enters each battery's health.
 
