@@ -8,6 +8,7 @@ import ./board
 import ./views/attention { Attention }
 import ./views/batteries { Batteries }
 import ./views/fleet { Fleet }
+import ./views/now_control { NowControl }
 import ./views/pairing { PairingDialog }
 import ./views/parcel_form { ParcelDialog }
 import ./views/parcels { Parcels }
@@ -65,6 +66,7 @@ view Page() {
         </p>
       }
       <div class="overview">
+        <NowControl/>
         <Summary/>
         if board.is_sample {
           <small>"This is a sample morning, with made-up figures."</small>

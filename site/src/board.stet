@@ -1,12 +1,14 @@
 // The day that's on the board, and what follows from it.
 import storage
 import extra/undo
+import widgets/toasts
 import ./rules/autofill
 import ./rules/clashes
-import ./rules/day { Day }
+import ./rules/day { Day, Refusal }
 import ./rules/forecast { forecast }
 import ./rules/sample
 import ./rules/wind { Wind }
+import ./words
 
 var history = undo.History<Day>.new(max_steps: 100)
 var was_wind_last = false
@@ -26,12 +28,14 @@ pub live battery_clashes = clashes.clashes(@base, @plan, @flights)
 pub live can_undo = @history.can_undo()
 pub live can_redo = @history.can_redo()
 
-// Each change is saved at once, and is one step for Undo.
-pub fn change(make_change: fn(edit Day)) {
+// Each change is saved at once, and is one step for Undo. If it's refused, a toast says why.
+pub fn change(make_change: fn(edit Day) fails Refusal) {
   var day = copy @saved.value
-  @history.change(edit day, make_change)
+  @history.change(edit day, make_change) catch refused { return refuse(refused) }
   save(day)
 }
+
+pub fn refuse(refused: Refusal) { toasts.show(words.refusal(@base, refused), kind: :warning) }
 
 // The slider sends every speed that it passes, so a run of changes to the wind is one step.
 pub fn set_wind(wind: Wind) {

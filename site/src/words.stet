@@ -2,6 +2,7 @@
 import ./rules/base { Base }
 import ./rules/clashes { Clash }
 import ./rules/clock
+import ./rules/day { Refusal }
 import ./rules/forecast { Flight, Hold, flight_of }
 import ./rules/last_resort { LastResort }
 import ./rules/offers { Offer }
@@ -36,6 +37,7 @@ fn hold_reason(base: Base, flight: Flight, hold: Hold) -> Text {
   aircraft = base.aircraft[flight.pairing.aircraft]
   battery = base.batteries[flight.pairing.battery].name
   match hold {
+    :missed_slot => "It has missed its slot."
     :below_reserve if flight.energy > flight.capacity =>
       "The trip takes {flight.energy} Wh, and {battery} holds only {flight.capacity} Wh."
     :below_reserve => "{battery} would return with {return_charge(flight)}, and has to stay above {base.settings.reserve}%."
@@ -51,12 +53,20 @@ fn hold_reason(base: Base, flight: Flight, hold: Hold) -> Text {
 
 pub fn brief_hold(hold: Hold) -> Text {
   match hold {
+    :missed_slot => "Missed its slot"
     :below_reserve => "Too weak"
     :battery_busy(until) | :aircraft_busy(until) => "Busy until {clock.text(until)}"
     :not_packed(until) => "Packed at {clock.text(until)}"
     :too_heavy => "Too heavy for it"
     :too_windy => "Too windy for it"
     :battery_out_of_service | :aircraft_out_of_service => "Out of service"
+  }
+}
+
+pub fn refusal(base: Base, refused: Refusal) -> Text {
+  match refused {
+    :closed_slot(slot) =>
+      "The {clock.text(base.settings.launch_time(slot))} slot is past, so nothing can be put there."
   }
 }
 

@@ -47,7 +47,16 @@ pub data Base is Json {
   parcels: Map<ParcelId, Parcel> = Map(),
   aircraft: Map<AircraftId, Aircraft> = Map(),
   batteries: Map<BatteryId, Battery> = Map(),
+  // This is none until Now is moved from the first launch.
+  moved_now: Int? = none,
 }
+
+pub fn Base.now(self) -> Int { @moved_now else @settings.first_launch }
+
+pub fn Base.is_past(self, slot: Int) -> Bool { @settings.launch_time(slot) < @now() }
+
+// A flight could still leave in this slot.
+pub fn Base.is_open(self, slot: Int) -> Bool { not @is_past(slot) }
 
 pub fn Base.trip(self, parcel: Parcel, aircraft: Aircraft) -> Trip {
   aircraft.trip(parcel.weight, parcel.distance, parcel.bearing, @wind)

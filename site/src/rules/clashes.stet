@@ -147,7 +147,7 @@ fn need_after(base: Base, plan: Plan, flights: [Flight], short: Flight, id: Parc
   }
 
   if flight_of(flights, id) is some(long) {
-    if long.slot < short.slot { return none }
+    if long.slot < short.slot or not base.is_open(long.slot) { return none }
     return Need { energy: long.energy, slot: long.slot }
   }
 
@@ -161,7 +161,7 @@ fn need_after(base: Base, plan: Plan, flights: [Flight], short: Flight, id: Parc
     at = base.settings.launch_time(slot)
     prove at == launch(base, slot)
     if at >= short.recharged_at { break }
-    if plan.slots[slot] is not none or at < packed_at { continue }
+    if plan.slots[slot] is not none or not base.is_open(slot) or at < packed_at { continue }
     if least_energy_in(base, flights, id, slot) is some(energy) { return Need { energy, slot } }
   }
 

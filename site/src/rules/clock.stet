@@ -6,9 +6,21 @@ const minutes_in_day = 24 * 60
 pub type MinuteOfDay = Int where 0 <= it < minutes_in_day
 
 // A battery from an evening flight may still be charging after midnight, which reads "00:20 +1".
+// Now can be set back to the evening before, which reads "23:40 -1".
 pub fn text(minute: Int) -> Text {
-  face = "{(minute / 60 % 24).zero_pad(2)}:{(minute % 60).zero_pad(2)}"
-  if minute < minutes_in_day { face } else { "{face} +{minute / minutes_in_day}" }
+  (days, of_day) = (minute.floor_div(minutes_in_day), time_of_day(minute))
+  face = "{(of_day / 60).zero_pad(2)}:{(of_day % 60).zero_pad(2)}"
+  if days == 0 { face } else if days > 0 { "{face} +{days}" } else { "{face} {days}" }
+}
+
+pub fn time_of_day(minute: Int) -> MinuteOfDay { minute.floor_mod(minutes_in_day) }
+
+// The minute that's meant by a typed time. On a tie, it's the later one.
+pub fn nearest(now: Int, typed: MinuteOfDay) -> Int {
+  claim result.floor_mod(24 * 60) == typed and now - 12 * 60 < result <= now + 12 * 60
+
+  ahead = time_of_day(typed - now)
+  if ahead <= minutes_in_day / 2 { now + ahead } else { now + ahead - minutes_in_day }
 }
 
 pub fn a_day_after(minute: MinuteOfDay) -> Int { minute + minutes_in_day }
@@ -22,6 +34,9 @@ pub fn to_time(minute: MinuteOfDay) -> time.TimeOfDay {
 expect text(0) == "00:00"
 expect text(7 * 60 + 5) == "07:05"
 expect text(24 * 60) == "00:00 +1"
+expect text(-20) == "23:40 -1"
+expect [nearest(420, 410), nearest(420, 1140), nearest(420, 1141)] == [410, 1140, -299]
+expect nearest(23 * 60 + 30, 35) == 24 * 60 + 35
 
 test "a time comes back from its field as it went in" (minute: MinuteOfDay) {
   expect from_time(to_time(minute)) == minute

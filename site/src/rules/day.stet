@@ -18,6 +18,26 @@ pub fn has_parts(base: Base, pairing: Pairing) -> Bool {
     and base.batteries.has(pairing.battery)
 }
 
+// Why a change to the day isn't made.
+pub type Refusal = closed_slot(slot: Int)
+
+pub fn Day.set_now(edit self, minute: Int) {
+  if minute != @base.now() { @base.moved_now = minute }
+}
+
+pub fn Day.fill_slot(edit self, slot: Int, pairing: Pairing) {
+  if not @base.is_open(slot) { fail Refusal.closed_slot(slot) }
+  @plan = @plan.filling(slot, pairing)
+}
+
+// A flight that's in the other slot trades places with it.
+pub fn Day.move_flight(edit self, from: Int, to: Int) {
+  if from == to { return }
+  if not @base.is_open(to) { fail Refusal.closed_slot(to) }
+  if @plan.slots[to] is not none and not @base.is_open(from) { fail Refusal.closed_slot(from) }
+  @plan = @plan.exchanging(from, to)
+}
+
 fn next_id(used: [Int]) -> Int { (used.max() else 0) + 1 }
 
 // With no id, each of these three adds a new one.
@@ -100,6 +120,7 @@ pub fn Day.start_next(edit self) {
   flights = forecast(@base, @plan)
   late = stragglers(@base, @plan)
   @empty_slots()
+  @base.moved_now = none
   @base.parcels.retain((id, _) => not is_on_ready_flight(flights, id))
   for _, edit parcel in @base.parcels { parcel.packed_at = none }
   for _, edit battery in @base.batteries { battery.opening_charge = 100 }

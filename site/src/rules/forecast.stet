@@ -14,6 +14,7 @@ import ./safety {
 part proofs/forecast
 
 pub type Hold =
+  | missed_slot
   | below_reserve
   | battery_busy(until: Int)
   | aircraft_busy(until: Int)
@@ -23,10 +24,11 @@ pub type Hold =
   | battery_out_of_service
   | aircraft_out_of_service
 
-pub type Cause = parcel | aircraft | battery
+pub type Cause = slot | parcel | aircraft | battery
 
 pub fn Hold.cause(self) -> Cause {
   match self {
+    :missed_slot => :slot
     :not_packed(_) => :parcel
     :aircraft_busy(_) | :too_heavy | :too_windy | :aircraft_out_of_service => :aircraft
     :below_reserve | :battery_busy(_) | :battery_out_of_service => :battery
@@ -139,8 +141,14 @@ pub fn assess(base: Base, flights: [Flight], slot: Int, pairing: Pairing) -> Fli
 
   var holds = List<Hold>()
   if not settings.keeps_reserve(outlook.capacity, trip.energy) { holds.push(:below_reserve) }
-  if launches_at < outlook.ready_at { holds.push(:battery_busy(outlook.ready_at)) }
-  if launches_at < turned_at { holds.push(:aircraft_busy(turned_at)) }
+  if base.is_past(slot) {
+    // It no longer matters what was busy then.
+    holds.insert(0, :missed_slot)
+  } else {
+    if launches_at < outlook.ready_at { holds.push(:battery_busy(outlook.ready_at)) }
+    if launches_at < turned_at { holds.push(:aircraft_busy(turned_at)) }
+  }
+
   if launches_at < packed_at { holds.push(:not_packed(packed_at)) }
   if parcel.weight > aircraft.max_load { holds.push(:too_heavy) }
   if base.wind.speed > aircraft.max_wind { holds.push(:too_windy) }

@@ -20,13 +20,23 @@ pub spec fn could_fly(base: Base, slots: [Pairing?], slot: Int, pairing: Pairing
 
   capacity = capacity_at(base, slots, slot, pairing.battery)
 
-  is_packed(base, slot, pairing.parcel)
+  is_open(base, slot)
+    and is_packed(base, slot, pairing.parcel)
     and can_carry(base, pairing.parcel, pairing.aircraft)
     and is_free(base, slots, slot, pairing.aircraft)
     and is_in_service(base, pairing.battery)
     and is_full(base, slots, slot, pairing.battery)
     and is_above_reserve(base, capacity, energy_of(base, pairing))
 }
+
+// The slot isn't past.
+pub spec fn is_open(base: Base, slot: Int) -> Bool {
+  opaque
+
+  launch(base, slot) >= now_of(base)
+}
+
+pub spec fn now_of(base: Base) -> Int { base.moved_now else base.settings.first_launch }
 
 pub spec fn is_waiting(slots: [Pairing?], parcel: ParcelId) -> Bool {
   every filled in slots { filled?.parcel != parcel }

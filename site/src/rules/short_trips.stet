@@ -7,7 +7,7 @@ import ./parcel { ParcelId }
 import ./plan { Plan }
 import ./readiness {
   can_carry, capacity_at, energy_of, flies, is_above_reserve, is_free, is_full, is_in_service,
-  is_packed, is_waiting, launch, recharged, trip_of,
+  is_open, is_packed, is_waiting, launch, recharged, trip_of,
 }
 
 pub spec fn is_clash(base: Base, plan: Plan, clash: Clash) -> Bool {
@@ -53,7 +53,7 @@ pub spec fn would_need(
 ) -> Bool {
   opaque
 
-  if not 0 <= after < slot < plan.slots.size { return false }
+  if not 0 <= after < slot < plan.slots.size or not is_open(base, slot) { return false }
   if plan.slots[slot] is some(long) {
     return long.parcel == parcel and energy == energy_of(base, long)
   }
@@ -68,6 +68,7 @@ pub spec fn would_need(
 pub spec fn could_leave(base: Base, plan: Plan, parcel: ParcelId, slot: Int) -> Bool {
   0 <= slot < plan.slots.size
     and plan.slots[slot] is none
+    and is_open(base, slot)
     and is_packed(base, slot, parcel)
     and any id: AircraftId { could_take(base, plan, parcel, slot, id) }
 }

@@ -167,3 +167,10 @@ test "a swap has no step for a flight that it leaves as it is" {
   expect suggest(base, plan, ParcelId(2))?.changes
     == [swaps.Change { slot: 1, pairing: pair(0, 0, 0) }]
 }
+
+test "a flight that has missed its slot doesn't trade it with another held one" {
+  // The last parcel is out of range, so it's held wherever it is.
+  var base = base_with([routine(20), routine(90)], [100])
+  base.moved_now = 425
+  expect helped(base, Plan(2).filling(0, pair(0, 0, 0)).filling(1, pair(1, 1, 0)), 0) is none
+}

@@ -53,7 +53,9 @@ pub fn worth_trying(base: Base, plan: Plan, clashes: [Clash], parcel: ParcelId) 
     }
   }
 
-  swaps.map(swap => Swap { changes: swap.changes.filter(it => plan.slots[it.slot] != it.pairing) })
+  swaps
+    .filter(swap => swap.changes.all(it => base.is_open(it.slot)))
+    .map(swap => Swap { changes: swap.changes.filter(it => plan.slots[it.slot] != it.pairing) })
 }
 
 fn blocks(base: Base, earlier: Flight, held: Flight) -> Bool {

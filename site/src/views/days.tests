@@ -53,3 +53,16 @@ pub fn launches(tab: BrowserTab) -> List<Text> {
     tab.texts(css(".slot:nth-child({slot + 1}) :is({parts})")).join(" ")
   })
 }
+
+// The cases of the ticket "Run the day" have 16 slots, and two aircraft.
+pub fn full_day(parcels: [Parcel], flights: [(Int, Pairing)], batteries: Int = 1) -> Day {
+  Day { ..day_with(parcels, [], 2, batteries), plan: examples.plan_with(flights) }
+}
+
+pub fn now(tab: BrowserTab) -> Text { tab.texts(css(".present .time"))[0] }
+
+pub fn set_now(tab: BrowserTab, time: Str) {
+  tab.click("Set Now")
+  tab.type("The time now", time)
+  tab.click("Save")
+}

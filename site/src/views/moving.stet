@@ -21,7 +21,9 @@ fn move(moved: sortable.Move<ParcelId>) {
   if slot == @waiting_list {
     board.change(day => day.take_off_board(moved.id))
   } else if board.plan.slot_of(moved.id) is some(from) {
-    board.change(day => day.plan = day.plan.exchanging(from, slot))
+    board.change(day => day.move_flight(from, slot))
+  } else if not board.base.is_open(slot) {
+    board.refuse(:closed_slot(slot))
   } else {
     // A waiting parcel still needs its aircraft and its battery.
     pairing.open_with(slot, moved.id)

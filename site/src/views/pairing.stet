@@ -36,7 +36,7 @@ fn choose_parcel(slot: Int, parcel: ParcelId) {
 
 fn save(slot: Int, pairing: Pairing) {
   @open_slot = none
-  board.change(day => day.plan = day.plan.filling(slot, pairing))
+  board.change(day => day.fill_slot(slot, pairing))
 }
 
 fn take_off(parcel: ParcelId) {
@@ -50,7 +50,12 @@ pub view PairingDialog() {
     title = "The {clock.text(board.base.settings.launch_time(slot))} launch"
     <dialog.Dialog class="pairing" aria-label={title} on.close={@open_slot = none}>
       <h2>{title}</h2>
-      if @draft is some(pairing) and has_parts(board.base, pairing) {
+      if not board.base.is_open(slot) {
+        <p>{words.refusal(board.base, :closed_slot(slot))}</p>
+        <footer>
+          <EmptyButton slot={slot}/><button on.click={@open_slot = none}>"Close"</button>
+        </footer>
+      } else if @draft is some(pairing) and has_parts(board.base, pairing) {
         <PairingForm slot={slot} pairing={pairing}/>
       } else {
         <p>
@@ -74,17 +79,21 @@ view PairingForm(slot: Int, pairing: Pairing) {
     </div>
     <Verdict outcome={@outcome} costs={@costs}/>
     <footer>
-      if board.plan.slots[slot] is some(saved) {
-        <button type="button" class="ghost aside" on.click={take_off(saved.parcel)}>
-          "Empty the slot"
-        </button>
-      }
+      <EmptyButton slot={slot}/>
       <button type="button" on.click={@open_slot = none}>"Cancel"</button>
       <button class="primary">
         if @outcome.flight.is_ready() { "Save" } else { "Save as held" }
       </button>
     </footer>
   </form>
+}
+
+view EmptyButton(slot: Int) {
+  if board.plan.slots[slot] is some(saved) {
+    <button type="button" class="ghost aside" on.click={take_off(saved.parcel)}>
+      "Empty the slot"
+    </button>
+  }
 }
 
 view ParcelChoices(slot: Int, pairing: Pairing) {

@@ -13,7 +13,8 @@ ol { margin: 0; padding: 0; list-style: none }
   margin: 0;
   border-top: 1px solid var(--border);
 }
-.berth, .fill { grid-area: 1 / 2 }
+.berth, .fill, .past { grid-area: 1 / 2 }
+.past { padding-inline: 0.5rem; pointer-events: none }
 
 /* A slot keeps its height during a drag. Otherwise the slots would shift under the pointer. */
 .berth {

@@ -39,7 +39,9 @@ view Slot(slot: Size) {
     <sortable.Column class="berth" board={moving.sorter} index={slot} label="The {launch} slot">
       view row(id) { <Occupant id={id}/> }
     </sortable.Column>
-    if is_empty and moving.sorter.holding is none {
+    if is_empty and board.base.is_past(slot) {
+      <small class="past">"Past"</small>
+    } else if is_empty and moving.sorter.holding is none {
       <button class="plain fill" aria-label="Fill the {launch} slot" on.click={pairing.open(slot)}>
         <Icon name={icons.plus}/>"Fill"
       </button>

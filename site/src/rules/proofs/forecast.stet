@@ -38,7 +38,8 @@ pub spec fn could_fly_after(base: Base, flights: [Flight], slot: Int, pairing: P
   minute = launch(base, slot)
   capacity = capacity_after(base, flights, pairing.battery, minute)
 
-  readiness.is_packed(base, slot, pairing.parcel)
+  readiness.is_open(base, slot)
+    and readiness.is_packed(base, slot, pairing.parcel)
     and readiness.can_carry(base, pairing.parcel, pairing.aircraft)
     and is_free_after(base, flights, pairing.aircraft, minute)
     and readiness.is_in_service(base, pairing.battery)
