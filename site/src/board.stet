@@ -35,6 +35,13 @@ pub fn change(make_change: fn(edit Day) fails Refusal) {
   save(day)
 }
 
+// Why a change would be refused, if it would be.
+pub fn objection(make_change: fn(edit Day) fails Refusal) -> Text? {
+  var day = copy @saved.value
+  make_change(edit day) catch refused { return words.refusal(@base, refused) }
+  none
+}
+
 pub fn refuse(refused: Refusal) { toasts.show(words.refusal(@base, refused), kind: :warning) }
 
 // The slider sends every speed that it passes, so a run of changes to the wind is one step.

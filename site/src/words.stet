@@ -5,8 +5,10 @@ import ./rules/clock
 import ./rules/day { Refusal }
 import ./rules/forecast { Flight, Hold, flight_of }
 import ./rules/last_resort { LastResort }
+import ./rules/launches { Launch }
 import ./rules/offers { Offer }
 import ./rules/parcel { Parcel }
+import ./rules/plan { Pairing }
 import ./rules/setbacks { Setback }
 import ./rules/swaps { Change }
 
@@ -38,6 +40,7 @@ fn hold_reason(base: Base, flight: Flight, hold: Hold) -> Text {
   battery = base.batteries[flight.pairing.battery].name
   match hold {
     :missed_slot => "It has missed its slot."
+    :already_launched => "Its parcel or its slot has been launched already."
     :below_reserve if flight.energy > flight.capacity =>
       "The trip takes {flight.energy} Wh, and {battery} holds only {flight.capacity} Wh."
     :below_reserve => "{battery} would return with {return_charge(flight)}, and has to stay above {base.settings.reserve}%."
@@ -54,6 +57,7 @@ fn hold_reason(base: Base, flight: Flight, hold: Hold) -> Text {
 pub fn brief_hold(hold: Hold) -> Text {
   match hold {
     :missed_slot => "Missed its slot"
+    :already_launched => "Launched already"
     :below_reserve => "Too weak"
     :battery_busy(until) | :aircraft_busy(until) => "Busy until {clock.text(until)}"
     :not_packed(until) => "Packed at {clock.text(until)}"
@@ -65,9 +69,28 @@ pub fn brief_hold(hold: Hold) -> Text {
 
 pub fn refusal(base: Base, refused: Refusal) -> Text {
   match refused {
-    :closed_slot(slot) =>
-      "The {clock.text(base.settings.launch_time(slot))} slot is past, so nothing can be put there."
+    :closed_slot(slot) => {
+      state = if base.is_past(slot) { "is past" } else { "has been launched" }
+      "The {clock.text(base.settings.launch_time(slot))} slot {state}, so nothing can be put there."
+    }
+    :before_record(minute) =>
+      "Now can't be before {clock.text(minute)}, when a launch or a landing is recorded."
+    :not_ready => "That flight is no longer ready."
+    :not_landed(away) => "{flight_name(base, away)} hasn't landed, and has {hardware(base, away.pairing)}. Record its landing first."
+    :has_flown(launched) =>
+      "This can't be removed, since {flight_name(base, launched)} has been launched."
+    :slot_times_fixed => "The slots' times can't change once a flight has been launched."
+    :too_few_slots(needed) =>
+      "The flights on the board need {needed} slots. Move the last ones first."
   }
+}
+
+pub fn flight_name(base: Base, launched: Launch) -> Text {
+  "{base.parcels[launched.pairing.parcel].clinic} at {clock.text(launched.launches_at)}"
+}
+
+fn hardware(base: Base, pairing: Pairing) -> Text {
+  "{base.aircraft[pairing.aircraft].name} and {base.batteries[pairing.battery].name}"
 }
 
 pub fn clash(base: Base, short: Flight, found: Clash) -> Text {

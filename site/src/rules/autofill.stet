@@ -7,23 +7,23 @@ import ./line_up { line_up, lines_up_as_soon }
 import ./openings { arrives_first, best_opening, soonest_opening }
 import ./parcel { ParcelId }
 import ./plan { Pairing, Plan }
-import ./readiness { could_add, flies, is_urgent, is_waiting }
+import ./readiness { could_add, flies, has_left, is_urgent, is_waiting }
 import ./suggestions { UrgentNeeds, is_unspoiled, urgent_needs, yields_to_urgent }
 
 part proofs/autofill
 
-// The parcels that have no slot, in the order in which they get to choose one. Urgent ones are
-// first, and then the farthest, for which the fewest batteries are fit.
+// The parcels that have no slot and haven't left, in the order in which they get to choose one.
+// Urgent ones are first, and then the farthest, for which the fewest batteries are fit.
 pub fn waiting_parcels(base: Base, plan: Plan) -> List<ParcelId> {
-  claim every id in result { is_waiting(plan.slots, id) }
+  claim every id in result { is_waiting(plan.slots, id) and not has_left(base, id) }
   claim every id, _ in base.parcels {
-    if is_waiting(plan.slots, id) { result.has(id) }
+    if is_waiting(plan.slots, id) and not has_left(base, id) { result.has(id) }
   }
 
   claim has_no_repeats(result)
 
   base.parcels.keys()
-    .filter(id => plan.slot_of(id) is none)
+    .filter(id => plan.slot_of(id) is none and not base.has_launched(id))
     .sorted_by(id => (not base.parcels[id].is_urgent, -base.parcels[id].distance))
 }
 

@@ -1,8 +1,9 @@
-// Everything that the dispatcher enters, apart from what goes in which launch slot.
+// Everything that the dispatcher enters or records, apart from the plan for what hasn't left.
 import json { Json }
 import ./aircraft { Aircraft, AircraftId, Trip, Watts }
-import ./battery { Battery, BatteryId }
+import ./battery { Battery, BatteryId, wear }
 import ./clock { MinuteOfDay }
+import ./launches { Launch }
 import ./parcel { Parcel, ParcelId }
 import ./wind { Wind }
 
@@ -49,6 +50,7 @@ pub data Base is Json {
   batteries: Map<BatteryId, Battery> = Map(),
   // This is none until Now is moved from the first launch.
   moved_now: Int? = none,
+  launches: List<Launch> = [],
 }
 
 pub fn Base.now(self) -> Int { @moved_now else @settings.first_launch }
@@ -56,7 +58,27 @@ pub fn Base.now(self) -> Int { @moved_now else @settings.first_launch }
 pub fn Base.is_past(self, slot: Int) -> Bool { @settings.launch_time(slot) < @now() }
 
 // A flight could still leave in this slot.
-pub fn Base.is_open(self, slot: Int) -> Bool { not @is_past(slot) }
+pub fn Base.is_open(self, slot: Int) -> Bool { not @is_past(slot) and @launch_in(slot) is none }
+
+pub fn Base.launch_in(self, slot: Int) -> read Launch? {
+  @launches.first_where(it => it.slot == slot)
+}
+
+pub fn Base.has_launched(self, parcel: ParcelId) -> Bool {
+  @launches.any(it => it.pairing.parcel == parcel)
+}
+
+pub fn Base.recharged_at(self, launched: Launch) -> Int {
+  cooled_at = launched.lands_at(@now()) + @settings.cooling_minutes
+  cooled_at + @settings.charging_minutes(launched.energy_used())
+}
+
+// What a battery holds after its launched flights. That can be nothing, if its health is lowered
+// once it has flown.
+pub fn Base.capacity_left(self, id: BatteryId) -> Int {
+  worn = @launches.sum(it => if it.pairing.battery == id { wear(it.energy_used()) } else { 0 })
+  max(@batteries[id].capacity() - worn, 0)
+}
 
 pub fn Base.trip(self, parcel: Parcel, aircraft: Aircraft) -> Trip {
   aircraft.trip(parcel.weight, parcel.distance, parcel.bearing, @wind)

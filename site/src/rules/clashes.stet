@@ -31,7 +31,8 @@ pub fn clashes(base: Base, plan: Plan, flights: [Flight]) -> List<Clash> {
   }
 
   // A parcel that's on a ready flight has its battery already.
-  wanting = base.parcels.keys().filter(id => not is_on_ready_flight(flights, id))
+  wanting = base.parcels.keys()
+    .filter(id => not is_on_ready_flight(flights, id) and not base.has_launched(id))
   prove every clash: Clash {
     if applies and is_clash(base, plan, clash) {
       wanting.has(clash.long_parcel)

@@ -1,16 +1,31 @@
 // A base and its plan together, which is all that the page saves.
 import json { Json }
 import ./aircraft { Aircraft, AircraftId }
-import ./base { Base }
+import ./base { Base, Settings }
 import ./battery { Battery, BatteryId }
 import ./clock
-import ./forecast { forecast, is_on_ready_flight }
+import ./forecast { assess, flight_in, forecast, is_on_ready_flight }
+import ./launches { Launch }
 import ./parcel { Parcel, ParcelId }
-import ./plan { Pairing, Plan }
+import ./plan { Pairing, Plan, SlotCount }
 import ./safety { is_over_by }
 
 pub data Day is Json { base: Base, plan: Plan }
-  where plan.slots.all(filled => filled.map(pairing => has_parts(base, pairing)) else true)
+  where plan.slots.all(filled => filled.map(pairing => has_parts(base, pairing)) else true),
+    base.launches.all(launched => is_in_place(base, plan, launched))
+
+// A launched flight keeps its parts, and has its slot and its parcel to itself.
+fn is_in_place(base: Base, plan: Plan, launched: Launch) -> Bool {
+  (slot, parcel) = (launched.slot, launched.pairing.parcel)
+
+  has_parts(base, launched.pairing)
+    and slot < plan.slots.size
+    and plan.slots[slot] is none
+    and plan.slot_of(parcel) is none
+    and base.launches.count(it => it.slot == slot or it.pairing.parcel == parcel) == 1
+    and launched.launches_at == base.settings.launch_time(slot)
+    and launched.launches_at <= base.now()
+}
 
 pub fn has_parts(base: Base, pairing: Pairing) -> Bool {
   base.parcels.has(pairing.parcel)
@@ -19,10 +34,55 @@ pub fn has_parts(base: Base, pairing: Pairing) -> Bool {
 }
 
 // Why a change to the day isn't made.
-pub type Refusal = closed_slot(slot: Int)
+pub type Refusal =
+  | closed_slot(slot: Int)
+  | before_record(minute: Int)
+  | not_ready
+  | not_landed(Launch)
+  | has_flown(Launch)
+  | slot_times_fixed
+  | too_few_slots(needed: Int)
 
 pub fn Day.set_now(edit self, minute: Int) {
+  if @base.launches.map(it => it.launches_at).max() is some(latest) and minute < latest {
+    fail Refusal.before_record(latest)
+  }
+
   if minute != @base.now() { @base.moved_now = minute }
+}
+
+// The pairing is the one that the dispatcher saw in the slot, which another tab may have changed.
+pub fn Day.launch(edit self, slot: Int, pairing: Pairing) {
+  planned = flight_in(forecast(@base, @plan), slot) else fail Refusal.not_ready
+  if not planned.is_ready() or planned.pairing != pairing { fail Refusal.not_ready }
+  if @base.launches.first_where(it => it.shares_parts_with(pairing)) is some(away) {
+    fail Refusal.not_landed(away)
+  }
+
+  // The earlier flights that haven't left have now missed their slots, so they wear nothing.
+  flight = assess(@base, [], slot, pairing)
+  if flight.launches_at > @base.now() { @base.moved_now = flight.launches_at }
+  @plan = @plan.without(it => it.parcel == pairing.parcel)
+  @base.launches.push(Launch {
+    slot,
+    pairing,
+    capacity: flight.capacity,
+    energy: flight.energy,
+    launches_at: flight.launches_at,
+    delivers_at: flight.delivers_at,
+    due_at: flight.lands_at,
+  })
+}
+
+pub fn Day.change_settings(edit self, settings: Settings, slot_count: SlotCount) {
+  moves_slots = settings.first_launch != @base.settings.first_launch
+    or settings.slot_minutes != @base.settings.slot_minutes
+  if moves_slots and not @base.launches.is_empty() { fail Refusal.slot_times_fixed }
+  last_launched = @base.launches.map(it => Int(it.slot)).max() else 0
+  needed = max(last_launched, @plan.slots.find_last_where(filled => filled is not none) else 0) + 1
+  if slot_count < needed { fail Refusal.too_few_slots(needed) }
+  @plan = @plan.resized(slot_count) else panic("no filled slot is cut off")
+  @base.settings = settings
 }
 
 pub fn Day.fill_slot(edit self, slot: Int, pairing: Pairing) {
@@ -61,18 +121,27 @@ pub fn Day.take_off_board(edit self, id: ParcelId) {
 }
 
 pub fn Day.remove_parcel(edit self, id: ParcelId) {
+  refuse_if_flown(@base, pairing => pairing.parcel == id)
   @take_off_board(id)
   @base.parcels.retain((other, _) => other != id)
 }
 
 pub fn Day.remove_aircraft(edit self, id: AircraftId) {
+  refuse_if_flown(@base, pairing => pairing.aircraft == id)
   @plan = @plan.without(pairing => pairing.aircraft == id)
   @base.aircraft.retain((other, _) => other != id)
 }
 
 pub fn Day.remove_battery(edit self, id: BatteryId) {
+  refuse_if_flown(@base, pairing => pairing.battery == id)
   @plan = @plan.without(pairing => pairing.battery == id)
   @base.batteries.retain((other, _) => other != id)
+}
+
+fn refuse_if_flown(base: Base, matches: fn(Pairing) -> Bool) {
+  if base.launches.first_where(it => matches(it.pairing)) is some(launched) {
+    fail Refusal.has_flown(launched)
+  }
 }
 
 // What will still be flying, cooling, charging or turning around at the next day's first launch.

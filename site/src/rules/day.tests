@@ -1,4 +1,5 @@
 import ./examples { base_with, pair, plan_with, routine }
+import ./forecast { launched_flights }
 
 const two_flights = Day {
   base: base_with([routine(10), routine(20)], [100, 90]),
@@ -56,4 +57,73 @@ test "what's ready in the very minute that the next day starts stays in service"
   day.start_next()
   expect day.base.batteries[BatteryId(0)].is_in_service == (minutes_over == 0)
   expect day.base.aircraft[AircraftId(0)].is_in_service == (minutes_over == 0)
+}
+
+// The first flight is back at minute 480, and its battery is full at 531.
+fn launched_day() -> Day {
+  var day = Day {
+    base: base_with([routine(50), routine(10)], [100, 100]),
+    plan: plan_with([(0, pair(0, 0, 0)), (8, pair(1, 1, 0))]),
+  }
+
+  day.launch(0, pair(0, 0, 0))
+  day
+}
+
+test "a launched flight keeps its figures through any edit, and still ties up its battery" {
+  var day = launched_day()
+  day.base.wind.speed = 60
+  day.base.parcels[ParcelId(0)].distance = 5
+  day.base.aircraft[AircraftId(0)].is_in_service = false
+  day.base.batteries[BatteryId(0)].health = 50
+  day.empty_slots()
+  expect launched_flights(day.base) == launched_flights(launched_day().base)
+  expect assess(day.base, [], 7, pair(1, 1, 0)).holds.has(:battery_busy(531))
+  expect assess(day.base, [], 4, pair(1, 0, 1)).holds.has(:aircraft_busy(490))
+  expect assess(day.base, [], 8, pair(1, 1, 0)).capacity == 499
+}
+
+test "only a ready flight is launched, and not while its aircraft or its battery is away" {
+  var day = launched_day()
+  expect day.launch(8, pair(1, 1, 1)) fails Refusal.not_ready
+  expect day.launch(8, pair(1, 1, 0)) fails Refusal.not_landed(_)
+  day.fill_slot(8, pair(1, 0, 1))
+  expect day.launch(8, pair(1, 0, 1)) fails Refusal.not_landed(_)
+  day.fill_slot(1, pair(1, 0, 1))
+  expect day.launch(1, pair(1, 0, 1)) fails Refusal.not_ready
+  day.fill_slot(1, pair(1, 1, 1))
+  day.launch(1, pair(1, 1, 1))
+  expect day.base.now() == 435 and day.plan == Plan(16)
+}
+
+test "a flight that misses its slot doesn't wear the battery that's launched after it" {
+  var day = Day { ..two_flights, plan: plan_with([(0, pair(0, 0, 0)), (8, pair(1, 1, 0))]) }
+  expect forecast(day.base, day.plan)[1].capacity == 999
+  day.launch(8, pair(1, 1, 0))
+  expect day.base.launches[0].capacity == 1000
+}
+
+test "a launched flight's parts and slot stay, and Now can't go back before it" {
+  var day = launched_day()
+  expect day.remove_parcel(ParcelId(0)) fails Refusal.has_flown(_)
+  expect day.remove_aircraft(AircraftId(0)) fails Refusal.has_flown(_)
+  expect day.remove_battery(BatteryId(0)) fails Refusal.has_flown(_)
+  expect day.fill_slot(0, pair(1, 1, 1)) fails Refusal.closed_slot(0)
+  expect day.move_flight(8, 0) fails Refusal.closed_slot(0)
+  expect day.set_now(419) fails Refusal.before_record(420)
+  expect day.change_settings(Settings { first_launch: 450 }, 16) fails Refusal.slot_times_fixed
+  expect day.change_settings(Settings { slot_minutes: 10 }, 16) fails Refusal.slot_times_fixed
+  expect day == launched_day()
+
+  day.fill_slot(8, pair(1, 1, 1))
+  day.launch(8, pair(1, 1, 1))
+  expect day.change_settings(Settings {}, 8) fails Refusal.too_few_slots(9)
+  day.change_settings(Settings { reserve: 30 }, 9)
+}
+
+test "a battery that's marked as worn out after it has flown holds its next flight" {
+  var day = launched_day()
+  day.base.batteries[BatteryId(0)] = Battery { name: "B0", rated: 100, health: 1 }
+  next = forecast(day.base, day.plan)[0]
+  expect next.capacity == 0 and next.return_charge() < 0 and not next.is_ready()
 }

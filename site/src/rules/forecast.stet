@@ -1,11 +1,15 @@
 // Plays a plan through the day, and says which of its flights are ready and what holds the others.
 // A flight that's held stays on the ground, so it ties up neither its battery nor its aircraft.
+// The plan starts from what the launched flights leave.
 import ./aircraft { AircraftId }
 import ./base { Base }
 import ./battery { BatteryId, wear }
+import ./launches { Launch }
 import ./parcel { ParcelId }
 import ./plan { Pairing, Plan }
-import ./readiness { capacity_at, is_free, is_full, launch, opening_capacity, topped_up }
+import ./readiness {
+  capacity_at, capacity_left, is_free, is_full, is_refilled, is_turned_around, launch,
+}
 import ./safety {
   allows_for_recharge, are_safe_together, follows_plan, is_forecast, is_forecast_before,
   is_judged_rightly, is_safe_alone,
@@ -15,6 +19,7 @@ part proofs/forecast
 
 pub type Hold =
   | missed_slot
+  | already_launched
   | below_reserve
   | battery_busy(until: Int)
   | aircraft_busy(until: Int)
@@ -28,12 +33,14 @@ pub type Cause = slot | parcel | aircraft | battery
 
 pub fn Hold.cause(self) -> Cause {
   match self {
-    :missed_slot => :slot
+    :missed_slot | :already_launched => :slot
     :not_packed(_) => :parcel
     :aircraft_busy(_) | :too_heavy | :too_windy | :aircraft_out_of_service => :aircraft
     :below_reserve | :battery_busy(_) | :battery_out_of_service => :battery
   }
 }
+
+pub type Stage = planned | flying | overdue
 
 pub data Flight {
   key slot: Int,
@@ -48,6 +55,7 @@ pub data Flight {
   cooled_at: Int,
   recharged_at: Int,
   holds: List<Hold>,
+  stage: Stage = :planned,
 }
 
 pub fn Flight.is_ready(self) -> Bool { @holds.is_empty() }
@@ -55,7 +63,33 @@ pub fn Flight.is_ready(self) -> Bool { @holds.is_empty() }
 pub fn Flight.has_left_before(self, minute: Int) -> Bool { @is_ready() and @launches_at < minute }
 
 // This is in tenths of a percent, and is negative if the battery would run out on the way.
-pub fn Flight.return_charge(self) -> Int { ((@capacity - @energy) * 1000).floor_div(@capacity) }
+pub fn Flight.return_charge(self) -> Int {
+  if @capacity == 0 { return -1 }
+  ((@capacity - @energy) * 1000).floor_div(@capacity)
+}
+
+// Nothing holds these. They're for showing, and aren't part of a forecast.
+pub fn launched_flights(base: Base) -> List<Flight> {
+  base.launches.map(launched => flight_from(base, launched))
+}
+
+fn flight_from(base: Base, launched: Launch) -> Flight {
+  lands_at = launched.lands_at(base.now())
+  Flight {
+    slot: launched.slot,
+    pairing: launched.pairing,
+    is_urgent: base.parcels[launched.pairing.parcel].is_urgent,
+    capacity: launched.capacity,
+    energy: launched.energy_used(),
+    launches_at: launched.launches_at,
+    delivers_at: launched.delivers_at,
+    lands_at,
+    cooled_at: lands_at + base.settings.cooling_minutes,
+    recharged_at: base.recharged_at(launched),
+    holds: [],
+    stage: if base.now() > launched.due_at { :overdue } else { :flying },
+  }
+}
 
 pub fn flight_in(flights: [Flight], slot: Int) -> read Flight? {
   flights.first_where(flight => flight.slot == slot)
@@ -71,7 +105,8 @@ pub fn is_on_ready_flight(flights: [Flight], parcel: ParcelId) -> Bool {
 
 pub data BatteryOutlook { capacity: Int, ready_at: Int }
 
-// What a battery can hold, and when it's full, after the flights that leave before a minute.
+// What a battery can hold, and when it's full, after its launched flights and those of `flights`
+// that leave before a minute.
 pub fn battery_outlook(
   base: Base,
   flights: [Flight],
@@ -86,12 +121,11 @@ pub fn battery_outlook(
   }
 
   claim result.capacity <= base.batteries[id].capacity()
-  claim result.capacity == opening_capacity(base, id) - wear_before(flights, id, minute)
+  claim result.capacity == capacity_left(base, id) - wear_before(flights, id, minute)
   claim (result.ready_at <= minute) == is_full_after(base, flights, id, minute)
 
-  battery = base.batteries[id]
-  var capacity = battery.capacity()
-  var ready_at = base.first_full_at(battery)
+  var capacity = base.capacity_left(id)
+  var ready_at = refilled_at(base, id)
   for flight in flights {
     if flight.pairing.battery == id and flight.has_left_before(minute) {
       capacity -= wear(flight.energy)
@@ -100,6 +134,28 @@ pub fn battery_outlook(
   }
 
   BatteryOutlook { capacity, ready_at }
+}
+
+// When a battery is full, if it makes no flight but those that have left.
+fn refilled_at(base: Base, id: BatteryId) -> Int {
+  var minute = base.first_full_at(base.batteries[id])
+  for launched in base.launches {
+    if launched.pairing.battery == id { minute = max(minute, base.recharged_at(launched)) }
+  }
+
+  minute
+}
+
+// When an aircraft is free, if it makes no flight but those that have left.
+fn turned_around_at(base: Base, id: AircraftId) -> Int {
+  var minute: Int = base.settings.first_launch
+  for launched in base.launches {
+    if launched.pairing.aircraft == id {
+      minute = max(minute, launched.lands_at(base.now()) + base.settings.turnaround_minutes)
+    }
+  }
+
+  minute
 }
 
 pub fn aircraft_ready_at(base: Base, flights: [Flight], id: AircraftId, minute: Int) -> Int {
@@ -113,7 +169,7 @@ pub fn aircraft_ready_at(base: Base, flights: [Flight], id: AircraftId, minute: 
     (result <= minute) == is_free_after(base, flights, id, minute)
   }
 
-  var ready_at: Int = base.settings.first_launch
+  var ready_at = turned_around_at(base, id)
   for flight in flights {
     if flight.pairing.aircraft == id and flight.has_left_before(minute) {
       ready_at = max(ready_at, flight.lands_at + base.settings.turnaround_minutes)
@@ -147,6 +203,10 @@ pub fn assess(base: Base, flights: [Flight], slot: Int, pairing: Pairing) -> Fli
   } else {
     if launches_at < outlook.ready_at { holds.push(:battery_busy(outlook.ready_at)) }
     if launches_at < turned_at { holds.push(:aircraft_busy(turned_at)) }
+  }
+
+  if base.launch_in(slot) is not none or base.has_launched(pairing.parcel) {
+    holds.push(:already_launched)
   }
 
   if launches_at < packed_at { holds.push(:not_packed(packed_at)) }

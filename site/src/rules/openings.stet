@@ -179,6 +179,7 @@ pub fn soonest_opening(base: Base, plan: Plan, flights: [Flight], parcel: Parcel
     if applies and is_open_to(plan, slot, parcel) { is_unbeaten(base, plan, slot, parcel, result) }
   }
 
+  if base.has_launched(parcel) { return none }
   quickest = try base.least_minutes_out(base.parcels[parcel])
   prove every slot in 0..plan.slots.size {
     every pairing: Pairing {

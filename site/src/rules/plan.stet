@@ -86,7 +86,7 @@ pub fn Plan.exchanging(self, first: Int, second: Int) -> Plan {
 pub fn Plan.resized(self, slot_count: SlotCount) -> Plan? {
   kept = min(slot_count, @slots.size)
   if @slots[kept..].any(filled => filled is not none) { return none }
-  var slots = @slots
+  var slots = copy @slots
   slots.truncate(kept)
   slots.grow_by(slot_count - kept, none)
   Plan { slots }

@@ -3,6 +3,7 @@
 import ./aircraft { AircraftId, Trip }
 import ./base { Base }
 import ./battery { BatteryId }
+import ./launches { Launch }
 import ./parcel { ParcelId }
 import ./plan { Pairing }
 
@@ -21,6 +22,7 @@ pub spec fn could_fly(base: Base, slots: [Pairing?], slot: Int, pairing: Pairing
   capacity = capacity_at(base, slots, slot, pairing.battery)
 
   is_open(base, slot)
+    and not has_left(base, pairing.parcel)
     and is_packed(base, slot, pairing.parcel)
     and can_carry(base, pairing.parcel, pairing.aircraft)
     and is_free(base, slots, slot, pairing.aircraft)
@@ -29,11 +31,17 @@ pub spec fn could_fly(base: Base, slots: [Pairing?], slot: Int, pairing: Pairing
     and is_above_reserve(base, capacity, energy_of(base, pairing))
 }
 
-// The slot isn't past.
+// The slot isn't past, and no flight has left in it.
 pub spec fn is_open(base: Base, slot: Int) -> Bool {
   opaque
 
-  launch(base, slot) >= now_of(base)
+  launch(base, slot) >= now_of(base) and every it in base.launches { it.slot != slot }
+}
+
+pub spec fn has_left(base: Base, parcel: ParcelId) -> Bool {
+  opaque
+
+  any it in base.launches { it.pairing.parcel == parcel }
 }
 
 pub spec fn now_of(base: Base) -> Int { base.moved_now else base.settings.first_launch }
@@ -74,7 +82,7 @@ pub spec fn could_add(base: Base, slots: [Pairing?], slot: Int, pairing: Pairing
 pub spec fn is_free(base: Base, slots: [Pairing?], slot: Int, id: AircraftId) -> Bool {
   decreases (max(slot, 0), 0)
 
-  every earlier in 0..min(slot, slots.size) {
+  is_turned_around(base, id, launch(base, slot)) and every earlier in 0..min(slot, slots.size) {
     if slots[earlier] is some(pairing) and pairing.aircraft == id and flies(base, slots, earlier) {
       landing(base, earlier, pairing) + base.settings.turnaround_minutes <= launch(base, slot)
     }
@@ -84,7 +92,7 @@ pub spec fn is_free(base: Base, slots: [Pairing?], slot: Int, id: AircraftId) ->
 pub spec fn is_full(base: Base, slots: [Pairing?], slot: Int, id: BatteryId) -> Bool {
   decreases (max(slot, 0), 0)
 
-  topped_up(base, id) <= launch(base, slot) and every earlier in 0..min(slot, slots.size) {
+  is_refilled(base, id, launch(base, slot)) and every earlier in 0..min(slot, slots.size) {
     if slots[earlier] is some(pairing) and pairing.battery == id and flies(base, slots, earlier) {
       recharged(base, earlier, pairing) <= launch(base, slot)
     }
@@ -95,7 +103,7 @@ pub spec fn is_full(base: Base, slots: [Pairing?], slot: Int, id: BatteryId) -> 
 pub spec fn capacity_at(base: Base, slots: [Pairing?], slot: Int, id: BatteryId) -> Int {
   decreases (max(slot, 0), 0)
 
-  if slot <= 0 { return opening_capacity(base, id) }
+  if slot <= 0 { return capacity_left(base, id) }
   last = slot - 1
   before = capacity_at(base, slots, last, id)
   if last < slots.size and slots[last] is some(pairing) and pairing.battery == id {
@@ -104,6 +112,48 @@ pub spec fn capacity_at(base: Base, slots: [Pairing?], slot: Int, id: BatteryId)
 
   before
 }
+
+// The next six say what the launched flights leave for the others.
+pub spec fn is_turned_around(base: Base, id: AircraftId, minute: Int) -> Bool {
+  opaque
+
+  every it in base.launches {
+    if it.pairing.aircraft == id {
+      real_landing(base, it) + base.settings.turnaround_minutes <= minute
+    }
+  }
+}
+
+pub spec fn is_refilled(base: Base, id: BatteryId, minute: Int) -> Bool {
+  opaque
+
+  topped_up(base, id) <= minute and every it in base.launches {
+    if it.pairing.battery == id { real_recharge(base, it) <= minute }
+  }
+}
+
+pub spec fn capacity_left(base: Base, id: BatteryId) -> Int {
+  opaque
+
+  worn = base.launches.sum(it => if it.pairing.battery == id {
+    real_energy(it).ceil_div(1000)
+  } else {
+    0
+  })
+
+  max(opening_capacity(base, id) - worn, 0)
+}
+
+pub spec fn real_recharge(base: Base, launched: Launch) -> Int {
+  cooled = real_landing(base, launched) + base.settings.cooling_minutes
+  cooled + time_to_charge(base, real_energy(launched))
+}
+
+pub spec fn real_landing(base: Base, launched: Launch) -> Int {
+  if now_of(base) > launched.due_at { now_of(base) } else { launched.due_at }
+}
+
+pub spec fn real_energy(launched: Launch) -> Int { launched.energy }
 
 pub spec fn opening_capacity(base: Base, id: BatteryId) -> Int {
   opaque

@@ -29,19 +29,20 @@ pub view SettingsForm(saved: Settings, on.close) {
 
   fn save() {
     settings = entered() else return
-    resized = board.plan.resized(@slot_count else return) else return
-    board.change(day => {
-      day.base.settings = settings
-      day.plan = resized
-    })
-
+    count = @slot_count else return
+    board.change(day => day.change_settings(settings, count))
     on.close()
+  }
+
+  fn problem() -> Text? {
+    (settings, count) = (try entered(), try @slot_count)
+    board.objection(day => day.change_settings(settings, count))
   }
 
   <FormDialog
     title="Base settings"
     saved={(saved, board.plan.slots.size)}
-    problem={lost_flights(@slot_count)}
+    problem={problem()}
     on.save={save()}
     on.close={on.close()}
   >
@@ -65,10 +66,4 @@ pub view SettingsForm(saved: Settings, on.close) {
       "legs in the wind, and {watts_per_kilogram} W for each kg on the way out."
     </p>
   </FormDialog>
-}
-
-fn lost_flights(slot_count: SlotCount?) -> Text? {
-  needed = (try board.flights.last()).slot + 1
-  if (try slot_count) >= needed { return none }
-  "The flights on the board need {needed} slots. Move the last ones first."
 }

@@ -15,7 +15,7 @@ pub spec fn wear_before(flights: [Flight], id: BatteryId, minute: Int) -> Int {
 }
 
 pub spec fn is_full_after(base: Base, flights: [Flight], id: BatteryId, minute: Int) -> Bool {
-  topped_up(base, id) <= minute and every flight in flights {
+  is_refilled(base, id, minute) and every flight in flights {
     if flight.pairing.battery == id and flight.is_ready() and flight.launches_at < minute {
       flight.recharged_at <= minute
     }
@@ -23,7 +23,7 @@ pub spec fn is_full_after(base: Base, flights: [Flight], id: BatteryId, minute: 
 }
 
 pub spec fn is_free_after(base: Base, flights: [Flight], id: AircraftId, minute: Int) -> Bool {
-  every flight in flights {
+  is_turned_around(base, id, minute) and every flight in flights {
     if flight.pairing.aircraft == id and flight.is_ready() and flight.launches_at < minute {
       flight.lands_at + base.settings.turnaround_minutes <= minute
     }
@@ -31,7 +31,7 @@ pub spec fn is_free_after(base: Base, flights: [Flight], id: AircraftId, minute:
 }
 
 pub spec fn capacity_after(base: Base, flights: [Flight], id: BatteryId, minute: Int) -> Int {
-  opening_capacity(base, id) - wear_before(flights, id, minute)
+  capacity_left(base, id) - wear_before(flights, id, minute)
 }
 
 pub spec fn could_fly_after(base: Base, flights: [Flight], slot: Int, pairing: Pairing) -> Bool {
@@ -39,6 +39,7 @@ pub spec fn could_fly_after(base: Base, flights: [Flight], slot: Int, pairing: P
   capacity = capacity_after(base, flights, pairing.battery, minute)
 
   readiness.is_open(base, slot)
+    and not readiness.has_left(base, pairing.parcel)
     and readiness.is_packed(base, slot, pairing.parcel)
     and readiness.can_carry(base, pairing.parcel, pairing.aircraft)
     and is_free_after(base, flights, pairing.aircraft, minute)
@@ -65,7 +66,7 @@ pub proof fn wear_agrees(
   require is_forecast_before(base, slots, end, flights), 0 <= slot
   decreases end
   claim capacity_at(base, slots, min(slot, end), id)
-    == opening_capacity(base, id) - wear_before(flights, id, launch(base, slot))
+    == capacity_left(base, id) - wear_before(flights, id, launch(base, slot))
 
   if end > 0 {
     if slots[end - 1] is none {
