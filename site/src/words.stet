@@ -77,6 +77,10 @@ pub fn refusal(base: Base, refused: Refusal) -> Text {
       "Now can't be before {clock.text(minute)}, when a launch or a landing is recorded."
     :not_ready => "That flight is no longer ready."
     :not_landed(away) => "{flight_name(base, away)} hasn't landed, and has {hardware(base, away.pairing)}. Record its landing first."
+    :not_in_air => "That flight is no longer in the air."
+    :not_after_launch(minute) => "The landing has to be after the launch, at {clock.text(minute)}."
+    :no_landing => "That flight no longer has a landing to take back."
+    :launched_again(next) => "This landing can't be taken back, since {flight_name(base, next)} has left with its aircraft or battery."
     :has_flown(launched) =>
       "This can't be removed, since {flight_name(base, launched)} has been launched."
     :slot_times_fixed => "The slots' times can't change once a flight has been launched."

@@ -5,7 +5,7 @@ import ./base { Base, Settings }
 import ./battery { Battery, BatteryId }
 import ./clock
 import ./forecast { assess, flight_in, forecast, is_on_ready_flight }
-import ./launches { Launch }
+import ./launches { Landing, Launch }
 import ./parcel { Parcel, ParcelId }
 import ./plan { Pairing, Plan, SlotCount }
 import ./safety { is_over_by }
@@ -24,7 +24,7 @@ fn is_in_place(base: Base, plan: Plan, launched: Launch) -> Bool {
     and plan.slot_of(parcel) is none
     and base.launches.count(it => it.slot == slot or it.pairing.parcel == parcel) == 1
     and launched.launches_at == base.settings.launch_time(slot)
-    and launched.launches_at <= base.now()
+    and launched.last_recorded_at() <= base.now()
 }
 
 pub fn has_parts(base: Base, pairing: Pairing) -> Bool {
@@ -39,12 +39,16 @@ pub type Refusal =
   | before_record(minute: Int)
   | not_ready
   | not_landed(Launch)
+  | not_in_air
+  | not_after_launch(minute: Int)
+  | no_landing
+  | launched_again(Launch)
   | has_flown(Launch)
   | slot_times_fixed
   | too_few_slots(needed: Int)
 
 pub fn Day.set_now(edit self, minute: Int) {
-  if @base.launches.map(it => it.launches_at).max() is some(latest) and minute < latest {
+  if @base.launches.map(it => it.last_recorded_at()).max() is some(latest) and minute < latest {
     fail Refusal.before_record(latest)
   }
 
@@ -55,7 +59,8 @@ pub fn Day.set_now(edit self, minute: Int) {
 pub fn Day.launch(edit self, slot: Int, pairing: Pairing) {
   planned = flight_in(forecast(@base, @plan), slot) else fail Refusal.not_ready
   if not planned.is_ready() or planned.pairing != pairing { fail Refusal.not_ready }
-  if @base.launches.first_where(it => it.shares_parts_with(pairing)) is some(away) {
+  if @base.launches.first_where(it => it.is_in_air() and it.shares_parts_with(pairing))
+      is some(away) {
     fail Refusal.not_landed(away)
   }
 
@@ -72,6 +77,32 @@ pub fn Day.launch(edit self, slot: Int, pairing: Pairing) {
     delivers_at: flight.delivers_at,
     due_at: flight.lands_at,
   })
+}
+
+pub fn Day.land(edit self, slot: Int, landing: Landing) {
+  index =
+    @base.launches.find_where(it => it.slot == slot and it.is_in_air()) else fail Refusal.not_in_air
+  launches_at = @base.launches[index].launches_at
+  if landing.at <= launches_at { fail Refusal.not_after_launch(launches_at) }
+  if landing.at > @base.now() { @base.moved_now = landing.at }
+  @base.launches[index].landing = landing
+}
+
+pub fn Day.take_back_landing(edit self, slot: Int) {
+  index = @base.launches.find_where(it => it.slot == slot and not it.is_in_air())
+    else fail Refusal.no_landing
+  pairing = @base.launches[index].pairing
+  next = @base.launches.first_where(it => it.slot > slot and it.shares_parts_with(pairing))
+  if next is some(launched) { fail Refusal.launched_again(launched) }
+  @base.launches[index].landing = none
+}
+
+// Its landing has to be taken back first. Neither of its parts can launch again without one.
+pub fn Day.take_back_launch(edit self, slot: Int) {
+  index =
+    @base.launches.find_where(it => it.slot == slot and it.is_in_air()) else fail Refusal.not_in_air
+  launched = @base.launches.remove(index)
+  @plan = @plan.filling(slot, launched.pairing)
 }
 
 pub fn Day.change_settings(edit self, settings: Settings, slot_count: SlotCount) {

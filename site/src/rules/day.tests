@@ -127,3 +127,74 @@ test "a battery that's marked as worn out after it has flown holds its next flig
   next = forecast(day.base, day.plan)[0]
   expect next.capacity == 0 and next.return_charge() < 0 and not next.is_ready()
 }
+
+test "a flight is overdue once Now is after its estimated landing, and is taken to land at Now" {
+  var day = launched_day()
+  (now, stage, full_at) =
+    each((480, forecast.Stage.flying, 531), (481, forecast.Stage.overdue, 532))
+  day.set_now(now)
+  flight = launched_flights(day.base)[0]
+  expect (flight.stage, flight.lands_at, flight.recharged_at) == (stage, now, full_at)
+}
+
+test "turnaround, charging and wear follow a landing's real figures, and its energy is rounded up" {
+  var day = Day {
+    base: base_with([routine(50), routine(10)], [100, 100]),
+    plan: plan_with([(0, pair(0, 0, 0))]),
+  }
+
+  day.base.batteries[BatteryId(0)].rated = 1999
+  day.launch(0, pair(0, 0, 0))
+  day.land(0, Landing { at: 500, charge: 21 })
+
+  // 79% of 1,999 Wh is 1,579.2, which takes 106 minutes to put back and wears away 2 Wh.
+  flight = launched_flights(day.base)[0]
+  expect (flight.energy, flight.return_charge(), day.base.now()) == (1580, 210, 500)
+  expect flight.breaks_reserve(21) and not flight.breaks_reserve(20)
+  next = assess(day.base, [], 6, pair(1, 0, 0))
+  expect next.holds == [:battery_busy(621)] and next.capacity == 1997
+  day.base.settings.turnaround_minutes = 11
+  expect assess(day.base, [], 6, pair(1, 0, 1)).holds == [:aircraft_busy(511)]
+}
+
+test "a landing is after its launch, is recorded once, and Now can't go back before it" {
+  var day = launched_day()
+  expect day.land(0, Landing { at: 420, charge: 50 }) fails Refusal.not_after_launch(420)
+  day.land(0, Landing { at: 421, charge: 100 })
+  expect day.land(0, Landing { at: 480, charge: 50 }) fails Refusal.not_in_air
+  expect day.set_now(420) fails Refusal.before_record(421)
+}
+
+test "a launch or a landing can be taken back until its aircraft or its battery has launched again" {
+  var day = launched_day()
+  day.land(0, Landing { at: 480, charge: 47 })
+  expect day.take_back_launch(0) fails Refusal.not_in_air
+  next = each(pair(1, 0, 1), pair(1, 1, 0), pair(1, 1, 1))
+  day.fill_slot(8, next)
+  day.launch(8, next)
+  if next != pair(1, 1, 1) {
+    expect day.take_back_landing(0) fails Refusal.launched_again(_)
+  }
+
+  day.take_back_launch(8)
+  day.take_back_landing(0)
+  day.take_back_launch(0)
+  expect day.base.now() == 540 and day.base.launches == []
+  expect forecast(day.base, day.plan).map(it => it.holds) == [[:missed_slot], []]
+}
+
+test "a day that was saved before launches were recorded opens with nothing launched" {
+  saved = `{"base":{"settings":{"first_launch":450},"wind":{"speed":0,"from":"e"},"parcels":[[1,{"clinic":"Gitwe","weight":1000,"distance":10,"bearing":"n"}]],"aircraft":[[1,{"name":"A1","max_load":2000,"airspeed":100,"cruise_power":480,"max_wind":45}]],"batteries":[[1,{"name":"B1","rated":1000,"health":100}]]},"plan":{"slots":[{"parcel":1,"aircraft":1,"battery":1},null]}}`
+  day = json.decode<Day>(saved)
+  expect day.base.launches == [] and day.base.now() == 450
+  expect forecast(day.base, day.plan).map(it => it.is_ready()) == [true]
+}
+
+test "launches and landings read back, unless a launched flight is also in the plan" {
+  var day = launched_day()
+  day.land(0, Landing { at: 490, charge: 35 })
+  saved = json.encode(day)
+  expect json.try_decode<Day>(saved) == day
+  expect json.try_decode<Day>(saved.replace(`"parcel":1`, `"parcel":0`)) is none
+  expect json.try_decode<Day>(saved.replace(`"slot":0`, `"slot":8`)) is none
+}

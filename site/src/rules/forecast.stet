@@ -3,7 +3,7 @@
 // The plan starts from what the launched flights leave.
 import ./aircraft { AircraftId }
 import ./base { Base }
-import ./battery { BatteryId, wear }
+import ./battery { BatteryId, Percent, wear }
 import ./launches { Launch }
 import ./parcel { ParcelId }
 import ./plan { Pairing, Plan }
@@ -40,7 +40,7 @@ pub fn Hold.cause(self) -> Cause {
   }
 }
 
-pub type Stage = planned | flying | overdue
+pub type Stage = planned | flying | overdue | landed(charge: Percent)
 
 pub data Flight {
   key slot: Int,
@@ -64,8 +64,13 @@ pub fn Flight.has_left_before(self, minute: Int) -> Bool { @is_ready() and @laun
 
 // This is in tenths of a percent, and is negative if the battery would run out on the way.
 pub fn Flight.return_charge(self) -> Int {
+  if @stage is :landed(charge) { return charge * 10 }
   if @capacity == 0 { return -1 }
   ((@capacity - @energy) * 1000).floor_div(@capacity)
+}
+
+pub fn Flight.breaks_reserve(self, reserve: Int) -> Bool {
+  if @stage is :landed(charge) { charge <= reserve } else { @holds.has(:below_reserve) }
 }
 
 // Nothing holds these. They're for showing, and aren't part of a forecast.
@@ -87,7 +92,10 @@ fn flight_from(base: Base, launched: Launch) -> Flight {
     cooled_at: lands_at + base.settings.cooling_minutes,
     recharged_at: base.recharged_at(launched),
     holds: [],
-    stage: if base.now() > launched.due_at { :overdue } else { :flying },
+    stage: match launched.landing {
+      some(landing) => :landed(landing.charge)
+      none => if base.now() > launched.due_at { :overdue } else { :flying }
+    },
   }
 }
 

@@ -150,10 +150,14 @@ pub spec fn real_recharge(base: Base, launched: Launch) -> Int {
 }
 
 pub spec fn real_landing(base: Base, launched: Launch) -> Int {
+  if launched.landing is some(landed) { return landed.at }
   if now_of(base) > launched.due_at { now_of(base) } else { launched.due_at }
 }
 
-pub spec fn real_energy(launched: Launch) -> Int { launched.energy }
+pub spec fn real_energy(launched: Launch) -> Int {
+  landed = launched.landing else return launched.energy
+  launched.capacity - launched.capacity * landed.charge / 100
+}
 
 pub spec fn opening_capacity(base: Base, id: BatteryId) -> Int {
   opaque
