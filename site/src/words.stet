@@ -83,6 +83,7 @@ pub fn refusal(base: Base, refused: Refusal) -> Text {
     :launched_again(next) => "This landing can't be taken back, since {flight_name(base, next)} has left with its aircraft or battery."
     :has_flown(launched) =>
       "This can't be removed, since {flight_name(base, launched)} has been launched."
+    :still_in_air(away) => "{flight_name(base, away)} is still in the air. Record its landing first."
     :slot_times_fixed => "The slots' times can't change once a flight has been launched."
     :too_few_slots(needed) =>
       "The flights on the board need {needed} slots. Move the last ones first."

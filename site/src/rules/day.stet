@@ -4,10 +4,11 @@ import ./aircraft { Aircraft, AircraftId }
 import ./base { Base, Settings }
 import ./battery { Battery, BatteryId }
 import ./clock
-import ./forecast { assess, flight_in, forecast, is_on_ready_flight }
+import ./forecast { assess, flight_in, forecast, launched_flights }
 import ./launches { Landing, Launch }
 import ./parcel { Parcel, ParcelId }
 import ./plan { Pairing, Plan, SlotCount }
+import ./readiness { real_landing, real_recharge }
 import ./safety { is_over_by }
 
 pub data Day is Json { base: Base, plan: Plan }
@@ -44,6 +45,7 @@ pub type Refusal =
   | no_landing
   | launched_again(Launch)
   | has_flown(Launch)
+  | still_in_air(Launch)
   | slot_times_fixed
   | too_few_slots(needed: Int)
 
@@ -178,22 +180,20 @@ fn refuse_if_flown(base: Base, matches: fn(Pairing) -> Bool) {
 // What will still be flying, cooling, charging or turning around at the next day's first launch.
 pub data Stragglers { batteries: List<BatteryId>, aircraft: List<AircraftId> }
 
-pub fn stragglers(base: Base, plan: Plan) -> Stragglers {
+pub fn stragglers(base: Base) -> Stragglers {
   spec next_launch = base.settings.first_launch + 24 * 60
-  claim every flight in forecast(base, plan) {
-    if flight.is_ready() and flight.recharged_at > next_launch {
-      result.batteries.has(flight.pairing.battery)
-    }
+  claim every flight in base.launches {
+    if real_recharge(base, flight) > next_launch { result.batteries.has(flight.pairing.battery) }
   }
 
-  claim every flight in forecast(base, plan) {
-    if flight.is_ready() and flight.lands_at + base.settings.turnaround_minutes > next_launch {
+  claim every flight in base.launches {
+    if real_landing(base, flight) + base.settings.turnaround_minutes > next_launch {
       result.aircraft.has(flight.pairing.aircraft)
     }
   }
 
   dawn = clock.a_day_after(base.settings.first_launch)
-  flown = forecast(base, plan).filter(flight => flight.is_ready())
+  flown = launched_flights(base)
   batteries = base.batteries.keys().filter(id => {
     flown.any(it => it.pairing.battery == id and it.recharged_at > dawn)
       or base.first_full_at(base.batteries[id]) > dawn
@@ -207,24 +207,32 @@ pub fn stragglers(base: Base, plan: Plan) -> Stragglers {
   Stragglers { batteries, aircraft }
 }
 
-// Parcels on ready flights are taken as delivered, and the rest wait for the new day. By then
+// Parcels that were launched are taken as delivered, and the rest wait for the new day. By then
 // they're packed, and the batteries have charged overnight. Stragglers are taken out of service.
 pub fn Day.start_next(edit self) {
   // The new day forgets the old one's flights, so all that's in service has to be done with them.
-  claim every flight in forecast(old @base, old @plan) {
-    if flight.is_ready() {
-      is_over_by(@base, flight, @base.settings.first_launch + 24 * 60)
+  claim every flight in old @base.launches {
+    if succeeds {
+      is_over_by(old @base, flight, @base, @base.settings.first_launch + 24 * 60)
     }
   }
 
-  flights = forecast(@base, @plan)
-  late = stragglers(@base, @plan)
+  @refuse_if_in_air()
+  late = stragglers(@base)
   @empty_slots()
+  flown = replace(edit @base.launches, [])
   @base.moved_now = none
-  @base.parcels.retain((id, _) => not is_on_ready_flight(flights, id))
+  @base.parcels.retain((id, _) => not flown.any(it => it.pairing.parcel == id))
   for _, edit parcel in @base.parcels { parcel.packed_at = none }
   for _, edit battery in @base.batteries { battery.opening_charge = 100 }
   withdraw(edit @base, late)
+}
+
+// The page can't forget a flight until it has landed.
+pub fn Day.refuse_if_in_air(self) {
+  if @base.launches.first_where(it => it.is_in_air()) is some(away) {
+    fail Refusal.still_in_air(away)
+  }
 }
 
 fn withdraw(edit base: Base, late: Stragglers) {

@@ -31,7 +31,7 @@ test "a saved day reads back, unless it names a missing battery or has a parcel 
   expect json.try_decode<Day>(saved.replace(`"parcel":1`, `"parcel":0`)) is none
 }
 
-test "a battery that's still in the air at the next day's first launch isn't ready for it" {
+test "a battery that lands after the next day's first launch isn't ready for it" {
   // With half an hour between slots, the last flight leaves at 06:30 and lands at 07:42.
   var day = Day {
     base: base_with([routine(60), routine(20)], [100]),
@@ -39,6 +39,9 @@ test "a battery that's still in the air at the next day's first launch isn't rea
   }
 
   day.base.settings.slot_minutes = 30
+  day.launch(47, pair(0, 0, 0))
+  expect day.start_next() fails Refusal.still_in_air(_)
+  day.land(47, Landing { at: 24 * 60 + 7 * 60 + 42, charge: 37 })
   day.start_next()
   expect not forecast(day.base, day.plan.filling(0, pair(1, 1, 0)))[0].is_ready()
 }
@@ -54,9 +57,21 @@ test "what's ready in the very minute that the next day starts stays in service"
   day.base.settings.slot_minutes = 60
   day.base.settings.cooling_minutes += 5 + minutes_over
   day.base.settings.turnaround_minutes += 26 + minutes_over
+  day.launch(23, pair(0, 0, 0))
+  day.land(23, Landing { at: 30 * 60 + 24, charge: 77 })
   day.start_next()
   expect day.base.batteries[BatteryId(0)].is_in_service == (minutes_over == 0)
   expect day.base.aircraft[AircraftId(0)].is_in_service == (minutes_over == 0)
+}
+
+test "a flight that was never launched leaves nothing busy, and its parcel waits for the next day" {
+  var day = Day { base: base_with([routine(60)], [100]), plan: Plan(48).filling(47, pair(0, 0, 0)) }
+
+  day.base.settings.slot_minutes = 30
+  before = day.base
+  day.set_now(500)
+  day.start_next()
+  expect day == Day { base: before, plan: Plan(48) }
 }
 
 // The first flight is back at minute 480, and its battery is full at 531.

@@ -1,9 +1,10 @@
 // What it means for a forecast to be safe. None of this runs: `forecast` is proved to meet it.
 import ./base { Base }
 import ./forecast { Flight }
+import ./launches { Launch }
 import ./plan { Pairing, Plan }
 import ./readiness {
-  capacity_at, could_fly, delivery, energy_of, is_urgent, landing, launch, recharged,
+  capacity_at, could_fly, delivery, energy_of, is_urgent, landing, launch, real_landing, real_recharge, recharged,
 }
 
 // There's one flight for each filled slot, in order, and each is judged rightly.
@@ -109,11 +110,12 @@ pub spec fn are_safe_together(base: Base, earlier: Flight, later: Flight) -> Boo
     and (earlier.pairing.aircraft != later.pairing.aircraft or is_turned_around)
 }
 
-// By this minute, the flight ties up no battery or aircraft that's in service.
-pub spec fn is_over_by(base: Base, flight: Flight, minute: Int) -> Bool {
-  has_battery = base.batteries.get(flight.pairing.battery)?.is_in_service == true
-  has_aircraft = base.aircraft.get(flight.pairing.aircraft)?.is_in_service == true
+// By this minute, a flight that left `base` ties up no battery or aircraft that's in service in
+// `next`.
+pub spec fn is_over_by(base: Base, flight: Launch, next: Base, minute: Int) -> Bool {
+  has_battery = next.batteries.get(flight.pairing.battery)?.is_in_service == true
+  has_aircraft = next.aircraft.get(flight.pairing.aircraft)?.is_in_service == true
 
-  (not has_battery or flight.recharged_at <= minute)
-    and (not has_aircraft or flight.lands_at + base.settings.turnaround_minutes <= minute)
+  (not has_battery or real_recharge(base, flight) <= minute)
+    and (not has_aircraft or real_landing(base, flight) + base.settings.turnaround_minutes <= minute)
 }

@@ -2,6 +2,7 @@
 import icons { Icon }
 import widgets/dialog
 import widgets/menus
+import widgets/toasts
 import ../board
 import ../rules/day { stragglers }
 import ../rules/sample
@@ -20,7 +21,8 @@ pub view DayMenu() {
 action start_next_day() {
   skip if running
 
-  detail = "Parcels on ready flights are removed as delivered, and the others wait for a slot. "
+  if is_refused() { return }
+  detail = "Parcels that were launched are removed as delivered, and the others wait for a slot. "
     + "Every battery starts full, so check each one's health and charge."
     + straggler_warning()
   if await dialog.confirm("Start the next day?", detail: detail, accept: "Start") {
@@ -28,8 +30,15 @@ action start_next_day() {
   }
 }
 
+// There's no point in asking about a change that would be refused.
+fn is_refused() -> Bool {
+  reason = board.objection(day => day.refuse_if_in_air()) else return false
+  toasts.show(reason, kind: :warning)
+  true
+}
+
 fn straggler_warning() -> Text {
-  late = stragglers(board.base, board.plan)
+  late = stragglers(board.base)
   names = late.batteries.map(id => board.base.batteries[id].name)
     + late.aircraft.map(id => board.base.aircraft[id].name)
   if names.is_empty() { return "" }
@@ -39,13 +48,18 @@ fn straggler_warning() -> Text {
 action load_sample() {
   skip if running
 
-  detail = "It replaces your parcels, aircraft, batteries and settings."
+  if is_refused() { return }
+  detail =
+    "It replaces your parcels, aircraft, batteries and settings, and the record of today's flights."
   if await dialog.confirm(
     "Load the sample morning?",
     detail: detail,
     accept: "Replace",
     is_destructive: true,
   ) {
-    board.change(day => day = sample.morning())
+    board.change(day => {
+      day.refuse_if_in_air()
+      day = sample.morning()
+    })
   }
 }

@@ -1,4 +1,8 @@
 import test_tabs { BrowserTab, css, open_tab }
+import ../rules/day { Day }
+import ../rules/forecast { forecast }
+import ../rules/launches { Landing }
+import ./days { now, open_day }
 
 with test_tabs
 
@@ -7,14 +11,31 @@ fn pick(tab: BrowserTab, item: Str) {
   tab.click(item)
 }
 
+// Each ready flight leaves, and lands when it's due with about the charge that was estimated.
+fn flown(take day: Day) -> Day {
+  ready = forecast(day.base, day.plan).filter(it => it.is_ready())
+  for minute in 0..2 * 24 * 60 {
+    for flight in ready {
+      if flight.lands_at == minute {
+        day.land(flight.slot, Landing { at: minute, charge: flight.return_charge() / 10 })
+      }
+
+      if flight.launches_at == minute { day.launch(flight.slot, flight.pairing) }
+    }
+  }
+
+  day
+}
+
 test "the next day keeps the parcels that didn't fly, and starts with full batteries" {
-  tab = open_tab("/")
+  tab = open_day(flown(sample.morning()))
   pick(tab, "Start the next day…")
   tab.click("Start")
   expect tab.texts(css(".waiting .clinic"))
     == ["Kibogora", "Muhororo", "Gisenyi", "Kibilizi", "Kaduha"]
   expect tab.texts(css(".outlook"))[1] == "Could arrive by 07:11"
   expect tab.count(css(".flight")) == 0 and tab.texts(css(".doing")) == ["Full"; 6]
+  expect now(tab) == "07:00"
 }
 
 test "the sample replaces the day only if that's confirmed" {
@@ -29,14 +50,22 @@ test "the sample replaces the day only if that's confirmed" {
 }
 
 test "a battery that's still charging when the next day starts is named, and taken out of service" {
-  tab = open_tab("/")
-  tab.click("Base settings")
-  tab.type("Minutes between slots", "112")
-  tab.click("Save")
+  var day = sample.morning()
+  day.base.settings.slot_minutes = 112
+  tab = open_day(flown(day))
 
   // Shyira leaves at 05:24. Its aircraft is free at 06:43, and B3 is full at 07:29.
   pick(tab, "Start the next day…")
   expect tab.has_text(css("dialog"), "charge. B3 won't be ready by the first launch")
   tab.click("Start")
   expect tab.texts(css(".withdrawn strong")) == ["B3"]
+}
+
+test "neither the next day nor the sample can replace a flight that's in the air" {
+  var day = sample.morning()
+  day.launch(0, day.plan.slots[0] else panic("Nyanza is there"))
+  tab = open_day(day)
+  pick(tab, each("Start the next day…", "Load the sample morning…"))
+  expect tab.is_visible("Nyanza at 07:00 is still in the air. Record its landing first.")
+  expect tab.count(css("dialog")) == 0 and tab.is_disabled("Undo")
 }
