@@ -3,7 +3,7 @@
 import ./rules/base { Base }
 import ./rules/clashes { Clash }
 import ./rules/clock
-import ./rules/forecast { Flight, flight_in, flight_of }
+import ./rules/forecast { Flight, flight_in, flight_of, launched_flights }
 import ./rules/parcel { ParcelId }
 import ./rules/suggestions { parcels_in_trouble }
 import ./words
@@ -34,8 +34,9 @@ fn describe(base: Base, flights: [Flight], clashes: [Clash], id: ParcelId) -> Tr
     none => ("{parcel.clinic} is waiting for a battery", "")
   }
 
+  all_flights = launched_flights(base) + flights
   warnings = clashes
     .filter(clash => clash.long_parcel == id)
-    .filter_map(clash => some(words.clash(base, try flight_in(flights, clash.slot), clash)))
+    .filter_map(clash => some(words.clash(base, try flight_in(all_flights, clash.slot), clash)))
   Trouble { parcel: id, is_urgent: parcel.is_urgent, title, holds, clashes: warnings }
 }

@@ -5,16 +5,22 @@ import ./battery { BatteryId }
 import ./forecast { Flight, aircraft_ready_at, battery_outlook, flight_of, is_on_ready_flight }
 import ./parcel { ParcelId }
 import ./plan { Plan }
-import ./readiness { capacity_at, is_above_reserve, is_full, is_in_service, launch, trip_of }
+import ./readiness {
+  capacity_at, has_left, is_above_reserve, is_full, is_in_service, launch, trip_of,
+}
 import ./safety { is_forecast }
 import ./short_trips {
-  could_leave, could_take, has_fit_battery, is_clash, is_least_energy, would_need,
+  could_leave, could_take, has_fit_battery, is_clash, is_clash_with, is_least_energy, is_taker,
+  would_need,
 }
 
 part proofs/clashes
 
 // The flight in `slot` still has its battery tied up when the long parcel wants it.
 pub data Clash { slot: Int, long_parcel: ParcelId, wanted_at: Int }
+
+// A flight that has its battery until `recharged_at`. That's fit for a trip by what it holds.
+pub data Taker { slot: Size, parcel: ParcelId, capacity: Int, recharged_at: Int }
 
 data Need { energy: Int, slot: Int }
 
@@ -30,32 +36,28 @@ pub fn clashes(base: Base, plan: Plan, flights: [Flight]) -> List<Clash> {
     if applies and is_clash(base, plan, clash) { result.has(clash) }
   }
 
-  // A parcel that's on a ready flight has its battery already.
+  // A parcel that has left, or is on a ready flight, has its battery already.
   wanting = base.parcels.keys()
     .filter(id => not is_on_ready_flight(flights, id) and not base.has_launched(id))
   prove every clash: Clash {
-    if applies and is_clash(base, plan, clash) {
-      wanting.has(clash.long_parcel)
-        and any short in flights { short.slot == clash.slot and short.is_ready() }
+    every short: Taker {
+      if applies and is_clash_with(base, plan, short, clash) { wanting.has(clash.long_parcel) }
     }
   } by {
-    parties_to_clash(base, plan, flights, clash)
+    if applies and is_clash_with(base, plan, short, clash) {
+      long_trip_wants(base, plan, flights, short, clash)
+    }
   }
 
+  shorts = takers(base, flights)
   var found = List<Clash>()
-  for done, short in flights {
+  for done, short in shorts {
     invariant every clash: Clash {
-      every earlier in flights[..done] {
-        if applies
-            and is_clash(base, plan, clash)
-            and clash.slot == earlier.slot
-            and earlier.is_ready() {
-          found.has(clash)
-        }
+      every earlier in shorts[..done] {
+        if applies and is_clash_with(base, plan, earlier, clash) { found.has(clash) }
       }
     }
 
-    if not short.is_ready() { continue }
     spec found_earlier = found
     for tried, id in wanting {
       invariant every clash in found {
@@ -65,8 +67,7 @@ pub fn clashes(base: Base, plan: Plan, flights: [Flight]) -> List<Clash> {
       invariant found_earlier.is_prefix_of(found)
       invariant every clash: Clash {
         if applies
-            and is_clash(base, plan, clash)
-            and clash.slot == short.slot
+            and is_clash_with(base, plan, short, clash)
             and wanting[..tried].has(clash.long_parcel) {
           found.has(clash)
         }
@@ -79,19 +80,42 @@ pub fn clashes(base: Base, plan: Plan, flights: [Flight]) -> List<Clash> {
   found
 }
 
-fn clash_between(base: Base, plan: Plan, flights: [Flight], short: Flight, id: ParcelId) -> Clash? {
-  spec applies = is_forecast(base, plan, flights) and is_flying(base, plan, short)
-  claim if applies and result is some(clash) { is_clash(base, plan, clash) }
+// The launched flights, and then the ready ones. A launched flight's battery is judged as it is
+// now, since its condition may have been changed.
+fn takers(base: Base, flights: [Flight]) -> List<Taker> {
+  claim every plan: Plan {
+    every short: Taker {
+      if is_forecast(base, plan, flights) { result.has(short) == is_taker(base, plan, short) }
+    }
+  }
+
+  launched = base.launches
+    .filter(it => base.batteries[it.pairing.battery].is_in_service)
+    .map(it => Taker {
+      slot: it.slot,
+      parcel: it.pairing.parcel,
+      capacity: base.capacity_left(it.pairing.battery),
+      recharged_at: base.recharged_at(it),
+    })
+
+  launched + flights.filter(it => it.is_ready()).map(it => Taker {
+    slot: it.slot,
+    parcel: it.pairing.parcel,
+    capacity: it.capacity,
+    recharged_at: it.recharged_at,
+  })
+}
+
+fn clash_between(base: Base, plan: Plan, flights: [Flight], short: Taker, id: ParcelId) -> Clash? {
+  spec applies = is_forecast(base, plan, flights) and not has_left(base, id)
+  claim if applies and result is some(clash) { is_clash_with(base, plan, short, clash) }
   claim every clash: Clash {
-    if applies
-        and is_clash(base, plan, clash)
-        and clash.slot == short.slot
-        and clash.long_parcel == id {
+    if applies and is_clash_with(base, plan, short, clash) and clash.long_parcel == id {
       result == clash
     }
   }
 
-  if base.parcels[id].distance <= base.parcels[short.pairing.parcel].distance { return none }
+  if base.parcels[id].distance <= base.parcels[short.parcel].distance { return none }
   need = try need_after(base, plan, flights, short, id)
   wanted_at = base.settings.launch_time(need.slot)
   prove wanted_at == launch(base, need.slot)
@@ -130,9 +154,8 @@ fn has_battery_for(base: Base, flights: [Flight], need: Need) -> Bool {
 
 // What a parcel needs, if it would leave after the short flight. One that's waiting is taken to
 // want the next empty slot for which it's packed and has an aircraft.
-fn need_after(base: Base, plan: Plan, flights: [Flight], short: Flight, id: ParcelId) -> Need? {
-  spec applies =
-    is_forecast(base, plan, flights) and is_flying(base, plan, short) and short.pairing.parcel != id
+fn need_after(base: Base, plan: Plan, flights: [Flight], short: Taker, id: ParcelId) -> Need? {
+  spec applies = is_forecast(base, plan, flights)
   claim if applies and result is some(need) {
     would_need(base, plan, id, short.slot, need.slot, need.energy)
   }
@@ -148,7 +171,7 @@ fn need_after(base: Base, plan: Plan, flights: [Flight], short: Flight, id: Parc
   }
 
   if flight_of(flights, id) is some(long) {
-    if long.slot < short.slot or not base.is_open(long.slot) { return none }
+    if long.slot <= short.slot or not base.is_open(long.slot) { return none }
     return Need { energy: long.energy, slot: long.slot }
   }
 

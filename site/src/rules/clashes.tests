@@ -1,4 +1,5 @@
 import ./battery { BatteryId }
+import ./day { Day }
 import ./examples { base_with, pair, plan_with, routine }
 import ./plan { Pairing }
 
@@ -79,4 +80,32 @@ test "a short trip that's held takes no battery" {
   var base = one_good_battery
   base.batteries[BatteryId(0)].opening_charge = 0
   expect found(base, [(0, pair(0, 0, 0)), (1, pair(1, 1, 0))]) == []
+}
+
+test "the warning stays once the short trip has left, and counts on no slot that's past" {
+  var day = Day { base: one_good_battery, plan: plan_with([(0, pair(0, 0, 0))]) }
+  day.launch(0, pair(0, 0, 0))
+  expect found(day.base, []) == [Clash { slot: 0, long_parcel, wanted_at: 435 }]
+  day.set_now(436)
+  expect found(day.base, []) == [Clash { slot: 0, long_parcel, wanted_at: 450 }]
+  expect found(day.base, [(1, pair(1, 1, 0))]) == []
+
+  // The battery that's away is no longer fit for the long trip.
+  if each(true, false) {
+    day.base.batteries[BatteryId(0)].is_in_service = false
+  } else {
+    day.base.batteries[BatteryId(0)].health = 80
+  }
+
+  expect found(day.base, []) == []
+}
+
+test "a long parcel that has left wants no battery" {
+  var day = Day {
+    base: base_with([routine(20), routine(70)], [100, 100]),
+    plan: plan_with([(0, pair(1, 1, 1)), (1, pair(0, 0, 0))]),
+  }
+
+  day.launch(0, pair(1, 1, 1))
+  expect found(day.base, [(1, pair(0, 0, 0))]) == []
 }

@@ -2,30 +2,53 @@
 import ./aircraft { AircraftId }
 import ./base { Base }
 import ./battery { BatteryId }
-import ./clashes { Clash }
+import ./clashes { Clash, Taker }
 import ./parcel { ParcelId }
 import ./plan { Plan }
 import ./readiness {
-  can_carry, capacity_at, energy_of, flies, is_above_reserve, is_free, is_full, is_in_service,
-  is_open, is_packed, is_waiting, launch, recharged, trip_of,
+  can_carry, capacity_at, capacity_left, energy_of, flies, has_left, is_above_reserve, is_free, is_full, is_in_service,
+  is_open, is_packed, is_waiting, launch, real_recharge, recharged, trip_of,
 }
 
 pub spec fn is_clash(base: Base, plan: Plan, clash: Clash) -> Bool {
   opaque
 
-  if not 0 <= clash.slot < plan.slots.size { return false }
-  short = plan.slots[clash.slot] else return false
+  any short: Taker { is_taker(base, plan, short) and is_clash_with(base, plan, short, clash) }
+}
+
+// It's a ready flight, or one that has left with a battery that's still in service.
+pub spec fn is_taker(base: Base, plan: Plan, short: Taker) -> Bool {
+  opaque
+
+  is_ready = flies(base, plan.slots, short.slot)
+    and plan.slots[short.slot] is some(pairing)
+    and short.parcel == pairing.parcel
+    and short.capacity == capacity_at(base, plan.slots, short.slot, pairing.battery)
+    and short.recharged_at == recharged(base, short.slot, pairing)
+
+  is_ready or any it in base.launches {
+    is_in_service(base, it.pairing.battery)
+      and short.slot == it.slot
+      and short.parcel == it.pairing.parcel
+      and short.capacity == capacity_left(base, it.pairing.battery)
+      and short.recharged_at == real_recharge(base, it)
+  }
+}
+
+pub spec fn is_clash_with(base: Base, plan: Plan, short: Taker, clash: Clash) -> Bool {
+  opaque
+
   near = base.parcels.get(short.parcel) else return false
   far = base.parcels.get(clash.long_parcel) else return false
-  capacity = capacity_at(base, plan.slots, clash.slot, short.battery)
 
-  flies(base, plan.slots, clash.slot)
+  clash.slot == short.slot
+    and not has_left(base, clash.long_parcel)
     and near.distance < far.distance
-    and clash.wanted_at < recharged(base, clash.slot, short)
+    and clash.wanted_at < short.recharged_at
     and any slot in 0..plan.slots.size {
       launch(base, slot) == clash.wanted_at and any energy: Int {
         would_need(base, plan, clash.long_parcel, clash.slot, slot, energy)
-          and is_above_reserve(base, capacity, energy)
+          and is_above_reserve(base, short.capacity, energy)
           and not has_fit_battery(base, plan, slot, energy)
       }
     }

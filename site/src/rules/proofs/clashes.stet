@@ -2,13 +2,6 @@
 // show that the two agree.
 part of clashes
 
-spec fn is_flying(base: Base, plan: Plan, flight: Flight) -> Bool {
-  flight.is_ready()
-    and 0 <= flight.slot < plan.slots.size
-    and plan.slots[flight.slot] == flight.pairing
-    and safety.is_judged_rightly(base, plan.slots, flight)
-}
-
 spec fn is_fit(base: Base, flights: [Flight], need: Need, id: BatteryId) -> Bool {
   opaque
 
@@ -60,9 +53,9 @@ proof fn usable_aircraft_agree(
   }
 }
 
-// The short trip is ready, and the long one isn't.
-proof fn parties_to_clash(base: Base, plan: Plan, flights: [Flight], clash: Clash) {
-  require is_forecast(base, plan, flights), is_clash(base, plan, clash)
+// The long trip isn't ready, and hasn't left.
+proof fn long_trip_wants(base: Base, plan: Plan, flights: [Flight], short: Taker, clash: Clash) {
+  require is_forecast(base, plan, flights), is_clash_with(base, plan, short, clash)
   claim base.parcels.has(clash.long_parcel) and not is_on_ready_flight(flights, clash.long_parcel)
-  claim any short in flights { short.slot == clash.slot and short.is_ready() }
+  claim not base.has_launched(clash.long_parcel)
 }
