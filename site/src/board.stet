@@ -5,7 +5,7 @@ import widgets/toasts
 import ./rules/autofill
 import ./rules/clashes
 import ./rules/day { Day, Refusal }
-import ./rules/forecast { forecast }
+import ./rules/forecast { forecast, launched_flights }
 import ./rules/sample
 import ./rules/wind { Wind }
 import ./words
@@ -21,7 +21,9 @@ pub live is_unreadable = @saved.is_unreadable
 
 pub live base = @saved.value.base
 pub live plan = @saved.value.plan
+// `flights` has just those that haven't left, which is what the rules take.
 pub live flights = forecast(@base, @plan)
+pub live all_flights = launched_flights(@base) + @flights
 pub live waiting = autofill.waiting_parcels(@base, @plan)
 pub live battery_clashes = clashes.clashes(@base, @plan, @flights)
 
@@ -40,6 +42,12 @@ pub fn objection(make_change: fn(edit Day) fails Refusal) -> Text? {
   var day = copy @saved.value
   make_change(edit day) catch refused { return words.refusal(@base, refused) }
   none
+}
+
+// Says why a change would be refused, so that the dispatcher isn't first asked to confirm it.
+pub fn refuses(make_change: fn(edit Day) fails Refusal) -> Bool {
+  toasts.show(objection(make_change) else return false, kind: :warning)
+  true
 }
 
 pub fn refuse(refused: Refusal) { toasts.show(words.refusal(@base, refused), kind: :warning) }

@@ -9,7 +9,7 @@ pub live start: Int = board.base.settings.first_launch
 pub live end = max(@last_recharge else 0, board.base.settings.launch_time(board.plan.slots.size))
 pub live minute = min(@start + @minutes_in, @end)
 
-live last_recharge = board.flights.filter(it => it.is_ready()).map(it => it.recharged_at).max()
+live last_recharge = board.all_flights.filter(it => it.is_ready()).map(it => it.recharged_at).max()
 
 pub fn move_to(wanted: Int) {
   @is_playing = false

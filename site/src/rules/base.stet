@@ -68,6 +68,11 @@ pub fn Base.has_launched(self, parcel: ParcelId) -> Bool {
   @launches.any(it => it.pairing.parcel == parcel)
 }
 
+// For looking back at a minute of the day. It has just the flights that had left before then.
+pub fn Base.as_of(self, minute: Int) -> Base {
+  Base { ..self, launches: @launches.filter(it => it.launches_at < minute) }
+}
+
 pub fn Base.recharged_at(self, launched: Launch) -> Int {
   cooled_at = launched.lands_at(@now()) + @settings.cooling_minutes
   cooled_at + @settings.charging_minutes(launched.energy_used())

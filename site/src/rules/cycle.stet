@@ -18,9 +18,10 @@ pub data Span {
 
 const full = 1000
 
+// `flights` includes the launched ones. An edit after a launch can make the span before it seem to
+// run on, so each ends by the battery's next launch.
 pub fn spans(base: Base, flights: [Flight], id: BatteryId) -> List<Span> {
   battery = base.batteries.get(id) else return []
-  if not battery.is_in_service { return [] }
   top_up = Span {
     phase: :charging,
     from: base.settings.first_launch,
@@ -29,8 +30,14 @@ pub fn spans(base: Base, flights: [Flight], id: BatteryId) -> List<Span> {
     last_charge: full,
   }
 
-  flown = flights.filter(flight => flight.is_ready() and flight.pairing.battery == id)
-  ([top_up] + flown.flat_map(spans_of)).filter(span => span.from < span.until)
+  var found: List<Span> = if battery.is_in_service { [top_up] } else { [] }
+  for flight in flights {
+    if not flight.is_ready() or flight.pairing.battery != id { continue }
+    for edit span in found { span.until = min(span.until, flight.launches_at) }
+    found.append(spans_of(flight))
+  }
+
+  found.filter(span => span.from < span.until)
 }
 
 fn spans_of(flight: Flight) -> List<Span> {

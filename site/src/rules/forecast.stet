@@ -60,6 +60,9 @@ pub data Flight {
 
 pub fn Flight.is_ready(self) -> Bool { @holds.is_empty() }
 
+// One that has landed by its estimated arrival can't have kept to it.
+pub fn Flight.arrives(self) -> Bool { @is_ready() and @delivers_at < @lands_at }
+
 pub fn Flight.has_left_before(self, minute: Int) -> Bool { @is_ready() and @launches_at < minute }
 
 // This is in tenths of a percent, and is negative if the battery would run out on the way.

@@ -21,9 +21,10 @@ pub data FullBattery { id: BatteryId, capacity: Int }
 
 // Of the batteries that are full and on the shelf at a minute, the one that holds the most.
 pub fn strongest_on_shelf(base: Base, flights: [Flight], minute: Int) -> FullBattery? {
+  // A battery that's launched in this very minute has gone.
+  so_far = base.as_of(minute + 1)
   on_shelf = base.batteries.filter_map((id, battery) => {
-    // A battery that's launched in this very minute has gone.
-    outlook = battery_outlook(base, flights, id, minute + 1)
+    outlook = battery_outlook(so_far, flights, id, minute + 1)
     if not battery.is_in_service or outlook.ready_at > minute { return none }
     some(FullBattery { id, capacity: outlook.capacity })
   })

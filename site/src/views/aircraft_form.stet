@@ -42,6 +42,7 @@ pub view AircraftForm(id: AircraftId?, saved: Aircraft?, on.close) {
     title={if saved is none { "Add an aircraft" } else { "Change the aircraft" }}
     saved={saved}
     can_remove={saved is not none}
+    kept_because={board.objection(day => day.remove_aircraft(id else return))}
     problem={repeated_name(@name, @other_names)}
     on.save={save()}
     on.remove={remove()}

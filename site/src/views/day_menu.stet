@@ -2,7 +2,6 @@
 import icons { Icon }
 import widgets/dialog
 import widgets/menus
-import widgets/toasts
 import ../board
 import ../rules/day { stragglers }
 import ../rules/sample
@@ -21,20 +20,13 @@ pub view DayMenu() {
 action start_next_day() {
   skip if running
 
-  if is_refused() { return }
+  if board.refuses(day => day.refuse_if_in_air()) { return }
   detail = "Parcels that were launched are removed as delivered, and the others wait for a slot. "
     + "Every battery starts full, so check each one's health and charge."
     + straggler_warning()
   if await dialog.confirm("Start the next day?", detail: detail, accept: "Start") {
     board.change(day => day.start_next())
   }
-}
-
-// There's no point in asking about a change that would be refused.
-fn is_refused() -> Bool {
-  reason = board.objection(day => day.refuse_if_in_air()) else return false
-  toasts.show(reason, kind: :warning)
-  true
 }
 
 fn straggler_warning() -> Text {
@@ -48,7 +40,7 @@ fn straggler_warning() -> Text {
 action load_sample() {
   skip if running
 
-  if is_refused() { return }
+  if board.refuses(day => day.refuse_if_in_air()) { return }
   detail =
     "It replaces your parcels, aircraft, batteries and settings, and the record of today's flights."
   if await dialog.confirm(

@@ -1,15 +1,10 @@
-import test_tabs { BrowserTab, css, open_tab }
+import test_tabs { css, open_tab }
 import ../rules/day { Day }
 import ../rules/forecast { forecast }
 import ../rules/launches { Landing }
-import ./days { now, open_day }
+import ./days { now, open_day, pick }
 
 with test_tabs
-
-fn pick(tab: BrowserTab, item: Str) {
-  tab.click("More")
-  tab.click(item)
-}
 
 // Each ready flight leaves, and lands when it's due with about the charge that was estimated.
 fn flown(take day: Day) -> Day {

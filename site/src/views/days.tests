@@ -66,3 +66,14 @@ pub fn set_now(tab: BrowserTab, time: Str) {
   tab.type("The time now", time)
   tab.click("Save")
 }
+
+// All that a slot's row says about its flight.
+pub fn figures(tab: BrowserTab, slot: Int) -> Text {
+  parts = ".clinic, .landing, .recharged, .return-charge, .energy, .verdict, .delivery, .flag"
+  tab.texts(css(".slot:nth-child({slot + 1}) :is({parts})")).join(", ")
+}
+
+pub fn pick(tab: BrowserTab, item: Str) {
+  tab.click("More")
+  tab.click(item)
+}

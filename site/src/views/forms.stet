@@ -21,6 +21,8 @@ pub view FormDialog<T: Equal + Copy + Owned>(
   title: Str,
   saved: T,
   can_remove: Bool = false,
+  // Why it can't be removed just now.
+  kept_because: Text? = none,
   problem: Text? = none,
   children: view(),
   on.save,
@@ -40,9 +42,10 @@ pub view FormDialog<T: Equal + Copy + Owned>(
     <form on.submit={on.save()}>
       <div class="fields">children()</div>
       if @obstacle is some(text) { <p class="alert danger" role="alert">{text}</p> }
+      if kept_because is some(text) { <p class="footnote">{text}</p> }
       <footer>
         if can_remove {
-          <button type="button" class="ghost aside" disabled={@is_stale} on.click={on.remove()}>
+          <button type="button" class="ghost aside" disabled={@is_stale or kept_because is not none} on.click={on.remove()}>
             "Remove"
           </button>
         }

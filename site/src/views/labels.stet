@@ -20,7 +20,7 @@ pub view Warning(children: view()) {
 
 // The charge that a flight comes home with, as a bar that has a mark at the reserve.
 pub view ReturnGauge(flight: Flight, reserve: Int) {
-  <span class="return" class.low={flight.holds.has(:below_reserve)}>
+  <span class="return" class.low={flight.breaks_reserve(reserve)}>
     <span class="figures">
       <strong class="return-charge">{words.return_charge(flight)}</strong>
       <small class="energy">"uses {flight.energy} Wh"</small>

@@ -45,7 +45,7 @@ fn take_off(parcel: ParcelId) {
 }
 
 pub view PairingDialog() {
-  // Another tab may remove the slot, or a part of the draft, while this is open.
+  // Another tab may remove the slot, or remove or launch a part of the draft, while this is open.
   if @open_slot is some(slot) and slot < board.plan.slots.size {
     title = "The {clock.text(board.base.settings.launch_time(slot))} launch"
     <dialog.Dialog class="pairing" aria-label={title} on.close={@open_slot = none}>
@@ -55,7 +55,7 @@ pub view PairingDialog() {
         <footer>
           <EmptyButton slot={slot}/><button on.click={@open_slot = none}>"Close"</button>
         </footer>
-      } else if @draft is some(pairing) and has_parts(board.base, pairing) {
+      } else if @draft is some(pairing) and has_parts(board.base, pairing) and not board.base.has_launched(pairing.parcel) {
         <PairingForm slot={slot} pairing={pairing}/>
       } else {
         <p>
@@ -100,7 +100,7 @@ view ParcelChoices(slot: Int, pairing: Pairing) {
   <fieldset class="parcels">
     <legend>"Parcel"</legend>
     for id, parcel in board.base.parcels {
-      if (board.plan.slot_of(id) else slot) != slot { continue }
+      if (board.plan.slot_of(id) else slot) != slot or board.base.has_launched(id) { continue }
       <label class="choice">
         <input
           type="radio"

@@ -57,6 +57,7 @@ view Form(saved: Parcel?) {
     title={if saved is none { "Add a parcel" } else { "Change the parcel" }}
     saved={saved}
     can_remove={saved is not none}
+    kept_because={board.objection(day => day.remove_parcel(@edited else return))}
     on.save={save()}
     on.remove={remove()}
     on.close={@is_open = false}

@@ -24,8 +24,10 @@ data Row {
 Row is fields.Fields
 
 fn row_of(id: ParcelId, parcel: Parcel) -> Row {
-  flight = flight_of(board.flights, id)
+  flight = flight_of(board.all_flights, id)
   status = match flight {
+    some(back) if back.stage is :landed(_) => "Landed at {clock.text(back.lands_at)}"
+    some(away) if away.stage != :planned => "Flying since {clock.text(away.launches_at)}"
     some(ready) if ready.is_ready() => "Ready for {clock.text(ready.launches_at)}"
     some(held) => "Held at {clock.text(held.launches_at)}"
     none => "Waiting"
@@ -40,7 +42,7 @@ fn row_of(id: ParcelId, parcel: Parcel) -> Row {
     distance: parcel.distance,
     route: words.route(parcel),
     status,
-    arrives_at: if flight is some(ready) and ready.is_ready() { ready.delivers_at } else { none },
+    arrives_at: if flight is some(it) and it.arrives() { it.delivers_at } else { none },
   }
 }
 

@@ -40,7 +40,7 @@ pub view RangeMap() {
       <WindArrow/>
       for id, parcel in board.base.parcels { <Clinic id={id} parcel={parcel}/> }
       <rect class="home" x="-4" y="-4" width="8" height="8" rx="2"/>
-      for flight in board.flights {
+      for flight in board.all_flights {
         if flight.is_ready() and flight.launches_at <= playhead.minute < flight.lands_at {
           <Plane flight={flight}/>
         }
@@ -88,7 +88,7 @@ view WindArrow() {
 
 view Clinic(id: ParcelId, parcel: Parcel) {
   at = place(F64(parcel.distance), parcel.bearing)
-  is_ready = flight_of(board.flights, id).map(flight => flight.is_ready())
+  is_ready = flight_of(board.all_flights, id).map(flight => flight.is_ready())
 
   <g class="stop" class.served={is_ready == true} class.held={is_ready == false}>
     if is_ready is not none { <line x2={at.x} y2={at.y}/> }

@@ -1,19 +1,21 @@
 .slots {
   container-type: inline-size;
   --flight-height: 3.6rem;
-  --flight-columns: minmax(0, 1fr) 5.5rem 6.5rem 9rem 5.5rem;
+  --flight-columns: minmax(0, 1fr) 5rem 6.25rem 8.5rem 5.5rem;
+  --actions-width: 4.75rem;
 }
 
 ol { margin: 0; padding: 0; list-style: none }
 .slot {
   display: grid;
-  grid-template-columns: 3rem minmax(0, 1fr);
+  grid-template-columns: 3rem minmax(0, 1fr) var(--actions-width);
   align-items: center;
   min-height: 2.25rem;
   margin: 0;
   border-top: 1px solid var(--border);
 }
-.berth, .fill, .past { grid-area: 1 / 2 }
+.berth, .fill, .past, .gone { grid-area: 1 / 2 }
+.actions { display: grid; grid-area: 1 / 3; justify-items: end }
 .past { padding-inline: 0.5rem; pointer-events: none }
 
 /* A slot keeps its height during a drag. Otherwise the slots would shift under the pointer. */
@@ -32,11 +34,16 @@ ol { margin: 0; padding: 0; list-style: none }
 .captions, .flight {
   display: grid;
   grid-template-columns: var(--flight-columns);
-  gap: 0.4rem 1rem;
+  gap: 0.4rem 0.75rem;
   align-items: center;
 }
-.captions { padding: 0 0.5rem 0.35rem 5.5rem; font-size: 0.75rem; color: var(--muted-foreground) }
+.captions {
+  padding: 0 calc(var(--actions-width) + 0.5rem) 0.35rem 5.5rem;
+  font-size: 0.75rem;
+  color: var(--muted-foreground);
+}
 .flight { flex: 1; min-width: 0; padding: 0.4rem 0.5rem; border-radius: var(--radius) }
+.flight.gone { padding-block: 0; padding-inline-start: 2.5rem; background: var(--muted) }
 .fill {
   position: relative;
   display: flex;
@@ -49,13 +56,13 @@ ol { margin: 0; padding: 0; list-style: none }
 }
 .berth :global(li:hover) { box-shadow: inset 0 0 0 1px var(--ring) }
 .fill:hover { background: var(--selected) }
-.wanted { margin-inline-start: 0.3rem; color: var(--warning-mark) }
+.wanted { position: relative; margin-inline-start: 0.3rem; color: var(--warning-mark) }
 .berth :global(li:has(.held)) { background: var(--destructive-soft) }
 .part { display: grid; min-width: 0 }
 .aircraft, .battery { overflow: hidden; text-overflow: ellipsis; white-space: nowrap }
 .outcome { justify-items: end; text-align: end }
 
-@container (width < 42rem) {
+@container (width < 44rem) {
   .captions, .hint { display: none }
   .slot { --flight-height: 8.75rem }
   .flight { grid-template-columns: 1fr 1fr }

@@ -4,7 +4,8 @@ import extra/sortable
 import ../board
 import ../rules/clock
 import ../rules/forecast { Flight, flight_in, flight_of }
-import ../rules/parcel { Parcel, ParcelId }
+import ../rules/parcel { ParcelId }
+import ./flight_actions { FlightActions }
 import ./labels { ParcelLabel, ReturnGauge }
 import ./moving
 import ./pairing
@@ -29,19 +30,24 @@ pub view Slots() {
   </section>
 }
 
+// A launched flight is drawn over its slot's list and not in it, so it can't be dragged.
 view Slot(slot: Size) {
   launch = clock.text(board.base.settings.launch_time(slot))
+  flight = flight_in(board.all_flights, slot)
 
-  is_empty = flight_in(board.flights, slot) is none
-
-  <li class="slot" class.vacant={is_empty}>
+  <li class="slot" class.vacant={flight is none}>
     <span class="launch">{launch}</span>
     <sortable.Column class="berth" board={moving.sorter} index={slot} label="The {launch} slot">
       view row(id) { <Occupant id={id}/> }
     </sortable.Column>
-    if is_empty and board.base.is_past(slot) {
+    if flight is some(filled) {
+      if filled.stage != :planned {
+        <div class="flight gone"><FlightFigures flight={filled}/></div>
+      }
+      <div class="actions"><FlightActions flight={filled}/></div>
+    } else if board.base.is_past(slot) {
       <small class="past">"Past"</small>
-    } else if is_empty and moving.sorter.holding is none {
+    } else if moving.sorter.holding is none {
       <button class="plain fill" aria-label="Fill the {launch} slot" on.click={pairing.open(slot)}>
         <Icon name={icons.plus}/>"Fill"
       </button>
@@ -54,49 +60,53 @@ view Occupant(id: ParcelId) {
   parcel = board.base.parcels.get(id) else return
 
   if flight_of(board.flights, id) is some(flight) {
-    <FlightRow flight={flight} parcel={parcel}/>
+    <button
+      class="plain flight"
+      class.held={not flight.is_ready()}
+      on.click={pairing.open(flight.slot)}
+    >
+      <FlightFigures flight={flight}/>
+    </button>
   } else {
     <div class="flight"><ParcelLabel parcel={parcel}/></div>
   }
 }
 
-view FlightRow(flight: Flight, parcel: Parcel) {
+view FlightFigures(flight: Flight) {
+  parcel = board.base.parcels.get(flight.pairing.parcel) else return
   aircraft = board.base.aircraft.get(flight.pairing.aircraft) else return
   battery = board.base.batteries.get(flight.pairing.battery) else return
 
-  <button
-    class="plain flight"
-    class.held={not flight.is_ready()}
-    on.click={pairing.open(flight.slot)}
-  >
-    <ParcelLabel parcel={parcel}/>
-    <span class="part">
-      <span class="aircraft">{aircraft.name}</span>
-      if flight.is_ready() {
-        <small class="landing">"back {clock.text(flight.lands_at)}"</small>
+  <ParcelLabel parcel={parcel}/>
+  <span class="part">
+    <span class="aircraft">{aircraft.name}</span>
+    if flight.is_ready() {
+      <small class="landing">"back {clock.text(flight.lands_at)}"</small>
+    }
+  </span>
+  <span class="part">
+    <span class="battery">
+      {battery.name}
+      if board.battery_clashes.any(clash => clash.slot == flight.slot) {
+        <span class="wanted" role="img" aria-label={wanted} data-tip={wanted}>
+          <Icon name={icons.triangle_alert}/>
+        </span>
       }
     </span>
-    <span class="part">
-      <span class="battery">
-        {battery.name}
-        if board.battery_clashes.any(clash => clash.slot == flight.slot) {
-          <span class="wanted" role="img" aria-label={wanted} data-tip={wanted}>
-            <Icon name={icons.triangle_alert}/>
-          </span>
-        }
-      </span>
-      if flight.is_ready() {
-        <small class="recharged">"full again {clock.text(flight.recharged_at)}"</small>
-      }
-    </span>
-    <ReturnGauge flight={flight} reserve={board.base.settings.reserve}/>
-    <span class="part outcome">
-      if flight.is_ready() {
-        <span class="status success verdict">"Ready"</span>
-        <small class="delivery">"arrives {clock.text(flight.delivers_at)}"</small>
-      } else {
-        <span class="status danger verdict">"Held"</span>
-      }
-    </span>
-  </button>
+    if flight.is_ready() {
+      <small class="recharged">"full again {clock.text(flight.recharged_at)}"</small>
+    }
+  </span>
+  <ReturnGauge flight={flight} reserve={board.base.settings.reserve}/>
+  <span class="part outcome">
+    match flight.stage {
+      :planned if flight.is_ready() => <span class="status success verdict">"Ready"</span>
+      :planned => <span class="status danger verdict">"Held"</span>
+      :flying | :overdue => <span class="status info verdict">"Flying"</span>
+      :landed(_) => <span class="status verdict">"Landed"</span>
+    }
+    if flight.arrives() {
+      <small class="delivery">"arrives {clock.text(flight.delivers_at)}"</small>
+    }
+  </span>
 }

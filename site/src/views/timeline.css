@@ -5,6 +5,7 @@
 .is-cooling { --phase: var(--cooling) }
 .is-charging { --phase: var(--charging) }
 .is-full { --phase: var(--full) }
+.is-past, .elapsed { --phase: color-mix(in srgb, var(--foreground) 12%, transparent) }
 
 .legend {
   display: flex;
@@ -64,6 +65,13 @@
   left: 0;
   border-top: 1px dashed var(--destructive);
   opacity: 0.5;
+  pointer-events: none;
+}
+.elapsed {
+  position: absolute;
+  inset: 0 auto 0 0;
+  border-radius: 4px 0 0 4px;
+  background: var(--phase);
   pointer-events: none;
 }
 .cursor {

@@ -9,6 +9,8 @@ import ../rules/forecast { battery_outlook }
 
 const most_ticks = 7
 
+live so_far = board.base.as_of(playhead.minute)
+
 // How far along the timeline a minute is, as a percentage.
 fn along(minute: Int) -> F64 {
   F64(minute - playhead.start) * 100.0 / F64(playhead.end - playhead.start)
@@ -27,6 +29,7 @@ pub view Timeline() {
       <ul class="legend">
         for phase in Phase.all { <li class="is-{phase.name}">{phase.name}</li> }
         <li class="is-full">"full"</li>
+        if playhead.start < board.base.now() { <li class="is-past">"past"</li> }
         <li class="is-reserve">"{board.base.settings.reserve}% reserve"</li>
       </ul>
     </header>
@@ -36,19 +39,22 @@ pub view Timeline() {
 }
 
 view Lane(id: BatteryId, battery: Battery) {
-  live spans = cycle.spans(board.base, board.flights, id)
+  live spans = cycle.spans(board.base, board.all_flights, id)
   live current = @spans.first_where(span => span.covers(playhead.minute))
 
   <div class="lane" class.withdrawn={not battery.is_in_service}>
     <div class="name">
       <strong>{battery.name}</strong>
       <small class="capacity">
-        "{battery_outlook(board.base, board.flights, id, playhead.minute).capacity} Wh"
+        "{battery_outlook(@so_far, board.flights, id, playhead.minute).capacity} Wh"
       </small>
     </div>
     <div class="track">
       for span in @spans { <Stretch span={span}/> }
       <span class="reserve" style.bottom="{board.base.settings.reserve}%"></span>
+      if playhead.start < board.base.now() {
+        <span class="elapsed" style.width="{along(min(board.base.now(), playhead.end))}%"></span>
+      }
       <span class="cursor" style.left="{along(playhead.minute)}%"></span>
     </div>
     <div class="state">
