@@ -8,6 +8,7 @@ import ./board
 import ./views/attention { Attention }
 import ./views/batteries { Batteries }
 import ./views/fleet { Fleet }
+import ./views/landing_form { LandingDialog }
 import ./views/now_control { NowControl }
 import ./views/pairing { PairingDialog }
 import ./views/parcel_form { ParcelDialog }
@@ -84,6 +85,7 @@ view Page() {
     </main>
     <PairingDialog/>
     <ParcelDialog/>
+    <LandingDialog/>
     if @shows_settings {
       <SettingsForm saved={board.base.settings} on.close={@shows_settings = false}/>
     }

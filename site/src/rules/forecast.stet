@@ -97,7 +97,7 @@ fn flight_from(base: Base, launched: Launch) -> Flight {
     holds: [],
     stage: match launched.landing {
       some(landing) => :landed(landing.charge)
-      none => if base.now() > launched.due_at { :overdue } else { :flying }
+      none => if launched.is_overdue(base.now()) { :overdue } else { :flying }
     },
   }
 }

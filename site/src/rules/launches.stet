@@ -29,6 +29,8 @@ pub fn Launch.energy_used(self) -> Size {
 
 pub fn Launch.is_in_air(self) -> Bool { @landing is none }
 
+pub fn Launch.is_overdue(self, now: Int) -> Bool { @is_in_air() and now > @due_at }
+
 pub fn Launch.last_recorded_at(self) -> Int { @landing?.at else @launches_at }
 
 pub fn Launch.shares_parts_with(self, other: Pairing) -> Bool {

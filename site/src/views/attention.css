@@ -25,3 +25,4 @@ h3 { font-size: inherit }
 }
 .swap ul { display: grid; gap: 0.3rem; padding: 0; list-style: none }
 .swap button { flex: none; border: 1px solid var(--ring); background: var(--card) }
+.land { justify-self: start; max-width: 100%; white-space: normal }

@@ -2,12 +2,15 @@
 import icons { Icon }
 import widgets/toasts
 import ../board
+import ../rules/clock
+import ../rules/launches { Launch }
 import ../rules/offers { offer }
 import ../rules/parcel { ParcelId }
 import ../rules/setbacks { setbacks }
 import ../troubles { Trouble, troubles }
 import ../words
 import ./labels { Warning }
+import ./landing_form
 
 // Each card searches for a swap, and a gale can hold every flight at once.
 const shown_at_first = 3
@@ -15,15 +18,17 @@ const shown_at_first = 3
 pub view Attention() {
   var shows_all = false
   live all = troubles(board.base, board.flights, board.battery_clashes)
+  live overdue = board.base.launches.filter(it => it.is_overdue(board.base.now()))
   live shown = if @shows_all { @all.size } else { min(@all.size, shown_at_first) }
 
   <section class="panel attention" aria-label="Needs attention" tabindex="-1">
     <header><h2>"Needs attention"</h2></header>
-    if @all.is_empty() {
+    if @all.is_empty() and @overdue.is_empty() {
       <p class="calm">
         <Icon name={icons.circle_check}/>"No flight is held, and no long trip has lost its battery."
       </p>
     }
+    for launched in @overdue { <OverdueCard launched={launched}/> }
     for trouble in @all[..@shown] { <TroubleCard trouble={trouble}/> }
     if @all.size > shown_at_first {
       <button class="link" on.click={@shows_all = not @shows_all}>
@@ -31,6 +36,23 @@ pub view Attention() {
       </button>
     }
   </section>
+}
+
+view OverdueCard(launched: Launch) {
+  parcel = board.base.parcels.get(launched.pairing.parcel) else return
+
+  <article class="trouble">
+    <header>
+      <h3>"{words.flight_name(board.base, launched)} is overdue"</h3>
+      if parcel.is_urgent { <span class="badge urgent">"Urgent"</span> }
+    </header>
+    <p class="reason">
+      "It was due back at {clock.text(launched.due_at)}. Until its landing is recorded, it's taken to land at Now."
+    </p>
+    <button class="small land" on.click={landing_form.open(launched.slot)}>
+      "Record the landing of {parcel.clinic}"
+    </button>
+  </article>
 }
 
 view TroubleCard(trouble: Trouble) {

@@ -1,13 +1,35 @@
 // The buttons that record what a flight has done.
 import ../board
 import ../rules/forecast { Flight }
+import ./landing_form
 import ./now_control { may_advance_to }
 
 pub view FlightActions(flight: Flight) {
   clinic = board.base.parcels.get(flight.pairing.parcel)?.clinic else return
 
-  if flight.stage == :planned and flight.is_ready() {
-    <button class="small" aria-label="Launch {clinic}" on.click={launch(flight)}>"Launch"</button>
+  match flight.stage {
+    :planned => if flight.is_ready() {
+      <button class="small" aria-label="Launch {clinic}" on.click={launch(flight)}>"Launch"</button>
+    }
+    :flying | :overdue => {
+      <button class="small" aria-label="Land {clinic}" on.click={landing_form.open(flight.slot)}>
+        "Land"
+      </button>
+      <button
+        class="link take-back"
+        aria-label="Take back the launch of {clinic}"
+        on.click={board.change(day => day.take_back_launch(flight.slot))}
+      >
+        "Take back"
+      </button>
+    }
+    :landed(_) => <button
+      class="link take-back"
+      aria-label="Take back the landing of {clinic}"
+      on.click={board.change(day => day.take_back_landing(flight.slot))}
+    >
+      "Take back"
+    </button>
   }
 }
 

@@ -105,14 +105,21 @@ view Clinic(id: ParcelId, parcel: Parcel) {
 
 view Plane(flight: Flight) {
   parcel = board.base.parcels.get(flight.pairing.parcel) else return
-  (share, heading) = if playhead.minute < flight.delivers_at {
-    (
-      F64(playhead.minute - flight.launches_at) / F64(flight.delivers_at - flight.launches_at),
-      parcel.bearing,
-    )
+
+  // One that landed before it could have arrived is taken to have turned back after half its time.
+  turns_at = if flight.arrives() {
+    flight.delivers_at
+  } else {
+    (flight.launches_at + flight.lands_at) / 2
+  }
+
+  share_out = F64(min(playhead.minute, turns_at) - flight.launches_at)
+    / F64(flight.delivers_at - flight.launches_at)
+  (share, heading) = if playhead.minute < turns_at {
+    (share_out, parcel.bearing)
   } else {
     (
-      F64(flight.lands_at - playhead.minute) / F64(flight.lands_at - flight.delivers_at),
+      share_out * F64(flight.lands_at - playhead.minute) / F64(flight.lands_at - turns_at),
       parcel.bearing.opposite(),
     )
   }

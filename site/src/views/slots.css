@@ -61,6 +61,8 @@ ol { margin: 0; padding: 0; list-style: none }
 .part { display: grid; min-width: 0 }
 .aircraft, .battery { overflow: hidden; text-overflow: ellipsis; white-space: nowrap }
 .outcome { justify-items: end; text-align: end }
+.outcome:has(.flag) { line-height: 1.15 }
+.flag { font-weight: 600; color: var(--destructive); white-space: nowrap }
 
 @container (width < 44rem) {
   .captions, .hint { display: none }

@@ -76,6 +76,7 @@ view FlightFigures(flight: Flight) {
   parcel = board.base.parcels.get(flight.pairing.parcel) else return
   aircraft = board.base.aircraft.get(flight.pairing.aircraft) else return
   battery = board.base.batteries.get(flight.pairing.battery) else return
+  reserve = board.base.settings.reserve
 
   <ParcelLabel parcel={parcel}/>
   <span class="part">
@@ -97,7 +98,7 @@ view FlightFigures(flight: Flight) {
       <small class="recharged">"full again {clock.text(flight.recharged_at)}"</small>
     }
   </span>
-  <ReturnGauge flight={flight} reserve={board.base.settings.reserve}/>
+  <ReturnGauge flight={flight} reserve={reserve}/>
   <span class="part outcome">
     match flight.stage {
       :planned if flight.is_ready() => <span class="status success verdict">"Ready"</span>
@@ -107,6 +108,10 @@ view FlightFigures(flight: Flight) {
     }
     if flight.arrives() {
       <small class="delivery">"arrives {clock.text(flight.delivers_at)}"</small>
+    }
+    if flight.stage == :overdue { <small class="flag">"Overdue"</small> }
+    if flight.stage is :landed(charge) and flight.breaks_reserve(reserve) {
+      <small class="flag">if charge == reserve { "At reserve" } else { "Below reserve" }</small>
     }
   </span>
 }

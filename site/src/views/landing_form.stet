@@ -1,0 +1,51 @@
+// The form that records a flight's landing.
+import time
+import ../board
+import ../rules/battery { Percent }
+import ../rules/clock
+import ../rules/launches { Landing, Launch }
+import ./forms { FormDialog }
+import ./now_control { may_advance_to }
+
+var opened: Launch? = none
+
+pub fn open(slot: Int) { @opened = board.base.launch_in(slot) }
+
+pub view LandingDialog() {
+  if @opened is some(launched) { <Form launched={launched}/> }
+}
+
+// The fields start blank, so that an estimate can't be saved as a real figure by mistake.
+view Form(launched: Launch) {
+  var typed: time.TimeOfDay? = none
+  var charge: Percent? = none
+  live minute = @typed.map(it => clock.nearest(board.base.now(), clock.from_time(it)))
+
+  fn entered() -> Landing? { Landing { at: try @minute, charge: try @charge } }
+
+  action save() {
+    skip if running
+
+    landing = entered() else return
+    if not await may_advance_to(landing.at) { return }
+
+    // The form says so if another tab has changed the flight meanwhile.
+    if board.base.launch_in(launched.slot) != launched { return }
+    board.change(day => day.land(launched.slot, landing))
+    @opened = none
+  }
+
+  <FormDialog
+    title="Land {board.base.parcels.get(launched.pairing.parcel)?.clinic else "the flight"}"
+    saved={board.base.launches.filter(it => it.slot == launched.slot)}
+    problem={board.objection(day => day.land(launched.slot, entered() else return))}
+    on.save={save()}
+    on.close={@opened = none}
+  >
+    <label>"Landed at" <input required type="time" value={edit @typed}/></label>
+    <label>"Charge left (%)" <input required inputmode="numeric" value={edit @charge}/></label>
+    <p class="footnote">
+      "It left at {clock.text(launched.launches_at)}, and was due back at {clock.text(launched.due_at)}."
+    </p>
+  </FormDialog>
+}
