@@ -1,17 +1,19 @@
-// Gets a held urgent parcel into the air when no harmless swap will. Unlike those, a last resort
-// may make it late, send routine flights back to waiting, or set back another urgent parcel.
+// Gets a held urgent parcel into the air when no harmless swap will, or a waiting one sooner than
+// an empty slot would. Unlike those swaps, a last resort may make it late, send routine flights
+// back to waiting, or set back another urgent parcel.
 import ./base { Base }
 import ./forecast { Flight, flight_of, forecast, is_on_ready_flight }
+import ./harm { is_stranded }
 import ./line_up { keeps_line_up, line_up, lines_up_as_soon }
-import ./openings { openings, soonest_delivery }
+import ./openings { openings, soonest_delivery, would_hold }
 import ./parcel { ParcelId }
 import ./plan { Pairing, Plan }
 import ./readiness { could_add, delivery, flies, is_ready, is_urgent }
 import ./safety { has_own_figures, is_forecast }
 import ./setbacks { Setback, is_set_back, setbacks }
 import ./ways {
-  are_routine_flights, clears_the_way, is_as_prompt, is_held_urgent, is_on_time, is_other_urgent,
-  is_way, other_urgent, releases_routine,
+  are_routine_flights, clears_the_way, is_as_prompt, is_on_time, is_other_urgent, is_way,
+  other_urgent, releases_routine, would_help,
 }
 
 part proofs/last_resort
@@ -39,8 +41,8 @@ pub spec fn LastResort.leads_to(self, plan: Plan, after: Plan) -> Bool {
 
 pub fn last_resort(base: Base, plan: Plan, parcel: ParcelId) -> LastResort? {
   claim if result is some(resort) {
-    is_held_urgent(base, plan, parcel)
-      and resort.pairing.parcel == parcel
+    resort.pairing.parcel == parcel
+      and would_help(base, plan, resort.slot, resort.pairing)
       and is_sound(base, plan, resort)
   }
 
@@ -49,22 +51,25 @@ pub fn last_resort(base: Base, plan: Plan, parcel: ParcelId) -> LastResort? {
   // There's one whenever there's a way. It's late only if they all are, and then none is sooner.
   claim every slot: Int {
     every way: Pairing {
-      if is_held_urgent(base, plan, parcel)
-          and way.parcel == parcel
-          and is_way(base, plan, slot, way) {
+      if way.parcel == parcel
+          and is_way(base, plan, slot, way)
+          and would_help(base, plan, slot, way) {
         result is some(resort) and is_as_prompt(base, plan, resort, slot, way)
       }
     }
   }
 
   flights = forecast(base, plan)
-  planned = try flight_of(flights, parcel)
-  if planned.is_ready() or not planned.is_urgent { return none }
+  if base.parcels.get(parcel)?.is_urgent != true or is_on_ready_flight(flights, parcel) {
+    return none
+  }
+
+  planned = flight_of(flights, parcel)
 
   // The best so far, which sets back another urgent parcel, and how late it is.
   var costly: (LastResort, Int)? = none
   var costs = List<Setback>()
-  ways = ways_to_try(base, plan, flights, planned)
+  ways = ways_to_try(base, plan, flights, parcel)
   for done, way in ways {
     invariant costs.is_empty() or costly is not none
     invariant if costly is none {
@@ -73,10 +78,11 @@ pub fn last_resort(base: Base, plan: Plan, parcel: ParcelId) -> LastResort? {
 
     invariant if costly is some((resort, least)) {
       resort.pairing.parcel == parcel
+        and would_help(base, plan, resort.slot, resort.pairing)
         and is_sound(base, plan, resort)
         and sends_back_no_more(base, plan, resort)
         and least == lateness_of(base, planned, resort.slot, resort.pairing)
-        and is_least(base, plan, planned, least)
+        and is_least(base, plan, parcel, planned, least)
     }
 
     if costly is some((_, least)) and lateness(way, planned) > least { break }
@@ -128,23 +134,27 @@ pub spec fn sends_back_no_more(base: Base, plan: Plan, resort: LastResort) -> Bo
 }
 
 // All the ways that leave and arrive on time are as good as each other. The rest go by arrival.
-fn lateness(way: Flight, planned: Flight) -> Int {
-  is_in_time = way.slot <= planned.slot and way.delivers_at <= planned.delivers_at
+fn lateness(way: Flight, planned: read Flight?) -> Int {
+  is_in_time = planned is some(was) and way.slot <= was.slot and way.delivers_at <= was.delivers_at
   if is_in_time { 0 } else { way.delivers_at }
 }
 
 // The least late are first. Among those, the ones that fit the board as it is come before the ones
 // that only have to fit the ready urgent flights.
-fn ways_to_try(base: Base, plan: Plan, flights: [Flight], planned: Flight) -> List<Flight> {
-  proved require is_forecast(base, plan, flights),
-    is_held_urgent(base, plan, planned.pairing.parcel)
+fn ways_to_try(base: Base, plan: Plan, flights: [Flight], parcel: ParcelId) -> List<Flight> {
+  proved require is_forecast(base, plan, flights), is_stranded(base, plan, parcel)
   claim every way in result {
-    way.slot >= 0 and way.pairing.parcel == planned.pairing.parcel and has_own_figures(base, way)
+    way.slot >= 0
+      and way.pairing.parcel == parcel
+      and has_own_figures(base, way)
+      and would_help(base, plan, way.slot, way.pairing)
   }
 
   claim every slot: Int {
     every pairing: Pairing {
-      if pairing.parcel == planned.pairing.parcel and is_way(base, plan, slot, pairing) {
+      if pairing.parcel == parcel
+          and is_way(base, plan, slot, pairing)
+          and would_help(base, plan, slot, pairing) {
         any way in result { way.slot == slot and way.pairing == pairing }
       }
     }
@@ -152,11 +162,13 @@ fn ways_to_try(base: Base, plan: Plan, flights: [Flight], planned: Flight) -> Li
 
   claim every later in 0..result.size {
     every earlier in 0..later {
-      lateness(result[earlier], planned) <= lateness(result[later], planned)
+      lateness(result[earlier], flight_of(flights, parcel))
+        <= lateness(result[later], flight_of(flights, parcel))
     }
   }
 
-  parcel = planned.pairing.parcel
+  planned = flight_of(flights, parcel)
+  to_beat = if planned is none { soonest_delivery(base, plan, flights, parcel) } else { none }
   urgent_only = plan.without(it => not base.parcels[it.parcel].is_urgent)
   firm_plan = urgent_only.without(it => not is_on_ready_flight(flights, it.parcel))
   firm = forecast(base, firm_plan)
@@ -174,28 +186,64 @@ fn ways_to_try(base: Base, plan: Plan, flights: [Flight], planned: Flight) -> Li
     }
   }
 
-  ways = nearest_openings(base, flights, plan.slots_open_to(parcel), planned)
-    + nearest_openings(base, firm, urgent_only.slots_open_to(parcel), planned)
+  among_urgent = openings_before(base, firm, urgent_only.slots_open_to(parcel), parcel, to_beat)
+
+  // A waiting parcel has nothing to gain from the board as it is.
+  ways = if planned is some(held) {
+    as_it_is = openings_before(base, flights, plan.slots_open_to(parcel), parcel, none)
+    nearest_first(as_it_is, held) + nearest_first(among_urgent, held)
+  } else {
+    among_urgent.sorted_by(way => (flights_in_way(base, flights, way), way.capacity))
+  }
+
   ways.sorted_by(way => lateness(way, planned))
 }
 
-fn nearest_openings(base: Base, flights: [Flight], slots: [Int], planned: Flight) -> List<Flight> {
+// The openings in these slots that would deliver the parcel before `to_beat`, if there's one.
+fn openings_before(
+  base: Base,
+  flights: [Flight],
+  slots: [Int],
+  parcel: ParcelId,
+  to_beat: Int?,
+) -> List<Flight> {
   proved require every slot in slots { slot >= 0 }
   claim every way in result {
-    way.slot >= 0 and way.pairing.parcel == planned.pairing.parcel and has_own_figures(base, way)
+    way.slot >= 0
+      and way.pairing.parcel == parcel
+      and has_own_figures(base, way)
+      and beats(way.delivers_at, to_beat)
   }
 
   claim every slot in slots {
     every pairing: Pairing {
-      if pairing.parcel == planned.pairing.parcel
-          and openings.fits_among(base, flights, slot, pairing) {
+      if pairing.parcel == parcel
+          and openings.fits_among(base, flights, slot, pairing)
+          and beats(delivery(base, slot, pairing), to_beat) {
         any way in result { way.slot == slot and way.pairing == pairing }
       }
     }
   }
 
-  found = slots.flat_map(slot => openings(base, flights, slot, planned.pairing.parcel))
-  found.sorted_by(way => {
+  quickest = base.least_minutes_out(base.parcels[parcel]) else return []
+  slots
+    .filter(slot => beats(base.settings.launch_time(slot) + quickest, to_beat))
+    .flat_map(slot => openings(base, flights, slot, parcel))
+    .filter(way => beats(way.delivers_at, to_beat))
+}
+
+fn beats(minute: Int, to_beat: Int?) -> Bool { to_beat.map(it => minute < it) else true }
+
+fn flights_in_way(base: Base, flights: [Flight], way: Flight) -> Int {
+  flights.count(other => {
+    other.slot == way.slot
+      or would_hold(base, way, other)
+      or (other.is_ready() and would_hold(base, other, way))
+  })
+}
+
+fn nearest_first(ways: [Flight], planned: Flight) -> List<Flight> {
+  ways.sorted_by(way => {
     moves = if way.slot == planned.slot { 0 } else { 1 }
     (moves + way.pairing.differences(planned.pairing), way.delivers_at, way.capacity)
   })
@@ -203,7 +251,7 @@ fn nearest_openings(base: Base, flights: [Flight], slots: [Int], planned: Flight
 
 // Sends back enough routine flights for this way to work, and perhaps more.
 fn make_room(base: Base, plan: Plan, flights: [Flight], way: Flight) -> LastResort? {
-  proved require is_forecast(base, plan, flights), is_held_urgent(base, plan, way.pairing.parcel)
+  proved require is_forecast(base, plan, flights), is_stranded(base, plan, way.pairing.parcel)
   claim if result is some(room) {
     room.slot == way.slot and room.pairing == way.pairing and is_sound(base, plan, room)
   }

@@ -1,7 +1,8 @@
 import ./aircraft { AircraftId }
+import ./day { Day }
 import ./examples { base_with, crowded_morning, pair, plan_with, routine, urgent }
 import ./parcel { Parcel }
-import ./trials { every_pairing, ready_parcels, urgent_losses }
+import ./trials { every_pairing, first_to_arrive, ready_parcels, urgent_losses }
 import ./battery
 
 fn rescued(base: Base, plan: Plan, parcel: Int) -> Plan? {
@@ -99,7 +100,7 @@ test "a last resort sends back only routine flights, and no ready one that could
   }
 }
 
-test "only a held urgent parcel has a last resort" {
+test "a parcel that's routine or ready has no last resort, nor has one that an empty slot serves as soon" {
   base = base_with([routine(70), urgent(20), urgent(70)], [100, 10])
   expect rescued(base, plan_with([(0, pair(0, 0, 1)), (1, pair(1, 1, 0))]), each(0, 1, 2)) is none
 }
@@ -139,4 +140,45 @@ test "a parcel that needs only a later slot gets it, though the board wouldn't w
   others = [(0, pair(0, 0, 0)), (1, pair(1, 1, 0)), (2, pair(2, 1, 1))]
   expect rescued(base, plan_with(others + [(3, pair(3, 2, 2))]), 3)
     == plan_with(others + [(4, pair(3, 2, 2))])
+}
+
+// The earliest flight has left if it could, and an urgent parcel has just come in.
+fn emergency_morning(seed: Int) -> (Base, Plan) {
+  (base, plan) = hard_morning(seed)
+  var day = Day { base, plan }
+  day.base.parcels[ParcelId(8)].is_urgent = true
+  if forecast(base, plan).first_where(it => it.is_ready()) is some(first) and seed % 3 > 0 {
+    day.launch(first.slot, first.pairing)
+  }
+
+  day.set_now(day.base.now() + seed % 2)
+  (day.base, day.plan)
+}
+
+test "a waiting parcel has a last resort just when a way is sooner than any empty slot, and none is better" {
+  (base, plan) = emergency_morning(each(0..150))
+  parcel = ParcelId(8)
+  to_beat = first_to_arrive(base, plan, parcel)?.delivers_at else Int.max_value()
+  merit = rescued(base, plan, 8).map(best => waiting_rank(base, plan, best))
+  expect merit.map(it => it.0 < to_beat) else true
+  for slot in 0..plan.slots.size {
+    for pairing in every_pairing(base, parcel) {
+      for other in allowed(base, plan, slot, pairing) {
+        rival = waiting_rank(base, plan, other)
+        if rival.0 < to_beat { expect merit is some(best) and best <= rival }
+      }
+    }
+  }
+}
+
+fn waiting_rank(base: Base, plan: Plan, changed: Plan) -> (Int, Bool) {
+  flight = flight_of(forecast(base, changed), ParcelId(8)) else panic("it has a slot")
+  (flight.delivers_at, not urgent_losses(base, plan, changed).is_empty())
+}
+
+test "a waiting parcel that takes a routine flight's slot leaves the other flights their batteries" {
+  base = base_with([routine(10), routine(10), urgent(20)], [40, 100, 50])
+  later = (1, pair(1, 1, 0))
+  expect rescued(base, plan_with([(0, pair(0, 0, 1)), later]), 2)
+    == plan_with([(0, pair(2, 0, 2)), later])
 }

@@ -6,7 +6,7 @@ import ./plan { Pairing, Plan }
 import ./readiness { is_ready, is_urgent }
 import ./suggestions { suggest }
 import ./swaps { Swap }
-import ./ways { is_held_urgent, is_way }
+import ./ways { is_way, would_help }
 
 pub type Offer = swap(Swap) | last_resort(LastResort)
 
@@ -35,12 +35,13 @@ pub fn offer(base: Base, plan: Plan, parcel: ParcelId) -> Offer? {
     }
   }
 
-  // No urgent parcel is left held, with no swap, when there's a way for it to fly.
+  // No urgent parcel is left held with no swap when there's a way for it to fly, or left waiting
+  // with none when there's a sooner way.
   claim every slot: Int {
     every pairing: Pairing {
-      if is_held_urgent(base, plan, parcel)
-          and pairing.parcel == parcel
-          and is_way(base, plan, slot, pairing) {
+      if pairing.parcel == parcel
+          and is_way(base, plan, slot, pairing)
+          and would_help(base, plan, slot, pairing) {
         result is not none
       }
     }

@@ -26,7 +26,8 @@ test "taking every offer comes to an end, and no urgent parcel loses its slot or
   while next_offer(base, plan) is some(offered) {
     changed = offered.applied_to(plan)
     for id in base.parcels.keys().filter(it => base.parcels[it].is_urgent) {
-      expect (changed.slot_of(id) is none) == (plan.slot_of(id) is none)
+      is_placed = offered is :last_resort(resort) and resort.pairing.parcel == id
+      expect (changed.slot_of(id) is none) == (plan.slot_of(id) is none and not is_placed)
       expect ready_parcels(base, changed).has(id) or not ready_parcels(base, plan).has(id)
     }
 

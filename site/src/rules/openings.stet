@@ -84,7 +84,7 @@ fn aircraft_free_at(base: Base, flights: [Flight], minute: Int) -> List<Aircraft
   free
 }
 
-fn would_hold(base: Base, added: Flight, other: Flight) -> Bool {
+pub fn would_hold(base: Base, added: Flight, other: Flight) -> Bool {
   claim if has_own_figures(base, added) {
     result == not spares(base, added.slot, added.pairing, other)
   }

@@ -1,20 +1,22 @@
-// The ways in which a held urgent parcel could fly, and what taking one may do to the other
-// flights.
-// None of this runs: the last resorts are proved to meet it.
+// The ways in which a held or waiting urgent parcel could fly, and what taking one may do to the
+// other flights. None of this runs: the last resorts are proved to meet it.
 import ./base { Base }
+import ./harm { is_stranded }
 import ./last_resort { LastResort }
 import ./parcel { ParcelId }
 import ./plan { Pairing, Plan }
-import ./readiness { delivery, flies, is_ready, is_urgent, is_waiting }
+import ./readiness { could_deliver_by, delivery, flies, is_ready, is_urgent, is_waiting }
 
-pub spec fn is_held_urgent(base: Base, plan: Plan, parcel: ParcelId) -> Bool {
-  is_urgent(base, parcel)
-    and not is_waiting(plan.slots, parcel)
-    and not is_ready(base, plan.slots, parcel)
+// The parcel is urgent. It's held, or else it's waiting, and no empty slot would deliver it as soon
+// as this slot and pairing.
+pub spec fn would_help(base: Base, plan: Plan, slot: Int, way: Pairing) -> Bool {
+  is_stranded(base, plan, way.parcel)
+    and not (is_waiting(plan.slots, way.parcel)
+      and could_deliver_by(base, plan.slots, way.parcel, delivery(base, slot, way)))
 }
 
-// No other urgent parcel has the slot. With every routine flight off the board, the pairing would
-// fly there, and so would each urgent flight that's ready now.
+// No other urgent parcel has the slot. With every routine flight that hasn't left off the board,
+// the pairing would fly there, and so would each urgent flight that's ready now.
 pub spec fn is_way(base: Base, plan: Plan, slot: Int, pairing: Pairing) -> Bool {
   opaque
 

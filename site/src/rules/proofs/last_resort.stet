@@ -2,15 +2,17 @@
 // that it misses no way, and that its checks mean what ways.stet says.
 part of last_resort
 
-spec fn lateness_of(base: Base, planned: Flight, slot: Int, pairing: Pairing) -> Int {
+spec fn lateness_of(base: Base, planned: Flight?, slot: Int, pairing: Pairing) -> Int {
   minute = delivery(base, slot, pairing)
-  if slot <= planned.slot and minute <= planned.delivers_at { 0 } else { minute }
+  if planned is some(was) and slot <= was.slot and minute <= was.delivers_at { 0 } else { minute }
 }
 
-spec fn is_least(base: Base, plan: Plan, planned: Flight, least: Int) -> Bool {
+spec fn is_least(base: Base, plan: Plan, parcel: ParcelId, planned: Flight?, least: Int) -> Bool {
   every slot: Int {
     every way: Pairing {
-      if way.parcel == planned.pairing.parcel and is_way(base, plan, slot, way) {
+      if way.parcel == parcel
+          and is_way(base, plan, slot, way)
+          and would_help(base, plan, slot, way) {
         least <= lateness_of(base, planned, slot, way)
       }
     }
@@ -28,7 +30,7 @@ spec fn is_firm(base: Base, plan: Plan, firm: Plan) -> Bool {
 
 proof fn way_fits(base: Base, plan: Plan, firm: Plan, flights: [Flight], slot: Int, way: Pairing) {
   require is_firm(base, plan, firm), is_forecast(base, firm, flights)
-  require is_held_urgent(base, plan, way.parcel), is_way(base, plan, slot, way)
+  require is_stranded(base, plan, way.parcel), is_way(base, plan, slot, way)
   claim openings.fits_among(base, flights, slot, way)
 
   alone = other_urgent(base, plan, way.parcel).with_item_at(slot, way)
@@ -38,7 +40,7 @@ proof fn way_fits(base: Base, plan: Plan, firm: Plan, flights: [Flight], slot: I
 }
 
 proof fn way_is_sound(base: Base, plan: Plan, resort: LastResort) {
-  require is_held_urgent(base, plan, resort.pairing.parcel),
+  require is_stranded(base, plan, resort.pairing.parcel),
     is_way(base, plan, resort.slot, resort.pairing)
   require are_routine_flights(base, plan, resort.sent_back)
   require every filled in plan.slots {
