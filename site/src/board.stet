@@ -21,6 +21,7 @@ pub live is_unreadable = @saved.is_unreadable
 
 pub live base = @saved.value.base
 pub live plan = @saved.value.plan
+
 // `flights` has just those that haven't left, which is what the rules take.
 pub live flights = forecast(@base, @plan)
 pub live all_flights = launched_flights(@base) + @flights

@@ -3,7 +3,7 @@ import ./rules/plan { Plan }
 
 fn shown(base: Base, plan: Plan) -> List<Trouble> {
   flights = forecast.forecast(base, plan)
-  troubles(base, flights, clashes.clashes(base, plan, flights))
+  troubles(base, plan, flights, clashes.clashes(base, plan, flights))
 }
 
 test "a parcel with no slot is warned of, though no flight is held" {
@@ -16,14 +16,19 @@ test "a parcel with no slot is warned of, though no flight is held" {
   ]
 }
 
-test "each held flight and each clash is shown once, under its own parcel" {
+test "each held flight, each clash and each emergency is shown once, under its own parcel" {
   (base, plan) = crowded_morning(u32(each(0..40)))
   flights = forecast.forecast(base, plan)
+  all = shown(base, plan)
   for id, _ in base.parcels {
     is_held = flights.any(flight => flight.pairing.parcel == id and not flight.is_ready())
     clash_count = clashes.clashes(base, plan, flights).count(clash => clash.long_parcel == id)
-    own = shown(base, plan).filter(trouble => trouble.parcel == id)
-    expect own.size == if is_held or clash_count > 0 { 1 } else { 0 }
-    expect own.all(it => it.holds.is_empty() != is_held and it.clashes.size == clash_count)
+    own = all.filter(trouble => trouble.parcel == id)
+    is_emergency =
+      not is_held and clash_count == 0 and offers.offer(base, plan, id) is some(:last_resort(_))
+    expect own.size == if is_held or clash_count > 0 or is_emergency { 1 } else { 0 }
+    expect own.all(
+      it => it.reason.is_empty() != (is_held or is_emergency) and it.clashes.size == clash_count
+    )
   }
 }

@@ -7,8 +7,9 @@ import ./rules/forecast { Flight, Hold, flight_of }
 import ./rules/last_resort { LastResort }
 import ./rules/launches { Launch }
 import ./rules/offers { Offer }
+import ./rules/openings { soonest_delivery }
 import ./rules/parcel { Parcel }
-import ./rules/plan { Pairing }
+import ./rules/plan { Pairing, Plan }
 import ./rules/setbacks { Setback }
 import ./rules/swaps { Change }
 
@@ -83,7 +84,8 @@ pub fn refusal(base: Base, refused: Refusal) -> Text {
     :launched_again(next) => "This landing can't be taken back, since {flight_name(base, next)} has left with its aircraft or battery."
     :has_flown(launched) =>
       "This can't be removed, since {flight_name(base, launched)} has been launched."
-    :still_in_air(away) => "{flight_name(base, away)} is still in the air. Record its landing first."
+    :still_in_air(away) =>
+      "{flight_name(base, away)} is still in the air. Record its landing first."
     :slot_times_fixed => "The slots' times can't change once a flight has been launched."
     :too_few_slots(needed) =>
       "The flights on the board need {needed} slots. Move the last ones first."
@@ -116,27 +118,34 @@ pub fn setback(base: Base, found: Setback) -> Text {
   "The urgent parcel for {base.parcels[found.parcel].clinic} then couldn't {fate}."
 }
 
-pub fn steps(base: Base, flights: [Flight], offer: Offer) -> List<Text> {
+pub fn steps(base: Base, plan: Plan, flights: [Flight], offer: Offer) -> List<Text> {
   match offer {
     :swap(swap) => swap.changes.filter_map(wanted => {
       some(change(base, try flight_of(flights, wanted.pairing.parcel), wanted))
     })
-    :last_resort(resort) => last_resort_steps(base, flights, resort)
+    :last_resort(resort) => last_resort_steps(base, plan, flights, resort)
   }
 }
 
-fn last_resort_steps(base: Base, flights: [Flight], resort: LastResort) -> List<Text> {
-  was = flight_of(flights, resort.pairing.parcel) else return []
+fn last_resort_steps(base: Base, plan: Plan, flights: [Flight], resort: LastResort) -> List<Text> {
   now = forecast.assess(base, [], resort.slot, resort.pairing)
   var lines = resort.sent_back.map(id => "{base.parcels[id].clinic} goes back to waiting")
+  clinic = base.parcels[now.pairing.parcel].clinic
+  arrival = "{clinic} arrives at {clock.text(now.delivers_at)}"
+  was = flight_of(flights, now.pairing.parcel) else {
+    soonest = soonest_delivery(base, plan, flights, now.pairing.parcel)
+    return lines + [
+      "{clinic} takes the {clock.text(now.launches_at)} slot, with {hardware(base, now.pairing)}",
+      arrival + (soonest.map(minute => " in place of {clock.text(minute)}") else ""),
+    ]
+  }
+
   if now.slot != was.slot or now.pairing != was.pairing {
     lines.push(change(base, was, Change { slot: now.slot, pairing: now.pairing }))
   }
 
   if now.delivers_at > was.delivers_at {
-    clinic = base.parcels[now.pairing.parcel].clinic
-    (late, planned) = (clock.text(now.delivers_at), clock.text(was.delivers_at))
-    lines.push("{clinic} arrives at {late} in place of {planned}")
+    lines.push("{arrival} in place of {clock.text(was.delivers_at)}")
   }
 
   lines

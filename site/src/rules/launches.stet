@@ -16,7 +16,9 @@ pub data Launch is Json {
   delivers_at: Int,
   due_at: Int,
   landing: Landing? = none,
-} where energy < capacity, launches_at < delivers_at < due_at,
+}
+  where energy < capacity,
+    launches_at < delivers_at < due_at,
     landing.map(it => it.at > launches_at) else true
 
 // One that's overdue is taken to land at Now.

@@ -1,9 +1,10 @@
 // What a parcel's card offers: a harmless swap if one is found, and otherwise a last resort.
+import ./autofill { waiting_parcels }
 import ./base { Base }
 import ./last_resort { LastResort, last_resort }
 import ./parcel { ParcelId }
 import ./plan { Pairing, Plan }
-import ./readiness { is_ready, is_urgent }
+import ./readiness { is_ready, is_urgent, is_waiting }
 import ./suggestions { suggest }
 import ./swaps { Swap }
 import ./ways { is_way, would_help }
@@ -49,4 +50,24 @@ pub fn offer(base: Base, plan: Plan, parcel: ParcelId) -> Offer? {
 
   if suggest(base, plan, parcel) is some(swap) { return Offer.swap(swap) }
   Offer.last_resort(try last_resort(base, plan, parcel))
+}
+
+// The waiting urgent parcels that a last resort would deliver sooner than any empty slot could.
+pub fn emergencies(base: Base, plan: Plan) -> List<ParcelId> {
+  claim every id in result {
+    is_waiting(plan.slots, id) and last_resort(base, plan, id) is not none
+  }
+
+  claim every slot: Int {
+    every way: Pairing {
+      if is_waiting(plan.slots, way.parcel)
+          and is_way(base, plan, slot, way)
+          and would_help(base, plan, slot, way) {
+        result.has(way.parcel)
+      }
+    }
+  }
+
+  waiting_parcels(base, plan)
+    .filter(id => base.parcels[id].is_urgent and last_resort(base, plan, id) is not none)
 }

@@ -4,7 +4,8 @@ import ./forecast { Flight }
 import ./launches { Launch }
 import ./plan { Pairing, Plan }
 import ./readiness {
-  capacity_at, could_fly, delivery, energy_of, is_urgent, landing, launch, real_landing, real_recharge, recharged,
+  capacity_at, could_fly, delivery, energy_of, is_urgent, landing, launch, real_landing,
+  real_recharge, recharged,
 }
 
 // There's one flight for each filled slot, in order, and each is judged rightly.
@@ -117,5 +118,6 @@ pub spec fn is_over_by(base: Base, flight: Launch, next: Base, minute: Int) -> B
   has_aircraft = next.aircraft.get(flight.pairing.aircraft)?.is_in_service == true
 
   (not has_battery or real_recharge(base, flight) <= minute)
-    and (not has_aircraft or real_landing(base, flight) + base.settings.turnaround_minutes <= minute)
+    and (not has_aircraft
+      or real_landing(base, flight) + base.settings.turnaround_minutes <= minute)
 }

@@ -6,14 +6,16 @@ import ./clashes { Clash, Taker }
 import ./parcel { ParcelId }
 import ./plan { Plan }
 import ./readiness {
-  can_carry, capacity_at, capacity_left, energy_of, flies, has_left, is_above_reserve, is_free, is_full, is_in_service,
-  is_open, is_packed, is_waiting, launch, real_recharge, recharged, trip_of,
+  can_carry, capacity_at, capacity_left, energy_of, flies, has_left, is_above_reserve, is_free,
+  is_full, is_in_service, is_open, is_packed, is_waiting, launch, real_recharge, recharged, trip_of,
 }
 
 pub spec fn is_clash(base: Base, plan: Plan, clash: Clash) -> Bool {
   opaque
 
-  any short: Taker { is_taker(base, plan, short) and is_clash_with(base, plan, short, clash) }
+  any short: Taker {
+    is_taker(base, plan, short) and is_clash_with(base, plan, short, clash)
+  }
 }
 
 // It's a ready flight, or one that has left with a battery that's still in service.

@@ -17,7 +17,7 @@ const shown_at_first = 3
 
 pub view Attention() {
   var shows_all = false
-  live all = troubles(board.base, board.flights, board.battery_clashes)
+  live all = troubles(board.base, board.plan, board.flights, board.battery_clashes)
   live overdue = board.base.launches.filter(it => it.is_overdue(board.base.now()))
   live shown = if @shows_all { @all.size } else { min(@all.size, shown_at_first) }
 
@@ -61,7 +61,7 @@ view TroubleCard(trouble: Trouble) {
       <h3>{trouble.title}</h3>
       if trouble.is_urgent { <span class="badge urgent">"Urgent"</span> }
     </header>
-    if not trouble.holds.is_empty() { <p class="reason">{trouble.holds}</p> }
+    if not trouble.reason.is_empty() { <p class="reason">{trouble.reason}</p> }
     for index, clash in trouble.clashes key index {
       <Warning>{clash}</Warning>
     }
@@ -71,7 +71,7 @@ view TroubleCard(trouble: Trouble) {
 
 view Suggestion(parcel: ParcelId) {
   live swap = offer(board.base, board.plan, parcel)
-  live steps = @swap.map(it => words.steps(board.base, board.flights, it)) else []
+  live steps = @swap.map(it => words.steps(board.base, board.plan, board.flights, it)) else []
   live costs = match @swap {
     some(:last_resort(resort)) => setbacks(board.base, board.plan, resort.applied_to(board.plan))
     else => []

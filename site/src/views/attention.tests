@@ -1,7 +1,7 @@
-import test_tabs { css, open_tab, role }
+import test_tabs { BrowserTab, css, open_tab, role }
 import ../rules/battery { BatteryId }
 import ../rules/examples { pair, routine, urgent }
-import ./days { day_with, fast_and_slow_day, launches, open_day, to }
+import ./days { day_with, fast_and_slow_day, full_day, launches, open_day, to }
 import ./tables { open_screen }
 
 with test_tabs
@@ -134,4 +134,60 @@ test "two urgent parcels are each offered the one spare battery, and told what i
   tab.click("Swap for Kaduha")
   expect launches(tab) == ["Kaduha A1 B2 arrives 07:30", "Gisenyi A2 B1 Held", "", ""]
   expect tab.count(css(".no-swap")) == 1 and tab.count(css(".swap")) == 0
+}
+
+fn with_late_emergency() -> BrowserTab {
+  var day = full_day([to("Nemba", routine(50))], [(2, pair(1, 1, 1))])
+  day.set_now(7 * 60 + 20)
+  tab = open_day(day)
+  tab.click("Add a parcel")
+  tab.type("Clinic", "Kaduha")
+  tab.type("Weight (kg)", "1")
+  tab.type("Distance one way (km)", "50")
+  tab.click("It's urgent")
+  tab.click("Save")
+  tab
+}
+
+test "case 7: a waiting urgent parcel is offered a routine flight's slot and battery" {
+  set_time_limit(120s)
+  tab = with_late_emergency()
+  expect tab.texts(css(".outlook")) == ["Could arrive by 10:00"]
+  expect tab.texts(css(".trouble :is(h3, .reason, li)")) == [
+    "Kaduha is waiting for a slot",
+    "No empty slot would get it there before 10:00.",
+    "Nemba goes back to waiting",
+    "Kaduha takes the 07:30 slot, with A1 and B1",
+    "Kaduha arrives at 08:00 in place of 10:00",
+  ]
+  tab.click("Swap for Kaduha")
+  expect launches(tab)[..3] == ["", "", "Kaduha A1 B1 arrives 08:00"]
+  expect tab.texts(css(".waiting .clinic")) == ["Nemba"] and tab.count(css(".trouble")) == 0
+  tab.click("Undo")
+  expect launches(tab)[2] == "Nemba A1 B1 arrives 08:00"
+}
+
+test "case 7: it has no card once that flight has left" {
+  set_time_limit(120s)
+  tab = with_late_emergency()
+  tab.click("Launch Nemba")
+  expect tab.count(css(".trouble")) == 0
+  tab.click("Fill empty slots")
+  expect launches(tab)[10].starts_with("Kaduha") and launches(tab)[10].ends_with("B1 arrives 10:00")
+}
+
+test "a waiting urgent parcel that no empty slot would take has one card, with its warning if it has one" {
+  distance = each(10, 50)
+  parcels = [to("Nemba", routine(distance)), to("Kaduha", urgent(50))]
+  var day = day_with(parcels, [(0, pair(1, 1, 1))], 2, 1)
+  day.change_settings(copy day.base.settings, 2)
+  tab = open_day(day)
+  expect tab.texts(css(".trouble .reason"))
+    == if distance == 50 { ["No empty slot will work."] } else { [] }
+  expect tab.count(css(".trouble .clash")) == if distance == 50 { 0 } else { 1 }
+  expect tab.texts(css(".swap li")) == [
+    "Nemba goes back to waiting",
+    "Kaduha takes the 07:00 slot, with A1 and B1",
+    "Kaduha arrives at 07:30",
+  ]
 }

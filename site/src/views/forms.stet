@@ -45,7 +45,12 @@ pub view FormDialog<T: Equal + Copy + Owned>(
       if kept_because is some(text) { <p class="footnote">{text}</p> }
       <footer>
         if can_remove {
-          <button type="button" class="ghost aside" disabled={@is_stale or kept_because is not none} on.click={on.remove()}>
+          <button
+            type="button"
+            class="ghost aside"
+            disabled={@is_stale or kept_because is not none}
+            on.click={on.remove()}
+          >
             "Remove"
           </button>
         }

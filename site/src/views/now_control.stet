@@ -33,7 +33,13 @@ view NowForm(now: Int, on.close) {
     await on.close()
   }
 
-  <FormDialog title="Set Now" saved={now} problem={board.objection(day => day.set_now(@minute else return))} on.save={save()} on.close={on.close()}>
+  <FormDialog
+    title="Set Now"
+    saved={now}
+    problem={board.objection(day => day.set_now(@minute else return))}
+    on.save={save()}
+    on.close={on.close()}
+  >
     <label>"The time now" <input required type="time" value={edit @typed}/></label>
   </FormDialog>
 }

@@ -55,7 +55,9 @@ pub view PairingDialog() {
         <footer>
           <EmptyButton slot={slot}/><button on.click={@open_slot = none}>"Close"</button>
         </footer>
-      } else if @draft is some(pairing) and has_parts(board.base, pairing) and not board.base.has_launched(pairing.parcel) {
+      } else if @draft is some(pairing)
+          and has_parts(board.base, pairing)
+          and not board.base.has_launched(pairing.parcel) {
         <PairingForm slot={slot} pairing={pairing}/>
       } else {
         <p>

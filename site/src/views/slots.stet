@@ -111,7 +111,9 @@ view FlightFigures(flight: Flight) {
     }
     if flight.stage == :overdue { <small class="flag">"Overdue"</small> }
     if flight.stage is :landed(charge) and flight.breaks_reserve(reserve) {
-      <small class="flag">if charge == reserve { "At reserve" } else { "Below reserve" }</small>
+      <small class="flag">
+        if charge == reserve { "At reserve" } else { "Below reserve" }
+      </small>
     }
   </span>
 }

@@ -7,12 +7,15 @@ pub view Summary() {
   live held = board.flights.size - @ready.size
   live launched = board.base.launches.size
   live flying = board.base.launches.count(it => it.is_in_air())
-  live urgent = board.base.parcels.count((id, it) => it.is_urgent and not board.base.has_launched(id))
+  live urgent =
+    board.base.parcels.count((id, it) => it.is_urgent and not board.base.has_launched(id))
   live urgent_ready = @ready.count(flight => flight.is_urgent)
   live last_landing = board.all_flights.filter(it => it.is_ready()).map(it => it.lands_at).max()
 
   <dl class="summary">
-    <div><dt>"Parcels ready"</dt><dd>"{@ready.size} of {board.base.parcels.size - @launched}"</dd></div>
+    <div>
+      <dt>"Parcels ready"</dt><dd>"{@ready.size} of {board.base.parcels.size - @launched}"</dd>
+    </div>
     <div>
       <dt>"Urgent ready"</dt>
       <dd class.danger={@urgent_ready < @urgent}>"{@urgent_ready} of {@urgent}"</dd>
