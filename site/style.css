@@ -56,6 +56,8 @@ main { padding: 0.9rem var(--gutter) 2rem }
   justify-content: space-between;
 }
 
+.overview > small { max-width: 10rem; line-height: 1.25 }
+
 .panel {
   min-width: 0;
   padding: 0.85rem 1rem;
@@ -110,7 +112,7 @@ footer .aside { margin-inline-end: auto }
 @media (width < 62rem) {
   .beside { grid-template-columns: minmax(0, 1fr) }
   .rail { order: -1 }
-  .overview > small { order: 1 }
+  .overview > small { order: 1; max-width: none }
 }
 
 @media (width < 46rem) {

@@ -3,6 +3,7 @@ import ./rules/base { Base }
 import ./rules/day { Day }
 import ./rules/examples { base_with, pair, routine, urgent }
 import ./rules/plan { Plan, max_slots }
+import ./rules/sample
 import ./views/days { open_day }
 import ./rules/battery
 
@@ -73,6 +74,30 @@ test "the largest board can be worked on" {
   tab.click("More")
   tab.click("Empty every slot")
   expect tab.count(css(".outlook.stuck")) == 70
+}
+
+test "with 30 batteries, the first screen shows Now, the first slot and the first warning" {
+  set_time_limit(120s)
+  var day = sample.morning()
+  for number in 7..=30 {
+    day.save_battery(none, battery.Battery { name: "B{number}", rated: 400, health: 90 })
+  }
+
+  if each(false, true) {
+    day.launch(0, day.plan.slots[0] else panic("Nyanza is there"))
+  }
+
+  tab = open_day(day)
+  tab.resize(1280, 800)
+  for part in [".present", ".slot:first-child", ".trouble:first-of-type"] {
+    box = tab.bounding_box(css(part))
+    expect box.y >= 0.0 and box.y + box.height <= 800.0
+  }
+
+  // The last battery is still there to scroll to.
+  tab.scroll_by(css(".lanes"), 0.0, 2000.0)
+  last = tab.bounding_box(css(".lane:nth-of-type(30)"))
+  expect last.y + last.height <= tab.bounding_box(css(".scrubber")).y
 }
 
 // The last two flights are urgent, and only the last battery is fit for either. It could take one

@@ -1,2 +1,3 @@
-.small { width: 4.25rem; padding-inline: 0 }
-.take-back { width: 4.25rem; min-height: 0; padding: 0; font-size: 0.8rem; white-space: nowrap }
+button { width: 4.25rem; max-width: 100%; white-space: nowrap }
+.small { padding-inline: 0 }
+.take-back { min-height: 0; padding: 0; font-size: 0.8rem }

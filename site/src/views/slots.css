@@ -15,7 +15,7 @@ ol { margin: 0; padding: 0; list-style: none }
   border-top: 1px solid var(--border);
 }
 .berth, .fill, .past, .gone { grid-area: 1 / 2 }
-.actions { display: grid; grid-area: 1 / 3; justify-items: end }
+.actions { display: grid; grid-template-columns: minmax(0, 1fr); grid-area: 1 / 3; justify-items: end }
 .past { padding-inline: 0.5rem; pointer-events: none }
 
 /* A slot keeps its height during a drag. Otherwise the slots would shift under the pointer. */
@@ -58,16 +58,19 @@ ol { margin: 0; padding: 0; list-style: none }
 .fill:hover { background: var(--selected) }
 .wanted { position: relative; margin-inline-start: 0.3rem; color: var(--warning-mark) }
 .berth :global(li:has(.held)) { background: var(--destructive-soft) }
-.part { display: grid; min-width: 0 }
+.part { display: grid; min-width: 0; white-space: nowrap }
 .aircraft, .battery { overflow: hidden; text-overflow: ellipsis; white-space: nowrap }
 .outcome { justify-items: end; text-align: end }
 .outcome:has(.flag) { line-height: 1.15 }
-.flag { font-weight: 600; color: var(--destructive); white-space: nowrap }
+.flag { font-weight: 600; color: var(--destructive) }
 
 @container (width < 44rem) {
   .captions, .hint { display: none }
-  .slot { --flight-height: 8.75rem }
-  .flight { grid-template-columns: 1fr 1fr }
+  .slot { --flight-height: 8.75rem; grid-template-columns: 3.75rem minmax(0, 1fr) }
+  .launch { grid-area: 1 / 1 }
+  .actions { grid-area: 1 / 1; align-self: end; justify-items: start; padding-bottom: 0.3rem }
+  .flight { grid-template-columns: 4fr 5fr }
+  .flight.gone { padding-inline-start: 0.5rem }
   .flight > :global(.parcel) { grid-area: 1 / 1 / 2 / 3; padding-inline-end: 5.5rem }
   .flight > :global(.return) { grid-column: 1 / 3 }
   .outcome { grid-area: 1 / 2 }

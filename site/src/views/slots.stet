@@ -103,7 +103,7 @@ view FlightFigures(flight: Flight) {
     match flight.stage {
       :planned if flight.is_ready() => <span class="status success verdict">"Ready"</span>
       :planned => <span class="status danger verdict">"Held"</span>
-      :flying | :overdue => <span class="status info verdict">"Flying"</span>
+      :flying | :overdue => <span class="status primary verdict">"Flying"</span>
       :landed(_) => <span class="status verdict">"Landed"</span>
     }
     if flight.arrives() {

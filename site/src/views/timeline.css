@@ -1,12 +1,24 @@
 .timeline { display: flex; flex-direction: column; gap: 5px }
 .timeline > header { margin-bottom: 0.3rem }
 
+/* With many batteries this scrolls, so that the slots and warnings stay on the first screen. The
+   scrubber is inside it, and so lines up with the lanes whether or not there's a scroll bar. */
+.lanes {
+  display: flex;
+  flex: 1;
+  flex-direction: column;
+  gap: 5px;
+  max-height: 18rem;
+  overflow: hidden auto;
+}
+
 .is-flying { --phase: var(--flying) }
 .is-cooling { --phase: var(--cooling) }
 .is-charging { --phase: var(--charging) }
 .is-full { --phase: var(--full) }
 .is-past, .elapsed { --phase: color-mix(in srgb, var(--foreground) 12%, transparent) }
 
+.more { margin-inline-end: auto; font-size: 0.75rem }
 .legend {
   display: flex;
   flex-wrap: wrap;
@@ -84,7 +96,7 @@
   pointer-events: none;
 }
 
-.scrubber { margin-top: auto }
+.scrubber { position: sticky; bottom: 0; flex: none; margin-top: auto; background: var(--card) }
 .axis { position: relative; height: 2.4rem }
 
 /* It overhangs by half a thumb at each end, so that the thumb lines up with the cursor. */
@@ -102,6 +114,9 @@
 
 @media (width < 36rem) {
   .lane, .scrubber { grid-template-columns: 3.4rem minmax(0, 1fr); row-gap: 0.1rem }
+  .lanes { max-height: none; overflow: visible }
+  .more { display: none }
+  .scrubber { position: static }
   .lane { flex: none; max-height: none }
   .cursor { bottom: 0 }
   .track { min-height: 2rem }

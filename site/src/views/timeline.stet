@@ -9,6 +9,9 @@ import ../rules/forecast { battery_outlook }
 
 const most_ticks = 7
 
+// This many fit in the height that timeline.css gives the lanes.
+const most_lanes = 6
+
 live so_far = board.base.as_of(playhead.minute)
 
 // How far along the timeline a minute is, as a percentage.
@@ -26,6 +29,9 @@ pub view Timeline() {
   <section class="panel timeline" aria-label="Batteries through the day">
     <header>
       <h2>"Batteries through the day"</h2>
+      if board.base.batteries.size > most_lanes {
+        <small class="more">"Scroll for all {board.base.batteries.size}."</small>
+      }
       <ul class="legend">
         for phase in Phase.all { <li class="is-{phase.name}">{phase.name}</li> }
         <li class="is-full">"full"</li>
@@ -33,8 +39,10 @@ pub view Timeline() {
         <li class="is-reserve">"{board.base.settings.reserve}% reserve"</li>
       </ul>
     </header>
-    for id, battery in board.base.batteries { <Lane id={id} battery={battery}/> }
-    <Scrubber/>
+    <div class="lanes">
+      for id, battery in board.base.batteries { <Lane id={id} battery={battery}/> }
+      <Scrubber/>
+    </div>
   </section>
 }
 
