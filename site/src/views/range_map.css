@@ -22,6 +22,7 @@ text { font-size: 10.5px; fill: currentColor }
 .home { fill: white }
 .reach { opacity: 0.17; fill: #4ade80; stroke: #4ade80 }
 .wind-arrow path { fill: none; stroke: #9db8c6; stroke-width: 2; stroke-linecap: round }
+.plane, .stop line { pointer-events: none }
 .plane { fill: #fad201; stroke: #0c2a3a; stroke-width: 0.6 }
 
 .stop circle { fill: #0c2a3a; stroke: currentColor }

@@ -1,5 +1,6 @@
 // The clinics around the base, the aircraft that are in the air, and how far another could go.
 import ../board
+import ../map_labels { Area, Label, Stop, place_labels }
 import ../playhead
 import ../rules/clock
 import ../rules/forecast { Flight, flight_of }
@@ -20,6 +21,37 @@ live reaches = Compass.all.map(bearing => reach(board.base, @capacity, bearing))
 
 live outer_ring =
   (board.base.parcels.map((_, parcel) => Int(parcel.distance)).max() else 80).round_up(20)
+
+const frame = Area { left: -190, top: -135, right: 190, bottom: 135 }
+
+// The scale, the N, the wind's arrow and the base.
+const reserved = [
+  Area { left: 121, top: -8, right: 165, bottom: 8 },
+  Area { left: -6, top: -135, right: 6, bottom: -118 },
+  Area { left: -176, top: -122, right: -144, bottom: -78 },
+  Area { left: -4, top: -4, right: 4, bottom: 4 },
+]
+
+// Where there isn't room for every name, urgent parcels are labeled first, and then held ones.
+live labels = place_labels(
+  board.base.parcels.keys()
+    .sorted_by(id => (not board.base.parcels[id].is_urgent, is_served(id) != false))
+    .map(id => stop_of(id, board.base.parcels[id])),
+  frame,
+  reserved,
+)
+
+// This is none for a parcel that's waiting.
+fn is_served(id: ParcelId) -> Bool? { flight_of(board.all_flights, id).map(it => it.is_ready()) }
+
+fn stop_of(id: ParcelId, parcel: Parcel) -> Stop {
+  at = place(F64(parcel.distance), parcel.bearing)
+  (x, y) = (
+    at.x.round().to_int_clamped(frame.left, frame.right),
+    at.y.round().to_int_clamped(frame.top, frame.bottom),
+  )
+  Stop { id, name: parcel.clinic, x, y }
+}
 
 fn place(kilometers: F64, bearing: Compass) -> Point {
   length = kilometers * radius / F64(@outer_ring)
@@ -46,7 +78,10 @@ pub view RangeMap() {
         }
       }
     </svg>
-    <p class="caption">{caption()}</p>
+    <p class="caption">
+      {caption()}
+      if @labels.size < board.base.parcels.size { " Point at a dot for its clinic." }
+    </p>
   </section>
 }
 
@@ -88,19 +123,27 @@ view WindArrow() {
 
 view Clinic(id: ParcelId, parcel: Parcel) {
   at = place(F64(parcel.distance), parcel.bearing)
-  is_ready = flight_of(board.all_flights, id).map(flight => flight.is_ready())
+  is_ready = is_served(id)
 
   <g class="stop" class.served={is_ready == true} class.held={is_ready == false}>
     if is_ready is not none { <line x2={at.x} y2={at.y}/> }
-    <circle cx={at.x} cy={at.y} r="3"/>
-    <text
-      text-anchor={if at.x < -1.0 { "end" } else { "start" }}
-      x={if at.x < -1.0 { at.x - 6.0 } else { at.x + 6.0 }}
-      y={at.y + 3.5}
-    >
-      {parcel.clinic}
-    </text>
+    <circle cx={at.x} cy={at.y} r="3" data-tip={parcel.clinic}/>
+    if @labels.first_where(it => it.id == id) is some(label) {
+      <Name label={label} name={parcel.clinic}/>
+    }
   </g>
+}
+
+// The label's area is wider than the name, which keeps to the end that's nearest to its dot.
+view Name(label: Label, name: Str) {
+  area = label.area
+  (anchor, x): (Literal, Int) = match label.side {
+    :right => ("start", area.left)
+    :left => ("end", area.right)
+    :above | :below => ("middle", (area.left + area.right) / 2)
+  }
+
+  <text text-anchor={anchor} x={x} y={area.bottom - 4}>{name}</text>
 }
 
 view Plane(flight: Flight) {

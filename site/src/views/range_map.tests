@@ -1,4 +1,7 @@
-import test_tabs { BrowserTab, css, open_tab }
+import test_tabs { BrowserTab, becomes_true, css, open_tab, role }
+import ../rules/examples { routine, urgent }
+import ../rules/parcel { Parcel }
+import ./days { day_with, open_day }
 
 with test_tabs
 
@@ -49,4 +52,36 @@ test "in a wind, the range that's quoted is for the worst direction" {
   tab = open_tab("/")
   tab.type("Wind speed", "40")
   expect tab.has_text(css(".caption"), "B2, the best battery on the shelf at 07:22: at least 62 km")
+}
+
+fn expect_labels_apart(tab: BrowserTab) {
+  tab.resize(1280, 800)
+  boxes = tab.bounding_boxes(css(".map text"))
+  for later, box in boxes { expect not boxes[..later].any(other => other.overlaps(box)) }
+}
+
+test "the sample's clinics are all labeled, and no labels overlap" {
+  tab = open_tab("/")
+  expect tab.count(css(".stop text")) == 12
+  expect_labels_apart(tab)
+}
+
+test "on a crowded map no labels overlap, urgent parcels have theirs, and any dot gives its name" {
+  set_time_limit(120s)
+  names = ["Kibogora", "Ruli", "MUHORORO WMW", "Centre de Santé de Rwamagana", "Gitwe"]
+  directions = each(1, 16)
+  parcels = List.filled_by(69, i => Parcel {
+    ..routine(5 + i * 37 % 76),
+    clinic: names[i % 5],
+    bearing: Compass.all[i % directions],
+  })
+
+  var day = day_with(parcels + [urgent(40)], [], 1, 1)
+  day.base.wind.speed = 10
+  tab = open_day(day)
+  expect_labels_apart(tab)
+  shown = tab.texts(css(".stop text"))
+  expect shown.size >= 10 and shown.has("Km 40")
+  tab.hover(css(".stop:last-of-type circle"))
+  expect becomes_true(2s, () => tab.texts(role(:tooltip)) == ["Km 40"])
 }
