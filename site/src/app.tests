@@ -122,6 +122,38 @@ test "on the largest board, two urgent parcels can compete for one battery" {
     == List.filled(2, "The urgent parcel for Km 75 then couldn't go at all.")
 }
 
+// Routine flights have the first slots, and the rest of the 70 parcels are urgent and waiting.
+fn flooded_day(slot_minutes: Int, flights: Int) -> Day {
+  parcels = List.filled_by(70, i => if i < flights {
+    routine(5 + i * 37 % 30)
+  } else {
+    urgent(20 + i % 30)
+  })
+
+  var day = Day {
+    base: base_with(parcels, List.filled_by(30, i => 100 - i), aircraft: 15),
+    plan: Plan(max_slots),
+  }
+
+  day.base.settings.slot_minutes = slot_minutes
+  for slot in 0..flights {
+    day.plan = day.plan.filling(slot, pair(slot, slot % 15, slot % 30))
+  }
+
+  day
+}
+
+test "on the largest board, every late emergency gets a card while the day is being run" {
+  set_time_limit(300s)
+  var day = flooded_day(5, each(30, 60))
+  for slot in 0..10 { day.launch(slot, pair(slot, slot, slot)) }
+  tab = open_day(day)
+  expect tab.count(css(".trouble .land")) == day.base.launches.count(it => it.due_at < 465)
+  tab.click(css(".slot:nth-child(11) .actions button"))
+  expect tab.texts(css(".summary dd"))[4] == "11" and tab.count(css(".swap")) == 3
+  expect tab.is_visible("Show {tab.count(css(".waiting .urgent")) - 3} more")
+}
+
 test "clicking and typing at random breaks nothing" {
   set_time_limit(180s)
   open_tab("/").run_random_steps(80)

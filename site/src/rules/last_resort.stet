@@ -8,7 +8,7 @@ import ./line_up { keeps_line_up, line_up, lines_up_as_soon }
 import ./openings { openings, soonest_delivery, would_hold }
 import ./parcel { ParcelId }
 import ./plan { Pairing, Plan }
-import ./readiness { could_add, delivery, flies, is_ready, is_urgent }
+import ./readiness { could_add, delivery, flies, is_ready, is_urgent, is_waiting }
 import ./safety { has_own_figures, is_forecast }
 import ./setbacks { Setback, is_set_back, setbacks }
 import ./ways {
@@ -169,6 +169,63 @@ fn ways_to_try(base: Base, plan: Plan, flights: [Flight], parcel: ParcelId) -> L
 
   planned = flight_of(flights, parcel)
   to_beat = if planned is none { soonest_delivery(base, plan, flights, parcel) } else { none }
+  (firm, slots) = room_among_urgent(base, plan, flights, parcel)
+  among_urgent = openings_before(base, firm, slots, parcel, to_beat)
+
+  // A waiting parcel has nothing to gain from the board as it is.
+  ways = if planned is some(held) {
+    as_it_is = openings_before(base, flights, plan.slots_open_to(parcel), parcel, none)
+    nearest_first(as_it_is, held) + nearest_first(among_urgent, held)
+  } else {
+    among_urgent.sorted_by(way => (flights_in_way(base, flights, way), way.capacity))
+  }
+
+  ways.sorted_by(way => lateness(way, planned))
+}
+
+// Whether a waiting urgent parcel has a last resort. This is asked of every one at each change, so
+// it stops at the first way that works, and doesn't look for the best.
+pub fn has_sooner_way(base: Base, plan: Plan, parcel: ParcelId) -> Bool {
+  proved require is_urgent(base, parcel), is_waiting(plan.slots, parcel)
+  claim every slot: Int {
+    every way: Pairing {
+      if way.parcel == parcel
+          and is_way(base, plan, slot, way)
+          and would_help(base, plan, slot, way) {
+        result
+      }
+    }
+  }
+
+  flights = forecast(base, plan)
+  to_beat = soonest_delivery(base, plan, flights, parcel)
+  (firm, slots) = room_among_urgent(base, plan, flights, parcel)
+  for slot in slots {
+    for way in openings_before(base, firm, [slot], parcel, to_beat) {
+      if make_room(base, plan, flights, way) is not none { return true }
+    }
+  }
+
+  false
+}
+
+// The urgent flights that are ready, and the slots that no other urgent parcel has.
+fn room_among_urgent(
+  base: Base,
+  plan: Plan,
+  flights: [Flight],
+  parcel: ParcelId,
+) -> (List<Flight>, List<Int>) {
+  proved require is_forecast(base, plan, flights), is_stranded(base, plan, parcel)
+  claim every slot in result.1 { slot >= 0 }
+  claim every slot: Int {
+    every pairing: Pairing {
+      if pairing.parcel == parcel and is_way(base, plan, slot, pairing) {
+        result.1.has(slot) and openings.fits_among(base, result.0, slot, pairing)
+      }
+    }
+  }
+
   urgent_only = plan.without(it => not base.parcels[it.parcel].is_urgent)
   firm_plan = urgent_only.without(it => not is_on_ready_flight(flights, it.parcel))
   firm = forecast(base, firm_plan)
@@ -186,17 +243,7 @@ fn ways_to_try(base: Base, plan: Plan, flights: [Flight], parcel: ParcelId) -> L
     }
   }
 
-  among_urgent = openings_before(base, firm, urgent_only.slots_open_to(parcel), parcel, to_beat)
-
-  // A waiting parcel has nothing to gain from the board as it is.
-  ways = if planned is some(held) {
-    as_it_is = openings_before(base, flights, plan.slots_open_to(parcel), parcel, none)
-    nearest_first(as_it_is, held) + nearest_first(among_urgent, held)
-  } else {
-    among_urgent.sorted_by(way => (flights_in_way(base, flights, way), way.capacity))
-  }
-
-  ways.sorted_by(way => lateness(way, planned))
+  (firm, urgent_only.slots_open_to(parcel))
 }
 
 // The openings in these slots that would deliver the parcel before `to_beat`, if there's one.

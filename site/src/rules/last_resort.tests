@@ -160,6 +160,7 @@ test "a waiting parcel has a last resort just when a way is sooner than any empt
   parcel = ParcelId(8)
   to_beat = first_to_arrive(base, plan, parcel)?.delivers_at else Int.max_value()
   merit = rescued(base, plan, 8).map(best => waiting_rank(base, plan, best))
+  expect has_sooner_way(base, plan, parcel) == (merit is not none)
   expect merit.map(it => it.0 < to_beat) else true
   for slot in 0..plan.slots.size {
     for pairing in every_pairing(base, parcel) {

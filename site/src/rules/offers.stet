@@ -1,7 +1,7 @@
 // What a parcel's card offers: a harmless swap if one is found, and otherwise a last resort.
 import ./autofill { waiting_parcels }
 import ./base { Base }
-import ./last_resort { LastResort, last_resort }
+import ./last_resort { LastResort, has_sooner_way, last_resort }
 import ./parcel { ParcelId }
 import ./plan { Pairing, Plan }
 import ./readiness { is_ready, is_urgent, is_waiting }
@@ -54,10 +54,6 @@ pub fn offer(base: Base, plan: Plan, parcel: ParcelId) -> Offer? {
 
 // The waiting urgent parcels that a last resort would deliver sooner than any empty slot could.
 pub fn emergencies(base: Base, plan: Plan) -> List<ParcelId> {
-  claim every id in result {
-    is_waiting(plan.slots, id) and last_resort(base, plan, id) is not none
-  }
-
   claim every slot: Int {
     every way: Pairing {
       if is_waiting(plan.slots, way.parcel)
@@ -68,6 +64,5 @@ pub fn emergencies(base: Base, plan: Plan) -> List<ParcelId> {
     }
   }
 
-  waiting_parcels(base, plan)
-    .filter(id => base.parcels[id].is_urgent and last_resort(base, plan, id) is not none)
+  waiting_parcels(base, plan).filter(id => base.parcels[id].is_urgent and has_sooner_way(base, plan, id))
 }
