@@ -1,4 +1,8 @@
-import ./examples { base_with, pair, plan_with, routine }
+import random
+import ./autofill { fill_empty_slots }
+import ./cycle
+import ./offers { offer }
+import ./examples { base_with, crowded_morning, pair, plan_with, routine }
 import ./forecast { launched_flights }
 
 const two_flights = Day {
@@ -212,4 +216,106 @@ test "launches and landings read back, unless a launched flight is also in the p
   expect json.try_decode<Day>(saved) == day
   expect json.try_decode<Day>(saved.replace(`"parcel":1`, `"parcel":0`)) is none
   expect json.try_decode<Day>(saved.replace(`"slot":0`, `"slot":8`)) is none
+}
+
+type Move =
+  | set_now
+  | launch
+  | land
+  | take_back
+  | wind
+  | edit_parts
+  | swap
+  | fill
+  | place
+  | drag
+  | empty
+
+fn make_move(edit day: Day, move: Move, edit dice: random.Rng) {
+  (slot, other, parcel) = (dice.below(14), dice.below(14), ParcelId(dice.below(9)))
+  match move {
+    :set_now => day.set_now(day.base.now() + dice.below(40) - 20)
+    :launch => {
+      flight = forecast(day.base, day.plan).first_where(it => it.is_ready()) else return
+      day.launch(flight.slot, flight.pairing)
+    }
+    :land => {
+      away = copy (day.base.launches.first_where(it => it.is_in_air()) else return)
+      day.land(away.slot, Landing {
+        at: away.launches_at + dice.below(50),
+        charge: dice.below(101),
+      })
+    }
+    :take_back => if day.base.launch_in(slot)?.is_in_air() == true {
+      day.take_back_launch(slot)
+    } else {
+      day.take_back_landing(slot)
+    }
+    :wind => day.base.wind.speed = dice.below(50)
+    :edit_parts => {
+      day.base.parcels[parcel].distance = 1 + dice.below(60)
+      day.base.batteries[BatteryId(dice.below(4))].health = 40 + dice.below(61)
+      day.base.settings.cooling_minutes = dice.below(30)
+    }
+    :swap => if not is_ready(day, parcel) and offer(day.base, day.plan, parcel) is some(offered) {
+      day.plan = offered.applied_to(day.plan)
+    }
+    :fill => day.plan = fill_empty_slots(day.base, day.plan)
+    :place => if not day.base.has_launched(parcel) {
+      day.fill_slot(slot, pair(Int(parcel), dice.below(3), dice.below(4)))
+    }
+    :drag => if day.plan.slots[slot] is not none { day.move_flight(slot, other) }
+    :empty => if slot == 0 { day.empty_slots() }
+  }
+}
+
+fn is_ready(day: Day, parcel: ParcelId) -> Bool {
+  forecast.is_on_ready_flight(forecast(day.base, day.plan), parcel)
+}
+
+// In the ticket's words, and with none of the code's sums.
+fn may_leave(base: Base, pairing: Pairing, minute: Int) -> Bool {
+  base.launches.all(it => {
+    if it.pairing.battery != pairing.battery and it.pairing.aircraft != pairing.aircraft {
+      return true
+    }
+
+    landing = it.landing else return false
+    on_charger = minute - landing.at - base.settings.cooling_minutes
+    is_charged = on_charger >= 0 and on_charger * 15 * 100 >= it.capacity * (100 - landing.charge)
+    (it.pairing.battery != pairing.battery or is_charged)
+      and (it.pairing.aircraft != pairing.aircraft or minute >= landing.at + 10)
+  })
+}
+
+test "whatever is done through a day, launches keep their figures and wait for real landings" {
+  seed = each(0..120)
+  (base, plan) = crowded_morning(u32(seed))
+  var day = Day { base, plan }, dice = random.new(u32(seed))
+  for _ in 0..60 {
+    before = copy day
+    move = Move.all[dice.below(Move.all.size)]
+    _ = make_move(edit day, move, edit dice) catch _ { expect day == before }
+
+    left_with = day.base.launches.map(it => Launch { ..it, landing: none })
+    if move != :take_back {
+      expect before.base.launches.all(it => left_with.has(Launch { ..it, landing: none }))
+      for slot, filled in day.plan.slots {
+        if 420 + slot * 15 < before.base.now() {
+          expect filled is none or filled == before.plan.slots[slot]
+        }
+      }
+    }
+
+    if day.base.launches.size > before.base.launches.size
+        and day.base.launches.last() is some(new) {
+      expect may_leave(before.base, new.pairing, new.launches_at)
+    }
+
+    // The timeline's spans are keyed by their starts.
+    flights = launched_flights(day.base) + forecast(day.base, day.plan)
+    spans = cycle.spans(day.base, flights, BatteryId(seed % 4))
+    for next in 1..spans.size { expect spans[next - 1].until <= spans[next].from }
+    expect json.try_decode<Day>(json.encode(day)) == day
+  }
 }
