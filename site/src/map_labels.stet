@@ -37,13 +37,19 @@ pub fn place_labels(stops: [Stop], frame: Area, reserved: [Area]) -> List<Label>
   var labels = List<Label>()
   for stop in stops {
     // A name that points away from the base doesn't lie on its flight's line.
-    sides: [Side; 4] = if stop.x < -1 { [:left, :right, :above, :below] } else { [:right, :left, :above, :below] }
+    sides: [Side; 4] = if stop.x < -1 {
+      [:left, :right, :above, :below]
+    } else {
+      [:right, :left, :above, :below]
+    }
+
     label = sides.map(side => label_on(side, stop)).first_where(it => {
       it.area.is_within(frame)
         and not reserved.any(area => area.overlaps(it.area))
         and not labels.any(other => other.area.overlaps(it.area))
         and not dots.any(dot => dot.overlaps(it.area))
     }) else continue
+
     labels.push(label)
   }
 
@@ -56,7 +62,12 @@ spec fn share_no_point(first: Area, second: Area) -> Bool {
 }
 
 fn around(stop: Stop, radius: Int) -> Area {
-  Area { left: stop.x - radius, top: stop.y - radius, right: stop.x + radius, bottom: stop.y + radius }
+  Area {
+    left: stop.x - radius,
+    top: stop.y - radius,
+    right: stop.x + radius,
+    bottom: stop.y + radius,
+  }
 }
 
 fn label_on(side: Side, stop: Stop) -> Label {
@@ -68,7 +79,11 @@ fn label_on(side: Side, stop: Stop) -> Label {
     :below => (stop.x - width / 2, stop.y + dot_radius)
   }
 
-  Label { id: stop.id, side, area: Area { left, top, right: left + width, bottom: top + line_height } }
+  Label {
+    id: stop.id,
+    side,
+    area: Area { left, top, right: left + width, bottom: top + line_height },
+  }
 }
 
 // The font is the reader's, so this allows for a wide one.

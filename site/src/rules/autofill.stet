@@ -8,6 +8,7 @@ import ./openings { arrives_first, best_opening, soonest_opening }
 import ./parcel { ParcelId }
 import ./plan { Pairing, Plan }
 import ./readiness { could_add, flies, has_left, is_urgent, is_waiting }
+import ./safety { fills_no_closed_slot }
 import ./suggestions { UrgentNeeds, is_unspoiled, urgent_needs, yields_to_urgent }
 
 part proofs/autofill
@@ -29,6 +30,7 @@ pub fn waiting_parcels(base: Base, plan: Plan) -> List<ParcelId> {
 
 pub fn fill_empty_slots(base: Base, plan: Plan) -> Plan {
   claim only_adds_ready_flights(base, plan, result)
+  claim fills_no_closed_slot(base, plan, result)
 
   // The urgent parcels choose first, and the routine ones then cost them nothing.
   spec urgent_first = with_urgent_placed(base, plan)

@@ -5,6 +5,7 @@ import ./battery { Battery, BatteryId, wear }
 import ./clock { MinuteOfDay }
 import ./launches { Launch }
 import ./parcel { Parcel, ParcelId }
+import ./readiness
 import ./wind { Wind }
 
 pub type Reserve = Int where 0 <= it <= 90, "Enter 0 to 90%."
@@ -58,13 +59,19 @@ pub fn Base.now(self) -> Int { @moved_now else @settings.first_launch }
 pub fn Base.is_past(self, slot: Int) -> Bool { @settings.launch_time(slot) < @now() }
 
 // A flight could still leave in this slot.
-pub fn Base.is_open(self, slot: Int) -> Bool { not @is_past(slot) and @launch_in(slot) is none }
+pub fn Base.is_open(self, slot: Int) -> Bool {
+  claim result == readiness.is_open(self, slot)
+
+  not @is_past(slot) and @launch_in(slot) is none
+}
 
 pub fn Base.launch_in(self, slot: Int) -> read Launch? {
   @launches.first_where(it => it.slot == slot)
 }
 
 pub fn Base.has_launched(self, parcel: ParcelId) -> Bool {
+  claim result == readiness.has_left(self, parcel)
+
   @launches.any(it => it.pairing.parcel == parcel)
 }
 
@@ -74,6 +81,8 @@ pub fn Base.as_of(self, minute: Int) -> Base {
 }
 
 pub fn Base.recharged_at(self, launched: Launch) -> Int {
+  claim result == readiness.real_recharge(self, launched)
+
   cooled_at = launched.lands_at(@now()) + @settings.cooling_minutes
   cooled_at + @settings.charging_minutes(launched.energy_used())
 }
@@ -81,6 +90,8 @@ pub fn Base.recharged_at(self, launched: Launch) -> Int {
 // What a battery holds after its launched flights. That can be nothing, if its health is lowered
 // once it has flown.
 pub fn Base.capacity_left(self, id: BatteryId) -> Int {
+  claim result == readiness.capacity_left(self, id) and 0 <= result <= @batteries[id].capacity()
+
   worn = @launches.sum(it => if it.pairing.battery == id { wear(it.energy_used()) } else { 0 })
   max(@batteries[id].capacity() - worn, 0)
 }

@@ -10,8 +10,8 @@ import ./readiness {
 }
 import ./safety { is_forecast }
 import ./short_trips {
-  could_leave, could_take, has_fit_battery, is_clash, is_clash_with, is_least_energy, is_taker,
-  would_need,
+  could_leave, could_take, has_fit_battery, is_clash, is_clash_with, is_launched_taker,
+  is_least_energy, is_ready_taker, is_taker, would_need,
 }
 
 part proofs/clashes
@@ -49,7 +49,13 @@ pub fn clashes(base: Base, plan: Plan, flights: [Flight]) -> List<Clash> {
     }
   }
 
-  shorts = takers(base, flights)
+  shorts = launched_takers(base) + ready_takers(flights)
+  prove every short: Taker {
+    if applies { shorts.has(short) == is_taker(base, plan, short) }
+  } by {
+    if applies { ready_takers_agree(base, plan, flights, short) }
+  }
+
   var found = List<Clash>()
   for done, short in shorts {
     invariant every clash: Clash {
@@ -80,25 +86,25 @@ pub fn clashes(base: Base, plan: Plan, flights: [Flight]) -> List<Clash> {
   found
 }
 
-// The launched flights, and then the ready ones. A launched flight's battery is judged as it is
-// now, since its condition may have been changed.
-fn takers(base: Base, flights: [Flight]) -> List<Taker> {
-  claim every plan: Plan {
-    every short: Taker {
-      if is_forecast(base, plan, flights) { result.has(short) == is_taker(base, plan, short) }
-    }
+// A launched flight's battery is judged as it is now, since its condition may have been changed.
+fn launched_takers(base: Base) -> List<Taker> {
+  claim every short: Taker { result.has(short) == is_launched_taker(base, short) }
+
+  base.launches.filter(it => base.batteries[it.pairing.battery].is_in_service).map(it => Taker {
+    slot: it.slot,
+    parcel: it.pairing.parcel,
+    capacity: base.capacity_left(it.pairing.battery),
+    recharged_at: base.recharged_at(it),
+  })
+}
+
+fn ready_takers(flights: [Flight]) -> List<Taker> {
+  claim every short: Taker {
+    result.has(short)
+      == any flight in flights { flight.is_ready() and has_figures_of(short, flight) }
   }
 
-  launched = base.launches
-    .filter(it => base.batteries[it.pairing.battery].is_in_service)
-    .map(it => Taker {
-      slot: it.slot,
-      parcel: it.pairing.parcel,
-      capacity: base.capacity_left(it.pairing.battery),
-      recharged_at: base.recharged_at(it),
-    })
-
-  launched + flights.filter(it => it.is_ready()).map(it => Taker {
+  flights.filter(it => it.is_ready()).map(it => Taker {
     slot: it.slot,
     parcel: it.pairing.parcel,
     capacity: it.capacity,

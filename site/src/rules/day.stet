@@ -8,8 +8,13 @@ import ./forecast { assess, flight_in, forecast, launched_flights }
 import ./launches { Landing, Launch }
 import ./parcel { Parcel, ParcelId }
 import ./plan { Pairing, Plan, SlotCount }
-import ./readiness { real_landing, real_recharge }
-import ./safety { is_over_by }
+import ./readiness {
+  delivery, energy_of, flies, has_left, is_above_reserve, capacity_left, now_of, real_landing,
+  real_recharge,
+}
+import ./safety { fills_no_closed_slot, is_done_with, is_over_by }
+
+part proofs/day
 
 pub data Day is Json { base: Base, plan: Plan }
   where plan.slots.all(filled => filled.map(pairing => has_parts(base, pairing)) else true),
@@ -50,6 +55,13 @@ pub type Refusal =
   | too_few_slots(needed: Int)
 
 pub fn Day.set_now(edit self, minute: Int) {
+  claim succeeds == every it in old @base.launches {
+    it.launches_at <= minute and (it.landing?.at else minute) <= minute
+  }
+
+  claim if succeeds { now_of(@base) == minute }
+  claim @base.launches == old @base.launches
+
   if @base.launches.map(it => it.last_recorded_at()).max() is some(latest) and minute < latest {
     fail Refusal.before_record(latest)
   }
@@ -59,12 +71,37 @@ pub fn Day.set_now(edit self, minute: Int) {
 
 // The pairing is the one that the dispatcher saw in the slot, which another tab may have changed.
 pub fn Day.launch(edit self, slot: Int, pairing: Pairing) {
+  spec is_ready = flies(old @base, old @plan.slots, slot) and old @plan.slots[slot] == pairing
+  spec is_away = any it in old @base.launches {
+    it.landing is none
+      and (it.pairing.aircraft == pairing.aircraft or it.pairing.battery == pairing.battery)
+  }
+
+  claim succeeds == (is_ready and not is_away)
+  claim if fails { identical(self, old self) }
+
+  // No battery leaves before it has landed, cooled and charged, nor any aircraft before it has
+  // landed and turned around.
+  spec minute = readiness.launch(old @base, slot)
+  claim every earlier in old @base.launches {
+    if succeeds { is_done_with(old @base, earlier, pairing, minute) }
+  }
+
+  claim if succeeds {
+    now_of(@base) == minute
+      and @base.launches.last() is some(added)
+      and @base.launches == old @base.launches + [added]
+      and leaves_as_estimated(old @base, slot, pairing, added)
+  }
+
   planned = flight_in(forecast(@base, @plan), slot) else fail Refusal.not_ready
   if not planned.is_ready() or planned.pairing != pairing { fail Refusal.not_ready }
   if @base.launches.first_where(it => it.is_in_air() and it.shares_parts_with(pairing))
       is some(away) {
     fail Refusal.not_landed(away)
   }
+
+  proof ready_has_waited(@base, @plan.slots, slot, pairing)
 
   // The earlier flights that haven't left have now missed their slots, so they wear nothing.
   flight = assess(@base, [], slot, pairing)
@@ -81,7 +118,39 @@ pub fn Day.launch(edit self, slot: Int, pairing: Pairing) {
   })
 }
 
+spec fn leaves_as_estimated(base: Base, slot: Int, pairing: Pairing, added: Launch) -> Bool {
+  added.slot == slot
+    and added.pairing == pairing
+    and added.launches_at == readiness.launch(base, slot)
+    and added.delivers_at == delivery(base, slot, pairing)
+    and added.due_at == readiness.landing(base, slot, pairing)
+    and added.energy == energy_of(base, pairing)
+    and added.capacity == capacity_left(base, pairing.battery)
+    and is_above_reserve(base, added.capacity, added.energy)
+    and added.landing is none
+}
+
+// They're the same flights with the same figures, and only this slot's landing can differ.
+spec fn differ_by_landing(before: [Launch], after: [Launch], slot: Int) -> Bool {
+  after.size == before.size and every index, was in before {
+    after[index] == was or (was.slot == slot and has_same_figures(was, after[index]))
+  }
+}
+
+spec fn has_same_figures(was: Launch, now: Launch) -> Bool {
+  (now.slot, now.pairing, now.capacity, now.energy)
+      == (was.slot, was.pairing, was.capacity, was.energy)
+    and (now.launches_at, now.delivers_at, now.due_at)
+      == (was.launches_at, was.delivers_at, was.due_at)
+}
+
 pub fn Day.land(edit self, slot: Int, landing: Landing) {
+  claim differ_by_landing(old @base.launches, @base.launches, slot)
+  claim if succeeds {
+    now_of(@base) == max(now_of(old @base), landing.at)
+      and any it in @base.launches { it.slot == slot and it.landing == landing }
+  }
+
   index =
     @base.launches.find_where(it => it.slot == slot and it.is_in_air()) else fail Refusal.not_in_air
   launches_at = @base.launches[index].launches_at
@@ -91,6 +160,20 @@ pub fn Day.land(edit self, slot: Int, landing: Landing) {
 }
 
 pub fn Day.take_back_landing(edit self, slot: Int) {
+  claim differ_by_landing(old @base.launches, @base.launches, slot)
+  claim now_of(@base) == now_of(old @base)
+
+  // No later launch is left relying on a landing that's no longer recorded.
+  claim every index, was in old @base.launches {
+    every later in old @base.launches {
+      if later.slot > was.slot
+          and (later.pairing.aircraft == was.pairing.aircraft
+            or later.pairing.battery == was.pairing.battery) {
+        @base.launches[index] == was
+      }
+    }
+  }
+
   index = @base.launches.find_where(it => it.slot == slot and not it.is_in_air())
     else fail Refusal.no_landing
   pairing = @base.launches[index].pairing
@@ -101,6 +184,9 @@ pub fn Day.take_back_landing(edit self, slot: Int) {
 
 // Its landing has to be taken back first. Neither of its parts can launch again without one.
 pub fn Day.take_back_launch(edit self, slot: Int) {
+  claim every it in old @base.launches { it.slot == slot or @base.launches.has(it) }
+  claim now_of(@base) == now_of(old @base)
+
   index =
     @base.launches.find_where(it => it.slot == slot and it.is_in_air()) else fail Refusal.not_in_air
   launched = @base.launches.remove(index)
@@ -119,12 +205,16 @@ pub fn Day.change_settings(edit self, settings: Settings, slot_count: SlotCount)
 }
 
 pub fn Day.fill_slot(edit self, slot: Int, pairing: Pairing) {
+  claim fills_no_closed_slot(@base, old @plan, @plan)
+
   if not @base.is_open(slot) { fail Refusal.closed_slot(slot) }
   @plan = @plan.filling(slot, pairing)
 }
 
 // A flight that's in the other slot trades places with it.
 pub fn Day.move_flight(edit self, from: Int, to: Int) {
+  claim fills_no_closed_slot(@base, old @plan, @plan)
+
   if from == to { return }
   if not @base.is_open(to) { fail Refusal.closed_slot(to) }
   if @plan.slots[to] is not none and not @base.is_open(from) { fail Refusal.closed_slot(from) }
@@ -183,11 +273,14 @@ pub data Stragglers { batteries: List<BatteryId>, aircraft: List<AircraftId> }
 pub fn stragglers(base: Base) -> Stragglers {
   spec next_launch = base.settings.first_launch + 24 * 60
   claim every flight in base.launches {
-    if real_recharge(base, flight) > next_launch { result.batteries.has(flight.pairing.battery) }
+    if has_parts(base, flight.pairing) and real_recharge(base, flight) > next_launch {
+      result.batteries.has(flight.pairing.battery)
+    }
   }
 
   claim every flight in base.launches {
-    if real_landing(base, flight) + base.settings.turnaround_minutes > next_launch {
+    if has_parts(base, flight.pairing)
+        and real_landing(base, flight) + base.settings.turnaround_minutes > next_launch {
       result.aircraft.has(flight.pairing.aircraft)
     }
   }
@@ -217,6 +310,11 @@ pub fn Day.start_next(edit self) {
     }
   }
 
+  claim succeeds == every it in old @base.launches { it.landing is not none }
+  claim every id, _ in old @base.parcels {
+    if succeeds { @base.parcels.has(id) == not has_left(old @base, id) }
+  }
+
   @refuse_if_in_air()
   late = stragglers(@base)
   @empty_slots()
@@ -236,7 +334,7 @@ pub fn Day.refuse_if_in_air(self) {
 }
 
 fn withdraw(edit base: Base, late: Stragglers) {
-  claim base.settings == old base.settings
+  claim base.settings == old base.settings and base.parcels == old base.parcels
   claim every id in late.batteries { base.batteries.get(id)?.is_in_service != true }
   claim every id in late.aircraft { base.aircraft.get(id)?.is_in_service != true }
 

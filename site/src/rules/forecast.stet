@@ -9,10 +9,11 @@ import ./parcel { ParcelId }
 import ./plan { Pairing, Plan }
 import ./readiness {
   capacity_at, capacity_left, is_free, is_full, is_refilled, is_turned_around, launch,
+  real_recharge, topped_up,
 }
 import ./safety {
-  allows_for_recharge, are_safe_together, follows_plan, is_forecast, is_forecast_before,
-  is_judged_rightly, is_safe_alone,
+  allows_for_recharge, are_safe_together, follows_plan, follows_record, is_forecast,
+  is_forecast_before, is_judged_rightly, is_safe_alone,
 }
 
 part proofs/forecast
@@ -78,6 +79,9 @@ pub fn Flight.breaks_reserve(self, reserve: Int) -> Bool {
 
 // Nothing holds these. They're for showing, and aren't part of a forecast.
 pub fn launched_flights(base: Base) -> List<Flight> {
+  claim result.size == base.launches.size
+  claim every index, launched in base.launches { follows_record(base, launched, result[index]) }
+
   base.launches.map(launched => flight_from(base, launched))
 }
 
@@ -149,24 +153,42 @@ pub fn battery_outlook(
 
 // When a battery is full, if it makes no flight but those that have left.
 fn refilled_at(base: Base, id: BatteryId) -> Int {
-  var minute = base.first_full_at(base.batteries[id])
-  for launched in base.launches {
-    if launched.pairing.battery == id { minute = max(minute, base.recharged_at(launched)) }
+  claim result >= base.first_full_at(base.batteries[id])
+  claim every minute: Int { (result <= minute) == is_refilled(base, id, minute) }
+
+  var latest = base.first_full_at(base.batteries[id])
+  for done, launched in base.launches {
+    invariant latest >= base.first_full_at(base.batteries[id])
+    invariant every it in base.launches[..done] {
+      it.pairing.battery != id or real_recharge(base, it) <= latest
+    }
+
+    invariant latest == topped_up(base, id) or any it in base.launches {
+      it.pairing.battery == id and real_recharge(base, it) == latest
+    }
+
+    if launched.pairing.battery == id { latest = max(latest, base.recharged_at(launched)) }
   }
 
-  minute
+  latest
 }
 
 // When an aircraft is free, if it makes no flight but those that have left.
 fn turned_around_at(base: Base, id: AircraftId) -> Int {
-  var minute: Int = base.settings.first_launch
-  for launched in base.launches {
-    if launched.pairing.aircraft == id {
-      minute = max(minute, launched.lands_at(base.now()) + base.settings.turnaround_minutes)
+  claim every minute: Int {
+    if minute >= base.settings.first_launch {
+      (result <= minute) == is_turned_around(base, id, minute)
     }
   }
 
-  minute
+  var latest: Int = base.settings.first_launch
+  for launched in base.launches {
+    if launched.pairing.aircraft == id {
+      latest = max(latest, launched.lands_at(base.now()) + base.settings.turnaround_minutes)
+    }
+  }
+
+  latest
 }
 
 pub fn aircraft_ready_at(base: Base, flights: [Flight], id: AircraftId, minute: Int) -> Int {

@@ -168,7 +168,7 @@ fn ways_to_try(base: Base, plan: Plan, flights: [Flight], parcel: ParcelId) -> L
   }
 
   planned = flight_of(flights, parcel)
-  to_beat = if planned is none { soonest_delivery(base, plan, flights, parcel) } else { none }
+  to_beat = time_to_beat(base, plan, flights, parcel)
   (firm, slots) = room_among_urgent(base, plan, flights, parcel)
   among_urgent = openings_before(base, firm, slots, parcel, to_beat)
 
@@ -198,15 +198,44 @@ pub fn has_sooner_way(base: Base, plan: Plan, parcel: ParcelId) -> Bool {
   }
 
   flights = forecast(base, plan)
-  to_beat = soonest_delivery(base, plan, flights, parcel)
+  to_beat = time_to_beat(base, plan, flights, parcel)
   (firm, slots) = room_among_urgent(base, plan, flights, parcel)
-  for slot in slots {
-    for way in openings_before(base, firm, [slot], parcel, to_beat) {
+  for done, slot in slots {
+    invariant every tried in slots[..done] { has_no_way_in(base, plan, tried, parcel) }
+
+    ways = openings_before(base, firm, [slot], parcel, to_beat)
+    prove every pairing: Pairing {
+      if pairing.parcel == parcel
+          and is_way(base, plan, slot, pairing)
+          and would_help(base, plan, slot, pairing) {
+        any way in ways { way.slot == slot and way.pairing == pairing }
+      }
+    }
+
+    for count, way in ways {
+      invariant every tried in ways[..count] { not is_way(base, plan, tried.slot, tried.pairing) }
+
       if make_room(base, plan, flights, way) is not none { return true }
     }
   }
 
   false
+}
+
+// When an empty slot would deliver a waiting parcel. Any time will do for a held one.
+fn time_to_beat(base: Base, plan: Plan, flights: [Flight], parcel: ParcelId) -> Int? {
+  proved require is_forecast(base, plan, flights), is_stranded(base, plan, parcel)
+  claim if flight_of(flights, parcel) is not none { result is none }
+  claim every slot: Int {
+    every way: Pairing {
+      if way.parcel == parcel {
+        would_help(base, plan, slot, way) == delivers_before(base, slot, way, result)
+      }
+    }
+  }
+
+  if flight_of(flights, parcel) is not none { return none }
+  soonest_delivery(base, plan, flights, parcel)
 }
 
 // The urgent flights that are ready, and the slots that no other urgent parcel has.
@@ -259,27 +288,56 @@ fn openings_before(
     way.slot >= 0
       and way.pairing.parcel == parcel
       and has_own_figures(base, way)
-      and beats(way.delivers_at, to_beat)
+      and delivers_before(base, way.slot, way.pairing, to_beat)
   }
 
   claim every slot in slots {
     every pairing: Pairing {
       if pairing.parcel == parcel
           and openings.fits_among(base, flights, slot, pairing)
-          and beats(delivery(base, slot, pairing), to_beat) {
+          and delivers_before(base, slot, pairing, to_beat) {
         any way in result { way.slot == slot and way.pairing == pairing }
       }
     }
   }
 
   quickest = base.least_minutes_out(base.parcels[parcel]) else return []
-  slots
-    .filter(slot => beats(base.settings.launch_time(slot) + quickest, to_beat))
-    .flat_map(slot => openings(base, flights, slot, parcel))
-    .filter(way => beats(way.delivers_at, to_beat))
+  prove every slot in slots {
+    every pairing: Pairing {
+      if pairing.parcel == parcel and openings.fits_among(base, flights, slot, pairing) {
+        base.settings.launch_time(slot) + quickest <= delivery(base, slot, pairing)
+      }
+    }
+  }
+
+  in_time = slots.filter(slot => beats(base.settings.launch_time(slot) + quickest, to_beat))
+  found = in_time.flat_map(slot => openings(base, flights, slot, parcel))
+  prove every slot in in_time {
+    every pairing: Pairing {
+      if pairing.parcel == parcel and openings.fits_among(base, flights, slot, pairing) {
+        any way in found {
+          way.slot == slot
+            and way.pairing == pairing
+            and way.delivers_at == delivery(base, slot, pairing)
+        }
+      }
+    }
+  }
+
+  prove every slot in slots {
+    every pairing: Pairing {
+      if pairing.parcel == parcel
+          and openings.fits_among(base, flights, slot, pairing)
+          and delivers_before(base, slot, pairing, to_beat) {
+        in_time.has(slot)
+      }
+    }
+  }
+
+  found.filter(way => beats(way.delivers_at, to_beat))
 }
 
-fn beats(minute: Int, to_beat: Int?) -> Bool { to_beat.map(it => minute < it) else true }
+fn beats(minute: Int, to_beat: Int?) -> Bool { minute < (to_beat else return true) }
 
 fn flights_in_way(base: Base, flights: [Flight], way: Flight) -> Int {
   flights.count(other => {

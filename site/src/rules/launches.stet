@@ -3,6 +3,7 @@
 import json { Json }
 import ./battery { Percent }
 import ./plan { Pairing }
+import ./readiness { real_energy }
 
 pub data Landing is Json { at: Int, charge: Percent }
 
@@ -25,6 +26,8 @@ pub data Launch is Json {
 pub fn Launch.lands_at(self, now: Int) -> Int { @landing?.at else max(@due_at, now) }
 
 pub fn Launch.energy_used(self) -> Size {
+  claim result == real_energy(self)
+
   landed = @landing else return @energy
   (@capacity * (100 - landed.charge)).ceil_div(100)
 }

@@ -5,6 +5,7 @@ import ./last_resort { LastResort, has_sooner_way, last_resort }
 import ./parcel { ParcelId }
 import ./plan { Pairing, Plan }
 import ./readiness { is_ready, is_urgent, is_waiting }
+import ./safety { fills_no_closed_slot }
 import ./suggestions { suggest }
 import ./swaps { Swap }
 import ./ways { is_way, would_help }
@@ -36,6 +37,10 @@ pub fn offer(base: Base, plan: Plan, parcel: ParcelId) -> Offer? {
     }
   }
 
+  claim if result is some(offered) and offered.applied_to(plan) returns after {
+    fills_no_closed_slot(base, plan, after)
+  }
+
   // No urgent parcel is left held with no swap when there's a way for it to fly, or left waiting
   // with none when there's a sooner way.
   claim every slot: Int {
@@ -64,5 +69,29 @@ pub fn emergencies(base: Base, plan: Plan) -> List<ParcelId> {
     }
   }
 
-  waiting_parcels(base, plan).filter(id => base.parcels[id].is_urgent and has_sooner_way(base, plan, id))
+  prove every slot: Int {
+    every way: Pairing {
+      if is_way(base, plan, slot, way) and would_help(base, plan, slot, way) {
+        is_urgent(base, way.parcel) and not readiness.has_left(base, way.parcel)
+      }
+    }
+  }
+
+  waiting = waiting_parcels(base, plan)
+  var found = List<ParcelId>()
+  for done, id in waiting {
+    invariant every slot: Int {
+      every way: Pairing {
+        if waiting[..done].has(way.parcel)
+            and is_way(base, plan, slot, way)
+            and would_help(base, plan, slot, way) {
+          found.has(way.parcel)
+        }
+      }
+    }
+
+    if base.parcels[id].is_urgent and has_sooner_way(base, plan, id) { found.push(id) }
+  }
+
+  found
 }

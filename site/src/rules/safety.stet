@@ -4,8 +4,8 @@ import ./forecast { Flight }
 import ./launches { Launch }
 import ./plan { Pairing, Plan }
 import ./readiness {
-  capacity_at, could_fly, delivery, energy_of, is_urgent, landing, launch, real_landing,
-  real_recharge, recharged,
+  capacity_at, could_fly, delivery, energy_of, is_open, is_urgent, landing, launch, real_energy,
+  real_landing, real_recharge, recharged,
 }
 
 // There's one flight for each filled slot, in order, and each is judged rightly.
@@ -66,6 +66,19 @@ pub spec fn follows_plan(base: Base, plan: Plan, flight: Flight) -> Bool {
     and flight.lands_at == flight.delivers_at + trip.minutes_back
 }
 
+// Nothing holds it, and nothing but Now and its landing changes its trip's figures.
+pub spec fn follows_record(base: Base, launched: Launch, flight: Flight) -> Bool {
+  flight.holds.is_empty()
+    and flight.slot == launched.slot
+    and flight.pairing == launched.pairing
+    and flight.capacity == launched.capacity
+    and flight.launches_at == launched.launches_at
+    and flight.delivers_at == launched.delivers_at
+    and flight.energy == real_energy(launched)
+    and flight.lands_at == real_landing(base, launched)
+    and flight.recharged_at == real_recharge(base, launched)
+}
+
 pub spec fn is_safe_alone(base: Base, flight: Flight) -> Bool {
   settings = base.settings
   parcel = base.parcels.get(flight.pairing.parcel) else return false
@@ -120,4 +133,28 @@ pub spec fn is_over_by(base: Base, flight: Launch, next: Base, minute: Int) -> B
   (not has_battery or real_recharge(base, flight) <= minute)
     and (not has_aircraft
       or real_landing(base, flight) + base.settings.turnaround_minutes <= minute)
+}
+
+// A flight that has left no longer needs this pairing's battery or aircraft at this minute, by its
+// recorded landing.
+pub spec fn is_done_with(base: Base, earlier: Launch, pairing: Pairing, minute: Int) -> Bool {
+  has_battery = earlier.pairing.battery == pairing.battery
+  has_aircraft = earlier.pairing.aircraft == pairing.aircraft
+  landed = earlier.landing else return not has_battery and not has_aircraft
+  on_charger = minute - landed.at - base.settings.cooling_minutes
+  is_charged = on_charger >= 0
+    and on_charger * base.settings.charger_power * 100
+      >= earlier.capacity * (100 - landed.charge) * 60
+
+  (not has_battery or is_charged)
+    and (not has_aircraft or minute - landed.at >= base.settings.turnaround_minutes)
+}
+
+// Each slot that's past, or that a flight has left in, is as it was or has been emptied.
+pub spec fn fills_no_closed_slot(base: Base, before: Plan, after: Plan) -> Bool {
+  every slot in 0..after.slots.size {
+    is_open(base, slot)
+      or after.slots[slot] is none
+      or before.slots.get(slot) == some(after.slots[slot])
+  }
 }

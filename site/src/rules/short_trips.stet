@@ -20,15 +20,23 @@ pub spec fn is_clash(base: Base, plan: Plan, clash: Clash) -> Bool {
 
 // It's a ready flight, or one that has left with a battery that's still in service.
 pub spec fn is_taker(base: Base, plan: Plan, short: Taker) -> Bool {
+  is_ready_taker(base, plan, short) or is_launched_taker(base, short)
+}
+
+pub spec fn is_ready_taker(base: Base, plan: Plan, short: Taker) -> Bool {
   opaque
 
-  is_ready = flies(base, plan.slots, short.slot)
+  flies(base, plan.slots, short.slot)
     and plan.slots[short.slot] is some(pairing)
     and short.parcel == pairing.parcel
     and short.capacity == capacity_at(base, plan.slots, short.slot, pairing.battery)
     and short.recharged_at == recharged(base, short.slot, pairing)
+}
 
-  is_ready or any it in base.launches {
+pub spec fn is_launched_taker(base: Base, short: Taker) -> Bool {
+  opaque
+
+  any it in base.launches {
     is_in_service(base, it.pairing.battery)
       and short.slot == it.slot
       and short.parcel == it.pairing.parcel

@@ -73,7 +73,7 @@ pub fn suggest(base: Base, plan: Plan, parcel: ParcelId) -> Swap? {
     could_deliver_sooner(base, plan, swap.applied_to(plan), parcel)
   }
 
-  claim if result is some(swap) { swap.has_no_empty_step(plan) }
+  claim if result is some(swap) { swap.has_no_empty_step(plan) and swap.uses_open_slots(base) }
 
   if base.parcels.get(parcel)?.is_urgent == true { return rescue_for(base, plan, parcel) }
   needs = urgent_needs(base, plan)
@@ -245,7 +245,7 @@ fn still_works(base: Base, rescue: Swap, plan: Plan, changed: Plan) -> Bool {
 }
 
 spec fn helps(base: Base, plan: Plan, parcel: ParcelId, swap: Swap) -> Bool {
-  if not swap.has_no_empty_step(plan) { return false }
+  if not swap.has_no_empty_step(plan) or not swap.uses_open_slots(base) { return false }
   changed = swap.applied_to(plan)
   if plan.slot_of(parcel) is none { return could_deliver_sooner(base, plan, changed, parcel) }
   is_ready(base, changed.slots, parcel)

@@ -7,6 +7,8 @@ import ./forecast { Flight, flight_of, forecast }
 import ./openings { openings }
 import ./parcel { ParcelId }
 import ./plan { Pairing, Plan }
+import ./readiness { is_open }
+import ./safety { fills_no_closed_slot }
 
 // A flight's new slot, aircraft and battery. Its parcel says which flight it is.
 pub data Change { slot: Int, pairing: Pairing }
@@ -14,6 +16,9 @@ pub data Swap { changes: List<Change> }
 
 pub fn Swap.applied_to(self, plan: Plan) -> Plan {
   claim result == after_changes(plan, @changes)
+  claim every base: Base {
+    if @uses_open_slots(base) { fills_no_closed_slot(base, plan, result) }
+  }
 
   var changed = copy plan
   for change in @changes { changed = changed.filling(change.slot, change.pairing) }
@@ -31,8 +36,12 @@ pub spec fn Swap.has_no_empty_step(self, plan: Plan) -> Bool {
   every change in @changes { plan.slots.get(change.slot) != some(some(change.pairing)) }
 }
 
+pub spec fn Swap.uses_open_slots(self, base: Base) -> Bool {
+  every change in @changes { is_open(base, change.slot) }
+}
+
 pub fn worth_trying(base: Base, plan: Plan, clashes: [Clash], parcel: ParcelId) -> List<Swap> {
-  claim every swap in result { swap.has_no_empty_step(plan) }
+  claim every swap in result { swap.has_no_empty_step(plan) and swap.uses_open_slots(base) }
 
   flights = forecast(base, plan)
   own = flight_of(flights, parcel)

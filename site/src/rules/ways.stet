@@ -10,6 +10,8 @@ import ./readiness { could_deliver_by, delivery, flies, is_ready, is_urgent, is_
 // The parcel is urgent. It's held, or else it's waiting, and no empty slot would deliver it as soon
 // as this slot and pairing.
 pub spec fn would_help(base: Base, plan: Plan, slot: Int, way: Pairing) -> Bool {
+  opaque
+
   is_stranded(base, plan, way.parcel)
     and not (is_waiting(plan.slots, way.parcel)
       and could_deliver_by(base, plan.slots, way.parcel, delivery(base, slot, way)))

@@ -59,3 +59,16 @@ proof fn long_trip_wants(base: Base, plan: Plan, flights: [Flight], short: Taker
   claim base.parcels.has(clash.long_parcel) and not is_on_ready_flight(flights, clash.long_parcel)
   claim not base.has_launched(clash.long_parcel)
 }
+
+spec fn has_figures_of(short: Taker, flight: Flight) -> Bool {
+  short.slot == flight.slot
+    and short.parcel == flight.pairing.parcel
+    and short.capacity == flight.capacity
+    and short.recharged_at == flight.recharged_at
+}
+
+proof fn ready_takers_agree(base: Base, plan: Plan, flights: [Flight], short: Taker) {
+  require is_forecast(base, plan, flights)
+  claim is_ready_taker(base, plan, short)
+    == any flight in flights { flight.is_ready() and has_figures_of(short, flight) }
+}

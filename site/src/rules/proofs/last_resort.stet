@@ -90,3 +90,16 @@ proof fn releasing_agrees(
   require is_forecast(base, plan, before), is_forecast(base, changed, after)
   claim has_released(before, after) == releases_routine(base, plan, changed)
 }
+
+spec fn delivers_before(base: Base, slot: Int, pairing: Pairing, to_beat: Int?) -> Bool {
+  minute = to_beat else return true
+  delivery(base, slot, pairing) < minute
+}
+
+spec fn has_no_way_in(base: Base, plan: Plan, slot: Int, parcel: ParcelId) -> Bool {
+  every way: Pairing {
+    not (way.parcel == parcel
+      and is_way(base, plan, slot, way)
+      and would_help(base, plan, slot, way))
+  }
+}
