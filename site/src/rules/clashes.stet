@@ -64,13 +64,11 @@ pub fn clashes(base: Base, plan: Plan, flights: [Flight]) -> List<Clash> {
       }
     }
 
-    spec found_earlier = found
     for tried, id in wanting {
       invariant every clash in found {
         if applies { is_clash(base, plan, clash) }
       }
 
-      invariant found_earlier.is_prefix_of(found)
       invariant every clash: Clash {
         if applies
             and is_clash_with(base, plan, short, clash)
@@ -125,8 +123,6 @@ fn clash_between(base: Base, plan: Plan, flights: [Flight], short: Taker, id: Pa
   need = try need_after(base, plan, flights, short, id)
   wanted_at = base.settings.launch_time(need.slot)
   prove wanted_at == launch(base, need.slot)
-  prove base.settings.keeps_reserve(short.capacity, need.energy)
-    == is_above_reserve(base, short.capacity, need.energy)
   takes_only_battery = short.recharged_at > wanted_at
     and base.settings.keeps_reserve(short.capacity, need.energy)
     and not has_battery_for(base, flights, need)

@@ -204,14 +204,6 @@ pub fn has_sooner_way(base: Base, plan: Plan, parcel: ParcelId) -> Bool {
     invariant every tried in slots[..done] { has_no_way_in(base, plan, tried, parcel) }
 
     ways = openings_before(base, firm, [slot], parcel, to_beat)
-    prove every pairing: Pairing {
-      if pairing.parcel == parcel
-          and is_way(base, plan, slot, pairing)
-          and would_help(base, plan, slot, pairing) {
-        any way in ways { way.slot == slot and way.pairing == pairing }
-      }
-    }
-
     for count, way in ways {
       invariant every tried in ways[..count] { not is_way(base, plan, tried.slot, tried.pairing) }
 
@@ -258,6 +250,8 @@ fn room_among_urgent(
   urgent_only = plan.without(it => not base.parcels[it.parcel].is_urgent)
   firm_plan = urgent_only.without(it => not is_on_ready_flight(flights, it.parcel))
   firm = forecast(base, firm_plan)
+
+  // A way leaves these flights ready, so it fits among them alone.
   prove is_firm(base, plan, firm_plan)
   prove every slot: Int {
     every pairing: Pairing {

@@ -16,13 +16,6 @@ proof fn charges_enough(base: Base, earlier: Launch, minute: Int) {
       and on_charger * base.settings.charger_power * 100
         >= earlier.capacity * (100 - landed.charge) * 60
   }
-
-  if earlier.landing is some(landed) {
-    energy = readiness.real_energy(earlier)
-    on_charger = minute - landed.at - base.settings.cooling_minutes
-    prove energy >= 0 and energy * 100 >= earlier.capacity * (100 - landed.charge)
-    prove on_charger * base.settings.charger_power >= energy * 60
-  }
 }
 
 proof fn ready_has_waited(base: Base, slots: [Pairing?], slot: Int, pairing: Pairing) {
@@ -34,7 +27,6 @@ proof fn ready_has_waited(base: Base, slots: [Pairing?], slot: Int, pairing: Pai
   claim every earlier in base.launches {
     if earlier.landing is not none { is_done_with(base, earlier, pairing, minute) }
   } by {
-    prove readiness.is_refilled(base, pairing.battery, minute)
     prove readiness.is_turned_around(base, pairing.aircraft, minute)
     if earlier.pairing.battery == pairing.battery { charges_enough(base, earlier, minute) }
   }
