@@ -1,6 +1,6 @@
 # Drone Launch Slots
 
-A dispatch board for a medical drone base. It pairs each parcel with a launch slot, an aircraft and a battery, and follows each battery's charge, range and wear through the day. It's a page with no server, and keeps the day in the browser. It's written in Stet, whose pages are experimental.
+A dispatch board for a medical drone base. It pairs each parcel with a launch slot, an aircraft and a battery, records launches and landings, and follows each battery's charge, range and wear through the day. It's a page with no server, and keeps the day in the browser. It's written in Stet, whose pages are experimental.
 
     stet run --watch    # serves it at http://127.0.0.1:8080, with Node 22.15 or later
     stet prove          # proves the claims
@@ -16,8 +16,9 @@ It opens on a sample morning in which two flights are held. Press **Swap** on ea
 
 - Enter your own on the **Parcels**, **Batteries** and **Aircraft** tabs. The wind is at the top, and the reserve, cooling time, chargers and slots are behind the gear.
 - Click a slot to choose its parcel, aircraft and battery. Each choice shows how it would do before you save. If it would make another held or waiting urgent parcel's soonest delivery later or impossible, the dialog names that clinic, and you can still save.
-- Drag a flight's handle to another slot, or back to the waiting list. With the keys, that's Space, Left or Right, and Space again.
-- Play or scrub the timeline to see the batteries drain and recharge, and the range on the map shrink while the best one is away.
+- Drag a flight's handle to another slot, or back to the waiting list. One that has missed its slot can't trade places, since that would put the other in the past. With the keys, that's Space, Left or Right, and Space again.
+- **Launch** sends a ready flight off, and **Land** takes its real time and charge. **Take back** undoes either, even after a reload. **Set** moves Now, which doesn't follow the computer's clock.
+- Play or scrub the timeline to see the batteries drain and recharge, and the range on the map shrink while the best one is away. That doesn't move Now. With many batteries the timeline scrolls, and on a crowded map you point at a dot for its clinic.
 - Changes are saved at once, and Undo takes them back until the page is reloaded. A form won't save over what another tab has changed since it was opened.
 - On a night shift, a "Packed at" time that's more than 12 hours before the first launch means after midnight.
 
@@ -31,15 +32,15 @@ It opens on a sample morning in which two flights are held. Press **Swap** on ea
    - A waiting urgent parcel gets a card and a last resort too, if that would deliver it sooner than any empty slot could, or none would work.
    - A held parcel leaves and arrives no later than planned if it can. Otherwise the parcel arrives as soon as it can.
    - Routine flights that are in the way, or would turn held, go back to waiting. None goes back that could have stayed, and the rest don't move. That can release a held routine flight, which goes back too if it would hold a ready one, or if urgent parcels would do worse than before and better without it.
-   - It may take what another held or waiting urgent parcel needs. The best way is one that doesn't, then one that sends nothing back, then one that changes least of the parcel's slot, aircraft and battery, and then the first to arrive.
-   - The card lists every step, gives the new arrival if it's later, and names each urgent parcel whose soonest delivery would be later or impossible. One Undo takes it all back.
+   - It may take what another held or waiting urgent parcel needs. The best way is one that doesn't, then one that sends nothing back, then one that changes least of the parcel's slot, aircraft and battery, and then the first to arrive. A waiting parcel takes the one with the fewest flights in its way.
+   - The card lists every step, gives the new arrival if it's later or the parcel was waiting, and names each urgent parcel whose soonest delivery would be later or impossible. One Undo takes it all back.
 6. **Fill empty slots gives each urgent parcel the opening that arrives first,** and on a tie the earlier slot. They choose before the routine ones, the farthest first, and "Could arrive by" is what one would get if it chose now. The *line-up* places them in the same way, and then the held urgent ones, each of which keeps its slot if it can arrive on time from there. No other order is protected.
 7. **Nothing is put in a past slot,** which is one before *Now*. No swap, warning or estimate counts on one, and a flight that's still there is held, as having missed its slot.
    - Now is the first launch until it's moved. It can be set to any time that isn't before a recorded launch or landing, and recording a later one advances it.
    - A typed Now or landing time means the one nearest to Now, and the later on a tie.
    - Before Now passes ready flights, the board names them and asks.
 8. **A launched flight keeps the slot, pairing, times and energy that it left with.** Only a ready flight can be launched, at its slot's time, and not while its aircraft or battery has a flight with no recorded landing.
-   - Its parcel, aircraft, battery and slot can't be removed, and the slots' times can't change.
+   - Its parcel, aircraft and battery can be edited, which changes none of its figures. Neither they nor its slot can be removed, and the slots' times can't change.
    - Once Now is after its estimated landing, it's *overdue*, and is taken to land at Now.
    - A landing is after the launch. The energy used is the missing share of what the battery held at launch, rounded up, and the flight is flagged if the charge left is at or below the reserve.
    - Turnaround, cooling, charging and wear follow the real figures. They happen at the base, so they go by its settings as they are now.
@@ -61,7 +62,18 @@ These are proved for every base and plan, of calls that don't panic. The claims 
 - A flight is ready exactly when it keeps rules 1 and 2, so none is held without cause. The reserve is judged on what the battery's health allows, less the wear of its earlier flights that day.
 - Between two ready flights on one battery, there's time to cool it and put back all that the first one used. Between two on one aircraft, there's time to turn it around.
 - No parcel is in two slots.
-- When the next day starts, no battery or aircraft that's in service is still tied up by a ready flight of the day before.
+
+**Launches and landings**
+
+- No flight is ready in a slot that's past or launched, or for a parcel that has left. A ready flight has waited for each launched one on its battery or aircraft: by its real landing and charge, or else by its estimate or Now, whichever is later.
+- A launch succeeds exactly when the flight is ready, and no flight on its aircraft or battery lacks a landing. By the recorded figures, the battery has then cooled and charged, and the aircraft has turned around. It's recorded with its slot's time and its estimate, which is above the reserve.
+- Launching, landing, taking back and setting Now change no other flight's record, and a landing changes none of the figures that its flight left with. The launched flights that the page is given have those figures, or the real ones, and are never held.
+- A landing isn't taken back once a later flight has left with its aircraft or battery, and taking back doesn't move Now. Setting Now is refused exactly when that's before a record.
+- No swap, last resort, filling, dialog's Save or move of a flight puts anything in a slot that's past or launched.
+- The next day starts exactly when nothing is in the air, and removes just the launched parcels. No battery or aircraft that's in service then is still tied up by a launched flight.
+- A typed time is read as the one nearest to Now, and the later on a tie.
+
+Launches are kept apart from the plan, so a swap has no way to touch one. That each still has its parts, its slot and its slot's time is checked on every change, and when a day is opened.
 
 **Ordinary swaps.** Each swap is checked on every call. The proof is that the checks mean this, and that no swap gets past them.
 
@@ -74,7 +86,8 @@ These are proved for every base and plan, of calls that don't panic. The claims 
 
 **Last resorts.** What one does to the other flights is checked on every call, in the same way.
 
-- One is offered only for a held urgent parcel for which no ordinary swap was found. Such a parcel always gets one, if some way would work with no routine flight on the board.
+- One is offered only for a held or waiting urgent parcel for which no ordinary swap was found, and to a waiting one only if it's sooner than any empty slot.
+- A held one always gets one, if some way would work with no routine flight on the board. So does a waiting one, if such a way is sooner than any empty slot, and it's then in the list of those that get a card.
 - It makes the parcel ready. It's late only if all of those ways are, and then none of them arrives sooner.
 - Only routine flights go back to waiting. Every other flight keeps its slot, aircraft and battery, and is still ready if it was.
 - If it releases a held routine flight, then the waiting and held urgent parcels do as well as before, or as well as without that flight, both by themselves and in the line-up.
@@ -91,6 +104,8 @@ These are proved for every base and plan, of calls that don't panic. The claims 
 
 **The short-trip warning.** The clashes that are found are exactly those of rule 4: each is true, and none is missed.
 
+**The map.** The areas that are set aside for the clinics' labels don't overlap.
+
 The rest is only tested:
 
 - the trip estimates, which are compared with trigonometry
@@ -100,7 +115,11 @@ The rest is only tested:
 - which last resort is chosen among those that are as prompt, which is compared with trying every way
 - that filling gives the urgent parcels those openings in turn, that it places routine parcels, and which slot, aircraft and battery it gives those
 - that the next day leaves in service what isn't busy
-- all that the page shows and does, including its warning cards, saving, Undo and two open tabs
+- that a waiting parcel's card appears only if it has a clash or a last resort
+- when a landing or a taking back is accepted, what's overdue or flagged, and the refusals of removals and settings
+- that edits, the wind and Empty every slot leave the records alone, and that days saved earlier open
+- that each name fits its area on the map
+- all that the page shows and does, including its warning cards, asking before Now passes a flight, saving, Undo and two open tabs
 
 ## Limits
 
@@ -109,6 +128,7 @@ The rest is only tested:
 - One urgent parcel's ordinary swap can cost others between them, and its card doesn't say so. With three urgent parcels and two fit batteries, the swap for the third can leave the second two hours later.
 - A parcel's *soonest delivery* is the best that it could do with no other flight moved, so a card doesn't name an urgent parcel that could only have gone by a last resort of its own. If a routine flight has the only battery fit for two urgent parcels, each card offers that battery, and neither says that the other then couldn't go.
 - There's no warning when a short trip takes one of two strong batteries, and the other is about to leave. If short trips take both, each is called the only one. A waiting parcel is warned of even if it could leave before the short trip.
+- A flight leaves at its slot's time, so one that really left late has to be moved to a later slot first. Its arrival stays an estimate, and isn't shown if it had landed by then.
 - Wear isn't carried to the next day, when the dispatcher enters each battery's health.
 
 A board has up to 60 slots. Wind goes up to 60 km/h, and aircraft fly at 70 km/h or more. With 60 slots, 70 parcels, 15 aircraft and 30 batteries, and many flights held, a change takes seconds, and showing every warning takes far longer. A browser that's killed can lose the last minute's changes.
