@@ -6,10 +6,6 @@ A dispatch board for a medical drone base. It pairs each parcel with a launch sl
     stet prove          # proves the claims
     stet test           # runs the tests, some of them in Chromium
 
-## Open question
-
-**Should a routine flight go back to waiting, when a later slot would do for it?** Case 5 of the ticket "Run the day" says that, before any launch, Kaduha's card sends Gitwe back to waiting. With that case's 16 slots, the card moves Gitwe to 09:30, as it always has, since an ordinary swap comes before a last resort and the ticket keeps the old rules. Gitwe goes back only if there are 10 slots or fewer. The rest of the case holds either way.
-
 ## Using it
 
 It opens on a sample morning in which two flights are held. Press **Swap** on each warning and then **Fill empty slots**, and all twelve parcels are ready.
@@ -18,14 +14,15 @@ It opens on a sample morning in which two flights are held. Press **Swap** on ea
 - Click a slot to choose its parcel, aircraft and battery. Each choice shows how it would do before you save. If it would make another held or waiting urgent parcel's soonest delivery later or impossible, the dialog names that clinic, and you can still save.
 - Drag a flight's handle to another slot, or back to the waiting list. One that has missed its slot can't trade places, since that would put the other in the past. With the keys, that's Space, Left or Right, and Space again.
 - **Launch** sends a ready flight off, and **Land** takes its real time and charge. **Take back** undoes either, even after a reload. **Set** moves Now, which doesn't follow the computer's clock.
-- Play or scrub the timeline to see the batteries drain and recharge, and the range on the map shrink while the best one is away. That doesn't move Now. With many batteries the timeline scrolls, and on a crowded map you point at a dot for its clinic.
+- On the **Batteries** tab, **Enter** takes the charge that you read off a battery, as its *reading* at Now.
+- Play or scrub the timeline to see the batteries drain and recharge, and the range on the map shrink while the best one is away. That doesn't move Now. Both go to Now whenever it or a reading changes, and when a day opens whose Now has been moved. With many batteries the timeline scrolls, and on a crowded map you point at a dot for its clinic.
 - Changes are saved at once, and Undo takes them back until the page is reloaded. A form won't save over what another tab has changed since it was opened.
 - On a night shift, a "Packed at" time that's more than 12 hours before the first launch means after midnight.
 
 ## The rules it keeps
 
 1. **A pairing is ready only if its estimated return charge is above the reserve.** The reserve is a share of what the battery holds at that launch, so a worn one keeps fewer Wh. Exactly the reserve isn't enough. It also needs a packed parcel, a battery in service, and an aircraft that's in service, free, and within its load and wind limits. Any other flight is *held*. It stays on the ground, so it ties up nothing.
-2. **No battery flies again before it has cooled and charged.** Batteries always launch full. A battery or aircraft that a launched flight leaves busy at the next day's first launch starts that day out of service, until you put it back.
+2. **No battery flies again before it has cooled and charged.** Batteries always launch full. A battery or aircraft that a launched flight or a reading leaves busy at the next day's first launch starts that day out of service, until you put it back.
 3. **A suggested swap never delays an urgent parcel for a routine one.** An *ordinary swap* makes no urgent flight later, and takes nothing that a held or waiting urgent parcel needs by itself. One that gives a routine parcel a new flight also can't take what they need between them, which is their places in the line-up. One that's for a routine parcel can't spoil their ordinary swaps either, singly or from the top card down, and nor can a routine parcel that *Fill empty slots* adds. Urgent parcels' swaps may compete with each other. The dispatcher can still move anything by hand.
 4. **It warns when a shorter trip takes the only battery fit for a later, longer one,** which means that no other battery is both full and strong enough at that launch. One that's full at that minute is fit, even if a later flight has booked it. A parcel with no slot is judged at the next empty slot where it's packed and has an aircraft. The warning stays once the short trip has left.
 5. **A held urgent parcel with no ordinary swap is offered a *last resort*, if it could fly.** That's any aircraft, battery and slot that would make it ready with no routine flight on the board, without changing another urgent flight or holding one that's ready. One that works with the routine flights left in place counts too. Launched flights stay put.
@@ -45,7 +42,12 @@ It opens on a sample morning in which two flights are held. Press **Swap** on ea
    - A landing is after the launch. The energy used is the missing share of what the battery held at launch, rounded up, and the flight is flagged if the charge left is at or below the reserve.
    - Turnaround, cooling, charging and wear follow the real figures. They happen at the base, so they go by its settings as they are now.
    - A launch or a landing can be taken back until its aircraft or battery has launched again. Now stays put, so the flight may then be overdue, or have missed its slot.
-9. **Start the next day removes only the parcels that were launched,** and starts Now afresh. It's refused while a flight is in the air, and so is loading the sample.
+9. **Start the next day removes only the parcels that were launched,** clears the readings and starts Now afresh. It's refused while a flight is in the air, and so is loading the sample.
+10. **A battery's latest reading counts in place of what the board expected, until the battery next launches.** It's a whole 0 to 100%. What's left to charge is the missing share of what the battery holds, rounded up, at the usual rate. A reading changes no wear, and no launched flight's energy, launch or landing.
+    - It doesn't shorten cooling. A battery that's read while it's cooling starts to charge once it has cooled, and isn't ready before then even at 100%.
+    - A battery that's in the air can't be read. If a landing is taken back, a reading since then counts again only once the landing is recorded at or before its time. If a launch is taken back, the reading before it counts again.
+    - Now can be set back before a reading, which still counts, so that battery can't leave before the reading's time. A new reading replaces any from its own time on.
+    - The tab shows a reading while it counts. A launched flight's "full again" keeps to the last reading before its battery left again. Before a reading's time, the timeline and the map show what the board then expected.
 
 ## The estimates
 
