@@ -1,24 +1,35 @@
 // The minute of the day that the timeline and the map are showing.
 import ./board
 
-// The page opens a little way in, when there are aircraft in the air to see.
-var minutes_in = 22
+// Until Now is moved, the page opens a little way in, when there are aircraft in the air to see.
+var chosen: Int = board.base.moved_now else (board.base.settings.first_launch + 22)
+var has_opened = false
 pub var is_playing = false
 
-pub live start: Int = board.base.settings.first_launch
-pub live end = max(@last_recharge else 0, board.base.settings.launch_time(board.plan.slots.size))
-pub live minute = min(@start + @minutes_in, @end)
+pub live start = board.base.earliest_minute()
+pub live end = max(@last_recharge else 0, max(@slots_end, @now))
+pub live minute = @chosen.clamp(@start, @end)
 
+live now = board.base.now()
+live slots_end = board.base.settings.launch_time(board.plan.slots.size)
 live last_recharge = board.all_flights.filter(it => it.is_ready()).map(it => it.recharged_at).max()
 
 pub fn move_to(wanted: Int) {
   @is_playing = false
-  @minutes_in = max(wanted - @start, 0)
+  @chosen = wanted
 }
 
 pub fn play_or_pause() {
-  if not @is_playing and @minute == @end { @minutes_in = 0 }
+  if not @is_playing and @minute == @end { @chosen = @start }
   @is_playing = not @is_playing
+}
+
+// This also hears Undo, and other tabs.
+task follow_now {
+  restart on @now
+
+  if @has_opened { move_to(@now) }
+  @has_opened = true
 }
 
 task play {
@@ -26,7 +37,7 @@ task play {
 
   while @minute < @end {
     await sleep(60ms)
-    @minutes_in += 1
+    @chosen = @minute + 1
   }
 
   @is_playing = false

@@ -56,6 +56,9 @@ pub data Base is Json {
 
 pub fn Base.now(self) -> Int { @moved_now else @settings.first_launch }
 
+// Where the day begins, since Now can be set before the first launch.
+pub fn Base.earliest_minute(self) -> Int { min(@settings.first_launch, @now()) }
+
 pub fn Base.is_past(self, slot: Int) -> Bool { @settings.launch_time(slot) < @now() }
 
 // A flight could still leave in this slot.

@@ -30,7 +30,13 @@ pub fn spans(base: Base, flights: [Flight], id: BatteryId) -> List<Span> {
     last_charge: full,
   }
 
-  var found: List<Span> = if battery.is_in_service { [top_up] } else { [] }
+  var found = List<Span>()
+  if battery.is_in_service and battery.opening_charge < 100 {
+    // Before the first launch, all that's known is the charge that it will have then.
+    (from, until) = (base.earliest_minute(), top_up.from)
+    found = [Span { ..top_up, from, until, last_charge: top_up.first_charge }, top_up]
+  }
+
   for flight in flights {
     if not flight.is_ready() or flight.pairing.battery != id { continue }
     for edit span in found { span.until = min(span.until, flight.launches_at) }
@@ -68,6 +74,18 @@ fn spans_of(flight: Flight) -> List<Span> {
   }
 
   [flying, cooling, charging]
+}
+
+// When the cooling or the charging is over, which may take several spans.
+pub fn phase_ends_at(all: [Span], current: Span) -> Int {
+  var until = current.until
+  for span in all {
+    if span.from == until and span.phase == current.phase and span.phase != :flying {
+      until = span.until
+    }
+  }
+
+  until
 }
 
 pub fn Span.covers(self, minute: Int) -> Bool { @from <= minute < @until }

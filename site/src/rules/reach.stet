@@ -25,7 +25,10 @@ pub fn strongest_on_shelf(base: Base, flights: [Flight], minute: Int) -> FullBat
   so_far = base.as_of(minute + 1)
   on_shelf = base.batteries.filter_map((id, battery) => {
     outlook = battery_outlook(so_far, flights, id, minute + 1)
-    if not battery.is_in_service or outlook.ready_at > minute { return none }
+
+    // Before the first launch, a battery is taken to be as it will be then.
+    is_full = outlook.ready_at <= max(minute, base.settings.first_launch)
+    if not battery.is_in_service or not is_full { return none }
     some(FullBattery { id, capacity: outlook.capacity })
   })
 

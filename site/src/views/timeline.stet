@@ -61,14 +61,14 @@ view Lane(id: BatteryId, battery: Battery) {
       for span in @spans { <Stretch span={span}/> }
       <span class="reserve" style.bottom="{board.base.settings.reserve}%"></span>
       if playhead.start < board.base.now() {
-        <span class="elapsed" style.width="{along(min(board.base.now(), playhead.end))}%"></span>
+        <span class="elapsed" style.width="{along(board.base.now())}%"></span>
       }
       <span class="cursor" style.left="{along(playhead.minute)}%"></span>
     </div>
     <div class="state">
       if @current is some(span) {
         <span class="doing">"{span.percent_at(playhead.minute)}%, {span.phase.name}"</span>
-        <small class="until">"until {clock.text(span.until)}"</small>
+        <small class="until">"until {clock.text(cycle.phase_ends_at(@spans, span))}"</small>
       } else {
         <span class="doing">
           if battery.is_in_service { "Full" } else { "Out of service" }

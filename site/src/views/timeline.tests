@@ -1,4 +1,6 @@
-import test_tabs { css, open_tab, wait }
+import test_tabs { BrowserTab, css, open_tab, wait }
+import ../rules/examples { pair, routine }
+import ./days { full_day, now, open_day, pick, set_now, to }
 
 with test_tabs
 
@@ -58,4 +60,70 @@ test "the cursor is at the chosen minute, and the dashed line is at the reserve"
   tab.type("Time of day", "542")
   expect tab.attribute(css(".lane:nth-of-type(1) .cursor"), "style") == "left: 40%;"
   expect tab.attribute(css(".lane:nth-of-type(1) .reserve"), "style") == "bottom: 20%;"
+}
+
+// The minute on the timeline, which the map's caption has to give too.
+fn shown(tab: BrowserTab) -> Text {
+  time = tab.texts(css(".now"))[0]
+  expect tab.has_text(css(".caption"), time)
+  time
+}
+
+test "the timeline and the map go to Now at a launch, a landing, an Undo and the next day" {
+  set_time_limit(120s)
+  tab = open_day(full_day([to("Gitwe", routine(10))], [(4, pair(1, 1, 1))]))
+  expect shown(tab) == "07:22" and tab.texts(css(".doing")) == ["Full"]
+  tab.click("Launch Gitwe")
+  expect shown(tab) == "08:00" and tab.texts(css(".doing")) == ["100%, flying"]
+  tab.click("Land Gitwe")
+  tab.type("Landed at", "08:14")
+  tab.type("Charge left (%)", "85")
+  tab.click("Save")
+  expect shown(tab) == "08:14" and tab.texts(css(".doing")) == ["85%, cooling"]
+  tab.click("Undo")
+  expect shown(tab) == "08:00"
+  tab.click("Redo")
+  pick(tab, "Start the next day…")
+  tab.click("Start")
+  expect shown(tab) == "07:00"
+}
+
+test "the day plays on from Now, and stops at Now when another tab moves that" {
+  set_time_limit(120s)
+  tab = open_day(full_day([], []))
+  set_now(tab, "08:45")
+  tab.click("Play the day")
+  wait(630ms)
+  tab.click("Pause")
+  expect shown(tab) == "08:55" and now(tab) == "08:45"
+  tab.type("Wind speed", "10")
+  expect shown(tab) == "08:55"
+
+  tab.click("Play the day")
+  set_now(open_tab("/"), "07:30")
+  wait(1s)
+  expect shown(tab) == "07:30" and tab.is_visible("Play the day")
+}
+
+test "a day opens at Now if that has been moved, even beyond its slots or back to the first" {
+  set_time_limit(120s)
+  tab = open_day(full_day([], []))
+  tab.reload()
+  expect shown(tab) == "07:22"
+  for (typed, meant, minute) in [
+    ("15:10", "15:10", 910), ("07:00", "07:00", 420), ("23:40", "23:40 -1", -20),
+  ] {
+    set_now(tab, typed)
+    expect shown(tab) == meant and tab.value("Time of day") == "{minute}"
+    tab.reload()
+    expect shown(tab) == meant
+  }
+}
+
+test "before the first launch, each battery is shown as it will be then" {
+  tab = open_tab("/")
+  set_now(tab, "06:30")
+  expect tab.texts(css(".doing")) == ["Full", "Full", "Full", "35%, charging", "Full", "Full"]
+  expect tab.texts(css(".until")) == ["until 07:37"]
+  expect tab.has_text(css(".caption"), "B1, the best battery on the shelf at 06:30")
 }
