@@ -1,7 +1,7 @@
 // Everything that the dispatcher enters or records, apart from the plan for what hasn't left.
 import json { Json }
 import ./aircraft { Aircraft, AircraftId, Trip, Watts }
-import ./battery { Battery, BatteryId, wear }
+import ./battery { Battery, BatteryId, Reading, wear }
 import ./clock { MinuteOfDay }
 import ./launches { Launch }
 import ./parcel { Parcel, ParcelId }
@@ -52,6 +52,8 @@ pub data Base is Json {
   // This is none until Now is moved from the first launch.
   moved_now: Int? = none,
   launches: List<Launch> = [],
+  // Each battery's are in order of time. The earlier ones say how it charged between its flights.
+  readings: Map<BatteryId, List<Reading>> = Map(),
 }
 
 pub fn Base.now(self) -> Int { @moved_now else @settings.first_launch }
@@ -97,6 +99,40 @@ pub fn Base.capacity_left(self, id: BatteryId) -> Int {
 
   worn = @launches.sum(it => if it.pairing.battery == id { wear(it.energy_used()) } else { 0 })
   max(@batteries[id].capacity() - worn, 0)
+}
+
+pub fn Base.last_reading(self, id: BatteryId) -> Reading? { (try @readings.get(id)).last() }
+
+// This is none once the battery has launched again, or if the landing before it is taken back.
+pub fn Base.current_reading(self, id: BatteryId) -> Reading? {
+  reading = try @last_reading(id)
+  has_flown_since = @launches.any(it => it.pairing.battery == id and not it.has_landed_by(reading.at))
+  if has_flown_since { none } else { reading }
+}
+
+// When a battery starts to charge from a reading. It has to cool first.
+pub fn Base.charges_from(self, id: BatteryId, reading: Reading) -> Int {
+  var latest = reading.at
+  for launched in @launches {
+    if launched.pairing.battery == id and launched.has_landed_by(reading.at) {
+      latest = max(latest, launched.lands_at(@now()) + @settings.cooling_minutes)
+    }
+  }
+
+  latest
+}
+
+// When a battery is full, going by a reading. Flights since then hadn't worn it yet.
+pub fn Base.full_from(self, id: BatteryId, reading: Reading) -> Int {
+  worn = @launches.sum(it => if it.pairing.battery == id and it.has_landed_by(reading.at) {
+    wear(it.energy_used())
+  } else {
+    0
+  })
+
+  capacity = max(@batteries[id].capacity() - worn, 0)
+  missing = (capacity * (100 - reading.charge)).ceil_div(100)
+  @charges_from(id, reading) + @settings.charging_minutes(missing)
 }
 
 pub fn Base.trip(self, parcel: Parcel, aircraft: Aircraft) -> Trip {

@@ -19,6 +19,9 @@ pub data Battery is Json {
   is_in_service: Bool = true,
 }
 
+// The charge that the dispatcher read off a battery, and when.
+pub data Reading is Json { at: Int, charge: Percent }
+
 pub fn Battery.capacity(self) -> Int {
   claim 1 <= result and result * 100 <= @rated * @health < (result + 1) * 100
 

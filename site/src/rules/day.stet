@@ -2,15 +2,15 @@
 import json { Json }
 import ./aircraft { Aircraft, AircraftId }
 import ./base { Base, Settings }
-import ./battery { Battery, BatteryId }
+import ./battery { Battery, BatteryId, Percent, Reading }
 import ./clock
-import ./forecast { assess, flight_in, forecast, launched_flights }
+import ./forecast { assess, flight_in, forecast, launched_flights, refilled_at }
 import ./launches { Landing, Launch }
 import ./parcel { Parcel, ParcelId }
 import ./plan { Pairing, Plan, SlotCount }
 import ./readiness {
-  delivery, energy_of, flies, has_left, is_above_reserve, capacity_left, now_of, real_landing,
-  real_recharge,
+  delivery, energy_of, flies, has_left, is_above_reserve, is_refilled, capacity_left, now_of,
+  real_landing, real_recharge,
 }
 import ./safety { fills_no_closed_slot, is_done_with, is_over_by }
 
@@ -193,6 +193,25 @@ pub fn Day.take_back_launch(edit self, slot: Int) {
   @plan = @plan.filling(slot, launched.pairing)
 }
 
+pub fn Day.record_reading(edit self, id: BatteryId, charge: Percent) {
+  require @base.batteries.has(id)
+
+  @refuse_if_away(id)
+  now = @base.now()
+  edit readings = @base.readings.get_or_insert(id, [])
+
+  // There are later ones if Now has been set back.
+  readings.retain(it => it.at < now)
+  readings.push(Reading { at: now, charge })
+}
+
+// A battery can't be read until it has landed.
+pub fn Day.refuse_if_away(self, id: BatteryId) {
+  if @base.launches.first_where(it => it.is_in_air() and it.pairing.battery == id) is some(away) {
+    fail Refusal.still_in_air(away)
+  }
+}
+
 pub fn Day.change_settings(edit self, settings: Settings, slot_count: SlotCount) {
   moves_slots = settings.first_launch != @base.settings.first_launch
     or settings.slot_minutes != @base.settings.slot_minutes
@@ -259,6 +278,7 @@ pub fn Day.remove_battery(edit self, id: BatteryId) {
   refuse_if_flown(@base, pairing => pairing.battery == id)
   @plan = @plan.without(pairing => pairing.battery == id)
   @base.batteries.retain((other, _) => other != id)
+  @base.readings.retain((other, _) => other != id)
 }
 
 fn refuse_if_flown(base: Base, matches: fn(Pairing) -> Bool) {
@@ -272,10 +292,8 @@ pub data Stragglers { batteries: List<BatteryId>, aircraft: List<AircraftId> }
 
 pub fn stragglers(base: Base) -> Stragglers {
   spec next_launch = base.settings.first_launch + 24 * 60
-  claim every flight in base.launches {
-    if has_parts(base, flight.pairing) and real_recharge(base, flight) > next_launch {
-      result.batteries.has(flight.pairing.battery)
-    }
+  claim every id, _ in base.batteries {
+    result.batteries.has(id) != is_refilled(base, id, next_launch)
   }
 
   claim every flight in base.launches {
@@ -287,11 +305,7 @@ pub fn stragglers(base: Base) -> Stragglers {
 
   dawn = clock.a_day_after(base.settings.first_launch)
   flown = launched_flights(base)
-  batteries = base.batteries.keys().filter(id => {
-    flown.any(it => it.pairing.battery == id and it.recharged_at > dawn)
-      or base.first_full_at(base.batteries[id]) > dawn
-  })
-
+  batteries = base.batteries.keys().filter(id => refilled_at(base, id) > dawn)
   latest_landing = dawn - base.settings.turnaround_minutes
   aircraft = base.aircraft.keys().filter(id => {
     flown.any(it => it.pairing.aircraft == id and it.lands_at > latest_landing)
@@ -310,6 +324,13 @@ pub fn Day.start_next(edit self) {
     }
   }
 
+  claim every id, _ in old @base.batteries {
+    if succeeds and @base.batteries.get(id)?.is_in_service == true {
+      is_refilled(old @base, id, @base.settings.first_launch + 24 * 60)
+    }
+  }
+
+  claim if succeeds { @base.readings.is_empty() }
   claim succeeds == every it in old @base.launches { it.landing is not none }
   claim every id, _ in old @base.parcels {
     if succeeds { @base.parcels.has(id) == not has_left(old @base, id) }
@@ -320,6 +341,7 @@ pub fn Day.start_next(edit self) {
   @empty_slots()
   flown = replace(edit @base.launches, [])
   @base.moved_now = none
+  @base.readings.clear()
   @base.parcels.retain((id, _) => not flown.any(it => it.pairing.parcel == id))
   for _, edit parcel in @base.parcels { parcel.packed_at = none }
   for _, edit battery in @base.batteries { battery.opening_charge = 100 }
@@ -335,6 +357,7 @@ pub fn Day.refuse_if_in_air(self) {
 
 fn withdraw(edit base: Base, late: Stragglers) {
   claim base.settings == old base.settings and base.parcels == old base.parcels
+  claim base.readings == old base.readings
   claim every id in late.batteries { base.batteries.get(id)?.is_in_service != true }
   claim every id in late.aircraft { base.aircraft.get(id)?.is_in_service != true }
 

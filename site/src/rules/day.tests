@@ -218,6 +218,109 @@ test "launches and landings read back, unless a launched flight is also in the p
   expect json.try_decode<Day>(saved.replace(`"slot":0`, `"slot":8`)) is none
 }
 
+const b0 = BatteryId(0)
+
+// The battery holds 999 Wh, has cooled at minute 495, and is expected to be full at 531.
+fn landed_day() -> Day {
+  var day = launched_day()
+  day.land(0, Landing { at: 480, charge: 47 })
+  day
+}
+
+fn read_at(edit day: Day, minute: Int, charge: Percent) {
+  day.set_now(minute)
+  day.record_reading(b0, charge)
+}
+
+test "what's left to charge is the missing share of what the battery holds, rounded up" {
+  var day = landed_day()
+  day.base.settings.charger_power = 60
+
+  // At 1 Wh a minute. Half of 999 Wh is 499.5.
+  (charge, missing) = each((0, 999), (50, 500), (99, 10), (100, 0))
+  read_at(edit day, 525, charge)
+  expect refilled_at(day.base, b0) == 525 + missing
+  expect refilled_at(day.base, BatteryId(1)) == 420
+  expect day.base.capacity_left(b0) == 999 and day.base.launches == landed_day().base.launches
+}
+
+test "a reading doesn't shorten cooling" {
+  var day = landed_day()
+  (minute, charge, full_at) = each((480, 100, 495), (494, 100, 495), (485, 70, 515), (496, 70, 516))
+  read_at(edit day, minute, charge)
+  expect refilled_at(day.base, b0) == full_at
+}
+
+test "a battery can't be read in the air, and a reading waits for the landing before it" {
+  var day = launched_day()
+  expect day.record_reading(b0, 100) fails Refusal.still_in_air(_)
+  day.record_reading(BatteryId(1), 100)
+  day.land(0, Landing { at: 480, charge: 47 })
+  read_at(edit day, 500, 100)
+  day.take_back_landing(0)
+  expect day.base.current_reading(b0) is none and refilled_at(day.base, b0) == 551
+  (minute, full_at) = each((470, 500), (500, 515), (501, 552))
+  day.land(0, Landing { at: minute, charge: 47 })
+  expect refilled_at(day.base, b0) == full_at
+}
+
+test "a reading counts until the next launch, and what it replaced doesn't come back" {
+  var day = Day { ..two_flights, plan: plan_with([(0, pair(0, 0, 0))]) }
+  day.base.batteries[b0].opening_charge = 0
+  expect refilled_at(day.base, b0) == 487
+  day.record_reading(b0, 100)
+  day.launch(0, pair(0, 0, 0))
+  expect day.base.current_reading(b0) is none and refilled_at(day.base, b0) == 456
+  day.take_back_launch(0)
+  expect day.base.current_reading(b0) == Reading { at: 420, charge: 100 }
+  expect refilled_at(day.base, b0) == 420
+}
+
+test "a slower charger doesn't bring back a reading or a flight from before the last launch" {
+  var day = landed_day()
+  read_at(edit day, 500, 50)
+  day.launch(8, pair(1, 1, 0))
+  day.base.settings.charger_power = 60
+  expect refilled_at(day.base, b0) == 540 + 12 + 15 + 130
+}
+
+test "a reading still counts when Now is set back, until a new one replaces it" {
+  var day = landed_day()
+  read_at(edit day, 600, 100)
+  day.set_now(525)
+  expect forecast(day.base, day.plan)[0].holds == [:battery_busy(600)]
+  day.record_reading(b0, 78)
+  expect day.base.readings[b0] == [Reading { at: 525, charge: 78 }]
+  expect forecast(day.base, day.plan)[0].is_ready()
+}
+
+test "a battery that's added after a removal has no reading" {
+  var day = two_flights
+  day.record_reading(BatteryId(1), 0)
+  day.remove_battery(BatteryId(1))
+  day.save_battery(none, Battery { name: "New", rated: 1000, health: 100 })
+  expect refilled_at(day.base, BatteryId(1)) == 420
+}
+
+test "a reading decides whether its battery starts the next day in service, and is then cleared" {
+  var day = launched_day()
+
+  // The next day starts at minute 1860, and 3% takes two minutes.
+  (landed_at, charge, is_ready) = each((480, 96, false), (480, 97, true), (1840, 97, true))
+  day.land(0, Landing { at: landed_at, charge: 47 })
+  read_at(edit day, 1858, charge)
+  day.start_next()
+  expect day.base.batteries[b0].is_in_service == is_ready and day.base.readings.is_empty()
+}
+
+test "readings read back, and a day that was saved before there were any opens with none" {
+  saved = `{"base":{"settings":{"reserve":20,"cooling_minutes":15,"charger_power":900,"turnaround_minutes":10,"first_launch":420,"slot_minutes":15},"wind":{"speed":0,"from":"e"},"parcels":[[0,{"clinic":"Km 50","contents":"","weight":1000,"distance":50,"bearing":"n","is_urgent":false}]],"aircraft":[[0,{"name":"A0","max_load":2000,"airspeed":100,"cruise_power":480,"max_wind":45,"is_in_service":true}]],"batteries":[[0,{"name":"B0","rated":1000,"health":100,"opening_charge":100,"is_in_service":true}]],"moved_now":480,"launches":[{"slot":0,"pairing":{"parcel":0,"aircraft":0,"battery":0},"capacity":1000,"energy":530,"launches_at":420,"delivers_at":450,"due_at":480,"landing":{"at":480,"charge":47}}]},"plan":{"slots":[null]}}`
+  var day = json.decode<Day>(saved)
+  expect day.base.readings.is_empty() and refilled_at(day.base, b0) == 531
+  read_at(edit day, 525, 50)
+  expect json.try_decode<Day>(json.encode(day)) == day
+}
+
 type Move =
   | set_now
   | launch

@@ -9,7 +9,6 @@ import ./parcel { ParcelId }
 import ./plan { Pairing, Plan }
 import ./readiness {
   capacity_at, capacity_left, is_free, is_full, is_refilled, is_turned_around, launch,
-  real_recharge, topped_up,
 }
 import ./safety {
   allows_for_recharge, are_safe_together, follows_plan, follows_record, is_forecast,
@@ -128,7 +127,10 @@ pub fn battery_outlook(
   id: BatteryId,
   minute: Int,
 ) -> BatteryOutlook {
-  claim result.ready_at >= base.first_full_at(base.batteries[id])
+  claim if base.last_reading(id) is none {
+    result.ready_at >= base.first_full_at(base.batteries[id])
+  }
+
   claim every flight in flights {
     if flight.pairing.battery == id and flight.has_left_before(minute) {
       result.ready_at >= flight.recharged_at
@@ -152,22 +154,19 @@ pub fn battery_outlook(
 }
 
 // When a battery is full, if it makes no flight but those that have left.
-fn refilled_at(base: Base, id: BatteryId) -> Int {
-  claim result >= base.first_full_at(base.batteries[id])
+pub fn refilled_at(base: Base, id: BatteryId) -> Int {
+  claim if base.last_reading(id) is none { result >= base.first_full_at(base.batteries[id]) }
   claim every minute: Int { (result <= minute) == is_refilled(base, id, minute) }
 
-  var latest = base.first_full_at(base.batteries[id])
-  for done, launched in base.launches {
-    invariant latest >= base.first_full_at(base.batteries[id])
-    invariant every it in base.launches[..done] {
-      it.pairing.battery != id or real_recharge(base, it) <= latest
-    }
+  if base.current_reading(id) is some(reading) { return base.full_from(id, reading) }
 
-    invariant latest == topped_up(base, id) or any it in base.launches {
-      it.pairing.battery == id and real_recharge(base, it) == latest
-    }
-
-    if launched.pairing.battery == id { latest = max(latest, base.recharged_at(launched)) }
+  // A reading settles all that came before it, even once the battery has flown again.
+  read_at = base.last_reading(id)?.at
+  var latest = read_at else base.first_full_at(base.batteries[id])
+  for launched in base.launches {
+    if launched.pairing.battery != id { continue }
+    if read_at is some(minute) and launched.has_landed_by(minute) { continue }
+    latest = max(latest, base.recharged_at(launched))
   }
 
   latest

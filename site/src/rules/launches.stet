@@ -34,6 +34,10 @@ pub fn Launch.energy_used(self) -> Size {
 
 pub fn Launch.is_in_air(self) -> Bool { @landing is none }
 
+pub fn Launch.has_landed_by(self, minute: Int) -> Bool {
+  @landing is some(landed) and landed.at <= minute
+}
+
 pub fn Launch.is_overdue(self, now: Int) -> Bool { @is_in_air() and now > @due_at }
 
 pub fn Launch.last_recorded_at(self) -> Int { @landing?.at else @launches_at }

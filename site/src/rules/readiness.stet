@@ -2,7 +2,7 @@
 // nothing with the code but the trip estimate. The other files' claims are written in these words.
 import ./aircraft { AircraftId, Trip }
 import ./base { Base }
-import ./battery { BatteryId }
+import ./battery { BatteryId, Reading }
 import ./launches { Launch }
 import ./parcel { ParcelId }
 import ./plan { Pairing }
@@ -113,7 +113,7 @@ pub spec fn capacity_at(base: Base, slots: [Pairing?], slot: Int, id: BatteryId)
   before
 }
 
-// The next six say what the launched flights leave for the others.
+// The rest of this group say what the launched flights and the readings leave for the others.
 pub spec fn is_turned_around(base: Base, id: AircraftId, minute: Int) -> Bool {
   opaque
 
@@ -127,9 +127,55 @@ pub spec fn is_turned_around(base: Base, id: AircraftId, minute: Int) -> Bool {
 pub spec fn is_refilled(base: Base, id: BatteryId, minute: Int) -> Bool {
   opaque
 
-  topped_up(base, id) <= minute and every it in base.launches {
-    if it.pairing.battery == id { real_recharge(base, it) <= minute }
+  reading = latest_reading(base, id) else {
+    return topped_up(base, id) <= minute and every it in base.launches {
+      if it.pairing.battery == id { real_recharge(base, it) <= minute }
+    }
   }
+
+  if is_unflown_since(base, id, reading) { return is_filled_from(base, id, reading, minute) }
+  reading.at <= minute and every it in base.launches {
+    if it.pairing.battery == id and not is_back_by(it, reading.at) {
+      real_recharge(base, it) <= minute
+    }
+  }
+}
+
+pub spec fn latest_reading(base: Base, id: BatteryId) -> Reading? {
+  all = try base.readings.get(id)
+  all.last()
+}
+
+pub spec fn is_back_by(launched: Launch, minute: Int) -> Bool {
+  landed = launched.landing else return false
+  landed.at <= minute
+}
+
+pub spec fn is_unflown_since(base: Base, id: BatteryId, reading: Reading) -> Bool {
+  every it in base.launches { it.pairing.battery != id or is_back_by(it, reading.at) }
+}
+
+// There's time to put back what was missing, after the reading and after the battery had cooled.
+pub spec fn is_filled_from(base: Base, id: BatteryId, reading: Reading, minute: Int) -> Bool {
+  capacity = capacity_when_read(base, id, reading)
+  start = minute - time_to_charge(base, capacity - capacity * reading.charge / 100)
+  reading.at <= start and every it in base.launches {
+    if it.pairing.battery == id and is_back_by(it, reading.at) {
+      real_landing(base, it) + base.settings.cooling_minutes <= start
+    }
+  }
+}
+
+pub spec fn capacity_when_read(base: Base, id: BatteryId, reading: Reading) -> Int {
+  opaque
+
+  worn = base.launches.sum(it => if it.pairing.battery == id and is_back_by(it, reading.at) {
+    real_energy(it).ceil_div(1000)
+  } else {
+    0
+  })
+
+  max(opening_capacity(base, id) - worn, 0)
 }
 
 pub spec fn capacity_left(base: Base, id: BatteryId) -> Int {

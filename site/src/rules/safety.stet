@@ -4,7 +4,7 @@ import ./forecast { Flight }
 import ./launches { Launch }
 import ./plan { Pairing, Plan }
 import ./readiness {
-  capacity_at, could_fly, delivery, energy_of, is_open, is_urgent, landing, launch, real_energy,
+  capacity_at, could_fly, delivery, energy_of, is_open, is_urgent, landing, latest_reading, launch, real_energy,
   real_landing, real_recharge, recharged,
 }
 
@@ -98,7 +98,7 @@ pub spec fn is_safe_alone(base: Base, flight: Flight) -> Bool {
   stays_above_reserve
     and gets_home
     and counts_on_no_more_than_it_holds
-    and was_topped_up
+    and (was_topped_up or latest_reading(base, flight.pairing.battery) is not none)
     and is_within_limits
     and is_packed
     and aircraft.is_in_service
@@ -130,7 +130,7 @@ pub spec fn is_over_by(base: Base, flight: Launch, next: Base, minute: Int) -> B
   has_battery = next.batteries.get(flight.pairing.battery)?.is_in_service == true
   has_aircraft = next.aircraft.get(flight.pairing.aircraft)?.is_in_service == true
 
-  (not has_battery or real_recharge(base, flight) <= minute)
+  (not has_battery or real_recharge(base, flight) <= minute or is_read_since(base, flight))
     and (not has_aircraft
       or real_landing(base, flight) + base.settings.turnaround_minutes <= minute)
 }
@@ -146,8 +146,14 @@ pub spec fn is_done_with(base: Base, earlier: Launch, pairing: Pairing, minute: 
     and on_charger * base.settings.charger_power * 100
       >= earlier.capacity * (100 - landed.charge) * 60
 
-  (not has_battery or is_charged)
+  (not has_battery or is_charged or (on_charger >= 0 and is_read_since(base, earlier)))
     and (not has_aircraft or minute - landed.at >= base.settings.turnaround_minutes)
+}
+
+// Its battery's charge has been read since it landed, so the landing's no longer says what's left.
+pub spec fn is_read_since(base: Base, flight: Launch) -> Bool {
+  reading = latest_reading(base, flight.pairing.battery) else return false
+  flight.landing is some(landed) and landed.at <= reading.at
 }
 
 // Each slot that's past, or that a flight has left in, is as it was or has been emptied.
