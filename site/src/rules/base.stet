@@ -85,6 +85,7 @@ pub fn Base.as_of(self, minute: Int) -> Base {
   Base { ..self, launches: @launches.filter(it => it.launches_at < minute) }
 }
 
+// What the board expects from the flight's own figures, with no reading.
 pub fn Base.recharged_at(self, launched: Launch) -> Int {
   claim result == readiness.real_recharge(self, launched)
 
@@ -122,8 +123,30 @@ pub fn Base.charges_from(self, id: BatteryId, reading: Reading) -> Int {
   latest
 }
 
-// When a battery is full, going by a reading. Flights since then hadn't worn it yet.
 pub fn Base.full_from(self, id: BatteryId, reading: Reading) -> Int {
+  @charges_from(id, reading) + @minutes_to_fill(id, reading)
+}
+
+// When a launched flight's battery is full again, by the last reading before it next left, if any.
+pub fn Base.full_again_at(self, launched: Launch) -> Int {
+  claim result == readiness.full_again(self, launched)
+
+  reading = @reading_after(launched) else return @recharged_at(launched)
+  cooled_at = launched.lands_at(@now()) + @settings.cooling_minutes
+  max(cooled_at, reading.at) + @minutes_to_fill(launched.pairing.battery, reading)
+}
+
+fn Base.reading_after(self, launched: Launch) -> Reading? {
+  id = launched.pairing.battery
+  (try @readings.get(id)).last_where(reading => {
+    launched.has_landed_by(reading.at) and not @launches.any(it => {
+      it.pairing.battery == id and launched.launches_at < it.launches_at < reading.at
+    })
+  })
+}
+
+// Flights since the reading hadn't yet worn the battery.
+fn Base.minutes_to_fill(self, id: BatteryId, reading: Reading) -> Int {
   worn = @launches.sum(it => if it.pairing.battery == id and it.has_landed_by(reading.at) {
     wear(it.energy_used())
   } else {
@@ -131,8 +154,7 @@ pub fn Base.full_from(self, id: BatteryId, reading: Reading) -> Int {
   })
 
   capacity = max(@batteries[id].capacity() - worn, 0)
-  missing = (capacity * (100 - reading.charge)).ceil_div(100)
-  @charges_from(id, reading) + @settings.charging_minutes(missing)
+  @settings.charging_minutes((capacity * (100 - reading.charge)).ceil_div(100))
 }
 
 pub fn Base.trip(self, parcel: Parcel, aircraft: Aircraft) -> Trip {

@@ -92,7 +92,7 @@ fn launched_takers(base: Base) -> List<Taker> {
     slot: it.slot,
     parcel: it.pairing.parcel,
     capacity: base.capacity_left(it.pairing.battery),
-    recharged_at: base.recharged_at(it),
+    recharged_at: base.full_again_at(it),
   })
 }
 

@@ -1,6 +1,7 @@
 import ./battery { BatteryId }
 import ./day { Day }
 import ./examples { base_with, pair, plan_with, routine }
+import ./launches { Landing }
 import ./plan { Pairing }
 
 fn found(base: Base, filled: [(Int, Pairing)]) -> List<Clash> {
@@ -108,4 +109,25 @@ test "a long parcel that has left wants no battery" {
 
   day.launch(0, pair(1, 1, 1))
   expect found(day.base, [(1, pair(0, 0, 0))]) == []
+}
+
+test "a reading of the short trip's battery can end a warning, or bring one" {
+  var day = Day { base: one_good_battery, plan: plan_with([(0, pair(0, 0, 0))]) }
+  day.launch(0, pair(0, 0, 0))
+  day.land(0, Landing { at: 444, charge: 77 })
+  day.set_now(460)
+
+  // The board expects it to be full at minute 475.
+  (slot, charge, was_warned) = each((3, 100, true), (4, 50, false))
+  filled = [(slot, pair(1, 1, 0))]
+  warning: List<Clash> = [Clash { slot: 0, long_parcel, wanted_at: 420 + slot * 15 }]
+  expect found(day.base, filled) == if was_warned { warning } else { [] }
+  day.record_reading(BatteryId(0), charge)
+  expect found(day.base, filled) == if was_warned { [] } else { warning }
+}
+
+test "a reading that leaves the second fit battery charging brings a warning" {
+  var day = Day { base: base_with([routine(20), routine(70)], [100, 95]), plan: Plan(16) }
+  day.record_reading(BatteryId(1), 70)
+  expect found(day.base, [(0, pair(0, 0, 0)), (1, pair(1, 1, 0))]).size == 1
 }

@@ -284,6 +284,20 @@ test "a slower charger doesn't bring back a reading or a flight from before the 
   expect refilled_at(day.base, b0) == 540 + 12 + 15 + 130
 }
 
+test "each launched flight is full again by the last reading before its battery next left" {
+  var day = landed_day()
+  day.base.settings.charger_power = 60
+  read_at(edit day, 500, 10)
+  read_at(edit day, 525, 99)
+  day.launch(8, pair(1, 1, 0))
+  expect launched_flights(day.base).map(it => it.recharged_at) == [535, 697]
+
+  // The second flight's wear isn't charged to the first.
+  day.land(8, Landing { at: 552, charge: 87 })
+  read_at(edit day, 560, 0)
+  expect launched_flights(day.base).map(it => it.recharged_at) == [535, 567 + 998]
+}
+
 test "a reading still counts when Now is set back, until a new one replaces it" {
   var day = landed_day()
   read_at(edit day, 600, 100)

@@ -96,7 +96,7 @@ fn flight_from(base: Base, launched: Launch) -> Flight {
     delivers_at: launched.delivers_at,
     lands_at,
     cooled_at: lands_at + base.settings.cooling_minutes,
-    recharged_at: base.recharged_at(launched),
+    recharged_at: base.full_again_at(launched),
     holds: [],
     stage: match launched.landing {
       some(landing) => :landed(landing.charge)

@@ -157,13 +157,17 @@ pub spec fn is_unflown_since(base: Base, id: BatteryId, reading: Reading) -> Boo
 
 // There's time to put back what was missing, after the reading and after the battery had cooled.
 pub spec fn is_filled_from(base: Base, id: BatteryId, reading: Reading, minute: Int) -> Bool {
-  capacity = capacity_when_read(base, id, reading)
-  start = minute - time_to_charge(base, capacity - capacity * reading.charge / 100)
+  start = minute - time_to_fill(base, id, reading)
   reading.at <= start and every it in base.launches {
     if it.pairing.battery == id and is_back_by(it, reading.at) {
       real_landing(base, it) + base.settings.cooling_minutes <= start
     }
   }
+}
+
+pub spec fn time_to_fill(base: Base, id: BatteryId, reading: Reading) -> Int {
+  capacity = capacity_when_read(base, id, reading)
+  time_to_charge(base, capacity - capacity * reading.charge / 100)
 }
 
 pub spec fn capacity_when_read(base: Base, id: BatteryId, reading: Reading) -> Int {
@@ -188,6 +192,26 @@ pub spec fn capacity_left(base: Base, id: BatteryId) -> Int {
   })
 
   max(opening_capacity(base, id) - worn, 0)
+}
+
+// It goes by the last reading between its landing and its battery's next launch, if there's one.
+pub spec fn full_again(base: Base, launched: Launch) -> Int {
+  opaque
+
+  id = launched.pairing.battery
+  all = base.readings.get(id) else return real_recharge(base, launched)
+  reading = all.last_where(it => is_between_flights(base, launched, it.at))
+    else return real_recharge(base, launched)
+  cooled = real_landing(base, launched) + base.settings.cooling_minutes
+  max(cooled, reading.at) + time_to_fill(base, id, reading)
+}
+
+pub spec fn is_between_flights(base: Base, launched: Launch, minute: Int) -> Bool {
+  is_back_by(launched, minute) and every next in base.launches {
+    if next.pairing.battery == launched.pairing.battery and next.launches_at > launched.launches_at {
+      minute <= next.launches_at
+    }
+  }
 }
 
 pub spec fn real_recharge(base: Base, launched: Launch) -> Int {

@@ -4,7 +4,7 @@ import ./forecast { Flight }
 import ./launches { Launch }
 import ./plan { Pairing, Plan }
 import ./readiness {
-  capacity_at, could_fly, delivery, energy_of, is_open, is_urgent, landing, latest_reading, launch, real_energy,
+  capacity_at, could_fly, delivery, energy_of, full_again, is_open, is_urgent, landing, latest_reading, launch, real_energy,
   real_landing, real_recharge, recharged,
 }
 
@@ -76,7 +76,7 @@ pub spec fn follows_record(base: Base, launched: Launch, flight: Flight) -> Bool
     and flight.delivers_at == launched.delivers_at
     and flight.energy == real_energy(launched)
     and flight.lands_at == real_landing(base, launched)
-    and flight.recharged_at == real_recharge(base, launched)
+    and flight.recharged_at == full_again(base, launched)
 }
 
 pub spec fn is_safe_alone(base: Base, flight: Flight) -> Bool {

@@ -6,8 +6,8 @@ import ./clashes { Clash, Taker }
 import ./parcel { ParcelId }
 import ./plan { Plan }
 import ./readiness {
-  can_carry, capacity_at, capacity_left, energy_of, flies, has_left, is_above_reserve, is_free,
-  is_full, is_in_service, is_open, is_packed, is_waiting, launch, real_recharge, recharged, trip_of,
+  can_carry, capacity_at, capacity_left, energy_of, flies, full_again, has_left, is_above_reserve, is_free,
+  is_full, is_in_service, is_open, is_packed, is_waiting, launch, recharged, trip_of,
 }
 
 pub spec fn is_clash(base: Base, plan: Plan, clash: Clash) -> Bool {
@@ -41,7 +41,7 @@ pub spec fn is_launched_taker(base: Base, short: Taker) -> Bool {
       and short.slot == it.slot
       and short.parcel == it.pairing.parcel
       and short.capacity == capacity_left(base, it.pairing.battery)
-      and short.recharged_at == real_recharge(base, it)
+      and short.recharged_at == full_again(base, it)
   }
 }
 
