@@ -10,6 +10,7 @@ import ../rules/wind { Compass }
 import ../words
 import ./battery_form { BatteryForm }
 import ./forms { AddButton, RowName }
+import ./reading_form { ReadingForm }
 
 data Row {
   id: Int,
@@ -17,6 +18,7 @@ data Row {
   health: Int,
   capacity: Int,
   charge: Int,
+  reading: Int?,
   range: Int,
   flights: Int,
   wear: Int,
@@ -33,6 +35,7 @@ fn row_of(id: BatteryId, battery: Battery) -> Row {
     health: battery.health,
     capacity: battery.capacity(),
     charge: battery.opening_charge,
+    reading: board.base.current_reading(id).map(it => Int(it.charge)),
     range: Compass.all.map(bearing => reach(board.base, battery.capacity(), bearing)).min() else 0,
     flights: board.flights.count(flight => flight.is_ready() and flight.pairing.battery == id),
     wear: battery.capacity() - at_dusk.capacity,
@@ -43,11 +46,13 @@ fn row_of(id: BatteryId, battery: Battery) -> Row {
 pub view Batteries() {
   var is_adding = false
   var edited: BatteryId? = none
+  var being_read: BatteryId? = none
   live columns = [
     column("name", "Battery"),
     column("health", "Health (%)"),
     column("capacity", "Holds (Wh)"),
     column("charge", "First charge (%)"),
+    column("reading", "Reading"),
     column("range", "Range (km)"),
     column("flights", "Ready flights"),
     column("wear", "Wear today (Wh)"),
@@ -69,12 +74,14 @@ pub view Batteries() {
       view cell(row, field) {
         match field {
           "name" => <RowName name={row.name} on.click={@edited = BatteryId(row.id)}/>
+          "reading" => <ReadingCell row={row} on.enter={@being_read = BatteryId(row.id)}/>
           "full_at" => "{row.full_at.map(clock.text) else "Out of service"}"
           else => "{@table.cell_text(row, field)}"
         }
       }
     </data_table.Table>
     <p class="footnote">
+      "A reading is the charge that a battery shows now, and counts until it next launches. "
       "Click a battery to record its condition. Its range is the farthest clinic that it can take "
       "{words.kilograms(usual_weight)} to, in any direction in today's wind, and return above the reserve."
     </p>
@@ -85,4 +92,18 @@ pub view Batteries() {
   if @edited is some(id) {
     <BatteryForm id={id} saved={board.base.batteries.get(id)} on.close={@edited = none}/>
   }
+  if @being_read is some(id) {
+    <ReadingForm id={id} on.close={@being_read = none}/>
+  }
+}
+
+view ReadingCell(row: Row, on.enter) {
+  <span>
+    if board.base.current_reading(BatteryId(row.id)) is some(reading) {
+      <span class="reading">"{reading.charge}% at {clock.text(reading.at)}"</span>
+    }
+    <button class="small enter" aria-label="Enter the charge of {row.name}" on.click={on.enter()}>
+      "Enter"
+    </button>
+  </span>
 }

@@ -9,9 +9,9 @@ test "a battery's row has its condition and what the day does to it" {
 
   // In still air, 55 km takes 580 Wh and 56 km takes 597 Wh, and B5 can spare 595 Wh. Its last
   // flight lands at 09:52 having used 540 Wh.
-  expect row(tab, "B5") == "B5 | 62 | 744 | 100 | 55 | 2 | 2 | 10:43"
+  expect row(tab, "B5") == "B5 | 62 | 744 | 100 | Enter | 55 | 2 | 2 | 10:43"
   tab.type("Wind speed", "40")
-  expect row(tab, "B5").starts_with("B5 | 62 | 744 | 100 | 46 |")
+  expect row(tab, "B5").starts_with("B5 | 62 | 744 | 100 | Enter | 46 |")
 }
 
 test "a battery's condition decides whether its flights are ready" {

@@ -1,0 +1,160 @@
+// The numbered cases are those of the ticket "Tell the board a battery's real charge".
+import test_tabs { BrowserTab, css, open_tab, role }
+import ../rules/day { Day }
+import ../rules/examples { pair, routine, urgent }
+import ../rules/launches { Landing }
+import ./days { figures, full_day, open_day, pick, set_now, to }
+
+with test_tabs
+
+const kaduha_and_gitwe = [to("Kaduha", routine(50)), to("Gitwe", routine(10))]
+
+// Kaduha landed at 08:00 with 47%, and Now is 08:45. Gitwe is to go next on the same battery.
+fn kaduha_back(gitwe_slot: Int) -> Day {
+  var day = full_day(kaduha_and_gitwe, [(0, pair(1, 1, 1)), (gitwe_slot, pair(2, 2, 1))])
+  day.launch(0, pair(1, 1, 1))
+  day.land(0, Landing { at: 8 * 60, charge: 47 })
+  day.set_now(8 * 60 + 45)
+  day
+}
+
+fn open_form(tab: BrowserTab) {
+  tab.click(role(:tab, "Batteries"))
+  tab.click("Enter the charge of B1")
+}
+
+fn submit(tab: BrowserTab, charge: Str) {
+  tab.type("Charge now (%)", charge)
+  tab.press_in("Charge now (%)", "enter")
+}
+
+fn enter(tab: BrowserTab, charge: Str) {
+  open_form(tab)
+  submit(tab, charge)
+  tab.click(role(:tab, "Board"))
+}
+
+// B1's reading, its wear and when it's full, from the Batteries tab.
+fn b1(tab: BrowserTab) -> Text {
+  tab.click(role(:tab, "Batteries"))
+  cells = tab.texts(css(".reading")) + tab.texts(css("td:nth-last-child(-n + 2)"))
+  tab.click(role(:tab, "Board"))
+  cells.join(" | ")
+}
+
+fn verdicts(tab: BrowserTab) -> List<Text> { tab.texts(css(".slot .verdict")) }
+
+fn full_again(tab: BrowserTab) -> List<Text> { tab.texts(css(".recharged")) }
+
+test "case 1: a low reading holds the next flight, leaves the last one's figures, and is one Undo" {
+  set_time_limit(120s)
+  tab = open_day(kaduha_back(8))
+  expect full_again(tab)[0] == "full again 08:51" and verdicts(tab) == ["Landed", "Ready"]
+  enter(tab, "50")
+  expect b1(tab) == "50% at 08:45 | 1 | 09:19" and verdicts(tab) == ["Landed", "Held"]
+  expect figures(tab, 0)
+    == "Kaduha, back 08:00, full again 09:19, 47.0%, uses 530 Wh, Landed, arrives 07:30"
+  expect tab.texts(css(".trouble .reason")) == ["B1 isn't cooled and charged until 09:19."]
+  expect tab.texts(css(".swap li")) == ["Gitwe moves from 09:00 to 09:30"]
+
+  tab.click("Undo")
+  expect full_again(tab)[0] == "full again 08:51" and verdicts(tab) == ["Landed", "Ready"]
+  expect b1(tab) == "2 | 09:36" and tab.is_disabled("Undo")
+}
+
+test "case 2: a reading outlasts a reload, and the latest one counts" {
+  set_time_limit(120s)
+  tab = open_day(kaduha_back(8))
+  enter(tab, "77")
+  expect full_again(tab) == ["full again 09:01"] and verdicts(tab) == ["Landed", "Held"]
+  tab.reload()
+  expect b1(tab) == "77% at 08:45 | 1 | 09:01" and verdicts(tab) == ["Landed", "Held"]
+  enter(tab, "78")
+  expect full_again(tab)[0] == "full again 09:00" and verdicts(tab) == ["Landed", "Ready"]
+}
+
+test "case 3: a battery that's read as full can leave at once, which ends its reading" {
+  set_time_limit(120s)
+  tab = open_day(kaduha_back(7))
+  expect verdicts(tab) == ["Landed", "Held"]
+  enter(tab, "100")
+  expect verdicts(tab) == ["Landed", "Ready"]
+  tab.click("Launch Gitwe")
+  expect full_again(tab) == ["full again 08:45", "full again 09:21"] and b1(tab) == "2 | 09:21"
+
+  // Now it's in the air.
+  open_form(tab)
+  submit(tab, "100")
+  expect tab.is_visible("Gitwe at 08:45 is still in the air. Record its landing first.")
+  expect tab.is_disabled("Save") and tab.count(css(".reading")) == 0
+}
+
+test "case 4: a reading is a whole 0 to 100%, and counts for a battery that hasn't flown" {
+  set_time_limit(120s)
+  tab = open_day(full_day([to("Gitwe", routine(10))], [(1, pair(1, 1, 1))]))
+  saved = tab.stored(:local, "day")
+  open_form(tab)
+  for typed in ["", "-1", "101", "35.5"] {
+    submit(tab, typed)
+    expect tab.stored(:local, "day") == saved and tab.count(css("dialog")) == 1
+  }
+
+  submit(tab, "70")
+  expect b1(tab) == "70% at 07:00 | 0 | 07:20" and verdicts(tab) == ["Held"]
+  enter(tab, "0")
+  expect b1(tab) == "0% at 07:00 | 0 | 08:07"
+}
+
+test "a figure that's typed over with a wrong one isn't saved" {
+  tab = open_day(kaduha_back(8))
+  open_form(tab)
+  tab.type("Charge now (%)", "10")
+  submit(tab, each("", "101", "10.5"))
+  expect tab.is_disabled("Undo") and tab.count(css("dialog")) == 1
+}
+
+test "case 5: estimates and filling follow a reading, and the next day clears it" {
+  set_time_limit(120s)
+  tab = open_day(full_day([to("Kaduha", urgent(50))], []))
+  set_now(tab, "07:20")
+  expect tab.texts(css(".outlook")) == ["Could arrive by 08:00"]
+  enter(tab, "40")
+  expect tab.texts(css(".outlook")) == ["Could arrive by 08:30"]
+  tab.click("Fill empty slots")
+  expect days.launches(tab)[4] == "Kaduha A1 B1 arrives 08:30"
+  pick(tab, "Start the next day…")
+  tab.click("Start")
+  expect b1(tab) == "0 | 07:00" and tab.texts(css(".outlook")) == ["Could arrive by 07:30"]
+}
+
+test "a reading outlasts an edit of its battery, and goes by what that now holds" {
+  set_time_limit(120s)
+  tab = open_day(kaduha_back(8))
+  enter(tab, "50")
+  tab.click(role(:tab, "Batteries"))
+  tab.click("Change B1")
+  tab.type("Health (% of new)", "90")
+  tab.click("Save")
+  expect b1(tab) == "50% at 08:45 | 1 | 09:15"
+}
+
+test "a reading isn't saved once another tab has entered one, moved Now or removed the battery" {
+  set_time_limit(120s)
+  first = open_day(full_day([], []))
+  second = open_tab("/")
+  open_form(first)
+  match each(0..3) {
+    0 => enter(second, "30")
+    1 => set_now(second, "08:00")
+    else => {
+      second.click(role(:tab, "Batteries"))
+      second.click("Change B1")
+      second.click("Remove")
+    }
+  }
+
+  saved = first.stored(:local, "day")
+  submit(first, "100")
+  expect first.stored(:local, "day") == saved
+  expect first.is_visible("This has been changed in another tab. Cancel, and open it again.")
+}
