@@ -7,12 +7,14 @@ var has_opened = false
 pub var is_playing = false
 
 pub live start = board.base.earliest_minute()
-pub live end = max(@last_recharge else 0, max(@slots_end, @now))
+pub live end = (@recharges + [@slots_end, @now]).max() else @start
 pub live minute = @chosen.clamp(@start, @end)
 
 live now = board.base.now()
 live slots_end = board.base.settings.launch_time(board.plan.slots.size)
-live last_recharge = board.all_flights.filter(it => it.is_ready()).map(it => it.recharged_at).max()
+live readings = board.base.readings
+live recharges = board.all_flights.filter(it => it.is_ready()).map(it => it.recharged_at)
+  + @readings.filter_map((id, _) => some(board.base.full_from(id, try board.base.current_reading(id))))
 
 pub fn move_to(wanted: Int) {
   @is_playing = false
@@ -26,7 +28,7 @@ pub fn play_or_pause() {
 
 // This also hears Undo, and other tabs.
 task follow_now {
-  restart on @now
+  restart on @now, @readings
 
   if @has_opened { move_to(@now) }
   @has_opened = true

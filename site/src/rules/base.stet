@@ -58,8 +58,15 @@ pub data Base is Json {
 
 pub fn Base.now(self) -> Int { @moved_now else @settings.first_launch }
 
-// Where the day begins, since Now can be set before the first launch.
-pub fn Base.earliest_minute(self) -> Int { min(@settings.first_launch, @now()) }
+// Where the day begins, since Now and a reading can be before the first launch.
+pub fn Base.earliest_minute(self) -> Int {
+  var earliest = min(@settings.first_launch, @now())
+  for _, readings in @readings {
+    for reading in readings { earliest = min(earliest, reading.at) }
+  }
+
+  earliest
+}
 
 pub fn Base.is_past(self, slot: Int) -> Bool { @settings.launch_time(slot) < @now() }
 
@@ -80,9 +87,12 @@ pub fn Base.has_launched(self, parcel: ParcelId) -> Bool {
   @launches.any(it => it.pairing.parcel == parcel)
 }
 
-// For looking back at a minute of the day. It has just the flights that had left before then.
+// For looking back at a minute of the day. It has just the launches and readings before then.
 pub fn Base.as_of(self, minute: Int) -> Base {
-  Base { ..self, launches: @launches.filter(it => it.launches_at < minute) }
+  var past = Base { ..self, launches: @launches.filter(it => it.launches_at < minute) }
+  for _, edit readings in past.readings { readings.retain(it => it.at < minute) }
+
+  past
 }
 
 // What the board expects from the flight's own figures, with no reading.

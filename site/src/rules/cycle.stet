@@ -1,6 +1,6 @@
 // What a battery is doing at each minute of the day.
 import ./base { Base }
-import ./battery { BatteryId }
+import ./battery { BatteryId, Reading }
 import ./forecast { Flight }
 import ./parcel { ParcelId }
 
@@ -37,16 +37,63 @@ pub fn spans(base: Base, flights: [Flight], id: BatteryId) -> List<Span> {
     found = [Span { ..top_up, from, until, last_charge: top_up.first_charge }, top_up]
   }
 
-  for flight in flights {
-    if not flight.is_ready() or flight.pairing.battery != id { continue }
-    for edit span in found { span.until = min(span.until, flight.launches_at) }
-    found.append(spans_of(flight))
+  for event in events(base, flights, id) {
+    match event {
+      :launch(flight) => {
+        for edit span in found { span.until = min(span.until, flight.launches_at) }
+        found.append(spans_of(base, flight))
+      }
+      :reading(reading) => if battery.is_in_service or not found.is_empty() {
+        for edit span in found { span.stop_at(reading.at) }
+        found.append(spans_from(base, id, reading))
+      }
+    }
   }
 
   found.filter(span => span.from < span.until)
 }
 
-fn spans_of(flight: Flight) -> List<Span> {
+type Event = reading(Reading) | launch(Flight)
+
+// They're in order of time, and a reading comes before a launch in the same minute.
+fn events(base: Base, flights: [Flight], id: BatteryId) -> List<Event> {
+  var found = List<Event>()
+  for reading in base.readings.get(id) else [] {
+    // Its landing may have been taken back since.
+    was_away = base.launches.any(it => {
+      it.pairing.battery == id and it.launches_at < reading.at and not it.has_landed_by(reading.at)
+    })
+
+    if not was_away { found.push(:reading(reading)) }
+  }
+
+  for flight in flights {
+    if flight.is_ready() and flight.pairing.battery == id { found.push(:launch(flight)) }
+  }
+
+  found.sorted_by(event => match event {
+    :reading(reading) => reading.at
+    :launch(flight) => flight.launches_at
+  })
+}
+
+fn spans_from(base: Base, id: BatteryId, reading: Reading) -> List<Span> {
+  (left, cooled_at) = (reading.charge * 10, base.charges_from(id, reading))
+  cooling =
+    Span { phase: :cooling, from: reading.at, until: cooled_at, first_charge: left, last_charge: left }
+  charging = Span {
+    phase: :charging,
+    from: cooled_at,
+    until: base.full_from(id, reading),
+    first_charge: left,
+    last_charge: full,
+  }
+
+  [cooling, charging]
+}
+
+// What's expected of the flight's battery until it's read.
+fn spans_of(base: Base, flight: Flight) -> List<Span> {
   left = flight.return_charge()
   cooling = Span {
     phase: :cooling,
@@ -68,7 +115,7 @@ fn spans_of(flight: Flight) -> List<Span> {
   charging = Span {
     phase: :charging,
     from: flight.cooled_at,
-    until: flight.recharged_at,
+    until: flight.cooled_at + base.settings.charging_minutes(flight.energy),
     first_charge: left,
     last_charge: full,
   }
@@ -90,8 +137,15 @@ pub fn phase_ends_at(all: [Span], current: Span) -> Int {
 
 pub fn Span.covers(self, minute: Int) -> Bool { @from <= minute < @until }
 
+fn Span.stop_at(edit self, minute: Int) {
+  if @covers(minute) { @last_charge = @charge_at(minute) }
+  @until = min(@until, minute)
+}
+
+pub fn Span.percent_at(self, minute: Int) -> Int { @charge_at(minute) / 10 }
+
 // The charge is taken to change evenly through a span.
-pub fn Span.percent_at(self, minute: Int) -> Int {
+fn Span.charge_at(self, minute: Int) -> Int {
   weighted = @first_charge * (@until - minute) + @last_charge * (minute - @from)
-  weighted / (@until - @from) / 10
+  weighted / (@until - @from)
 }

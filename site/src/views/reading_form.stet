@@ -13,6 +13,8 @@ pub view ReadingForm(id: BatteryId, on.close) {
   fn save() {
     entered = @charge else return
     board.change(day => day.record_reading(id, entered))
+
+    // The playhead follows changes by itself, but the same reading again isn't one.
     playhead.move_to(board.base.now())
     on.close()
   }

@@ -158,3 +158,85 @@ test "a reading isn't saved once another tab has entered one, moved Now or remov
   expect first.stored(:local, "day") == saved
   expect first.is_visible("This has been changed in another tab. Cancel, and open it again.")
 }
+
+// The timeline's minute and what it says of B1, and whether the map has that on the shelf.
+fn shown(tab: BrowserTab) -> Text {
+  time = tab.texts(css(".now"))[0]
+  expect tab.has_text(css(".caption"), time)
+  shelf = if tab.has_text(css(".caption"), "the range of B1") { "on the shelf" } else { "off it" }
+  "{time}: {tab.texts(css(".doing, .until")).join(" ")}, {shelf}"
+}
+
+fn scrubbed(tab: BrowserTab, minutes: [Int]) -> List<Text> {
+  minutes.map(minute => {
+    tab.type("Time of day", "{minute}")
+    shown(tab)
+  })
+}
+
+test "case 6: the timeline and the map come back to Now with a reading, and after a reload" {
+  set_time_limit(120s)
+  tab = open_day(kaduha_back(8))
+  expect shown(tab) == "08:45: 91%, charging until 08:51, off it"
+
+  // The second reading changes nothing in the day.
+  for _ in 0..2 {
+    expect scrubbed(tab, [430]) == ["07:10: 91%, flying until 08:00, off it"]
+    expect days.now(tab) == "08:45"
+    enter(tab, "50")
+    expect shown(tab) == "08:45: 50%, charging until 09:19, off it"
+  }
+
+  tab.reload()
+  expect shown(tab) == "08:45: 50%, charging until 09:19, off it"
+  expect scrubbed(tab, [513, 542, 558, 559]) == [
+    "08:33: 73%, charging until 09:19, off it",
+    "09:02: 75%, charging until 09:19, off it",
+    "09:18: 98%, charging until 09:19, off it",
+    "09:19: Full, on the shelf",
+  ]
+}
+
+test "a reading in another tab brings the timeline to Now, and changes nothing before its time" {
+  set_time_limit(120s)
+  first = open_day(full_day([], []))
+  set_now(first, "10:45")
+  first.type("Time of day", "430")
+  enter(open_tab("/"), "0")
+  expect shown(first) == "10:45: 0%, charging until 11:52, off it"
+
+  // The last slot is over at 11:00.
+  expect scrubbed(first, [644, 712]) == ["10:44: Full, on the shelf", "11:52: Full, on the shelf"]
+}
+
+test "a battery that's read as full is on the shelf once it has cooled, until it leaves again" {
+  set_time_limit(120s)
+  var day = kaduha_back(7)
+  day.set_now(485)
+  tab = open_day(day)
+  enter(tab, "100")
+  tab.click("Launch Gitwe")
+  expect scrubbed(tab, [484, 485, 495, 524, 525]) == [
+    "08:04: 47%, cooling until 08:15, off it",
+    "08:05: 100%, cooling until 08:15, off it",
+    "08:15: Full, on the shelf",
+    "08:44: Full, on the shelf",
+    "08:45: 100%, flying until 08:57, off it",
+  ]
+}
+
+test "a reading before the first launch takes the place of the opening charge" {
+  set_time_limit(120s)
+  var day = full_day([], [])
+  for _, edit battery in day.base.batteries { battery.opening_charge = 10 }
+  tab = open_day(day)
+  set_now(tab, "06:30")
+  enter(tab, "70")
+  set_now(tab, "07:00")
+  expect scrubbed(tab, [390, 409, 410, 420]) == [
+    "06:30: 70%, charging until 06:50, off it",
+    "06:49: 98%, charging until 06:50, off it",
+    "06:50: Full, on the shelf",
+    "07:00: Full, on the shelf",
+  ]
+}
