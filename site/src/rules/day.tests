@@ -1,6 +1,7 @@
 import random
 import ./autofill { fill_empty_slots }
 import ./cycle
+import ./reach
 import ./offers { offer }
 import ./examples { base_with, crowded_morning, pair, plan_with, routine }
 import ./forecast { launched_flights }
@@ -433,6 +434,88 @@ test "whatever is done through a day, launches keep their figures and wait for r
     flights = launched_flights(day.base) + forecast(day.base, day.plan)
     spans = cycle.spans(day.base, flights, BatteryId(seed % 4))
     for next in 1..spans.size { expect spans[next - 1].until <= spans[next].from }
+    expect json.try_decode<Day>(json.encode(day)) == day
+  }
+}
+
+// The reading that the dispatcher last entered, and how often the battery had left by then.
+data Entered { at: Int, charge: Int, launches: Int }
+
+fn launches_on(base: Base, id: BatteryId) -> List<Launch> {
+  base.launches.filter(it => it.pairing.battery == id)
+}
+
+// When a battery is full, by charging it a minute at a time. It's none if the reading is spent.
+fn full_by_hand(base: Base, id: BatteryId, entered: Entered) -> Int? {
+  flown = launches_on(base, id)
+  if flown.size > entered.launches { return none }
+  var minute = entered.at, holds = base.batteries[id].health * 10
+  for launched in flown {
+    landing = try launched.landing
+    if landing.at > entered.at { return none }
+    minute = max(minute, landing.at + base.settings.cooling_minutes)
+    if landing.charge < 100 { holds -= 1 }
+  }
+
+  var hundredths = holds * entered.charge
+  while hundredths < holds * 100 {
+    hundredths += 15 * 100
+    minute += 1
+  }
+
+  minute
+}
+
+fn figures_of(base: Base) -> List<forecast.Flight> {
+  launched_flights(base).map(it => forecast.Flight { ..it, recharged_at: 0 })
+}
+
+fn expect_to_follow(day: Day, id: BatteryId, entered: Entered) {
+  flown = launched_flights(day.base)
+  planned = forecast(day.base, day.plan)
+  spans = cycle.spans(day.base, flown + planned, id)
+  for next in 1..spans.size { expect spans[next - 1].until <= spans[next].from }
+
+  by_hand = full_by_hand(day.base, id, entered)
+  expect (day.base.current_reading(id) is none) == (by_hand is none)
+  full_at = by_hand else return
+  expect refilled_at(day.base, id) == full_at
+  expect (flown.last_where(it => it.pairing.battery == id)?.recharged_at else full_at) == full_at
+  expect not planned.any(it => it.pairing.battery == id and it.has_left_before(full_at))
+
+  // The timeline and the map agree.
+  var alone = copy day.base
+  for other, edit battery in alone.batteries { battery.is_in_service = other == id }
+  unplanned = cycle.spans(alone, flown, id)
+  for minute in [entered.at, max(entered.at, full_at - 1), full_at] {
+    expect unplanned.any(span => span.covers(minute)) == (minute < full_at)
+    expect (reach.strongest_on_shelf(alone, [], minute) is none) == (minute < full_at)
+  }
+}
+
+test "whatever is done through a day, each battery goes by its latest reading until it launches" {
+  set_time_limit(120s)
+  seed = each(0..120)
+  (base, plan) = crowded_morning(u32(seed))
+  var day = Day { base, plan }, dice = random.new(u32(seed))
+  var latest = Map<BatteryId, Entered>()
+  for _ in 0..60 {
+    _ = make_move(edit day, Move.all[dice.below(Move.all.size)], edit dice) catch _ {}
+    for id, entered in latest { expect_to_follow(day, id, entered) }
+
+    (id, charge) = (BatteryId(dice.below(4)), min(dice.below(130), 100))
+    if dice.below(3) > 0 { continue }
+    before = copy day
+    flown = launches_on(day.base, id)
+    if flown.any(it => it.is_in_air()) {
+      expect day.record_reading(id, charge) fails Refusal.still_in_air(_)
+      continue
+    }
+
+    day.record_reading(id, charge)
+    latest[id] = Entered { at: day.base.now(), charge, launches: flown.size }
+    expect figures_of(day.base) == figures_of(before.base)
+    expect day.base.capacity_left(id) == before.base.capacity_left(id)
     expect json.try_decode<Day>(json.encode(day)) == day
   }
 }
