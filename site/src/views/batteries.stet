@@ -49,14 +49,14 @@ pub view Batteries() {
   var being_read: BatteryId? = none
   live columns = [
     column("name", "Battery"),
-    column("health", "Health (%)"),
-    column("capacity", "Holds (Wh)"),
-    column("charge", "First charge (%)"),
-    column("reading", "Reading"),
-    column("range", "Range (km)"),
-    column("flights", "Ready flights"),
-    column("wear", "Wear today (Wh)"),
-    column("full_at", "Full from"),
+    column("health", "Health (%)", width: 108),
+    column("capacity", "Holds (Wh)", width: 112),
+    column("charge", "First charge (%)", width: 144),
+    column("reading", "Reading", width: 208),
+    column("range", "Range (km)", width: 116),
+    column("flights", "Ready flights", width: 124),
+    column("wear", "Wear today (Wh)", width: 150),
+    column("full_at", "Full from", width: 112),
   ]
   live table = data_table.table(
     board.base.batteries.map((id, it) => row_of(id, it)),

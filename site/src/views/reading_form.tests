@@ -105,6 +105,18 @@ test "case 4: a reading is a whole 0 to 100%, and counts for a battery that hasn
   expect b1(tab) == "0% at 07:00 | 0 | 08:07"
 }
 
+test "the longest reading leaves room for its button" {
+  set_time_limit(120s)
+  var day = full_day([], [])
+  day.set_now(24 * 60 + 8)
+  tab = open_day(day)
+  tab.resize(each(820, 1280), 800)
+  enter(tab, "100")
+  tab.click(role(:tab, "Batteries"))
+  expect tab.texts(css(".reading")) == ["100% at 00:08 +1"]
+  expect not tab.overflows_horizontally(css("td:has(.reading)"))
+}
+
 test "a figure that's typed over with a wrong one isn't saved" {
   tab = open_day(kaduha_back(8))
   open_form(tab)
