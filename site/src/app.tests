@@ -2,6 +2,7 @@ import test_tabs { css, open_tab, role }
 import ./rules/base { Base }
 import ./rules/day { Day }
 import ./rules/examples { base_with, pair, routine, urgent }
+import ./rules/launches
 import ./rules/plan { Plan, max_slots }
 import ./rules/sample
 import ./views/days { open_day }
@@ -152,6 +153,30 @@ test "on the largest board, every late emergency gets a card while the day is be
   tab.click(css(".slot:nth-child(11) .actions button"))
   expect tab.texts(css(".summary dd"))[4] == "11" and tab.count(css(".swap")) == 3
   expect tab.is_visible("Show {tab.count(css(".waiting .urgent")) - 3} more")
+}
+
+test "on the largest board, every battery can have been read many times" {
+  set_time_limit(300s)
+  var day = flooded_day(5, 60)
+  for slot in 0..10 {
+    day.launch(slot, pair(slot, slot, slot))
+    day.land(slot, launches.Landing { at: 421 + slot * 5, charge: 90 })
+  }
+
+  for minute in 466..476 {
+    day.set_now(minute)
+    for id in 0..30 { day.record_reading(battery.BatteryId(id), 100 - id) }
+  }
+
+  tab = open_day(day)
+  tab.click(role(:tab, "Batteries"))
+  tab.click("Enter the charge of B9")
+  tab.type("Charge now (%)", "0")
+  tab.click("Save")
+  tab.click(role(:tab, "Board"))
+
+  // It has cooled at 08:01, and 909 Wh take 61 minutes.
+  expect tab.texts(css(".recharged"))[9] == "full again 09:02"
 }
 
 test "clicking and typing at random breaks nothing" {
