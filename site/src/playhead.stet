@@ -13,8 +13,11 @@ pub live minute = @chosen.clamp(@start, @end)
 live now = board.base.now()
 live slots_end = board.base.settings.launch_time(board.plan.slots.size)
 live readings = board.base.readings
+
 live recharges = board.all_flights.filter(it => it.is_ready()).map(it => it.recharged_at)
-  + @readings.filter_map((id, _) => some(board.base.full_from(id, try board.base.current_reading(id))))
+  + @readings.filter_map(
+    (id, _) => some(board.base.full_from(id, try board.base.current_reading(id)))
+  )
 
 pub fn move_to(wanted: Int) {
   @is_playing = false

@@ -117,12 +117,17 @@ pub fn Base.last_reading(self, id: BatteryId) -> Reading? { (try @readings.get(i
 // This is none once the battery has launched again, or if the landing before it is taken back.
 pub fn Base.current_reading(self, id: BatteryId) -> Reading? {
   reading = try @last_reading(id)
-  has_flown_since = @launches.any(it => it.pairing.battery == id and not it.has_landed_by(reading.at))
+  has_flown_since =
+    @launches.any(it => it.pairing.battery == id and not it.has_landed_by(reading.at))
   if has_flown_since { none } else { reading }
 }
 
 // When a battery starts to charge from a reading. It has to cool first.
 pub fn Base.charges_from(self, id: BatteryId, reading: Reading) -> Int {
+  claim every minute: Int {
+    (result <= minute) == readiness.may_charge(self, id, reading, minute)
+  }
+
   var latest = reading.at
   for launched in @launches {
     if launched.pairing.battery == id and launched.has_landed_by(reading.at) {
@@ -134,6 +139,10 @@ pub fn Base.charges_from(self, id: BatteryId, reading: Reading) -> Int {
 }
 
 pub fn Base.full_from(self, id: BatteryId, reading: Reading) -> Int {
+  claim every minute: Int {
+    (result <= minute) == readiness.is_filled_from(self, id, reading, minute)
+  }
+
   @charges_from(id, reading) + @minutes_to_fill(id, reading)
 }
 
@@ -157,6 +166,8 @@ fn Base.reading_after(self, launched: Launch) -> Reading? {
 
 // Flights since the reading hadn't yet worn the battery.
 fn Base.minutes_to_fill(self, id: BatteryId, reading: Reading) -> Int {
+  claim result == readiness.time_to_fill(self, id, reading)
+
   worn = @launches.sum(it => if it.pairing.battery == id and it.has_landed_by(reading.at) {
     wear(it.energy_used())
   } else {

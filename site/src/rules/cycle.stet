@@ -79,8 +79,14 @@ fn events(base: Base, flights: [Flight], id: BatteryId) -> List<Event> {
 
 fn spans_from(base: Base, id: BatteryId, reading: Reading) -> List<Span> {
   (left, cooled_at) = (reading.charge * 10, base.charges_from(id, reading))
-  cooling =
-    Span { phase: :cooling, from: reading.at, until: cooled_at, first_charge: left, last_charge: left }
+  cooling = Span {
+    phase: :cooling,
+    from: reading.at,
+    until: cooled_at,
+    first_charge: left,
+    last_charge: left,
+  }
+
   charging = Span {
     phase: :charging,
     from: cooled_at,

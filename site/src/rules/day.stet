@@ -9,10 +9,10 @@ import ./launches { Landing, Launch }
 import ./parcel { Parcel, ParcelId }
 import ./plan { Pairing, Plan, SlotCount }
 import ./readiness {
-  delivery, energy_of, flies, has_left, is_above_reserve, is_refilled, capacity_left, now_of,
-  real_landing, real_recharge,
+  delivery, energy_of, flies, has_left, is_above_reserve, is_refilled, is_unflown_since,
+  capacity_left, latest_reading, now_of, real_landing, real_recharge,
 }
-import ./safety { fills_no_closed_slot, is_done_with, is_over_by }
+import ./safety { fills_no_closed_slot, has_made_up_reading, is_done_with, is_over_by }
 
 part proofs/day
 
@@ -87,6 +87,7 @@ pub fn Day.launch(edit self, slot: Int, pairing: Pairing) {
     if succeeds { is_done_with(old @base, earlier, pairing, minute) }
   }
 
+  claim if succeeds { has_made_up_reading(old @base, pairing.battery, minute) }
   claim if succeeds {
     now_of(@base) == minute
       and @base.launches.last() is some(added)
@@ -195,6 +196,23 @@ pub fn Day.take_back_launch(edit self, slot: Int) {
 
 pub fn Day.record_reading(edit self, id: BatteryId, charge: Percent) {
   require @base.batteries.has(id)
+  claim succeeds
+    == every it in old @base.launches { it.pairing.battery != id or it.landing is not none }
+  claim if fails { identical(self, old self) }
+
+  // It's the one that counts from now on.
+  claim if succeeds {
+    latest_reading(@base, id) is some(reading)
+      and (reading.at, reading.charge) == (now_of(old @base), charge)
+      and is_unflown_since(@base, id, reading)
+  }
+
+  // Nothing else changes, so no battery's wear does, nor any launched flight's record.
+  claim identical(self, Day { ..old self, base: Base { ..old @base, readings: @base.readings } })
+  claim every other: BatteryId {
+    capacity_left(@base, other) == capacity_left(old @base, other)
+      and (other == id or @base.readings.get(other) == old @base.readings.get(other))
+  }
 
   @refuse_if_away(id)
   now = @base.now()

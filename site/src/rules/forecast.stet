@@ -9,6 +9,7 @@ import ./parcel { ParcelId }
 import ./plan { Pairing, Plan }
 import ./readiness {
   capacity_at, capacity_left, is_free, is_full, is_refilled, is_turned_around, launch,
+  real_recharge,
 }
 import ./safety {
   allows_for_recharge, are_safe_together, follows_plan, follows_record, is_forecast,
@@ -163,7 +164,17 @@ pub fn refilled_at(base: Base, id: BatteryId) -> Int {
   // A reading settles all that came before it, even once the battery has flown again.
   read_at = base.last_reading(id)?.at
   var latest = read_at else base.first_full_at(base.batteries[id])
-  for launched in base.launches {
+  spec first = latest
+  for done, launched in base.launches {
+    invariant latest >= first
+    invariant every it in base.launches[..done] {
+      not is_unread(base, id, it) or real_recharge(base, it) <= latest
+    }
+
+    invariant latest == first or any it in base.launches {
+      is_unread(base, id, it) and real_recharge(base, it) == latest
+    }
+
     if launched.pairing.battery != id { continue }
     if read_at is some(minute) and launched.has_landed_by(minute) { continue }
     latest = max(latest, base.recharged_at(launched))

@@ -127,11 +127,10 @@ pub spec fn is_turned_around(base: Base, id: AircraftId, minute: Int) -> Bool {
 pub spec fn is_refilled(base: Base, id: BatteryId, minute: Int) -> Bool {
   opaque
 
-  reading = latest_reading(base, id) else {
-    return topped_up(base, id) <= minute and every it in base.launches {
+  reading = latest_reading(base, id)
+    else return topped_up(base, id) <= minute and every it in base.launches {
       if it.pairing.battery == id { real_recharge(base, it) <= minute }
     }
-  }
 
   if is_unflown_since(base, id, reading) { return is_filled_from(base, id, reading, minute) }
   reading.at <= minute and every it in base.launches {
@@ -157,10 +156,13 @@ pub spec fn is_unflown_since(base: Base, id: BatteryId, reading: Reading) -> Boo
 
 // There's time to put back what was missing, after the reading and after the battery had cooled.
 pub spec fn is_filled_from(base: Base, id: BatteryId, reading: Reading, minute: Int) -> Bool {
-  start = minute - time_to_fill(base, id, reading)
-  reading.at <= start and every it in base.launches {
+  may_charge(base, id, reading, minute - time_to_fill(base, id, reading))
+}
+
+pub spec fn may_charge(base: Base, id: BatteryId, reading: Reading, minute: Int) -> Bool {
+  reading.at <= minute and every it in base.launches {
     if it.pairing.battery == id and is_back_by(it, reading.at) {
-      real_landing(base, it) + base.settings.cooling_minutes <= start
+      real_landing(base, it) + base.settings.cooling_minutes <= minute
     }
   }
 }
@@ -208,7 +210,8 @@ pub spec fn full_again(base: Base, launched: Launch) -> Int {
 
 pub spec fn is_between_flights(base: Base, launched: Launch, minute: Int) -> Bool {
   is_back_by(launched, minute) and every next in base.launches {
-    if next.pairing.battery == launched.pairing.battery and next.launches_at > launched.launches_at {
+    if next.pairing.battery == launched.pairing.battery
+        and next.launches_at > launched.launches_at {
       minute <= next.launches_at
     }
   }

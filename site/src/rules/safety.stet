@@ -1,11 +1,12 @@
 // What it means for a forecast to be safe. None of this runs: `forecast` is proved to meet it.
 import ./base { Base }
+import ./battery { BatteryId }
 import ./forecast { Flight }
 import ./launches { Launch }
 import ./plan { Pairing, Plan }
 import ./readiness {
-  capacity_at, could_fly, delivery, energy_of, full_again, is_open, is_urgent, landing, latest_reading, launch, real_energy,
-  real_landing, real_recharge, recharged,
+  capacity_at, capacity_left, could_fly, delivery, energy_of, full_again, is_open, is_unflown_since,
+  is_urgent, landing, latest_reading, launch, real_energy, real_landing, real_recharge, recharged,
 }
 
 // There's one flight for each filled slot, in order, and each is judged rightly.
@@ -154,6 +155,20 @@ pub spec fn is_done_with(base: Base, earlier: Launch, pairing: Pairing, minute: 
 pub spec fn is_read_since(base: Base, flight: Launch) -> Bool {
   reading = latest_reading(base, flight.pairing.battery) else return false
   flight.landing is some(landed) and landed.at <= reading.at
+}
+
+// If a battery hasn't flown since it was read, the charger has had time to put back what it lacked,
+// counting neither the time before the reading nor the time that it took to cool.
+pub spec fn has_made_up_reading(base: Base, id: BatteryId, minute: Int) -> Bool {
+  reading = latest_reading(base, id) else return true
+  if not is_unflown_since(base, id, reading) { return true }
+  lacked = capacity_left(base, id) * (100 - reading.charge)
+  power = base.settings.charger_power
+
+  (minute - reading.at) * power * 100 >= lacked * 60 and every it in base.launches {
+    on_charger = minute - real_landing(base, it) - base.settings.cooling_minutes
+    it.pairing.battery != id or on_charger * power * 100 >= lacked * 60
+  }
 }
 
 // Each slot that's past, or that a flight has left in, is as it was or has been emptied.

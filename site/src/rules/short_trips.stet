@@ -6,8 +6,8 @@ import ./clashes { Clash, Taker }
 import ./parcel { ParcelId }
 import ./plan { Plan }
 import ./readiness {
-  can_carry, capacity_at, capacity_left, energy_of, flies, full_again, has_left, is_above_reserve, is_free,
-  is_full, is_in_service, is_open, is_packed, is_waiting, launch, recharged, trip_of,
+  can_carry, capacity_at, capacity_left, energy_of, flies, full_again, has_left, is_above_reserve,
+  is_free, is_full, is_in_service, is_open, is_packed, is_waiting, launch, recharged, trip_of,
 }
 
 pub spec fn is_clash(base: Base, plan: Plan, clash: Clash) -> Bool {

@@ -2,6 +2,10 @@
 // These lemmas show that the two agree.
 part of forecast
 
+spec fn is_unread(base: Base, id: BatteryId, launched: Launch) -> Bool {
+  launched.pairing.battery == id and not safety.is_read_since(base, launched)
+}
+
 pub spec fn wear_before(flights: [Flight], id: BatteryId, minute: Int) -> Int {
   flights.sum(
     flight => if flight.pairing.battery == id
