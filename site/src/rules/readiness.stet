@@ -113,7 +113,7 @@ pub spec fn capacity_at(base: Base, slots: [Pairing?], slot: Int, id: BatteryId)
   before
 }
 
-// The rest of this group say what the launched flights and the readings leave for the others.
+// From here to `real_energy`, these say what the launches and the readings leave for the plan.
 pub spec fn is_turned_around(base: Base, id: AircraftId, minute: Int) -> Bool {
   opaque
 

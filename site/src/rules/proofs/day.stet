@@ -37,7 +37,6 @@ proof fn refilled_makes_up_reading(base: Base, id: BatteryId, minute: Int) {
   if latest_reading(base, id) is some(reading) and is_unflown_since(base, id, reading) {
     holds_as_when_read(base, id, reading)
     capacity = capacity_left(base, id)
-    fills_enough(base, capacity, reading.charge, minute - reading.at)
     prove every it in base.launches {
       on_charger = minute - real_landing(base, it) - base.settings.cooling_minutes
       it.pairing.battery != id
@@ -49,15 +48,6 @@ proof fn refilled_makes_up_reading(base: Base, id: BatteryId, minute: Int) {
       }
     }
   }
-}
-
-proof fn refilled_has_cooled(base: Base, earlier: Launch, minute: Int) {
-  require is_refilled(base, earlier.pairing.battery, minute), base.launches.has(earlier)
-  require every it in base.launches {
-    it.pairing.battery != earlier.pairing.battery or it.landing is not none
-  }
-
-  claim real_landing(base, earlier) + base.settings.cooling_minutes <= minute
 }
 
 proof fn ready_has_waited(base: Base, slots: [Pairing?], slot: Int, pairing: Pairing) {
@@ -74,9 +64,8 @@ proof fn ready_has_waited(base: Base, slots: [Pairing?], slot: Int, pairing: Pai
     if earlier.landing is not none { is_done_with(base, earlier, pairing, minute) }
   } by {
     prove readiness.is_turned_around(base, pairing.aircraft, minute)
-    if earlier.pairing.battery == pairing.battery {
-      refilled_has_cooled(base, earlier, minute)
-      if not safety.is_read_since(base, earlier) { charges_enough(base, earlier, minute) }
+    if earlier.pairing.battery == pairing.battery and not safety.is_read_since(base, earlier) {
+      charges_enough(base, earlier, minute)
     }
   }
 
