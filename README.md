@@ -1,6 +1,6 @@
 # Drone Launch Slots
 
-A dispatch board for a medical drone base. It pairs each parcel with a launch slot, an aircraft and a battery, records launches and landings, and follows each battery's charge, range and wear through the day. It's a page with no server, and keeps the day in the browser. It's written in Stet, whose pages are experimental.
+A dispatch board for a medical drone base. It pairs each parcel with a launch slot, an aircraft and a battery, records launches, landings and charge readings, and follows each battery's charge, range and wear through the day. It's a page with no server, and keeps the day in the browser. It's written in Stet, whose pages are experimental.
 
     stet run --watch    # serves it at http://127.0.0.1:8080, with Node 22.15 or later
     stet prove          # proves the claims
@@ -67,15 +67,23 @@ These are proved for every base and plan, of calls that don't panic. The claims 
 
 **Launches and landings**
 
-- No flight is ready in a slot that's past or launched, or for a parcel that has left. A ready flight has waited for each launched one on its battery or aircraft: by its real landing and charge, or else by its estimate or Now, whichever is later.
+- No flight is ready in a slot that's past or launched, or for a parcel that has left. A ready flight has waited for each launched one on its battery or aircraft: by its real landing and charge, or else by its estimate or Now, whichever is later. A reading since the landing takes the place of that charge.
 - A launch succeeds exactly when the flight is ready, and no flight on its aircraft or battery lacks a landing. By the recorded figures, the battery has then cooled and charged, and the aircraft has turned around. It's recorded with its slot's time and its estimate, which is above the reserve.
 - Launching, landing, taking back and setting Now change no other flight's record, and a landing changes none of the figures that its flight left with. The launched flights that the page is given have those figures, or the real ones, and are never held.
 - A landing isn't taken back once a later flight has left with its aircraft or battery, and taking back doesn't move Now. Setting Now is refused exactly when that's before a record.
 - No swap, last resort, filling, dialog's Save or move of a flight puts anything in a slot that's past or launched.
-- The next day starts exactly when nothing is in the air, and removes just the launched parcels. No battery or aircraft that's in service then is still tied up by a launched flight.
+- The next day starts exactly when nothing is in the air, and removes just the launched parcels. No battery or aircraft that's in service then is still tied up by a launched flight or a reading, and no reading is left.
 - A typed time is read as the one nearest to Now, and the later on a tie.
 
 Launches are kept apart from the plan, so a swap has no way to touch one. That each still has its parts, its slot and its slot's time is checked on every change, and when a day is opened.
+
+**Readings**
+
+- A reading is taken exactly when its battery isn't in the air. It's recorded at Now, and is then the one that counts.
+- Entering one changes nothing else in the day: no battery's wear, no launched flight's record, and no other battery's readings.
+- Until it next launches, a battery that has been read is full exactly when there's been time to put back what was missing, after the reading and after cooling. No launch comes sooner. Which flights are ready, the swaps and the warnings are all proved on those terms.
+- A launched flight is full again by the last reading between its landing and its battery's next launch.
+- A battery with no reading is full by its opening charge and its launched flights alone, as before.
 
 **Ordinary swaps.** Each swap is checked on every call. The proof is that the checks mean this, and that no swap gets past them.
 
@@ -117,15 +125,18 @@ The rest is only tested:
 - which last resort is chosen among those that are as prompt, which is compared with trying every way
 - that filling gives the urgent parcels those openings in turn, that it places routine parcels, and which slot, aircraft and battery it gives those
 - that the next day leaves in service what isn't busy
+- that a new reading keeps the battery's earlier ones, that other changes leave readings alone, and that a removed battery's go with it
 - that a waiting parcel's card appears only if it has a clash or a last resort
 - when a landing or a taking back is accepted, what's overdue or flagged, and the refusals of removals and settings
 - that edits, the wind and Empty every slot leave the records alone, and that days saved earlier open
 - that each name fits its area on the map
-- all that the page shows and does, including its warning cards, asking before Now passes a flight, saving, Undo and two open tabs
+- all that the page shows and does, including its warning cards, the timeline and the map, refusing a reading that isn't a whole 0 to 100%, asking before Now passes a flight, saving, Undo and two open tabs
 
 ## Limits
 
-- Every battery is taken to have a charger. After its first swap, the sample uses three at once, and with fewer its batteries would be called full too soon.
+- Every battery is taken to have a charger. After its first swap, the sample uses three at once, and with fewer its batteries would be called full too soon. That goes for one that has been read too, so one that's still waiting for a charger has to be read again.
+- A reading doesn't say when a battery filled. One that's read at 100% is full from the reading's time, even if the board expected that sooner.
+- Before the first launch, a battery that hasn't been read is shown with the charge that it will have then.
 - The search for an ordinary swap tries some changes to one or two flights, and filling tries one pairing in each slot for a routine parcel. So a routine parcel can be left waiting, or with no swap, when another pairing would do no harm. An urgent one can get a last resort where a harmless swap was missed.
 - One urgent parcel's ordinary swap can cost others between them, and its card doesn't say so. With three urgent parcels and two fit batteries, the swap for the third can leave the second two hours later.
 - A parcel's *soonest delivery* is the best that it could do with no other flight moved, so a card doesn't name an urgent parcel that could only have gone by a last resort of its own. If a routine flight has the only battery fit for two urgent parcels, each card offers that battery, and neither says that the other then couldn't go.
