@@ -57,62 +57,72 @@ These figures and the sample's are made up. Don't fly a real aircraft by them.
 
 ## What's proved, and what's only tested
 
-These are proved for every base and plan, of calls that don't panic. The claims are in site/src/rules, in terms that readiness.stet, safety.stet, harm.stet, ways.stet and short_trips.stet define. They all take the trip estimates as given.
+The lists below are proved for every base and plan, unless the code panics. The claims are in site/src/rules, in terms that readiness.stet, safety.stet, harm.stet, ways.stet and short_trips.stet define. They're about the board's figures, and not what the page draws. They all take these as given:
+
+- The trip estimates are right.
+- Every battery charges as soon as it has cooled, even one that's out of service. Today's past charging goes by the settings as they are now.
+- A "Packed at" time means after midnight only if it's more than 12 hours before the first launch.
 
 **Ready flights**
 
-- A flight is ready exactly when it keeps rules 1 and 2, so none is held without cause. The reserve is judged on what the battery's health allows, less the wear of its earlier flights that day.
+- A flight is ready exactly when it keeps rules 1 and 2, its slot isn't past or launched, and its parcel hasn't left. So none is held without cause.
+- The reserve is judged on what the battery's health allows, less the wear of its earlier flights that day.
 - Between two ready flights on one battery, there's time to cool it and put back all that the first one used. Between two on one aircraft, there's time to turn it around.
+- A ready flight has waited for each launched one on its battery or aircraft. That goes by the real landing and charge, or by a reading since. One that's still in the air is taken to land when it's due or at Now, whichever is later.
 - No parcel is in two slots.
 
 **Launches and landings**
 
-- No flight is ready in a slot that's past or launched, or for a parcel that has left. A ready flight has waited for each launched one on its battery or aircraft: by its real landing and charge, or else by its estimate or Now, whichever is later. A reading since the landing takes the place of that charge.
-- A launch succeeds exactly when the flight is ready, and no flight on its aircraft or battery lacks a landing. By the recorded figures, the battery has then cooled and charged, and the aircraft has turned around. It's recorded with its slot's time and its estimate, which is above the reserve.
-- Launching, landing, taking back and setting Now change no other flight's record, and a landing changes none of the figures that its flight left with. The launched flights that the page is given have those figures, or the real ones, and are never held.
-- A landing isn't taken back once a later flight has left with its aircraft or battery, and taking back doesn't move Now. Setting Now is refused exactly when that's before a record.
+- A launch succeeds exactly when the flight is ready, and every earlier launch of its aircraft and battery has a recorded landing. By the recorded figures, the battery has then cooled and charged, and the aircraft has turned around.
+- A launch is recorded with its slot's time and its estimate, which keeps above the reserve. It's never held after that, and its landing changes none of the figures that it left with.
+- Launching, landing, taking back and setting Now change no other flight's record.
+- A landing can't be taken back once a later flight has left with its aircraft or battery. Taking back doesn't move Now.
+- Setting Now is refused exactly when that's before a recorded launch or landing. A typed Now or landing time is read as the one nearest to Now, and the later on a tie.
 - No swap, last resort, filling, dialog's Save or move of a flight puts anything in a slot that's past or launched.
-- The next day starts exactly when nothing is in the air, and removes just the launched parcels. No battery or aircraft that's in service then is still tied up by a launched flight or a reading, and no reading is left.
-- A typed time is read as the one nearest to Now, and the later on a tie.
+- The next day starts exactly when nothing is in the air. It removes just the launched parcels, and clears the readings. No battery or aircraft that's in service is then still busy from a launched flight or a reading.
 
 Launches are kept apart from the plan, so a swap has no way to touch one. That each still has its parts, its slot and its slot's time is checked on every change, and when a day is opened.
 
 **Readings**
 
-- A reading is taken exactly when its battery isn't in the air. It's recorded at Now, and is then the one that counts.
-- Entering one changes nothing else in the day: no battery's wear, no launched flight's record, and no other battery's readings.
-- Until it next launches, a battery that has been read is full exactly when there's been time to put back what was missing, after the reading and after cooling. No launch comes sooner. Which flights are ready, the swaps and the warnings are all proved on those terms.
-- A launched flight is full again by the last reading between its landing and its battery's next launch.
-- A battery with no reading is full by its opening charge and its launched flights alone, as before.
+- A reading is accepted exactly when its battery isn't in the air. It's recorded at Now, and is then the one that counts.
+- Entering one changes no other record: no launched flight, no wear from those flights, and no other battery's readings. It can hold or release a flight that hasn't left, which changes "Wear today".
+- Until it next launches, a battery that has been read is full exactly when there's been time to put back what was missing. That time starts at the reading, or once it has cooled if that's later. No launch comes sooner, and the swaps and warnings go by the same time.
+- A launched flight's "full again" follows the last reading between its landing and its battery's next launch.
+- A battery that hasn't been read today goes by its charge at first launch and its flights alone.
 
-**Ordinary swaps.** Each swap is checked on every call. The proof is that the checks mean this, and that no swap gets past them.
+**Ordinary swaps.** Each is checked on every call, and it's proved that only one that keeps these promises is offered.
 
 - Every urgent parcel that had a slot still has one, and neither leaves nor arrives later. Every parcel that was ready still is.
-- A held parcel's swap makes it ready, and a waiting parcel's lets it be delivered sooner than it could have been. Each step changes something.
-- An urgent parcel that's still waiting or held could be delivered as soon as before. That counts every aircraft and battery, in its own slot or any empty one, that would hold no other flight.
-- After a routine parcel's swap, the ordinary swap that was offered for an urgent one still delays no urgent parcel and holds no ready one, and by those rules it ends no worse than it would have alone. The same goes for all of the urgent swaps, taken in turn.
-- A swap that's for a routine parcel, or that moves, refits or releases a routine flight which then flies, makes no waiting or held urgent one arrive later in the line-up.
-- If the dispatcher takes a routine parcel's swap, and then the top ordinary urgent swap until there's none, and the rest line up, no waiting or held urgent parcel arrives later than it would have without the first.
+- A held parcel's swap makes it ready, and a waiting parcel's lets it be delivered sooner. Each step changes something.
+- An urgent parcel that's still waiting or held has as early a *soonest delivery* as before. That's the best that it could do on any aircraft and battery, in its own slot or an empty one, with no other flight moved or held.
+- If the swap is for a routine parcel, or gives one a new flight, no urgent parcel that's still waiting or held arrives later in the line-up.
+- After a routine parcel's swap, the ordinary swaps that urgent parcels had been offered would still work as well, singly or all in turn.
+- Suppose that the dispatcher takes the top ordinary urgent swap until there's none, and the other urgent parcels then line up. Taking a routine parcel's swap first makes no waiting or held urgent parcel arrive later.
 
-**Last resorts.** What one does to the other flights is checked on every call, in the same way.
+That's only part of rule 3, since nothing protects an urgent parcel's last resort. A routine parcel's swap can make that later, or take it away (bug 2 in REVIEWS.md).
 
-- One is offered only for a held or waiting urgent parcel for which no ordinary swap was found, and to a waiting one only if it's sooner than any empty slot.
-- A held one always gets one, if some way would work with no routine flight on the board. So does a waiting one, if such a way is sooner than any empty slot, and it's then in the list of those that get a card.
-- It makes the parcel ready. It's late only if all of those ways are, and then none of them arrives sooner.
+**Last resorts.** What one does to the other flights is checked on every call, in the same way. Here a *way* is a slot, aircraft and battery that would work with no routine flight on the board. It can't take another urgent parcel's slot, or hold one that's ready.
+
+- One is offered only to a held or waiting urgent parcel for which no ordinary swap was found. For a waiting parcel, it has to be sooner than any empty slot.
+- A held urgent parcel that has a way is always offered an ordinary swap or a last resort. So is a waiting one whose way is sooner than any empty slot.
+- It makes the parcel ready. It's late only if every way is, and then no way arrives sooner.
 - Only routine flights go back to waiting. Every other flight keeps its slot, aircraft and battery, and is still ready if it was.
-- If it releases a held routine flight, then the waiting and held urgent parcels do as well as before, or as well as without that flight, both by themselves and in the line-up.
+- If it releases a held routine flight, the waiting and held urgent parcels do no worse than before, or no worse than without that flight. That goes for their soonest deliveries and for the line-up.
 - Keeping any one of the flights that go back would break one of these promises.
 
-**What a choice costs urgent parcels.** The list that a last resort's card and a slot's dialog are given has just the other urgent parcels that are waiting or held, before and after, and whose soonest delivery gets worse. Its times are right.
+**What a choice costs urgent parcels.** The list for a last resort's card or a slot's dialog has exactly the other urgent parcels whose soonest delivery gets worse, with the right times. It covers only those that are waiting or held both before and after.
 
 **Fill empty slots**
 
 - It leaves every flight in its slot, with its aircraft and battery, and ready or held as it was. Every flight that it adds is ready.
-- Urgent parcels are placed before any routine one, and are passed over only if no empty slot, aircraft and battery would do.
+- Waiting urgent parcels are placed before any routine one, and are passed over only if no empty slot, aircraft and battery would do.
 - The opening that's found for an urgent parcel arrives first of all that there are, and on a tie leaves first.
-- The routine parcels that it then adds, taken together, do no more harm to an urgent one than a swap may. That's checked on every call too.
+- The routine parcels that it then adds make no urgent parcel's soonest delivery later, nor its arrival in the line-up. The ordinary swaps that urgent parcels had without them would still work as well. That's checked on every call too.
 
-**The short-trip warning.** The clashes that are found are exactly those of rule 4: each is true, and none is missed.
+That too is only part of rule 3, since it isn't proved that the cards still offer those swaps. After filling, an urgent parcel can be offered a worse one, or none (bug 1 in REVIEWS.md).
+
+**The short-trip warning.** The cases that are found are exactly those of rule 4: each is true, and none is missed.
 
 **The map.** The areas that are set aside for the clinics' labels don't overlap.
 
@@ -121,15 +131,17 @@ The rest is only tested:
 - the trip estimates, which are compared with trigonometry
 - the reasons that are given for a hold, and the return charge that's shown
 - making the line-up, and that taking the urgent swaps in turn follows the cards and comes to an end
-- that an ordinary swap is found at all, which one is chosen, that it drops no held routine parcel from the board, and that a waiting parcel's swap eases its clash
+- that an ordinary swap is found at all, which one is chosen, that it drops no held routine parcel from the board, and that a waiting parcel's swap eases its short-trip warning
 - which last resort is chosen among those that are as prompt, which is compared with trying every way
 - that filling gives the urgent parcels those openings in turn, that it places routine parcels, and which slot, aircraft and battery it gives those
 - that the next day leaves in service what isn't busy
 - that a new reading keeps the battery's earlier ones, that other changes leave readings alone, and that a removed battery's go with it
-- that a waiting parcel's card appears only if it has a clash or a last resort
-- when a landing or a taking back is accepted, what's overdue or flagged, and the refusals of removals and settings
+- that a waiting parcel's card appears only if it has a short-trip warning or a last resort
+- when a landing or a taking back is accepted, and that taking back removes the record
+- what's overdue or flagged, and the refusals of removals and settings
 - that edits, the wind and Empty every slot leave the records alone, and that days saved earlier open
 - that each name fits its area on the map
+- a slot's dialog's warning that a choice would hold or replace another flight
 - all that the page shows and does, including its warning cards, the timeline and the map, refusing a reading that isn't a whole 0 to 100%, asking before Now passes a flight, saving, Undo and two open tabs
 
 ## Limits
