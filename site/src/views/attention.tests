@@ -1,6 +1,10 @@
 import test_tabs { BrowserTab, css, open_tab, role }
-import ../rules/battery { BatteryId }
+import ../rules/aircraft { AircraftId }
+import ../rules/battery { BatteryId, Health }
+import ../rules/day { Day }
 import ../rules/examples { pair, routine, urgent }
+import ../rules/parcel { Parcel }
+import ../rules/plan { Pairing, SlotCount }
 import ./days { day_with, fast_and_slow_day, full_day, launches, open_day, to }
 import ./tables { open_screen }
 
@@ -190,4 +194,53 @@ test "a waiting urgent parcel that no empty slot would take has one card, with i
     "Kaduha takes the 07:00 slot, with A1 and B1",
     "Kaduha arrives at 07:30",
   ]
+}
+
+fn worn_day(
+  parcels: [Parcel],
+  flights: [(Int, Pairing)],
+  healths: [Health],
+  slots: SlotCount,
+) -> Day {
+  var day = full_day(parcels, flights, batteries: healths.size)
+  for index, health in healths { day.base.batteries[BatteryId(index + 1)].health = health }
+  day.change_settings(copy day.base.settings, slots)
+  day
+}
+
+fn take_top_card(tab: BrowserTab) { tab.click(css(".trouble:first-of-type .swap button")) }
+
+test "filling adds no routine parcel that would cost an urgent one what its cards lead to" {
+  parcels = [
+    to("Nemba", urgent(40)),
+    to("Ruli", routine(10)),
+    to("Kaduha", urgent(70)),
+    to("Gitwe", routine(30)),
+  ]
+
+  flights = [(2, pair(1, 1, 4)), (5, pair(2, 2, 3))]
+  tab = open_day(worn_day(parcels, flights, [60, 50, 40, 100], 6))
+  if each(false, true) { tab.click("Fill empty slots") }
+  expect tab.texts(css(".trouble h3")) == ["Kaduha is waiting for a battery"]
+  for _ in 0..2 { take_top_card(tab) }
+  expect launches(tab)[1] == "Kaduha A2 B4 arrives 07:57"
+}
+
+test "a routine parcel is offered no swap that would delay an urgent one's last resort" {
+  parcels = [to("Nemba", urgent(20)), to("Gitwe", routine(50)), to("Kaduha", urgent(70))]
+  var day = worn_day(parcels, [(0, pair(1, 2, 2)), (1, pair(2, 2, 2))], [50, 80, 30, 90], 4)
+  day.base.aircraft[AircraftId(1)].airspeed = 120
+  tab = open_day(day)
+  if each(false, true) and tab.is_visible("Swap for Gitwe") { tab.click("Swap for Gitwe") }
+  expect tab.texts(css(".swap li")).any(step => step.starts_with("Kaduha arrives at 07:50"))
+}
+
+test "a routine parcel is offered no swap that would delay what the top cards lead to" {
+  parcels = [to("Gitwe", routine(60)), to("Nemba", urgent(30)), to("Kaduha", urgent(60))]
+  var day = worn_day(parcels, [(2, pair(1, 1, 3)), (3, pair(2, 2, 3))], [80, 40, 30], 10)
+  day.base.aircraft[AircraftId(1)].airspeed = 120
+  tab = open_day(day)
+  if each(false, true) and tab.is_visible("Swap for Gitwe") { tab.click("Swap for Gitwe") }
+  for _ in 0..2 { take_top_card(tab) }
+  expect tab.texts(css(".outlook")) == ["Could arrive by 07:36"]
 }
