@@ -1,5 +1,7 @@
-import ./rules/examples { base_with, crowded_morning, pair, plan_with, routine }
+import ./rules/examples { base_with, crowded_morning, pair, plan_with, routine, tight_morning }
+import ./rules/line_up { line_up }
 import ./rules/plan { Plan }
+import ./rules/trials { arrival, routine_changes }
 
 fn shown(base: Base, plan: Plan) -> List<Trouble> {
   flights = forecast.forecast(base, plan)
@@ -30,5 +32,40 @@ test "each held flight, each clash and each emergency is shown once, under its o
     expect own.all(
       it => it.reason.is_empty() != (is_held or is_emergency) and it.clashes.size == clash_count
     )
+  }
+}
+
+// The plan that each urgent card's Swap would leave, from the top down.
+fn urgent_choices(base: Base, plan: Plan) -> List<(ParcelId, Plan)> {
+  shown(base, plan).filter(it => it.is_urgent).filter_map(card => {
+    some((card.parcel, (try offers.offer(base, plan, card.parcel)).applied_to(plan)))
+  })
+}
+
+// When an urgent parcel would arrive: by its own card, by taking the top card each time, and by
+// then lining up.
+fn prospects(base: Base, plan: Plan, id: ParcelId) -> List<Int?> {
+  own = urgent_choices(base, plan).first_where(((parcel, _)) => parcel == id)
+  var advised = copy plan
+  while urgent_choices(base, advised).first() is some((_, next)) { advised = next }
+
+  [own.map(((_, taken)) => taken) else plan, advised, line_up(base, advised)].map(
+    outcome => arrival(base, outcome, id)
+  )
+}
+
+test "nothing that's done for a routine parcel delays what the urgent cards offer or lead to" {
+  set_time_limit(120s)
+  batch = each(0..40)
+  for seed in batch * 100..(batch + 1) * 100 {
+    (base, plan) = tight_morning(u32(seed))
+    for (before, after) in routine_changes(base, plan) {
+      for id in base.parcels.keys().filter(it => base.parcels[it].is_urgent) {
+        later = prospects(base, after, id)
+        for index, hoped_for in prospects(base, before, id) {
+          if hoped_for is some(was) { expect later[index] is some(now) and now <= was }
+        }
+      }
+    }
   }
 }

@@ -71,3 +71,24 @@ pub fn crowded_morning(seed: u32) -> (Base, Plan) {
 
   (base, plan)
 }
+
+// A few parcels, half of them urgent, that compete for two aircraft and some worn batteries.
+pub fn tight_morning(seed: u32) -> (Base, Plan) {
+  var dice = random.new(seed)
+  parcels = List.filled_by(3 + dice.below(3), index => {
+    Parcel { ..routine(10 + 10 * dice.below(7)), is_urgent: index % 2 == 0 }
+  })
+
+  healths: List<Health> = List.filled_by(3 + dice.below(2), _ => 30 + 10 * dice.below(8))
+  var base = base_with(parcels, healths, aircraft: 2)
+  base.aircraft[AircraftId(0)].airspeed = 100 + 20 * dice.below(2)
+
+  slots = 4 + dice.below(7)
+  var plan = Plan(slots)
+  for parcel in 0..parcels.size {
+    if dice.below(4) == 0 { continue }
+    plan = plan.filling(dice.below(slots), pair(parcel, dice.below(2), dice.below(healths.size)))
+  }
+
+  (base, plan)
+}

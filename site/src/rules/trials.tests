@@ -1,7 +1,9 @@
 // Slow, plain answers for the tests to compare with. Each comes from playing the day through for
 // every choice.
+import ./autofill { fill_empty_slots }
 import ./base { Base }
 import ./forecast { Flight, forecast }
+import ./offers { offer }
 import ./parcel { ParcelId }
 import ./plan { Pairing, Plan }
 
@@ -47,4 +49,25 @@ pub fn urgent_losses(base: Base, before: Plan, after: Plan) -> List<(ParcelId, I
   }
 
   losses
+}
+
+// When a parcel arrives if it's ready, and otherwise the soonest that it could.
+pub fn arrival(base: Base, plan: Plan, parcel: ParcelId) -> Int? {
+  own = forecast(base, plan).first_where(it => it.pairing.parcel == parcel and it.is_ready())
+  if own is some(flight) { return flight.delivers_at }
+  first_to_arrive(base, plan, parcel)?.delivers_at
+}
+
+// Each thing that the board would do for a routine parcel, as the plans without it and with it.
+pub fn routine_changes(base: Base, plan: Plan) -> List<(Plan, Plan)> {
+  filled = fill_empty_slots(base, plan)
+  urgent_added =
+    filled.without(it => not base.parcels[it.parcel].is_urgent and plan.slot_of(it.parcel) is none)
+  var changes: List<(Plan, Plan)> = [(urgent_added, filled)]
+  for id, parcel in base.parcels {
+    if parcel.is_urgent or ready_parcels(base, plan).has(id) { continue }
+    if offer(base, plan, id) is some(offered) { changes.push((plan, offered.applied_to(plan))) }
+  }
+
+  changes.filter(((before, after)) => before != after)
 }
