@@ -8,7 +8,7 @@ A dispatch board for a medical drone base. It pairs each parcel with a launch sl
 
 ## Using it
 
-It opens on a sample morning in which two flights are held. Press **Swap** on each warning and then **Fill empty slots**, and all twelve parcels are ready.
+It opens on a sample morning in which two flights are held. Press **Swap** on each warning, from the top, and then **Fill empty slots**, and all twelve parcels are ready.
 
 - Enter your own on the **Parcels**, **Batteries** and **Aircraft** tabs. The wind is at the top, and the reserve, cooling time, chargers and slots are behind the gear.
 - Click a slot to choose its parcel, aircraft and battery. Each choice shows how it would do before you save. If it would make another held or waiting urgent parcel's soonest delivery later or impossible, the dialog names that clinic, and you can still save.
@@ -23,7 +23,9 @@ It opens on a sample morning in which two flights are held. Press **Swap** on ea
 
 1. **A pairing is ready only if its estimated return charge is above the reserve.** The reserve is a share of what the battery holds at that launch, so a worn one keeps fewer Wh. Exactly the reserve isn't enough. It also needs a packed parcel, a battery in service, and an aircraft that's in service, free, and within its load and wind limits. Any other flight is *held*. It stays on the ground, so it ties up nothing.
 2. **No battery flies again before it has cooled and charged.** Batteries always launch full. A battery or aircraft that a launched flight or a reading leaves busy at the next day's first launch starts that day out of service, until you put it back.
-3. **A suggested swap never delays an urgent parcel for a routine one.** An *ordinary swap* makes no urgent flight later, and takes nothing that a held or waiting urgent parcel needs by itself. One that gives a routine parcel a new flight also can't take what they need between them, which is their places in the line-up. One that's for a routine parcel can't spoil their ordinary swaps either, singly or from the top card down, and nor can a routine parcel that *Fill empty slots* adds. Urgent parcels' swaps may compete with each other. The dispatcher can still move anything by hand.
+3. **A suggested swap never delays an urgent parcel for a routine one.** An *ordinary swap* makes no urgent flight later, and takes nothing that a held or waiting urgent parcel needs by itself. One that gives a routine parcel a new flight also can't take what they need between them, which is their places in the line-up. Urgent parcels' swaps may compete with each other. The dispatcher can still move anything by hand.
+   - A *routine change* is a routine parcel's swap, or a routine parcel that *Fill empty slots* adds. None delays what an urgent parcel's card offers, last resorts included, or any arrival that taking the top urgent card each time would lead to.
+   - So there's none while an urgent parcel's card offers anything, and the page names that parcel. Nor is there one that would bring up such an offer, unless no held or waiting urgent parcel could have gone anyway.
 4. **It warns when a shorter trip takes the only battery fit for a later, longer one,** which means that no other battery is both full and strong enough at that launch. One that's full at that minute is fit, even if a later flight has booked it. A parcel with no slot is judged at the next empty slot where it's packed and has an aircraft. The warning stays once the short trip has left.
 5. **A held urgent parcel with no ordinary swap is offered a *last resort*, if it could fly.** That's any aircraft, battery and slot that would make it ready with no routine flight on the board, without changing another urgent flight or holding one that's ready. One that works with the routine flights left in place counts too. Launched flights stay put.
    - A waiting urgent parcel gets a card and a last resort too, if that would deliver it sooner than any empty slot could, or none would work.
@@ -97,10 +99,7 @@ Launches are kept apart from the plan, so a swap has no way to touch one. That e
 - A held parcel's swap makes it ready, and a waiting parcel's lets it be delivered sooner. Each step changes something.
 - An urgent parcel that's still waiting or held has as early a *soonest delivery* as before. That's the best that it could do on any aircraft and battery, in its own slot or an empty one, with no other flight moved or held.
 - If the swap is for a routine parcel, or gives one a new flight, no urgent parcel that's still waiting or held arrives later in the line-up.
-- After a routine parcel's swap, the ordinary swaps that urgent parcels had been offered would still work as well, singly or all in turn.
-- Suppose that the dispatcher takes the top ordinary urgent swap until there's none, and the other urgent parcels then line up. Taking a routine parcel's swap first makes no waiting or held urgent parcel arrive later.
-
-That's only part of rule 3, since nothing protects an urgent parcel's last resort. A routine parcel's swap can make that later, or take it away (bug 2 in REVIEWS.md).
+- A routine parcel gets a swap only while no waiting or held urgent parcel is offered a swap or a last resort. None is offered one afterwards either, unless they all had no soonest delivery to lose.
 
 **Last resorts.** What one does to the other flights is checked on every call, in the same way. Here a *way* is a slot, aircraft and battery that would work with no routine flight on the board. It can't take another urgent parcel's slot, or hold one that's ready.
 
@@ -118,9 +117,7 @@ That's only part of rule 3, since nothing protects an urgent parcel's last resor
 - It leaves every flight in its slot, with its aircraft and battery, and ready or held as it was. Every flight that it adds is ready.
 - Waiting urgent parcels are placed before any routine one, and are passed over only if no empty slot, aircraft and battery would do.
 - The opening that's found for an urgent parcel arrives first of all that there are, and on a tie leaves first.
-- The routine parcels that it then adds make no urgent parcel's soonest delivery later, nor its arrival in the line-up. The ordinary swaps that urgent parcels had without them would still work as well. That's checked on every call too.
-
-That too is only part of rule 3, since it isn't proved that the cards still offer those swaps. After filling, an urgent parcel can be offered a worse one, or none (bug 1 in REVIEWS.md).
+- The routine parcels that it then adds make no urgent parcel's soonest delivery later, nor its arrival in the line-up. They're added only if the urgent parcels are offered nothing, before and afterwards, just as for a routine parcel's swap. That's checked on every call too.
 
 **The short-trip warning.** The cases that are found are exactly those of rule 4: each is true, and none is missed.
 
@@ -130,7 +127,7 @@ The rest is only tested:
 
 - the trip estimates, which are compared with trigonometry
 - the reasons that are given for a hold, and the return charge that's shown
-- making the line-up, and that taking the urgent swaps in turn follows the cards and comes to an end
+- making the line-up, that taking the cards in turn comes to an end, and that no routine change delays the arrivals that it leads to
 - that an ordinary swap is found at all, which one is chosen, that it drops no held routine parcel from the board, and that a waiting parcel's swap eases its short-trip warning
 - which last resort is chosen among those that are as prompt, which is compared with trying every way
 - that filling gives the urgent parcels those openings in turn, that it places routine parcels, and which slot, aircraft and battery it gives those
@@ -150,6 +147,7 @@ The rest is only tested:
 - A reading doesn't say when a battery filled. One that's read at 100% is full from the reading's time, even if the board expected that sooner.
 - Before the first launch, a battery that hasn't been read is shown with the charge that it will have then.
 - The search for an ordinary swap tries some changes to one or two flights, and filling tries one pairing in each slot for a routine parcel. So a routine parcel can be left waiting, or with no swap, when another pairing would do no harm. An urgent one can get a last resort where a harmless swap was missed.
+- Rule 3 is stricter than it need be. While an urgent parcel's card offers anything, even a routine change that would do no harm is withheld. If you don't want that offer, give the urgent parcel a flight another way, or place the routine ones by hand.
 - One urgent parcel's ordinary swap can cost others between them, and its card doesn't say so. With three urgent parcels and two fit batteries, the swap for the third can leave the second two hours later.
 - A parcel's *soonest delivery* is the best that it could do with no other flight moved, so a card doesn't name an urgent parcel that could only have gone by a last resort of its own. If a routine flight has the only battery fit for two urgent parcels, each card offers that battery, and neither says that the other then couldn't go.
 - There's no warning when a short trip takes one of two strong batteries, and the other is about to leave. If short trips take both, each is called the only one. A waiting parcel is warned of even if it could leave before the short trip.

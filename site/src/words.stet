@@ -8,7 +8,7 @@ import ./rules/last_resort { LastResort }
 import ./rules/launches { Launch }
 import ./rules/offers { Offer }
 import ./rules/openings { soonest_delivery }
-import ./rules/parcel { Parcel }
+import ./rules/parcel { Parcel, ParcelId }
 import ./rules/plan { Pairing, Plan }
 import ./rules/setbacks { Setback }
 import ./rules/swaps { Change }
@@ -116,6 +116,10 @@ pub fn setback(base: Base, found: Setback) -> Text {
   }
 
   "The urgent parcel for {base.parcels[found.parcel].clinic} then couldn't {fate}."
+}
+
+pub fn comes_first(base: Base, urgent: ParcelId) -> Text {
+  "Routine parcels wait for the urgent one for {base.parcels[urgent].clinic}, since they might delay it."
 }
 
 pub fn steps(base: Base, plan: Plan, flights: [Flight], offer: Offer) -> List<Text> {

@@ -3,13 +3,12 @@ import ./base { Base }
 import ./fairness { keeps_urgent_chances }
 import ./forecast { Flight, flight_in, forecast }
 import ./harm { is_harmless, holds_no_ready_parcel, only_adds_ready_flights }
-import ./line_up { line_up, lines_up_as_soon }
 import ./openings { arrives_first, best_opening, soonest_opening }
 import ./parcel { ParcelId }
 import ./plan { Pairing, Plan }
 import ./readiness { could_add, flies, has_left, is_urgent, is_waiting }
 import ./safety { fills_no_closed_slot }
-import ./suggestions { UrgentNeeds, is_unspoiled, urgent_needs, yields_to_urgent }
+import ./urgent_needs { UrgentNeeds, urgent_needs, yields_to_urgent }
 
 part proofs/autofill
 
@@ -34,7 +33,8 @@ pub fn fill_empty_slots(base: Base, plan: Plan) -> Plan {
 
   // The urgent parcels choose first, and the routine ones then cost them nothing.
   spec urgent_first = with_urgent_placed(base, plan)
-  claim is_harmless(base, urgent_first, result) and yields_to_urgent(base, urgent_first, result)
+  claim is_harmless(base, urgent_first, result)
+  claim result == urgent_first or yields_to_urgent(base, urgent_first, result)
 
   with_routine_placed(base, with_urgent_placed(base, plan))
 }
@@ -73,7 +73,8 @@ fn with_urgent_placed(base: Base, plan: Plan) -> Plan {
 
 fn with_routine_placed(base: Base, plan: Plan) -> Plan {
   claim only_adds_ready_flights(base, plan, result)
-  claim is_harmless(base, plan, result) and yields_to_urgent(base, plan, result)
+  claim is_harmless(base, plan, result)
+  claim result == plan or yields_to_urgent(base, plan, result)
 
   needs = urgent_needs(base, plan)
   waiting = waiting_parcels(base, plan)
@@ -82,8 +83,7 @@ fn with_routine_placed(base: Base, plan: Plan) -> Plan {
     // Each opening is checked against the plan so far, and harmless steps add up to no harm.
     invariant only_adds_ready_flights(base, plan, filled) and is_harmless(base, plan, filled)
     invariant every id in waiting[done..] { is_waiting(filled.slots, id) }
-    invariant every rescue in needs.rescues { is_unspoiled(base, rescue, plan, filled) }
-    invariant lines_up_as_soon(base, line_up(base, plan), filled)
+    invariant filled == plan or yields_to_urgent(base, plan, filled)
 
     if base.parcels[parcel].is_urgent { continue }
     flight = first_opening(base, filled, parcel, needs) else continue
@@ -114,11 +114,12 @@ pub fn first_opening(base: Base, plan: Plan, parcel: ParcelId, needs: UrgentNeed
       and not is_urgent(base, parcel)
       and result is some(flight) {
     fuller = plan.filling(flight.slot, flight.pairing)
-    is_harmless(base, plan, fuller) and needs.are_kept(base, plan, fuller)
+    is_harmless(base, plan, fuller) and needs.are_kept(base, fuller)
   }
 
   flights = forecast(base, plan)
   if base.parcels[parcel].is_urgent { return soonest_opening(base, plan, flights, parcel) }
+  if needs.comes_first is not none { return none }
   for slot in plan.slots_open_to(parcel) {
     proof if is_waiting(plan.slots, parcel) { openings.openings_agree(base, plan, flights, slot) }
     flight = best_opening(base, flights, slot, parcel) else continue
@@ -128,7 +129,7 @@ pub fn first_opening(base: Base, plan: Plan, parcel: ParcelId, needs: UrgentNeed
     fuller = plan.filling(slot, flight.pairing)
     proof if is_waiting(plan.slots, parcel) { adding_one(base, plan, fuller, slot, flight.pairing) }
     if not keeps_urgent_chances(base, plan, fuller) { continue }
-    if needs.are_kept(base, plan, fuller) { return flight }
+    if needs.are_kept(base, fuller) { return flight }
   }
 
   none

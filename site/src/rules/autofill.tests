@@ -1,5 +1,7 @@
 import ./aircraft { AircraftId }
+import ./line_up { line_up }
 import ./examples { base_with, crowded_morning, pair, plan_with, routine, urgent }
+import ./offers { offer }
 import ./trials { first_to_arrive }
 
 test "urgent parcels leave first, and then the farthest" {
@@ -14,12 +16,24 @@ test "a parcel that's out of range is left waiting" {
   expect fill_empty_slots(base_with([urgent(90)], [100]), Plan(16)) == Plan(16)
 }
 
+// No routine parcel is added until each of these urgent ones has taken its swap.
+fn filled_after_swaps(base: Base, plan: Plan, held: [Int]) -> Plan {
+  var swapped = copy plan
+  for id in held {
+    expect fill_empty_slots(base, swapped) == swapped
+    offered = offer(base, swapped, ParcelId(id)) else panic("it could fly")
+    swapped = offered.applied_to(swapped)
+  }
+
+  fill_empty_slots(base, swapped)
+}
+
 test "a routine parcel doesn't take the battery that a held urgent flight needs" {
   base = base_with([urgent(70), routine(60)], [100, 40])
-  held = (0, pair(0, 0, 1))
+  plan = plan_with([(0, pair(0, 0, 1))])
 
   // On battery 0, the urgent flight would have it until minute 568, and slot 10 is at 570.
-  expect fill_empty_slots(base, plan_with([held])) == plan_with([held, (10, pair(1, 0, 0))])
+  expect filled_after_swaps(base, plan, [0]) == plan_with([(0, pair(0, 0, 0)), (10, pair(1, 0, 0))])
 }
 
 test "a routine parcel doesn't take the spare that the swap for an urgent flight relies on" {
@@ -43,7 +57,7 @@ fn held_slots(base: Base, plan: Plan) -> List<Int> {
 test "a routine parcel can't cost a held urgent one even a single slot" {
   // From slot 0, the routine parcel would have battery 0 until minute 475, and slot 3 is at 465.
   base = base_with([urgent(70), routine(20)], [100, 10])
-  expect fill_empty_slots(base, plan_with([(3, pair(0, 0, 1))])).slot_of(ParcelId(1)) == 13
+  expect filled_after_swaps(base, plan_with([(3, pair(0, 0, 1))]), [0]).slot_of(ParcelId(1)) == 13
 }
 
 test "a routine parcel doesn't take one of the three batteries that three held urgent flights need" {
@@ -52,7 +66,7 @@ test "a routine parcel doesn't take one of the three batteries that three held u
   plan = plan_with([(0, pair(0, 1, 0)), (1, pair(1, 2, 0)), (2, pair(2, 3, 0))])
 
   // The third urgent flight would have battery 3 until minute 505, and slot 6 is at 510.
-  expect fill_empty_slots(base, plan) == plan.filling(6, pair(3, 0, 3))
+  expect filled_after_swaps(base, plan, [0, 1, 2]).slots[6] == pair(3, 0, 3)
 }
 
 test "with nothing urgent, a parcel is left waiting only if no pairing could be added for it" {
@@ -73,6 +87,12 @@ test "a routine parcel is promised the first slot after those that waiting urgen
   base = base_with([urgent(20), urgent(20), routine(20)], [100, 100, 100])
   plan = plan_with([])
   expect first_opening(base, plan, ParcelId(2), urgent_needs(base, plan))?.slot == 2
+}
+
+test "an urgent parcel that can't go at all keeps no routine one waiting" {
+  base = base_with([urgent(90), routine(20)], [100])
+  plan = each(Plan(16), plan_with([(5, pair(0, 0, 0))]))
+  expect fill_empty_slots(base, plan) == plan.filling(0, pair(1, 0, 0))
 }
 
 test "filling and the line-up give each urgent parcel in turn the opening that arrives first" {

@@ -89,14 +89,6 @@ pub fn keeps_line_up(base: Base, before: [Flight], changed: Plan) -> Bool {
   keeps_arrivals(before, flights, after)
 }
 
-pub fn delivers_as_soon(base: Base, before: Plan, plan: Plan, after: Plan) -> Bool {
-  claim result == arrives_as_soon(base, before, plan, after)
-
-  (was, flights, now) = (forecast(base, before), forecast(base, plan), forecast(base, after))
-  proof arrivals_agree(base, before, was, plan, flights, after, now)
-  keeps_arrivals(was, flights, now)
-}
-
 fn keeps_arrivals(before: [Flight], flights: [Flight], after: [Flight]) -> Bool {
   before.all(was => {
     not was.is_urgent

@@ -1,6 +1,7 @@
 // What a parcel's card offers: a harmless swap if one is found, and otherwise a last resort.
 import ./autofill { waiting_parcels }
 import ./base { Base }
+import ./harm { is_stranded }
 import ./last_resort { LastResort, has_sooner_way, last_resort }
 import ./parcel { ParcelId }
 import ./plan { Pairing, Plan }
@@ -8,6 +9,7 @@ import ./readiness { is_ready, is_urgent, is_waiting }
 import ./safety { fills_no_closed_slot }
 import ./suggestions { suggest }
 import ./swaps { Swap }
+import ./urgent_needs { has_no_urgent_offer }
 import ./ways { is_way, would_help }
 
 pub type Offer = swap(Swap) | last_resort(LastResort)
@@ -26,6 +28,11 @@ pub fn offer(base: Base, plan: Plan, parcel: ParcelId) -> Offer? {
     some(:last_resort(resort)) =>
       suggest(base, plan, parcel) is none and last_resort(base, plan, parcel) == resort
     none => suggest(base, plan, parcel) is none
+  }
+
+  // So `has_no_urgent_offer`, which routine parcels wait for, is about what the cards show.
+  claim if has_no_urgent_offer(base, plan) and is_stranded(base, plan, parcel) {
+    result is none or readiness.has_left(base, parcel)
   }
 
   // No clinic loses a ready flight, except for a routine parcel that's said to go back.

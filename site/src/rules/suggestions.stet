@@ -3,15 +3,13 @@ import ./base { Base }
 import ./clashes { Clash, clashes }
 import ./fairness { brings_forward, is_fair, launches_new_routine_flight }
 import ./forecast { Flight, flight_of, forecast, is_on_ready_flight }
-import ./harm { could_deliver_sooner, has_new_routine_flight, is_harmless, is_stranded }
-import ./line_up { arrives_as_soon, delivers_as_soon, keeps_line_up, line_up, lines_up_as_soon }
+import ./harm { could_deliver_sooner, has_new_routine_flight, is_harmless }
+import ./line_up { keeps_line_up, line_up, lines_up_as_soon }
 import ./parcel { ParcelId }
 import ./plan { Plan }
 import ./readiness { is_ready, is_urgent }
-import ./safety
 import ./swaps { Swap }
-
-part proofs/suggestions
+import ./urgent_needs { urgent_needs, yields_to_urgent }
 
 // The fields after `swap` are its costs, with the one that matters most first.
 data Candidate {
@@ -47,14 +45,10 @@ pub fn suggest(base: Base, plan: Plan, parcel: ParcelId) -> Swap? {
   // Each urgent parcel that's still waiting or held could be delivered as soon as it could before.
   claim if result is some(swap) { is_harmless(base, plan, swap.applied_to(plan)) }
 
-  // A routine parcel's swap also leaves them what they need between them, and their own swaps.
+  // A routine parcel's swap also leaves them what they need between them, and what their cards
+  // offer.
   claim if result is some(swap) and not is_urgent(base, parcel) {
     yields_to_urgent(base, plan, swap.applied_to(plan))
-  }
-
-  // If the dispatcher then follows the board's advice, none of them arrives later for it.
-  claim if result is some(swap) and not is_urgent(base, parcel) {
-    arrives_as_soon(base, as_advised(base, plan), plan, as_advised(base, swap.applied_to(plan)))
   }
 
   // Whomever a swap is for, it gives no routine flight what they need between them.
@@ -77,32 +71,13 @@ pub fn suggest(base: Base, plan: Plan, parcel: ParcelId) -> Swap? {
 
   if base.parcels.get(parcel)?.is_urgent == true { return rescue_for(base, plan, parcel) }
   needs = urgent_needs(base, plan)
-  advised = line_up(base, needs.in_turn.applied_to(plan))
+  if needs.comes_first is not none { return none }
   for swap in helpful_swaps(base, plan, parcel) {
     changed = swap.applied_to(plan)
-    if not is_fair(base, plan, changed) or not needs.are_kept(base, plan, changed) { continue }
-    proof kept_needs_yield(base, plan, changed, needs)
-    if delivers_as_soon(base, advised, plan, as_advised(base, changed)) { return swap }
+    if is_fair(base, plan, changed) and needs.are_kept(base, changed) { return swap }
   }
 
   none
-}
-
-// Nothing that's proposed for a routine parcel may spoil the urgent parcels' line-up, or their
-// swaps, whether the dispatcher takes one of those or all of them.
-pub spec fn yields_to_urgent(base: Base, plan: Plan, changed: Plan) -> Bool {
-  opaque
-
-  spares_each_rescue = every parcel: ParcelId {
-    if is_stranded(base, plan, parcel) and rescue_for(base, plan, parcel) is some(rescue) {
-      is_unspoiled(base, rescue, plan, changed)
-    }
-  }
-
-  all = rescues_in_turn(base, plan)
-  spares_all_rescues = all.applied_to(plan) == plan or is_unspoiled(base, all, plan, changed)
-
-  lines_up_as_soon(base, line_up(base, plan), changed) and spares_each_rescue and spares_all_rescues
 }
 
 spec fn puts_line_up_first(base: Base, plan: Plan, changed: Plan) -> Bool {
@@ -110,15 +85,8 @@ spec fn puts_line_up_first(base: Base, plan: Plan, changed: Plan) -> Bool {
     or lines_up_as_soon(base, line_up(base, plan), changed)
 }
 
-// It does no harm after the change, and ends no worse than it would have without the change.
-pub spec fn is_unspoiled(base: Base, rescue: Swap, plan: Plan, changed: Plan) -> Bool {
-  opaque
-
-  with_both = rescue.applied_to(changed)
-  is_harmless(base, changed, with_both) and is_harmless(base, rescue.applied_to(plan), with_both)
-}
-
-fn rescue_for(base: Base, plan: Plan, parcel: ParcelId) -> Swap? {
+// An urgent parcel's ordinary swap.
+pub fn rescue_for(base: Base, plan: Plan, parcel: ParcelId) -> Swap? {
   claim if result is some(swap) { is_fair(base, plan, swap.applied_to(plan)) }
   claim if result is some(swap) { is_harmless(base, plan, swap.applied_to(plan)) }
   claim if result is some(swap) { puts_line_up_first(base, plan, swap.applied_to(plan)) }
@@ -134,114 +102,10 @@ fn rescue_for(base: Base, plan: Plan, parcel: ParcelId) -> Swap? {
   none
 }
 
-// What the dispatcher would do by taking the top urgent swap until there's none. Two may name the
-// same spare, so each is worked out after those before it. This ends, since each makes a held
-// flight ready or leaves fewer clashes, and none holds a flight.
-fn rescues_in_turn(base: Base, plan: Plan) -> Swap {
-  claim is_harmless(base, plan, swaps.after_changes(plan, result.changes))
-
-  var all = Swap { changes: [] }, so_far = copy plan
-  while top_rescue(base, so_far) is some(rescue) {
-    invariant so_far == swaps.after_changes(plan, all.changes) and is_harmless(base, plan, so_far)
-
-    all.changes.extend(rescue.changes)
-    so_far = rescue.applied_to(so_far)
-  }
-
-  all
-}
-
-fn top_rescue(base: Base, plan: Plan) -> Swap? {
-  claim if result is some(swap) { is_harmless(base, plan, swap.applied_to(plan)) }
-
-  flights = forecast(base, plan)
-  for parcel in parcels_in_trouble(flights, clashes(base, plan, flights)) {
-    if base.parcels[parcel].is_urgent and rescue_for(base, plan, parcel) is some(swap) {
-      return swap
-    }
-  }
-
-  none
-}
-
 // The held parcels in the order of launch, and then the waiting ones that have lost their battery.
 pub fn parcels_in_trouble(flights: [Flight], found: [Clash]) -> Set<ParcelId> {
   held = flights.filter(it => not it.is_ready()).map(it => it.pairing.parcel)
   Set.of(held + found.map(it => it.long_parcel))
-}
-
-// The plan, once the urgent parcels' swaps are taken and those that are left have lined up.
-fn as_advised(base: Base, plan: Plan) -> Plan {
-  line_up(base, rescues_in_turn(base, plan).applied_to(plan))
-}
-
-// The swaps that are on offer for urgent parcels, each alone and all together, and the forecast of
-// their line-up. They're worked out once, since many changes are tried against them.
-pub data UrgentNeeds {
-  rescues: List<Swap> = [],
-  in_turn: Swap = Swap { changes: [] },
-  lined_up: List<Flight> = [],
-}
-
-pub spec fn UrgentNeeds.are_those_of(self, base: Base, plan: Plan) -> Bool {
-  safety.is_forecast(base, line_up(base, plan), @lined_up)
-    and are_rescues(base, plan, @rescues)
-    and @in_turn == rescues_in_turn(base, plan)
-    and (@in_turn.applied_to(plan) == plan or @rescues.has(@in_turn))
-}
-
-spec fn are_rescues(base: Base, plan: Plan, rescues: [Swap]) -> Bool {
-  are_harmless = every rescue in rescues { is_harmless(base, plan, rescue.applied_to(plan)) }
-  are_harmless and every parcel: ParcelId { has_rescue_for(base, plan, rescues, parcel) }
-}
-
-spec fn has_rescue_for(base: Base, plan: Plan, rescues: [Swap], parcel: ParcelId) -> Bool {
-  if not is_stranded(base, plan, parcel) { return true }
-  rescue = rescue_for(base, plan, parcel) else return true
-  rescues.has(rescue)
-}
-
-pub fn urgent_needs(base: Base, plan: Plan) -> UrgentNeeds {
-  claim result.are_those_of(base, plan)
-
-  var rescues = urgent_rescues(base, plan)
-  in_turn = rescues_in_turn(base, plan)
-  if in_turn.applied_to(plan) != plan and not rescues.has(in_turn) { rescues.push(in_turn) }
-  UrgentNeeds { rescues, in_turn, lined_up: forecast(base, line_up(base, plan)) }
-}
-
-pub fn UrgentNeeds.are_kept(self, base: Base, plan: Plan, changed: Plan) -> Bool {
-  claim if result {
-    every rescue in @rescues { is_unspoiled(base, rescue, plan, changed) }
-  }
-
-  claim if result { keeps_line_up(base, @lined_up, changed) }
-
-  @rescues.all(rescue => still_works(base, rescue, plan, changed))
-    and keeps_line_up(base, @lined_up, changed)
-}
-
-fn urgent_rescues(base: Base, plan: Plan) -> List<Swap> {
-  claim are_rescues(base, plan, result)
-
-  flights = forecast(base, plan)
-  var rescues = List<Swap>()
-  for id, parcel in base.parcels {
-    invariant every done: ParcelId { _rest.has(done) or has_rescue_for(base, plan, rescues, done) }
-
-    proof forecast.readiness_agrees(base, plan, flights, id)
-    if not parcel.is_urgent or is_on_ready_flight(flights, id) { continue }
-    if rescue_for(base, plan, id) is some(rescue) { rescues.push(rescue) }
-  }
-
-  rescues
-}
-
-fn still_works(base: Base, rescue: Swap, plan: Plan, changed: Plan) -> Bool {
-  claim result == is_unspoiled(base, rescue, plan, changed)
-
-  with_both = rescue.applied_to(changed)
-  is_fair(base, changed, with_both) and is_fair(base, rescue.applied_to(plan), with_both)
 }
 
 spec fn helps(base: Base, plan: Plan, parcel: ParcelId, swap: Swap) -> Bool {

@@ -83,9 +83,11 @@ view Suggestion(parcel: ParcelId) {
     board.change(day => day.plan = chosen.applied_to(day.plan))
   }
 
-  clinic = board.base.parcels.get(parcel)?.clinic else return
+  load = board.base.parcels.get(parcel) else return
 
-  if @swap is none {
+  if not load.is_urgent and board.needs.comes_first is some(first) {
+    <p class="muted no-swap">"No swap is offered yet. {words.comes_first(board.base, first)}"</p>
+  } else if @swap is none {
     <p class="muted no-swap">
       "No swap was found that clears this without holding another flight or delaying an urgent parcel."
     </p>
@@ -97,7 +99,7 @@ view Suggestion(parcel: ParcelId) {
       // The second click of a double click would land on the next card's button.
       <button
         class="small"
-        aria-label="Swap for {clinic}"
+        aria-label="Swap for {load.clinic}"
         on.click={if event.click_count < 2 { accept() }}
       >
         <Icon name={icons.arrow_left_right}/>"Swap"

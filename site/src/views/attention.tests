@@ -25,12 +25,13 @@ test "each held flight says why, and names the short trip that took its battery"
 
 test "a swap does what it says" {
   tab = open_tab("/")
-  expect tab.texts(css(".swap li")) == [
+  expect tab.texts(css(".swap li, .no-swap")) == [
     "Gitwe takes B6 in place of B1",
     "Kibogora takes B1 in place of B2",
-    "Kibilizi takes B2 in place of B6",
+    "No swap is offered yet. Routine parcels wait for the urgent one for Kibogora, since they might delay it.",
   ]
   tab.click("Swap for Kibogora")
+  expect tab.texts(css(".swap li, .no-swap")) == ["Kibilizi takes B2 in place of B6"]
   tab.click("Swap for Kibilizi")
   expect tab.texts(css(".slot .battery")).join(" ") == "B5 B6 B3 B1 B4 B6 B5 B2 B3"
   expect tab.texts(css(".summary dd"))[..3] == ["9 of 12", "2 of 3", "0"]
@@ -52,6 +53,7 @@ test "a parcel that's packed late is offered a later slot, and told its new arri
   if is_urgent { tab.click("It's urgent") }
   tab.click("Save")
   tab.click(role(:tab, "Board"))
+  if not is_urgent { tab.click("Swap for Kibogora") }
   expect tab.is_visible("The parcel isn't packed until 10:20.")
   expect tab.is_visible("Shyira moves from 10:00 to 10:30")
   expect tab.is_visible("Shyira arrives at 11:02 in place of 10:32") == is_urgent

@@ -1,4 +1,4 @@
-p { margin: 0 }
+.muted { margin: 0 }
 .entry {
   display: grid;
   grid-template-columns: minmax(0, 1fr) 5.75rem;

@@ -7,13 +7,11 @@ import ../rules/autofill { fill_empty_slots, first_opening }
 import ../rules/clock
 import ../rules/openings { soonest_delivery }
 import ../rules/parcel { Parcel, ParcelId }
-import ../rules/suggestions { urgent_needs }
+import ../words
 import ./forms { AddButton }
 import ./labels { ParcelLabel }
 import ./moving
 import ./parcel_form
-
-live needs = urgent_needs(board.base, board.plan)
 
 pub view Waiting() {
   <section class="panel waiting" aria-label="Waiting parcels">
@@ -30,6 +28,10 @@ pub view Waiting() {
       <button class="primary autofill" on.click={fill_slots()}>
         <Icon name={icons.wand_sparkles}/>"Fill empty slots"
       </button>
+      if board.waiting.any(id => not board.base.parcels[id].is_urgent)
+          and board.needs.comes_first is some(first) {
+        <p class="footnote">{words.comes_first(board.base, first)}</p>
+      }
     }
   </section>
 }
@@ -39,7 +41,7 @@ view WaitingParcel(id: ParcelId) {
 
   <button class="plain entry" on.click={parcel_form.open(id)}>
     <ParcelLabel parcel={parcel}/>
-    if first_opening(board.base, board.plan, id, @needs) is some(flight) {
+    if first_opening(board.base, board.plan, id, board.needs) is some(flight) {
       <small class="outlook">"Could arrive by {clock.text(flight.delivers_at)}"</small>
     } else {
       <small class="outlook stuck">{why_stuck(id, parcel)}</small>

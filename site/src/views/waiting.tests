@@ -7,27 +7,35 @@ with test_tabs
 test "waiting parcels are listed with the soonest that each could arrive" {
   tab = open_tab("/")
   expect tab.texts(css(".waiting .clinic")) == ["Muhororo", "Gisenyi", "Kaduha"]
+  expect tab.texts(css(".outlook, .waiting .footnote")) == [
+    "Could arrive by 08:11",
+    "Might delay an urgent parcel",
+    "Might delay an urgent parcel",
+    "Routine parcels wait for the urgent one for Kibogora, since they might delay it.",
+  ]
+  tab.click("Swap for Kibogora")
 
   // They'd leave at 08:00, 09:45 and 10:15, and take 11, 37 and 26 minutes.
-  expect tab.texts(css(".outlook"))
+  expect tab.texts(css(".outlook, .waiting .footnote"))
     == ["Could arrive by 08:11", "Could arrive by 10:22", "Could arrive by 10:41"]
 }
 
 test "filling the empty slots is one step, and says how it went" {
   tab = open_tab("/")
-  tab.click(css(".waiting .clinic", text: "Kaduha"))
-  tab.type("Distance one way (km)", "48")
-  tab.click("Save")
   tab.click("Fill empty slots")
-  expect tab.is_visible("Found a slot for 2 of 3 parcels.")
-  expect tab.texts(css(".waiting .clinic")) == ["Kaduha"]
-  expect tab.texts(css(".slot:is(:nth-child(5), :nth-child(12)) .clinic"))
-    == ["Muhororo", "Gisenyi"]
+  expect tab.is_visible("Found a slot for 1 of 3 parcels.")
+  expect tab.texts(css(".waiting .clinic")) == ["Gisenyi", "Kaduha"]
+  expect tab.texts(css(".slot:is(:nth-child(5), :nth-child(12)) .clinic")) == ["Muhororo"]
 
-  // Gisenyi has taken B2, and the held flight to Kibogora needs B1.
-  expect tab.texts(css(".outlook")) == ["Might delay an urgent parcel"]
+  // The held flight to Kibogora still has its swap to take.
+  expect tab.texts(css(".outlook")) == ["Might delay an urgent parcel"; 2]
   tab.click("Undo")
   expect tab.count(css(".waiting .clinic")) == 3
+  tab.click("Swap for Kibogora")
+  tab.click("Fill empty slots")
+  expect tab.is_visible("Found a slot for 3 of 3 parcels.")
+  expect tab.texts(css(".slot:is(:nth-child(5), :nth-child(12)) .clinic"))
+    == ["Muhororo", "Gisenyi"]
 }
 
 test "an empty slot says what it needs when no parcel is waiting" {

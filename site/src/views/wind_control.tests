@@ -4,7 +4,7 @@ with test_tabs
 
 test "the estimates follow the wind, and a run of changes to it is undone at once" {
   tab = open_tab("/")
-  tab.click("Swap for Kibilizi")
+  tab.click("Swap for Kibogora")
   tab.type("Wind speed", "20")
   tab.type("Wind speed", "25")
   tab.type("Wind from", "S")
