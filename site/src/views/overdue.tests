@@ -1,0 +1,56 @@
+// What the board does for routine parcels while a flight is overdue.
+import test_tabs { css }
+import ../rules/aircraft { AircraftId }
+import ../rules/day { Day }
+import ../rules/examples { pair, plan_with, routine, urgent }
+import ../rules/parcel { Parcel }
+import ../rules/plan { Pairing }
+import ./days { day_with, launches, open_day, to }
+
+with test_tabs
+
+// Gitwe left at 07:00 on A1 and B1, and was due back at 07:12.
+fn with_gitwe_out(others: [Parcel], aircraft: Int, batteries: Int, now: Int) -> Day {
+  var day = day_with([to("Gitwe", routine(10))] + others, [(0, pair(1, 1, 1))], aircraft, batteries)
+  day.change_settings(copy day.base.settings, 16)
+  day.launch(0, pair(1, 1, 1))
+  day.set_now(now)
+  day
+}
+
+fn at_twenty_past(flights: [(Int, Pairing)]) -> Day {
+  parcels = [to("Nemba", routine(50)), to("Kaduha", urgent(50), packed_at: 7 * 60 + 45)]
+  Day { ..with_gitwe_out(parcels, 3, 2, 7 * 60 + 20), plan: plan_with(flights) }
+}
+
+test "a routine parcel's swap doesn't give a ready urgent flight an overdue battery" {
+  tab = open_day(at_twenty_past([(2, pair(2, 2, 1)), (3, pair(3, 3, 2))]))
+  tab.click("Swap for Nemba")
+  expect launches(tab)[3] == "Kaduha A3 B2 arrives 08:15"
+}
+
+test "a routine parcel's swap doesn't leave a waiting urgent one only an overdue battery" {
+  tab = open_day(at_twenty_past([(2, pair(2, 2, 1))]))
+  expect tab.texts(css(".swap li")) == []
+  tab.click("Fill empty slots")
+  expect launches(tab)[3] == "Kaduha A2 B2 arrives 08:15"
+  expect tab.is_visible("Swap for Nemba")
+}
+
+test "filling gives an urgent parcel nothing overdue, if it arrives as soon without" {
+  tab = open_day(at_twenty_past([]))
+  tab.click("Fill empty slots")
+  expect launches(tab)[3] == "Kaduha A2 B2 arrives 08:15"
+}
+
+test "a routine parcel's swap doesn't move an urgent flight to an overdue aircraft" {
+  parcels = [to("Kaduha", urgent(50)), to("Nemba", Parcel { ..routine(20), weight: 3000 })]
+  var day = with_gitwe_out(parcels, 2, 3, 9 * 60 + 5)
+  day.plan = plan_with([(9, pair(2, 2, 2)), (10, pair(3, 2, 3))])
+  day.base.aircraft[AircraftId(1)].max_load = 2500
+  day.base.aircraft[AircraftId(2)].max_load = 4000
+  tab = open_day(day)
+  tab.click("Swap for Nemba")
+  tab.click("Launch Kaduha")
+  expect launches(tab)[9] == "Kaduha A2 B2 arrives 09:45" and tab.is_visible("Land Kaduha")
+}
