@@ -26,6 +26,7 @@ It opens on a sample morning in which two flights are held. Press **Swap** on ea
 3. **A suggested swap never delays an urgent parcel for a routine one.** An *ordinary swap* makes no urgent flight later, and takes nothing that a held or waiting urgent parcel needs by itself. One that gives a routine parcel a new flight also can't take what they need between them, which is their places in the line-up. Urgent parcels' swaps may compete with each other. The dispatcher can still move anything by hand.
    - A *routine change* is a routine parcel's swap, or a routine parcel that *Fill empty slots* adds. None delays what an urgent parcel's card offers, last resorts included, or any arrival that taking the top urgent card each time would lead to.
    - So there's none while an urgent parcel's card offers anything, and the page names that parcel. Nor is there one that would bring up such an offer, unless no held or waiting urgent parcel could have gone anyway.
+   - Nobody knows when an overdue flight will land, so no routine change makes an urgent parcel count on its aircraft or battery. It hands neither to an urgent flight. An urgent flight that has one, and could arrive as soon without, is left a way to do so. And routine parcels wait while an empty slot could take a held or waiting urgent one.
 4. **It warns when a shorter trip takes the only battery fit for a later, longer one,** which means that no other battery is both full and strong enough at that launch. One that's full at that minute is fit, even if a later flight has booked it. A parcel with no slot is judged at the next empty slot where it's packed and has an aircraft. The warning stays once the short trip has left.
 5. **A held urgent parcel with no ordinary swap is offered a *last resort*, if it could fly.** That's any aircraft, battery and slot that would make it ready with no routine flight on the board, without changing another urgent flight or holding one that's ready. One that works with the routine flights left in place counts too. Launched flights stay put.
    - A waiting urgent parcel gets a card and a last resort too, if that would deliver it sooner than any empty slot could, or none would work.
@@ -33,7 +34,7 @@ It opens on a sample morning in which two flights are held. Press **Swap** on ea
    - Routine flights that are in the way, or would turn held, go back to waiting. None goes back that could have stayed, and the rest don't move. That can release a held routine flight, which goes back too if it would hold a ready one, or if urgent parcels would do worse than before and better without it.
    - It may take what another held or waiting urgent parcel needs. The best way is one that doesn't, then one that sends nothing back, then one that changes least of the parcel's slot, aircraft and battery, and then the first to arrive. A waiting parcel takes the one with the fewest flights in its way.
    - The card lists every step, gives the new arrival if it's later or the parcel was waiting, and names each urgent parcel whose soonest delivery would be later or impossible. One Undo takes it all back.
-6. **Fill empty slots gives each urgent parcel the opening that arrives first,** and on a tie the earlier slot. They choose before the routine ones, the farthest first, and "Could arrive by" is what one would get if it chose now. The *line-up* places them in the same way, and then the held urgent ones, each of which keeps its slot if it can arrive on time from there. No other order is protected.
+6. **Fill empty slots gives each urgent parcel the opening that arrives first,** and on a tie the one with least of an overdue flight's aircraft and battery, and then the earlier slot. They choose before the routine ones, the farthest first, and "Could arrive by" is what one would get if it chose now. The *line-up* places them in the same way, and then the held urgent ones, each of which keeps its slot if it can arrive on time from there. No other order is protected.
 7. **Nothing is put in a past slot,** which is one before *Now*. No swap, warning or estimate counts on one, and a flight that's still there is held, as having missed its slot.
    - Now is the first launch until it's moved. It can be set to any time that isn't before a recorded launch or landing, and recording a later one advances it.
    - A typed Now or landing time means the one nearest to Now, and the later on a tie.
@@ -100,6 +101,7 @@ Launches are kept apart from the plan, so a swap has no way to touch one. That e
 - An urgent parcel that's still waiting or held has as early a *soonest delivery* as before. That's the best that it could do on any aircraft and battery, in its own slot or an empty one, with no other flight moved or held.
 - If the swap is for a routine parcel, or gives one a new flight, no urgent parcel that's still waiting or held arrives later in the line-up.
 - A routine parcel gets a swap only while no waiting or held urgent parcel is offered a swap or a last resort. None is offered one afterwards either, unless they all had no soonest delivery to lose.
+- A routine parcel's swap gives no urgent flight an overdue aircraft or battery that it didn't have. While a flight is overdue, there's no such swap if a waiting or held urgent parcel has a soonest delivery.
 
 **Last resorts.** What one does to the other flights is checked on every call, in the same way. Here a *way* is a slot, aircraft and battery that would work with no routine flight on the board. It can't take another urgent parcel's slot, or hold one that's ready.
 
@@ -116,8 +118,8 @@ Launches are kept apart from the plan, so a swap has no way to touch one. That e
 
 - It leaves every flight in its slot, with its aircraft and battery, and ready or held as it was. Every flight that it adds is ready.
 - Waiting urgent parcels are placed before any routine one, and are passed over only if no empty slot, aircraft and battery would do.
-- The opening that's found for an urgent parcel arrives first of all that there are, and on a tie leaves first.
-- The routine parcels that it then adds make no urgent parcel's soonest delivery later, nor its arrival in the line-up. They're added only if the urgent parcels are offered nothing, before and afterwards, just as for a routine parcel's swap. That's checked on every call too.
+- The opening that's found for an urgent parcel arrives first of all that there are, and on a tie has the fewest overdue parts, and then leaves first.
+- The routine parcels that it then adds make no urgent parcel's soonest delivery later, nor its arrival in the line-up. They wait for the urgent parcels' offers, and for overdue flights, just as a routine parcel's swap does. That's checked on every call too.
 
 **The short-trip warning.** The cases that are found are exactly those of rule 4: each is true, and none is missed.
 
@@ -128,6 +130,7 @@ The rest is only tested:
 - the trip estimates, which are compared with trigonometry
 - the reasons that are given for a hold, and the return charge that's shown
 - making the line-up, that taking the cards in turn comes to an end, and that no routine change delays the arrivals that it leads to
+- that a routine change leaves an urgent flight a way to do without what's overdue, which is compared with trying every way
 - that an ordinary swap is found at all, which one is chosen, that it drops no held routine parcel from the board, and that a waiting parcel's swap eases its short-trip warning
 - which last resort is chosen among those that are as prompt, which is compared with trying every way
 - that filling gives the urgent parcels those openings in turn, that it places routine parcels, and which slot, aircraft and battery it gives those
@@ -148,6 +151,7 @@ The rest is only tested:
 - Before the first launch, a battery that hasn't been read is shown with the charge that it will have then.
 - The search for an ordinary swap tries some changes to one or two flights, and filling tries one pairing in each slot for a routine parcel. So a routine parcel can be left waiting, or with no swap, when another pairing would do no harm. An urgent one can get a last resort where a harmless swap was missed.
 - Rule 3 is stricter than it need be. While an urgent parcel's card offers anything, even a routine change that would do no harm is withheld. If you don't want that offer, give the urgent parcel a flight another way, or place the routine ones by hand.
+- An urgent parcel's own card, and a routine parcel's flight, can still count on an overdue aircraft or battery. So can an urgent parcel that arrives sooner that way, or whose spare goes to another urgent one. Nothing warns of it until Launch is refused or the flight is held.
 - One urgent parcel's ordinary swap can cost others between them, and its card doesn't say so. With three urgent parcels and two fit batteries, the swap for the third can leave the second two hours later.
 - A parcel's *soonest delivery* is the best that it could do with no other flight moved, so a card doesn't name an urgent parcel that could only have gone by a last resort of its own. If a routine flight has the only battery fit for two urgent parcels, each card offers that battery, and neither says that the other then couldn't go.
 - There's no warning when a short trip takes one of two strong batteries, and the other is about to leave. If short trips take both, each is called the only one. A waiting parcel is warned of even if it could leave before the short trip.

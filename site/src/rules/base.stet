@@ -5,6 +5,7 @@ import ./battery { Battery, BatteryId, Reading, wear }
 import ./clock { MinuteOfDay }
 import ./launches { Launch }
 import ./parcel { Parcel, ParcelId }
+import ./plan { Pairing }
 import ./readiness
 import ./wind { Wind }
 
@@ -85,6 +86,21 @@ pub fn Base.has_launched(self, parcel: ParcelId) -> Bool {
   claim result == readiness.has_left(self, parcel)
 
   @launches.any(it => it.pairing.parcel == parcel)
+}
+
+pub fn Base.is_aircraft_overdue(self, id: AircraftId) -> Bool {
+  @launches.any(it => it.pairing.aircraft == id and it.is_overdue(@now()))
+}
+
+pub fn Base.is_battery_overdue(self, id: BatteryId) -> Bool {
+  @launches.any(it => it.pairing.battery == id and it.is_overdue(@now()))
+}
+
+pub fn Base.overdue_parts(self, pairing: Pairing) -> Int {
+  claim result == readiness.overdue_parts(self, pairing)
+
+  (if @is_aircraft_overdue(pairing.aircraft) { 1 } else { 0 })
+    + (if @is_battery_overdue(pairing.battery) { 1 } else { 0 })
 }
 
 // For looking back at a minute of the day. It has just the launches and readings before then.

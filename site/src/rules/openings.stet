@@ -5,7 +5,7 @@ import ./battery { wear }
 import ./forecast { Flight, aircraft_ready_at, assess, battery_outlook }
 import ./parcel { ParcelId }
 import ./plan { Pairing, Plan }
-import ./readiness { could_add, could_deliver_by, delivery, flies, is_ready }
+import ./readiness { could_add, could_deliver_by, delivery, flies, is_ready, overdue_parts }
 import ./safety { is_forecast, has_own_figures }
 
 part proofs/openings
@@ -98,8 +98,9 @@ pub fn would_hold(base: Base, added: Flight, other: Flight) -> Bool {
     or (other.pairing.battery == added.pairing.battery and (is_battery_late or is_too_worn))
 }
 
-// An urgent parcel gets the fastest aircraft. Otherwise the weakest battery and the smallest
-// aircraft that will do are best, since they leave the strong ones for trips that need them.
+// An urgent parcel gets the fastest aircraft, and then as little as it can of what's overdue.
+// Otherwise the weakest battery and the smallest aircraft that will do are best, since they leave
+// the strong ones for trips that need them.
 pub fn best_opening(base: Base, flights: [Flight], slot: Int, parcel: ParcelId) -> Flight? {
   claim if slot >= 0 and result is some(flight) {
     flight.slot == slot and flight.pairing.parcel == parcel and is_opening(base, flights, flight)
@@ -122,14 +123,18 @@ fn fastest_opening(base: Base, flights: [Flight], slot: Int, parcel: ParcelId) -
 
   claim every pairing: Pairing {
     if slot >= 0 and pairing.parcel == parcel and fits_among(base, flights, slot, pairing) {
-      result is some(flight) and flight.delivers_at <= delivery(base, slot, pairing)
+      result is some(flight) and is_as_good(base, flight, slot, pairing)
     }
   }
 
-  openings(base, flights, slot, parcel).min_by(it => (it.delivers_at, strength(base, it)))
+  openings(base, flights, slot, parcel).min_by(it => (rank(base, it), strength(base, it)))
 }
 
-fn strength(base: Base, flight: Flight) -> (Int, Int) {
+fn rank(base: Base, flight: Flight) -> (Int, Int) {
+  (flight.delivers_at, base.overdue_parts(flight.pairing))
+}
+
+pub fn strength(base: Base, flight: Flight) -> (Int, Int) {
   (flight.capacity, base.aircraft[flight.pairing.aircraft].max_load)
 }
 
@@ -137,7 +142,7 @@ pub spec fn is_open_to(plan: Plan, slot: Int, parcel: ParcelId) -> Bool {
   0 <= slot < plan.slots.size and (plan.slots[slot] is none or plan.slots[slot]?.parcel == parcel)
 }
 
-// No opening would deliver this flight's parcel sooner, or as soon from an earlier slot.
+// No opening would deliver this flight's parcel sooner, or win a tie with it.
 pub spec fn arrives_first(base: Base, plan: Plan, flight: Flight) -> Bool {
   parcel = flight.pairing.parcel
   flight.delivers_at == delivery(base, flight.slot, flight.pairing)
@@ -146,8 +151,16 @@ pub spec fn arrives_first(base: Base, plan: Plan, flight: Flight) -> Bool {
     }
 }
 
-// Whatever could be added in this slot would deliver the parcel later than `best`, or else at the
-// same minute and from no earlier a slot.
+// The first to arrive is best. A tie goes to the one that counts least on overdue flights, and then
+// to the earlier slot.
+spec fn is_as_good(base: Base, flight: Flight, slot: Int, pairing: Pairing) -> Bool {
+  minute = delivery(base, slot, pairing)
+  if flight.delivers_at != minute { return flight.delivers_at < minute }
+  (own, other) = (overdue_parts(base, flight.pairing), overdue_parts(base, pairing))
+  if own != other { own < other } else { flight.slot <= slot }
+}
+
+// Nothing that could be added in this slot would be better than `best`.
 pub spec fn is_unbeaten(
   base: Base,
   plan: Plan,
@@ -157,9 +170,7 @@ pub spec fn is_unbeaten(
 ) -> Bool {
   every pairing: Pairing {
     if pairing.parcel == parcel and could_add(base, plan.slots, slot, pairing) {
-      minute = delivery(base, slot, pairing)
-      best is some(flight)
-        and (flight.delivers_at < minute or (flight.delivers_at == minute and flight.slot <= slot))
+      best is some(flight) and is_as_good(base, flight, slot, pairing)
     }
   }
 }
@@ -205,13 +216,12 @@ pub fn soonest_opening(base: Base, plan: Plan, flights: [Flight], parcel: Parcel
         and best.delivers_at == delivery(base, best.slot, best.pairing)
     }
 
-    if soonest is some(best) and best.delivers_at <= base.settings.launch_time(slot) + quickest {
-      break
-    }
+    at_best = (base.settings.launch_time(slot) + quickest, 0)
+    if soonest is some(best) and rank(base, best) <= at_best { break }
 
     proof if applies { openings_agree(base, plan, flights, slot) }
     flight = fastest_opening(base, flights, slot, parcel) else continue
-    if soonest is some(best) and best.delivers_at <= flight.delivers_at { continue }
+    if soonest is some(best) and rank(base, best) <= rank(base, flight) { continue }
     soonest = flight
   }
 

@@ -1,12 +1,10 @@
 import random
 import ./autofill { fill_empty_slots, waiting_parcels }
-import ./base { Base }
 import ./battery { Health }
 import ./day { Day }
-import ./examples { base_with, pair, routine }
-import ./forecast { forecast }
+import ./examples { base_with, pair, routine, urgent }
 import ./parcel { Parcel, ParcelId }
-import ./plan { Pairing, Plan }
+import ./plan { Pairing }
 import ./trials { arrival, every_pairing, ready_parcels, routine_changes }
 
 // One or two short trips have left, and are overdue. The rest are carelessly planned.
@@ -87,4 +85,20 @@ test "filling gives each urgent parcel as little of what's overdue as it could a
     expect parts_away(base, given.pairing) == parts_needed(base, so_far, id, given.delivers_at)
     so_far = so_far.filling(given.slot, given.pairing)
   }
+}
+
+test "filling leaves a spare battery for each urgent flight that has an overdue one" {
+  spares = each(2, 3)
+  parcels = [routine(5), routine(5), urgent(50), urgent(50), routine(50)]
+  healths: List<Health> = List.filled(2 + spares, 100)
+  var day = Day { base: base_with(parcels, healths, aircraft: 5), plan: Plan(7) }
+  for id in 0..2 {
+    day.fill_slot(id, pair(id, id, id))
+    day.launch(id, pair(id, id, id))
+  }
+
+  // Both overdue batteries are taken to be full by slot 4, and the urgent flights have them.
+  day.set_now(445)
+  for id in 2..4 { day.fill_slot(id + 2, pair(id, id, id - 2)) }
+  expect waiting_parcels(day.base, fill_empty_slots(day.base, day.plan)).size == 3 - spares
 }

@@ -46,6 +46,28 @@ pub spec fn has_left(base: Base, parcel: ParcelId) -> Bool {
 
 pub spec fn now_of(base: Base) -> Int { base.moved_now else base.settings.first_launch }
 
+pub spec fn is_overdue(base: Base, launched: Launch) -> Bool {
+  launched.landing is none and now_of(base) > launched.due_at
+}
+
+// How many of a pairing's aircraft and battery are away on an overdue flight.
+pub spec fn overdue_parts(base: Base, pairing: Pairing) -> Int {
+  opaque
+
+  claim result >= 0
+
+  (if is_aircraft_overdue(base, pairing.aircraft) { 1 } else { 0 })
+    + (if is_battery_overdue(base, pairing.battery) { 1 } else { 0 })
+}
+
+pub spec fn is_aircraft_overdue(base: Base, id: AircraftId) -> Bool {
+  any it in base.launches { it.pairing.aircraft == id and is_overdue(base, it) }
+}
+
+pub spec fn is_battery_overdue(base: Base, id: BatteryId) -> Bool {
+  any it in base.launches { it.pairing.battery == id and is_overdue(base, it) }
+}
+
 pub spec fn is_waiting(slots: [Pairing?], parcel: ParcelId) -> Bool {
   every filled in slots { filled?.parcel != parcel }
 }

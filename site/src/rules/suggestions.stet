@@ -5,6 +5,7 @@ import ./fairness { brings_forward, is_fair, launches_new_routine_flight }
 import ./forecast { Flight, flight_of, forecast, is_on_ready_flight }
 import ./harm { could_deliver_sooner, has_new_routine_flight, is_harmless }
 import ./line_up { keeps_line_up, line_up, lines_up_as_soon }
+import ./overdue { gives_urgent_nothing_overdue, keeps_urgent_off_overdue }
 import ./parcel { ParcelId }
 import ./plan { Plan }
 import ./readiness { is_ready, is_urgent }
@@ -51,6 +52,11 @@ pub fn suggest(base: Base, plan: Plan, parcel: ParcelId) -> Swap? {
     yields_to_urgent(base, plan, swap.applied_to(plan))
   }
 
+  // Nor does it hand an urgent flight an aircraft or a battery that's overdue.
+  claim if result is some(swap) and not is_urgent(base, parcel) {
+    gives_urgent_nothing_overdue(base, plan, swap.applied_to(plan))
+  }
+
   // Whomever a swap is for, it gives no routine flight what they need between them.
   claim if result is some(swap) { puts_line_up_first(base, plan, swap.applied_to(plan)) }
 
@@ -74,6 +80,7 @@ pub fn suggest(base: Base, plan: Plan, parcel: ParcelId) -> Swap? {
   if needs.comes_first is not none { return none }
   for swap in helpful_swaps(base, plan, parcel) {
     changed = swap.applied_to(plan)
+    if not keeps_urgent_off_overdue(base, plan, changed) { continue }
     if is_fair(base, plan, changed) and needs.are_kept(base, changed) { return swap }
   }
 

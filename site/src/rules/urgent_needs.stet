@@ -7,20 +7,29 @@ import ./harm { is_stranded }
 import ./last_resort { last_resort }
 import ./line_up { keeps_line_up, line_up, lines_up_as_soon }
 import ./openings { soonest_delivery }
+import ./overdue { fallbacks, is_possible }
 import ./parcel { ParcelId }
 import ./plan { Plan }
-import ./readiness { could_deliver_by, has_left }
+import ./readiness { could_deliver_by, has_left, is_overdue }
 import ./safety { is_forecast }
 import ./suggestions { rescue_for }
+import ./swaps { Swap }
 
 // A card that the change brought up could take what another urgent parcel needs, so there mustn't
 // be one, unless none of them could have gone anyway.
 pub spec fn yields_to_urgent(base: Base, plan: Plan, changed: Plan) -> Bool {
   opaque
 
-  has_no_urgent_offer(base, plan)
+  may_serve_routine(base, plan)
     and (has_no_urgent_offer(base, changed) or has_no_urgent_opening(base, plan))
     and lines_up_as_soon(base, line_up(base, plan), changed)
+}
+
+// While a flight is overdue, an urgent parcel's opening may rest on it. So one that could go gets
+// its flight before any routine parcel can take what's on the ground.
+spec fn may_serve_routine(base: Base, plan: Plan) -> Bool {
+  is_none_overdue = every it in base.launches { not is_overdue(base, it) }
+  has_no_urgent_offer(base, plan) and (is_none_overdue or has_no_urgent_opening(base, plan))
 }
 
 pub spec fn has_no_urgent_offer(base: Base, plan: Plan) -> Bool {
@@ -45,11 +54,12 @@ pub data UrgentNeeds {
   comes_first: ParcelId? = none,
   has_opening: Bool = false,
   lined_up: List<Flight> = [],
+  fallbacks: List<Swap> = [],
 }
 
 pub spec fn UrgentNeeds.are_those_of(self, base: Base, plan: Plan) -> Bool {
   @comes_first is not none
-    or (has_no_urgent_offer(base, plan)
+    or (may_serve_routine(base, plan)
       and (@has_opening or has_no_urgent_opening(base, plan))
       and is_forecast(base, line_up(base, plan), @lined_up))
 }
@@ -61,9 +71,15 @@ pub fn urgent_needs(base: Base, plan: Plan) -> UrgentNeeds {
   claim if result.comes_first is some(id) { is_stranded(base, plan, id) and not has_left(base, id) }
 
   if first_with_offer(base, plan) is some(id) { return UrgentNeeds { comes_first: id } }
+  next = first_with_opening(base, plan)
+  if next is not none and base.launches.any(it => it.is_overdue(base.now())) {
+    return UrgentNeeds { comes_first: next }
+  }
+
   UrgentNeeds {
-    has_opening: first_with_opening(base, plan) is not none,
+    has_opening: next is not none,
     lined_up: forecast(base, line_up(base, plan)),
+    fallbacks: fallbacks(base, plan),
   }
 }
 
@@ -73,6 +89,7 @@ pub fn UrgentNeeds.are_kept(self, base: Base, changed: Plan) -> Bool {
   }
 
   @comes_first is none
+    and @fallbacks.all(it => is_possible(base, changed, it))
     and keeps_line_up(base, @lined_up, changed)
     and not (@has_opening and first_with_offer(base, changed) is not none)
 }
