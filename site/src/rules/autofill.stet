@@ -88,6 +88,7 @@ fn with_routine_placed(base: Base, plan: Plan) -> Plan {
     if base.parcels[parcel].is_urgent { continue }
     flight = first_opening(base, filled, parcel, needs) else continue
     fuller = filled.filling(flight.slot, flight.pairing)
+    if not needs.allow(base, fuller) { continue }
     proof adding_one(base, filled, fuller, flight.slot, flight.pairing)
     filled = fuller
   }

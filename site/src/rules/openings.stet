@@ -127,7 +127,8 @@ fn fastest_opening(base: Base, flights: [Flight], slot: Int, parcel: ParcelId) -
     }
   }
 
-  openings(base, flights, slot, parcel).min_by(it => (rank(base, it), strength(base, it)))
+  openings(base, flights, slot, parcel)
+    .min_by(it => (it.delivers_at, base.overdue_parts(it.pairing), strength(base, it)))
 }
 
 fn rank(base: Base, flight: Flight) -> (Int, Int) {

@@ -81,7 +81,7 @@ pub fn suggest(base: Base, plan: Plan, parcel: ParcelId) -> Swap? {
   for swap in helpful_swaps(base, plan, parcel) {
     changed = swap.applied_to(plan)
     if not keeps_urgent_off_overdue(base, plan, changed) { continue }
-    if is_fair(base, plan, changed) and needs.are_kept(base, changed) { return swap }
+    if is_fair(base, plan, changed) and needs.allow(base, changed) { return swap }
   }
 
   none

@@ -83,15 +83,19 @@ pub fn urgent_needs(base: Base, plan: Plan) -> UrgentNeeds {
   }
 }
 
-pub fn UrgentNeeds.are_kept(self, base: Base, changed: Plan) -> Bool {
+pub fn UrgentNeeds.allow(self, base: Base, changed: Plan) -> Bool {
   claim every plan: Plan {
     if result and @are_those_of(base, plan) { yields_to_urgent(base, plan, changed) }
   }
 
+  @are_kept(base, changed) and not (@has_opening and first_with_offer(base, changed) is not none)
+}
+
+// This leaves out the search for new offers, which is too slow for every waiting parcel's estimate.
+pub fn UrgentNeeds.are_kept(self, base: Base, changed: Plan) -> Bool {
   @comes_first is none
     and @fallbacks.all(it => is_possible(base, changed, it))
     and keeps_line_up(base, @lined_up, changed)
-    and not (@has_opening and first_with_offer(base, changed) is not none)
 }
 
 fn first_with_offer(base: Base, plan: Plan) -> ParcelId? {
