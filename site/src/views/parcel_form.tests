@@ -1,4 +1,7 @@
 import test_tabs { BrowserTab, css, open_tab }
+import ../rules/base { Settings }
+import ../rules/plan { SlotCount }
+import ./days { full_day, open_day, set_now }
 
 with test_tabs
 
@@ -67,4 +70,60 @@ test "a parcel that can't be flown says why, and can be removed" {
   tab.click(css(".outlook", text: reason))
   tab.click("Remove")
   expect tab.texts(css(".waiting .clinic")) == ["Muhororo", "Gisenyi", "Kaduha"]
+}
+
+fn open_shift(settings: Settings, slots: SlotCount, now: Int) -> BrowserTab {
+  var day = full_day([], [], batteries: 2)
+  day.change_settings(settings, slots)
+  day.set_now(now)
+  open_day(day)
+}
+
+fn add_parcel(tab: BrowserTab, clinic: Str, distance: Int, packed_at: Str) {
+  tab.click("Add a parcel")
+  tab.type("Clinic", clinic)
+  tab.type("Weight (kg)", "1")
+  tab.type("Distance one way (km)", "{distance}")
+  tab.type("Packed at, if not yet", packed_at)
+  tab.click("Save")
+}
+
+fn outlooks(tab: BrowserTab) -> List<Text> { tab.texts(css(".outlook")) }
+
+test "a parcel that's to be packed after midnight doesn't leave before then" {
+  set_time_limit(120s)
+  tab = open_shift(Settings { first_launch: 12 * 60 }, 60, 23 * 60 + 30)
+  add_parcel(tab, "Kaduha", 50, "00:30")
+  expect outlooks(tab) == ["Could arrive by 01:00 +1"]
+  tab.click("Fill empty slots")
+  expect tab.texts(css(".slot:has(.flight) .launch")) == ["00:30 +1"]
+}
+
+test "a packing time that's entered on the evening before keeps its meaning" {
+  set_time_limit(120s)
+  tab = open_day(full_day([], [], batteries: 2))
+  set_now(tab, "20:00")
+  add_parcel(tab, "Kaduha", 50, "21:00")
+  add_parcel(tab, "Nemba", 50, "09:30")
+  expect outlooks(tab) == ["Could arrive by 07:30", "Could arrive by 10:00"]
+  set_now(tab, "07:00")
+  tab.click(css(".waiting .clinic", text: "Kaduha"))
+  expect tab.value("Packed at, if not yet") == "21:00"
+  tab.type("Contents", "Gauze")
+  tab.click("Save")
+  tab.reload()
+  expect outlooks(tab) == ["Could arrive by 07:30", "Could arrive by 10:00"]
+}
+
+test "a packing time can be up to three hours before Now, and is otherwise still to come" {
+  set_time_limit(120s)
+  (slot_minutes, slots, hour, packed_at, outlook) = each(
+    (30, 48, 23, "01:00", "Could arrive by 01:06 +1"),
+    (15, 16, 10, "07:00", "Could arrive by 10:06"),
+    (15, 16, 10, "06:59", "No empty slot will work"),
+    (15, 60, 7, "20:00", "Could arrive by 20:06"),
+  )
+  tab = open_shift(Settings { slot_minutes }, slots, hour * 60)
+  add_parcel(tab, "Gitwe", 10, packed_at)
+  expect outlooks(tab) == [outlook]
 }
