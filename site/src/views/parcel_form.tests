@@ -1,3 +1,4 @@
+import random
 import test_tabs { BrowserTab, css, open_tab }
 import ../rules/base { Settings }
 import ../rules/plan { SlotCount }
@@ -126,4 +127,24 @@ test "a packing time can be up to three hours before Now, and is otherwise still
   tab = open_shift(Settings { slot_minutes }, slots, hour * 60)
   add_parcel(tab, "Gitwe", 10, packed_at)
   expect outlooks(tab) == [outlook]
+}
+
+test "on any shift, a parcel's first slot is the first after it's packed, wherever Now then goes" {
+  set_time_limit(180s)
+  var dice = random.new(u32(each(0..12)))
+  first_launch = dice.below(24) * 60
+  now = first_launch - 600 + dice.below(1500)
+  packed = now - 180 + dice.below(24 * 60)
+  tab = open_shift(Settings { first_launch, slot_minutes: 120 }, 22, now)
+  add_parcel(tab, "Gitwe", 10, clock.text(clock.time_of_day(packed)))
+  for minute in [now, now - 600 + dice.below(1200)] {
+    set_now(tab, clock.text(clock.time_of_day(minute)))
+    tab.click(css(".waiting .clinic"))
+    tab.click("Save")
+    tab.reload()
+    var leaves = first_launch
+    while leaves < max(minute, packed) { leaves += 120 }
+
+    expect outlooks(tab) == ["Could arrive by {clock.text(leaves + 6)}"]
+  }
 }
