@@ -17,7 +17,7 @@ It opens on a sample morning in which two flights are held. Press **Swap** on ea
 - On the **Batteries** tab, **Enter** takes the charge that you read off a battery, as its *reading* at Now.
 - Play or scrub the timeline to see the batteries drain and recharge, and the range on the map shrink while the best one is away. That doesn't move Now. Both go to Now whenever it or a reading changes, and when a day opens whose Now has been moved. With many batteries the timeline scrolls, and on a crowded map you point at a dot for its clinic.
 - Changes are saved at once, and Undo takes them back until the page is reloaded. A form won't save over what another tab has changed since it was opened.
-- On a night shift, a "Packed at" time that's more than 12 hours before the first launch means after midnight.
+- A typed "Packed at" time means the first such time that's no earlier than three hours before Now, and the form shows which that is. It keeps that meaning until you type another. In a day that was saved before this rule, one that's more than 12 hours before the first launch means after midnight.
 
 ## The rules it keeps
 
@@ -64,7 +64,7 @@ The lists below are proved for every base and plan, unless the code panics. The 
 
 - The trip estimates are right.
 - Every battery charges as soon as it has cooled, even one that's out of service. Today's past charging goes by the settings as they are now.
-- A "Packed at" time means after midnight only if it's more than 12 hours before the first launch.
+- A parcel is packed when its "Packed at" time is read to say.
 
 **Ready flights**
 
@@ -81,6 +81,7 @@ The lists below are proved for every base and plan, unless the code panics. The 
 - Launching, landing, taking back and setting Now change no other flight's record.
 - A landing can't be taken back once a later flight has left with its aircraft or battery. Taking back doesn't move Now.
 - Setting Now is refused exactly when that's before a recorded launch or landing. A typed Now or landing time is read as the one nearest to Now, and the later on a tie.
+- A typed packing time is read as the first that's no earlier than three hours before Now, unless it's the one that was saved, which keeps its meaning.
 - No swap, last resort, filling, dialog's Save or move of a flight puts anything in a slot that's past or launched.
 - The next day starts exactly when nothing is in the air. It removes just the launched parcels, and clears the readings. No battery or aircraft that's in service is then still busy from a launched flight or a reading.
 
@@ -156,6 +157,7 @@ The rest is only tested:
 - A parcel's *soonest delivery* is the best that it could do with no other flight moved, so a card doesn't name an urgent parcel that could only have gone by a last resort of its own. If a routine flight has the only battery fit for two urgent parcels, each card offers that battery, and neither says that the other then couldn't go.
 - There's no warning when a short trip takes one of two strong batteries, and the other is about to leave. If short trips take both, each is called the only one. A waiting parcel is warned of even if it could leave before the short trip.
 - A flight leaves at its slot's time, so one that really left late has to be moved to a later slot first. Its arrival stays an estimate, and isn't shown if it had landed by then.
+- A packing time can be from three hours before Now to just under 21 hours after it. An earlier one is read as the next day's, so leave it blank for a parcel that's already packed, and bring Now up to date before you type one. To move one by a whole day, clear it, save, and type it again.
 - Wear isn't carried to the next day, when the dispatcher enters each battery's health.
 
 A board has up to 60 slots. Wind goes up to 60 km/h, and aircraft fly at 70 km/h or more. With 60 slots, 70 parcels, 15 aircraft and 30 batteries, and many flights held, a change takes seconds, and showing every warning takes far longer. A browser that's killed can lose the last minute's changes.

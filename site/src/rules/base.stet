@@ -25,13 +25,6 @@ pub data Settings is Json {
 
 pub fn Settings.launch_time(self, slot: Int) -> Int { @first_launch + slot * @slot_minutes }
 
-// The first minute at which a parcel can leave. On a night shift, a time that's more than 12 hours
-// before the first launch means the coming one, after midnight.
-pub fn Settings.packed_by(self, parcel: Parcel) -> Int {
-  minute = parcel.packed_at else return 0
-  if @first_launch - minute > 12 * 60 { clock.a_day_after(minute) } else { minute }
-}
-
 pub fn Settings.charging_minutes(self, energy: Int) -> Int {
   // It's long enough to put all of the energy back, and not a minute longer.
   claim (result - 1) * @charger_power < energy * 60 <= result * @charger_power

@@ -178,7 +178,7 @@ fn need_after(base: Base, plan: Plan, flights: [Flight], short: Taker, id: Parce
   }
 
   prove if applies { readiness.is_waiting(plan.slots, id) }
-  packed_at = base.settings.packed_by(base.parcels[id])
+  packed_at = base.parcels[id].packed_by()
   for slot in short.slot + 1..plan.slots.size {
     invariant every sooner in short.slot + 1..slot {
       if applies { not could_leave(base, plan, id, sooner) }

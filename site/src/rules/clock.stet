@@ -1,7 +1,7 @@
 // The board counts time in whole minutes from midnight.
 import time
 
-const minutes_in_day = 24 * 60
+pub const minutes_in_day = 24 * 60
 
 pub type MinuteOfDay = Int where 0 <= it < minutes_in_day
 
@@ -21,6 +21,20 @@ pub fn nearest(now: Int, typed: MinuteOfDay) -> Int {
 
   ahead = time_of_day(typed - now)
   if ahead <= minutes_in_day / 2 { now + ahead } else { now + ahead - minutes_in_day }
+}
+
+// The minute that's meant by a typed packing time, for a parcel that was to be packed at `saved`.
+pub fn packing_minute(now: Int, typed: MinuteOfDay, saved: Int?) -> Int {
+  claim result.floor_mod(24 * 60) == typed
+  claim if saved is some(minute) and minute.floor_mod(24 * 60) == typed {
+    result == minute
+  } else {
+    now - 3 * 60 <= result < now + 21 * 60
+  }
+
+  if saved is some(minute) and time_of_day(minute) == typed { return minute }
+  earliest = now - 3 * 60
+  earliest + time_of_day(typed - earliest)
 }
 
 pub fn a_day_after(minute: MinuteOfDay) -> Int { minute + minutes_in_day }

@@ -519,3 +519,12 @@ test "whatever is done through a day, each battery goes by its latest reading un
     expect json.try_decode<Day>(json.encode(day)) == day
   }
 }
+
+test "a day that was saved with times of day for packing keeps their meaning" {
+  (first_launch, saved_at, meant) =
+    each((1260, 15, 1455), (1260, 539, 1979), (1260, 540, 540), (720, 30, 30), (420, 1260, 1260))
+  saved = `{"base":{"settings":{"first_launch":FIRST},"parcels":[[1,{"clinic":"Gitwe","weight":1000,"distance":10,"bearing":"n","packed_at":PACKED}]],"moved_now":1400},"plan":{"slots":[null]}}`
+  day = json.decode<Day>(saved.replace("FIRST", "{first_launch}").replace("PACKED", "{saved_at}"))
+  expect day.base.parcels[ParcelId(1)].packed_at == meant
+  expect json.try_decode<Day>(json.encode(day)) == day
+}

@@ -236,7 +236,7 @@ pub fn assess(base: Base, flights: [Flight], slot: Int, pairing: Pairing) -> Fli
   trip = base.trip(parcel, aircraft)
   outlook = battery_outlook(base, flights, pairing.battery, launches_at)
   turned_at = aircraft_ready_at(base, flights, pairing.aircraft, launches_at)
-  packed_at = settings.packed_by(parcel)
+  packed_at = parcel.packed_by()
 
   var holds = List<Hold>()
   if not settings.keeps_reserve(outlook.capacity, trip.energy) { holds.push(:below_reserve) }

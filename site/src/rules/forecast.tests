@@ -77,7 +77,7 @@ test "a flight is ready at its limits, and every limit that it passes is named" 
 test "on a night shift, a parcel that's packed after midnight isn't ready before it" {
   var base = base_with([routine(20)], [100])
   base.settings.first_launch = 21 * 60
-  base.parcels[ParcelId(0)].packed_at = 15
+  base.parcels[ParcelId(0)].packed_at = 24 * 60 + 15
 
   // Slot 13 is at 00:15.
   slot = each(0, 12, 13)

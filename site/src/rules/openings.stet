@@ -28,7 +28,7 @@ pub fn openings(base: Base, flights: [Flight], slot: Int, parcel: ParcelId) -> L
   load = base.parcels[parcel]
 
   // `assess` decides. The checks before it only save time, since this runs for every empty slot.
-  if not base.is_open(slot) or minute < base.settings.packed_by(load) { return [] }
+  if not base.is_open(slot) or minute < load.packed_by() { return [] }
   energy = base.least_energy(load) else return []
   free_aircraft = aircraft_free_at(base, flights, minute)
 

@@ -1,6 +1,5 @@
 // What has to be delivered, and where to.
 import json { Json }
-import ./clock { MinuteOfDay }
 import ./wind { Compass }
 
 pub const max_distance = 300
@@ -16,6 +15,10 @@ pub data Parcel is Json {
   distance: Kilometers,
   bearing: Compass,
   is_urgent: Bool = false,
-  // This is none for a parcel that's already on the shelf.
-  packed_at: MinuteOfDay? = none,
+  // This counts from the day's midnight, as Now does, so it can be on the day before or after. It's
+  // none for a parcel that's already on the shelf.
+  packed_at: Int? = none,
 }
+
+// The first minute at which it can leave.
+pub fn Parcel.packed_by(self) -> Int { @packed_at else 0 }

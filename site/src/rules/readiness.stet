@@ -279,12 +279,10 @@ pub spec fn is_urgent(base: Base, id: ParcelId) -> Bool {
   base.parcels.get(id) is some(parcel) and parcel.is_urgent
 }
 
-// The clock has shown its packing time, today or tomorrow, since 12 hours before the first launch.
 pub spec fn is_packed(base: Base, slot: Int, id: ParcelId) -> Bool {
   parcel = base.parcels.get(id) else return false
-  time = parcel.packed_at else return true
-  (since, now) = (base.settings.first_launch - 12 * 60, launch(base, slot))
-  since <= time <= now or time + 24 * 60 <= now
+  minute = parcel.packed_at else return true
+  minute <= launch(base, slot)
 }
 
 pub spec fn is_in_service(base: Base, id: BatteryId) -> Bool {

@@ -20,8 +20,7 @@ pub fn open(slot: Int) {
   if @draft is not none { return }
 
   launch = board.base.settings.launch_time(slot)
-  packed =
-    board.waiting.first_where(id => board.base.settings.packed_by(board.base.parcels[id]) <= launch)
+  packed = board.waiting.first_where(id => board.base.parcels[id].packed_by() <= launch)
   choose_parcel(slot, packed else board.waiting.first() else return)
 }
 

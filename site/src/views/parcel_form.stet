@@ -25,8 +25,12 @@ view Form(saved: Parcel?) {
   var weight: Weight? = saved.map(parcel => to_weight(parcel.weight))
   var distance: Kilometers? = saved?.distance
   var bearing = saved?.bearing else Compass.n
-  var packed_at: time.TimeOfDay? = (saved?.packed_at).map(clock.to_time)
+  var packed_at: time.TimeOfDay? =
+    (saved?.packed_at).map(it => clock.to_time(clock.time_of_day(it)))
   var is_urgent = saved?.is_urgent else false
+  live packing_minute = @packed_at.map(
+    it => clock.packing_minute(board.base.now(), clock.from_time(it), saved?.packed_at)
+  )
 
   fn entered() -> Parcel? {
     Parcel {
@@ -36,7 +40,7 @@ view Form(saved: Parcel?) {
       distance: try @distance,
       bearing: @bearing,
       is_urgent: @is_urgent,
-      packed_at: @packed_at.map(clock.from_time),
+      packed_at: @packing_minute,
     }
   }
 
@@ -76,5 +80,10 @@ view Form(saved: Parcel?) {
     </label>
     <label>"Packed at, if not yet" <input type="time" value={edit @packed_at}/></label>
     <label><input type="checkbox" role="switch" checked={edit @is_urgent}/>"It's urgent"</label>
+    if @packing_minute is some(minute) {
+      <p class="footnote">
+        "It counts as packed from {clock.text(minute)}, and Now is {clock.text(board.base.now())}."
+      </p>
+    }
   </FormDialog>
 }

@@ -110,6 +110,7 @@ test "a packing time that's entered on the evening before keeps its meaning" {
   set_now(tab, "07:00")
   tab.click(css(".waiting .clinic", text: "Kaduha"))
   expect tab.value("Packed at, if not yet") == "21:00"
+  expect tab.is_visible("It counts as packed from 21:00 -1, and Now is 07:00.")
   tab.type("Contents", "Gauze")
   tab.click("Save")
   tab.reload()
@@ -147,4 +148,18 @@ test "on any shift, a parcel's first slot is the first after it's packed, wherev
 
     expect outlooks(tab) == ["Could arrive by {clock.text(leaves + 6)}"]
   }
+}
+
+test "a night shift that was saved earlier still has its parcel packed after midnight" {
+  tab = open_tab("/")
+  tab.store(
+    :local,
+    "day",
+    `{"base":{"settings":{"first_launch":1260},"parcels":[[1,{"clinic":"Gitwe","weight":1000,"distance":10,"bearing":"n","packed_at":15}]],"aircraft":[[1,{"name":"A1","max_load":2000,"airspeed":100,"cruise_power":480,"max_wind":45}]],"batteries":[[1,{"name":"B1","rated":1000,"health":100}]]},"plan":{"slots":[null,null,null,null,null,null,null,null,null,null,null,null,null,null]}}`,
+  )
+  expect outlooks(tab) == ["Could arrive by 00:21 +1"]
+  tab.click(css(".waiting .clinic"))
+  tab.click("Save")
+  tab.reload()
+  expect outlooks(tab) == ["Could arrive by 00:21 +1"]
 }
