@@ -528,3 +528,12 @@ test "a day that was saved with times of day for packing keeps their meaning" {
   expect day.base.parcels[ParcelId(1)].packed_at == meant
   expect json.try_decode<Day>(json.encode(day)) == day
 }
+
+test "a parcel that's still to be packed when the next day starts isn't ready before then" {
+  var day = Day { base: base_with([routine(10)], [100]), plan: Plan(16) }
+  day.set_now(20 * 60)
+  (typed, first_slot) = each((21 * 60, 0), (7 * 60, 0), (7 * 60 + 1, 1), (9 * 60 + 30, 10))
+  day.base.parcels[ParcelId(0)].packed_at = clock.packing_minute(day.base.now(), typed, none)
+  day.start_next()
+  expect fill_empty_slots(day.base, day.plan).slot_of(ParcelId(0)) == first_slot
+}
