@@ -373,6 +373,13 @@ pub fn Day.start_next(edit self) {
     }
   }
 
+  // No parcel can leave on the new day before the moment at which it was to be packed.
+  claim every id, was in old @base.parcels {
+    if succeeds and @base.parcels.get(id) is some(kept) and was.packed_at is some(minute) {
+      minute <= max(kept.packed_at else 0, @base.settings.first_launch) + 24 * 60
+    }
+  }
+
   claim if succeeds { @base.readings.is_empty() }
   claim succeeds == every it in old @base.launches { it.landing is not none }
   claim every id, _ in old @base.parcels {
