@@ -45,7 +45,7 @@ It opens on a sample morning in which two flights are held. Press **Swap** on ea
    - A landing is after the launch. The energy used is the missing share of what the battery held at launch, rounded up, and the flight is flagged if the charge left is at or below the reserve.
    - Turnaround, cooling, charging and wear follow the real figures. They happen at the base, so they go by its settings as they are now.
    - A launch or a landing can be taken back until its aircraft or battery has launched again. Now stays put, so the flight may then be overdue, or have missed its slot.
-9. **Start the next day removes only the parcels that were launched,** clears the readings and starts Now afresh. It's refused while a flight is in the air, and so is loading the sample.
+9. **Start the next day removes only the parcels that were launched,** clears the readings and starts Now afresh. It clears each packing time too, unless that's after the new day's first launch. It's refused while a flight is in the air, and so is loading the sample.
 10. **A battery's latest reading counts in place of what the board expected, until the battery next launches.** It's a whole 0 to 100%. What's left to charge is the missing share of what the battery holds, rounded up, at the usual rate. A reading changes no wear, and no launched flight's energy, launch or landing.
     - It doesn't shorten cooling. A battery that's read while it's cooling starts to charge once it has cooled, and isn't ready before then even at 100%.
     - A battery that's in the air can't be read. If a landing is taken back, a reading since then counts again only once the landing is recorded at or before its time. If a launch is taken back, the reading before it counts again.
@@ -83,7 +83,7 @@ The lists below are proved for every base and plan, unless the code panics. The 
 - Setting Now is refused exactly when that's before a recorded launch or landing. A typed Now or landing time is read as the one nearest to Now, and the later on a tie.
 - A typed packing time is read as the first that's no earlier than three hours before Now, unless it's the one that was saved, which keeps its meaning.
 - No swap, last resort, filling, dialog's Save or move of a flight puts anything in a slot that's past or launched.
-- The next day starts exactly when nothing is in the air. It removes just the launched parcels, and clears the readings. No battery or aircraft that's in service is then still busy from a launched flight or a reading.
+- The next day starts exactly when nothing is in the air. It removes just the launched parcels, and clears the readings. No battery or aircraft that's in service is then still busy from a launched flight or a reading. A parcel that's to be packed after its first launch can't leave before then.
 
 Launches are kept apart from the plan, so a swap has no way to touch one. That each still has its parts, its slot and its slot's time is checked on every change, and when a day is opened.
 

@@ -358,7 +358,8 @@ pub fn stragglers(base: Base) -> Stragglers {
 }
 
 // Parcels that were launched are taken as delivered, and the rest wait for the new day. By then
-// they're packed, and the batteries have charged overnight. Stragglers are taken out of service.
+// the batteries have charged overnight, and a parcel is packed unless that's still to come.
+// Stragglers are taken out of service.
 pub fn Day.start_next(edit self) {
   // The new day forgets the old one's flights, so all that's in service has to be done with them.
   claim every flight in old @base.launches {
@@ -393,7 +394,12 @@ pub fn Day.start_next(edit self) {
   @base.moved_now = none
   @base.readings.clear()
   @base.parcels.retain((id, _) => not flown.any(it => it.pairing.parcel == id))
-  for _, edit parcel in @base.parcels { parcel.packed_at = none }
+  dawn = clock.a_day_after(@base.settings.first_launch)
+  for _, edit parcel in @base.parcels {
+    minute = parcel.packed_by()
+    parcel.packed_at = if minute > dawn { minute - clock.minutes_in_day } else { none }
+  }
+
   for _, edit battery in @base.batteries { battery.opening_charge = 100 }
   withdraw(edit @base, late)
 }
