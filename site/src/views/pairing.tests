@@ -3,7 +3,7 @@ import test_tabs { BrowserTab, css, open_tab }
 import ../rules/day { Day }
 import ../rules/examples { crowded_morning, pair, routine, urgent }
 import ../rules/trials { urgent_losses }
-import ./days { day_with, launches, open_day, to }
+import ./days { day_with, full_day, launches, open_day, to }
 import ../rules/battery
 
 with test_tabs
@@ -133,4 +133,35 @@ test "before Save, the dialog names just the other urgent parcels that saving se
 
     if saved != plan { tab.click("Undo") }
   }
+}
+
+const changed_elsewhere = "This has been changed in another tab. Cancel, and open it again."
+
+test "a slot's dialog can't move a parcel that another tab has placed since it opened" {
+  set_time_limit(120s)
+  first = open_day(full_day([to("Kaduha", urgent(50)), to("Gitwe", routine(10))], [], batteries: 2))
+  first.click("Fill the 09:00 slot")
+  expect chosen(first)[0] == "Kaduha"
+  open_tab("/").click("Fill empty slots")
+  expect first.is_visible(changed_elsewhere) and first.is_disabled("Save")
+  expect first.count(css("dialog .outcome")) == 0
+  first.click("Cancel")
+  expect launches(first)[0] == "Kaduha A1 B1 arrives 07:30"
+}
+
+test "a slot's dialog can't put back the battery that another tab has changed" {
+  set_time_limit(120s)
+  first = open_day(full_day([to("Kaduha", urgent(50))], [(0, pair(1, 1, 1))], batteries: 2))
+  second = open_tab("/")
+  for tab in [first, second] { tab.click(css(".flight")) }
+  choose(second, "batteries", 2)
+  second.click("Save")
+  choose(first, "fleet", 2)
+  expect first.is_visible(changed_elsewhere) and first.is_disabled("Save")
+  first.click("Cancel")
+  expect launches(first)[0] == "Kaduha A1 B2 arrives 07:30"
+  first.click(css(".flight"))
+  choose(first, "fleet", 2)
+  first.click("Save")
+  expect launches(second)[0] == "Kaduha A2 B2 arrives 07:30"
 }
