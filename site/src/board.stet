@@ -20,6 +20,7 @@ live saved = storage.slot("day", sample.morning(), on.outside_change: forget_his
 pub live is_sample = @saved.found is none
 pub live is_unreadable = @saved.is_unreadable
 
+pub live whole_day = @saved.value
 pub live base = @saved.value.base
 pub live plan = @saved.value.plan
 
@@ -54,6 +55,13 @@ pub fn refuses(make_change: fn(edit Day) fails Refusal) -> Bool {
 }
 
 pub fn refuse(refused: Refusal) { toasts.show(words.refusal(@base, refused), kind: :warning) }
+
+// For after a question, with what it was about then and now. A toast says if they differ.
+pub fn is_overtaken<T: Equal>(asked_about: T, current: T) -> Bool {
+  if asked_about == current { return false }
+  toasts.show("This has been changed in another tab, so nothing was saved.", kind: :warning)
+  true
+}
 
 // The slider sends every speed that it passes, so a run of changes to the wind is one step.
 pub fn set_wind(wind: Wind) {

@@ -24,9 +24,16 @@ action start_next_day() {
   detail = "Parcels that were launched are removed as delivered, and the others wait for a slot. "
     + "Every battery starts full, so check each one's health and charge."
     + straggler_warning()
-  if await dialog.confirm("Start the next day?", detail: detail, accept: "Start") {
+  if await may_replace_day("Start the next day?", detail, "Start") {
     board.change(day => day.start_next())
   }
+}
+
+// It refuses if another tab has changed the day while the question was open.
+fn may_replace_day(question: Str, detail: Str, accept: Str, is_destructive: Bool = false) -> Bool {
+  asked_about = copy board.whole_day
+  await dialog.confirm(question, detail: detail, accept: accept, is_destructive: is_destructive)
+    and not board.is_overtaken(asked_about, board.whole_day)
 }
 
 fn straggler_warning() -> Text {
@@ -43,15 +50,7 @@ action load_sample() {
   if board.refuses(day => day.refuse_if_in_air()) { return }
   detail =
     "It replaces your parcels, aircraft, batteries and settings, and the record of today's flights."
-  if await dialog.confirm(
-    "Load the sample morning?",
-    detail: detail,
-    accept: "Replace",
-    is_destructive: true,
-  ) {
-    board.change(day => {
-      day.refuse_if_in_air()
-      day = sample.morning()
-    })
+  if await may_replace_day("Load the sample morning?", detail, "Replace", is_destructive: true) {
+    board.change(day => day = sample.morning())
   }
 }

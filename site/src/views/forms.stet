@@ -3,6 +3,7 @@ import icons { Icon }
 import unicode
 import widgets/dialog
 import ../rules/parcel { Grams }
+import ../words
 
 pub type Kilograms = Decimal(3)
 pub type Weight = Kilograms where 0.001 <= it <= 20, "Enter a weight of up to 20 kg."
@@ -31,11 +32,7 @@ pub view FormDialog<T: Equal + Copy + Owned>(
 ) {
   var opened_with = copy saved
   live is_stale = saved != @opened_with
-  live obstacle: Text? = if @is_stale {
-    "This has been changed in another tab. Cancel, and open it again."
-  } else {
-    problem
-  }
+  live obstacle: Text? = if @is_stale { words.changed_elsewhere } else { problem }
 
   <dialog.AlertDialog aria-label={title} on.close={on.close()}>
     <h2>{title}</h2>

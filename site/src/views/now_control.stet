@@ -45,7 +45,9 @@ view NowForm(now: Int, on.close) {
 }
 
 // Asks before Now passes ready flights, and asks again if another tab has changed which they are.
+// It refuses if another tab has moved Now meanwhile.
 pub fn may_advance_to(minute: Int) -> Bool {
+  now = board.base.now()
   var agreed = List<Text>()
   loop {
     missed = board.flights
@@ -62,6 +64,7 @@ pub fn may_advance_to(minute: Int) -> Bool {
       return false
     }
 
+    if board.is_overtaken(now, board.base.now()) { return false }
     agreed = missed
   }
 }

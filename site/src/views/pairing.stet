@@ -13,9 +13,24 @@ import ./labels { ParcelLabel, ReturnGauge, Warning }
 
 var open_slot: Int? = none
 var draft: Pairing? = none
+var opened_with: (Int, Pairing?) = (0, none)
+
+// Another tab has changed the slot since it was opened, or has put the chosen parcel elsewhere.
+live is_stale = @open_slot is some(slot)
+  and slot < board.plan.slots.size
+  and (state_of(slot) != @opened_with
+    or (@draft is some(chosen) and is_elsewhere(chosen.parcel, slot)))
+
+fn state_of(slot: Int) -> (Int, Pairing?) {
+  (board.base.settings.launch_time(slot), board.plan.slots[slot])
+}
+
+fn is_elsewhere(parcel: ParcelId, slot: Int) -> Bool {
+  (board.plan.slot_of(parcel) else slot) != slot or board.base.has_launched(parcel)
+}
 
 pub fn open(slot: Int) {
-  @open_slot = slot
+  (@open_slot, @opened_with) = (slot, state_of(slot))
   @draft = board.plan.slots[slot]
   if @draft is not none { return }
 
@@ -25,7 +40,7 @@ pub fn open(slot: Int) {
 }
 
 pub fn open_with(slot: Int, parcel: ParcelId) {
-  @open_slot = slot
+  (@open_slot, @opened_with) = (slot, state_of(slot))
   choose_parcel(slot, parcel)
 }
 
@@ -44,7 +59,7 @@ fn take_off(parcel: ParcelId) {
 }
 
 pub view PairingDialog() {
-  // Another tab may remove the slot, or remove or launch a part of the draft, while this is open.
+  // Another tab may remove the slot, or a part of the draft, while this is open.
   if @open_slot is some(slot) and slot < board.plan.slots.size {
     title = "The {clock.text(board.base.settings.launch_time(slot))} launch"
     <dialog.Dialog class="pairing" aria-label={title} on.close={@open_slot = none}>
@@ -54,13 +69,15 @@ pub view PairingDialog() {
         <footer>
           <EmptyButton slot={slot}/><button on.click={@open_slot = none}>"Close"</button>
         </footer>
-      } else if @draft is some(pairing)
-          and has_parts(board.base, pairing)
-          and not board.base.has_launched(pairing.parcel) {
+      } else if @draft is some(pairing) and has_parts(board.base, pairing) {
         <PairingForm slot={slot} pairing={pairing}/>
       } else {
         <p>
-          "A launch needs a waiting parcel, an aircraft and a battery. Add what's missing first."
+          if @is_stale {
+            {words.changed_elsewhere}
+          } else {
+            "A launch needs a waiting parcel, an aircraft and a battery. Add what's missing first."
+          }
         </p>
         <footer><button on.click={@open_slot = none}>"Close"</button></footer>
       }
@@ -78,12 +95,16 @@ view PairingForm(slot: Int, pairing: Pairing) {
       <AircraftChoices slot={slot} pairing={pairing}/>
       <BatteryChoices slot={slot} pairing={pairing}/>
     </div>
-    <Verdict outcome={@outcome} costs={@costs}/>
+    if @is_stale {
+      <p class="alert danger" role="alert">{words.changed_elsewhere}</p>
+    } else {
+      <Verdict outcome={@outcome} costs={@costs}/>
+    }
     <footer>
       <EmptyButton slot={slot}/>
       <button type="button" on.click={@open_slot = none}>"Cancel"</button>
-      <button class="primary">
-        if @outcome.flight.is_ready() { "Save" } else { "Save as held" }
+      <button class="primary" disabled={@is_stale}>
+        if @is_stale or @outcome.flight.is_ready() { "Save" } else { "Save as held" }
       </button>
     </footer>
   </form>
@@ -91,7 +112,12 @@ view PairingForm(slot: Int, pairing: Pairing) {
 
 view EmptyButton(slot: Int) {
   if board.plan.slots[slot] is some(saved) {
-    <button type="button" class="ghost aside" on.click={take_off(saved.parcel)}>
+    <button
+      type="button"
+      class="ghost aside"
+      disabled={@is_stale}
+      on.click={take_off(saved.parcel)}
+    >
       "Empty the slot"
     </button>
   }
@@ -101,7 +127,7 @@ view ParcelChoices(slot: Int, pairing: Pairing) {
   <fieldset class="parcels">
     <legend>"Parcel"</legend>
     for id, parcel in board.base.parcels {
-      if (board.plan.slot_of(id) else slot) != slot or board.base.has_launched(id) { continue }
+      if is_elsewhere(id, slot) { continue }
       <label class="choice">
         <input
           type="radio"

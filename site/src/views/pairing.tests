@@ -165,3 +165,23 @@ test "a slot's dialog can't put back the battery that another tab has changed" {
   first.click("Save")
   expect launches(second)[0] == "Kaduha A2 B2 arrives 07:30"
 }
+
+test "a slot's dialog is refused once its parcel has left or its time has changed, and not for less" {
+  set_time_limit(120s)
+  var day = full_day([to("Kaduha", urgent(50)), to("Gitwe", routine(10))], [], batteries: 2)
+  tab = open_day(day)
+  tab.click("Fill the 09:00 slot")
+  change = each("launch", "times", "other parcel")
+  match change {
+    "launch" => {
+      day.fill_slot(0, pair(1, 1, 1))
+      day.launch(0, pair(1, 1, 1))
+    }
+    "times" => day.base.settings.slot_minutes = 30
+    else => day.fill_slot(0, pair(2, 2, 2))
+  }
+
+  tab.store(:local, "day", json.encode(day))
+  expect tab.is_enabled("Save") == (change == "other parcel")
+  expect tab.is_visible(changed_elsewhere) == (change != "other parcel")
+}
