@@ -1,0 +1,48 @@
+// How names fit in the slots and on the timeline.
+import test_tabs { BrowserTab, css, role }
+import ../rules/sample
+import ./days { open_day }
+
+with test_tabs
+
+// Each name is one of these, and then a digit.
+fn open_named(aircraft: Str, battery: Str, clinic: Str? = none) -> BrowserTab {
+  var day = sample.morning()
+  for id, edit it in day.base.aircraft { it.name = "{aircraft}{Int(id)}" }
+  for id, edit it in day.base.batteries { it.name = "{battery}{Int(id)}" }
+  if clinic is some(start) {
+    for id, edit it in day.base.parcels { it.clinic = "{start}{Int(id) % 10}" }
+  }
+
+  day.launch(0, day.plan.slots[0] else panic("the first slot is filled"))
+  open_day(day)
+}
+
+fn expect_whole_names(tab: BrowserTab) {
+  for place in [1, 2, 4] {
+    for part in [".clinic", ".aircraft", ".battery", ".flight"] {
+      expect not tab.overflows_horizontally(css(".slot:nth-child({place}) {part}"))
+    }
+  }
+
+  for place in [1, 6] {
+    expect not tab.overflows_horizontally(css(".lane:nth-of-type({place}) strong"))
+  }
+
+  mark = tab.bounding_box(css(".wanted"))
+  beside = tab.bounding_box(css(".part:has(.wanted)"))
+  expect mark.width > 10.0 and mark.x + mark.width <= beside.x + beside.width + 0.5
+  for part in [".present", ".slot:first-child", ".trouble:first-of-type"] {
+    box = tab.bounding_box(css(part))
+    expect box.y >= 0.0 and box.y + box.height <= 800.0
+  }
+}
+
+test "aircraft and batteries that differ only in their last digit can be told apart" {
+  set_time_limit(120s)
+  tab = open_named("9XR-UAS-00", each("LiPo 12S pack 0", "Battery "))
+  for width in [1280, 1920] {
+    tab.resize(width, 800)
+    expect_whole_names(tab)
+  }
+}
