@@ -1,5 +1,5 @@
 // How names fit in the slots and on the timeline.
-import test_tabs { BrowserTab, css, role }
+import test_tabs { BrowserTab, becomes_true, css, role }
 import ../rules/sample
 import ./days { open_day }
 
@@ -45,4 +45,34 @@ test "aircraft and batteries that differ only in their last digit can be told ap
     tab.resize(width, 800)
     expect_whole_names(tab)
   }
+}
+
+test "any name of up to 16 characters is whole, however wide its letters" {
+  set_time_limit(180s)
+  letter = each("W", "n", "8")
+  kind = each(0..3)
+  for length in [5, 7, 9, 12, 16] {
+    long = letter.repeat(length - 1)
+    starts = List.filled_by(3, index => if index == kind { long } else { "A" })
+    tab = open_named(starts[0], starts[1], clinic: starts[2])
+    tab.resize(1280, 800)
+    expect_whole_names(tab)
+    tab.close()
+  }
+}
+
+test "a name that's shortened shows whole when it's pointed at" {
+  set_time_limit(120s)
+  long = "A name that's far too long for any column, and then some more words, and then "
+  tab = open_named(long, long, clinic: long)
+  tab.resize(1280, 800)
+  for (target, digit) in [
+    (".slot:first-child .clinic", 1), (".slot:first-child .battery", 5),
+    (".slot:nth-child(2) .aircraft", 2), (".lane:nth-of-type(3) strong", 3),
+  ] {
+    tab.hover(css(target))
+    expect becomes_true(2s, () => tab.texts(role(:tooltip)) == ["{long}{digit}"])
+  }
+
+  expect not tab.overflows_horizontally(css("html")) and tab.is_visible(css(".wanted"))
 }
