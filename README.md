@@ -16,6 +16,7 @@ It opens on a sample morning in which two flights are held. Press **Swap** on ea
 - **Launch** sends a ready flight off, and **Land** takes its real time and charge. **Take back** undoes either, even after a reload. **Set** moves Now, which doesn't follow the computer's clock.
 - On the **Batteries** tab, **Enter** takes the charge that you read off a battery, as its *reading* at Now.
 - Play or scrub the timeline to see the batteries drain and recharge, and the range on the map shrink while the best one is away. That doesn't move Now. Both go to Now whenever it or a reading changes, and when a day opens whose Now has been moved. With many batteries the timeline scrolls, and on a crowded map you point at a dot for its clinic.
+- In a window 1,280 px wide or more, names of up to 16 characters show whole in the slots and at the head of each lane, and long ones give each flight two rows. Point at a name that's still shortened, such as a clinic's inside a short flight on the timeline, to see it whole.
 - Changes are saved at once, and Undo takes them back until the page is reloaded. Nothing that's left open saves over what another tab has changed since. A slot's dialog is refused once that slot has changed, or its parcel has been put elsewhere. A question that would move Now is refused once Now has moved, and one that would replace the day, once anything has changed.
 - A typed "Packed at" time means the first such time that's no earlier than three hours before Now, and the form shows which that is. It keeps that meaning until you type another. In a day that was saved before this rule, one that's more than 12 hours before the first launch means after midnight.
 

@@ -1,5 +1,6 @@
 // Finds room on the map for the clinics' names. Lengths are in the map's units, in which its text
 // is 10.5 high.
+import ./lettering { width_of }
 import ./rules/parcel { ParcelId }
 
 pub data Area { left: Int, top: Int, right: Int, bottom: Int }
@@ -84,20 +85,4 @@ fn label_on(side: Side, stop: Stop) -> Label {
     side,
     area: Area { left, top, right: left + width, bottom: top + line_height },
   }
-}
-
-// The font is the reader's, so this allows for a wide one.
-fn width_of(name: Str) -> Int {
-  var width = 0
-  for letter in name.chars {
-    width += match letter {
-      'i' | 'j' | 'l' | 'I' | ' ' | '.' | ',' | '-' => 4
-      'm' | 'w' | 'M' | 'W' => 11
-      'a'..='z' | '0'..='9' => 7
-      'A'..='Z' => 9
-      else => 14
-    }
-  }
-
-  width
 }

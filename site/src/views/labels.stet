@@ -5,12 +5,14 @@ import ../rules/parcel { Parcel }
 import ../words
 
 pub view ParcelLabel(parcel: Parcel) {
+  details = words.parcel_details(parcel)
+
   <span class="parcel">
     <span class="title">
-      <strong class="clinic">{parcel.clinic}</strong>
+      <strong class="clinic" data-tip={parcel.clinic}>{parcel.clinic}</strong>
       if parcel.is_urgent { <span class="badge urgent">"Urgent"</span> }
     </span>
-    <small class="details">{words.parcel_details(parcel)}</small>
+    <small class="details" data-tip={details}>{details}</small>
   </span>
 }
 

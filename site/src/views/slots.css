@@ -1,7 +1,7 @@
 .slots {
   container-type: inline-size;
   --flight-height: 3.6rem;
-  --flight-columns: minmax(0, 1fr) 5rem 6.25rem 8.5rem 5.5rem;
+  --flight-columns: minmax(0, 1fr) 5rem 6.5rem 8.5rem 5.5rem;
   --actions-width: 4.75rem;
 }
 
@@ -43,7 +43,12 @@ ol { margin: 0; padding: 0; list-style: none }
   color: var(--muted-foreground);
 }
 .flight { flex: 1; min-width: 0; padding: 0.4rem 0.5rem; border-radius: var(--radius) }
-.flight.gone { padding-block: 0; padding-inline-start: 2.5rem; background: var(--muted) }
+.flight.gone {
+  position: relative;
+  padding-block: 0;
+  padding-inline-start: 2.5rem;
+  background: var(--muted);
+}
 .fill {
   position: relative;
   display: flex;
@@ -56,13 +61,33 @@ ol { margin: 0; padding: 0; list-style: none }
 }
 .berth :global(li:hover) { box-shadow: inset 0 0 0 1px var(--ring) }
 .fill:hover { background: var(--selected) }
-.wanted { position: relative; margin-inline-start: 0.3rem; color: var(--warning-mark) }
+.marked { display: flex; min-width: 0 }
+.wanted { position: relative; flex: none; margin-inline-start: 0.3rem; color: var(--warning-mark) }
 .berth :global(li:has(.held)) { background: var(--destructive-soft) }
 .part { display: grid; min-width: 0; white-space: nowrap }
 .aircraft, .battery { overflow: hidden; text-overflow: ellipsis; white-space: nowrap }
 .outcome { justify-items: end; text-align: end }
 .outcome:has(.flag) { line-height: 1.15 }
 .flag { font-weight: 600; color: var(--destructive) }
+
+/* With long names, the parcel has a row to itself, above the aircraft and the battery. */
+@container (width >= 44rem) {
+  .roomy :is(.captions, .slot) {
+    --flight-height: 5rem;
+    --flight-columns: minmax(0, 10fr) minmax(0, 11fr) 8.5rem;
+  }
+  .roomy :is(.captions, .flight) { gap: 0.1rem 0.5rem }
+  .roomy .captions > :first-child { display: none }
+  .roomy .flight > :global(.parcel), .roomy .outcome {
+    display: flex;
+    gap: 0.5rem;
+    align-items: center;
+  }
+  .roomy .flight > :global(.parcel) { grid-area: 1 / 1 / 2 / 3 }
+  .roomy .flight :global(.title) { flex: none; max-width: 100% }
+  .roomy .flight:has(.flag) > :global(.parcel) { padding-inline-end: 7rem }
+  .roomy .outcome { grid-area: 1 / 3; justify-content: end }
+}
 
 @container (width < 44rem) {
   .captions, .hint { display: none }

@@ -2,6 +2,7 @@
 import icons { Icon }
 import extra/sortable
 import ../board
+import ../lettering { pixels_for }
 import ../rules/clock
 import ../rules/forecast { Flight, flight_in, flight_of }
 import ../rules/parcel { ParcelId }
@@ -12,8 +13,17 @@ import ./pairing
 
 const wanted = "A longer trip needs this battery"
 
+// Whether its names fit the columns that slots.css gives a flight on one row, in a window 1,280 px
+// wide. Those leave room for the Urgent badge and the short-trip mark.
+fn fits_one_row(flight: Flight) -> Bool {
+  parcel = board.base.parcels[flight.pairing.parcel]
+  pixels_for(parcel.clinic, is_bold: true) <= (if parcel.is_urgent { 108 } else { 168 })
+    and pixels_for(board.base.aircraft[flight.pairing.aircraft].name) <= 84
+    and pixels_for(board.base.batteries[flight.pairing.battery].name) <= 84
+}
+
 pub view Slots() {
-  <section class="panel slots" aria-label="Launch slots">
+  <section class="panel slots" class.roomy={not board.all_flights.all(fits_one_row)} aria-label="Launch slots">
     <header>
       <h2>"Launch slots"</h2>
       <small class="hint">"Click a flight to change it, or drag its handle to another slot."</small>
@@ -80,14 +90,14 @@ view FlightFigures(flight: Flight) {
 
   <ParcelLabel parcel={parcel}/>
   <span class="part">
-    <span class="aircraft">{aircraft.name}</span>
+    <span class="aircraft" data-tip={aircraft.name}>{aircraft.name}</span>
     if flight.is_ready() {
       <small class="landing">"back {clock.text(flight.lands_at)}"</small>
     }
   </span>
   <span class="part">
-    <span class="battery">
-      {battery.name}
+    <span class="marked">
+      <span class="battery" data-tip={battery.name}>{battery.name}</span>
       if board.battery_clashes.any(clash => clash.slot == flight.slot) {
         <span class="wanted" role="img" aria-label={wanted} data-tip={wanted}>
           <Icon name={icons.triangle_alert}/>

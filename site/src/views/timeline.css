@@ -40,8 +40,9 @@
 .legend .is-reserve::before { height: 0; border-top: 1px dashed var(--destructive) }
 
 .lane, .scrubber {
+  --name-width: clamp(3.4rem, var(--widest-name), min(20rem, 35%));
   display: grid;
-  grid-template-columns: 3.4rem minmax(0, 1fr) 6.2rem;
+  grid-template-columns: var(--name-width) minmax(0, 1fr) 6.2rem;
   gap: 1rem;
   align-items: center;
 }
@@ -113,7 +114,7 @@
 .now { font-size: 1.2rem; white-space: nowrap }
 
 @media (width < 36rem) {
-  .lane, .scrubber { grid-template-columns: 3.4rem minmax(0, 1fr); row-gap: 0.1rem }
+  .lane, .scrubber { grid-template-columns: var(--name-width) minmax(0, 1fr); row-gap: 0.1rem }
   .lanes { max-height: none; overflow: visible }
   .more { display: none }
   .scrubber { position: static }

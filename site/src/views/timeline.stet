@@ -1,6 +1,7 @@
 // Each battery's charge through the day, as it flies, cools and charges.
 import icons { Icon }
 import ../board
+import ../lettering { pixels_for }
 import ../playhead
 import ../rules/battery { Battery, BatteryId }
 import ../rules/clock
@@ -26,6 +27,8 @@ fn ticks(start: Int, end: Int) -> List<Int> {
 }
 
 pub view Timeline() {
+  live widest_name = board.base.batteries.map((_, it) => pixels_for(it.name, is_bold: true)).max()
+
   <section class="panel timeline" aria-label="Batteries through the day">
     <header>
       <h2>"Batteries through the day"</h2>
@@ -39,7 +42,7 @@ pub view Timeline() {
         <li class="is-reserve">"{board.base.settings.reserve}% reserve"</li>
       </ul>
     </header>
-    <div class="lanes">
+    <div class="lanes" style.--widest-name="{@widest_name else 0}px">
       for id, battery in board.base.batteries { <Lane id={id} battery={battery}/> }
       <Scrubber/>
     </div>
@@ -52,7 +55,7 @@ view Lane(id: BatteryId, battery: Battery) {
 
   <div class="lane" class.withdrawn={not battery.is_in_service}>
     <div class="name">
-      <strong>{battery.name}</strong>
+      <strong data-tip={battery.name}>{battery.name}</strong>
       <small class="capacity">
         "{battery_outlook(@so_far, board.flights, id, playhead.minute).capacity} Wh"
       </small>
