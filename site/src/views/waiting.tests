@@ -1,6 +1,7 @@
 import test_tabs { css, open_tab }
+import ../rules/battery { BatteryId }
 import ../rules/examples { pair, routine, urgent }
-import ./days { fast_and_slow_day, launches, open_day, to }
+import ./days { fast_and_slow_day, full_day, launches, open_day, to }
 
 with test_tabs
 
@@ -53,4 +54,11 @@ test "an urgent parcel waits a slot for the fast aircraft, if that gets it there
   expect tab.texts(css(".outlook")) == ["Could arrive by 08:05"]
   tab.click("Fill empty slots")
   expect launches(tab) == ["Gitwe A1 B1 arrives 07:05", "", "Kaduha A1 B2 arrives 08:05", ""]
+}
+
+test "a parcel that only a battery that's out of service could take says so" {
+  var day = full_day([to("Gitwe", routine(10)), to("Kibogora", routine(200))], [])
+  day.base.batteries[BatteryId(1)].is_in_service = false
+  expect open_day(day).texts(css(".outlook"))
+    == ["Beyond every battery's range", "No battery in service can take it"]
 }
