@@ -62,3 +62,20 @@ test "a parcel that only a battery that's out of service could take says so" {
   expect open_day(day).texts(css(".outlook"))
     == ["Beyond every battery's range", "No battery in service can take it"]
 }
+
+test "a waiting parcel's reason follows which batteries could take it, and which are in service" {
+  set_time_limit(120s)
+
+  // B1 could go 76 km, and B2 28 km.
+  var day = full_day([routine(90), routine(50), routine(10)], [], batteries: 2)
+  day.base.batteries[BatteryId(2)].health = 40
+  (has_strong, has_weak) = (each(false, true), each(false, true))
+  day.base.batteries[BatteryId(1)].is_in_service = has_strong
+  day.base.batteries[BatteryId(2)].is_in_service = has_weak
+  withdrawn = "No battery in service can take it"
+  expect open_day(day).texts(css(".outlook")) == [
+    "Beyond every battery's range",
+    if has_strong { "Could arrive by 07:30" } else { withdrawn },
+    if has_strong or has_weak { "Could arrive by 07:06" } else { withdrawn },
+  ]
+}
