@@ -56,11 +56,11 @@ fn why_stuck(id: ParcelId, parcel: Parcel) -> Text {
   }
 
   energy = board.base.least_energy(parcel) else return "No aircraft can take it"
-  is_in_range = board.base.batteries.any((_, battery) => {
-    battery.is_in_service and board.base.settings.keeps_reserve(battery.capacity(), energy)
-  })
-
-  if is_in_range { "No empty slot will work" } else { "Beyond every battery's range" }
+  in_range = board.base.batteries.values()
+    .filter(battery => board.base.settings.keeps_reserve(battery.capacity(), energy))
+  if in_range.is_empty() { return "Beyond every battery's range" }
+  if not in_range.any(it => it.is_in_service) { return "No battery in service can take it" }
+  "No empty slot will work"
 }
 
 fn fill_slots() {
