@@ -61,15 +61,15 @@ These figures and the sample's are made up. Don't fly a real aircraft by them.
 
 ## What's proved, and what's only tested
 
-The lists below are proved for every base and plan, unless the code panics. The claims are in site/src/rules, in terms that readiness.stet, safety.stet, harm.stet, ways.stet and short_trips.stet define. They're about the board's figures, and not what the page draws. They all take these as given:
+The lists below are proved for every base and plan, unless the code panics. The claims are in site/src/rules, in terms that readiness.stet, safety.stet, harm.stet, urgent_needs.stet, overdue.stet, ways.stet and short_trips.stet define. They're about the board's figures, and not what the page draws. They all take these as given:
 
 - The trip estimates are right.
 - Every battery charges as soon as it has cooled, even one that's out of service. Today's past charging goes by the settings as they are now.
-- A parcel is packed when its "Packed at" time is read to say.
+- A parcel is packed at the minute that was saved for it.
 
 **Ready flights**
 
-- A flight is ready exactly when it keeps rules 1 and 2, its slot isn't past or launched, and its parcel hasn't left. So none is held without cause.
+- A flight is ready exactly when it keeps rules 1 and 2, its slot isn't past or launched, and its parcel hasn't left. Rule 2 there counts its battery's earlier launched flights too, at today's charger power, which can hold it needlessly (see Limits).
 - The reserve is judged on what the battery's health allows, less the wear of its earlier flights that day.
 - Between two ready flights on one battery, there's time to cool it and put back all that the first one used. Between two on one aircraft, there's time to turn it around.
 - A ready flight has waited for each launched one on its battery or aircraft. That goes by the real landing and charge, or by a reading since. One that's still in the air is taken to land when it's due or at Now, whichever is later.
@@ -84,7 +84,7 @@ The lists below are proved for every base and plan, unless the code panics. The 
 - Setting Now is refused exactly when that's before a recorded launch or landing. A typed Now or landing time is read as the one nearest to Now, and the later on a tie.
 - A typed packing time is read as the first that's no earlier than three hours before Now, unless it's the one that was saved, which keeps its meaning.
 - No swap, last resort, filling, dialog's Save or move of a flight puts anything in a slot that's past or launched.
-- The next day starts exactly when nothing is in the air. It removes just the launched parcels, and clears the readings. No battery or aircraft that's in service is then still busy from a launched flight or a reading. A parcel that's to be packed after its first launch can't leave before then.
+- The next day starts exactly when nothing is in the air. It removes just the launched parcels, and clears the readings. At the same first launch a day later, no battery or aircraft that's in service is still busy from a launched flight or a reading, and a parcel that's still to be packed has to wait for that.
 
 Launches are kept apart from the plan, so a swap has no way to touch one. That each still has its parts, its slot and its slot's time is checked on every change, and when a day is opened.
 
@@ -123,7 +123,7 @@ Launches are kept apart from the plan, so a swap has no way to touch one. That e
 - The opening that's found for an urgent parcel arrives first of all that there are, and on a tie has the fewest overdue parts, and then leaves first.
 - The routine parcels that it then adds make no urgent parcel's soonest delivery later, nor its arrival in the line-up. They wait for the urgent parcels' offers, and for overdue flights, just as a routine parcel's swap does. That's checked on every call too.
 
-**The short-trip warning.** The cases that are found are exactly those of rule 4: each is true, and none is missed.
+**The short-trip warning.** Each is true, and none is missed where the short trip's battery is still away, cooling or charging. That leaves out a battery that the short trip has only worn.
 
 **The map.** The areas that are set aside for the clinics' labels don't overlap.
 
@@ -141,8 +141,8 @@ The rest is only tested:
 - that a waiting parcel's card appears only if it has a short-trip warning or a last resort
 - when a landing or a taking back is accepted, and that taking back removes the record
 - what's overdue or flagged, and the refusals of removals and settings
-- that edits, the wind and Empty every slot leave the records alone, and that days saved earlier open
-- that each name fits its area on the map
+- that edits, the wind and Empty every slot leave the records alone, and that days saved earlier open with the packing times that they had
+- that each name fits its area on the map, and its place in the slots and on the timeline
 - a slot's dialog's warning that a choice would hold or replace another flight
 - all that the page shows and does, including its warning cards, the timeline and the map, refusing a reading that isn't a whole 0 to 100%, asking before Now passes a flight, saving, Undo and two open tabs
 
@@ -152,11 +152,21 @@ The rest is only tested:
 - A reading doesn't say when a battery filled. One that's read at 100% is full from the reading's time, even if the board expected that sooner.
 - Before the first launch, a battery that hasn't been read is shown with the charge that it will have then.
 - The search for an ordinary swap tries some changes to one or two flights, and filling tries one pairing in each slot for a routine parcel. So a routine parcel can be left waiting, or with no swap, when another pairing would do no harm. An urgent one can get a last resort where a harmless swap was missed.
-- Rule 3 is stricter than it need be. While an urgent parcel's card offers anything, even a routine change that would do no harm is withheld. If you don't want that offer, give the urgent parcel a flight another way, or place the routine ones by hand.
-- An urgent parcel's own card, and a routine parcel's flight, can still count on an overdue aircraft or battery. So can an urgent parcel that arrives sooner that way, or whose spare goes to another urgent one. Nothing warns of it until Launch is refused or the flight is held.
+- Rule 3 is stricter than it need be. While an urgent parcel's card offers anything, or it could go while a flight is overdue, even a routine change that would do no harm is withheld. Take its card, give it a flight another way, or place the routine ones by hand. An urgent parcel that can't go at all keeps none waiting.
+- Fill empty slots puts a waiting urgent parcel in an empty slot without asking, even if its card would deliver it sooner. So take the cards first.
+- An urgent parcel's own card, and a routine parcel's flight, can still count on an overdue aircraft or battery. So can an urgent parcel that arrives sooner that way, or whose spare is taken by another urgent parcel or that one's swap. Nothing warns of it until Launch is refused or the flight is held.
 - One urgent parcel's ordinary swap can cost others between them, and its card doesn't say so. With three urgent parcels and two fit batteries, the swap for the third can leave the second two hours later.
 - A parcel's *soonest delivery* is the best that it could do with no other flight moved, so a card doesn't name an urgent parcel that could only have gone by a last resort of its own. If a routine flight has the only battery fit for two urgent parcels, each card offers that battery, and neither says that the other then couldn't go.
 - There's no warning when a short trip takes one of two strong batteries, and the other is about to leave. If short trips take both, each is called the only one. A waiting parcel is warned of even if it could leave before the short trip.
+- At the very edge of a battery's range, a short trip's wear can put a long one out of reach, with no warning and no swap for a routine parcel. The Batteries tab's range leaves out the day's wear, so it can be a little more than the map's.
+- "Wear today" counts ready flights that haven't left.
+- A new charger power counts for the whole day. Raising it can call a battery full too soon. Lowering it can hold a flight for a charge that was really finished, so that the hold and the map disagree with the timeline.
+- A battery that's out of service is taken to be charging, so read it when you put it back.
+- Correcting a landing to a time after a reading drops that reading, with no word. And a reading outranks "Charge at first launch", even if that was changed later.
+- An overdue flight is drawn as landed at Now on the timeline and the map. A lost aircraft needs a made-up landing, or its launch taken back, before the next day can start.
+- A parcel whose flight turned back counts as delivered, and gets no card. Enter it again.
+- Changing the slots' times can put a ready flight in the past, without asking.
+- The next day is taken to start 24 hours after this one. If you then make its first launch earlier, a battery can be called full, or a parcel packed, too soon. Its question doesn't mention that packing times are cleared.
 - A flight leaves at its slot's time, so one that really left late has to be moved to a later slot first. Its arrival stays an estimate, and isn't shown if it had landed by then.
 - A packing time can be from three hours before Now to just under 21 hours after it. An earlier one is read as the next day's, so leave it blank for a parcel that's already packed, and bring Now up to date before you type one. To move one by a whole day, clear it, save, and type it again.
 - Wear isn't carried to the next day, when the dispatcher enters each battery's health.

@@ -1,5 +1,7 @@
 # Reviews
 
+Each review is as it was written. Bugs 1 to 4, 6, 8 and 9 have since been fixed, and README.md gives what's left as limits.
+
 ## 2027-01-08, of b260659
 
 Five bugs were found, and none is fixed. None is in the readings, and nothing that was tried broke a claim.
