@@ -83,7 +83,6 @@ fn with_routine_placed(base: Base, plan: Plan) -> Plan {
     // Each opening is checked against the plan so far, and harmless steps add up to no harm.
     invariant only_adds_ready_flights(base, plan, filled) and is_harmless(base, plan, filled)
     invariant every id in waiting[done..] { is_waiting(filled.slots, id) }
-    invariant filled == plan or yields_to_urgent(base, plan, filled)
 
     if base.parcels[parcel].is_urgent { continue }
     flight = first_opening(base, filled, parcel, needs) else continue

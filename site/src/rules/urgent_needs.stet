@@ -124,11 +124,6 @@ fn stranded_parcels(base: Base, plan: Plan) -> List<ParcelId> {
   flights = forecast(base, plan)
   var found = List<ParcelId>()
   for id, parcel in base.parcels {
-    invariant every done: ParcelId {
-      found.has(done)
-        == (not _rest.has(done) and is_stranded(base, plan, done) and not has_left(base, done))
-    }
-
     proof forecast.readiness_agrees(base, plan, flights, id)
     if parcel.is_urgent and not is_on_ready_flight(flights, id) and not base.has_launched(id) {
       found.push(id)

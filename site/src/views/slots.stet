@@ -23,7 +23,11 @@ fn fits_one_row(flight: Flight) -> Bool {
 }
 
 pub view Slots() {
-  <section class="panel slots" class.roomy={not board.all_flights.all(fits_one_row)} aria-label="Launch slots">
+  <section
+    class="panel slots"
+    class.roomy={not board.all_flights.all(fits_one_row)}
+    aria-label="Launch slots"
+  >
     <header>
       <h2>"Launch slots"</h2>
       <small class="hint">"Click a flight to change it, or drag its handle to another slot."</small>
