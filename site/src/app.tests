@@ -183,3 +183,16 @@ test "clicking and typing at random breaks nothing" {
   set_time_limit(180s)
   open_tab("/").run_random_steps(80)
 }
+
+test "on the largest board, filling leaves spares for many urgent flights that count on overdue ones" {
+  set_time_limit(300s)
+  var day = flooded_day(5, 45)
+  for id, edit parcel in day.base.parcels { parcel.is_urgent = 30 <= Int(id) < 40 }
+  day.plan = day.plan.without(it => 10 <= Int(it.parcel) < 30)
+  for slot in 0..10 { day.launch(slot, pair(slot, slot, slot)) }
+  day.set_now(510)
+  tab = open_day(day)
+  expect tab.count(css(".trouble .land")) == 10
+  tab.click("Fill empty slots")
+  expect tab.count(css(".flight")) > 25 and tab.texts(css(".summary dd"))[1] == "10 of 10"
+}
