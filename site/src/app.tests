@@ -3,7 +3,7 @@ import ./rules/base { Base }
 import ./rules/day { Day }
 import ./rules/examples { base_with, pair, routine, urgent }
 import ./rules/launches
-import ./rules/plan { Plan, max_slots }
+import ./rules/plan { Pairing, Plan, max_slots }
 import ./rules/sample
 import ./views/days { open_day }
 import ./rules/battery
@@ -38,6 +38,11 @@ test "a base with nothing in it says so on every screen" {
   }
 }
 
+// The slots take the parcels in order, and the 15 aircraft and the batteries in turn.
+fn in_rotation(slot: Int, batteries: Int = 30) -> Pairing {
+  pair(1 + slot, 1 + slot % 15, 1 + slot % batteries)
+}
+
 // Every fifth slot is empty, and many of the flights have a battery that's too weak.
 fn busiest_day() -> Day {
   parcels = List.filled_by(70, i => if i % 6 == 0 {
@@ -53,9 +58,7 @@ fn busiest_day() -> Day {
 
   day.base.settings.slot_minutes = 5
   for slot in 0..max_slots {
-    if slot % 5 != 4 {
-      day.plan = day.plan.filling(slot, pair(slot, slot % 15, slot % 30))
-    }
+    if slot % 5 != 4 { day.plan = day.plan.filling(slot, in_rotation(slot)) }
   }
 
   day
@@ -110,7 +113,7 @@ fn contested_day() -> Day {
   var day = Day { base: base_with(parcels, healths, aircraft: 15), plan: Plan(max_slots) }
   day.base.settings.slot_minutes = 1
   for slot in 0..max_slots {
-    day.plan = day.plan.filling(slot, pair(slot, slot % 15, slot % 29))
+    day.plan = day.plan.filling(slot, in_rotation(slot, batteries: 29))
   }
 
   day
@@ -137,9 +140,7 @@ fn flooded_day(slot_minutes: Int, flights: Int) -> Day {
   }
 
   day.base.settings.slot_minutes = slot_minutes
-  for slot in 0..flights {
-    day.plan = day.plan.filling(slot, pair(slot, slot % 15, slot % 30))
-  }
+  for slot in 0..flights { day.plan = day.plan.filling(slot, in_rotation(slot)) }
 
   day
 }
@@ -147,7 +148,7 @@ fn flooded_day(slot_minutes: Int, flights: Int) -> Day {
 test "on the largest board, every late emergency gets a card while the day is being run" {
   set_time_limit(300s)
   var day = flooded_day(5, each(30, 60))
-  for slot in 0..10 { day.launch(slot, pair(slot, slot, slot)) }
+  for slot in 0..10 { day.launch(slot, in_rotation(slot)) }
   tab = open_day(day)
   expect tab.count(css(".trouble .land")) == day.base.launches.count(it => it.due_at < 465)
   tab.click(css(".slot:nth-child(11) .actions button"))
@@ -159,18 +160,20 @@ test "on the largest board, every battery can have been read many times" {
   set_time_limit(300s)
   var day = flooded_day(5, 60)
   for slot in 0..10 {
-    day.launch(slot, pair(slot, slot, slot))
+    day.launch(slot, in_rotation(slot))
     day.land(slot, launches.Landing { at: 421 + slot * 5, charge: 90 })
   }
 
   for minute in 466..476 {
     day.set_now(minute)
-    for id in 0..30 { day.record_reading(battery.BatteryId(id), 100 - id) }
+    for index in 0..30 {
+      day.record_reading(battery.BatteryId(index + 1), 100 - index)
+    }
   }
 
   tab = open_day(day)
   tab.click(role(:tab, "Batteries"))
-  tab.click("Enter the charge of B9")
+  tab.click("Enter the charge of B10")
   tab.type("Charge now (%)", "0")
   tab.click("Save")
   tab.click(role(:tab, "Board"))
@@ -187,9 +190,9 @@ test "clicking and typing at random breaks nothing" {
 test "on the largest board, filling leaves spares for many urgent flights that count on overdue ones" {
   set_time_limit(300s)
   var day = flooded_day(5, 45)
-  for id, edit parcel in day.base.parcels { parcel.is_urgent = 30 <= Int(id) < 40 }
-  day.plan = day.plan.without(it => 10 <= Int(it.parcel) < 30)
-  for slot in 0..10 { day.launch(slot, pair(slot, slot, slot)) }
+  for id, edit parcel in day.base.parcels { parcel.is_urgent = 30 < Int(id) <= 40 }
+  day.plan = day.plan.without(it => 10 < Int(it.parcel) <= 30)
+  for slot in 0..10 { day.launch(slot, in_rotation(slot)) }
   day.set_now(510)
   tab = open_day(day)
   expect tab.count(css(".trouble .land")) == 10

@@ -10,10 +10,10 @@ fn shown(base: Base, plan: Plan) -> List<Trouble> {
 
 test "a parcel with no slot is warned of, though no flight is held" {
   base = base_with([routine(20), routine(70)], [100, 60])
-  found = shown(base, plan_with([(0, pair(0, 0, 0))]))
+  found = shown(base, plan_with([(0, pair(1, 1, 1))]))
   expect found.map(trouble => trouble.title) == ["Km 70 is waiting for a battery"]
   expect found[0].clashes == [
-    "Km 20 (20 km) takes B0, the only battery fit for Km 70 (70 km) at 07:15. "
+    "Km 20 (20 km) takes B1, the only battery fit for Km 70 (70 km) at 07:15. "
       + "It isn't full again until 07:55.",
   ]
 }

@@ -3,28 +3,28 @@ import ./autofill { fill_empty_slots }
 import ./cycle
 import ./reach
 import ./offers { offer }
-import ./examples { base_with, crowded_morning, pair, plan_with, routine }
+import ./examples { base_with, crowded_morning, drawn_pairing, pair, plan_with, routine }
 import ./forecast { launched_flights }
 
 const two_flights = Day {
   base: base_with([routine(10), routine(20)], [100, 90]),
-  plan: plan_with([(0, pair(0, 0, 0)), (1, pair(1, 1, 1))]),
+  plan: plan_with([(0, pair(1, 1, 1)), (1, pair(2, 2, 2))]),
 }
 
 test "removing something empties just the slots that use it" {
   var day = two_flights
   match each(0..3) {
-    0 => day.remove_parcel(ParcelId(0))
-    1 => day.remove_aircraft(AircraftId(0))
-    else => day.remove_battery(BatteryId(0))
+    0 => day.remove_parcel(ParcelId(1))
+    1 => day.remove_aircraft(AircraftId(1))
+    else => day.remove_battery(BatteryId(1))
   }
 
-  expect day.plan == plan_with([(1, pair(1, 1, 1))])
+  expect day.plan == plan_with([(1, pair(2, 2, 2))])
 }
 
 test "a parcel that's added after a removal replaces no other" {
   var day = two_flights
-  day.remove_parcel(ParcelId(0))
+  day.remove_parcel(ParcelId(1))
   day.save_parcel(none, routine(30))
   expect day.base.parcels.values() == [routine(20), routine(30)]
 }
@@ -32,45 +32,45 @@ test "a parcel that's added after a removal replaces no other" {
 test "a saved day reads back, unless it names a missing battery or has a parcel twice" {
   saved = json.encode(two_flights)
   expect json.try_decode<Day>(saved) == two_flights
-  expect json.try_decode<Day>(saved.replace(`"battery":1`, `"battery":5`)) is none
-  expect json.try_decode<Day>(saved.replace(`"parcel":1`, `"parcel":0`)) is none
+  expect json.try_decode<Day>(saved.replace(`"battery":2`, `"battery":5`)) is none
+  expect json.try_decode<Day>(saved.replace(`"parcel":2`, `"parcel":1`)) is none
 }
 
 test "a battery that lands after the next day's first launch isn't ready for it" {
   // With half an hour between slots, the last flight leaves at 06:30 and lands at 07:42.
   var day = Day {
     base: base_with([routine(60), routine(20)], [100]),
-    plan: Plan(48).filling(47, pair(0, 0, 0)),
+    plan: Plan(48).filling(47, pair(1, 1, 1)),
   }
 
   day.base.settings.slot_minutes = 30
-  day.launch(47, pair(0, 0, 0))
+  day.launch(47, pair(1, 1, 1))
   expect day.start_next() fails Refusal.still_in_air(_)
   day.land(47, Landing { at: 24 * 60 + 7 * 60 + 42, charge: 37 })
   day.start_next()
-  expect not forecast(day.base, day.plan.filling(0, pair(1, 1, 0)))[0].is_ready()
+  expect not forecast(day.base, day.plan.filling(0, pair(2, 2, 1)))[0].is_ready()
 }
 
 test "what's ready in the very minute that the next day starts stays in service" {
   // A 20 km trip ties up its aircraft for 34 minutes, and its battery for 55.
   var day = Day {
     base: base_with([routine(20)], [100], aircraft: 1),
-    plan: Plan(24).filling(23, pair(0, 0, 0)),
+    plan: Plan(24).filling(23, pair(1, 1, 1)),
   }
 
   minutes_over = each(0, 1)
   day.base.settings.slot_minutes = 60
   day.base.settings.cooling_minutes += 5 + minutes_over
   day.base.settings.turnaround_minutes += 26 + minutes_over
-  day.launch(23, pair(0, 0, 0))
+  day.launch(23, pair(1, 1, 1))
   day.land(23, Landing { at: 30 * 60 + 24, charge: 77 })
   day.start_next()
-  expect day.base.batteries[BatteryId(0)].is_in_service == (minutes_over == 0)
-  expect day.base.aircraft[AircraftId(0)].is_in_service == (minutes_over == 0)
+  expect day.base.batteries[BatteryId(1)].is_in_service == (minutes_over == 0)
+  expect day.base.aircraft[AircraftId(1)].is_in_service == (minutes_over == 0)
 }
 
 test "a flight that was never launched leaves nothing busy, and its parcel waits for the next day" {
-  var day = Day { base: base_with([routine(60)], [100]), plan: Plan(48).filling(47, pair(0, 0, 0)) }
+  var day = Day { base: base_with([routine(60)], [100]), plan: Plan(48).filling(47, pair(1, 1, 1)) }
 
   day.base.settings.slot_minutes = 30
   before = day.base
@@ -83,67 +83,67 @@ test "a flight that was never launched leaves nothing busy, and its parcel waits
 fn launched_day() -> Day {
   var day = Day {
     base: base_with([routine(50), routine(10)], [100, 100]),
-    plan: plan_with([(0, pair(0, 0, 0)), (8, pair(1, 1, 0))]),
+    plan: plan_with([(0, pair(1, 1, 1)), (8, pair(2, 2, 1))]),
   }
 
-  day.launch(0, pair(0, 0, 0))
+  day.launch(0, pair(1, 1, 1))
   day
 }
 
 test "a launched flight keeps its figures through any edit, and still ties up its battery" {
   var day = launched_day()
   day.base.wind.speed = 60
-  day.base.parcels[ParcelId(0)].distance = 5
-  day.base.aircraft[AircraftId(0)].is_in_service = false
-  day.base.batteries[BatteryId(0)].health = 50
+  day.base.parcels[ParcelId(1)].distance = 5
+  day.base.aircraft[AircraftId(1)].is_in_service = false
+  day.base.batteries[BatteryId(1)].health = 50
   day.empty_slots()
   expect launched_flights(day.base) == launched_flights(launched_day().base)
-  expect assess(day.base, [], 7, pair(1, 1, 0)).holds.has(:battery_busy(531))
-  expect assess(day.base, [], 4, pair(1, 0, 1)).holds.has(:aircraft_busy(490))
-  expect assess(day.base, [], 8, pair(1, 1, 0)).capacity == 499
+  expect assess(day.base, [], 7, pair(2, 2, 1)).holds.has(:battery_busy(531))
+  expect assess(day.base, [], 4, pair(2, 1, 2)).holds.has(:aircraft_busy(490))
+  expect assess(day.base, [], 8, pair(2, 2, 1)).capacity == 499
 }
 
 test "only a ready flight is launched, and not while its aircraft or its battery is away" {
   var day = launched_day()
-  expect day.launch(8, pair(1, 1, 1)) fails Refusal.not_ready
-  expect day.launch(8, pair(1, 1, 0)) fails Refusal.not_landed(_)
-  day.fill_slot(8, pair(1, 0, 1))
-  expect day.launch(8, pair(1, 0, 1)) fails Refusal.not_landed(_)
-  day.fill_slot(1, pair(1, 0, 1))
-  expect day.launch(1, pair(1, 0, 1)) fails Refusal.not_ready
-  day.fill_slot(1, pair(1, 1, 1))
-  day.launch(1, pair(1, 1, 1))
+  expect day.launch(8, pair(2, 2, 2)) fails Refusal.not_ready
+  expect day.launch(8, pair(2, 2, 1)) fails Refusal.not_landed(_)
+  day.fill_slot(8, pair(2, 1, 2))
+  expect day.launch(8, pair(2, 1, 2)) fails Refusal.not_landed(_)
+  day.fill_slot(1, pair(2, 1, 2))
+  expect day.launch(1, pair(2, 1, 2)) fails Refusal.not_ready
+  day.fill_slot(1, pair(2, 2, 2))
+  day.launch(1, pair(2, 2, 2))
   expect day.base.now() == 435 and day.plan == Plan(16)
 }
 
 test "a flight that misses its slot doesn't wear the battery that's launched after it" {
-  var day = Day { ..two_flights, plan: plan_with([(0, pair(0, 0, 0)), (8, pair(1, 1, 0))]) }
+  var day = Day { ..two_flights, plan: plan_with([(0, pair(1, 1, 1)), (8, pair(2, 2, 1))]) }
   expect forecast(day.base, day.plan)[1].capacity == 999
-  day.launch(8, pair(1, 1, 0))
+  day.launch(8, pair(2, 2, 1))
   expect day.base.launches[0].capacity == 1000
 }
 
 test "a launched flight's parts and slot stay, and Now can't go back before it" {
   var day = launched_day()
-  expect day.remove_parcel(ParcelId(0)) fails Refusal.has_flown(_)
-  expect day.remove_aircraft(AircraftId(0)) fails Refusal.has_flown(_)
-  expect day.remove_battery(BatteryId(0)) fails Refusal.has_flown(_)
-  expect day.fill_slot(0, pair(1, 1, 1)) fails Refusal.closed_slot(0)
+  expect day.remove_parcel(ParcelId(1)) fails Refusal.has_flown(_)
+  expect day.remove_aircraft(AircraftId(1)) fails Refusal.has_flown(_)
+  expect day.remove_battery(BatteryId(1)) fails Refusal.has_flown(_)
+  expect day.fill_slot(0, pair(2, 2, 2)) fails Refusal.closed_slot(0)
   expect day.move_flight(8, 0) fails Refusal.closed_slot(0)
   expect day.set_now(419) fails Refusal.before_record(420)
   expect day.change_settings(Settings { first_launch: 450 }, 16) fails Refusal.slot_times_fixed
   expect day.change_settings(Settings { slot_minutes: 10 }, 16) fails Refusal.slot_times_fixed
   expect day == launched_day()
 
-  day.fill_slot(8, pair(1, 1, 1))
-  day.launch(8, pair(1, 1, 1))
+  day.fill_slot(8, pair(2, 2, 2))
+  day.launch(8, pair(2, 2, 2))
   expect day.change_settings(Settings {}, 8) fails Refusal.too_few_slots(9)
   day.change_settings(Settings { reserve: 30 }, 9)
 }
 
 test "a battery that's marked as worn out after it has flown holds its next flight" {
   var day = launched_day()
-  day.base.batteries[BatteryId(0)] = Battery { name: "B0", rated: 100, health: 1 }
+  day.base.batteries[BatteryId(1)] = Battery { name: "B1", rated: 100, health: 1 }
   next = forecast(day.base, day.plan)[0]
   expect next.capacity == 0 and next.return_charge() < 0 and not next.is_ready()
 }
@@ -160,21 +160,21 @@ test "a flight is overdue once Now is after its estimated landing, and is taken 
 test "turnaround, charging and wear follow a landing's real figures, and its energy is rounded up" {
   var day = Day {
     base: base_with([routine(50), routine(10)], [100, 100]),
-    plan: plan_with([(0, pair(0, 0, 0))]),
+    plan: plan_with([(0, pair(1, 1, 1))]),
   }
 
-  day.base.batteries[BatteryId(0)].rated = 1999
-  day.launch(0, pair(0, 0, 0))
+  day.base.batteries[BatteryId(1)].rated = 1999
+  day.launch(0, pair(1, 1, 1))
   day.land(0, Landing { at: 500, charge: 21 })
 
   // 79% of 1,999 Wh is 1,579.2, which takes 106 minutes to put back and wears away 2 Wh.
   flight = launched_flights(day.base)[0]
   expect (flight.energy, flight.return_charge(), day.base.now()) == (1580, 210, 500)
   expect flight.breaks_reserve(21) and not flight.breaks_reserve(20)
-  next = assess(day.base, [], 6, pair(1, 0, 0))
+  next = assess(day.base, [], 6, pair(2, 1, 1))
   expect next.holds == [:battery_busy(621)] and next.capacity == 1997
   day.base.settings.turnaround_minutes = 11
-  expect assess(day.base, [], 6, pair(1, 0, 1)).holds == [:aircraft_busy(511)]
+  expect assess(day.base, [], 6, pair(2, 1, 2)).holds == [:aircraft_busy(511)]
 }
 
 test "a landing is after its launch, is recorded once, and Now can't go back before it" {
@@ -189,10 +189,10 @@ test "a launch or a landing can be taken back until its aircraft or its battery 
   var day = launched_day()
   day.land(0, Landing { at: 480, charge: 47 })
   expect day.take_back_launch(0) fails Refusal.not_in_air
-  next = each(pair(1, 0, 1), pair(1, 1, 0), pair(1, 1, 1))
+  next = each(pair(2, 1, 2), pair(2, 2, 1), pair(2, 2, 2))
   day.fill_slot(8, next)
   day.launch(8, next)
-  if next != pair(1, 1, 1) {
+  if next != pair(2, 2, 2) {
     expect day.take_back_landing(0) fails Refusal.launched_again(_)
   }
 
@@ -215,11 +215,11 @@ test "launches and landings read back, unless a launched flight is also in the p
   day.land(0, Landing { at: 490, charge: 35 })
   saved = json.encode(day)
   expect json.try_decode<Day>(saved) == day
-  expect json.try_decode<Day>(saved.replace(`"parcel":1`, `"parcel":0`)) is none
+  expect json.try_decode<Day>(saved.replace(`"parcel":2`, `"parcel":1`)) is none
   expect json.try_decode<Day>(saved.replace(`"slot":0`, `"slot":8`)) is none
 }
 
-const b0 = BatteryId(0)
+const b1 = BatteryId(1)
 
 // The battery holds 999 Wh, has cooled at minute 495, and is expected to be full at 531.
 fn landed_day() -> Day {
@@ -230,7 +230,7 @@ fn landed_day() -> Day {
 
 fn read_at(edit day: Day, minute: Int, charge: Percent) {
   day.set_now(minute)
-  day.record_reading(b0, charge)
+  day.record_reading(b1, charge)
 }
 
 test "what's left to charge is the missing share of what the battery holds, rounded up" {
@@ -240,49 +240,49 @@ test "what's left to charge is the missing share of what the battery holds, roun
   // At 1 Wh a minute. Half of 999 Wh is 499.5.
   (charge, missing) = each((0, 999), (50, 500), (99, 10), (100, 0))
   read_at(edit day, 525, charge)
-  expect refilled_at(day.base, b0) == 525 + missing
-  expect refilled_at(day.base, BatteryId(1)) == 420
-  expect day.base.capacity_left(b0) == 999 and day.base.launches == landed_day().base.launches
+  expect refilled_at(day.base, b1) == 525 + missing
+  expect refilled_at(day.base, BatteryId(2)) == 420
+  expect day.base.capacity_left(b1) == 999 and day.base.launches == landed_day().base.launches
 }
 
 test "a reading doesn't shorten cooling" {
   var day = landed_day()
   (minute, charge, full_at) = each((480, 100, 495), (494, 100, 495), (485, 70, 515), (496, 70, 516))
   read_at(edit day, minute, charge)
-  expect refilled_at(day.base, b0) == full_at
+  expect refilled_at(day.base, b1) == full_at
 }
 
 test "a battery can't be read in the air, and a reading waits for the landing before it" {
   var day = launched_day()
-  expect day.record_reading(b0, 100) fails Refusal.still_in_air(_)
-  day.record_reading(BatteryId(1), 100)
+  expect day.record_reading(b1, 100) fails Refusal.still_in_air(_)
+  day.record_reading(BatteryId(2), 100)
   day.land(0, Landing { at: 480, charge: 47 })
   read_at(edit day, 500, 100)
   day.take_back_landing(0)
-  expect day.base.current_reading(b0) is none and refilled_at(day.base, b0) == 551
+  expect day.base.current_reading(b1) is none and refilled_at(day.base, b1) == 551
   (minute, full_at) = each((470, 500), (500, 515), (501, 552))
   day.land(0, Landing { at: minute, charge: 47 })
-  expect refilled_at(day.base, b0) == full_at
+  expect refilled_at(day.base, b1) == full_at
 }
 
 test "a reading counts until the next launch, and what it replaced doesn't come back" {
-  var day = Day { ..two_flights, plan: plan_with([(0, pair(0, 0, 0))]) }
-  day.base.batteries[b0].opening_charge = 0
-  expect refilled_at(day.base, b0) == 487
-  day.record_reading(b0, 100)
-  day.launch(0, pair(0, 0, 0))
-  expect day.base.current_reading(b0) is none and refilled_at(day.base, b0) == 456
+  var day = Day { ..two_flights, plan: plan_with([(0, pair(1, 1, 1))]) }
+  day.base.batteries[b1].opening_charge = 0
+  expect refilled_at(day.base, b1) == 487
+  day.record_reading(b1, 100)
+  day.launch(0, pair(1, 1, 1))
+  expect day.base.current_reading(b1) is none and refilled_at(day.base, b1) == 456
   day.take_back_launch(0)
-  expect day.base.current_reading(b0) == Reading { at: 420, charge: 100 }
-  expect refilled_at(day.base, b0) == 420
+  expect day.base.current_reading(b1) == Reading { at: 420, charge: 100 }
+  expect refilled_at(day.base, b1) == 420
 }
 
 test "a slower charger doesn't bring back a reading or a flight from before the last launch" {
   var day = landed_day()
   read_at(edit day, 500, 50)
-  day.launch(8, pair(1, 1, 0))
+  day.launch(8, pair(2, 2, 1))
   day.base.settings.charger_power = 60
-  expect refilled_at(day.base, b0) == 540 + 12 + 15 + 130
+  expect refilled_at(day.base, b1) == 540 + 12 + 15 + 130
 }
 
 test "each launched flight is full again by the last reading before its battery next left" {
@@ -290,7 +290,7 @@ test "each launched flight is full again by the last reading before its battery 
   day.base.settings.charger_power = 60
   read_at(edit day, 500, 10)
   read_at(edit day, 525, 99)
-  day.launch(8, pair(1, 1, 0))
+  day.launch(8, pair(2, 2, 1))
   expect launched_flights(day.base).map(it => it.recharged_at) == [535, 697]
 
   // The second flight's wear isn't charged to the first.
@@ -304,17 +304,17 @@ test "a reading still counts when Now is set back, until a new one replaces it" 
   read_at(edit day, 600, 100)
   day.set_now(525)
   expect forecast(day.base, day.plan)[0].holds == [:battery_busy(600)]
-  day.record_reading(b0, 78)
-  expect day.base.readings[b0] == [Reading { at: 525, charge: 78 }]
+  day.record_reading(b1, 78)
+  expect day.base.readings[b1] == [Reading { at: 525, charge: 78 }]
   expect forecast(day.base, day.plan)[0].is_ready()
 }
 
 test "a battery that's added after a removal has no reading" {
   var day = two_flights
-  day.record_reading(BatteryId(1), 0)
-  day.remove_battery(BatteryId(1))
+  day.record_reading(BatteryId(2), 0)
+  day.remove_battery(BatteryId(2))
   day.save_battery(none, Battery { name: "New", rated: 1000, health: 100 })
-  expect refilled_at(day.base, BatteryId(1)) == 420
+  expect refilled_at(day.base, BatteryId(2)) == 420
 }
 
 test "a reading decides whether its battery starts the next day in service, and is then cleared" {
@@ -325,13 +325,13 @@ test "a reading decides whether its battery starts the next day in service, and 
   day.land(0, Landing { at: landed_at, charge: 47 })
   read_at(edit day, 1858, charge)
   day.start_next()
-  expect day.base.batteries[b0].is_in_service == is_ready and day.base.readings.is_empty()
+  expect day.base.batteries[b1].is_in_service == is_ready and day.base.readings.is_empty()
 }
 
 test "readings read back, and a day that was saved before there were any opens with none" {
-  saved = `{"base":{"settings":{"reserve":20,"cooling_minutes":15,"charger_power":900,"turnaround_minutes":10,"first_launch":420,"slot_minutes":15},"wind":{"speed":0,"from":"e"},"parcels":[[0,{"clinic":"Km 50","contents":"","weight":1000,"distance":50,"bearing":"n","is_urgent":false}]],"aircraft":[[0,{"name":"A0","max_load":2000,"airspeed":100,"cruise_power":480,"max_wind":45,"is_in_service":true}]],"batteries":[[0,{"name":"B0","rated":1000,"health":100,"opening_charge":100,"is_in_service":true}]],"moved_now":480,"launches":[{"slot":0,"pairing":{"parcel":0,"aircraft":0,"battery":0},"capacity":1000,"energy":530,"launches_at":420,"delivers_at":450,"due_at":480,"landing":{"at":480,"charge":47}}]},"plan":{"slots":[null]}}`
+  saved = `{"base":{"settings":{"reserve":20,"cooling_minutes":15,"charger_power":900,"turnaround_minutes":10,"first_launch":420,"slot_minutes":15},"wind":{"speed":0,"from":"e"},"parcels":[[1,{"clinic":"Km 50","contents":"","weight":1000,"distance":50,"bearing":"n","is_urgent":false}]],"aircraft":[[1,{"name":"A1","max_load":2000,"airspeed":100,"cruise_power":480,"max_wind":45,"is_in_service":true}]],"batteries":[[1,{"name":"B1","rated":1000,"health":100,"opening_charge":100,"is_in_service":true}]],"moved_now":480,"launches":[{"slot":0,"pairing":{"parcel":1,"aircraft":1,"battery":1},"capacity":1000,"energy":530,"launches_at":420,"delivers_at":450,"due_at":480,"landing":{"at":480,"charge":47}}]},"plan":{"slots":[null]}}`
   var day = json.decode<Day>(saved)
-  expect day.base.readings.is_empty() and refilled_at(day.base, b0) == 531
+  expect day.base.readings.is_empty() and refilled_at(day.base, b1) == 531
   read_at(edit day, 525, 50)
   expect json.try_decode<Day>(json.encode(day)) == day
 }
@@ -350,7 +350,7 @@ type Move =
   | empty
 
 fn make_move(edit day: Day, move: Move, edit dice: random.Rng) {
-  (slot, other, parcel) = (dice.below(14), dice.below(14), ParcelId(dice.below(9)))
+  (slot, other, parcel) = (dice.below(14), dice.below(14), ParcelId(1 + dice.below(9)))
   match move {
     :set_now => day.set_now(day.base.now() + dice.below(40) - 20)
     :launch => {
@@ -372,7 +372,7 @@ fn make_move(edit day: Day, move: Move, edit dice: random.Rng) {
     :wind => day.base.wind.speed = dice.below(50)
     :edit_parts => {
       day.base.parcels[parcel].distance = 1 + dice.below(60)
-      day.base.batteries[BatteryId(dice.below(4))].health = 40 + dice.below(61)
+      day.base.batteries[BatteryId(1 + dice.below(4))].health = 40 + dice.below(61)
       day.base.settings.cooling_minutes = dice.below(30)
     }
     :swap => if not is_ready(day, parcel) and offer(day.base, day.plan, parcel) is some(offered) {
@@ -380,7 +380,7 @@ fn make_move(edit day: Day, move: Move, edit dice: random.Rng) {
     }
     :fill => day.plan = fill_empty_slots(day.base, day.plan)
     :place => if not day.base.has_launched(parcel) {
-      day.fill_slot(slot, pair(Int(parcel), dice.below(3), dice.below(4)))
+      day.fill_slot(slot, drawn_pairing(day.base, Int(parcel), edit dice))
     }
     :drag => if day.plan.slots[slot] is not none { day.move_flight(slot, other) }
     :empty => if slot == 0 { day.empty_slots() }
@@ -432,7 +432,7 @@ test "whatever is done through a day, launches keep their figures and wait for r
 
     // The timeline's spans are keyed by their starts.
     flights = launched_flights(day.base) + forecast(day.base, day.plan)
-    spans = cycle.spans(day.base, flights, BatteryId(seed % 4))
+    spans = cycle.spans(day.base, flights, BatteryId(1 + seed % 4))
     for next in 1..spans.size { expect spans[next - 1].until <= spans[next].from }
     expect json.try_decode<Day>(json.encode(day)) == day
   }
@@ -503,7 +503,7 @@ test "whatever is done through a day, each battery goes by its latest reading un
     _ = make_move(edit day, Move.all[dice.below(Move.all.size)], edit dice) catch _ {}
     for id, entered in latest { expect_to_follow(day, id, entered) }
 
-    (id, charge) = (BatteryId(dice.below(4)), min(dice.below(130), 100))
+    (id, charge) = (BatteryId(1 + dice.below(4)), min(dice.below(130), 100))
     if dice.below(3) > 0 { continue }
     before = copy day
     flown = launches_on(day.base, id)
@@ -533,7 +533,7 @@ test "a parcel that's still to be packed when the next day starts isn't ready be
   var day = Day { base: base_with([routine(10)], [100]), plan: Plan(16) }
   day.set_now(20 * 60)
   (typed, first_slot) = each((21 * 60, 0), (7 * 60, 0), (7 * 60 + 1, 1), (9 * 60 + 30, 10))
-  day.base.parcels[ParcelId(0)].packed_at = clock.packing_minute(day.base.now(), typed, none)
+  day.base.parcels[ParcelId(1)].packed_at = clock.packing_minute(day.base.now(), typed, none)
   day.start_next()
-  expect fill_empty_slots(day.base, day.plan).slot_of(ParcelId(0)) == first_slot
+  expect fill_empty_slots(day.base, day.plan).slot_of(ParcelId(1)) == first_slot
 }

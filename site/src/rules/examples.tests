@@ -23,15 +23,17 @@ pub fn routine(distance: Kilometers) -> Parcel {
 
 pub fn urgent(distance: Kilometers) -> Parcel { Parcel { ..routine(distance), is_urgent: true } }
 
-// Ids count from 0, and each battery is rated at 1,000 Wh.
+// Ids count from 1, as the page's do, so `pair(1, 2, 3)` is the first parcel on A2 and B3. Each
+// battery is rated at 1,000 Wh.
 pub fn base_with(parcels: [Parcel], healths: [Health], aircraft: Int = 3) -> Base {
   var base = Base {}
-  for id, parcel in parcels { base.parcels[ParcelId(id)] = parcel }
-  for id in 0..aircraft {
+  for index, parcel in parcels { base.parcels[ParcelId(index + 1)] = parcel }
+  for id in 1..=aircraft {
     base.aircraft[AircraftId(id)] = Aircraft { ..plane, name: "A{id}" }
   }
 
-  for id, health in healths {
+  for index, health in healths {
+    id = index + 1
     base.batteries[BatteryId(id)] = Battery { name: "B{id}", rated: 1000, health }
   }
 
@@ -40,6 +42,10 @@ pub fn base_with(parcels: [Parcel], healths: [Health], aircraft: Int = 3) -> Bas
 
 pub fn pair(parcel: Int, aircraft: Int, battery: Int) -> Pairing {
   Pairing { parcel: ParcelId(parcel), aircraft: AircraftId(aircraft), battery: BatteryId(battery) }
+}
+
+pub fn drawn_pairing(base: Base, parcel: Int, edit dice: random.Rng) -> Pairing {
+  pair(parcel, 1 + dice.below(base.aircraft.size), 1 + dice.below(base.batteries.size))
 }
 
 pub fn plan_with(filled: [(Int, Pairing)]) -> Plan {
@@ -61,12 +67,12 @@ pub fn crowded_morning(seed: u32) -> (Base, Plan) {
 
   var base = base_with(parcels, [100, 80, 60, 45])
   base.wind = Wind { speed: dice.below(35), from: Compass.all[dice.below(16)] }
-  base.aircraft[AircraftId(2)] = Aircraft { ..plane, max_load: 4000, airspeed: 80 }
-  base.batteries[BatteryId(1)].opening_charge = dice.below(101)
+  base.aircraft[AircraftId(3)] = Aircraft { ..plane, max_load: 4000, airspeed: 80 }
+  base.batteries[BatteryId(2)].opening_charge = dice.below(101)
 
   var plan = Plan(14)
-  for parcel in 0..8 {
-    plan = plan.filling(dice.below(14), pair(parcel, dice.below(3), dice.below(4)))
+  for parcel in 1..=8 {
+    plan = plan.filling(dice.below(14), drawn_pairing(base, parcel, edit dice))
   }
 
   (base, plan)
@@ -81,13 +87,13 @@ pub fn tight_morning(seed: u32) -> (Base, Plan) {
 
   healths: List<Health> = List.filled_by(3 + dice.below(2), _ => 30 + 10 * dice.below(8))
   var base = base_with(parcels, healths, aircraft: 2)
-  base.aircraft[AircraftId(0)].airspeed = 100 + 20 * dice.below(2)
+  base.aircraft[AircraftId(1)].airspeed = 100 + 20 * dice.below(2)
 
   slots = 4 + dice.below(7)
   var plan = Plan(slots)
-  for parcel in 0..parcels.size {
+  for parcel in 1..=parcels.size {
     if dice.below(4) == 0 { continue }
-    plan = plan.filling(dice.below(slots), pair(parcel, dice.below(2), dice.below(healths.size)))
+    plan = plan.filling(dice.below(slots), drawn_pairing(base, parcel, edit dice))
   }
 
   (base, plan)

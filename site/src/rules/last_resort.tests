@@ -12,8 +12,8 @@ fn rescued(base: Base, plan: Plan, parcel: Int) -> Plan? {
 // Short enough that every set of routine flights can be tried, and with more urgent parcels.
 fn hard_morning(seed: Int) -> (Base, Plan) {
   var (base, crowded) = crowded_morning(u32(seed))
-  base.parcels[ParcelId(seed % 8)].is_urgent = true
-  base.aircraft[AircraftId(0)].airspeed = 130
+  base.parcels[ParcelId(1 + seed % 8)].is_urgent = true
+  base.aircraft[AircraftId(1)].airspeed = 130
   var plan = Plan(7)
   for slot, pairing in crowded.slots.filter_map(filled => filled) {
     if slot < 7 { plan = plan.filling((slot + seed) % 7, pairing) }
@@ -102,51 +102,51 @@ test "a last resort sends back only routine flights, and no ready one that could
 
 test "a parcel that's routine or ready has no last resort, nor has one that an empty slot serves as soon" {
   base = base_with([routine(70), urgent(20), urgent(70)], [100, 10])
-  expect rescued(base, plan_with([(0, pair(0, 0, 1)), (1, pair(1, 1, 0))]), each(0, 1, 2)) is none
+  expect rescued(base, plan_with([(0, pair(1, 1, 2)), (1, pair(2, 2, 1))]), each(1, 2, 3)) is none
 }
 
 test "a routine flight goes back if its wear alone would leave the battery too weak" {
   var base = base_with([routine(10), urgent(75)], [100])
-  base.batteries[battery.BatteryId(0)].rated = 976
-  expect rescued(base, plan_with([(0, pair(0, 0, 0)), (8, pair(1, 1, 0))]), 1)
-    == plan_with([(8, pair(1, 1, 0))])
+  base.batteries[battery.BatteryId(1)].rated = 976
+  expect rescued(base, plan_with([(0, pair(1, 1, 1)), (8, pair(2, 2, 1))]), 2)
+    == plan_with([(8, pair(2, 2, 1))])
 }
 
 test "a held routine flight stays, unless it would then fly on the battery that was freed" {
   base = base_with([routine(20), routine(20), Parcel { ..urgent(70), packed_at: 450 }], [100, 10])
-  its_battery = each(0, 1)
-  held = (1, pair(1, 1, its_battery))
-  wanted = (2, pair(2, 2, 0))
-  expect rescued(base, plan_with([(0, pair(0, 0, 0)), held, wanted]), 2)
-    == plan_with(if its_battery == 0 { [wanted] } else { [held, wanted] })
+  its_battery = each(1, 2)
+  held = (1, pair(2, 2, its_battery))
+  wanted = (2, pair(3, 3, 1))
+  expect rescued(base, plan_with([(0, pair(1, 1, 1)), held, wanted]), 3)
+    == plan_with(if its_battery == 1 { [wanted] } else { [held, wanted] })
 }
 
 test "a released routine flight goes back only if it would take what urgent parcels need" {
-  // Sending back the first flight frees aircraft 0 for the second, which then takes battery 1.
+  // Sending back the first flight frees aircraft 1 for the second, which then takes battery 2.
   waiting = each(0, 1, 2)
   late = Parcel { ..urgent(40), packed_at: 450 }
   parcels = [routine(40), routine(40), Parcel { ..late, distance: 70 }] + List.filled(waiting, late)
   base = base_with(parcels, [100, 60, 60], aircraft: 4)
-  released = (1, pair(1, 0, 1))
-  wanted = (2, pair(2, 1, 0))
-  expect rescued(base, plan_with([(0, pair(0, 0, 0)), released, wanted]), 2)
+  released = (1, pair(2, 1, 2))
+  wanted = (2, pair(3, 2, 1))
+  expect rescued(base, plan_with([(0, pair(1, 1, 1)), released, wanted]), 3)
     == plan_with(if waiting == 2 { [wanted] } else { [released, wanted] })
 }
 
 test "a parcel that needs only a later slot gets it, though the board wouldn't work without routine flights" {
-  // Without the routine flight, parcel 1 would fly, and take its aircraft from parcel 2.
+  // Without the routine flight, parcel 2 would fly, and take its aircraft from parcel 3.
   late = Parcel { ..urgent(10), packed_at: 480 }
   base = base_with([routine(20), urgent(20), urgent(20), late], [100, 100, 20])
-  others = [(0, pair(0, 0, 0)), (1, pair(1, 1, 0)), (2, pair(2, 1, 1))]
-  expect rescued(base, plan_with(others + [(3, pair(3, 2, 2))]), 3)
-    == plan_with(others + [(4, pair(3, 2, 2))])
+  others = [(0, pair(1, 1, 1)), (1, pair(2, 2, 1)), (2, pair(3, 2, 2))]
+  expect rescued(base, plan_with(others + [(3, pair(4, 3, 3))]), 4)
+    == plan_with(others + [(4, pair(4, 3, 3))])
 }
 
 // The earliest flight has left if it could, and an urgent parcel has just come in.
 fn emergency_morning(seed: Int) -> (Base, Plan) {
   (base, plan) = hard_morning(seed)
   var day = Day { base, plan }
-  day.base.parcels[ParcelId(8)].is_urgent = true
+  day.base.parcels[ParcelId(9)].is_urgent = true
   if forecast(base, plan).first_where(it => it.is_ready()) is some(first) and seed % 3 > 0 {
     day.launch(first.slot, first.pairing)
   }
@@ -157,9 +157,9 @@ fn emergency_morning(seed: Int) -> (Base, Plan) {
 
 test "a waiting parcel has a last resort just when a way is sooner than any empty slot, and none is better" {
   (base, plan) = emergency_morning(each(0..150))
-  parcel = ParcelId(8)
+  parcel = ParcelId(9)
   to_beat = first_to_arrive(base, plan, parcel)?.delivers_at else Int.max_value()
-  merit = rescued(base, plan, 8).map(best => waiting_rank(base, plan, best))
+  merit = rescued(base, plan, 9).map(best => waiting_rank(base, plan, best))
   expect has_sooner_way(base, plan, parcel) == (merit is not none)
   expect merit.map(it => it.0 < to_beat) else true
   for slot in 0..plan.slots.size {
@@ -173,13 +173,13 @@ test "a waiting parcel has a last resort just when a way is sooner than any empt
 }
 
 fn waiting_rank(base: Base, plan: Plan, changed: Plan) -> (Int, Bool) {
-  flight = flight_of(forecast(base, changed), ParcelId(8)) else panic("it has a slot")
+  flight = flight_of(forecast(base, changed), ParcelId(9)) else panic("it has a slot")
   (flight.delivers_at, not urgent_losses(base, plan, changed).is_empty())
 }
 
 test "a waiting parcel that takes a routine flight's slot leaves the other flights their batteries" {
   base = base_with([routine(10), routine(10), urgent(20)], [40, 100, 50])
-  later = (1, pair(1, 1, 0))
-  expect rescued(base, plan_with([(0, pair(0, 0, 1)), later]), 2)
-    == plan_with([(0, pair(2, 0, 2)), later])
+  later = (1, pair(2, 2, 1))
+  expect rescued(base, plan_with([(0, pair(1, 1, 2)), later]), 3)
+    == plan_with([(0, pair(3, 1, 3)), later])
 }

@@ -3,12 +3,12 @@ import ./trials { ready_parcels }
 
 test "a last resort is offered only when there's no harmless swap" {
   base = base_with([routine(20), urgent(70)], [100])
-  plan = plan_with([(0, pair(0, 0, 0)), (1, pair(1, 1, 0))])
+  plan = plan_with([(0, pair(1, 1, 1)), (1, pair(2, 2, 1))])
 
   // The routine flight can wait for the battery until slot 11, if the board has one.
-  expect offer(base, plan, ParcelId(1)) is some(:swap(_))
-  expect offer(base, plan.resized(11) else panic("it fits"), ParcelId(1))
-    == Offer.last_resort(LastResort { slot: 1, pairing: pair(1, 1, 0), sent_back: [ParcelId(0)] })
+  expect offer(base, plan, ParcelId(2)) is some(:swap(_))
+  expect offer(base, plan.resized(11) else panic("it fits"), ParcelId(2))
+    == Offer.last_resort(LastResort { slot: 1, pairing: pair(2, 2, 1), sent_back: [ParcelId(1)] })
 }
 
 fn next_offer(base: Base, plan: Plan) -> Offer? {

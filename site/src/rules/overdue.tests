@@ -2,10 +2,18 @@ import random
 import ./autofill { fill_empty_slots, waiting_parcels }
 import ./battery { Health }
 import ./day { Day }
-import ./examples { base_with, pair, routine, urgent }
+import ./examples { base_with, drawn_pairing, pair, routine, urgent }
 import ./parcel { Parcel, ParcelId }
 import ./plan { Pairing }
 import ./trials { arrival, every_pairing, ready_parcels, routine_changes }
+
+// The first parcels leave in the first slots, each on its own aircraft and battery.
+fn launch_first(edit day: Day, count: Int) {
+  for id in 1..=count {
+    day.fill_slot(id - 1, pair(id, id, id))
+    day.launch(id - 1, pair(id, id, id))
+  }
+}
 
 // One or two short trips have left, and are overdue. The rest are carelessly planned.
 fn late_morning(seed: u32) -> (Base, Plan) {
@@ -20,15 +28,12 @@ fn late_morning(seed: u32) -> (Base, Plan) {
   healths: List<Health> = List.filled_by(3 + dice.below(3), _ => 50 + 10 * dice.below(6))
   var day = Day { base: base_with(parcels, healths, aircraft: 4), plan: Plan(11) }
   for _, edit aircraft in day.base.aircraft { aircraft.airspeed = [100, 100, 200][dice.below(3)] }
-  for id in 0..away {
-    day.fill_slot(id, pair(id, id, id))
-    day.launch(id, pair(id, id, id))
-  }
+  launch_first(edit day, away)
 
   day.set_now(445)
-  for id in away..parcels.size {
+  for id in away + 1..=parcels.size {
     if dice.below(4) == 0 { continue }
-    day.fill_slot(2 + dice.below(9), pair(id, dice.below(4), dice.below(healths.size)))
+    day.fill_slot(2 + dice.below(9), drawn_pairing(day.base, id, edit dice))
   }
 
   (day.base, day.plan)
@@ -92,13 +97,10 @@ test "filling leaves a spare battery for each urgent flight that has an overdue 
   parcels = [routine(5), routine(5), urgent(50), urgent(50), routine(50)]
   healths: List<Health> = List.filled(2 + spares, 100)
   var day = Day { base: base_with(parcels, healths, aircraft: 5), plan: Plan(7) }
-  for id in 0..2 {
-    day.fill_slot(id, pair(id, id, id))
-    day.launch(id, pair(id, id, id))
-  }
+  launch_first(edit day, 2)
 
   // Both overdue batteries are taken to be full by slot 4, and the urgent flights have them.
   day.set_now(445)
-  for id in 2..4 { day.fill_slot(id + 2, pair(id, id, id - 2)) }
+  for id in 3..=4 { day.fill_slot(id + 1, pair(id, id, id - 2)) }
   expect waiting_parcels(day.base, fill_empty_slots(day.base, day.plan)).size == 3 - spares
 }

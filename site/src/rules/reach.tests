@@ -11,7 +11,7 @@ test "a battery's reach is the last kilometer that keeps the reserve" {
 
 test "the strongest battery is off the shelf from its launch until it's full" {
   base = base_with([routine(50)], [100, 60])
-  flights = forecast.forecast(base, plan_with([(2, pair(0, 0, 0))]))
+  flights = forecast.forecast(base, plan_with([(2, pair(1, 1, 1))]))
   expect [449, 450, 560, 561].map(
     minute => strongest_on_shelf(base, flights, minute)?.capacity else 0
   ) == [1000, 600, 600, 999]

@@ -8,38 +8,38 @@ fn helped(base: Base, plan: Plan, parcel: Int) -> Plan? {
 
 test "a short trip hands the only fit battery to the long one, and takes the weakest that will do" {
   base = base_with([routine(20), routine(70)], [100, 60, 40, 10])
-  plan = plan_with([(0, pair(0, 0, 0)), (1, pair(1, 1, each(0, 3)))])
-  expect helped(base, plan, 1) == plan_with([(0, pair(0, 0, 2)), (1, pair(1, 1, 0))])
+  plan = plan_with([(0, pair(1, 1, 1)), (1, pair(2, 2, each(1, 4)))])
+  expect helped(base, plan, 2) == plan_with([(0, pair(1, 1, 3)), (1, pair(2, 2, 1))])
 }
 
 test "a short trip gives up the only battery fit for a parcel that has no slot" {
   base = base_with([routine(20), routine(70)], [100, 60])
-  expect helped(base, plan_with([(0, pair(0, 0, 0))]), 1) == plan_with([(0, pair(0, 0, 1))])
+  expect helped(base, plan_with([(0, pair(1, 1, 1))]), 2) == plan_with([(0, pair(1, 1, 2))])
 }
 
 test "a flight whose aircraft is away gets another, and keeps its battery and its slot" {
   base = base_with([routine(20), routine(20)], [100, 100, 40])
-  plan = plan_with([(0, pair(0, 0, 0)), (1, pair(1, 0, 1))])
-  expect helped(base, plan, 1) == plan_with([(0, pair(0, 0, 0)), (1, pair(1, 1, 1))])
+  plan = plan_with([(0, pair(1, 1, 1)), (1, pair(2, 1, 2))])
+  expect helped(base, plan, 2) == plan_with([(0, pair(1, 1, 1)), (1, pair(2, 2, 2))])
 }
 
 test "a routine parcel waits for the battery of an urgent one" {
   base = base_with([urgent(20), routine(70)], [100])
-  plan = plan_with([(0, pair(0, 0, 0)), (1, pair(1, 1, 0))])
-  expect helped(base, plan, 1) == plan_with([(0, pair(0, 0, 0)), (4, pair(1, 1, 0))])
+  plan = plan_with([(0, pair(1, 1, 1)), (1, pair(2, 2, 1))])
+  expect helped(base, plan, 2) == plan_with([(0, pair(1, 1, 1)), (4, pair(2, 2, 1))])
 }
 
 test "an urgent parcel doesn't wait for the battery of a routine one, though that moves less" {
   base = base_with([routine(20), urgent(70)], [100])
-  plan = plan_with([(0, pair(0, 0, 0)), (1, pair(1, 1, 0))])
-  expect helped(base, plan, 1) == plan_with([(11, pair(0, 0, 0)), (1, pair(1, 1, 0))])
-  expect helped(base, plan.resized(11) else panic("it fits"), 1) is none
+  plan = plan_with([(0, pair(1, 1, 1)), (1, pair(2, 2, 1))])
+  expect helped(base, plan, 2) == plan_with([(11, pair(1, 1, 1)), (1, pair(2, 2, 1))])
+  expect helped(base, plan.resized(11) else panic("it fits"), 2) is none
 }
 
 test "a routine flight isn't given the battery that a waiting urgent parcel needs" {
-  plan = Plan(2).filling(0, pair(0, 0, 1))
-  expect helped(base_with([routine(60), routine(60)], [100, 40]), plan, 0) is not none
-  expect helped(base_with([routine(60), urgent(60)], [100, 40]), plan, 0) is none
+  plan = Plan(2).filling(0, pair(1, 1, 2))
+  expect helped(base_with([routine(60), routine(60)], [100, 40]), plan, 1) is not none
+  expect helped(base_with([routine(60), urgent(60)], [100, 40]), plan, 1) is none
 }
 
 test "taking every suggestion comes to an end, with no parcel lost and no urgent one later" {
@@ -69,20 +69,20 @@ fn next_suggestion(base: Base, plan: Plan) -> Swap? {
 }
 
 test "a routine flight isn't given the spare that the swap for an urgent one relies on" {
-  // The long flight can go only if the first one moves to battery 1, which the last also wants.
-  plan = Plan(3).filling(0, pair(0, 0, 0)).filling(1, pair(1, 1, 2)).filling(2, pair(2, 2, 2))
+  // The long flight can go only if the first one moves to battery 2, which the last also wants.
+  plan = Plan(3).filling(0, pair(1, 1, 1)).filling(1, pair(2, 2, 3)).filling(2, pair(3, 3, 3))
   healths: List<battery.Health> = [100, 50, 10]
-  expect helped(base_with([routine(20), routine(70), routine(20)], healths), plan, 2) is not none
-  expect helped(base_with([routine(20), urgent(70), routine(20)], healths), plan, 2) is none
+  expect helped(base_with([routine(20), routine(70), routine(20)], healths), plan, 3) is not none
+  expect helped(base_with([routine(20), urgent(70), routine(20)], healths), plan, 3) is none
 }
 
 test "a routine flight isn't given one of the two batteries that two waiting urgent parcels need" {
   parcels = [urgent(60), urgent(60), routine(60)]
-  plan = plan_with([(2, pair(2, 2, 0))])
+  plan = plan_with([(2, pair(3, 3, 1))])
 
-  // The first urgent parcel would have battery 1 until minute 549, and slot 9 is at 555.
-  expect helped(base_with(parcels, [40, 100, 100]), plan, 2) == plan_with([(9, pair(2, 2, 1))])
-  expect helped(base_with(parcels, [40, 100, 100, 100]), plan, 2) == plan_with([(2, pair(2, 2, 1))])
+  // The first urgent parcel would have battery 2 until minute 549, and slot 9 is at 555.
+  expect helped(base_with(parcels, [40, 100, 100]), plan, 3) == plan_with([(9, pair(3, 3, 2))])
+  expect helped(base_with(parcels, [40, 100, 100, 100]), plan, 3) == plan_with([(2, pair(3, 3, 2))])
 }
 
 fn urgent_deliveries_after_filling(base: Base, plan: Plan) -> Map<ParcelId, Int> {
@@ -120,25 +120,25 @@ test "a waiting parcel's swap leaves it fewer clashes, and the board fewer too" 
 
 test "an urgent parcel's swap doesn't hand a routine flight the battery that other urgent ones need" {
   base = base_with([routine(20), urgent(70), urgent(40), urgent(40)], [100, 60, 60], aircraft: 4)
-  plan = plan_with([(2, pair(0, 2, 0)), (3, pair(1, 3, 0))])
-  swapped = helped(base, plan, 1) else panic("the routine flight can go later")
+  plan = plan_with([(2, pair(1, 3, 1)), (3, pair(2, 4, 1))])
+  swapped = helped(base, plan, 2) else panic("the routine flight can go later")
 
-  // The two that are waiting leave in the first two slots, on batteries 1 and 2.
+  // The two that are waiting leave in the first two slots, on batteries 2 and 3.
   expect urgent_deliveries_after_filling(base, swapped).values() == [444, 459, 507]
 }
 
 test "a routine parcel isn't given one of the two spares that two urgent parcels' swaps need" {
-  // Each urgent flight needs a 20 km trip to move to a spare, and both swaps name battery 2.
+  // Each urgent flight needs a 20 km trip to move to a spare, and both swaps name battery 3.
   parcels = [routine(30), routine(20), routine(20), urgent(70), urgent(70)]
   base = base_with(parcels, [100, 100, 30, 50, 10], aircraft: 5)
   plan = Plan(5)
-    .filling(1, pair(1, 1, 0))
-    .filling(2, pair(2, 2, 1))
-    .filling(3, pair(3, 3, 4))
-    .filling(4, pair(4, 4, 4))
-  held = plan.filling(0, pair(0, 0, 4))
-  var changed = each(helped(base, held, 0) else held, fill_empty_slots(base, plan))
-  for parcel in [3, 4] { changed = helped(base, changed, parcel) else changed }
+    .filling(1, pair(2, 2, 1))
+    .filling(2, pair(3, 3, 2))
+    .filling(3, pair(4, 4, 5))
+    .filling(4, pair(5, 5, 5))
+  held = plan.filling(0, pair(1, 1, 5))
+  var changed = each(helped(base, held, 1) else held, fill_empty_slots(base, plan))
+  for parcel in [4, 5] { changed = helped(base, changed, parcel) else changed }
 
   expect urgent_deliveries_after_filling(base, changed).values() == [507, 522]
 }
@@ -147,30 +147,30 @@ test "a routine parcel's swap doesn't make the one that's offered for an urgent 
   // The urgent parcel is offered slot 0, but would be offered slot 1 if that were empty.
   base = base_with([routine(30), routine(30), routine(70), urgent(10)], [100, 45, 10], aircraft: 4)
   plan = Plan(8)
-    .filling(1, pair(0, 1, 2))
-    .filling(2, pair(1, 2, 1))
-    .filling(4, pair(2, 3, 0))
-    .filling(5, pair(3, 0, 0))
-  changed = each(plan, helped(base, plan, 0) else plan)
-  expect (helped(base, changed, 3) else changed).slot_of(ParcelId(3)) == 0
+    .filling(1, pair(1, 2, 3))
+    .filling(2, pair(2, 3, 2))
+    .filling(4, pair(3, 4, 1))
+    .filling(5, pair(4, 1, 1))
+  changed = each(plan, helped(base, plan, 1) else plan)
+  expect (helped(base, changed, 4) else changed).slot_of(ParcelId(4)) == 0
 }
 
 test "a swap doesn't hide a waiting parcel's warning by moving the short trip to the last slot" {
   // Wherever the short trip is, there's no time for both trips on the one battery.
   base = base_with([routine(20), each(routine(70), urgent(70))], [100])
-  expect helped(base, Plan(4).filling(0, pair(0, 0, 0)), 1) is none
+  expect helped(base, Plan(4).filling(0, pair(1, 1, 1)), 2) is none
 }
 
 test "a swap has no step for a flight that it leaves as it is" {
   base = base_with([routine(40), routine(20), routine(60)], [70, 100], aircraft: 1)
-  plan = Plan(7).filling(1, pair(0, 0, 1)).filling(3, pair(1, 0, 1)).filling(6, pair(2, 0, 1))
-  expect suggest(base, plan, ParcelId(2))?.changes
-    == [swaps.Change { slot: 1, pairing: pair(0, 0, 0) }]
+  plan = Plan(7).filling(1, pair(1, 1, 2)).filling(3, pair(2, 1, 2)).filling(6, pair(3, 1, 2))
+  expect suggest(base, plan, ParcelId(3))?.changes
+    == [swaps.Change { slot: 1, pairing: pair(1, 1, 1) }]
 }
 
 test "a flight that has missed its slot doesn't trade it with another held one" {
   // The last parcel is out of range, so it's held wherever it is.
   var base = base_with([routine(20), routine(90)], [100])
   base.moved_now = 425
-  expect helped(base, Plan(2).filling(0, pair(0, 0, 0)).filling(1, pair(1, 1, 0)), 0) is none
+  expect helped(base, Plan(2).filling(0, pair(1, 1, 1)).filling(1, pair(2, 2, 1)), 1) is none
 }
