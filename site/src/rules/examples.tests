@@ -6,7 +6,7 @@ import ./aircraft { Aircraft, AircraftId }
 import ./base { Base }
 import ./battery { Battery, BatteryId, Health }
 import ./parcel { Kilometers, Parcel, ParcelId }
-import ./plan { Pairing, Plan }
+import ./plan { Pairing, Plan, SlotCount }
 import ./wind { Compass, Wind }
 
 pub const plane = Aircraft {
@@ -48,8 +48,8 @@ pub fn drawn_pairing(base: Base, parcel: Int, edit dice: random.Rng) -> Pairing 
   pair(parcel, 1 + dice.below(base.aircraft.size), 1 + dice.below(base.batteries.size))
 }
 
-pub fn plan_with(filled: [(Int, Pairing)]) -> Plan {
-  var plan = Plan(16)
+pub fn plan_with(filled: [(Int, Pairing)], slots: SlotCount = 16) -> Plan {
+  var plan = Plan(slots)
   for (slot, pairing) in filled { plan = plan.filling(slot, pairing) }
   plan
 }

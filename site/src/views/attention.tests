@@ -1,11 +1,8 @@
 import test_tabs { BrowserTab, css, open_tab, role }
 import ../rules/aircraft { AircraftId }
 import ../rules/battery { BatteryId, Health }
-import ../rules/day { Day }
 import ../rules/examples { pair, routine, urgent }
-import ../rules/parcel { Parcel }
-import ../rules/plan { Pairing, SlotCount }
-import ./days { day_with, fast_and_slow_day, full_day, launches, open_day, to }
+import ./days { day_with, fast_and_slow_day, launches, open_day, to }
 import ./tables { open_screen }
 
 with test_tabs
@@ -66,7 +63,8 @@ test "a routine flight goes back to waiting, so that an urgent one can have the 
     to("Kaduha", urgent(50), packed_at: 7 * 60 + 30),
   ]
 
-  var day = day_with(parcels, [(0, pair(1, 1, 1)), (1, pair(2, 2, 2)), (2, pair(3, 3, 1))], 3, 2)
+  flights = [(0, pair(1, 1, 1)), (1, pair(2, 2, 2)), (2, pair(3, 3, 1))]
+  var day = day_with(parcels, flights, healths: [100, 100], aircraft: 3, slots: 4)
   day.base.batteries[BatteryId(2)].rated = 300
   tab = open_day(day)
   expect tab.texts(css(".swap li")) == ["Gitwe goes back to waiting"]
@@ -81,7 +79,8 @@ test "a routine flight goes back to waiting, so that an urgent one can have the 
 
 test "a later routine flight goes back to waiting if the urgent one would hold it" {
   parcels = [to("Kaduha", urgent(50)), to("Gitwe", routine(10))]
-  var day = day_with(parcels, [(0, pair(1, 1, 1)), (2, pair(2, 2, 2))], 2, 2)
+  flights = [(0, pair(1, 1, 1)), (2, pair(2, 2, 2))]
+  var day = day_with(parcels, flights, healths: [100, 100], slots: 4)
   day.base.batteries[BatteryId(1)].is_in_service = false
   tab = open_day(day)
   expect tab.texts(css(".swap li"))
@@ -92,7 +91,7 @@ test "a later routine flight goes back to waiting if the urgent one would hold i
 
 test "an urgent parcel that's packed late is offered the next slot, and its card gives both times" {
   parcels = [to("Kaduha", urgent(50), packed_at: 7 * 60 + 20)]
-  tab = open_day(day_with(parcels, [(0, pair(1, 1, 1))], 1, 1))
+  tab = open_day(day_with(parcels, [(0, pair(1, 1, 1))], aircraft: 1, slots: 4))
   expect tab.texts(css(".swap li"))
     == ["Kaduha moves from 07:00 to 07:30", "Kaduha arrives at 08:00 in place of 07:30"]
   tab.click("Swap for Kaduha")
@@ -107,7 +106,7 @@ test "an urgent parcel that has to be late takes a routine flight's slot, and no
   ]
 
   flights = [(0, pair(1, 1, 1)), (1, pair(2, 2, 2)), (2, pair(3, 3, 3))]
-  tab = open_day(day_with(parcels, flights, 3, 3))
+  tab = open_day(day_with(parcels, flights, healths: [100, 100, 100], aircraft: 3, slots: 4))
   expect tab.texts(css(".swap li")) == [
     "Nemba goes back to waiting",
     "Kaduha moves from 07:00 to 07:30",
@@ -128,7 +127,8 @@ test "an urgent parcel is offered a slower aircraft when another urgent one has 
 
 test "two urgent parcels are each offered the one spare battery, and told what it costs the other" {
   parcels = [to("Kaduha", urgent(50)), to("Gisenyi", urgent(50))]
-  var day = day_with(parcels, [(0, pair(1, 1, 1)), (1, pair(2, 2, 1))], 2, 2)
+  flights = [(0, pair(1, 1, 1)), (1, pair(2, 2, 1))]
+  var day = day_with(parcels, flights, healths: [100, 100], slots: 4)
   day.base.batteries[BatteryId(1)].is_in_service = false
   tab = open_day(day)
   expect tab.texts(css(".swap li, .trouble .clash")) == [
@@ -143,7 +143,7 @@ test "two urgent parcels are each offered the one spare battery, and told what i
 }
 
 fn with_late_emergency() -> BrowserTab {
-  var day = full_day([to("Nemba", routine(50))], [(2, pair(1, 1, 1))])
+  var day = day_with([to("Nemba", routine(50))], [(2, pair(1, 1, 1))])
   day.set_now(7 * 60 + 20)
   tab = open_day(day)
   tab.click("Add a parcel")
@@ -185,9 +185,7 @@ test "case 7: it has no card once that flight has left" {
 test "a waiting urgent parcel that no empty slot would take has one card, with its warning if it has one" {
   distance = each(10, 50)
   parcels = [to("Nemba", routine(distance)), to("Kaduha", urgent(50))]
-  var day = day_with(parcels, [(0, pair(1, 1, 1))], 2, 1)
-  day.change_settings(copy day.base.settings, 2)
-  tab = open_day(day)
+  tab = open_day(day_with(parcels, [(0, pair(1, 1, 1))], slots: 2))
   expect tab.texts(css(".trouble .reason"))
     == if distance == 50 { ["No empty slot will work."] } else { [] }
   expect tab.count(css(".trouble .clash")) == if distance == 50 { 0 } else { 1 }
@@ -196,18 +194,6 @@ test "a waiting urgent parcel that no empty slot would take has one card, with i
     "Kaduha takes the 07:00 slot, with A1 and B1",
     "Kaduha arrives at 07:30",
   ]
-}
-
-fn worn_day(
-  parcels: [Parcel],
-  flights: [(Int, Pairing)],
-  healths: [Health],
-  slots: SlotCount,
-) -> Day {
-  var day = full_day(parcels, flights, batteries: healths.size)
-  for index, health in healths { day.base.batteries[BatteryId(index + 1)].health = health }
-  day.change_settings(copy day.base.settings, slots)
-  day
 }
 
 fn take_top_card(tab: BrowserTab) { tab.click(css(".trouble:first-of-type .swap button")) }
@@ -221,7 +207,7 @@ test "filling adds no routine parcel that would cost an urgent one what its card
   ]
 
   flights = [(2, pair(1, 1, 4)), (5, pair(2, 2, 3))]
-  tab = open_day(worn_day(parcels, flights, [60, 50, 40, 100], 6))
+  tab = open_day(day_with(parcels, flights, healths: [60, 50, 40, 100], slots: 6))
   if each(false, true) { tab.click("Fill empty slots") }
   expect tab.texts(css(".trouble h3")) == ["Kaduha is waiting for a battery"]
   for _ in 0..2 { take_top_card(tab) }
@@ -230,7 +216,8 @@ test "filling adds no routine parcel that would cost an urgent one what its card
 
 test "a routine parcel is offered no swap that would delay an urgent one's last resort" {
   parcels = [to("Nemba", urgent(20)), to("Gitwe", routine(50)), to("Kaduha", urgent(70))]
-  var day = worn_day(parcels, [(0, pair(1, 2, 2)), (1, pair(2, 2, 2))], [50, 80, 30, 90], 4)
+  flights = [(0, pair(1, 2, 2)), (1, pair(2, 2, 2))]
+  var day = day_with(parcels, flights, healths: [50, 80, 30, 90], slots: 4)
   day.base.aircraft[AircraftId(1)].airspeed = 120
   tab = open_day(day)
   if each(false, true) and tab.is_visible("Swap for Gitwe") { tab.click("Swap for Gitwe") }
@@ -239,7 +226,8 @@ test "a routine parcel is offered no swap that would delay an urgent one's last 
 
 test "a routine parcel is offered no swap that would delay what the top cards lead to" {
   parcels = [to("Gitwe", routine(60)), to("Nemba", urgent(30)), to("Kaduha", urgent(60))]
-  var day = worn_day(parcels, [(2, pair(1, 1, 3)), (3, pair(2, 2, 3))], [80, 40, 30], 10)
+  flights = [(2, pair(1, 1, 3)), (3, pair(2, 2, 3))]
+  var day = day_with(parcels, flights, healths: [80, 40, 30], slots: 10)
   day.base.aircraft[AircraftId(1)].airspeed = 120
   tab = open_day(day)
   if each(false, true) and tab.is_visible("Swap for Gitwe") { tab.click("Swap for Gitwe") }

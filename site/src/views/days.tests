@@ -1,14 +1,13 @@
-// Small days for the page's tests. They have the round numbers of rules/examples.tests and four
-// slots, and their parcels, aircraft and batteries count from 1.
+// Small days for the page's tests, with the round numbers of rules/examples.tests.
 import json
 import test_tabs { BrowserTab, css, open_tab }
-import ../rules/aircraft { Aircraft, AircraftId }
-import ../rules/base { Base }
-import ../rules/battery { Battery }
+import ../rules/aircraft { AircraftId }
+import ../rules/base { Base, Settings }
+import ../rules/battery { Health }
 import ../rules/day { Day }
-import ../rules/examples { plane }
+import ../rules/examples { base_with, plan_with }
 import ../rules/parcel { Parcel }
-import ../rules/plan { Pairing, Plan }
+import ../rules/plan { Pairing, SlotCount }
 
 pub fn open_day(day: Day) -> BrowserTab {
   tab = open_tab("/")
@@ -20,26 +19,24 @@ pub fn to(clinic: Str, parcel: Parcel, packed_at: Int? = none) -> Parcel {
   Parcel { ..parcel, clinic, packed_at }
 }
 
+// There's a battery for each health. Each flight is a slot and its pairing.
 pub fn day_with(
   parcels: [Parcel],
   flights: [(Int, Pairing)],
-  aircraft: Int,
-  batteries: Int,
+  healths: [Health] = [100],
+  aircraft: Int = 2,
+  slots: SlotCount = 16,
+  settings: Settings = Settings {},
 ) -> Day {
-  var day = Day { base: Base {}, plan: Plan(4) }
-  for parcel in parcels { day.save_parcel(none, parcel) }
-  for id in 1..=aircraft { day.save_aircraft(none, Aircraft { ..plane, name: "A{id}" }) }
-  for id in 1..=batteries {
-    day.save_battery(none, Battery { name: "B{id}", rated: 1000, health: 100 })
+  Day {
+    base: Base { ..base_with(parcels, healths, aircraft: aircraft), settings },
+    plan: plan_with(flights, slots: slots),
   }
-
-  for (slot, pairing) in flights { day.plan = day.plan.filling(slot, pairing) }
-  day
 }
 
 // A1 flies at 120 km/h and A2 at 70, and both batteries hold 1,600 Wh.
 pub fn fast_and_slow_day(parcels: [Parcel], flights: [(Int, Pairing)]) -> Day {
-  var day = day_with(parcels, flights, 2, 2)
+  var day = day_with(parcels, flights, healths: [100, 100], slots: 4)
   day.base.aircraft[AircraftId(1)].airspeed = 120
   day.base.aircraft[AircraftId(2)].airspeed = 70
   for _, edit battery in day.base.batteries { battery.rated = 1600 }
@@ -52,11 +49,6 @@ pub fn launches(tab: BrowserTab) -> List<Text> {
     parts = ".clinic, .aircraft, .battery, .delivery, .held .verdict"
     tab.texts(css(".slot:nth-child({slot + 1}) :is({parts})")).join(" ")
   })
-}
-
-// The cases of the ticket "Run the day" have 16 slots, and two aircraft.
-pub fn full_day(parcels: [Parcel], flights: [(Int, Pairing)], batteries: Int = 1) -> Day {
-  Day { ..day_with(parcels, [], 2, batteries), plan: examples.plan_with(flights) }
 }
 
 pub fn now(tab: BrowserTab) -> Text { tab.texts(css(".present .time"))[0] }

@@ -2,7 +2,7 @@ import test_tabs { BrowserTab, css, open_tab, role }
 import ../rules/aircraft { AircraftId }
 import ../rules/battery { BatteryId }
 import ../rules/examples { pair, routine, urgent }
-import ./days { figures, full_day, launches, now, open_day, pick, set_now, to }
+import ./days { day_with, figures, launches, now, open_day, pick, set_now, to }
 import ./tables { row }
 
 with test_tabs
@@ -16,7 +16,7 @@ fn verdicts(tab: BrowserTab) -> List<Text> { tab.texts(css(".slot .verdict")) }
 
 test "case 1: wind, removals, settings, emptying and a reload leave a launched flight alone" {
   set_time_limit(120s)
-  var day = full_day(kaduha_and_gitwe, [(0, pair(1, 1, 1)), (2, pair(2, 2, 1))])
+  var day = day_with(kaduha_and_gitwe, [(0, pair(1, 1, 1)), (2, pair(2, 2, 1))])
   day.base.aircraft[AircraftId(1)].max_wind = 30
   tab = open_day(day)
   expect verdicts(tab) == ["Ready", "Held"] and not tab.is_visible("Launch Gitwe")
@@ -53,7 +53,7 @@ test "case 1: wind, removals, settings, emptying and a reload leave a launched f
 test "case 4: a launch asks before it passes a ready flight, and one Undo takes it all back" {
   set_time_limit(120s)
   parcels = [to("Kaduha", urgent(50)), to("Gitwe", routine(10))]
-  tab = open_day(full_day(parcels, [(0, pair(1, 1, 1)), (1, pair(2, 2, 2))], batteries: 2))
+  tab = open_day(day_with(parcels, [(0, pair(1, 1, 1)), (1, pair(2, 2, 2))], healths: [100, 100]))
   tab.click("Launch Gitwe")
   expect tab.is_visible("Kaduha at 07:00 would miss its slot, and be held.")
   tab.click("Cancel")
@@ -77,12 +77,10 @@ test "case 4: a launch asks before it passes a ready flight, and one Undo takes 
 
 test "case 5: once a flight has left, a card leaves it alone" {
   parcels = [to("Gitwe", routine(10)), to("Kaduha", urgent(50), packed_at: 7 * 60 + 30)]
-  var day = full_day(parcels, [(0, pair(1, 1, 1)), (2, pair(2, 2, 1))])
 
   // B1 would be full again for Gitwe at 09:21. It goes back only if there's no slot after that.
   (slots, step) = each((16, "Gitwe moves from 07:00 to 09:30"), (10, "Gitwe goes back to waiting"))
-  day.change_settings(copy day.base.settings, slots)
-  tab = open_day(day)
+  tab = open_day(day_with(parcels, [(0, pair(1, 1, 1)), (2, pair(2, 2, 1))], slots: slots))
   expect tab.texts(css(".swap li")) == [step]
   tab.click("Launch Gitwe")
   expect tab.texts(css(".swap li"))
@@ -93,7 +91,7 @@ test "case 5: once a flight has left, a card leaves it alone" {
 
 test "a launched flight can't be dragged or dropped on, and isn't offered in a slot's dialog" {
   set_time_limit(120s)
-  tab = open_day(full_day(kaduha_and_gitwe, [(0, pair(1, 1, 1)), (9, pair(2, 2, 1))]))
+  tab = open_day(day_with(kaduha_and_gitwe, [(0, pair(1, 1, 1)), (9, pair(2, 2, 1))]))
   tab.resize(1280, 1600)
   tab.click("Launch Kaduha")
   expect not tab.is_visible("Move Kaduha")
@@ -108,7 +106,7 @@ test "a launched flight can't be dragged or dropped on, and isn't offered in a s
 test "a launch that's being confirmed is refused if another tab has changed the flight" {
   set_time_limit(120s)
   flights = [(0, pair(1, 1, 1)), (1, pair(2, 2, 2))]
-  first = open_day(full_day(kaduha_and_gitwe, flights, batteries: 2))
+  first = open_day(day_with(kaduha_and_gitwe, flights, healths: [100, 100]))
   second = open_tab("/")
   first.click("Launch Gitwe")
   second.type("Wind speed", "55")
@@ -118,7 +116,7 @@ test "a launch that's being confirmed is refused if another tab has changed the 
 }
 
 test "a launched flight stays on the timeline and the map, whatever is done to its battery" {
-  var day = full_day(kaduha_and_gitwe, [(0, pair(1, 1, 1))])
+  var day = day_with(kaduha_and_gitwe, [(0, pair(1, 1, 1))])
   day.launch(0, pair(1, 1, 1))
   edit flown = day.base.batteries[BatteryId(1)]
   if each(true, false) { flown.is_in_service = false } else { flown.opening_charge = 0 }

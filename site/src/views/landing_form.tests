@@ -1,6 +1,6 @@
 import test_tabs { BrowserTab, css, open_tab, role }
 import ../rules/examples { pair, routine }
-import ./days { figures, full_day, launches, now, open_day, pick, set_now, to }
+import ./days { day_with, figures, launches, now, open_day, pick, set_now, to }
 import ./tables { row }
 
 with test_tabs
@@ -9,7 +9,7 @@ const kaduha_and_gitwe = [to("Kaduha", routine(50)), to("Gitwe", routine(10))]
 
 // Kaduha has just been launched, and Gitwe is ready at 09:00 on the same battery.
 fn kaduha_away() -> BrowserTab {
-  tab = open_day(full_day(kaduha_and_gitwe, [(0, pair(1, 1, 1)), (8, pair(2, 2, 1))]))
+  tab = open_day(day_with(kaduha_and_gitwe, [(0, pair(1, 1, 1)), (8, pair(2, 2, 1))]))
   tab.click("Launch Kaduha")
   tab
 }
@@ -92,7 +92,8 @@ test "case 3: a landing's figures count, and it can be taken back until its batt
 
 test "case 8: a landing after midnight is flagged at the reserve, and the next day removes just it" {
   set_time_limit(120s)
-  var day = full_day(kaduha_and_gitwe, [(0, pair(1, 1, 1)), (6, pair(2, 2, 2))], batteries: 2)
+  flights = [(0, pair(1, 1, 1)), (6, pair(2, 2, 2))]
+  var day = day_with(kaduha_and_gitwe, flights, healths: [100, 100])
   day.base.settings.first_launch = 23 * 60 + 30
   tab = open_day(day)
   tab.click("Launch Kaduha")

@@ -1,11 +1,11 @@
 import test_tabs { css, open_tab }
 import ../rules/examples { pair, routine, urgent }
-import ./days { full_day, launches, now, open_day, set_now, to }
+import ./days { day_with, launches, now, open_day, set_now, to }
 
 with test_tabs
 
 test "Now is the first launch until it's moved, and scrubbing the timeline doesn't move it" {
-  tab = open_day(full_day([], []))
+  tab = open_day(day_with([], []))
   tab.type("Time of day", "500")
   expect now(tab) == "07:00"
   is_moved = each(false, true)
@@ -18,7 +18,7 @@ test "Now is the first launch until it's moved, and scrubbing the timeline doesn
 }
 
 test "a typed time is the one that's nearest to Now, and the later on a tie" {
-  tab = open_day(full_day([], []))
+  tab = open_day(day_with([], []))
   for (typed, meant) in [
     ("19:01", "19:01 -1"), ("07:01", "07:01"), ("19:01", "19:01"), ("00:10", "00:10 +1"),
   ] {
@@ -52,7 +52,7 @@ test "before Now passes ready flights, it names them and asks" {
 test "it asks again if another tab has put a flight in the way" {
   set_time_limit(120s)
   parcels = [to("Gitwe", routine(10)), to("Nemba", routine(10))]
-  first = open_day(full_day(parcels, [(0, pair(1, 1, 1))], batteries: 2))
+  first = open_day(day_with(parcels, [(0, pair(1, 1, 1))], healths: [100, 100]))
   second = open_tab("/")
   set_now(first, "08:00")
   second.click("Fill empty slots")
@@ -61,7 +61,7 @@ test "it asks again if another tab has put a flight in the way" {
 }
 
 test "case 6: no estimate counts on a past slot, and filling passes over it" {
-  tab = open_day(full_day([to("Kaduha", urgent(50))], []))
+  tab = open_day(day_with([to("Kaduha", urgent(50))], []))
   (time, arrival, slot) = each(("07:20", "08:00", 2), ("07:30", "08:00", 2), ("07:31", "08:15", 3))
   set_now(tab, time)
   expect tab.texts(css(".outlook")) == ["Could arrive by {arrival}"]
@@ -72,7 +72,7 @@ test "case 6: no estimate counts on a past slot, and filling passes over it" {
 
 test "case 6: neither a dialog nor a drag can put a parcel in a past slot" {
   set_time_limit(120s)
-  tab = open_day(full_day([to("Kaduha", urgent(50))], []))
+  tab = open_day(day_with([to("Kaduha", urgent(50))], []))
   tab.resize(1280, 1600)
   set_now(tab, "07:20")
   expect tab.count(css(".fill")) == 14 and tab.is_visible("Fill the 07:30 slot")
@@ -87,7 +87,7 @@ test "case 6: neither a dialog nor a drag can put a parcel in a past slot" {
 
 test "a slot's dialog can't be saved once another tab has moved Now past it" {
   set_time_limit(120s)
-  first = open_day(full_day([to("Kaduha", urgent(50))], []))
+  first = open_day(day_with([to("Kaduha", urgent(50))], []))
   first.click("Fill the 07:15 slot")
   set_now(open_tab("/"), "07:20")
   expect not first.is_visible("Save") and first.has_text(css("dialog"), "The 07:15 slot is past")
@@ -96,7 +96,7 @@ test "a slot's dialog can't be saved once another tab has moved Now past it" {
 test "a flight that has missed its slot can be moved or taken off, but can't trade places" {
   set_time_limit(120s)
   parcels = [to("Gitwe", routine(10)), to("Nemba", routine(10))]
-  var day = full_day(parcels, [(0, pair(1, 1, 1)), (1, pair(2, 2, 2))], batteries: 2)
+  var day = day_with(parcels, [(0, pair(1, 1, 1)), (1, pair(2, 2, 2))], healths: [100, 100])
   day.set_now(7 * 60 + 5)
   tab = open_day(day)
   tab.resize(1280, 1600)

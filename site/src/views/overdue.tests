@@ -2,7 +2,7 @@
 import test_tabs { css }
 import ../rules/aircraft { AircraftId }
 import ../rules/day { Day }
-import ../rules/examples { pair, plan_with, routine, urgent }
+import ../rules/examples { pair, routine, urgent }
 import ../rules/parcel { Parcel }
 import ../rules/plan { Pairing }
 import ./days { day_with, launches, open_day, to }
@@ -10,17 +10,17 @@ import ./days { day_with, launches, open_day, to }
 with test_tabs
 
 // Gitwe left at 07:00 on A1 and B1, and was due back at 07:12.
-fn with_gitwe_out(others: [Parcel], aircraft: Int, batteries: Int, now: Int) -> Day {
-  var day = day_with([to("Gitwe", routine(10))] + others, [(0, pair(1, 1, 1))], aircraft, batteries)
-  day.change_settings(copy day.base.settings, 16)
-  day.launch(0, pair(1, 1, 1))
-  day.set_now(now)
-  day
-}
-
 fn at_twenty_past(flights: [(Int, Pairing)]) -> Day {
-  parcels = [to("Nemba", routine(50)), to("Kaduha", urgent(50), packed_at: 7 * 60 + 45)]
-  Day { ..with_gitwe_out(parcels, 3, 2, 7 * 60 + 20), plan: plan_with(flights) }
+  parcels = [
+    to("Gitwe", routine(10)),
+    to("Nemba", routine(50)),
+    to("Kaduha", urgent(50), packed_at: 7 * 60 + 45),
+  ]
+
+  var day = day_with(parcels, [(0, pair(1, 1, 1))] + flights, healths: [100, 100], aircraft: 3)
+  day.launch(0, pair(1, 1, 1))
+  day.set_now(7 * 60 + 20)
+  day
 }
 
 test "a routine parcel's swap doesn't give a ready urgent flight an overdue battery" {
@@ -44,9 +44,16 @@ test "filling gives an urgent parcel nothing overdue, if it arrives as soon with
 }
 
 test "a routine parcel's swap doesn't move an urgent flight to an overdue aircraft" {
-  parcels = [to("Kaduha", urgent(50)), to("Nemba", Parcel { ..routine(20), weight: 3000 })]
-  var day = with_gitwe_out(parcels, 2, 3, 9 * 60 + 5)
-  day.plan = plan_with([(9, pair(2, 2, 2)), (10, pair(3, 2, 3))])
+  parcels = [
+    to("Gitwe", routine(10)),
+    to("Kaduha", urgent(50)),
+    to("Nemba", Parcel { ..routine(20), weight: 3000 }),
+  ]
+
+  flights = [(0, pair(1, 1, 1)), (9, pair(2, 2, 2)), (10, pair(3, 2, 3))]
+  var day = day_with(parcels, flights, healths: [100, 100, 100])
+  day.launch(0, pair(1, 1, 1))
+  day.set_now(9 * 60 + 5)
   day.base.aircraft[AircraftId(1)].max_load = 2500
   day.base.aircraft[AircraftId(2)].max_load = 4000
   tab = open_day(day)

@@ -3,7 +3,7 @@ import test_tabs { BrowserTab, css, open_tab }
 import ../rules/day { Day }
 import ../rules/examples { crowded_morning, pair, routine, urgent }
 import ../rules/trials { urgent_losses }
-import ./days { day_with, full_day, launches, open_day, to }
+import ./days { day_with, launches, open_day, to }
 import ../rules/battery
 
 with test_tabs
@@ -82,7 +82,7 @@ test "a slot can be emptied" {
 test "a choice that takes the only battery from a waiting urgent parcel says so, and can be saved" {
   parcels = [to("Gitwe", routine(50)), to("Kaduha", urgent(50), packed_at: 7 * 60 + 15)]
   batteries = each(1, 2)
-  tab = open_day(day_with(parcels, [], 2, batteries))
+  tab = open_day(day_with(parcels, [], healths: List.filled(batteries, 100), slots: 4))
   tab.click("Fill the 07:00 slot")
   expect chosen(tab) == ["Gitwe", "A1", "B1"]
   expect tab.texts(css("dialog .clash"))
@@ -93,7 +93,7 @@ test "a choice that takes the only battery from a waiting urgent parcel says so,
 
 test "a choice that delays a held urgent parcel gives both times, unless it's for that parcel" {
   parcels = [to("Gitwe", routine(10)), to("Kaduha", urgent(50))]
-  var day = day_with(parcels, [(1, pair(2, 2, 2))], 2, 2)
+  var day = day_with(parcels, [(1, pair(2, 2, 2))], healths: [100, 100], slots: 4)
   day.base.batteries[battery.BatteryId(2)].is_in_service = false
   tab = open_day(day)
   tab.click("Fill the 07:00 slot")
@@ -139,7 +139,8 @@ const changed_elsewhere = "This has been changed in another tab. Cancel, and ope
 
 test "a slot's dialog can't move a parcel that another tab has placed since it opened" {
   set_time_limit(120s)
-  first = open_day(full_day([to("Kaduha", urgent(50)), to("Gitwe", routine(10))], [], batteries: 2))
+  parcels = [to("Kaduha", urgent(50)), to("Gitwe", routine(10))]
+  first = open_day(day_with(parcels, [], healths: [100, 100]))
   first.click("Fill the 09:00 slot")
   expect chosen(first)[0] == "Kaduha"
   open_tab("/").click("Fill empty slots")
@@ -151,7 +152,7 @@ test "a slot's dialog can't move a parcel that another tab has placed since it o
 
 test "a slot's dialog can't put back the battery that another tab has changed" {
   set_time_limit(120s)
-  first = open_day(full_day([to("Kaduha", urgent(50))], [(0, pair(1, 1, 1))], batteries: 2))
+  first = open_day(day_with([to("Kaduha", urgent(50))], [(0, pair(1, 1, 1))], healths: [100, 100]))
   second = open_tab("/")
   for tab in [first, second] { tab.click(css(".flight")) }
   choose(second, "batteries", 2)
@@ -168,7 +169,7 @@ test "a slot's dialog can't put back the battery that another tab has changed" {
 
 test "a slot's dialog is refused once its parcel has left or its time has changed, and not for less" {
   set_time_limit(120s)
-  var day = full_day([to("Kaduha", urgent(50)), to("Gitwe", routine(10))], [], batteries: 2)
+  var day = day_with([to("Kaduha", urgent(50)), to("Gitwe", routine(10))], [], healths: [100, 100])
   tab = open_day(day)
   tab.click("Fill the 09:00 slot")
   change = each("launch", "times", "other parcel")

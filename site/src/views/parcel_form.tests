@@ -1,8 +1,7 @@
 import random
 import test_tabs { BrowserTab, css, open_tab }
 import ../rules/base { Settings }
-import ../rules/plan { SlotCount }
-import ./days { full_day, open_day, set_now }
+import ./days { day_with, open_day, set_now }
 
 with test_tabs
 
@@ -73,13 +72,6 @@ test "a parcel that can't be flown says why, and can be removed" {
   expect tab.texts(css(".waiting .clinic")) == ["Muhororo", "Gisenyi", "Kaduha"]
 }
 
-fn open_shift(settings: Settings, slots: SlotCount, now: Int) -> BrowserTab {
-  var day = full_day([], [], batteries: 2)
-  day.change_settings(settings, slots)
-  day.set_now(now)
-  open_day(day)
-}
-
 fn add_parcel(tab: BrowserTab, clinic: Str, distance: Int, packed_at: Str) {
   tab.click("Add a parcel")
   tab.type("Clinic", clinic)
@@ -93,7 +85,10 @@ fn outlooks(tab: BrowserTab) -> List<Text> { tab.texts(css(".outlook")) }
 
 test "a parcel that's to be packed after midnight doesn't leave before then" {
   set_time_limit(120s)
-  tab = open_shift(Settings { first_launch: 12 * 60 }, 60, 23 * 60 + 30)
+  settings = Settings { first_launch: 12 * 60 }
+  var day = day_with([], [], healths: [100, 100], slots: 60, settings: settings)
+  day.set_now(23 * 60 + 30)
+  tab = open_day(day)
   add_parcel(tab, "Kaduha", 50, "00:30")
   expect outlooks(tab) == ["Could arrive by 01:00 +1"]
   tab.click("Fill empty slots")
@@ -102,7 +97,7 @@ test "a parcel that's to be packed after midnight doesn't leave before then" {
 
 test "a packing time that's entered on the evening before keeps its meaning" {
   set_time_limit(120s)
-  tab = open_day(full_day([], [], batteries: 2))
+  tab = open_day(day_with([], [], healths: [100, 100]))
   set_now(tab, "20:00")
   add_parcel(tab, "Kaduha", 50, "21:00")
   add_parcel(tab, "Nemba", 50, "09:30")
@@ -125,7 +120,9 @@ test "a packing time can be up to three hours before Now, and is otherwise still
     (15, 16, 10, "06:59", "No empty slot will work"),
     (15, 60, 7, "20:00", "Could arrive by 20:06"),
   )
-  tab = open_shift(Settings { slot_minutes }, slots, hour * 60)
+  var day = day_with([], [], healths: [100, 100], slots: slots, settings: Settings { slot_minutes })
+  day.set_now(hour * 60)
+  tab = open_day(day)
   add_parcel(tab, "Gitwe", 10, packed_at)
   expect outlooks(tab) == [outlook]
 }
@@ -136,7 +133,10 @@ test "on any shift, a parcel's first slot is the first after it's packed, wherev
   first_launch = dice.below(24) * 60
   now = first_launch - 600 + dice.below(1500)
   packed = now - 180 + dice.below(24 * 60)
-  tab = open_shift(Settings { first_launch, slot_minutes: 120 }, 22, now)
+  settings = Settings { first_launch, slot_minutes: 120 }
+  var day = day_with([], [], healths: [100, 100], slots: 22, settings: settings)
+  day.set_now(now)
+  tab = open_day(day)
   add_parcel(tab, "Gitwe", 10, clock.text(clock.time_of_day(packed)))
   for minute in [now, now - 600 + dice.below(1200)] {
     set_now(tab, clock.text(clock.time_of_day(minute)))

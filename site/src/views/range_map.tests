@@ -76,7 +76,7 @@ test "on a crowded map no labels overlap, urgent parcels have theirs, and any do
     bearing: Compass.all[i % directions],
   })
 
-  var day = day_with(parcels + [urgent(40)], [], 1, 1)
+  var day = day_with(parcels + [urgent(40)], [], aircraft: 1, slots: 4)
   day.base.wind.speed = 10
   tab = open_day(day)
   expect_labels_apart(tab)

@@ -3,7 +3,7 @@ import test_tabs { BrowserTab, css, open_tab, role }
 import ../rules/day { Day }
 import ../rules/examples { pair, routine, urgent }
 import ../rules/launches { Landing }
-import ./days { figures, full_day, open_day, pick, set_now, to }
+import ./days { day_with, figures, open_day, pick, set_now, to }
 
 with test_tabs
 
@@ -11,7 +11,7 @@ const kaduha_and_gitwe = [to("Kaduha", routine(50)), to("Gitwe", routine(10))]
 
 // Kaduha landed at 08:00 with 47%, and Now is 08:45. Gitwe is to go next on the same battery.
 fn kaduha_back(gitwe_slot: Int) -> Day {
-  var day = full_day(kaduha_and_gitwe, [(0, pair(1, 1, 1)), (gitwe_slot, pair(2, 2, 1))])
+  var day = day_with(kaduha_and_gitwe, [(0, pair(1, 1, 1)), (gitwe_slot, pair(2, 2, 1))])
   day.launch(0, pair(1, 1, 1))
   day.land(0, Landing { at: 8 * 60, charge: 47 })
   day.set_now(8 * 60 + 45)
@@ -91,7 +91,7 @@ test "case 3: a battery that's read as full can leave at once, which ends its re
 
 test "case 4: a reading is a whole 0 to 100%, and counts for a battery that hasn't flown" {
   set_time_limit(120s)
-  tab = open_day(full_day([to("Gitwe", routine(10))], [(1, pair(1, 1, 1))]))
+  tab = open_day(day_with([to("Gitwe", routine(10))], [(1, pair(1, 1, 1))]))
   saved = tab.stored(:local, "day")
   open_form(tab)
   for typed in ["", "-1", "101", "35.5"] {
@@ -107,7 +107,7 @@ test "case 4: a reading is a whole 0 to 100%, and counts for a battery that hasn
 
 test "the longest reading leaves room for its button" {
   set_time_limit(120s)
-  var day = full_day([], [])
+  var day = day_with([], [])
   day.set_now(24 * 60 + 8)
   tab = open_day(day)
   tab.resize(each(820, 1280), 800)
@@ -127,7 +127,7 @@ test "a figure that's typed over with a wrong one isn't saved" {
 
 test "case 5: estimates and filling follow a reading, and the next day clears it" {
   set_time_limit(120s)
-  tab = open_day(full_day([to("Kaduha", urgent(50))], []))
+  tab = open_day(day_with([to("Kaduha", urgent(50))], []))
   set_now(tab, "07:20")
   expect tab.texts(css(".outlook")) == ["Could arrive by 08:00"]
   enter(tab, "40")
@@ -152,7 +152,7 @@ test "a reading outlasts an edit of its battery, and goes by what that now holds
 
 test "a reading isn't saved once another tab has entered one, moved Now or removed the battery" {
   set_time_limit(120s)
-  first = open_day(full_day([], []))
+  first = open_day(day_with([], []))
   second = open_tab("/")
   open_form(first)
   match each(0..3) {
@@ -211,7 +211,7 @@ test "case 6: the timeline and the map come back to Now with a reading, and afte
 
 test "a reading in another tab brings the timeline to Now, and changes nothing before its time" {
   set_time_limit(120s)
-  first = open_day(full_day([], []))
+  first = open_day(day_with([], []))
   set_now(first, "10:45")
   first.type("Time of day", "430")
   enter(open_tab("/"), "0")
@@ -239,7 +239,7 @@ test "a battery that's read as full is on the shelf once it has cooled, until it
 
 test "a reading before the first launch takes the place of the opening charge" {
   set_time_limit(120s)
-  var day = full_day([], [])
+  var day = day_with([], [])
   for _, edit battery in day.base.batteries { battery.opening_charge = 10 }
   tab = open_day(day)
   set_now(tab, "06:30")

@@ -1,6 +1,6 @@
 import test_tabs { BrowserTab, css, open_tab, wait }
 import ../rules/examples { pair, routine }
-import ./days { full_day, now, open_day, pick, set_now, to }
+import ./days { day_with, now, open_day, pick, set_now, to }
 
 with test_tabs
 
@@ -71,7 +71,7 @@ fn shown(tab: BrowserTab) -> Text {
 
 test "the timeline and the map go to Now at a launch, a landing, an Undo and the next day" {
   set_time_limit(120s)
-  tab = open_day(full_day([to("Gitwe", routine(10))], [(4, pair(1, 1, 1))]))
+  tab = open_day(day_with([to("Gitwe", routine(10))], [(4, pair(1, 1, 1))]))
   expect shown(tab) == "07:22" and tab.texts(css(".doing")) == ["Full"]
   tab.click("Launch Gitwe")
   expect shown(tab) == "08:00" and tab.texts(css(".doing")) == ["100%, flying"]
@@ -90,7 +90,7 @@ test "the timeline and the map go to Now at a launch, a landing, an Undo and the
 
 test "the day plays on from Now, and stops at Now when another tab moves that" {
   set_time_limit(120s)
-  tab = open_day(full_day([], []))
+  tab = open_day(day_with([], []))
   set_now(tab, "08:45")
   tab.click("Play the day")
   wait(630ms)
@@ -107,7 +107,7 @@ test "the day plays on from Now, and stops at Now when another tab moves that" {
 
 test "a day opens at Now if that has been moved, even beyond its slots or back to the first" {
   set_time_limit(120s)
-  tab = open_day(full_day([], []))
+  tab = open_day(day_with([], []))
   tab.reload()
   expect shown(tab) == "07:22"
   for (typed, meant, minute) in [

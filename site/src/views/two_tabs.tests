@@ -2,7 +2,7 @@
 import test_tabs { BrowserTab, css, open_tab }
 import ../rules/examples { pair, routine, urgent }
 import ../rules/launches { Landing }
-import ./days { full_day, open_day, pick, set_now, to }
+import ./days { day_with, open_day, pick, set_now, to }
 
 with test_tabs
 
@@ -27,7 +27,7 @@ fn open_morning(is_back: Bool) -> BrowserTab {
   ]
 
   flights = [(0, pair(1, 1, 1)), (2, pair(2, 2, 2)), (4, pair(3, 2, 3))]
-  var day = full_day(parcels, flights, batteries: 4)
+  var day = day_with(parcels, flights, healths: [100, 100, 100, 100])
   day.launch(0, pair(1, 1, 1))
   if is_back { day.land(0, Landing { at: 7 * 60 + 12, charge: 87 }) }
   open_day(day)

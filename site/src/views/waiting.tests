@@ -1,7 +1,7 @@
 import test_tabs { css, open_tab }
 import ../rules/battery { BatteryId }
 import ../rules/examples { pair, routine, urgent }
-import ./days { fast_and_slow_day, full_day, launches, open_day, to }
+import ./days { day_with, fast_and_slow_day, launches, open_day, to }
 
 with test_tabs
 
@@ -57,7 +57,7 @@ test "an urgent parcel waits a slot for the fast aircraft, if that gets it there
 }
 
 test "a parcel that only a battery that's out of service could take says so" {
-  var day = full_day([to("Gitwe", routine(10)), to("Kibogora", routine(200))], [])
+  var day = day_with([to("Gitwe", routine(10)), to("Kibogora", routine(200))], [])
   day.base.batteries[BatteryId(1)].is_in_service = false
   expect open_day(day).texts(css(".outlook"))
     == ["Beyond every battery's range", "No battery in service can take it"]
@@ -67,7 +67,7 @@ test "a waiting parcel's reason follows which batteries could take it, and which
   set_time_limit(120s)
 
   // B1 could go 76 km, and B2 28 km.
-  var day = full_day([routine(90), routine(50), routine(10)], [], batteries: 2)
+  var day = day_with([routine(90), routine(50), routine(10)], [], healths: [100, 100])
   day.base.batteries[BatteryId(2)].health = 40
   (has_strong, has_weak) = (each(false, true), each(false, true))
   day.base.batteries[BatteryId(1)].is_in_service = has_strong
