@@ -2,7 +2,8 @@ import test_tabs { BrowserTab, css, open_tab, role }
 import ../rules/aircraft { AircraftId }
 import ../rules/battery { BatteryId, Health }
 import ../rules/examples { pair, routine, urgent }
-import ./days { day_with, fast_and_slow_day, launches, open_day, to }
+import ./days { day_with, fast_and_slow_day, open_day, to }
+import ./steps { add_parcel, launches, outlooks }
 import ./tables { open_screen }
 
 with test_tabs
@@ -146,19 +147,14 @@ fn with_late_emergency() -> BrowserTab {
   var day = day_with([to("Nemba", routine(50))], [(2, pair(1, 1, 1))])
   day.set_now(7 * 60 + 20)
   tab = open_day(day)
-  tab.click("Add a parcel")
-  tab.type("Clinic", "Kaduha")
-  tab.type("Weight (kg)", "1")
-  tab.type("Distance one way (km)", "50")
-  tab.click("It's urgent")
-  tab.click("Save")
+  add_parcel(tab, "Kaduha", 50, is_urgent: true)
   tab
 }
 
 test "case 7: a waiting urgent parcel is offered a routine flight's slot and battery" {
   set_time_limit(120s)
   tab = with_late_emergency()
-  expect tab.texts(css(".outlook")) == ["Could arrive by 10:00"]
+  expect outlooks(tab) == ["Could arrive by 10:00"]
   expect tab.texts(css(".trouble :is(h3, .reason, li)")) == [
     "Kaduha is waiting for a slot",
     "No empty slot would get it there before 10:00.",
@@ -232,5 +228,5 @@ test "a routine parcel is offered no swap that would delay what the top cards le
   tab = open_day(day)
   if each(false, true) and tab.is_visible("Swap for Gitwe") { tab.click("Swap for Gitwe") }
   for _ in 0..2 { take_top_card(tab) }
-  expect tab.texts(css(".outlook")) == ["Could arrive by 07:36"]
+  expect outlooks(tab) == ["Could arrive by 07:36"]
 }

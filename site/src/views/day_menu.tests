@@ -2,7 +2,8 @@ import test_tabs { css, open_tab }
 import ../rules/day { Day }
 import ../rules/forecast { forecast }
 import ../rules/launches { Landing }
-import ./days { now, open_day, pick }
+import ./days { open_day }
+import ./steps { now, outlooks, pick }
 
 with test_tabs
 
@@ -28,7 +29,7 @@ test "the next day keeps the parcels that didn't fly, and starts with full batte
   tab.click("Start")
   expect tab.texts(css(".waiting .clinic"))
     == ["Kibogora", "Muhororo", "Gisenyi", "Kibilizi", "Kaduha"]
-  expect tab.texts(css(".outlook"))[1] == "Could arrive by 07:11"
+  expect outlooks(tab)[1] == "Could arrive by 07:11"
   expect tab.count(css(".flight")) == 0 and tab.texts(css(".doing")) == ["Full"; 6]
   expect now(tab) == "07:00"
 }

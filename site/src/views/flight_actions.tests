@@ -2,17 +2,14 @@ import test_tabs { BrowserTab, css, open_tab, role }
 import ../rules/aircraft { AircraftId }
 import ../rules/battery { BatteryId }
 import ../rules/examples { pair, routine, urgent }
-import ./days { day_with, figures, launches, now, open_day, pick, set_now, to }
+import ./days { day_with, kaduha_and_gitwe, open_day, to }
+import ./steps { figures, launches, now, pick, verdicts }
 import ./tables { row }
 
 with test_tabs
 
-const kaduha_and_gitwe = [to("Kaduha", routine(50)), to("Gitwe", routine(10))]
-
 const kaduha_flying =
   "Kaduha, back 08:00, full again 08:51, 47.0%, uses 530 Wh, Flying, arrives 07:30"
-
-fn verdicts(tab: BrowserTab) -> List<Text> { tab.texts(css(".slot .verdict")) }
 
 test "case 1: wind, removals, settings, emptying and a reload leave a launched flight alone" {
   set_time_limit(120s)

@@ -1,4 +1,5 @@
 import test_tabs { BrowserTab }
+import ./steps { add_parcel }
 import ./tables { open_screen }
 
 with test_tabs
@@ -40,11 +41,7 @@ test "a removed parcel's form can't replace or remove the next parcel, which get
   set_time_limit(120s)
   (first, second) = both_open("Parcels", "Change Gisenyi")
   second.click("Remove")
-  second.click("Add a parcel")
-  second.type("Clinic", "Kirinda")
-  second.type("Weight (kg)", "1")
-  second.type("Distance one way (km)", "24")
-  second.click("Save")
+  add_parcel(second, "Kirinda", 24)
   expect_nothing_overwritten(first, "Clinic")
   expect first.is_disabled("Remove")
 }

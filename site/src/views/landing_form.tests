@@ -1,11 +1,10 @@
 import test_tabs { BrowserTab, css, open_tab, role }
 import ../rules/examples { pair, routine }
-import ./days { day_with, figures, launches, now, open_day, pick, set_now, to }
+import ./days { day_with, kaduha_and_gitwe, open_day }
+import ./steps { enter_landing, figures, land, launches, now, pick, set_now, verdicts }
 import ./tables { row }
 
 with test_tabs
-
-const kaduha_and_gitwe = [to("Kaduha", routine(50)), to("Gitwe", routine(10))]
 
 // Kaduha has just been launched, and Gitwe is ready at 09:00 on the same battery.
 fn kaduha_away() -> BrowserTab {
@@ -13,19 +12,6 @@ fn kaduha_away() -> BrowserTab {
   tab.click("Launch Kaduha")
   tab
 }
-
-fn enter_landing(tab: BrowserTab, time: Str, charge: Str) {
-  tab.type("Landed at", time)
-  tab.type("Charge left (%)", charge)
-  tab.press_in("Charge left (%)", "enter")
-}
-
-fn land_kaduha(tab: BrowserTab, time: Str, charge: Str) {
-  tab.click("Land Kaduha")
-  enter_landing(tab, time, charge)
-}
-
-fn verdicts(tab: BrowserTab) -> List<Text> { tab.texts(css(".slot .verdict")) }
 
 test "case 2: a flight that hasn't landed keeps its battery, and is overdue after its estimate" {
   set_time_limit(120s)
@@ -73,14 +59,14 @@ test "case 3: a landing has to be after the launch, with a whole 0 to 100%" {
 test "case 3: a landing's figures count, and it can be taken back until its battery has left again" {
   set_time_limit(120s)
   tab = kaduha_away()
-  land_kaduha(tab, "08:10", "35")
+  land(tab, "Kaduha", "08:10", "35")
   expect figures(tab, 0)
     == "Kaduha, back 08:10, full again 09:09, 35.0%, uses 650 Wh, Landed, arrives 07:30"
   expect now(tab) == "08:10" and verdicts(tab) == ["Landed", "Held"]
 
   tab.reload()
   tab.click("Take back the landing of Kaduha")
-  land_kaduha(tab, "07:55", "55")
+  land(tab, "Kaduha", "07:55", "55")
   expect now(tab) == "08:10" and tab.texts(css(".recharged"))[0] == "full again 08:40"
   tab.click("Launch Gitwe")
   tab.click("Take back the landing of Kaduha")
@@ -97,7 +83,7 @@ test "case 8: a landing after midnight is flagged at the reserve, and the next d
   day.base.settings.first_launch = 23 * 60 + 30
   tab = open_day(day)
   tab.click("Launch Kaduha")
-  land_kaduha(tab, "00:35", "20")
+  land(tab, "Kaduha", "00:35", "20")
   expect figures(tab, 0)
     == "Kaduha, back 00:35 +1, full again 01:44 +1, 20.0%, uses 800 Wh, Landed, arrives 00:00 +1, At reserve"
   expect now(tab) == "00:35 +1" and verdicts(tab) == ["Landed", "Ready"]
@@ -109,7 +95,7 @@ test "case 8: a landing after midnight is flagged at the reserve, and the next d
 
 test "a landing asks before it passes a ready flight" {
   tab = kaduha_away()
-  land_kaduha(tab, "09:01", "19")
+  land(tab, "Kaduha", "09:01", "19")
   expect tab.is_visible("Gitwe at 09:00 would miss its slot, and be held.")
   tab.press("escape")
   expect now(tab) == "07:00" and verdicts(tab) == ["Flying", "Ready"]
@@ -121,7 +107,7 @@ test "a landing asks before it passes a ready flight" {
 test "Now stays put when a launch is taken back, and Undo works on every step" {
   set_time_limit(120s)
   tab = kaduha_away()
-  land_kaduha(tab, "07:58", "50")
+  land(tab, "Kaduha", "07:58", "50")
   tab.click("Take back the landing of Kaduha")
   tab.click("Take back the launch of Kaduha")
   expect now(tab) == "07:58" and launches(tab)[0] == "Kaduha A1 B1 Held"
@@ -135,7 +121,7 @@ test "Now stays put when a launch is taken back, and Undo works on every step" {
 
 test "a double click takes back a landing, and not the launch too" {
   tab = kaduha_away()
-  land_kaduha(tab, "07:58", "50")
+  land(tab, "Kaduha", "07:58", "50")
   tab.double_click("Take back the landing of Kaduha")
   expect verdicts(tab)[0] == "Flying"
 }
@@ -144,7 +130,7 @@ test "a landing can't be saved over one that another tab has recorded" {
   set_time_limit(120s)
   first = kaduha_away()
   first.click("Land Kaduha")
-  land_kaduha(open_tab("/"), "08:10", "35")
+  land(open_tab("/"), "Kaduha", "08:10", "35")
   enter_landing(first, "07:55", "55")
   expect first.is_visible("This has been changed in another tab. Cancel, and open it again.")
   expect first.texts(css(".recharged")) == ["full again 09:09"]
@@ -155,7 +141,7 @@ test "the timeline, the map and the tables follow a landing's real figures" {
   tab = kaduha_away()
 
   // It's back after 20 minutes, so it can't have reached Kaduha, which is 30 minutes away.
-  land_kaduha(tab, "07:20", "70")
+  land(tab, "Kaduha", "07:20", "70")
   expect figures(tab, 0) == "Kaduha, back 07:20, full again 07:55, 70.0%, uses 300 Wh, Landed"
   seen = [420, 430, 440, 465, 475].map(minute => {
     tab.type("Time of day", "{minute}")

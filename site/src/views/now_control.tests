@@ -1,6 +1,7 @@
 import test_tabs { css, open_tab }
 import ../rules/examples { pair, routine, urgent }
-import ./days { day_with, launches, now, open_day, set_now, to }
+import ./days { day_with, open_day, to }
+import ./steps { launches, now, outlooks, set_now, verdicts }
 
 with test_tabs
 
@@ -40,7 +41,7 @@ test "before Now passes ready flights, it names them and asks" {
   tab.click("Save")
   tab.click("Go on")
   expect now(tab) == "08:15"
-  expect tab.texts(css(".slot .verdict"))[..5] == ["Held", "Held", "Held", "Held", "Ready"]
+  expect verdicts(tab)[..5] == ["Held", "Held", "Held", "Held", "Ready"]
   expect tab.texts(css(".trouble .reason"))[0] == "It has missed its slot."
 
   // No warning counts on Kibogora's slot, which has gone.
@@ -64,7 +65,7 @@ test "case 6: no estimate counts on a past slot, and filling passes over it" {
   tab = open_day(day_with([to("Kaduha", urgent(50))], []))
   (time, arrival, slot) = each(("07:20", "08:00", 2), ("07:30", "08:00", 2), ("07:31", "08:15", 3))
   set_now(tab, time)
-  expect tab.texts(css(".outlook")) == ["Could arrive by {arrival}"]
+  expect outlooks(tab) == ["Could arrive by {arrival}"]
   expect tab.count(css(".trouble")) == 0
   tab.click("Fill empty slots")
   expect launches(tab)[slot] == "Kaduha A1 B1 arrives {arrival}"

@@ -5,7 +5,8 @@ import ../rules/day { Day }
 import ../rules/examples { pair, routine, urgent }
 import ../rules/parcel { Parcel }
 import ../rules/plan { Pairing }
-import ./days { day_with, launches, open_day, to }
+import ./days { day_with, open_day, to }
+import ./steps { launches }
 
 with test_tabs
 

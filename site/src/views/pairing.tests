@@ -3,18 +3,11 @@ import test_tabs { BrowserTab, css, open_tab }
 import ../rules/day { Day }
 import ../rules/examples { crowded_morning, pair, routine, urgent }
 import ../rules/trials { urgent_losses }
-import ./days { day_with, launches, open_day, to }
 import ../rules/battery
+import ./days { day_with, open_day, to }
+import ./steps { choose, chosen, launches }
 
 with test_tabs
-
-fn choose(tab: BrowserTab, group: Str, place: Int) {
-  tab.click(css("dialog .{group} label:nth-of-type({place}) input"))
-}
-
-fn chosen(tab: BrowserTab) -> List<Text> {
-  tab.texts(css(".choice:has(:checked) :is(.clinic, .about strong)"))
-}
 
 test "an empty slot opens with a good pairing, and shows how every other choice would do" {
   tab = open_tab("/")

@@ -1,21 +1,19 @@
 import random
 import test_tabs { BrowserTab, css, open_tab }
 import ../rules/base { Settings }
-import ./days { day_with, open_day, set_now }
+import ./days { day_with, open_day }
+import ./steps { add_parcel, outlooks, set_now, type_parcel }
 
 with test_tabs
 
-fn enter_parcel(tab: BrowserTab) {
-  tab.click("Add a parcel")
-  tab.type("Clinic", " Kirinda ")
-  tab.type("Weight (kg)", "1.25")
-  tab.type("Distance one way (km)", "24")
+fn type_kirinda(tab: BrowserTab) {
+  type_parcel(tab, " Kirinda ", 24, weight: "1.25")
   tab.type("Direction from the base", "SW")
 }
 
 test "a new parcel joins those that are waiting, and opens again as it was entered" {
   tab = open_tab("/")
-  enter_parcel(tab)
+  type_kirinda(tab)
   tab.type("Packed at, if not yet", "08:20")
   tab.click("It's urgent")
   tab.click("Save")
@@ -40,7 +38,7 @@ test "a parcel with a blank or impossible field isn't saved" {
     ("Distance one way (km)", "301"),
   ]
   for (field, entry) in mistakes {
-    enter_parcel(tab)
+    type_kirinda(tab)
     tab.type(field, entry)
     tab.click("Save")
     expect tab.count(css(".waiting .entry")) == 3
@@ -50,7 +48,7 @@ test "a parcel with a blank or impossible field isn't saved" {
 
 test "a canceled form starts blank the next time" {
   tab = open_tab("/")
-  enter_parcel(tab)
+  type_kirinda(tab)
   tab.click("Cancel")
   tab.click("Add a parcel")
   expect tab.value("Clinic") == "" and tab.value("Weight (kg)") == ""
@@ -59,7 +57,7 @@ test "a canceled form starts blank the next time" {
 test "a parcel that can't be flown says why, and can be removed" {
   set_time_limit(120s)
   tab = open_tab("/")
-  enter_parcel(tab)
+  type_kirinda(tab)
   (field, entry, reason) = each(
     ("Weight (kg)", "4.1", "No aircraft can take it"),
     ("Distance one way (km)", "120", "Beyond every battery's range"),
@@ -72,24 +70,13 @@ test "a parcel that can't be flown says why, and can be removed" {
   expect tab.texts(css(".waiting .clinic")) == ["Muhororo", "Gisenyi", "Kaduha"]
 }
 
-fn add_parcel(tab: BrowserTab, clinic: Str, distance: Int, packed_at: Str) {
-  tab.click("Add a parcel")
-  tab.type("Clinic", clinic)
-  tab.type("Weight (kg)", "1")
-  tab.type("Distance one way (km)", "{distance}")
-  tab.type("Packed at, if not yet", packed_at)
-  tab.click("Save")
-}
-
-fn outlooks(tab: BrowserTab) -> List<Text> { tab.texts(css(".outlook")) }
-
 test "a parcel that's to be packed after midnight doesn't leave before then" {
   set_time_limit(120s)
   settings = Settings { first_launch: 12 * 60 }
   var day = day_with([], [], healths: [100, 100], slots: 60, settings: settings)
   day.set_now(23 * 60 + 30)
   tab = open_day(day)
-  add_parcel(tab, "Kaduha", 50, "00:30")
+  add_parcel(tab, "Kaduha", 50, packed_at: "00:30")
   expect outlooks(tab) == ["Could arrive by 01:00 +1"]
   tab.click("Fill empty slots")
   expect tab.texts(css(".slot:has(.flight) .launch")) == ["00:30 +1"]
@@ -99,8 +86,8 @@ test "a packing time that's entered on the evening before keeps its meaning" {
   set_time_limit(120s)
   tab = open_day(day_with([], [], healths: [100, 100]))
   set_now(tab, "20:00")
-  add_parcel(tab, "Kaduha", 50, "21:00")
-  add_parcel(tab, "Nemba", 50, "09:30")
+  add_parcel(tab, "Kaduha", 50, packed_at: "21:00")
+  add_parcel(tab, "Nemba", 50, packed_at: "09:30")
   expect outlooks(tab) == ["Could arrive by 07:30", "Could arrive by 10:00"]
   set_now(tab, "07:00")
   tab.click(css(".waiting .clinic", text: "Kaduha"))
@@ -123,7 +110,7 @@ test "a packing time can be up to three hours before Now, and is otherwise still
   var day = day_with([], [], healths: [100, 100], slots: slots, settings: Settings { slot_minutes })
   day.set_now(hour * 60)
   tab = open_day(day)
-  add_parcel(tab, "Gitwe", 10, packed_at)
+  add_parcel(tab, "Gitwe", 10, packed_at: packed_at)
   expect outlooks(tab) == [outlook]
 }
 
@@ -137,7 +124,7 @@ test "on any shift, a parcel's first slot is the first after it's packed, wherev
   var day = day_with([], [], healths: [100, 100], slots: 22, settings: settings)
   day.set_now(now)
   tab = open_day(day)
-  add_parcel(tab, "Gitwe", 10, clock.text(clock.time_of_day(packed)))
+  add_parcel(tab, "Gitwe", 10, packed_at: clock.text(clock.time_of_day(packed)))
   for minute in [now, now - 600 + dice.below(1200)] {
     set_now(tab, clock.text(clock.time_of_day(minute)))
     tab.click(css(".waiting .clinic"))

@@ -3,11 +3,12 @@ import test_tabs { BrowserTab, css, open_tab, role }
 import ../rules/day { Day }
 import ../rules/examples { pair, routine, urgent }
 import ../rules/launches { Landing }
-import ./days { day_with, figures, open_day, pick, set_now, to }
+import ./days { day_with, kaduha_and_gitwe, open_day, to }
+import ./steps {
+  enter_reading, figures, now, open_reading, outlooks, pick, read_b1, set_now, verdicts,
+}
 
 with test_tabs
-
-const kaduha_and_gitwe = [to("Kaduha", routine(50)), to("Gitwe", routine(10))]
 
 // Kaduha landed at 08:00 with 47%, and Now is 08:45. Gitwe is to go next on the same battery.
 fn kaduha_back(gitwe_slot: Int) -> Day {
@@ -18,22 +19,6 @@ fn kaduha_back(gitwe_slot: Int) -> Day {
   day
 }
 
-fn open_form(tab: BrowserTab) {
-  tab.click(role(:tab, "Batteries"))
-  tab.click("Enter the charge of B1")
-}
-
-fn submit(tab: BrowserTab, charge: Str) {
-  tab.type("Charge now (%)", charge)
-  tab.press_in("Charge now (%)", "enter")
-}
-
-fn enter(tab: BrowserTab, charge: Str) {
-  open_form(tab)
-  submit(tab, charge)
-  tab.click(role(:tab, "Board"))
-}
-
 // B1's reading, its wear and when it's full, from the Batteries tab.
 fn b1(tab: BrowserTab) -> Text {
   tab.click(role(:tab, "Batteries"))
@@ -42,15 +27,13 @@ fn b1(tab: BrowserTab) -> Text {
   cells.join(" | ")
 }
 
-fn verdicts(tab: BrowserTab) -> List<Text> { tab.texts(css(".slot .verdict")) }
-
 fn full_again(tab: BrowserTab) -> List<Text> { tab.texts(css(".recharged")) }
 
 test "case 1: a low reading holds the next flight, leaves the last one's figures, and is one Undo" {
   set_time_limit(120s)
   tab = open_day(kaduha_back(8))
   expect full_again(tab)[0] == "full again 08:51" and verdicts(tab) == ["Landed", "Ready"]
-  enter(tab, "50")
+  read_b1(tab, "50")
   expect b1(tab) == "50% at 08:45 | 1 | 09:19" and verdicts(tab) == ["Landed", "Held"]
   expect figures(tab, 0)
     == "Kaduha, back 08:00, full again 09:19, 47.0%, uses 530 Wh, Landed, arrives 07:30"
@@ -65,11 +48,11 @@ test "case 1: a low reading holds the next flight, leaves the last one's figures
 test "case 2: a reading outlasts a reload, and the latest one counts" {
   set_time_limit(120s)
   tab = open_day(kaduha_back(8))
-  enter(tab, "77")
+  read_b1(tab, "77")
   expect full_again(tab) == ["full again 09:01"] and verdicts(tab) == ["Landed", "Held"]
   tab.reload()
   expect b1(tab) == "77% at 08:45 | 1 | 09:01" and verdicts(tab) == ["Landed", "Held"]
-  enter(tab, "78")
+  read_b1(tab, "78")
   expect full_again(tab)[0] == "full again 09:00" and verdicts(tab) == ["Landed", "Ready"]
 }
 
@@ -77,14 +60,14 @@ test "case 3: a battery that's read as full can leave at once, which ends its re
   set_time_limit(120s)
   tab = open_day(kaduha_back(7))
   expect verdicts(tab) == ["Landed", "Held"]
-  enter(tab, "100")
+  read_b1(tab, "100")
   expect verdicts(tab) == ["Landed", "Ready"]
   tab.click("Launch Gitwe")
   expect full_again(tab) == ["full again 08:45", "full again 09:21"] and b1(tab) == "2 | 09:21"
 
   // Now it's in the air.
-  open_form(tab)
-  submit(tab, "100")
+  open_reading(tab)
+  enter_reading(tab, "100")
   expect tab.is_visible("Gitwe at 08:45 is still in the air. Record its landing first.")
   expect tab.is_disabled("Save") and tab.count(css(".reading")) == 0
 }
@@ -93,15 +76,15 @@ test "case 4: a reading is a whole 0 to 100%, and counts for a battery that hasn
   set_time_limit(120s)
   tab = open_day(day_with([to("Gitwe", routine(10))], [(1, pair(1, 1, 1))]))
   saved = tab.stored(:local, "day")
-  open_form(tab)
+  open_reading(tab)
   for typed in ["", "-1", "101", "35.5"] {
-    submit(tab, typed)
+    enter_reading(tab, typed)
     expect tab.stored(:local, "day") == saved and tab.count(css("dialog")) == 1
   }
 
-  submit(tab, "70")
+  enter_reading(tab, "70")
   expect b1(tab) == "70% at 07:00 | 0 | 07:20" and verdicts(tab) == ["Held"]
-  enter(tab, "0")
+  read_b1(tab, "0")
   expect b1(tab) == "0% at 07:00 | 0 | 08:07"
 }
 
@@ -111,7 +94,7 @@ test "the longest reading leaves room for its button" {
   day.set_now(24 * 60 + 8)
   tab = open_day(day)
   tab.resize(each(820, 1280), 800)
-  enter(tab, "100")
+  read_b1(tab, "100")
   tab.click(role(:tab, "Batteries"))
   expect tab.texts(css(".reading")) == ["100% at 00:08 +1"]
   expect not tab.overflows_horizontally(css("td:has(.reading)"))
@@ -119,9 +102,9 @@ test "the longest reading leaves room for its button" {
 
 test "a figure that's typed over with a wrong one isn't saved" {
   tab = open_day(kaduha_back(8))
-  open_form(tab)
+  open_reading(tab)
   tab.type("Charge now (%)", "10")
-  submit(tab, each("", "101", "10.5"))
+  enter_reading(tab, each("", "101", "10.5"))
   expect tab.is_disabled("Undo") and tab.count(css("dialog")) == 1
 }
 
@@ -129,20 +112,20 @@ test "case 5: estimates and filling follow a reading, and the next day clears it
   set_time_limit(120s)
   tab = open_day(day_with([to("Kaduha", urgent(50))], []))
   set_now(tab, "07:20")
-  expect tab.texts(css(".outlook")) == ["Could arrive by 08:00"]
-  enter(tab, "40")
-  expect tab.texts(css(".outlook")) == ["Could arrive by 08:30"]
+  expect outlooks(tab) == ["Could arrive by 08:00"]
+  read_b1(tab, "40")
+  expect outlooks(tab) == ["Could arrive by 08:30"]
   tab.click("Fill empty slots")
-  expect days.launches(tab)[4] == "Kaduha A1 B1 arrives 08:30"
+  expect steps.launches(tab)[4] == "Kaduha A1 B1 arrives 08:30"
   pick(tab, "Start the next day…")
   tab.click("Start")
-  expect b1(tab) == "0 | 07:00" and tab.texts(css(".outlook")) == ["Could arrive by 07:30"]
+  expect b1(tab) == "0 | 07:00" and outlooks(tab) == ["Could arrive by 07:30"]
 }
 
 test "a reading outlasts an edit of its battery, and goes by what that now holds" {
   set_time_limit(120s)
   tab = open_day(kaduha_back(8))
-  enter(tab, "50")
+  read_b1(tab, "50")
   tab.click(role(:tab, "Batteries"))
   tab.click("Change B1")
   tab.type("Health (% of new)", "90")
@@ -154,9 +137,9 @@ test "a reading isn't saved once another tab has entered one, moved Now or remov
   set_time_limit(120s)
   first = open_day(day_with([], []))
   second = open_tab("/")
-  open_form(first)
+  open_reading(first)
   match each(0..3) {
-    0 => enter(second, "30")
+    0 => read_b1(second, "30")
     1 => set_now(second, "08:00")
     else => {
       second.click(role(:tab, "Batteries"))
@@ -166,7 +149,7 @@ test "a reading isn't saved once another tab has entered one, moved Now or remov
   }
 
   saved = first.stored(:local, "day")
-  submit(first, "100")
+  enter_reading(first, "100")
   expect first.stored(:local, "day") == saved
   expect first.is_visible("This has been changed in another tab. Cancel, and open it again.")
 }
@@ -194,8 +177,8 @@ test "case 6: the timeline and the map come back to Now with a reading, and afte
   // The second reading changes nothing in the day.
   for _ in 0..2 {
     expect scrubbed(tab, [430]) == ["07:10: 91%, flying until 08:00, off it"]
-    expect days.now(tab) == "08:45"
-    enter(tab, "50")
+    expect now(tab) == "08:45"
+    read_b1(tab, "50")
     expect shown(tab) == "08:45: 50%, charging until 09:19, off it"
   }
 
@@ -214,7 +197,7 @@ test "a reading in another tab brings the timeline to Now, and changes nothing b
   first = open_day(day_with([], []))
   set_now(first, "10:45")
   first.type("Time of day", "430")
-  enter(open_tab("/"), "0")
+  read_b1(open_tab("/"), "0")
   expect shown(first) == "10:45: 0%, charging until 11:52, off it"
 
   // The last slot is over at 11:00.
@@ -226,7 +209,7 @@ test "a battery that's read as full is on the shelf once it has cooled, until it
   var day = kaduha_back(7)
   day.set_now(485)
   tab = open_day(day)
-  enter(tab, "100")
+  read_b1(tab, "100")
   tab.click("Launch Gitwe")
   expect scrubbed(tab, [484, 485, 495, 524, 525]) == [
     "08:04: 47%, cooling until 08:15, off it",
@@ -243,7 +226,7 @@ test "a reading before the first launch takes the place of the opening charge" {
   for _, edit battery in day.base.batteries { battery.opening_charge = 10 }
   tab = open_day(day)
   set_now(tab, "06:30")
-  enter(tab, "70")
+  read_b1(tab, "70")
   set_now(tab, "07:00")
   expect scrubbed(tab, [390, 409, 410, 420]) == [
     "06:30: 70%, charging until 06:50, off it",

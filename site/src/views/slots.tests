@@ -1,5 +1,6 @@
 // The figures for the sample morning were worked out apart from this program, by trigonometry.
 import test_tabs { css, open_tab }
+import ./steps { verdicts }
 
 with test_tabs
 
@@ -21,8 +22,7 @@ test "each flight shows its energy, its charge on return and whether it's ready"
     == [350, 242, 672, 888, 542, 338, 564, 702, 602].map(energy => "uses {energy} Wh")
   expect tab.texts(css(".slot .return-charge")).join(" ")
     == "52.9% 79.4% 28.2% 9.7% 36.3% 41.3% 24.0% Runs out 35.6%"
-  expect tab.texts(css(".slot .verdict")).join(" ")
-    == "Ready Ready Ready Held Ready Ready Ready Held Ready"
+  expect verdicts(tab).join(" ") == "Ready Ready Ready Held Ready Ready Ready Held Ready"
   expect tab.attribute(css(".slot:first-child .level"), "style") == "width: 52.9%;"
   expect tab.attribute(css(".slot:first-child .reserve"), "style") == "left: 20%;"
 }

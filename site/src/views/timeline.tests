@@ -1,6 +1,7 @@
 import test_tabs { BrowserTab, css, open_tab, wait }
 import ../rules/examples { pair, routine }
-import ./days { day_with, now, open_day, pick, set_now, to }
+import ./days { day_with, open_day, to }
+import ./steps { land, now, pick, set_now }
 
 with test_tabs
 
@@ -75,10 +76,7 @@ test "the timeline and the map go to Now at a launch, a landing, an Undo and the
   expect shown(tab) == "07:22" and tab.texts(css(".doing")) == ["Full"]
   tab.click("Launch Gitwe")
   expect shown(tab) == "08:00" and tab.texts(css(".doing")) == ["100%, flying"]
-  tab.click("Land Gitwe")
-  tab.type("Landed at", "08:14")
-  tab.type("Charge left (%)", "85")
-  tab.click("Save")
+  land(tab, "Gitwe", "08:14", "85")
   expect shown(tab) == "08:14" and tab.texts(css(".doing")) == ["85%, cooling"]
   tab.click("Undo")
   expect shown(tab) == "08:00"

@@ -2,7 +2,8 @@
 import test_tabs { BrowserTab, css, open_tab }
 import ../rules/examples { pair, routine, urgent }
 import ../rules/launches { Landing }
-import ./days { day_with, open_day, pick, set_now, to }
+import ./days { day_with, open_day, to }
+import ./steps { choose, land, pick, set_now }
 
 with test_tabs
 
@@ -39,12 +40,7 @@ fn begin(tab: BrowserTab, pending: Pending) {
     :filled_slot | :emptying => tab.click(css(".slot:nth-child(3) .flight"))
     :now_question => set_now(tab, "07:40")
     :launch_question => tab.click("Launch Ruli")
-    :landing_question => {
-      tab.click("Land Gitwe")
-      tab.type("Landed at", "07:40")
-      tab.type("Charge left (%)", "80")
-      tab.click("Save")
-    }
+    :landing_question => land(tab, "Gitwe", "07:40", "80")
     :next_day => pick(tab, "Start the next day…")
     :sample => pick(tab, "Load the sample morning…")
     :lifted_flight => {
@@ -60,7 +56,7 @@ fn interfere(tab: BrowserTab, pending: Pending) {
     :empty_slot | :next_day | :sample => tab.click("Fill empty slots")
     :filled_slot | :emptying => {
       tab.click(css(".slot:nth-child(3) .flight"))
-      tab.click(css("dialog .batteries label:nth-of-type(4) input"))
+      choose(tab, "batteries", 4)
       tab.click("Save")
     }
     :now_question | :launch_question | :landing_question => set_now(tab, "07:20")
@@ -73,7 +69,7 @@ fn interfere(tab: BrowserTab, pending: Pending) {
 }
 
 fn finish(tab: BrowserTab, pending: Pending) {
-  if pending == :filled_slot { tab.click(css("dialog .fleet label:nth-of-type(1) input")) }
+  if pending == :filled_slot { choose(tab, "fleet", 1) }
   button = match pending {
     :empty_slot | :filled_slot => "Save"
     :emptying => "Empty the slot"

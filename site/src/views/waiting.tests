@@ -1,7 +1,8 @@
 import test_tabs { css, open_tab }
 import ../rules/battery { BatteryId }
 import ../rules/examples { pair, routine, urgent }
-import ./days { day_with, fast_and_slow_day, launches, open_day, to }
+import ./days { day_with, fast_and_slow_day, open_day, to }
+import ./steps { launches, outlooks }
 
 with test_tabs
 
@@ -29,7 +30,7 @@ test "filling the empty slots is one step, and says how it went" {
   expect tab.texts(css(".slot:is(:nth-child(5), :nth-child(12)) .clinic")) == ["Muhororo"]
 
   // The held flight to Kibogora still has its swap to take.
-  expect tab.texts(css(".outlook")) == ["Might delay an urgent parcel"; 2]
+  expect outlooks(tab) == ["Might delay an urgent parcel"; 2]
   tab.click("Undo")
   expect tab.count(css(".waiting .clinic")) == 3
   tab.click("Swap for Kibogora")
@@ -51,7 +52,7 @@ test "an empty slot says what it needs when no parcel is waiting" {
 test "an urgent parcel waits a slot for the fast aircraft, if that gets it there sooner" {
   parcels = [to("Gitwe", routine(10)), to("Kaduha", urgent(70))]
   tab = open_day(fast_and_slow_day(parcels, [(0, pair(1, 1, 1))]))
-  expect tab.texts(css(".outlook")) == ["Could arrive by 08:05"]
+  expect outlooks(tab) == ["Could arrive by 08:05"]
   tab.click("Fill empty slots")
   expect launches(tab) == ["Gitwe A1 B1 arrives 07:05", "", "Kaduha A1 B2 arrives 08:05", ""]
 }
@@ -59,7 +60,7 @@ test "an urgent parcel waits a slot for the fast aircraft, if that gets it there
 test "a parcel that only a battery that's out of service could take says so" {
   var day = day_with([to("Gitwe", routine(10)), to("Kibogora", routine(200))], [])
   day.base.batteries[BatteryId(1)].is_in_service = false
-  expect open_day(day).texts(css(".outlook"))
+  expect outlooks(open_day(day))
     == ["Beyond every battery's range", "No battery in service can take it"]
 }
 
@@ -73,7 +74,7 @@ test "a waiting parcel's reason follows which batteries could take it, and which
   day.base.batteries[BatteryId(1)].is_in_service = has_strong
   day.base.batteries[BatteryId(2)].is_in_service = has_weak
   withdrawn = "No battery in service can take it"
-  expect open_day(day).texts(css(".outlook")) == [
+  expect outlooks(open_day(day)) == [
     "Beyond every battery's range",
     if has_strong { "Could arrive by 07:30" } else { withdrawn },
     if has_strong or has_weak { "Could arrive by 07:06" } else { withdrawn },
