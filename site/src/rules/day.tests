@@ -391,7 +391,8 @@ fn is_ready(day: Day, parcel: ParcelId) -> Bool {
   forecast.is_on_ready_flight(forecast(day.base, day.plan), parcel)
 }
 
-// In the ticket's words, and with none of the code's sums.
+// Each earlier flight has landed, its battery has cooled and charged, and its aircraft has turned
+// around. This uses none of the code's sums.
 fn may_leave(base: Base, pairing: Pairing, minute: Int) -> Bool {
   base.launches.all(it => {
     if it.pairing.battery != pairing.battery and it.pairing.aircraft != pairing.aircraft {

@@ -36,7 +36,8 @@ fn tried(base: Base, plan: Plan, slot: Int, pairing: Pairing, gone: [ParcelId]) 
   if hoped_for.all(id => ready.has(id)) { changed } else { none }
 }
 
-// The ticket's order of preference, in which less is better.
+// Less is better. The most prompt is best, then one that sets back no urgent parcel, then one that
+// sends nothing back, and then the one that changes least.
 fn rank(base: Base, plan: Plan, planned: Flight, changed: Plan) -> (Int, Bool, Bool, Int) {
   now = flight_of(forecast(base, changed), planned.pairing.parcel) else panic("it has a slot")
   is_late = now.launches_at > planned.launches_at or now.delivers_at > planned.delivers_at
@@ -59,8 +60,8 @@ fn subsets(ids: [ParcelId]) -> List<List<ParcelId>> {
   subsets(ids[..ids.size - 1]).flat_map(rest => [rest, rest + [last]])
 }
 
-// Each plan that the ticket allows for this way: none if it fails with no routine flight on the
-// board, and otherwise one for each set of them that has to go back.
+// Each plan that a last resort could make of this way: none if it fails with no routine flight on
+// the board, and otherwise one for each set of them that has to go back.
 fn allowed(base: Base, plan: Plan, slot: Int, pairing: Pairing) -> List<Plan> {
   all = forecast(base, plan).filter(it => not it.is_urgent).map(it => it.pairing.parcel)
   if tried(base, plan, slot, pairing, all) is none { return [] }
@@ -70,7 +71,7 @@ fn allowed(base: Base, plan: Plan, slot: Int, pairing: Pairing) -> List<Plan> {
     .filter_map(gone => tried(base, plan, slot, pairing, gone))
 }
 
-test "there's a last resort whenever a way exists, and no way is better by the ticket's order" {
+test "there's a last resort whenever a way exists, and no way is more prompt or does less harm" {
   (base, plan) = hard_morning(each(0..150))
   for planned in held_urgent(base, plan) {
     offered = rescued(base, plan, Int(planned.pairing.parcel))

@@ -137,13 +137,17 @@ test "a routine parcel isn't given one of the two spares that two urgent parcels
     .filling(3, pair(4, 4, 5))
     .filling(4, pair(5, 5, 5))
   held = plan.filling(0, pair(1, 1, 5))
-  var changed = each(helped(base, held, 1) else held, fill_empty_slots(base, plan))
-  for parcel in [4, 5] { changed = helped(base, changed, parcel) else changed }
+  expect helped(base, held, 1) is none and fill_empty_slots(base, plan) == plan
+
+  var changed = each(held, plan)
+  for parcel in [4, 5] {
+    changed = helped(base, changed, parcel) else panic("it has a spare")
+  }
 
   expect urgent_deliveries_after_filling(base, changed).values() == [507, 522]
 }
 
-test "a routine parcel's swap doesn't make the one that's offered for an urgent parcel a slower one" {
+test "a routine parcel has no swap while that could make an urgent parcel's a slower one" {
   // The urgent parcel is offered slot 0, but would be offered slot 1 if that were empty.
   base = base_with([routine(30), routine(30), routine(70), urgent(10)], [100, 45, 10], aircraft: 4)
   plan = Plan(8)
@@ -151,8 +155,12 @@ test "a routine parcel's swap doesn't make the one that's offered for an urgent 
     .filling(2, pair(2, 3, 2))
     .filling(4, pair(3, 4, 1))
     .filling(5, pair(4, 1, 1))
-  changed = each(plan, helped(base, plan, 1) else plan)
-  expect (helped(base, changed, 4) else changed).slot_of(ParcelId(4)) == 0
+  expect helped(base, plan, 1) is none
+  swapped = helped(base, plan, 4) else panic("the urgent parcel has a swap")
+  expect swapped == plan.filling(0, pair(4, 1, 1))
+
+  // The routine flight can leave slot 1 once the urgent one has had its swap.
+  expect helped(base, swapped, 1) == swapped.filling(7, pair(1, 2, 2))
 }
 
 test "a swap doesn't hide a waiting parcel's warning by moving the short trip to the last slot" {

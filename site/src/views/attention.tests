@@ -151,7 +151,7 @@ fn with_late_emergency() -> BrowserTab {
   tab
 }
 
-test "case 7: a waiting urgent parcel is offered a routine flight's slot and battery" {
+test "a waiting urgent parcel is offered a routine flight's slot and battery" {
   set_time_limit(120s)
   tab = with_late_emergency()
   expect outlooks(tab) == ["Could arrive by 10:00"]
@@ -169,7 +169,7 @@ test "case 7: a waiting urgent parcel is offered a routine flight's slot and bat
   expect launches(tab)[2] == "Nemba A1 B1 arrives 08:00"
 }
 
-test "case 7: it has no card once that flight has left" {
+test "a waiting urgent parcel has no card once the routine flight that it could replace has left" {
   set_time_limit(120s)
   tab = with_late_emergency()
   tab.click("Launch Nemba")

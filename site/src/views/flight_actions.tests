@@ -11,7 +11,7 @@ with test_tabs
 const kaduha_flying =
   "Kaduha, back 08:00, full again 08:51, 47.0%, uses 530 Wh, Flying, arrives 07:30"
 
-test "case 1: wind, removals, settings, emptying and a reload leave a launched flight alone" {
+test "wind, removals, settings, emptying and a reload leave a launched flight alone" {
   set_time_limit(120s)
   var day = day_with(kaduha_and_gitwe, [(0, pair(1, 1, 1)), (2, pair(2, 2, 1))])
   day.base.aircraft[AircraftId(1)].max_wind = 30
@@ -47,7 +47,7 @@ test "case 1: wind, removals, settings, emptying and a reload leave a launched f
   expect figures(tab, 0) == kaduha_flying
 }
 
-test "case 4: a launch asks before it passes a ready flight, and one Undo takes it all back" {
+test "a launch asks before it passes a ready flight, and one Undo takes it all back" {
   set_time_limit(120s)
   parcels = [to("Kaduha", urgent(50)), to("Gitwe", routine(10))]
   tab = open_day(day_with(parcels, [(0, pair(1, 1, 1)), (1, pair(2, 2, 2))], healths: [100, 100]))
@@ -72,7 +72,7 @@ test "case 4: a launch asks before it passes a ready flight, and one Undo takes 
   expect now(tab) == "07:00" and verdicts(tab) == ["Ready", "Ready"] and tab.is_disabled("Undo")
 }
 
-test "case 5: once a flight has left, a card leaves it alone" {
+test "once a flight has left, a card leaves it alone" {
   parcels = [to("Gitwe", routine(10)), to("Kaduha", urgent(50), packed_at: 7 * 60 + 30)]
 
   // B1 would be full again for Gitwe at 09:21. It goes back only if there's no slot after that.

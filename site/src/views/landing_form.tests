@@ -13,7 +13,7 @@ fn kaduha_away() -> BrowserTab {
   tab
 }
 
-test "case 2: a flight that hasn't landed keeps its battery, and is overdue after its estimate" {
+test "a flight that hasn't landed keeps its battery, and is overdue after its estimate" {
   set_time_limit(120s)
   tab = kaduha_away()
   tab.click("Launch Gitwe")
@@ -41,7 +41,7 @@ test "case 2: a flight that hasn't landed keeps its battery, and is overdue afte
   expect tab.count(css(".trouble")) == 0 and verdicts(tab) == ["Landed", "Ready"]
 }
 
-test "case 3: a landing has to be after the launch, with a whole 0 to 100%" {
+test "a landing has to be after the launch, with a whole 0 to 100%" {
   set_time_limit(120s)
   tab = kaduha_away()
   tab.click("Land Kaduha")
@@ -56,7 +56,7 @@ test "case 3: a landing has to be after the launch, with a whole 0 to 100%" {
   expect tab.is_visible("The landing has to be after the launch, at 07:00.")
 }
 
-test "case 3: a landing's figures count, and it can be taken back until its battery has left again" {
+test "a landing's figures count, and it can be taken back until its battery has left again" {
   set_time_limit(120s)
   tab = kaduha_away()
   land(tab, "Kaduha", "08:10", "35")
@@ -76,7 +76,7 @@ test "case 3: a landing's figures count, and it can be taken back until its batt
   expect now(tab) == "09:00" and verdicts(tab) == ["Landed", "Flying"]
 }
 
-test "case 8: a landing after midnight is flagged at the reserve, and the next day removes just it" {
+test "a landing after midnight is flagged at the reserve, and the next day removes just it" {
   set_time_limit(120s)
   flights = [(0, pair(1, 1, 1)), (6, pair(2, 2, 2))]
   var day = day_with(kaduha_and_gitwe, flights, healths: [100, 100])

@@ -61,7 +61,7 @@ test "it asks again if another tab has put a flight in the way" {
   expect first.is_visible("Gitwe at 07:00, Nemba at 07:15 would miss their slots, and be held.")
 }
 
-test "case 6: no estimate counts on a past slot, and filling passes over it" {
+test "no estimate counts on a past slot, and filling passes over it" {
   tab = open_day(day_with([to("Kaduha", urgent(50))], []))
   (time, arrival, slot) = each(("07:20", "08:00", 2), ("07:30", "08:00", 2), ("07:31", "08:15", 3))
   set_now(tab, time)
@@ -71,7 +71,7 @@ test "case 6: no estimate counts on a past slot, and filling passes over it" {
   expect launches(tab)[slot] == "Kaduha A1 B1 arrives {arrival}"
 }
 
-test "case 6: neither a dialog nor a drag can put a parcel in a past slot" {
+test "neither a dialog nor a drag can put a parcel in a past slot" {
   set_time_limit(120s)
   tab = open_day(day_with([to("Kaduha", urgent(50))], []))
   tab.resize(1280, 1600)

@@ -1,4 +1,3 @@
-// The numbered cases are those of the ticket "Tell the board a battery's real charge".
 import test_tabs { BrowserTab, css, open_tab, role }
 import ../rules/day { Day }
 import ../rules/examples { pair, routine, urgent }
@@ -29,7 +28,7 @@ fn b1(tab: BrowserTab) -> Text {
 
 fn full_again(tab: BrowserTab) -> List<Text> { tab.texts(css(".recharged")) }
 
-test "case 1: a low reading holds the next flight, leaves the last one's figures, and is one Undo" {
+test "a low reading holds the next flight, leaves the last one's figures, and is one Undo" {
   set_time_limit(120s)
   tab = open_day(kaduha_back(8))
   expect full_again(tab)[0] == "full again 08:51" and verdicts(tab) == ["Landed", "Ready"]
@@ -45,7 +44,7 @@ test "case 1: a low reading holds the next flight, leaves the last one's figures
   expect b1(tab) == "2 | 09:36" and tab.is_disabled("Undo")
 }
 
-test "case 2: a reading outlasts a reload, and the latest one counts" {
+test "a reading outlasts a reload, and the latest one counts" {
   set_time_limit(120s)
   tab = open_day(kaduha_back(8))
   read_b1(tab, "77")
@@ -56,7 +55,7 @@ test "case 2: a reading outlasts a reload, and the latest one counts" {
   expect full_again(tab)[0] == "full again 09:00" and verdicts(tab) == ["Landed", "Ready"]
 }
 
-test "case 3: a battery that's read as full can leave at once, which ends its reading" {
+test "a battery that's read as full can leave at once, which ends its reading" {
   set_time_limit(120s)
   tab = open_day(kaduha_back(7))
   expect verdicts(tab) == ["Landed", "Held"]
@@ -72,7 +71,7 @@ test "case 3: a battery that's read as full can leave at once, which ends its re
   expect tab.is_disabled("Save") and tab.count(css(".reading")) == 0
 }
 
-test "case 4: a reading is a whole 0 to 100%, and counts for a battery that hasn't flown" {
+test "a reading is a whole 0 to 100%, and counts for a battery that hasn't flown" {
   set_time_limit(120s)
   tab = open_day(day_with([to("Gitwe", routine(10))], [(1, pair(1, 1, 1))]))
   saved = tab.stored(:local, "day")
@@ -108,7 +107,7 @@ test "a figure that's typed over with a wrong one isn't saved" {
   expect tab.is_disabled("Undo") and tab.count(css("dialog")) == 1
 }
 
-test "case 5: estimates and filling follow a reading, and the next day clears it" {
+test "estimates and filling follow a reading, and the next day clears it" {
   set_time_limit(120s)
   tab = open_day(day_with([to("Kaduha", urgent(50))], []))
   set_now(tab, "07:20")
@@ -169,7 +168,7 @@ fn scrubbed(tab: BrowserTab, minutes: [Int]) -> List<Text> {
   })
 }
 
-test "case 6: the timeline and the map come back to Now with a reading, and after a reload" {
+test "the timeline and the map come back to Now with a reading, and after a reload" {
   set_time_limit(120s)
   tab = open_day(kaduha_back(8))
   expect shown(tab) == "08:45: 91%, charging until 08:51, off it"
