@@ -21,6 +21,23 @@ test "each held flight says why, and names the short trip that took its battery"
   ]
 }
 
+test "three cards show at first, urgent ones and then the first to leave, and the rest on request" {
+  parcels = ["Kaduha", "Gitwe", "Nemba", "Ruli"].map(clinic => to(clinic, routine(90)))
+  flights = List.filled_by(5, slot => (slot, pair(slot + 1, 1, 1)))
+  tab = open_day(day_with(parcels + [to("Shyira", urgent(90))], flights))
+  first_three: List<Text> = [
+    "Shyira at 08:00 is held",
+    "Kaduha at 07:00 is held",
+    "Gitwe at 07:15 is held",
+  ]
+  expect tab.texts(css(".trouble h3")) == first_three
+  tab.click("Show 2 more")
+  expect tab.texts(css(".trouble h3"))
+    == first_three + ["Nemba at 07:30 is held", "Ruli at 07:45 is held"]
+  tab.click("Show fewer")
+  expect tab.texts(css(".trouble h3")) == first_three
+}
+
 test "a swap does what it says" {
   tab = open_tab("/")
   expect tab.texts(css(".swap li, .no-swap")) == [

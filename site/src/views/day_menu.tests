@@ -2,8 +2,8 @@ import test_tabs { css, open_tab }
 import ../rules/day { Day }
 import ../rules/forecast { forecast }
 import ../rules/launches { Landing }
-import ./days { open_day }
-import ./steps { now, outlooks, pick }
+import ./days { day_with, open_day }
+import ./steps { add_parcel, now, outlooks, pick, set_now }
 
 with test_tabs
 
@@ -32,6 +32,24 @@ test "the next day keeps the parcels that didn't fly, and starts with full batte
   expect outlooks(tab)[1] == "Could arrive by 07:11"
   expect tab.count(css(".flight")) == 0 and tab.texts(css(".doing")) == ["Full"; 6]
   expect now(tab) == "07:00"
+}
+
+test "the next day keeps a packing time that's after its first launch, and clears any other" {
+  set_time_limit(120s)
+  tab = open_day(day_with([], [], healths: [100, 100]))
+  for time in ["12:00", "20:00"] { set_now(tab, time) }
+  add_parcel(tab, "Kaduha", 50, packed_at: "09:30")
+  add_parcel(tab, "Gitwe", 10, packed_at: "21:00")
+  expect outlooks(tab) == ["No empty slot will work"; 2]
+
+  pick(tab, "Start the next day…")
+  tab.click("Start")
+  expect outlooks(tab) == ["Could arrive by 10:00", "Could arrive by 07:06"]
+  for (clinic, packed_at) in [("Kaduha", "09:30"), ("Gitwe", "")] {
+    tab.click(css(".waiting .clinic", text: clinic))
+    expect tab.value("Packed at, if not yet") == packed_at
+    tab.click("Cancel")
+  }
 }
 
 test "the sample replaces the day only if that's confirmed" {

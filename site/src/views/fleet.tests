@@ -1,4 +1,5 @@
 import test_tabs { css, role }
+import ./days { day_with, open_day }
 import ./tables { open_screen, row }
 
 with test_tabs
@@ -32,4 +33,16 @@ test "taking an aircraft out of service holds its flights" {
   tab.click(role(:tab, "Board"))
   expect tab.texts(css(".trouble .reason"))[0] == "Inuma is out of service."
   expect tab.texts(css(".swap li"))[0] == "Nyanza flies on Umusambi"
+}
+
+test "an aircraft can't take another's name, whatever its case or spaces, but can respell its own" {
+  set_time_limit(120s)
+  tab = open_day(day_with([], []))
+  tab.click(role(:tab, "Aircraft"))
+  tab.click("Change A2")
+  tab.type("Name", " a1 ")
+  expect tab.is_visible("There's already one called A1.") and tab.is_disabled("Save")
+  tab.type("Name", "a2")
+  tab.click("Save")
+  expect tab.texts(css(".row-link")) == ["A1", "a2"]
 }

@@ -6,7 +6,7 @@ import ../rules/examples { pair, routine, urgent }
 import ../rules/parcel { Parcel }
 import ../rules/plan { Pairing }
 import ./days { day_with, open_day, to }
-import ./steps { launches }
+import ./steps { land, launches, outlooks }
 
 with test_tabs
 
@@ -36,6 +36,20 @@ test "a routine parcel's swap doesn't leave a waiting urgent one only an overdue
   tab.click("Fill empty slots")
   expect launches(tab)[3] == "Kaduha A2 B2 arrives 08:15"
   expect tab.is_visible("Swap for Nemba")
+}
+
+test "routine parcels wait for an urgent one that could go, until the overdue flight has landed" {
+  set_time_limit(120s)
+  var day = at_twenty_past([])
+  day.remove_aircraft(AircraftId(3))
+  tab = open_day(day)
+  waits = "Routine parcels wait for the urgent one for Kaduha, since they might delay it."
+  expect tab.texts(css(".trouble h3")) == ["Gitwe at 07:00 is overdue"] and tab.is_visible(waits)
+  expect outlooks(tab) == ["Could arrive by 08:15", "Might delay an urgent parcel"]
+
+  land(tab, "Gitwe", "07:20", "87")
+  expect not tab.is_visible(waits)
+  expect outlooks(tab) == ["Could arrive by 08:15", "Could arrive by 08:00"]
 }
 
 test "filling gives an urgent parcel nothing overdue, if it arrives as soon without" {

@@ -1,9 +1,12 @@
 import json
 import test_tabs { BrowserTab, css, open_tab }
+import ../rules/aircraft { AircraftId }
+import ../rules/battery
 import ../rules/day { Day }
 import ../rules/examples { crowded_morning, pair, routine, urgent }
+import ../rules/parcel { Parcel }
 import ../rules/trials { urgent_losses }
-import ../rules/battery
+import ../rules/wind { Wind }
 import ./days { day_with, open_day, to }
 import ./steps { choose, chosen, launches }
 
@@ -52,6 +55,22 @@ test "a pairing that can't fly is saved as held" {
   ]
   tab.click("Save as held")
   expect tab.texts(css(".slot:nth-child(5) :is(.clinic, .verdict)")) == ["Kaduha", "Held"]
+}
+
+test "each aircraft says which limit it's over, and a parcel that none can take has no swap" {
+  set_time_limit(120s)
+  var day = day_with([to("Gitwe", Parcel { ..routine(10), weight: 3000 })], [(0, pair(1, 1, 1))])
+  day.base.wind = Wind { speed: 31, from: :n }
+  day.base.aircraft[AircraftId(1)].max_load = 2500
+  day.base.aircraft[AircraftId(2)].max_load = 4000
+  day.base.aircraft[AircraftId(2)].max_wind = 30
+  tab = open_day(day)
+  tab.click(css(".flight"))
+  expect tab.texts(css(".fleet .note")) == ["Too heavy for it", "Too windy for it"]
+  choose(tab, "fleet", 2)
+  tab.click("Save as held")
+  expect tab.texts(css(".trouble .reason")) == ["A2 can't fly in more than 30 km/h of wind."]
+  expect tab.count(css(".no-swap")) == 1 and tab.count(css(".swap")) == 0
 }
 
 test "a short trip's warning goes when it's given a weaker battery" {

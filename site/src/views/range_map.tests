@@ -1,7 +1,8 @@
 import test_tabs { BrowserTab, becomes_true, css, open_tab, role }
 import ../rules/examples { routine, urgent }
 import ../rules/parcel { Parcel }
-import ./days { day_with, open_day }
+import ./days { day_with, open_day, to }
+import ./steps { outlooks, set_now }
 
 with test_tabs
 
@@ -52,6 +53,15 @@ test "in a wind, the range that's quoted is for the worst direction" {
   tab = open_tab("/")
   tab.type("Wind speed", "40")
   expect tab.has_text(css(".caption"), "B2, the best battery on the shelf at 07:22: at least 62 km")
+}
+
+test "with no aircraft in service, the map and a waiting parcel both say that none can deliver" {
+  var day = day_with([to("Gitwe", routine(10))], [])
+  for _, edit aircraft in day.base.aircraft { aircraft.is_in_service = false }
+  tab = open_day(day)
+  set_now(tab, "07:05")
+  expect tab.texts(css(".caption")) == ["At 07:05, no aircraft could deliver 1.0 kg on B1."]
+  expect outlooks(tab) == ["No aircraft can take it"]
 }
 
 fn expect_labels_apart(tab: BrowserTab) {

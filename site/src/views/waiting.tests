@@ -80,3 +80,19 @@ test "a waiting parcel's reason follows which batteries could take it, and which
     if has_strong or has_weak { "Could arrive by 07:06" } else { withdrawn },
   ]
 }
+
+test "filling gives an urgent parcel an empty slot even if its card is sooner, until that's undone" {
+  set_time_limit(120s)
+  parcels = [to("Nemba", routine(50)), to("Kaduha", urgent(50)), to("Gitwe", routine(10))]
+  tab = open_day(day_with(parcels, [(0, pair(1, 1, 1))]))
+  sooner = "Kaduha arrives at 07:30 in place of 09:30"
+  expect tab.is_visible(sooner)
+  expect outlooks(tab) == ["Could arrive by 09:30", "Might delay an urgent parcel"]
+
+  tab.click("Fill empty slots")
+  expect launches(tab)[0] == "Nemba A1 B1 arrives 07:30"
+  expect launches(tab)[8] == "Kaduha A1 B1 arrives 09:30"
+  expect tab.count(css(".trouble")) == 0 and outlooks(tab) == ["No empty slot will work"]
+  tab.click("Undo")
+  expect tab.is_visible(sooner)
+}
