@@ -8,7 +8,7 @@ import ./rules/offers { emergencies }
 import ./rules/openings { soonest_delivery }
 import ./rules/parcel { ParcelId }
 import ./rules/plan { Plan }
-import ./rules/suggestions { parcels_in_trouble }
+import ./rules/ordinary_swaps { parcels_in_trouble }
 import ./words
 
 pub data Trouble {

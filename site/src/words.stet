@@ -126,7 +126,7 @@ pub fn comes_first(base: Base, urgent: ParcelId) -> Text {
 
 pub fn steps(base: Base, plan: Plan, flights: [Flight], offer: Offer) -> List<Text> {
   match offer {
-    :swap(swap) => swap.changes.filter_map(wanted => {
+    :ordinary_swap(swap) => swap.changes.filter_map(wanted => {
       some(change(base, try flight_of(flights, wanted.pairing.parcel), wanted))
     })
     :last_resort(resort) => last_resort_steps(base, plan, flights, resort)

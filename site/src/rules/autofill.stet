@@ -1,6 +1,6 @@
 // Puts waiting parcels in empty slots.
 import ./base { Base }
-import ./fairness { keeps_urgent_chances }
+import ./harm_checks { keeps_urgent_chances }
 import ./forecast { Flight, flight_in, forecast }
 import ./harm { is_harmless, holds_no_ready_parcel, only_adds_ready_flights }
 import ./openings { arrives_first, best_opening, soonest_opening }

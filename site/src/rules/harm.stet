@@ -1,5 +1,5 @@
-// What it means for a change to the slots to do no harm. None of this runs: the swaps that are
-// suggested, and the filling of empty slots, are proved to meet it.
+// What it means for a change to the slots to do no harm. None of this runs: ordinary swaps,
+// and the filling of empty slots, are proved to meet it.
 import ./base { Base }
 import ./parcel { ParcelId }
 import ./plan { Plan }

@@ -1,4 +1,4 @@
-// Gets a held urgent parcel into the air when no harmless swap will, or a waiting one sooner than
+// Gets a held urgent parcel into the air when no ordinary swap will, or a waiting one sooner than
 // an empty slot would. Unlike those swaps, a last resort may make it late, send routine flights
 // back to waiting, or set back another urgent parcel.
 import ./base { Base }

@@ -5,7 +5,7 @@ import ./parcel { Parcel }
 import ./trials { every_pairing, first_to_arrive, ready_parcels, urgent_losses }
 import ./battery
 
-fn rescued(base: Base, plan: Plan, parcel: Int) -> Plan? {
+fn after_last_resort(base: Base, plan: Plan, parcel: Int) -> Plan? {
   last_resort(base, plan, ParcelId(parcel)).map(resort => resort.applied_to(plan))
 }
 
@@ -74,7 +74,7 @@ fn allowed(base: Base, plan: Plan, slot: Int, pairing: Pairing) -> List<Plan> {
 test "there's a last resort whenever a way exists, and no way is more prompt or does less harm" {
   (base, plan) = hard_morning(each(0..150))
   for planned in held_urgent(base, plan) {
-    offered = rescued(base, plan, Int(planned.pairing.parcel))
+    offered = after_last_resort(base, plan, Int(planned.pairing.parcel))
     for slot in 0..plan.slots.size {
       for pairing in every_pairing(base, planned.pairing.parcel) {
         for other in allowed(base, plan, slot, pairing) {
@@ -103,13 +103,14 @@ test "a last resort sends back only routine flights, and no ready one that could
 
 test "a parcel that's routine or ready has no last resort, nor has one that an empty slot serves as soon" {
   base = base_with([routine(70), urgent(20), urgent(70)], [100, 10])
-  expect rescued(base, plan_with([(0, pair(1, 1, 2)), (1, pair(2, 2, 1))]), each(1, 2, 3)) is none
+  expect after_last_resort(base, plan_with([(0, pair(1, 1, 2)), (1, pair(2, 2, 1))]), each(1, 2, 3))
+    is none
 }
 
 test "a routine flight goes back if its wear alone would leave the battery too weak" {
   var base = base_with([routine(10), urgent(75)], [100])
   base.batteries[battery.BatteryId(1)].rated = 976
-  expect rescued(base, plan_with([(0, pair(1, 1, 1)), (8, pair(2, 2, 1))]), 2)
+  expect after_last_resort(base, plan_with([(0, pair(1, 1, 1)), (8, pair(2, 2, 1))]), 2)
     == plan_with([(8, pair(2, 2, 1))])
 }
 
@@ -118,7 +119,7 @@ test "a held routine flight stays, unless it would then fly on the battery that 
   its_battery = each(1, 2)
   held = (1, pair(2, 2, its_battery))
   wanted = (2, pair(3, 3, 1))
-  expect rescued(base, plan_with([(0, pair(1, 1, 1)), held, wanted]), 3)
+  expect after_last_resort(base, plan_with([(0, pair(1, 1, 1)), held, wanted]), 3)
     == plan_with(if its_battery == 1 { [wanted] } else { [held, wanted] })
 }
 
@@ -130,7 +131,7 @@ test "a released routine flight goes back only if it would take what urgent parc
   base = base_with(parcels, [100, 60, 60], aircraft: 4)
   released = (1, pair(2, 1, 2))
   wanted = (2, pair(3, 2, 1))
-  expect rescued(base, plan_with([(0, pair(1, 1, 1)), released, wanted]), 3)
+  expect after_last_resort(base, plan_with([(0, pair(1, 1, 1)), released, wanted]), 3)
     == plan_with(if waiting == 2 { [wanted] } else { [released, wanted] })
 }
 
@@ -139,7 +140,7 @@ test "a parcel that needs only a later slot gets it, though the board wouldn't w
   late = Parcel { ..urgent(10), packed_at: 480 }
   base = base_with([routine(20), urgent(20), urgent(20), late], [100, 100, 20])
   others = [(0, pair(1, 1, 1)), (1, pair(2, 2, 1)), (2, pair(3, 2, 2))]
-  expect rescued(base, plan_with(others + [(3, pair(4, 3, 3))]), 4)
+  expect after_last_resort(base, plan_with(others + [(3, pair(4, 3, 3))]), 4)
     == plan_with(others + [(4, pair(4, 3, 3))])
 }
 
@@ -160,7 +161,7 @@ test "a waiting parcel has a last resort just when a way is sooner than any empt
   (base, plan) = emergency_morning(each(0..150))
   parcel = ParcelId(9)
   to_beat = first_to_arrive(base, plan, parcel)?.delivers_at else Int.max_value()
-  merit = rescued(base, plan, 9).map(best => waiting_rank(base, plan, best))
+  merit = after_last_resort(base, plan, 9).map(best => waiting_rank(base, plan, best))
   expect has_sooner_way(base, plan, parcel) == (merit is not none)
   expect merit.map(it => it.0 < to_beat) else true
   for slot in 0..plan.slots.size {
@@ -181,6 +182,6 @@ fn waiting_rank(base: Base, plan: Plan, changed: Plan) -> (Int, Bool) {
 test "a waiting parcel that takes a routine flight's slot leaves the other flights their batteries" {
   base = base_with([routine(10), routine(10), urgent(20)], [40, 100, 50])
   later = (1, pair(2, 2, 1))
-  expect rescued(base, plan_with([(0, pair(1, 1, 2)), later]), 3)
+  expect after_last_resort(base, plan_with([(0, pair(1, 1, 2)), later]), 3)
     == plan_with([(0, pair(3, 1, 3)), later])
 }

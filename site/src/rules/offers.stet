@@ -1,4 +1,4 @@
-// What a parcel's card offers: a harmless swap if one is found, and otherwise a last resort.
+// What a parcel's card offers: an ordinary swap if one is found, and otherwise a last resort.
 import ./autofill { waiting_parcels }
 import ./base { Base }
 import ./harm { is_stranded }
@@ -7,27 +7,27 @@ import ./parcel { ParcelId }
 import ./plan { Pairing, Plan }
 import ./readiness { is_ready, is_urgent, is_waiting }
 import ./safety { fills_no_closed_slot }
-import ./suggestions { suggest }
+import ./ordinary_swaps { ordinary_swap }
 import ./swaps { Swap }
 import ./urgent_needs { has_no_urgent_offer }
 import ./ways { is_way, would_help }
 
-pub type Offer = swap(Swap) | last_resort(LastResort)
+pub type Offer = ordinary_swap(Swap) | last_resort(LastResort)
 
 pub fn Offer.applied_to(self, plan: Plan) -> Plan {
   match self {
-    :swap(swap) => swap.applied_to(plan)
+    :ordinary_swap(swap) => swap.applied_to(plan)
     :last_resort(resort) => resort.applied_to(plan)
   }
 }
 
 pub fn offer(base: Base, plan: Plan, parcel: ParcelId) -> Offer? {
-  // A harmless swap comes first, so what's claimed of `suggest` and `last_resort` is what's shown.
+  // An ordinary swap comes first, so what's claimed of each kind is true of what's shown.
   claim match result {
-    some(:swap(swap)) => suggest(base, plan, parcel) == swap
+    some(:ordinary_swap(swap)) => ordinary_swap(base, plan, parcel) == swap
     some(:last_resort(resort)) =>
-      suggest(base, plan, parcel) is none and last_resort(base, plan, parcel) == resort
-    none => suggest(base, plan, parcel) is none
+      ordinary_swap(base, plan, parcel) is none and last_resort(base, plan, parcel) == resort
+    none => ordinary_swap(base, plan, parcel) is none
   }
 
   // So `has_no_urgent_offer`, which routine parcels wait for, is about what the cards show.
@@ -60,7 +60,7 @@ pub fn offer(base: Base, plan: Plan, parcel: ParcelId) -> Offer? {
     }
   }
 
-  if suggest(base, plan, parcel) is some(swap) { return Offer.swap(swap) }
+  if ordinary_swap(base, plan, parcel) is some(swap) { return Offer.ordinary_swap(swap) }
   Offer.last_resort(try last_resort(base, plan, parcel))
 }
 

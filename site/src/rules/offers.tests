@@ -1,12 +1,12 @@
 import ./examples { base_with, crowded_morning, pair, plan_with, routine, urgent }
 import ./trials { ready_parcels }
 
-test "a last resort is offered only when there's no harmless swap" {
+test "a last resort is offered only when there's no ordinary swap" {
   base = base_with([routine(20), urgent(70)], [100])
   plan = plan_with([(0, pair(1, 1, 1)), (1, pair(2, 2, 1))])
 
   // The routine flight can wait for the battery until slot 11, if the board has one.
-  expect offer(base, plan, ParcelId(2)) is some(:swap(_))
+  expect offer(base, plan, ParcelId(2)) is some(:ordinary_swap(_))
   expect offer(base, plan.resized(11) else panic("it fits"), ParcelId(2))
     == Offer.last_resort(LastResort { slot: 1, pairing: pair(2, 2, 1), sent_back: [ParcelId(1)] })
 }

@@ -1,7 +1,7 @@
 // Keeps a routine parcel from leaving an urgent flight to count on an overdue one. The board's
 // figures take that to land at Now, but nobody knows when it will.
 import ./base { Base }
-import ./fairness { keeps_ready_flights }
+import ./harm_checks { keeps_ready_flights }
 import ./forecast { Flight, forecast }
 import ./openings { openings, strength }
 import ./plan { Plan }
@@ -64,7 +64,7 @@ fn fallback(base: Base, plan: Plan, planned: Flight) -> Change? {
       parts = base.overdue_parts(way.pairing)
       if way.delivers_at > planned.delivers_at or parts >= fewest { continue }
       change = Change { slot, pairing: way.pairing }
-      if not is_possible(base, plan, Swap { changes: [change] }) { continue }
+      if not can_fall_back(base, plan, Swap { changes: [change] }) { continue }
       if parts == 0 { return change }
       (best, fewest) = (change, parts)
     }
@@ -73,9 +73,9 @@ fn fallback(base: Base, plan: Plan, planned: Flight) -> Change? {
   best
 }
 
-// It takes no other parcel's slot, and every ready flight stays ready.
-pub fn is_possible(base: Base, plan: Plan, swap: Swap) -> Bool {
-  changed = swap.applied_to(plan)
+// The fallback would take no other parcel's slot, and every ready flight would stay ready.
+pub fn can_fall_back(base: Base, plan: Plan, wanted: Swap) -> Bool {
+  changed = wanted.applied_to(plan)
   plan.slots.count(it => it is none) == changed.slots.count(it => it is none)
     and keeps_ready_flights(forecast(base, plan), forecast(base, changed))
 }

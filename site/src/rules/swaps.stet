@@ -1,5 +1,5 @@
 // The swaps that are worth trying for a parcel that's in trouble. Most of them won't help, and
-// some would do harm, so suggestions.stet decides among them.
+// some would do harm, so ordinary_swaps.stet decides among them.
 import ./base { Base }
 import ./battery { BatteryId }
 import ./clashes { Clash }

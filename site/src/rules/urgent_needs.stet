@@ -7,12 +7,12 @@ import ./harm { is_stranded }
 import ./last_resort { last_resort }
 import ./line_up { keeps_line_up, line_up, lines_up_as_soon }
 import ./openings { soonest_delivery }
-import ./overdue { fallbacks, is_possible }
+import ./overdue { fallbacks, can_fall_back }
 import ./parcel { ParcelId }
 import ./plan { Plan }
 import ./readiness { could_deliver_by, has_left, is_overdue }
 import ./safety { is_forecast }
-import ./suggestions { rescue_for }
+import ./ordinary_swaps { ordinary_swap_for_urgent }
 import ./swaps { Swap }
 
 // A card that the change brought up could take what another urgent parcel needs, so there mustn't
@@ -35,7 +35,7 @@ spec fn may_serve_routine(base: Base, plan: Plan) -> Bool {
 pub spec fn has_no_urgent_offer(base: Base, plan: Plan) -> Bool {
   every id: ParcelId {
     if is_stranded(base, plan, id) and not has_left(base, id) {
-      rescue_for(base, plan, id) is none and last_resort(base, plan, id) is none
+      ordinary_swap_for_urgent(base, plan, id) is none and last_resort(base, plan, id) is none
     }
   }
 }
@@ -94,7 +94,7 @@ pub fn UrgentNeeds.allow(self, base: Base, changed: Plan) -> Bool {
 // This leaves out the search for new offers, which is too slow for every waiting parcel's estimate.
 pub fn UrgentNeeds.are_kept(self, base: Base, changed: Plan) -> Bool {
   @comes_first is none
-    and @fallbacks.all(it => is_possible(base, changed, it))
+    and @fallbacks.all(it => can_fall_back(base, changed, it))
     and keeps_line_up(base, @lined_up, changed)
 }
 
@@ -103,7 +103,7 @@ fn first_with_offer(base: Base, plan: Plan) -> ParcelId? {
   claim if result is some(id) { is_stranded(base, plan, id) and not has_left(base, id) }
 
   stranded_parcels(base, plan).first_where(id => {
-    rescue_for(base, plan, id) is not none or last_resort(base, plan, id) is not none
+    ordinary_swap_for_urgent(base, plan, id) is not none or last_resort(base, plan, id) is not none
   })
 }
 

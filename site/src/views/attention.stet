@@ -65,20 +65,20 @@ view TroubleCard(trouble: Trouble) {
     for index, clash in trouble.clashes key index {
       <Warning>{clash}</Warning>
     }
-    <Suggestion parcel={trouble.parcel}/>
+    <CardOffer parcel={trouble.parcel}/>
   </article>
 }
 
-view Suggestion(parcel: ParcelId) {
-  live swap = offer(board.base, board.plan, parcel)
-  live steps = @swap.map(it => words.steps(board.base, board.plan, board.flights, it)) else []
-  live costs = match @swap {
+view CardOffer(parcel: ParcelId) {
+  live offered = offer(board.base, board.plan, parcel)
+  live steps = @offered.map(it => words.steps(board.base, board.plan, board.flights, it)) else []
+  live costs = match @offered {
     some(:last_resort(resort)) => setbacks(board.base, board.plan, resort.applied_to(board.plan))
     else => []
   }
 
   fn accept() {
-    chosen = @swap else return
+    chosen = @offered else return
     toasts.show("{@steps.join(". ")}.", kind: :success)
     board.change(day => day.plan = chosen.applied_to(day.plan))
   }
@@ -87,7 +87,7 @@ view Suggestion(parcel: ParcelId) {
 
   if not load.is_urgent and board.needs.comes_first is some(first) {
     <p class="muted no-swap">"No swap is offered yet. {words.comes_first(board.base, first)}"</p>
-  } else if @swap is none {
+  } else if @offered is none {
     <p class="muted no-swap">
       "No swap was found that clears this without holding another flight or delaying an urgent parcel."
     </p>

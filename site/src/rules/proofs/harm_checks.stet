@@ -1,6 +1,6 @@
 // The checks compare two lists of flights, and harm.stet compares two plans. These lemmas show that
 // the two agree.
-part of fairness
+part of harm_checks
 
 proof fn ready_flights_agree(
   base: Base,

@@ -1,4 +1,4 @@
-// The checks that suggested swaps, and the filling of empty slots, have to pass.
+// Compares a plan with a change to it, in the ways that harm.stet defines.
 import ./base { Base }
 import ./forecast { Flight, forecast, is_on_ready_flight }
 import ./harm {
@@ -11,9 +11,9 @@ import ./plan { Plan }
 import ./readiness { is_ready }
 import ./safety { is_forecast }
 
-part proofs/fairness
+part proofs/harm_checks
 
-pub fn is_fair(base: Base, plan: Plan, changed: Plan) -> Bool {
+pub fn does_no_harm(base: Base, plan: Plan, changed: Plan) -> Bool {
   // It refuses every change that does harm, and no other.
   claim result == is_harmless(base, plan, changed)
 

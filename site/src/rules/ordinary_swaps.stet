@@ -1,7 +1,8 @@
-// Chooses a harmless swap for a parcel that's held, or whose battery a short trip has taken.
+// Chooses the ordinary swap for a parcel that's held, or whose battery a short trip has taken. It
+// changes one or two flights, holds none that's ready, and delays no urgent parcel.
 import ./base { Base }
 import ./clashes { Clash, clashes }
-import ./fairness { brings_forward, is_fair, launches_new_routine_flight }
+import ./harm_checks { brings_forward, does_no_harm, launches_new_routine_flight }
 import ./forecast { Flight, flight_of, forecast, is_on_ready_flight }
 import ./harm { could_deliver_sooner, has_new_routine_flight, is_harmless }
 import ./line_up { keeps_line_up, line_up, lines_up_as_soon }
@@ -22,7 +23,7 @@ data Candidate {
   bystanders: Int,
 }
 
-pub fn suggest(base: Base, plan: Plan, parcel: ParcelId) -> Swap? {
+pub fn ordinary_swap(base: Base, plan: Plan, parcel: ParcelId) -> Swap? {
   // No urgent parcel loses its place on the board, leaves later or arrives later.
   claim if result is some(swap) {
     every was in forecast(base, plan) {
@@ -60,8 +61,8 @@ pub fn suggest(base: Base, plan: Plan, parcel: ParcelId) -> Swap? {
   // Whomever a swap is for, it gives no routine flight what they need between them.
   claim if result is some(swap) { puts_line_up_first(base, plan, swap.applied_to(plan)) }
 
-  // So the swap that's protected is the one that the dispatcher is shown.
-  claim if is_urgent(base, parcel) { result == rescue_for(base, plan, parcel) }
+  // So the swap that routine parcels wait for is the one that the urgent parcel's card shows.
+  claim if is_urgent(base, parcel) { result == ordinary_swap_for_urgent(base, plan, parcel) }
 
   // A held parcel's swap makes it ready.
   claim if result is some(swap) and plan.slot_of(parcel) is not none {
@@ -75,13 +76,16 @@ pub fn suggest(base: Base, plan: Plan, parcel: ParcelId) -> Swap? {
 
   claim if result is some(swap) { swap.has_no_empty_step(plan) and swap.uses_open_slots(base) }
 
-  if base.parcels.get(parcel)?.is_urgent == true { return rescue_for(base, plan, parcel) }
+  if base.parcels.get(parcel)?.is_urgent == true {
+    return ordinary_swap_for_urgent(base, plan, parcel)
+  }
+
   needs = urgent_needs(base, plan)
   if needs.comes_first is not none { return none }
   for swap in helpful_swaps(base, plan, parcel) {
     changed = swap.applied_to(plan)
     if not keeps_urgent_off_overdue(base, plan, changed) { continue }
-    if is_fair(base, plan, changed) and needs.allow(base, changed) { return swap }
+    if does_no_harm(base, plan, changed) and needs.allow(base, changed) { return swap }
   }
 
   none
@@ -92,16 +96,15 @@ spec fn puts_line_up_first(base: Base, plan: Plan, changed: Plan) -> Bool {
     or lines_up_as_soon(base, line_up(base, plan), changed)
 }
 
-// An urgent parcel's ordinary swap.
-pub fn rescue_for(base: Base, plan: Plan, parcel: ParcelId) -> Swap? {
-  claim if result is some(swap) { is_fair(base, plan, swap.applied_to(plan)) }
+pub fn ordinary_swap_for_urgent(base: Base, plan: Plan, parcel: ParcelId) -> Swap? {
+  claim if result is some(swap) { does_no_harm(base, plan, swap.applied_to(plan)) }
   claim if result is some(swap) { is_harmless(base, plan, swap.applied_to(plan)) }
   claim if result is some(swap) { puts_line_up_first(base, plan, swap.applied_to(plan)) }
   claim if result is some(swap) { helps(base, plan, parcel, swap) }
 
   for swap in helpful_swaps(base, plan, parcel) {
     changed = swap.applied_to(plan)
-    if not is_fair(base, plan, changed) { continue }
+    if not does_no_harm(base, plan, changed) { continue }
     if not launches_new_routine_flight(base, plan, changed) { return swap }
     if keeps_line_up(base, forecast(base, line_up(base, plan)), changed) { return swap }
   }
@@ -150,7 +153,7 @@ fn helpful_swaps(base: Base, plan: Plan, parcel: ParcelId) -> List<Swap> {
   helpful.map(it => it.swap)
 }
 
-// Passing a clash on to another parcel doesn't count, or two suggestions could undo each other.
+// Passing a clash on to another parcel doesn't count, or two swaps could undo each other.
 fn eases_clashes(before: [Clash], after: [Clash], parcel: ParcelId) -> Bool {
   after.size < before.size
     and after.count(it => it.long_parcel == parcel) < before.count(it => it.long_parcel == parcel)
