@@ -10,6 +10,7 @@ import ./parcel { ParcelId }
 import ./plan { Plan }
 import ./readiness { is_ready }
 import ./safety { is_forecast }
+import ./stranded { stranded_parcels }
 
 part proofs/harm_checks
 
@@ -60,16 +61,12 @@ pub fn keeps_urgent_chances(base: Base, before: Plan, after: Plan) -> Bool {
   }
 
   (flights_before, flights_after) = (forecast(base, before), forecast(base, after))
-  for id, parcel in base.parcels {
-    invariant every done: ParcelId {
-      if not _rest.has(done)
-          and is_stranded(base, before, done)
-          and is_stranded(base, after, done) {
-        could_deliver_as_soon(base, before, after, done)
-      }
+  stranded = stranded_parcels(base, flights_after)
+  for done, id in stranded {
+    invariant every tried in stranded[..done] {
+      if is_stranded(base, before, tried) { could_deliver_as_soon(base, before, after, tried) }
     }
 
-    if not parcel.is_urgent or is_on_ready_flight(flights_after, id) { continue }
     was = soonest_delivery(base, before, flights_before, id) else continue
     now = soonest_delivery(base, after, flights_after, id) else return false
     if now > was { return false }

@@ -1,6 +1,5 @@
 // What the urgent parcels need between them. Taken one at a time, two of them can each count on the
 // same battery, and a second battery then looks spare when it isn't.
-import ./autofill { waiting_parcels }
 import ./base { Base }
 import ./forecast { Flight, flight_of, forecast, is_on_ready_flight }
 import ./harm { is_stranded }
@@ -9,21 +8,26 @@ import ./parcel { ParcelId }
 import ./plan { Plan }
 import ./readiness { delivery, flies, is_ready }
 import ./safety { is_forecast }
+import ./stranded { stranded_parcels }
 
 part proofs/line_up
 
 // The plan, once each waiting urgent parcel and then each held one has taken an opening in turn.
 pub fn line_up(base: Base, plan: Plan) -> Plan {
-  held = forecast(base, plan).filter(it => not it.is_ready()).map(it => it.pairing.parcel)
-
+  stranded = stranded_parcels(base, forecast(base, plan))
   var lined_up = copy plan
-  for parcel in waiting_parcels(base, plan) + held {
-    if not base.parcels[parcel].is_urgent { continue }
+  for parcel in stranded.sorted_by(id => place_in_line(base, plan, id)) {
     flight = own_or_soonest_opening(base, lined_up, parcel) else continue
     lined_up = lined_up.filling(flight.slot, flight.pairing)
   }
 
   lined_up
+}
+
+// The waiting parcels go farthest first, as in filling, and then the held ones in order of launch.
+fn place_in_line(base: Base, plan: Plan, parcel: ParcelId) -> (Bool, Int) {
+  slot = plan.slot_of(parcel) else return (false, -base.parcels[parcel].distance)
+  (true, slot)
 }
 
 // A held parcel keeps its slot if it can arrive on time from there, as its swap would have it.

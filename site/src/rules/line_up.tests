@@ -15,6 +15,12 @@ test "a held urgent parcel keeps its slot if it can, but chooses after a waiting
     == plan_with([(0, pair(2, 1, 1)), (4, pair(1, 1, 1))])
 }
 
+test "held urgent parcels line up in the order of launch, however far they go" {
+  base = base_with([urgent(30), urgent(20)], [100, 10])
+  expect line_up(base, plan_with([(0, pair(2, 1, 2)), (1, pair(1, 2, 2))]))
+    == plan_with([(0, pair(2, 1, 1)), (4, pair(1, 1, 1))])
+}
+
 test "a held urgent parcel gives up its slot if it would be late from there, and sooner from another" {
   var base = base_with([routine(10), urgent(70)], [100, 100], aircraft: 2)
   base.aircraft[AircraftId(2)].airspeed = 200

@@ -8,6 +8,7 @@ import ./parcel { ParcelId }
 import ./plan { Plan }
 import ./readiness { could_deliver_by }
 import ./safety { is_forecast }
+import ./stranded { stranded_parcels }
 
 // A parcel's soonest delivery, before and after. `now` is none if it couldn't go at all.
 pub data Setback { key parcel: ParcelId, was: Int, now: Int? }
@@ -46,18 +47,17 @@ pub fn setbacks(base: Base, before: Plan, after: Plan) -> List<Setback> {
 
   (flights_before, flights_after) = (forecast(base, before), forecast(base, after))
   var found = List<Setback>()
-  for id, parcel in base.parcels {
+  stranded = stranded_parcels(base, flights_before)
+  for done, id in stranded {
     invariant every setback in found { is_true_setback(base, before, after, setback) }
-    invariant every done: ParcelId {
-      if not _rest.has(done) and is_set_back(base, before, after, done) {
-        any it in found { it.parcel == done }
+    invariant every tried in stranded[..done] {
+      if is_set_back(base, before, after, tried) {
+        any it in found { it.parcel == tried }
       }
     }
 
-    proof forecast.readiness_agrees(base, before, flights_before, id)
     proof forecast.readiness_agrees(base, after, flights_after, id)
-    if not parcel.is_urgent { continue }
-    if is_on_ready_flight(flights_before, id) or is_on_ready_flight(flights_after, id) { continue }
+    if is_on_ready_flight(flights_after, id) { continue }
     was = soonest_delivery(base, before, flights_before, id) else continue
     now = soonest_delivery(base, after, flights_after, id)
     if now is some(minute) and minute <= was { continue }

@@ -2,7 +2,7 @@
 // Any change to the board can change what their cards offer, and following the cards for each
 // change that's tried would be too slow. So routine parcels wait until those cards offer nothing.
 import ./base { Base }
-import ./forecast { Flight, forecast, is_on_ready_flight }
+import ./forecast { Flight, forecast }
 import ./harm { is_stranded }
 import ./last_resort { last_resort }
 import ./line_up { keeps_line_up, line_up, lines_up_as_soon }
@@ -13,6 +13,7 @@ import ./plan { Plan }
 import ./readiness { could_deliver_by, has_left, is_overdue }
 import ./safety { is_forecast }
 import ./ordinary_swaps { ordinary_swap_for_urgent }
+import ./stranded { stranded_parcels }
 import ./swaps { Swap }
 
 // A card that the change brought up could take what another urgent parcel needs, so there mustn't
@@ -102,7 +103,7 @@ fn first_with_offer(base: Base, plan: Plan) -> ParcelId? {
   claim (result is none) == has_no_urgent_offer(base, plan)
   claim if result is some(id) { is_stranded(base, plan, id) and not has_left(base, id) }
 
-  stranded_parcels(base, plan).first_where(id => {
+  stranded_parcels(base, forecast(base, plan)).first_where(id => {
     ordinary_swap_for_urgent(base, plan, id) is not none or last_resort(base, plan, id) is not none
   })
 }
@@ -112,23 +113,6 @@ fn first_with_opening(base: Base, plan: Plan) -> ParcelId? {
   claim if result is some(id) { is_stranded(base, plan, id) and not has_left(base, id) }
 
   flights = forecast(base, plan)
-  stranded_parcels(base, plan)
+  stranded_parcels(base, flights)
     .first_where(id => soonest_delivery(base, plan, flights, id) is not none)
-}
-
-fn stranded_parcels(base: Base, plan: Plan) -> List<ParcelId> {
-  claim every id: ParcelId {
-    result.has(id) == (is_stranded(base, plan, id) and not has_left(base, id))
-  }
-
-  flights = forecast(base, plan)
-  var found = List<ParcelId>()
-  for id, parcel in base.parcels {
-    proof forecast.readiness_agrees(base, plan, flights, id)
-    if parcel.is_urgent and not is_on_ready_flight(flights, id) and not base.has_launched(id) {
-      found.push(id)
-    }
-  }
-
-  found
 }
