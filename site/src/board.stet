@@ -7,7 +7,7 @@ import ./rules/clashes
 import ./rules/day { Day, Refusal }
 import ./rules/forecast { forecast, launched_flights }
 import ./rules/sample
-import ./rules/urgent_needs { urgent_needs }
+import ./rules/urgent_needs
 import ./rules/wind { Wind }
 import ./words
 
@@ -29,7 +29,7 @@ pub live flights = forecast(@base, @plan)
 pub live all_flights = launched_flights(@base) + @flights
 pub live waiting = autofill.waiting_parcels(@base, @plan)
 pub live battery_clashes = clashes.clashes(@base, @plan, @flights)
-pub live needs = urgent_needs(@base, @plan)
+pub live routine_turn = urgent_needs.routine_turn(@base, @plan)
 
 pub live can_undo = @history.can_undo()
 pub live can_redo = @history.can_redo()

@@ -120,7 +120,7 @@ pub fn setback(base: Base, found: Setback) -> Text {
   "The urgent parcel for {base.parcels[found.parcel].clinic} then couldn't {fate}."
 }
 
-pub fn comes_first(base: Base, urgent: ParcelId) -> Text {
+pub fn waiting_for(base: Base, urgent: ParcelId) -> Text {
   "Routine parcels wait for the urgent one for {base.parcels[urgent].clinic}, since they might delay it."
 }
 

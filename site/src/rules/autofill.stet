@@ -1,14 +1,15 @@
-// Puts waiting parcels in empty slots.
+// Puts waiting parcels in empty slots, and estimates when each could arrive.
 import ./base { Base }
-import ./harm_checks { keeps_urgent_chances }
-import ./forecast { Flight, flight_in, forecast }
+import ./forecast { Flight, forecast }
 import ./harm { is_harmless, holds_no_ready_parcel, only_adds_ready_flights }
 import ./openings { arrives_first, best_opening, soonest_opening }
 import ./parcel { ParcelId }
 import ./plan { Pairing, Plan }
+import ./protection { passes_as_estimate, passes_as_filling }
 import ./readiness { could_add, flies, has_left, is_urgent, is_waiting }
 import ./safety { fills_no_closed_slot }
-import ./urgent_needs { UrgentNeeds, urgent_needs, yields_to_urgent }
+import ./urgent_needs { RoutineTurn, UrgentNeeds, routine_turn }
+import ./yielding { yields_to_urgent }
 
 part proofs/autofill
 
@@ -62,7 +63,7 @@ fn with_urgent_placed(base: Base, plan: Plan) -> Plan {
     }
 
     if not base.parcels[parcel].is_urgent { continue }
-    flight = first_opening(base, filled, parcel, UrgentNeeds {}) else continue
+    flight = urgent_opening(base, filled, parcel) else continue
     fuller = filled.filling(flight.slot, flight.pairing)
     proof adding_one(base, filled, fuller, flight.slot, flight.pairing)
     filled = fuller
@@ -76,7 +77,7 @@ fn with_routine_placed(base: Base, plan: Plan) -> Plan {
   claim is_harmless(base, plan, result)
   claim result == plan or yields_to_urgent(base, plan, result)
 
-  needs = urgent_needs(base, plan)
+  :go_ahead(needs) = routine_turn(base, plan) else return plan
   waiting = waiting_parcels(base, plan)
   var filled = copy plan
   for done, parcel in waiting {
@@ -85,9 +86,9 @@ fn with_routine_placed(base: Base, plan: Plan) -> Plan {
     invariant every id in waiting[done..] { is_waiting(filled.slots, id) }
 
     if base.parcels[parcel].is_urgent { continue }
-    flight = first_opening(base, filled, parcel, needs) else continue
+    flight = routine_opening(base, filled, needs, parcel) else continue
+    if not passes_as_filling(base, filled, needs, flight) { continue }
     fuller = filled.filling(flight.slot, flight.pairing)
-    if not needs.allow(base, fuller) { continue }
     proof adding_one(base, filled, fuller, flight.slot, flight.pairing)
     filled = fuller
   }
@@ -95,41 +96,51 @@ fn with_routine_placed(base: Base, plan: Plan) -> Plan {
   filled
 }
 
-// An urgent parcel gets the opening that arrives first. A routine one gets the first to leave, and
-// passes over any that would delay an urgent one.
-pub fn first_opening(base: Base, plan: Plan, parcel: ParcelId, needs: UrgentNeeds) -> Flight? {
+// The flight that a waiting parcel would get if it chose now, for "Could arrive by".
+pub fn estimate(base: Base, plan: Plan, turn: RoutineTurn, parcel: ParcelId) -> Flight? {
+  // So what's claimed of each kind of opening is true of what's shown.
+  claim if is_urgent(base, parcel) { result == urgent_opening(base, plan, parcel) }
+  claim if not is_urgent(base, parcel) and result is not none {
+    turn is :go_ahead(needs) and result == routine_opening(base, plan, needs, parcel)
+  }
+
+  if base.parcels[parcel].is_urgent { return urgent_opening(base, plan, parcel) }
+  :go_ahead(needs) = turn else return none
+  routine_opening(base, plan, needs, parcel)
+}
+
+// The opening that arrives first.
+fn urgent_opening(base: Base, plan: Plan, parcel: ParcelId) -> Flight? {
   claim if is_waiting(plan.slots, parcel) and result is some(flight) {
-    flight.pairing.parcel == parcel and could_fill(base, plan, flight.slot, flight.pairing)
+    flight.pairing.parcel == parcel
+      and could_fill(base, plan, flight.slot, flight.pairing)
+      and arrives_first(base, plan, flight)
   }
 
-  claim if is_waiting(plan.slots, parcel) and is_urgent(base, parcel) and result is none {
-    has_no_opening(base, plan, parcel)
+  claim if is_waiting(plan.slots, parcel) and result is none { has_no_opening(base, plan, parcel) }
+
+  soonest_opening(base, plan, forecast(base, plan), parcel)
+}
+
+// The opening that leaves first, passing over any that would delay an urgent parcel.
+fn routine_opening(base: Base, plan: Plan, needs: UrgentNeeds, parcel: ParcelId) -> Flight? {
+  claim if is_waiting(plan.slots, parcel) and result is some(flight) {
+    flight.pairing.parcel == parcel
+      and could_fill(base, plan, flight.slot, flight.pairing)
+      and is_harmless(base, plan, plan.filling(flight.slot, flight.pairing))
   }
 
-  claim if is_waiting(plan.slots, parcel) and is_urgent(base, parcel) and result is some(flight) {
-    arrives_first(base, plan, flight)
-  }
-
-  claim if is_waiting(plan.slots, parcel)
-      and not is_urgent(base, parcel)
-      and result is some(flight) {
-    fuller = plan.filling(flight.slot, flight.pairing)
-    is_harmless(base, plan, fuller) and needs.are_kept(base, fuller)
-  }
+  claim if result is some(flight) { passes_as_estimate(base, plan, needs, flight) }
 
   flights = forecast(base, plan)
-  if base.parcels[parcel].is_urgent { return soonest_opening(base, plan, flights, parcel) }
-  if needs.comes_first is not none { return none }
   for slot in plan.slots_open_to(parcel) {
     proof if is_waiting(plan.slots, parcel) { openings.openings_agree(base, plan, flights, slot) }
     flight = best_opening(base, flights, slot, parcel) else continue
+    proof if is_waiting(plan.slots, parcel) {
+      adding_one(base, plan, plan.filling(slot, flight.pairing), slot, flight.pairing)
+    }
 
-    // An urgent parcel is lined up for this slot, so there's no need to run the slow checks.
-    if flight_in(needs.lined_up, slot)?.is_urgent == true { continue }
-    fuller = plan.filling(slot, flight.pairing)
-    proof if is_waiting(plan.slots, parcel) { adding_one(base, plan, fuller, slot, flight.pairing) }
-    if not keeps_urgent_chances(base, plan, fuller) { continue }
-    if needs.are_kept(base, fuller) { return flight }
+    if passes_as_estimate(base, plan, needs, flight) { return flight }
   }
 
   none

@@ -86,7 +86,7 @@ test "with nothing urgent, a parcel is left waiting only if no pairing could be 
 test "a routine parcel is promised the first slot after those that waiting urgent ones need" {
   base = base_with([urgent(20), urgent(20), routine(20)], [100, 100, 100])
   plan = plan_with([])
-  expect first_opening(base, plan, ParcelId(3), urgent_needs(base, plan))?.slot == 2
+  expect estimate(base, plan, routine_turn(base, plan), ParcelId(3))?.slot == 2
 }
 
 test "an urgent parcel that can't go at all keeps no routine one waiting" {

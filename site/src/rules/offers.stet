@@ -9,8 +9,8 @@ import ./readiness { is_ready, is_urgent, is_waiting }
 import ./safety { fills_no_closed_slot }
 import ./ordinary_swaps { ordinary_swap }
 import ./swaps { Swap }
-import ./urgent_needs { has_no_urgent_offer }
 import ./ways { is_way, would_help }
+import ./yielding { has_no_urgent_offer }
 
 pub type Offer = ordinary_swap(Swap) | last_resort(LastResort)
 

@@ -2,16 +2,17 @@
 // changes one or two flights, holds none that's ready, and delays no urgent parcel.
 import ./base { Base }
 import ./clashes { Clash, clashes }
-import ./harm_checks { brings_forward, does_no_harm, launches_new_routine_flight }
+import ./harm_checks { brings_forward, does_no_harm }
 import ./forecast { Flight, flight_of, forecast, is_on_ready_flight }
-import ./harm { could_deliver_sooner, has_new_routine_flight, is_harmless }
-import ./line_up { keeps_line_up, line_up, lines_up_as_soon }
-import ./overdue { gives_urgent_nothing_overdue, keeps_urgent_off_overdue }
+import ./harm { could_deliver_sooner, is_harmless }
+import ./overdue { gives_urgent_nothing_overdue }
 import ./parcel { ParcelId }
 import ./plan { Plan }
+import ./protection { passes_as_routine_swap, passes_as_urgent_swap }
 import ./readiness { is_ready, is_urgent }
 import ./swaps { Swap }
-import ./urgent_needs { urgent_needs, yields_to_urgent }
+import ./urgent_needs { routine_turn }
+import ./yielding { puts_line_up_first, yields_to_urgent }
 
 // The fields after `swap` are its costs, with the one that matters most first.
 data Candidate {
@@ -80,20 +81,9 @@ pub fn ordinary_swap(base: Base, plan: Plan, parcel: ParcelId) -> Swap? {
     return ordinary_swap_for_urgent(base, plan, parcel)
   }
 
-  needs = urgent_needs(base, plan)
-  if needs.comes_first is not none { return none }
-  for swap in helpful_swaps(base, plan, parcel) {
-    changed = swap.applied_to(plan)
-    if not keeps_urgent_off_overdue(base, plan, changed) { continue }
-    if does_no_harm(base, plan, changed) and needs.allow(base, changed) { return swap }
-  }
-
-  none
-}
-
-spec fn puts_line_up_first(base: Base, plan: Plan, changed: Plan) -> Bool {
-  not has_new_routine_flight(base, plan, changed)
-    or lines_up_as_soon(base, line_up(base, plan), changed)
+  :go_ahead(needs) = routine_turn(base, plan) else return none
+  helpful_swaps(base, plan, parcel)
+    .first_where(swap => passes_as_routine_swap(base, plan, needs, swap.applied_to(plan)))
 }
 
 pub fn ordinary_swap_for_urgent(base: Base, plan: Plan, parcel: ParcelId) -> Swap? {
@@ -102,14 +92,8 @@ pub fn ordinary_swap_for_urgent(base: Base, plan: Plan, parcel: ParcelId) -> Swa
   claim if result is some(swap) { puts_line_up_first(base, plan, swap.applied_to(plan)) }
   claim if result is some(swap) { helps(base, plan, parcel, swap) }
 
-  for swap in helpful_swaps(base, plan, parcel) {
-    changed = swap.applied_to(plan)
-    if not does_no_harm(base, plan, changed) { continue }
-    if not launches_new_routine_flight(base, plan, changed) { return swap }
-    if keeps_line_up(base, forecast(base, line_up(base, plan)), changed) { return swap }
-  }
-
-  none
+  helpful_swaps(base, plan, parcel)
+    .first_where(swap => passes_as_urgent_swap(base, plan, swap.applied_to(plan)))
 }
 
 // The held parcels in the order of launch, and then the waiting ones that have lost their battery.

@@ -1,105 +1,62 @@
-// What a routine parcel's swap, or its place in an empty slot, has to leave the urgent parcels.
-// Any change to the board can change what their cards offer, and following the cards for each
-// change that's tried would be too slow. So routine parcels wait until those cards offer nothing.
+// Whether it's the routine parcels' turn, and if so what they have to leave the urgent ones. This
+// is worked out once, since protection.stet tries many changes against it.
 import ./base { Base }
 import ./forecast { Flight, forecast }
 import ./harm { is_stranded }
 import ./last_resort { last_resort }
-import ./line_up { keeps_line_up, line_up, lines_up_as_soon }
+import ./line_up { line_up }
 import ./openings { soonest_delivery }
-import ./overdue { fallbacks, can_fall_back }
+import ./ordinary_swaps { ordinary_swap_for_urgent }
+import ./overdue { fallbacks }
 import ./parcel { ParcelId }
 import ./plan { Plan }
-import ./readiness { could_deliver_by, has_left, is_overdue }
+import ./readiness { has_left }
 import ./safety { is_forecast }
-import ./ordinary_swaps { ordinary_swap_for_urgent }
 import ./stranded { stranded_parcels }
 import ./swaps { Swap }
+import ./yielding { has_no_urgent_offer, has_no_urgent_opening, may_serve_routine }
 
-// A card that the change brought up could take what another urgent parcel needs, so there mustn't
-// be one, unless none of them could have gone anyway.
-pub spec fn yields_to_urgent(base: Base, plan: Plan, changed: Plan) -> Bool {
-  opaque
+// Routine parcels all wait for one urgent parcel, or they go ahead and leave what's needed.
+pub type RoutineTurn = wait_for(ParcelId) | go_ahead(UrgentNeeds)
 
-  may_serve_routine(base, plan)
-    and (has_no_urgent_offer(base, changed) or has_no_urgent_opening(base, plan))
-    and lines_up_as_soon(base, line_up(base, plan), changed)
-}
-
-// While a flight is overdue, an urgent parcel's opening may rest on it. So one that could go gets
-// its flight before any routine parcel can take what's on the ground.
-spec fn may_serve_routine(base: Base, plan: Plan) -> Bool {
-  is_none_overdue = every it in base.launches { not is_overdue(base, it) }
-  has_no_urgent_offer(base, plan) and (is_none_overdue or has_no_urgent_opening(base, plan))
-}
-
-pub spec fn has_no_urgent_offer(base: Base, plan: Plan) -> Bool {
-  every id: ParcelId {
-    if is_stranded(base, plan, id) and not has_left(base, id) {
-      ordinary_swap_for_urgent(base, plan, id) is none and last_resort(base, plan, id) is none
-    }
-  }
-}
-
-spec fn has_no_urgent_opening(base: Base, plan: Plan) -> Bool {
-  every id: ParcelId {
-    every minute: Int {
-      not is_stranded(base, plan, id) or not could_deliver_by(base, plan.slots, id, minute)
-    }
-  }
-}
-
-// These are worked out once, since many changes are tried against them.
 pub data UrgentNeeds {
-  // An urgent parcel that every routine one has to wait for. If there's one, the rest isn't needed.
-  comes_first: ParcelId? = none,
-  has_opening: Bool = false,
-  lined_up: List<Flight> = [],
-  fallbacks: List<Swap> = [],
+  // Some stranded parcel could go, with no other flight moved.
+  has_opening: Bool,
+  // The forecast of the line-up.
+  lined_up: List<Flight>,
+  // How the urgent flights that count on something overdue could do without it.
+  fallbacks: List<Swap>,
 }
 
 pub spec fn UrgentNeeds.are_those_of(self, base: Base, plan: Plan) -> Bool {
-  @comes_first is not none
-    or (may_serve_routine(base, plan)
-      and (@has_opening or has_no_urgent_opening(base, plan))
-      and is_forecast(base, line_up(base, plan), @lined_up))
+  may_serve_routine(base, plan)
+    and (@has_opening or has_no_urgent_opening(base, plan))
+    and is_forecast(base, line_up(base, plan), @lined_up)
 }
 
-pub fn urgent_needs(base: Base, plan: Plan) -> UrgentNeeds {
-  claim result.are_those_of(base, plan)
+// Any change to the board can change what the urgent parcels' cards offer, and following the cards
+// for each change that's tried would be too slow. So routine parcels wait until those offer
+// nothing.
+pub fn routine_turn(base: Base, plan: Plan) -> RoutineTurn {
+  claim if result is :go_ahead(needs) { needs.are_those_of(base, plan) }
 
   // With no urgent parcel waiting or held, no routine one waits.
-  claim if result.comes_first is some(id) { is_stranded(base, plan, id) and not has_left(base, id) }
+  claim if result is :wait_for(id) { is_stranded(base, plan, id) and not has_left(base, id) }
 
-  if first_with_offer(base, plan) is some(id) { return UrgentNeeds { comes_first: id } }
+  if first_with_offer(base, plan) is some(id) { return :wait_for(id) }
   next = first_with_opening(base, plan)
-  if next is not none and base.launches.any(it => it.is_overdue(base.now())) {
-    return UrgentNeeds { comes_first: next }
+  if next is some(id) and base.launches.any(it => it.is_overdue(base.now())) {
+    return :wait_for(id)
   }
 
-  UrgentNeeds {
+  :go_ahead(UrgentNeeds {
     has_opening: next is not none,
     lined_up: forecast(base, line_up(base, plan)),
     fallbacks: fallbacks(base, plan),
-  }
+  })
 }
 
-pub fn UrgentNeeds.allow(self, base: Base, changed: Plan) -> Bool {
-  claim every plan: Plan {
-    if result and @are_those_of(base, plan) { yields_to_urgent(base, plan, changed) }
-  }
-
-  @are_kept(base, changed) and not (@has_opening and first_with_offer(base, changed) is not none)
-}
-
-// This leaves out the search for new offers, which is too slow for every waiting parcel's estimate.
-pub fn UrgentNeeds.are_kept(self, base: Base, changed: Plan) -> Bool {
-  @comes_first is none
-    and @fallbacks.all(it => can_fall_back(base, changed, it))
-    and keeps_line_up(base, @lined_up, changed)
-}
-
-fn first_with_offer(base: Base, plan: Plan) -> ParcelId? {
+pub fn first_with_offer(base: Base, plan: Plan) -> ParcelId? {
   claim (result is none) == has_no_urgent_offer(base, plan)
   claim if result is some(id) { is_stranded(base, plan, id) and not has_left(base, id) }
 

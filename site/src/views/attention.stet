@@ -85,8 +85,8 @@ view CardOffer(parcel: ParcelId) {
 
   load = board.base.parcels.get(parcel) else return
 
-  if not load.is_urgent and board.needs.comes_first is some(first) {
-    <p class="muted no-swap">"No swap is offered yet. {words.comes_first(board.base, first)}"</p>
+  if not load.is_urgent and board.routine_turn is :wait_for(first) {
+    <p class="muted no-swap">"No swap is offered yet. {words.waiting_for(board.base, first)}"</p>
   } else if @offered is none {
     <p class="muted no-swap">
       "No swap was found that clears this without holding another flight or delaying an urgent parcel."

@@ -3,7 +3,7 @@ import icons { Icon }
 import extra/sortable
 import widgets/toasts
 import ../board
-import ../rules/autofill { fill_empty_slots, first_opening }
+import ../rules/autofill { estimate, fill_empty_slots }
 import ../rules/clock
 import ../rules/openings { soonest_delivery }
 import ../rules/parcel { Parcel, ParcelId }
@@ -29,8 +29,8 @@ pub view Waiting() {
         <Icon name={icons.wand_sparkles}/>"Fill empty slots"
       </button>
       if board.waiting.any(id => not board.base.parcels[id].is_urgent)
-          and board.needs.comes_first is some(first) {
-        <p class="footnote">{words.comes_first(board.base, first)}</p>
+          and board.routine_turn is :wait_for(first) {
+        <p class="footnote">{words.waiting_for(board.base, first)}</p>
       }
     }
   </section>
@@ -41,7 +41,7 @@ view WaitingParcel(id: ParcelId) {
 
   <button class="plain entry" on.click={parcel_form.open(id)}>
     <ParcelLabel parcel={parcel}/>
-    if first_opening(board.base, board.plan, id, board.needs) is some(flight) {
+    if estimate(board.base, board.plan, board.routine_turn, id) is some(flight) {
       <small class="outlook">"Could arrive by {clock.text(flight.delivers_at)}"</small>
     } else {
       <small class="outlook stuck">{why_stuck(id, parcel)}</small>
