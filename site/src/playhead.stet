@@ -1,5 +1,6 @@
 // The minute of the day that the timeline and the map are showing.
 import ./board
+import ./rules/charging { full_by_reading }
 
 // Until Now is moved, the page opens a little way in, when there are aircraft in the air to see.
 var chosen: Int = board.base.moved_now else (board.base.settings.first_launch + 22)
@@ -14,9 +15,9 @@ live now = board.base.now()
 live slots_end = board.base.settings.launch_time(board.plan.slots.size)
 live readings = board.base.readings
 
-live recharges = board.all_flights.filter(it => it.is_ready()).map(it => it.recharged_at)
+live recharges = board.all_flights.filter(it => it.is_ready()).map(it => it.full_again_at)
   + @readings.filter_map(
-    (id, _) => some(board.base.full_from(id, try board.base.current_reading(id)))
+    (id, _) => some(full_by_reading(board.base, id, try board.base.current_reading(id)))
   )
 
 pub fn move_to(wanted: Int) {

@@ -108,7 +108,7 @@ pub fn clash(base: Base, short: Flight, found: Clash) -> Text {
   battery = base.batteries[short.pairing.battery].name
   "{near.clinic} ({near.distance} km) takes {battery}, the only battery fit for "
     + "{far.clinic} ({far.distance} km) at {clock.text(found.wanted_at)}. "
-    + "It isn't full again until {clock.text(short.recharged_at)}."
+    + "It isn't full again until {clock.text(short.full_again_at)}."
 }
 
 pub fn setback(base: Base, found: Setback) -> Text {

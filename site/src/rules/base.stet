@@ -1,7 +1,8 @@
-// Everything that the dispatcher enters or records, apart from the plan for what hasn't left.
+// Everything that the dispatcher enters or records, apart from the plan for what hasn't left, and
+// what can be looked up in it. charging.stet works out what that leaves of each battery.
 import json { Json }
 import ./aircraft { Aircraft, AircraftId, Trip, Watts }
-import ./battery { Battery, BatteryId, Reading, wear }
+import ./battery { Battery, BatteryId, Reading }
 import ./clock { MinuteOfDay }
 import ./launches { Launch }
 import ./parcel { Parcel, ParcelId }
@@ -104,23 +105,6 @@ pub fn Base.as_of(self, minute: Int) -> Base {
   past
 }
 
-// What the board expects from the flight's own figures, with no reading.
-pub fn Base.recharged_at(self, launched: Launch) -> Int {
-  claim result == readiness.real_recharge(self, launched)
-
-  cooled_at = launched.lands_at(@now()) + @settings.cooling_minutes
-  cooled_at + @settings.charging_minutes(launched.energy_used())
-}
-
-// What a battery holds after its launched flights. That can be nothing, if its health is lowered
-// once it has flown.
-pub fn Base.capacity_left(self, id: BatteryId) -> Int {
-  claim result == readiness.capacity_left(self, id) and 0 <= result <= @batteries[id].capacity()
-
-  worn = @launches.sum(it => if it.pairing.battery == id { wear(it.energy_used()) } else { 0 })
-  max(@batteries[id].capacity() - worn, 0)
-}
-
 pub fn Base.last_reading(self, id: BatteryId) -> Reading? { (try @readings.get(id)).last() }
 
 // This is none once the battery has launched again, or if the landing before it is taken back.
@@ -129,62 +113,6 @@ pub fn Base.current_reading(self, id: BatteryId) -> Reading? {
   has_flown_since =
     @launches.any(it => it.pairing.battery == id and not it.has_landed_by(reading.at))
   if has_flown_since { none } else { reading }
-}
-
-// When a battery starts to charge from a reading. It has to cool first.
-pub fn Base.charges_from(self, id: BatteryId, reading: Reading) -> Int {
-  claim every minute: Int {
-    (result <= minute) == readiness.may_charge(self, id, reading, minute)
-  }
-
-  var latest = reading.at
-  for launched in @launches {
-    if launched.pairing.battery == id and launched.has_landed_by(reading.at) {
-      latest = max(latest, launched.lands_at(@now()) + @settings.cooling_minutes)
-    }
-  }
-
-  latest
-}
-
-pub fn Base.full_from(self, id: BatteryId, reading: Reading) -> Int {
-  claim every minute: Int {
-    (result <= minute) == readiness.is_filled_from(self, id, reading, minute)
-  }
-
-  @charges_from(id, reading) + @minutes_to_fill(id, reading)
-}
-
-// When a launched flight's battery is full again, by the last reading before it next left, if any.
-pub fn Base.full_again_at(self, launched: Launch) -> Int {
-  claim result == readiness.full_again(self, launched)
-
-  reading = @reading_after(launched) else return @recharged_at(launched)
-  cooled_at = launched.lands_at(@now()) + @settings.cooling_minutes
-  max(cooled_at, reading.at) + @minutes_to_fill(launched.pairing.battery, reading)
-}
-
-fn Base.reading_after(self, launched: Launch) -> Reading? {
-  id = launched.pairing.battery
-  (try @readings.get(id)).last_where(reading => {
-    launched.has_landed_by(reading.at) and not @launches.any(it => {
-      it.pairing.battery == id and launched.launches_at < it.launches_at < reading.at
-    })
-  })
-}
-
-// Flights since the reading hadn't yet worn the battery.
-fn Base.minutes_to_fill(self, id: BatteryId, reading: Reading) -> Int {
-  claim result == readiness.time_to_fill(self, id, reading)
-
-  worn = @launches.sum(it => if it.pairing.battery == id and it.has_landed_by(reading.at) {
-    wear(it.energy_used())
-  } else {
-    0
-  })
-
-  capacity = max(@batteries[id].capacity() - worn, 0)
-  @settings.charging_minutes((capacity * (100 - reading.charge)).ceil_div(100))
 }
 
 pub fn Base.trip(self, parcel: Parcel, aircraft: Aircraft) -> Trip {
@@ -223,10 +151,6 @@ pub fn Base.least_minutes_out(self, parcel: Parcel) -> Int? {
   })
 
   minutes.min()
-}
-
-pub fn Base.first_full_at(self, battery: Battery) -> Int {
-  @settings.first_launch + @settings.charging_minutes(battery.missing_at_opening())
 }
 
 expect Settings {}.launch_time(5) == 8 * 60 + 15

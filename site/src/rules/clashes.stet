@@ -2,6 +2,7 @@
 import ./aircraft { AircraftId }
 import ./base { Base }
 import ./battery { BatteryId }
+import ./charging { full_again_at }
 import ./forecast { Flight, aircraft_ready_at, battery_outlook, flight_of, is_on_ready_flight }
 import ./parcel { ParcelId }
 import ./plan { Plan }
@@ -19,8 +20,8 @@ part proofs/clashes
 // The flight in `slot` still has its battery tied up when the long parcel wants it.
 pub data Clash { slot: Int, long_parcel: ParcelId, wanted_at: Int }
 
-// A flight that has its battery until `recharged_at`. That's fit for a trip by what it holds.
-pub data Taker { slot: Size, parcel: ParcelId, capacity: Int, recharged_at: Int }
+// A flight that has its battery until `full_again_at`. That's fit for a trip by what it holds.
+pub data Taker { slot: Size, parcel: ParcelId, capacity: Int, full_again_at: Int }
 
 data Need { energy: Int, slot: Int }
 
@@ -91,8 +92,8 @@ fn launched_takers(base: Base) -> List<Taker> {
   base.launches.filter(it => base.batteries[it.pairing.battery].is_in_service).map(it => Taker {
     slot: it.slot,
     parcel: it.pairing.parcel,
-    capacity: base.capacity_left(it.pairing.battery),
-    recharged_at: base.full_again_at(it),
+    capacity: charging.capacity_left(base, it.pairing.battery),
+    full_again_at: full_again_at(base, it),
   })
 }
 
@@ -106,7 +107,7 @@ fn ready_takers(flights: [Flight]) -> List<Taker> {
     slot: it.slot,
     parcel: it.pairing.parcel,
     capacity: it.capacity,
-    recharged_at: it.recharged_at,
+    full_again_at: it.full_again_at,
   })
 }
 
@@ -123,7 +124,7 @@ fn clash_between(base: Base, plan: Plan, flights: [Flight], short: Taker, id: Pa
   need = try need_after(base, plan, flights, short, id)
   wanted_at = base.settings.launch_time(need.slot)
   prove wanted_at == launch(base, need.slot)
-  takes_only_battery = short.recharged_at > wanted_at
+  takes_only_battery = short.full_again_at > wanted_at
     and base.settings.keeps_reserve(short.capacity, need.energy)
     and not has_battery_for(base, flights, need)
 
@@ -145,7 +146,7 @@ fn has_battery_for(base: Base, flights: [Flight], need: Need) -> Bool {
 
     outlook = battery_outlook(base, flights, id, minute)
     will_do = battery.is_in_service
-      and outlook.ready_at <= minute
+      and outlook.full_at <= minute
       and base.settings.keeps_reserve(outlook.capacity, need.energy)
     prove will_do == is_fit(base, flights, need, id)
     if will_do { return true }
@@ -166,7 +167,7 @@ fn need_after(base: Base, plan: Plan, flights: [Flight], short: Taker, id: Parce
     every energy: Int {
       if applies
           and would_need(base, plan, id, short.slot, slot, energy)
-          and launch(base, slot) < short.recharged_at {
+          and launch(base, slot) < short.full_again_at {
         result == Need { energy, slot }
       }
     }
@@ -186,7 +187,7 @@ fn need_after(base: Base, plan: Plan, flights: [Flight], short: Taker, id: Parce
 
     at = base.settings.launch_time(slot)
     prove at == launch(base, slot)
-    if at >= short.recharged_at { break }
+    if at >= short.full_again_at { break }
     if plan.slots[slot] is not none or not base.is_open(slot) or at < packed_at { continue }
     if least_energy_in(base, flights, id, slot) is some(energy) { return Need { energy, slot } }
   }

@@ -1,6 +1,7 @@
 // What a battery is doing at each minute of the day.
 import ./base { Base }
 import ./battery { BatteryId, Reading }
+import ./charging { charges_from, full_by_opening_charge, full_by_reading }
 import ./forecast { Flight }
 import ./parcel { ParcelId }
 
@@ -25,7 +26,7 @@ pub fn spans(base: Base, flights: [Flight], id: BatteryId) -> List<Span> {
   top_up = Span {
     phase: :charging,
     from: base.settings.first_launch,
-    until: base.first_full_at(battery),
+    until: full_by_opening_charge(base, battery),
     first_charge: battery.opening_charge * 10,
     last_charge: full,
   }
@@ -41,11 +42,11 @@ pub fn spans(base: Base, flights: [Flight], id: BatteryId) -> List<Span> {
     match event {
       :launch(flight) => {
         for edit span in found { span.until = min(span.until, flight.launches_at) }
-        found.append(spans_of(base, flight))
+        found.append(spans_of_flight(base, flight))
       }
       :reading(reading) => if battery.is_in_service or not found.is_empty() {
         for edit span in found { span.stop_at(reading.at) }
-        found.append(spans_from(base, id, reading))
+        found.append(spans_of_reading(base, id, reading))
       }
     }
   }
@@ -77,38 +78,14 @@ fn events(base: Base, flights: [Flight], id: BatteryId) -> List<Event> {
   })
 }
 
-fn spans_from(base: Base, id: BatteryId, reading: Reading) -> List<Span> {
-  (left, cooled_at) = (reading.charge * 10, base.charges_from(id, reading))
-  cooling = Span {
-    phase: :cooling,
-    from: reading.at,
-    until: cooled_at,
-    first_charge: left,
-    last_charge: left,
-  }
-
-  charging = Span {
-    phase: :charging,
-    from: cooled_at,
-    until: base.full_from(id, reading),
-    first_charge: left,
-    last_charge: full,
-  }
-
-  [cooling, charging]
+fn spans_of_reading(base: Base, id: BatteryId, reading: Reading) -> List<Span> {
+  (cooled_at, full_at) = (charges_from(base, id, reading), full_by_reading(base, id, reading))
+  cooling_and_charging(reading.charge * 10, reading.at, cooled_at, full_at)
 }
 
-// What's expected of the flight's battery until it's read.
-fn spans_of(base: Base, flight: Flight) -> List<Span> {
+// What's expected of the flight's battery until it's read, so this leaves out `full_again_at`.
+fn spans_of_flight(base: Base, flight: Flight) -> List<Span> {
   left = flight.return_charge()
-  cooling = Span {
-    phase: :cooling,
-    from: flight.lands_at,
-    until: flight.cooled_at,
-    first_charge: left,
-    last_charge: left,
-  }
-
   flying = Span {
     phase: :flying,
     from: flight.launches_at,
@@ -118,15 +95,21 @@ fn spans_of(base: Base, flight: Flight) -> List<Span> {
     parcel: flight.pairing.parcel,
   }
 
-  charging = Span {
-    phase: :charging,
-    from: flight.cooled_at,
-    until: flight.cooled_at + base.settings.charging_minutes(flight.energy),
-    first_charge: left,
-    last_charge: full,
-  }
+  full_at = flight.cooled_at + base.settings.charging_minutes(flight.energy)
+  [flying] + cooling_and_charging(left, flight.lands_at, flight.cooled_at, full_at)
+}
 
-  [flying, cooling, charging]
+fn cooling_and_charging(left: Int, from: Int, cooled_at: Int, full_at: Int) -> List<Span> {
+  [
+    Span { phase: :cooling, from, until: cooled_at, first_charge: left, last_charge: left },
+    Span {
+      phase: :charging,
+      from: cooled_at,
+      until: full_at,
+      first_charge: left,
+      last_charge: full,
+    },
+  ]
 }
 
 // When the cooling or the charging is over, which may take several spans.

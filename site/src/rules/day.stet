@@ -3,8 +3,9 @@ import json { Json }
 import ./aircraft { Aircraft, AircraftId }
 import ./base { Base, Settings }
 import ./battery { Battery, BatteryId, Percent, Reading }
+import ./charging
 import ./clock
-import ./forecast { assess, flight_in, forecast, launched_flights, refilled_at }
+import ./forecast { assess, flight_in, forecast, launched_flights }
 import ./launches { Landing, Launch }
 import ./parcel { Parcel, ParcelId }
 import ./plan { Pairing, Plan, SlotCount }
@@ -348,7 +349,7 @@ pub fn stragglers(base: Base) -> Stragglers {
 
   dawn = clock.a_day_after(base.settings.first_launch)
   flown = launched_flights(base)
-  batteries = base.batteries.keys().filter(id => refilled_at(base, id) > dawn)
+  batteries = base.batteries.keys().filter(id => charging.full_at(base, id) > dawn)
   latest_landing = dawn - base.settings.turnaround_minutes
   aircraft = base.aircraft.keys().filter(id => {
     flown.any(it => it.pairing.aircraft == id and it.lands_at > latest_landing)

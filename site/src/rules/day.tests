@@ -154,7 +154,7 @@ test "a flight is overdue once Now is after its estimated landing, and is taken 
     each((480, forecast.Stage.flying, 531), (481, forecast.Stage.overdue, 532))
   day.set_now(now)
   flight = launched_flights(day.base)[0]
-  expect (flight.stage, flight.lands_at, flight.recharged_at) == (stage, now, full_at)
+  expect (flight.stage, flight.lands_at, flight.full_again_at) == (stage, now, full_at)
 }
 
 test "turnaround, charging and wear follow a landing's real figures, and its energy is rounded up" {
@@ -240,16 +240,17 @@ test "what's left to charge is the missing share of what the battery holds, roun
   // At 1 Wh a minute. Half of 999 Wh is 499.5.
   (charge, missing) = each((0, 999), (50, 500), (99, 10), (100, 0))
   read_at(edit day, 525, charge)
-  expect refilled_at(day.base, b1) == 525 + missing
-  expect refilled_at(day.base, BatteryId(2)) == 420
-  expect day.base.capacity_left(b1) == 999 and day.base.launches == landed_day().base.launches
+  expect charging.full_at(day.base, b1) == 525 + missing
+  expect charging.full_at(day.base, BatteryId(2)) == 420
+  expect charging.capacity_left(day.base, b1) == 999
+    and day.base.launches == landed_day().base.launches
 }
 
 test "a reading doesn't shorten cooling" {
   var day = landed_day()
   (minute, charge, full_at) = each((480, 100, 495), (494, 100, 495), (485, 70, 515), (496, 70, 516))
   read_at(edit day, minute, charge)
-  expect refilled_at(day.base, b1) == full_at
+  expect charging.full_at(day.base, b1) == full_at
 }
 
 test "a battery can't be read in the air, and a reading waits for the landing before it" {
@@ -259,22 +260,22 @@ test "a battery can't be read in the air, and a reading waits for the landing be
   day.land(0, Landing { at: 480, charge: 47 })
   read_at(edit day, 500, 100)
   day.take_back_landing(0)
-  expect day.base.current_reading(b1) is none and refilled_at(day.base, b1) == 551
+  expect day.base.current_reading(b1) is none and charging.full_at(day.base, b1) == 551
   (minute, full_at) = each((470, 500), (500, 515), (501, 552))
   day.land(0, Landing { at: minute, charge: 47 })
-  expect refilled_at(day.base, b1) == full_at
+  expect charging.full_at(day.base, b1) == full_at
 }
 
 test "a reading counts until the next launch, and what it replaced doesn't come back" {
   var day = Day { ..two_flights, plan: plan_with([(0, pair(1, 1, 1))]) }
   day.base.batteries[b1].opening_charge = 0
-  expect refilled_at(day.base, b1) == 487
+  expect charging.full_at(day.base, b1) == 487
   day.record_reading(b1, 100)
   day.launch(0, pair(1, 1, 1))
-  expect day.base.current_reading(b1) is none and refilled_at(day.base, b1) == 456
+  expect day.base.current_reading(b1) is none and charging.full_at(day.base, b1) == 456
   day.take_back_launch(0)
   expect day.base.current_reading(b1) == Reading { at: 420, charge: 100 }
-  expect refilled_at(day.base, b1) == 420
+  expect charging.full_at(day.base, b1) == 420
 }
 
 test "a slower charger doesn't bring back a reading or a flight from before the last launch" {
@@ -282,7 +283,7 @@ test "a slower charger doesn't bring back a reading or a flight from before the 
   read_at(edit day, 500, 50)
   day.launch(8, pair(2, 2, 1))
   day.base.settings.charger_power = 60
-  expect refilled_at(day.base, b1) == 540 + 12 + 15 + 130
+  expect charging.full_at(day.base, b1) == 540 + 12 + 15 + 130
 }
 
 test "each launched flight is full again by the last reading before its battery next left" {
@@ -291,12 +292,12 @@ test "each launched flight is full again by the last reading before its battery 
   read_at(edit day, 500, 10)
   read_at(edit day, 525, 99)
   day.launch(8, pair(2, 2, 1))
-  expect launched_flights(day.base).map(it => it.recharged_at) == [535, 697]
+  expect launched_flights(day.base).map(it => it.full_again_at) == [535, 697]
 
   // The second flight's wear isn't charged to the first.
   day.land(8, Landing { at: 552, charge: 87 })
   read_at(edit day, 560, 0)
-  expect launched_flights(day.base).map(it => it.recharged_at) == [535, 567 + 998]
+  expect launched_flights(day.base).map(it => it.full_again_at) == [535, 567 + 998]
 }
 
 test "a reading still counts when Now is set back, until a new one replaces it" {
@@ -314,7 +315,7 @@ test "a battery that's added after a removal has no reading" {
   day.record_reading(BatteryId(2), 0)
   day.remove_battery(BatteryId(2))
   day.save_battery(none, Battery { name: "New", rated: 1000, health: 100 })
-  expect refilled_at(day.base, BatteryId(2)) == 420
+  expect charging.full_at(day.base, BatteryId(2)) == 420
 }
 
 test "a reading decides whether its battery starts the next day in service, and is then cleared" {
@@ -331,7 +332,7 @@ test "a reading decides whether its battery starts the next day in service, and 
 test "readings read back, and a day that was saved before there were any opens with none" {
   saved = `{"base":{"settings":{"reserve":20,"cooling_minutes":15,"charger_power":900,"turnaround_minutes":10,"first_launch":420,"slot_minutes":15},"wind":{"speed":0,"from":"e"},"parcels":[[1,{"clinic":"Km 50","contents":"","weight":1000,"distance":50,"bearing":"n","is_urgent":false}]],"aircraft":[[1,{"name":"A1","max_load":2000,"airspeed":100,"cruise_power":480,"max_wind":45,"is_in_service":true}]],"batteries":[[1,{"name":"B1","rated":1000,"health":100,"opening_charge":100,"is_in_service":true}]],"moved_now":480,"launches":[{"slot":0,"pairing":{"parcel":1,"aircraft":1,"battery":1},"capacity":1000,"energy":530,"launches_at":420,"delivers_at":450,"due_at":480,"landing":{"at":480,"charge":47}}]},"plan":{"slots":[null]}}`
   var day = json.decode<Day>(saved)
-  expect day.base.readings.is_empty() and refilled_at(day.base, b1) == 531
+  expect day.base.readings.is_empty() and charging.full_at(day.base, b1) == 531
   read_at(edit day, 525, 50)
   expect json.try_decode<Day>(json.encode(day)) == day
 }
@@ -468,7 +469,7 @@ fn full_by_hand(base: Base, id: BatteryId, entered: Entered) -> Int? {
 }
 
 fn figures_of(base: Base) -> List<forecast.Flight> {
-  launched_flights(base).map(it => forecast.Flight { ..it, recharged_at: 0 })
+  launched_flights(base).map(it => forecast.Flight { ..it, full_again_at: 0 })
 }
 
 fn expect_to_follow(day: Day, id: BatteryId, entered: Entered) {
@@ -480,8 +481,8 @@ fn expect_to_follow(day: Day, id: BatteryId, entered: Entered) {
   by_hand = full_by_hand(day.base, id, entered)
   expect (day.base.current_reading(id) is none) == (by_hand is none)
   full_at = by_hand else return
-  expect refilled_at(day.base, id) == full_at
-  expect (flown.last_where(it => it.pairing.battery == id)?.recharged_at else full_at) == full_at
+  expect charging.full_at(day.base, id) == full_at
+  expect (flown.last_where(it => it.pairing.battery == id)?.full_again_at else full_at) == full_at
   expect not planned.any(it => it.pairing.battery == id and it.has_left_before(full_at))
 
   // The timeline and the map agree.
@@ -516,7 +517,7 @@ test "whatever is done through a day, each battery goes by its latest reading un
     day.record_reading(id, charge)
     latest[id] = Entered { at: day.base.now(), charge, launches: flown.size }
     expect figures_of(day.base) == figures_of(before.base)
-    expect day.base.capacity_left(id) == before.base.capacity_left(id)
+    expect charging.capacity_left(day.base, id) == charging.capacity_left(before.base, id)
     expect json.try_decode<Day>(json.encode(day)) == day
   }
 }

@@ -4,12 +4,12 @@
 import ./aircraft { AircraftId }
 import ./base { Base }
 import ./battery { BatteryId, Percent, wear }
+import ./charging { full_again_at, full_by_opening_charge }
 import ./launches { Launch }
 import ./parcel { ParcelId }
 import ./plan { Pairing, Plan }
 import ./readiness {
   capacity_at, capacity_left, is_free, is_full, is_refilled, is_turned_around, launch,
-  real_recharge,
 }
 import ./safety {
   allows_for_recharge, are_safe_together, follows_plan, follows_record, is_forecast,
@@ -54,7 +54,8 @@ pub data Flight {
   delivers_at: Int,
   lands_at: Int,
   cooled_at: Int,
-  recharged_at: Int,
+  // For a launched flight, this follows any reading, as `charging.full_again_at` says.
+  full_again_at: Int,
   holds: List<Hold>,
   stage: Stage = :planned,
 }
@@ -97,7 +98,7 @@ fn flight_from(base: Base, launched: Launch) -> Flight {
     delivers_at: launched.delivers_at,
     lands_at,
     cooled_at: lands_at + base.settings.cooling_minutes,
-    recharged_at: base.full_again_at(launched),
+    full_again_at: full_again_at(base, launched),
     holds: [],
     stage: match launched.landing {
       some(landing) => :landed(landing.charge)
@@ -118,7 +119,7 @@ pub fn is_on_ready_flight(flights: [Flight], parcel: ParcelId) -> Bool {
   flights.any(flight => flight.pairing.parcel == parcel and flight.is_ready())
 }
 
-pub data BatteryOutlook { capacity: Int, ready_at: Int }
+pub data BatteryOutlook { capacity: Int, full_at: Int }
 
 // What a battery can hold, and when it's full, after its launched flights and those of `flights`
 // that leave before a minute.
@@ -129,58 +130,29 @@ pub fn battery_outlook(
   minute: Int,
 ) -> BatteryOutlook {
   claim if base.last_reading(id) is none {
-    result.ready_at >= base.first_full_at(base.batteries[id])
+    result.full_at >= full_by_opening_charge(base, base.batteries[id])
   }
 
   claim every flight in flights {
     if flight.pairing.battery == id and flight.has_left_before(minute) {
-      result.ready_at >= flight.recharged_at
+      result.full_at >= flight.full_again_at
     }
   }
 
   claim result.capacity <= base.batteries[id].capacity()
   claim result.capacity == capacity_left(base, id) - wear_before(flights, id, minute)
-  claim (result.ready_at <= minute) == is_full_after(base, flights, id, minute)
+  claim (result.full_at <= minute) == is_full_after(base, flights, id, minute)
 
-  var capacity = base.capacity_left(id)
-  var ready_at = refilled_at(base, id)
+  var capacity = charging.capacity_left(base, id)
+  var full_at = charging.full_at(base, id)
   for flight in flights {
     if flight.pairing.battery == id and flight.has_left_before(minute) {
       capacity -= wear(flight.energy)
-      ready_at = max(ready_at, flight.recharged_at)
+      full_at = max(full_at, flight.full_again_at)
     }
   }
 
-  BatteryOutlook { capacity, ready_at }
-}
-
-// When a battery is full, if it makes no flight but those that have left.
-pub fn refilled_at(base: Base, id: BatteryId) -> Int {
-  claim if base.last_reading(id) is none { result >= base.first_full_at(base.batteries[id]) }
-  claim every minute: Int { (result <= minute) == is_refilled(base, id, minute) }
-
-  if base.current_reading(id) is some(reading) { return base.full_from(id, reading) }
-
-  // A reading settles all that came before it, even once the battery has flown again.
-  read_at = base.last_reading(id)?.at
-  var latest = read_at else base.first_full_at(base.batteries[id])
-  spec first = latest
-  for done, launched in base.launches {
-    invariant latest >= first
-    invariant every it in base.launches[..done] {
-      not is_unread(base, id, it) or real_recharge(base, it) <= latest
-    }
-
-    invariant latest == first or any it in base.launches {
-      is_unread(base, id, it) and real_recharge(base, it) == latest
-    }
-
-    if launched.pairing.battery != id { continue }
-    if read_at is some(minute) and launched.has_landed_by(minute) { continue }
-    latest = max(latest, base.recharged_at(launched))
-  }
-
-  latest
+  BatteryOutlook { capacity, full_at }
 }
 
 // When an aircraft is free, if it makes no flight but those that have left.
@@ -244,7 +216,7 @@ pub fn assess(base: Base, flights: [Flight], slot: Int, pairing: Pairing) -> Fli
     // It no longer matters what was busy then.
     holds.insert(0, :missed_slot)
   } else {
-    if launches_at < outlook.ready_at { holds.push(:battery_busy(outlook.ready_at)) }
+    if launches_at < outlook.full_at { holds.push(:battery_busy(outlook.full_at)) }
     if launches_at < turned_at { holds.push(:aircraft_busy(turned_at)) }
   }
 
@@ -271,7 +243,7 @@ pub fn assess(base: Base, flights: [Flight], slot: Int, pairing: Pairing) -> Fli
     delivers_at,
     lands_at,
     cooled_at,
-    recharged_at: cooled_at + settings.charging_minutes(trip.energy),
+    full_again_at: cooled_at + settings.charging_minutes(trip.energy),
     holds,
   }
 }

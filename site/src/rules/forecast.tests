@@ -9,7 +9,7 @@ test "a flight's times run from its launch to its battery being full again" {
   expect flight.is_ready()
   expect (flight.capacity, flight.energy, flight.return_charge()) == (900, 530, 411)
   expect (flight.launches_at, flight.delivers_at, flight.lands_at) == (450, 480, 510)
-  expect (flight.cooled_at, flight.recharged_at) == (525, 561)
+  expect (flight.cooled_at, flight.full_again_at) == (525, 561)
 }
 
 test "landing with exactly the reserve isn't ready" {

@@ -47,7 +47,7 @@ pub fn openings(base: Base, flights: [Flight], slot: Int, parcel: ParcelId) -> L
     }
 
     outlook = battery_outlook(base, flights, battery, minute)
-    if outlook.ready_at > minute { continue }
+    if outlook.full_at > minute { continue }
     if not base.settings.keeps_reserve(outlook.capacity, energy) { continue }
     spec earlier = found
     for done, aircraft in free_aircraft {
@@ -91,7 +91,7 @@ pub fn would_hold(base: Base, added: Flight, other: Flight) -> Bool {
 
   if other.slot <= added.slot or not other.is_ready() { return false }
   is_aircraft_late = added.lands_at + base.settings.turnaround_minutes > other.launches_at
-  is_battery_late = added.recharged_at > other.launches_at
+  is_battery_late = added.full_again_at > other.launches_at
   is_too_worn = not base.settings.keeps_reserve(other.capacity - wear(added.energy), other.energy)
 
   (other.pairing.aircraft == added.pairing.aircraft and is_aircraft_late)

@@ -27,8 +27,8 @@ pub fn strongest_on_shelf(base: Base, flights: [Flight], minute: Int) -> FullBat
     outlook = battery_outlook(so_far, flights, id, minute + 1)
 
     // Before the first launch, a battery that hasn't been read is taken to be as it will be then.
-    is_full = outlook.ready_at <= minute
-      or (so_far.last_reading(id) is none and outlook.ready_at <= base.settings.first_launch)
+    is_full = outlook.full_at <= minute
+      or (so_far.last_reading(id) is none and outlook.full_at <= base.settings.first_launch)
     if not battery.is_in_service or not is_full { return none }
     some(FullBattery { id, capacity: outlook.capacity })
   })

@@ -50,7 +50,7 @@ pub spec fn has_own_figures(base: Base, flight: Flight) -> Bool {
     and flight.launches_at == launch(base, slot)
     and flight.delivers_at == delivery(base, slot, pairing)
     and flight.lands_at == landing(base, slot, pairing)
-    and flight.recharged_at == recharged(base, slot, pairing)
+    and flight.full_again_at == recharged(base, slot, pairing)
 }
 
 pub spec fn follows_plan(base: Base, plan: Plan, flight: Flight) -> Bool {
@@ -77,7 +77,7 @@ pub spec fn follows_record(base: Base, launched: Launch, flight: Flight) -> Bool
     and flight.delivers_at == launched.delivers_at
     and flight.energy == real_energy(launched)
     and flight.lands_at == real_landing(base, launched)
-    and flight.recharged_at == full_again(base, launched)
+    and flight.full_again_at == full_again(base, launched)
 }
 
 pub spec fn is_safe_alone(base: Base, flight: Flight) -> Bool {
@@ -113,7 +113,7 @@ spec fn is_recharged_by(base: Base, flight: Flight, minute: Int) -> Bool {
 }
 
 pub spec fn allows_for_recharge(base: Base, flight: Flight) -> Bool {
-  is_recharged_by(base, flight, flight.recharged_at)
+  is_recharged_by(base, flight, flight.full_again_at)
 }
 
 pub spec fn are_safe_together(base: Base, earlier: Flight, later: Flight) -> Bool {

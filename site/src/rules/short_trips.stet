@@ -30,7 +30,7 @@ pub spec fn is_ready_taker(base: Base, plan: Plan, short: Taker) -> Bool {
     and plan.slots[short.slot] is some(pairing)
     and short.parcel == pairing.parcel
     and short.capacity == capacity_at(base, plan.slots, short.slot, pairing.battery)
-    and short.recharged_at == recharged(base, short.slot, pairing)
+    and short.full_again_at == recharged(base, short.slot, pairing)
 }
 
 pub spec fn is_launched_taker(base: Base, short: Taker) -> Bool {
@@ -41,7 +41,7 @@ pub spec fn is_launched_taker(base: Base, short: Taker) -> Bool {
       and short.slot == it.slot
       and short.parcel == it.pairing.parcel
       and short.capacity == capacity_left(base, it.pairing.battery)
-      and short.recharged_at == full_again(base, it)
+      and short.full_again_at == full_again(base, it)
   }
 }
 
@@ -54,7 +54,7 @@ pub spec fn is_clash_with(base: Base, plan: Plan, short: Taker, clash: Clash) ->
   clash.slot == short.slot
     and not has_left(base, clash.long_parcel)
     and near.distance < far.distance
-    and clash.wanted_at < short.recharged_at
+    and clash.wanted_at < short.full_again_at
     and any slot in 0..plan.slots.size {
       launch(base, slot) == clash.wanted_at and any energy: Int {
         would_need(base, plan, clash.long_parcel, clash.slot, slot, energy)

@@ -71,7 +71,7 @@ fn blocks(base: Base, earlier: Flight, held: Flight) -> Bool {
   has_aircraft = earlier.pairing.aircraft == held.pairing.aircraft
     and earlier.lands_at + base.settings.turnaround_minutes > held.launches_at
   has_battery =
-    earlier.pairing.battery == held.pairing.battery and earlier.recharged_at > held.launches_at
+    earlier.pairing.battery == held.pairing.battery and earlier.full_again_at > held.launches_at
   earlier.has_left_before(held.launches_at) and (has_aircraft or has_battery)
 }
 

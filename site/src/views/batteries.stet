@@ -39,7 +39,7 @@ fn row_of(id: BatteryId, battery: Battery) -> Row {
     range: Compass.all.map(bearing => reach(board.base, battery.capacity(), bearing)).min() else 0,
     flights: board.flights.count(flight => flight.is_ready() and flight.pairing.battery == id),
     wear: battery.capacity() - at_dusk.capacity,
-    full_at: if battery.is_in_service { at_dusk.ready_at } else { none },
+    full_at: if battery.is_in_service { at_dusk.full_at } else { none },
   }
 }
 

@@ -208,7 +208,7 @@ view Verdict(outcome: Preview, costs: List<Setback>) {
         <strong>"Ready. "</strong>
         "It arrives at {clock.text(flight.delivers_at)} and lands at {clock.text(flight.lands_at)}. "
         "The battery is cool at {clock.text(flight.cooled_at)} "
-        "and full at {clock.text(flight.recharged_at)}."
+        "and full at {clock.text(flight.full_again_at)}."
       } else {
         <strong>"Held. "</strong>
         {words.holds(board.base, flight)}

@@ -109,7 +109,7 @@ view FlightFigures(flight: Flight) {
       }
     </span>
     if flight.is_ready() {
-      <small class="recharged">"full again {clock.text(flight.recharged_at)}"</small>
+      <small class="recharged">"full again {clock.text(flight.full_again_at)}"</small>
     }
   </span>
   <ReturnGauge flight={flight} reserve={reserve}/>

@@ -64,7 +64,7 @@ spec fn has_figures_of(short: Taker, flight: Flight) -> Bool {
   short.slot == flight.slot
     and short.parcel == flight.pairing.parcel
     and short.capacity == flight.capacity
-    and short.recharged_at == flight.recharged_at
+    and short.full_again_at == flight.full_again_at
 }
 
 proof fn ready_takers_agree(base: Base, plan: Plan, flights: [Flight], short: Taker) {

@@ -2,10 +2,6 @@
 // These lemmas show that the two agree.
 part of forecast
 
-spec fn is_unread(base: Base, id: BatteryId, launched: Launch) -> Bool {
-  launched.pairing.battery == id and not safety.is_read_since(base, launched)
-}
-
 pub spec fn wear_before(flights: [Flight], id: BatteryId, minute: Int) -> Int {
   flights.sum(
     flight => if flight.pairing.battery == id
@@ -21,7 +17,7 @@ pub spec fn wear_before(flights: [Flight], id: BatteryId, minute: Int) -> Int {
 pub spec fn is_full_after(base: Base, flights: [Flight], id: BatteryId, minute: Int) -> Bool {
   is_refilled(base, id, minute) and every flight in flights {
     if flight.pairing.battery == id and flight.is_ready() and flight.launches_at < minute {
-      flight.recharged_at <= minute
+      flight.full_again_at <= minute
     }
   }
 }
