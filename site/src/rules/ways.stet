@@ -1,11 +1,15 @@
-// The ways in which a held or waiting urgent parcel could fly, and what taking one may do to the
-// other flights. None of this runs: the last resorts are proved to meet it.
+// What a last resort promises: the ways in which a held or waiting urgent parcel could fly, and
+// what taking one may do to the other flights. None of this runs: the last resorts are proved to
+// meet it.
 import ./base { Base }
 import ./harm { is_stranded }
 import ./last_resort { LastResort }
+import ./line_up { line_up, lines_up_as_soon }
+import ./making_room { without_released }
 import ./parcel { ParcelId }
 import ./plan { Pairing, Plan }
 import ./readiness { could_deliver_by, delivery, flies, is_ready, is_urgent, is_waiting }
+import ./setbacks { is_set_back }
 
 // The parcel is urgent. It's held, or else it's waiting, and no empty slot would deliver it as soon
 // as this slot and pairing.
@@ -62,6 +66,58 @@ pub spec fn is_on_time(base: Base, plan: Plan, slot: Int, pairing: Pairing) -> B
       and slot <= planned
       and delivery(base, slot, pairing) <= delivery(base, planned, was)
   }
+}
+
+// The parcel is in its new slot alone, those that go back are in none, and the rest haven't moved.
+pub spec fn leads_to(resort: LastResort, plan: Plan, after: Plan) -> Bool {
+  0 <= resort.slot < plan.slots.size
+    and after.slots.size == plan.slots.size
+    and every slot in 0..plan.slots.size {
+      is_vacated = plan.slots[slot] is some(was)
+        and (was.parcel == resort.pairing.parcel or resort.sent_back.has(was.parcel))
+      after.slots[slot]
+        == if slot == resort.slot {
+          some(resort.pairing)
+        } else if is_vacated {
+          none
+        } else {
+          plan.slots[slot]
+        }
+    }
+}
+
+// It makes the parcel ready, at no cost to other flights but the routine ones that go back.
+pub spec fn is_sound(base: Base, plan: Plan, resort: LastResort) -> Bool {
+  opaque
+
+  after = resort.applied_to(plan)
+  are_routine_flights(base, plan, resort.sent_back)
+    and clears_the_way(base, plan, resort, after)
+    and puts_urgent_first(base, plan, after)
+}
+
+// A flight that goes back can release a held routine one, which may then take what an urgent
+// parcel needs. That's allowed only if they do as well as before, or as well as without it.
+spec fn puts_urgent_first(base: Base, plan: Plan, after: Plan) -> Bool {
+  opaque
+
+  not releases_routine(base, plan, after)
+    or costs_urgent_nothing(base, plan, after)
+    or costs_urgent_nothing(base, without_released(base, plan, after), after)
+}
+
+pub spec fn costs_urgent_nothing(base: Base, plan: Plan, after: Plan) -> Bool {
+  opaque
+
+  lines_up_as_soon(base, line_up(base, plan), after)
+    and every id: ParcelId { not is_set_back(base, plan, after, id) }
+}
+
+// No flight that goes back could have stayed.
+pub spec fn sends_back_no_more(base: Base, plan: Plan, resort: LastResort) -> Bool {
+  opaque
+
+  every id in resort.sent_back { not is_sound(base, plan, resort.keeping(id)) }
 }
 
 // The parcel flies. Each other flight either goes back, or stays as it is and isn't newly held.
