@@ -10,9 +10,10 @@ import ./making_room { keep_what_can_stay, make_room }
 import ./openings { soonest_delivery }
 import ./parcel { ParcelId }
 import ./plan { Pairing, Plan }
-import ./readiness { delivery, is_urgent, is_waiting }
+import ./readiness { is_urgent, is_waiting }
+import ./safety { has_own_figures }
 import ./setbacks { Setback, setbacks }
-import ./way_search { lateness, openings_before, room_among_urgent, time_to_beat, ways_to_try }
+import ./way_search { is_as_prompt_as, openings_before, time_to_beat, urgent_board, ways_to_try }
 import ./ways { is_as_prompt, is_sound, is_way, leads_to, sends_back_no_more, would_help }
 
 part proofs/last_resort
@@ -29,6 +30,9 @@ pub fn LastResort.applied_to(self, plan: Plan) -> Plan {
 pub fn LastResort.keeping(self, parcel: ParcelId) -> LastResort {
   LastResort { ..self, sent_back: @sent_back.filter(id => id != parcel) }
 }
+
+// A last resort that sets back another urgent parcel, and the way that it takes.
+data Costly { way: Flight, resort: LastResort }
 
 pub fn last_resort(base: Base, plan: Plan, parcel: ParcelId) -> LastResort? {
   claim if result is some(resort) {
@@ -57,8 +61,8 @@ pub fn last_resort(base: Base, plan: Plan, parcel: ParcelId) -> LastResort? {
 
   planned = flight_of(flights, parcel)
 
-  // The best so far, which sets back another urgent parcel, and how late it is.
-  var costly: (LastResort, Int)? = none
+  // The first that's found is taken, unless one that's as prompt sets back no urgent parcel.
+  var costly: Costly? = none
   var costs = List<Setback>()
   ways = ways_to_try(base, plan, flights, parcel)
   for done, way in ways {
@@ -67,16 +71,9 @@ pub fn last_resort(base: Base, plan: Plan, parcel: ParcelId) -> LastResort? {
       every tried in ways[..done] { not is_way(base, plan, tried.slot, tried.pairing) }
     }
 
-    invariant if costly is some((resort, least)) {
-      resort.pairing.parcel == parcel
-        and would_help(base, plan, resort.slot, resort.pairing)
-        and is_sound(base, plan, resort)
-        and sends_back_no_more(base, plan, resort)
-        and least == lateness_of(base, planned, resort.slot, resort.pairing)
-        and is_least(base, plan, parcel, planned, least)
-    }
+    invariant if costly is some(first) { could_be_offered(base, plan, parcel, first) }
 
-    if costly is some((_, least)) and lateness(way, planned) > least { break }
+    if costly is some(first) and not is_as_prompt_as(way, first.way, planned) { break }
     room = make_room(base, plan, flights, way) else continue
 
     // This only saves time, when two parcels compete for one thing in a thousand ways.
@@ -84,10 +81,10 @@ pub fn last_resort(base: Base, plan: Plan, parcel: ParcelId) -> LastResort? {
     resort = keep_what_can_stay(base, plan, flights, room)
     costs = setbacks(base, plan, resort.applied_to(plan))
     if costs.is_empty() { return resort }
-    if costly is none { costly = (resort, lateness(way, planned)) }
+    if costly is none { costly = Costly { way, resort } }
   }
 
-  costly.map(((resort, _)) => resort)
+  costly?.resort
 }
 
 // Whether a waiting urgent parcel has a last resort. This is asked of every one at each change, so
@@ -106,11 +103,11 @@ pub fn has_sooner_way(base: Base, plan: Plan, parcel: ParcelId) -> Bool {
 
   flights = forecast(base, plan)
   to_beat = time_to_beat(base, plan, flights, parcel)
-  (firm, slots) = room_among_urgent(base, plan, flights, parcel)
-  for done, slot in slots {
-    invariant every tried in slots[..done] { has_no_way_in(base, plan, tried, parcel) }
+  board = urgent_board(base, plan, flights, parcel)
+  for done, slot in board.free_slots {
+    invariant every tried in board.free_slots[..done] { has_no_way_in(base, plan, tried, parcel) }
 
-    ways = openings_before(base, firm, [slot], parcel, to_beat)
+    ways = openings_before(base, board.ready, [slot], parcel, to_beat)
     for count, way in ways {
       invariant every tried in ways[..count] { not is_way(base, plan, tried.slot, tried.pairing) }
 

@@ -27,11 +27,11 @@ pub fn make_room(base: Base, plan: Plan, flights: [Flight], way: Flight) -> Last
 
   // Ready flights are first, so that one of those is kept before a held one is.
   routine = flights.filter(it => not it.is_urgent).sorted_by(it => not it.is_ready())
-  suspects = routine.filter(it => not it.is_ready() or shares_anything(it, way))
+  suspects = routine.filter(it => not it.is_ready() or shares_slot_or_parts(it, way))
   choices = [clearing(way, []), clearing(way, suspects), clearing(way, routine)]
   prove every resort in choices { are_routine_flights(base, plan, resort.sent_back) }
   proof if is_way(base, plan, way.slot, way.pairing) { way_is_sound(base, plan, choices[2]) }
-  choices.first_where(resort => works(base, plan, flights, resort))
+  choices.first_where(resort => keeps_promises(base, plan, flights, resort))
 }
 
 fn clearing(way: Flight, others: [Flight]) -> LastResort {
@@ -42,12 +42,13 @@ fn clearing(way: Flight, others: [Flight]) -> LastResort {
   }
 }
 
-fn shares_anything(other: Flight, way: Flight) -> Bool {
+fn shares_slot_or_parts(other: Flight, way: Flight) -> Bool {
   other.slot == way.slot
     or other.pairing.aircraft == way.pairing.aircraft
     or other.pairing.battery == way.pairing.battery
 }
 
+// Takes flights off the list to go back, one at a time, until no more can stay.
 pub fn keep_what_can_stay(
   base: Base,
   plan: Plan,
@@ -65,12 +66,14 @@ pub fn keep_what_can_stay(
     invariant resort.slot == room.slot and resort.pairing == room.pairing
     invariant if applies { is_sound(base, plan, resort) }
 
-    spare = resort.sent_back.first_where(id => works(base, plan, flights, resort.keeping(id)))
+    spare =
+      resort.sent_back.first_where(id => keeps_promises(base, plan, flights, resort.keeping(id)))
     resort = resort.keeping(spare else return resort)
   }
 }
 
-fn works(base: Base, plan: Plan, before: [Flight], resort: LastResort) -> Bool {
+// Whether taking this last resort would keep the promises in ways.stet.
+fn keeps_promises(base: Base, plan: Plan, before: [Flight], resort: LastResort) -> Bool {
   claim if is_forecast(base, plan, before) and are_routine_flights(base, plan, resort.sent_back) {
     result == is_sound(base, plan, resort)
   }
@@ -82,14 +85,15 @@ fn works(base: Base, plan: Plan, before: [Flight], resort: LastResort) -> Bool {
   }
 
   proof if is_forecast(base, plan, before) { releasing_agrees(base, plan, before, changed, after) }
-  if not is_clear(before, resort, after) { return false }
+  if not flies_and_spares_the_rest(before, resort, after) { return false }
 
   first_released(before, after) is none
     or spares_urgent(base, plan, changed)
     or spares_urgent(base, without_released(base, plan, changed), changed)
 }
 
-fn is_clear(before: [Flight], resort: LastResort, after: [Flight]) -> Bool {
+// The parcel is ready. Each flight that doesn't go back has its slot, and is ready if it was.
+fn flies_and_spares_the_rest(before: [Flight], resort: LastResort, after: [Flight]) -> Bool {
   is_on_ready_flight(after, resort.pairing.parcel) and before.all(was => {
     id = was.pairing.parcel
     id == resort.pairing.parcel

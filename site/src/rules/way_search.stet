@@ -3,7 +3,7 @@
 import ./base { Base }
 import ./forecast { Flight, flight_of, forecast, is_on_ready_flight }
 import ./harm { is_stranded }
-import ./openings { fits_among, is_open_to, openings, soonest_delivery, would_hold }
+import ./openings { fits_among, openings, soonest_delivery, would_hold }
 import ./parcel { ParcelId }
 import ./plan { Pairing, Plan }
 import ./readiness { delivery, flies, is_urgent }
@@ -12,7 +12,7 @@ import ./ways { is_way, other_urgent, would_help }
 
 part proofs/way_search
 
-// The least late are first. Among those, the ones that fit the board as it is come before the ones
+// The most prompt are first. Among those, the ones that fit the board as it is come before the ones
 // that only have to fit the ready urgent flights.
 pub fn ways_to_try(base: Base, plan: Plan, flights: [Flight], parcel: ParcelId) -> List<Flight> {
   proved require is_forecast(base, plan, flights), is_stranded(base, plan, parcel)
@@ -35,15 +35,14 @@ pub fn ways_to_try(base: Base, plan: Plan, flights: [Flight], parcel: ParcelId) 
 
   claim every later in 0..result.size {
     every earlier in 0..later {
-      lateness(result[earlier], flight_of(flights, parcel))
-        <= lateness(result[later], flight_of(flights, parcel))
+      is_as_prompt_as(result[earlier], result[later], flight_of(flights, parcel))
     }
   }
 
   planned = flight_of(flights, parcel)
   to_beat = time_to_beat(base, plan, flights, parcel)
-  (firm, slots) = room_among_urgent(base, plan, flights, parcel)
-  among_urgent = openings_before(base, firm, slots, parcel, to_beat)
+  board = urgent_board(base, plan, flights, parcel)
+  among_urgent = openings_before(base, board.ready, board.free_slots, parcel, to_beat)
 
   // A waiting parcel has nothing to gain from the board as it is.
   ways = if planned is some(held) {
@@ -53,13 +52,19 @@ pub fn ways_to_try(base: Base, plan: Plan, flights: [Flight], parcel: ParcelId) 
     among_urgent.sorted_by(way => (flights_in_way(base, flights, way), way.capacity))
   }
 
-  ways.sorted_by(way => lateness(way, planned))
+  late = ways.filter(way => not keeps_to_plan(way, planned))
+  ways.filter(way => keeps_to_plan(way, planned)) + late.sorted_by(way => way.delivers_at)
 }
 
-// All the ways that leave and arrive on time are as good as each other. The rest go by arrival.
-pub fn lateness(way: Flight, planned: read Flight?) -> Int {
-  is_in_time = planned is some(was) and way.slot <= was.slot and way.delivers_at <= was.delivers_at
-  if is_in_time { 0 } else { way.delivers_at }
+// It leaves and arrives no later than planned. A waiting parcel has no plan to keep to.
+fn keeps_to_plan(way: Flight, planned: read Flight?) -> Bool {
+  planned is some(was) and way.slot <= was.slot and way.delivers_at <= was.delivers_at
+}
+
+// All the ways that keep to the plan are as prompt as each other. The rest go by arrival.
+pub fn is_as_prompt_as(way: Flight, other: Flight, planned: read Flight?) -> Bool {
+  keeps_to_plan(way, planned)
+    or (not keeps_to_plan(other, planned) and way.delivers_at <= other.delivers_at)
 }
 
 fn nearest_first(ways: [Flight], planned: Flight) -> List<Flight> {
@@ -95,42 +100,26 @@ pub fn time_to_beat(base: Base, plan: Plan, flights: [Flight], parcel: ParcelId)
 
 fn beats(minute: Int, to_beat: Int?) -> Bool { minute < (to_beat else return true) }
 
-// The urgent flights that are ready, and the slots that no other urgent parcel has.
-pub fn room_among_urgent(
-  base: Base,
-  plan: Plan,
-  flights: [Flight],
-  parcel: ParcelId,
-) -> (List<Flight>, List<Int>) {
+// What a way has to fit once the routine flights are off the board: the urgent flights that are
+// ready, and the slots that no other urgent parcel has.
+pub data UrgentBoard { ready: List<Flight>, free_slots: List<Int> }
+
+pub fn urgent_board(base: Base, plan: Plan, flights: [Flight], parcel: ParcelId) -> UrgentBoard {
   proved require is_forecast(base, plan, flights), is_stranded(base, plan, parcel)
-  claim every slot in result.1 { slot >= 0 }
+  claim every slot in result.free_slots { slot >= 0 }
   claim every slot: Int {
     every pairing: Pairing {
       if pairing.parcel == parcel and is_way(base, plan, slot, pairing) {
-        result.1.has(slot) and fits_among(base, result.0, slot, pairing)
+        result.free_slots.has(slot) and fits_among(base, result.ready, slot, pairing)
       }
     }
   }
 
   urgent_only = plan.without(it => not base.parcels[it.parcel].is_urgent)
-  firm_plan = urgent_only.without(it => not is_on_ready_flight(flights, it.parcel))
-  firm = forecast(base, firm_plan)
-
-  // A way leaves these flights ready, so it fits among them alone.
-  prove is_firm(base, plan, firm_plan)
-  prove every slot: Int {
-    every pairing: Pairing {
-      if pairing.parcel == parcel and is_way(base, plan, slot, pairing) {
-        is_open_to(urgent_only, slot, parcel) and fits_among(base, firm, slot, pairing)
-      }
-    }
-  } by {
-    if pairing.parcel == parcel and is_way(base, plan, slot, pairing) {
-      way_fits(base, plan, firm_plan, firm, slot, pairing)
-    }
-  }
-
-  (firm, urgent_only.slots_open_to(parcel))
+  firm = urgent_only.without(it => not is_on_ready_flight(flights, it.parcel))
+  ready = forecast(base, firm)
+  proof every_way_fits(base, plan, firm, ready, parcel)
+  UrgentBoard { ready, free_slots: urgent_only.slots_open_to(parcel) }
 }
 
 // The openings in these slots that would deliver the parcel before `to_beat`, if there's one.
@@ -160,37 +149,8 @@ pub fn openings_before(
   }
 
   quickest = base.least_minutes_out(base.parcels[parcel]) else return []
-  prove every slot in slots {
-    every pairing: Pairing {
-      if pairing.parcel == parcel and fits_among(base, flights, slot, pairing) {
-        base.settings.launch_time(slot) + quickest <= delivery(base, slot, pairing)
-      }
-    }
-  }
-
+  proof none_is_quicker(base, flights, parcel, quickest)
   in_time = slots.filter(slot => beats(base.settings.launch_time(slot) + quickest, to_beat))
   found = in_time.flat_map(slot => openings(base, flights, slot, parcel))
-  prove every slot in in_time {
-    every pairing: Pairing {
-      if pairing.parcel == parcel and fits_among(base, flights, slot, pairing) {
-        any way in found {
-          way.slot == slot
-            and way.pairing == pairing
-            and way.delivers_at == delivery(base, slot, pairing)
-        }
-      }
-    }
-  }
-
-  prove every slot in slots {
-    every pairing: Pairing {
-      if pairing.parcel == parcel
-          and fits_among(base, flights, slot, pairing)
-          and delivers_before(base, slot, pairing, to_beat) {
-        in_time.has(slot)
-      }
-    }
-  }
-
   found.filter(way => beats(way.delivers_at, to_beat))
 }

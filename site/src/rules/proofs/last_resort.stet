@@ -1,18 +1,26 @@
 // What the loops know of the ways that they have tried.
 part of last_resort
 
-spec fn lateness_of(base: Base, planned: Flight?, slot: Int, pairing: Pairing) -> Int {
-  minute = delivery(base, slot, pairing)
-  if planned is some(was) and slot <= was.slot and minute <= was.delivers_at { 0 } else { minute }
+// It has all that `last_resort` claims of its answer.
+spec fn could_be_offered(base: Base, plan: Plan, parcel: ParcelId, found: Costly) -> Bool {
+  resort = found.resort
+
+  resort.pairing.parcel == parcel
+    and (resort.slot, resort.pairing) == (found.way.slot, found.way.pairing)
+    and has_own_figures(base, found.way)
+    and would_help(base, plan, resort.slot, resort.pairing)
+    and is_sound(base, plan, resort)
+    and sends_back_no_more(base, plan, resort)
+    and is_most_prompt(base, plan, parcel, resort)
 }
 
-spec fn is_least(base: Base, plan: Plan, parcel: ParcelId, planned: Flight?, least: Int) -> Bool {
+spec fn is_most_prompt(base: Base, plan: Plan, parcel: ParcelId, resort: LastResort) -> Bool {
   every slot: Int {
     every way: Pairing {
       if way.parcel == parcel
           and is_way(base, plan, slot, way)
           and would_help(base, plan, slot, way) {
-        least <= lateness_of(base, planned, slot, way)
+        is_as_prompt(base, plan, resort, slot, way)
       }
     }
   }

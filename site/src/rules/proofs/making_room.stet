@@ -27,7 +27,8 @@ proof fn clearing_agrees(
 ) {
   require is_forecast(base, plan, before), is_forecast(base, changed, after)
   require leads_to(resort, plan, changed)
-  claim is_clear(before, resort, after) == clears_the_way(base, plan, resort, changed)
+  claim flies_and_spares_the_rest(before, resort, after)
+    == clears_the_way(base, plan, resort, changed)
 
   prove every slot in 0..changed.slots.size {
     if changed.slots[slot] is some(it) {

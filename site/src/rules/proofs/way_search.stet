@@ -21,6 +21,35 @@ proof fn way_fits(base: Base, plan: Plan, firm: Plan, flights: [Flight], slot: I
   openings.fitting_agrees(base, firm, flights, slot, way)
 }
 
+// A way leaves the ready urgent flights ready, so it fits among them alone.
+proof fn every_way_fits(base: Base, plan: Plan, firm: Plan, flights: [Flight], parcel: ParcelId) {
+  require is_firm(base, plan, firm), is_forecast(base, firm, flights)
+  require is_stranded(base, plan, parcel)
+  claim every slot: Int {
+    every way: Pairing {
+      if way.parcel == parcel and is_way(base, plan, slot, way) {
+        fits_among(base, flights, slot, way)
+      }
+    }
+  } by {
+    if way.parcel == parcel and is_way(base, plan, slot, way) {
+      way_fits(base, plan, firm, flights, slot, way)
+    }
+  }
+}
+
+// So a slot can be passed over if even the quickest aircraft would be too late from it.
+proof fn none_is_quicker(base: Base, flights: [Flight], parcel: ParcelId, quickest: Int) {
+  require base.parcels.get(parcel) is some(load) and base.least_minutes_out(load) == quickest
+  claim every slot: Int {
+    every way: Pairing {
+      if way.parcel == parcel and fits_among(base, flights, slot, way) {
+        base.settings.launch_time(slot) + quickest <= delivery(base, slot, way)
+      }
+    }
+  }
+}
+
 pub spec fn delivers_before(base: Base, slot: Int, pairing: Pairing, to_beat: Int?) -> Bool {
   minute = to_beat else return true
   delivery(base, slot, pairing) < minute
