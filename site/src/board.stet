@@ -37,31 +37,25 @@ pub live can_redo = @history.can_redo()
 // Each change is saved at once, and is one step for Undo. If it's refused, a toast says why.
 pub fn change(make_change: fn(edit Day) fails Refusal) {
   var day = copy @saved.value
-  @history.change(edit day, make_change) catch refused { return refuse(refused) }
+  @history.change(edit day, make_change) catch refused { return show_refusal(refused) }
   save(day)
 }
 
-// Why a change would be refused, if it would be.
-pub fn objection(make_change: fn(edit Day) fails Refusal) -> Text? {
+// Tries a change on a copy of the day, so that a form can say what's wrong before it's saved.
+pub fn why_refused(make_change: fn(edit Day) fails Refusal) -> Text? {
   var day = copy @saved.value
   make_change(edit day) catch refused { return words.refusal(@base, refused) }
   none
 }
 
-// Says why a change would be refused, so that the dispatcher isn't first asked to confirm it.
-pub fn refuses(make_change: fn(edit Day) fails Refusal) -> Bool {
-  toasts.show(objection(make_change) else return false, kind: :warning)
+// Shows that reason in a toast, and returns true, so that the dispatcher isn't asked to confirm a
+// change that would be refused.
+pub fn warn_if_refused(make_change: fn(edit Day) fails Refusal) -> Bool {
+  toasts.show(why_refused(make_change) else return false, kind: :warning)
   true
 }
 
-pub fn refuse(refused: Refusal) { toasts.show(words.refusal(@base, refused), kind: :warning) }
-
-// For after a question, with what it was about then and now. A toast says if they differ.
-pub fn is_overtaken<T: Equal>(asked_about: T, current: T) -> Bool {
-  if asked_about == current { return false }
-  toasts.show("This has been changed in another tab, so nothing was saved.", kind: :warning)
-  true
-}
+pub fn show_refusal(refused: Refusal) { toasts.show(words.refusal(@base, refused), kind: :warning) }
 
 // The slider sends every speed that it passes, so a run of changes to the wind is one step.
 pub fn set_wind(wind: Wind) {

@@ -13,8 +13,6 @@ import ./rules/plan { Pairing, Plan }
 import ./rules/setbacks { Setback }
 import ./rules/swaps { Change }
 
-pub const changed_elsewhere = "This has been changed in another tab. Cancel, and open it again."
-
 pub fn kilograms(grams: Int) -> Text {
   var digits = "{grams / 1000}.{(grams % 1000).zero_pad(3)}"
   while digits.ends_with("0") and not digits.ends_with(".0") { digits.truncate(digits.size - 1) }

@@ -40,9 +40,9 @@ pub view AircraftForm(id: AircraftId?, saved: Aircraft?, on.close) {
 
   <FormDialog
     title={if saved is none { "Add an aircraft" } else { "Change the aircraft" }}
-    saved={saved}
+    subject={saved}
     can_remove={saved is not none}
-    kept_because={board.objection(day => day.remove_aircraft(id else return))}
+    kept_because={board.why_refused(day => day.remove_aircraft(id else return))}
     problem={repeated_name(@name, @other_names)}
     on.save={save()}
     on.remove={remove()}

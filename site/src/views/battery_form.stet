@@ -37,9 +37,9 @@ pub view BatteryForm(id: BatteryId?, saved: Battery?, on.close) {
 
   <FormDialog
     title={if saved is none { "Add a battery" } else { "Change the battery" }}
-    saved={saved}
+    subject={saved}
     can_remove={saved is not none}
-    kept_because={board.objection(day => day.remove_battery(id else return))}
+    kept_because={board.why_refused(day => day.remove_battery(id else return))}
     problem={repeated_name(@name, @other_names)}
     on.save={save()}
     on.remove={remove()}

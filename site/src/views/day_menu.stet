@@ -1,10 +1,10 @@
 // The menu of changes to the whole day.
 import icons { Icon }
-import widgets/dialog
 import widgets/menus
 import ../board
-import ../rules/day { stragglers }
+import ../rules/day { Day, stragglers }
 import ../rules/sample
+import ./other_tab
 
 pub view DayMenu() {
   <menus.Menu class="ghost icon" aria-label="More">
@@ -20,21 +20,17 @@ pub view DayMenu() {
 action start_next_day() {
   skip if running
 
-  if board.refuses(day => day.refuse_if_in_air()) { return }
+  if board.warn_if_refused(day => day.refuse_if_in_air()) { return }
   detail = "Parcels that were launched are removed as delivered, and the others wait for a slot. "
     + "Every battery starts full, so check each one's health and charge."
     + straggler_warning()
-  if await may_replace_day("Start the next day?", detail, "Start") {
+  if await other_tab.confirm(whole_day, "Start the next day?", detail, "Start") {
     board.change(day => day.start_next())
   }
 }
 
-// It refuses if another tab has changed the day while the question was open.
-fn may_replace_day(question: Str, detail: Str, accept: Str, is_destructive: Bool = false) -> Bool {
-  asked_about = copy board.whole_day
-  await dialog.confirm(question, detail: detail, accept: accept, is_destructive: is_destructive)
-    and not board.is_overtaken(asked_about, board.whole_day)
-}
+// Both questions would replace all of it.
+fn whole_day() -> Day { board.whole_day }
 
 fn straggler_warning() -> Text {
   late = stragglers(board.base)
@@ -47,10 +43,11 @@ fn straggler_warning() -> Text {
 action load_sample() {
   skip if running
 
-  if board.refuses(day => day.refuse_if_in_air()) { return }
+  if board.warn_if_refused(day => day.refuse_if_in_air()) { return }
+  question = "Load the sample morning?"
   detail =
     "It replaces your parcels, aircraft, batteries and settings, and the record of today's flights."
-  if await may_replace_day("Load the sample morning?", detail, "Replace", is_destructive: true) {
+  if await other_tab.confirm(whole_day, question, detail, "Replace", is_destructive: true) {
     board.change(day => day = sample.morning())
   }
 }

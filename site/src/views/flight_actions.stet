@@ -1,8 +1,8 @@
 // The buttons that record what a flight has done.
 import ../board
 import ../rules/forecast { Flight }
+import ./advancing { may_advance_to }
 import ./landing_form
-import ./now_control { may_advance_to }
 
 pub view FlightActions(flight: Flight) {
   clinic = board.base.parcels.get(flight.pairing.parcel)?.clinic else return
@@ -36,7 +36,7 @@ pub view FlightActions(flight: Flight) {
 action launch(flight: Flight) {
   skip if running
 
-  if board.refuses(day => day.launch(flight.slot, flight.pairing)) { return }
+  if board.warn_if_refused(day => day.launch(flight.slot, flight.pairing)) { return }
   if await may_advance_to(flight.launches_at) {
     board.change(day => day.launch(flight.slot, flight.pairing))
   }

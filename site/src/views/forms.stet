@@ -3,7 +3,8 @@ import icons { Icon }
 import unicode
 import widgets/dialog
 import ../rules/parcel { Grams }
-import ../words
+import ./advancing { may_advance_to }
+import ./other_tab { OvertakenAlert, Snapshot }
 
 pub type Kilograms = Decimal(3)
 pub type Weight = Kilograms where 0.001 <= it <= 20, "Enter a weight of up to 20 kg."
@@ -17,42 +18,53 @@ pub fn repeated_name(name: Str, others: [Text]) -> Text? {
 }
 
 // A stray click outside this dialog doesn't close it, so it can't lose what has been typed.
-// A form replaces all of `saved`, so it can't be saved once another tab has changed that.
 pub view FormDialog<T: Equal + Copy + Owned>(
   title: Str,
-  saved: T,
+  // What saving would replace or rely on. It can't be saved once another tab has changed that.
+  subject: T,
   can_remove: Bool = false,
   // Why it can't be removed just now.
   kept_because: Text? = none,
   problem: Text? = none,
+  // Saving would bring Now to this minute, so the dispatcher may have to be asked first.
+  moves_now_to: Int? = none,
   children: view(),
   on.save,
   on.remove,
   on.close,
 ) {
-  var opened_with = copy saved
-  live is_stale = saved != @opened_with
-  live obstacle: Text? = if @is_stale { words.changed_elsewhere } else { problem }
+  var opened_with = Snapshot(subject)
+  live is_overtaken = @opened_with.is_overtaken(subject)
+
+  action ask_and_save(minute: Int) {
+    skip if running
+
+    if await may_advance_to(minute) and not @is_overtaken { await on.save() }
+  }
 
   <dialog.AlertDialog aria-label={title} on.close={on.close()}>
     <h2>{title}</h2>
-    <form on.submit={on.save()}>
+    <form on.submit={if moves_now_to is some(minute) { ask_and_save(minute) } else { on.save() }}>
       <div class="fields">children()</div>
-      if @obstacle is some(text) { <p class="alert danger" role="alert">{text}</p> }
+      if @is_overtaken {
+        <OvertakenAlert/>
+      } else if problem is some(text) {
+        <p class="alert danger" role="alert">{text}</p>
+      }
       if kept_because is some(text) { <p class="footnote">{text}</p> }
       <footer>
         if can_remove {
           <button
             type="button"
             class="ghost aside"
-            disabled={@is_stale or kept_because is not none}
+            disabled={@is_overtaken or kept_because is not none}
             on.click={on.remove()}
           >
             "Remove"
           </button>
         }
         <button type="button" on.click={on.close()}>"Cancel"</button>
-        <button class="primary" disabled={@obstacle is not none}>"Save"</button>
+        <button class="primary" disabled={@is_overtaken or problem is not none}>"Save"</button>
       </footer>
     </form>
   </dialog.AlertDialog>

@@ -5,7 +5,6 @@ import ../rules/battery { Percent }
 import ../rules/clock
 import ../rules/launches { Landing, Launch }
 import ./forms { FormDialog }
-import ./now_control { may_advance_to }
 
 var opened: Launch? = none
 
@@ -23,22 +22,17 @@ view Form(launched: Launch) {
 
   fn entered() -> Landing? { Landing { at: try @minute, charge: try @charge } }
 
-  action save() {
-    skip if running
-
+  fn save() {
     landing = entered() else return
-    if not await may_advance_to(landing.at) { return }
-
-    // The form says so if another tab has changed the flight meanwhile.
-    if board.base.launch_in(launched.slot) != launched { return }
     board.change(day => day.land(launched.slot, landing))
     @opened = none
   }
 
   <FormDialog
     title="Land {board.base.parcels.get(launched.pairing.parcel)?.clinic else "the flight"}"
-    saved={board.base.launches.filter(it => it.slot == launched.slot)}
-    problem={board.objection(day => day.land(launched.slot, entered() else return))}
+    subject={board.base.launches.filter(it => it.slot == launched.slot)}
+    problem={board.why_refused(day => day.land(launched.slot, entered() else return))}
+    moves_now_to={entered()?.at}
     on.save={save()}
     on.close={@opened = none}
   >

@@ -23,7 +23,7 @@ fn move(moved: sortable.Move<ParcelId>) {
   } else if board.plan.slot_of(moved.id) is some(from) {
     board.change(day => day.move_flight(from, slot))
   } else if not board.base.is_open(slot) {
-    board.refuse(:closed_slot(slot))
+    board.show_refusal(:closed_slot(slot))
   } else {
     // A waiting parcel still needs its aircraft and its battery.
     pairing.open_with(slot, moved.id)

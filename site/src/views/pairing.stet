@@ -10,19 +10,25 @@ import ../rules/preview { Preview, first_choice, preview, setbacks_for_others }
 import ../rules/setbacks { Setback }
 import ../words
 import ./labels { ParcelLabel, ReturnGauge, Warning }
+import ./other_tab { OvertakenAlert, Snapshot, overtaken_advice }
 
 var open_slot: Int? = none
 var draft: Pairing? = none
-var opened_with: (Int, Pairing?) = (0, none)
+var opened_with: Snapshot<Subject>? = none
 
-// Another tab has changed the slot since it was opened, or has put the chosen parcel elsewhere.
-live is_stale = @open_slot is some(slot)
+live is_overtaken = @open_slot is some(slot)
   and slot < board.plan.slots.size
-  and (state_of(slot) != @opened_with
-    or (@draft is some(chosen) and is_elsewhere(chosen.parcel, slot)))
+  and @opened_with?.is_overtaken(subject_of(slot, @draft)) == true
 
-fn state_of(slot: Int) -> (Int, Pairing?) {
-  (board.base.settings.launch_time(slot), board.plan.slots[slot])
+// Saving replaces what's in the slot, and would take the chosen parcel from anywhere else.
+data Subject { launches_at: Int, filled: Pairing?, is_choice_elsewhere: Bool }
+
+fn subject_of(slot: Int, chosen: Pairing?) -> Subject {
+  Subject {
+    launches_at: board.base.settings.launch_time(slot),
+    filled: board.plan.slots[slot],
+    is_choice_elsewhere: chosen is some(pairing) and is_elsewhere(pairing.parcel, slot),
+  }
 }
 
 fn is_elsewhere(parcel: ParcelId, slot: Int) -> Bool {
@@ -30,7 +36,7 @@ fn is_elsewhere(parcel: ParcelId, slot: Int) -> Bool {
 }
 
 pub fn open(slot: Int) {
-  (@open_slot, @opened_with) = (slot, state_of(slot))
+  (@open_slot, @opened_with) = (slot, Snapshot(subject_of(slot, none)))
   @draft = board.plan.slots[slot]
   if @draft is not none { return }
 
@@ -40,7 +46,7 @@ pub fn open(slot: Int) {
 }
 
 pub fn open_with(slot: Int, parcel: ParcelId) {
-  (@open_slot, @opened_with) = (slot, state_of(slot))
+  (@open_slot, @opened_with) = (slot, Snapshot(subject_of(slot, none)))
   choose_parcel(slot, parcel)
 }
 
@@ -73,8 +79,8 @@ pub view PairingDialog() {
         <PairingForm slot={slot} pairing={pairing}/>
       } else {
         <p>
-          if @is_stale {
-            {words.changed_elsewhere}
+          if @is_overtaken {
+            {overtaken_advice}
           } else {
             "A launch needs a waiting parcel, an aircraft and a battery. Add what's missing first."
           }
@@ -95,16 +101,16 @@ view PairingForm(slot: Int, pairing: Pairing) {
       <AircraftChoices slot={slot} pairing={pairing}/>
       <BatteryChoices slot={slot} pairing={pairing}/>
     </div>
-    if @is_stale {
-      <p class="alert danger" role="alert">{words.changed_elsewhere}</p>
+    if @is_overtaken {
+      <OvertakenAlert/>
     } else {
       <Verdict outcome={@outcome} costs={@costs}/>
     }
     <footer>
       <EmptyButton slot={slot}/>
       <button type="button" on.click={@open_slot = none}>"Cancel"</button>
-      <button class="primary" disabled={@is_stale}>
-        if @is_stale or @outcome.flight.is_ready() { "Save" } else { "Save as held" }
+      <button class="primary" disabled={@is_overtaken}>
+        if @is_overtaken or @outcome.flight.is_ready() { "Save" } else { "Save as held" }
       </button>
     </footer>
   </form>
@@ -115,7 +121,7 @@ view EmptyButton(slot: Int) {
     <button
       type="button"
       class="ghost aside"
-      disabled={@is_stale}
+      disabled={@is_overtaken}
       on.click={take_off(saved.parcel)}
     >
       "Empty the slot"

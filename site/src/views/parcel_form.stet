@@ -59,9 +59,9 @@ view Form(saved: Parcel?) {
 
   <FormDialog
     title={if saved is none { "Add a parcel" } else { "Change the parcel" }}
-    saved={saved}
+    subject={saved}
     can_remove={saved is not none}
-    kept_because={board.objection(day => day.remove_parcel(@edited else return))}
+    kept_because={board.why_refused(day => day.remove_parcel(@edited else return))}
     on.save={save()}
     on.remove={remove()}
     on.close={@is_open = false}

@@ -21,8 +21,8 @@ pub view ReadingForm(id: BatteryId, on.close) {
 
   <FormDialog
     title="Enter the charge of {@battery?.name else "the battery"}"
-    saved={(@battery, board.base.last_reading(id), board.base.now())}
-    problem={board.objection(day => day.refuse_if_away(id))}
+    subject={(@battery, board.base.last_reading(id), board.base.now())}
+    problem={board.why_refused(day => day.refuse_if_away(id))}
     on.save={save()}
     on.close={on.close()}
   >

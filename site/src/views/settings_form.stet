@@ -36,12 +36,12 @@ pub view SettingsForm(saved: Settings, on.close) {
 
   fn problem() -> Text? {
     (settings, count) = (try entered(), try @slot_count)
-    board.objection(day => day.change_settings(settings, count))
+    board.why_refused(day => day.change_settings(settings, count))
   }
 
   <FormDialog
     title="Base settings"
-    saved={(saved, board.plan.slots.size)}
+    subject={(saved, board.plan.slots.size)}
     problem={problem()}
     on.save={save()}
     on.close={on.close()}
