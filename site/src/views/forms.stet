@@ -3,7 +3,6 @@ import icons { Icon }
 import unicode
 import widgets/dialog
 import ../rules/parcel { Grams }
-import ./advancing { may_advance_to }
 import ./other_tab { OvertakenAlert, Snapshot }
 
 pub type Kilograms = Decimal(3)
@@ -26,8 +25,6 @@ pub view FormDialog<T: Equal + Copy + Owned>(
   // Why it can't be removed just now.
   kept_because: Text? = none,
   problem: Text? = none,
-  // Saving would bring Now to this minute, so the dispatcher may have to be asked first.
-  moves_now_to: Int? = none,
   children: view(),
   on.save,
   on.remove,
@@ -36,15 +33,9 @@ pub view FormDialog<T: Equal + Copy + Owned>(
   var opened_with = Snapshot(subject)
   live is_overtaken = @opened_with.is_overtaken(subject)
 
-  action ask_and_save(minute: Int) {
-    skip if running
-
-    if await may_advance_to(minute) and not @is_overtaken { await on.save() }
-  }
-
   <dialog.AlertDialog aria-label={title} on.close={on.close()}>
     <h2>{title}</h2>
-    <form on.submit={if moves_now_to is some(minute) { ask_and_save(minute) } else { on.save() }}>
+    <form on.submit={on.save()}>
       <div class="fields">children()</div>
       if @is_overtaken {
         <OvertakenAlert/>

@@ -4,7 +4,9 @@ import ../board
 import ../rules/battery { Percent }
 import ../rules/clock
 import ../rules/launches { Landing, Launch }
+import ./advancing { may_advance_to }
 import ./forms { FormDialog }
+import ./other_tab { Snapshot }
 
 var opened: Launch? = none
 
@@ -19,20 +21,24 @@ view Form(launched: Launch) {
   var typed: time.TimeOfDay? = none
   var charge: Percent? = none
   live minute = @typed.map(it => clock.nearest(board.base.now(), clock.from_time(it)))
+  live subject = board.base.launches.filter(it => it.slot == launched.slot)
 
   fn entered() -> Landing? { Landing { at: try @minute, charge: try @charge } }
 
-  fn save() {
+  action save() {
+    skip if running
+
     landing = entered() else return
+    asked_about = Snapshot(@subject)
+    if not await may_advance_to(landing.at) or asked_about.is_overtaken(@subject) { return }
     board.change(day => day.land(launched.slot, landing))
     @opened = none
   }
 
   <FormDialog
     title="Land {board.base.parcels.get(launched.pairing.parcel)?.clinic else "the flight"}"
-    subject={board.base.launches.filter(it => it.slot == launched.slot)}
+    subject={@subject}
     problem={board.why_refused(day => day.land(launched.slot, entered() else return))}
-    moves_now_to={entered()?.at}
     on.save={save()}
     on.close={@opened = none}
   >

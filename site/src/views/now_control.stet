@@ -3,6 +3,7 @@ import icons { Icon }
 import time
 import ../board
 import ../rules/clock
+import ./advancing { may_advance_to }
 import ./forms { FormDialog }
 
 pub view NowControl() {
@@ -23,17 +24,19 @@ view NowForm(now: Int, on.close) {
   var typed: time.TimeOfDay? = clock.to_time(clock.time_of_day(now))
   live minute = @typed.map(it => clock.nearest(now, clock.from_time(it)))
 
-  fn save() {
+  action save() {
+    skip if running
+
     wanted = @minute else return
+    if not await may_advance_to(wanted) { return }
     board.change(day => day.set_now(wanted))
-    on.close()
+    await on.close()
   }
 
   <FormDialog
     title="Set Now"
     subject={now}
     problem={board.why_refused(day => day.set_now(@minute else return))}
-    moves_now_to={@minute}
     on.save={save()}
     on.close={on.close()}
   >

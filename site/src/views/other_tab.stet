@@ -3,7 +3,8 @@
 // Whatever waits for the dispatcher has a subject, which is all that saving would replace or rely
 // on. It takes a Snapshot of that as it opens, and is overtaken once the two differ.
 //
-// - A form gives its subject to forms.FormDialog, which does the rest.
+// - A form gives its subject to forms.FormDialog, which does the rest. That can't stop a save that
+//   has begun, so one that waits for a question compares again after it, as landing_form.stet does.
 // - A question is asked by `confirm`, in place of `dialog.confirm`.
 // - Any other dialog keeps its own Snapshot, as pairing.stet does. While it's overtaken, it draws
 //   OvertakenAlert and disables each button that saves.
