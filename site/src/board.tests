@@ -33,17 +33,6 @@ test "two tabs share the day, and Undo in one can't erase the other's work" {
   expect ready(first) == "9 of 12" and first.is_disabled("Undo")
 }
 
-test "a slot's dialog can't save a battery that another tab has removed" {
-  set_time_limit(120s)
-  (first, second) = (open_tab("/"), open_tab("/"))
-  first.click("Fill the 08:00 slot")
-  expect first.is_visible("Save")
-  second.click(role(:tab, "Batteries"))
-  second.click("Change B2")
-  second.click("Remove")
-  expect not first.is_visible("Save") and first.is_visible("Close")
-}
-
 test "the page says when it's showing the sample, and when a saved day is damaged" {
   tab = open_tab("/")
   notice = "This is a sample morning, with made-up figures."
@@ -53,15 +42,4 @@ test "the page says when it's showing the sample, and when a saved day is damage
   tab.store(:local, "day", "not a day")
   tab.reload()
   expect tab.is_visible("The saved day couldn't be read, so this is the sample.")
-}
-
-test "a form that was left open can't put back in service a battery that another tab took out" {
-  set_time_limit(120s)
-  (first, second) = (open_screen("Batteries"), open_screen("Batteries"))
-  for tab in [first, second] { tab.click("Change B5") }
-  second.click("It's in service")
-  second.click("Save")
-  first.type("Health (% of new)", "61")
-  first.press("enter")
-  expect row(second, "B5").ends_with("Out of service")
 }

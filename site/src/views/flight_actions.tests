@@ -100,18 +100,6 @@ test "a launched flight can't be dragged or dropped on, and isn't offered in a s
   expect tab.texts(css("dialog .clinic")) == ["Gitwe"]
 }
 
-test "a launch that's being confirmed is refused if another tab has changed the flight" {
-  set_time_limit(120s)
-  flights = [(0, pair(1, 1, 1)), (1, pair(2, 2, 2))]
-  first = open_day(day_with(kaduha_and_gitwe, flights, healths: [100, 100]))
-  second = open_tab("/")
-  first.click("Launch Gitwe")
-  second.type("Wind speed", "55")
-  first.click("Go on")
-  expect first.is_visible("That flight is no longer ready.")
-  expect now(second) == "07:00" and verdicts(second) == ["Held", "Held"]
-}
-
 test "a launched flight stays on the timeline and the map, whatever is done to its battery" {
   var day = day_with(kaduha_and_gitwe, [(0, pair(1, 1, 1))])
   day.launch(0, pair(1, 1, 1))

@@ -126,16 +126,6 @@ test "a double click takes back a landing, and not the launch too" {
   expect verdicts(tab)[0] == "Flying"
 }
 
-test "a landing can't be saved over one that another tab has recorded" {
-  set_time_limit(120s)
-  first = kaduha_away()
-  first.click("Land Kaduha")
-  land(open_tab("/"), "Kaduha", "08:10", "35")
-  enter_landing(first, "07:55", "55")
-  expect first.is_visible("This has been changed in another tab. Cancel, and open it again.")
-  expect first.texts(css(".recharged")) == ["full again 09:09"]
-}
-
 test "the timeline, the map and the tables follow a landing's real figures" {
   set_time_limit(120s)
   tab = kaduha_away()

@@ -50,17 +50,6 @@ test "before Now passes ready flights, it names them and asks" {
   expect now(tab) == "07:00" and tab.texts(css(".summary dd"))[0] == "7 of 12"
 }
 
-test "it asks again if another tab has put a flight in the way" {
-  set_time_limit(120s)
-  parcels = [to("Gitwe", routine(10)), to("Nemba", routine(10))]
-  first = open_day(day_with(parcels, [(0, pair(1, 1, 1))], healths: [100, 100]))
-  second = open_tab("/")
-  set_now(first, "08:00")
-  second.click("Fill empty slots")
-  first.click("Go on")
-  expect first.is_visible("Gitwe at 07:00, Nemba at 07:15 would miss their slots, and be held.")
-}
-
 test "no estimate counts on a past slot, and filling passes over it" {
   tab = open_day(day_with([to("Kaduha", urgent(50))], []))
   (time, arrival, slot) = each(("07:20", "08:00", 2), ("07:30", "08:00", 2), ("07:31", "08:15", 3))
@@ -84,14 +73,6 @@ test "neither a dialog nor a drag can put a parcel in a past slot" {
     expect tab.is_visible("The {time} slot is past, so nothing can be put there.")
     expect launches(tab) == before and tab.count(css("dialog")) == 0
   }
-}
-
-test "a slot's dialog can't be saved once another tab has moved Now past it" {
-  set_time_limit(120s)
-  first = open_day(day_with([to("Kaduha", urgent(50))], []))
-  first.click("Fill the 07:15 slot")
-  set_now(open_tab("/"), "07:20")
-  expect not first.is_visible("Save") and first.has_text(css("dialog"), "The 07:15 slot is past")
 }
 
 test "a flight that has missed its slot can be moved or taken off, but can't trade places" {

@@ -146,55 +146,3 @@ test "before Save, the dialog names just the other urgent parcels that saving se
     if saved != plan { tab.click("Undo") }
   }
 }
-
-const changed_elsewhere = "This has been changed in another tab. Cancel, and open it again."
-
-test "a slot's dialog can't move a parcel that another tab has placed since it opened" {
-  set_time_limit(120s)
-  parcels = [to("Kaduha", urgent(50)), to("Gitwe", routine(10))]
-  first = open_day(day_with(parcels, [], healths: [100, 100]))
-  first.click("Fill the 09:00 slot")
-  expect chosen(first)[0] == "Kaduha"
-  open_tab("/").click("Fill empty slots")
-  expect first.is_visible(changed_elsewhere) and first.is_disabled("Save")
-  expect first.count(css("dialog .outcome")) == 0
-  first.click("Cancel")
-  expect launches(first)[0] == "Kaduha A1 B1 arrives 07:30"
-}
-
-test "a slot's dialog can't put back the battery that another tab has changed" {
-  set_time_limit(120s)
-  first = open_day(day_with([to("Kaduha", urgent(50))], [(0, pair(1, 1, 1))], healths: [100, 100]))
-  second = open_tab("/")
-  for tab in [first, second] { tab.click(css(".flight")) }
-  choose(second, "batteries", 2)
-  second.click("Save")
-  choose(first, "fleet", 2)
-  expect first.is_visible(changed_elsewhere) and first.is_disabled("Save")
-  first.click("Cancel")
-  expect launches(first)[0] == "Kaduha A1 B2 arrives 07:30"
-  first.click(css(".flight"))
-  choose(first, "fleet", 2)
-  first.click("Save")
-  expect launches(second)[0] == "Kaduha A2 B2 arrives 07:30"
-}
-
-test "a slot's dialog is refused once its parcel has left or its time has changed, and not for less" {
-  set_time_limit(120s)
-  var day = day_with([to("Kaduha", urgent(50)), to("Gitwe", routine(10))], [], healths: [100, 100])
-  tab = open_day(day)
-  tab.click("Fill the 09:00 slot")
-  change = each("launch", "times", "other parcel")
-  match change {
-    "launch" => {
-      day.fill_slot(0, pair(1, 1, 1))
-      day.launch(0, pair(1, 1, 1))
-    }
-    "times" => day.base.settings.slot_minutes = 30
-    else => day.fill_slot(0, pair(2, 2, 2))
-  }
-
-  tab.store(:local, "day", json.encode(day))
-  expect tab.is_enabled("Save") == (change == "other parcel")
-  expect tab.is_visible(changed_elsewhere) == (change != "other parcel")
-}

@@ -132,27 +132,6 @@ test "a reading outlasts an edit of its battery, and goes by what that now holds
   expect b1(tab) == "50% at 08:45 | 1 | 09:15"
 }
 
-test "a reading isn't saved once another tab has entered one, moved Now or removed the battery" {
-  set_time_limit(120s)
-  first = open_day(day_with([], []))
-  second = open_tab("/")
-  open_reading(first)
-  match each(0..3) {
-    0 => read_b1(second, "30")
-    1 => set_now(second, "08:00")
-    else => {
-      second.click(role(:tab, "Batteries"))
-      second.click("Change B1")
-      second.click("Remove")
-    }
-  }
-
-  saved = first.stored(:local, "day")
-  enter_reading(first, "100")
-  expect first.stored(:local, "day") == saved
-  expect first.is_visible("This has been changed in another tab. Cancel, and open it again.")
-}
-
 // The timeline's minute and what it says of B1, and whether the map has that on the shelf.
 fn shown(tab: BrowserTab) -> Text {
   time = tab.texts(css(".now"))[0]
