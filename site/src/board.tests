@@ -1,5 +1,4 @@
 import test_tabs { BrowserTab, css, open_tab, role }
-import ./views/tables { open_screen, row }
 
 with test_tabs
 

@@ -5,7 +5,7 @@ import ./forecast { Flight, is_on_ready_flight }
 import ./harm { is_stranded }
 import ./parcel { ParcelId }
 import ./plan { Plan }
-import ./readiness { has_left }
+import ./readiness { has_left, is_urgent }
 import ./safety { is_forecast }
 
 // They're in the order in which they were entered. One that has left isn't among them.
@@ -22,6 +22,14 @@ pub fn stranded_parcels(base: Base, flights: [Flight]) -> List<ParcelId> {
 
   var found = List<ParcelId>()
   for id, parcel in base.parcels {
+    invariant every done: ParcelId {
+      found.has(done)
+        == (not _rest.has(done)
+          and is_urgent(base, done)
+          and not is_on_ready_flight(flights, done)
+          and not has_left(base, done))
+    }
+
     if parcel.is_urgent and not is_on_ready_flight(flights, id) and not base.has_launched(id) {
       found.push(id)
     }

@@ -43,6 +43,7 @@ pub fn ways_to_try(base: Base, plan: Plan, flights: [Flight], parcel: ParcelId) 
   to_beat = time_to_beat(base, plan, flights, parcel)
   board = urgent_board(base, plan, flights, parcel)
   among_urgent = openings_before(base, board.ready, board.free_slots, parcel, to_beat)
+  spec needed = among_urgent
 
   // A waiting parcel has nothing to gain from the board as it is.
   ways = if planned is some(held) {
@@ -50,6 +51,18 @@ pub fn ways_to_try(base: Base, plan: Plan, flights: [Flight], parcel: ParcelId) 
     nearest_first(as_it_is, held) + nearest_first(among_urgent, held)
   } else {
     among_urgent.sorted_by(way => (flights_in_way(base, flights, way), way.capacity))
+  }
+
+  in_order = most_prompt_first(ways, planned)
+  prove every way in needed { in_order.has(way) }
+  in_order
+}
+
+fn most_prompt_first(ways: [Flight], planned: read Flight?) -> List<Flight> {
+  claim every way in result { ways.has(way) }
+  claim every way in ways { result.has(way) }
+  claim every later in 0..result.size {
+    every earlier in 0..later { is_as_prompt_as(result[earlier], result[later], planned) }
   }
 
   late = ways.filter(way => not keeps_to_plan(way, planned))
