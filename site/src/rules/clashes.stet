@@ -178,7 +178,6 @@ fn need_after(base: Base, plan: Plan, flights: [Flight], short: Taker, id: Parce
     return Need { energy: long.energy, slot: long.slot }
   }
 
-  prove if applies { readiness.is_waiting(plan.slots, id) }
   packed_at = base.parcels[id].packed_by()
   for slot in short.slot + 1..plan.slots.size {
     invariant every sooner in short.slot + 1..slot {

@@ -56,7 +56,6 @@ pub fn setbacks(base: Base, before: Plan, after: Plan) -> List<Setback> {
       }
     }
 
-    proof forecast.readiness_agrees(base, after, flights_after, id)
     if is_on_ready_flight(flights_after, id) { continue }
     was = soonest_delivery(base, before, flights_before, id) else continue
     now = soonest_delivery(base, after, flights_after, id)

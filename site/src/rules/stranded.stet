@@ -16,8 +16,6 @@ pub fn stranded_parcels(base: Base, flights: [Flight]) -> List<ParcelId> {
         result.has(id) == (is_stranded(base, plan, id) and not has_left(base, id))
       }
     }
-  } by {
-    if is_forecast(base, plan, flights) { forecast.readiness_agrees(base, plan, flights, id) }
   }
 
   var found = List<ParcelId>()

@@ -15,15 +15,11 @@ proof fn ready_flights_agree(
   // A parcel is ready in the slots just when it's on a ready flight.
   prove every parcel: ParcelId {
     is_ready(base, plan.slots, parcel) == is_on_ready_flight(before, parcel)
-  } by {
-    forecast.readiness_agrees(base, plan, before, parcel)
   }
 
   // The same goes for the changed plan.
   prove every parcel: ParcelId {
     is_ready(base, changed.slots, parcel) == is_on_ready_flight(after, parcel)
-  } by {
-    forecast.readiness_agrees(base, changed, after, parcel)
   }
 }
 
