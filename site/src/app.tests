@@ -1,12 +1,13 @@
 import test_tabs { css, open_tab, role }
 import ./rules/base { Base }
+import ./rules/battery
 import ./rules/day { Day }
 import ./rules/examples { base_with, pair, routine, urgent }
 import ./rules/launches
 import ./rules/plan { Pairing, Plan, max_slots }
 import ./rules/sample
 import ./views/days { open_day }
-import ./rules/battery
+import ./views/steps { figures, land, now }
 
 with test_tabs
 
@@ -14,6 +15,31 @@ test "two swaps and one more click make the whole sample morning ready" {
   tab = open_tab("/")
   for button in ["Swap for Kibogora", "Swap for Kibilizi", "Fill empty slots"] { tab.click(button) }
   expect tab.texts(css(".summary dd")) == ["12 of 12", "3 of 3", "0", "12:10"]
+}
+
+test "the morning in README.md runs as it's shown" {
+  set_time_limit(120s)
+  tab = open_tab("/")
+  expect tab.texts(css(".summary dd"))[0] == "7 of 12"
+  expect tab.is_visible("B2 would return with 9.7%, and has to stay above 20%.")
+  expect tab.texts(css(".swap li"))
+    == ["Gitwe takes B6 in place of B1", "Kibogora takes B1 in place of B2"]
+  tab.click("Swap for Kibogora")
+  expect tab.texts(css(".swap li")) == ["Kibilizi takes B2 in place of B6"]
+  tab.click("Swap for Kibilizi")
+  tab.click("Fill empty slots")
+  expect tab.is_visible("Found a slot for 3 of 3 parcels.")
+  expect tab.texts(css(".summary dd"))[0] == "12 of 12"
+
+  tab.click("Launch Nyanza")
+  expect figures(tab, 0)
+    == "Nyanza, back 07:38, full again 08:17, 52.9%, uses 350 Wh, Flying, arrives 07:19"
+  for clinic in ["Gitwe", "Kibuye"] { tab.click("Launch {clinic}") }
+  expect now(tab) == "07:30"
+  land(tab, "Nyanza", "07:40", "50")
+  expect now(tab) == "07:40" and tab.count(css(".trouble")) == 0
+  expect figures(tab, 0)
+    == "Nyanza, back 07:40, full again 08:20, 50.0%, uses 372 Wh, Landed, arrives 07:19"
 }
 
 test "every screen fits a phone" {
