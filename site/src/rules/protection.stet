@@ -13,8 +13,8 @@
 //   No new urgent offer comes up        -         yes       (3)        yes
 //
 // (1) An opening adds a flight and changes no other, so it passes these by itself.
-// (2) Urgent parcels may compete with each other, so that's all that one's swap has to pass, and it
-//     keeps the line-up only if it gives a routine parcel a new flight.
+// (2) Urgent parcels may compete with each other, so this is checked only if the swap gives a
+//     routine parcel a new flight.
 // (3) Searching for offers is too slow to do for every waiting parcel at every change. So filling
 //     can leave a parcel waiting that says "Could arrive by".
 //
@@ -59,8 +59,7 @@ pub fn passes_as_estimate(base: Base, plan: Plan, needs: UrgentNeeds, opening: F
   keeps_urgent_chances(base, plan, fuller) and keeps_fallbacks_and_line_up(base, needs, fuller)
 }
 
-// `plan` has the parcels that have been added so far, and `needs` are from before the first of
-// them.
+// `plan` has the parcels that have been added so far, and `needs` are from before any were.
 pub fn passes_as_filling(base: Base, plan: Plan, needs: UrgentNeeds, opening: Flight) -> Bool {
   proved require passes_as_estimate(base, plan, needs, opening)
   claim every first: Plan {
